@@ -1,0 +1,155 @@
+// All that has happened at one path, and the rule for what may be set aside. Records of the history
+// are numbered from 0, and stand for times here.
+import ./entries { Contents, Entry }
+
+// How some contents came to be at the path.
+pub type Arrival =
+  | new
+  | edited
+  | moved_back              // They were here before, and were moved here again and not copied.
+  | revived(removal: Size)  // A copy of what was removed. `removal` is the stay that ended so.
+  | rolled_back             // An older version overwrote a file that was never removed.
+
+pub type Cause = replaced | removed | set_aside
+
+pub data End { record: Size, cause: Cause, moved_to: Text? = none }
+
+// A stretch of time in which the path had the same contents.
+pub data Stay {
+  entry: Entry,
+  arrival: Arrival,
+  arrived: Moment,
+  record: Size,  // the first record that has it
+  end: End? = none,
+  is_flooded: Bool = false,  // whether it was judged to be part of a flood
+}
+
+pub fn Stay.ended_by(self, cause: Cause) -> Bool { @end is some(end) and end.cause == cause }
+
+// Somebody removed what was at the path at the end of stay `removal`, and it had `contents` then or
+// earlier.
+pub spec fn was_discarded(stays: [Stay], contents: Contents, removal: Int) -> Bool {
+  0 <= removal < stays.size
+    and stays[removal].end is some(end)
+    and end.cause == :removed
+    and any earlier in 0..=removal { stays[earlier].entry.contents == contents }
+}
+
+pub type Timeline { pub readonly stays: List<Stay> = [], pub readonly is_marked: Bool = false }
+  claim every at in 0..@stays.size {
+    if @stays[at].arrival is :revived(removal) {
+      removal < at and was_discarded(@stays, @stays[at].entry.contents, removal)
+    }
+  }
+
+  // Nothing takes a mark away.
+  claim every method {
+    if old @is_marked { @is_marked }
+  }
+
+pub fn Timeline.new() -> Timeline { Timeline {} }
+
+// Returns what's at the path now.
+pub fn Timeline.current(self) -> read Stay? {
+  last = try @stays.last()
+  if last.end is none { last } else { none }
+}
+
+// Whether what's at the path now has to be set aside.
+pub fn Timeline.is_due(self) -> Bool {
+  claim if @is_marked { not result }
+  claim if result {
+    @stays.last() is some(now)
+      and now.end is none
+      and now.is_flooded
+      and any removal in 0..@stays.size - 1 { was_discarded(@stays, now.entry.contents, removal) }
+  }
+
+  // Contents that this path never had before are somebody's work.
+  claim if result {
+    any at in 0..@stays.size - 1 {
+      @stays[at].entry.contents == @stays[@stays.size - 1].entry.contents
+    }
+  }
+
+  not @is_marked and @current() is some(stay) and stay.is_flooded and stay.arrival is :revived(_)
+}
+
+// Returns the stay at whose end these contents were discarded, unless they've been accepted here
+// since. A copy that was set aside was never accepted.
+fn find_removal(stays: [Stay], contents: Contents) -> Size? {
+  claim if result is some(removal) { was_discarded(stays, contents, removal) }
+
+  latest = try stays.find_last_where(stay => {
+    stay.entry.contents == contents and not stay.ended_by(:set_aside)
+  })
+
+  for at in latest..stays.size {
+    if stays[at].ended_by(:removed) { return at }
+  }
+
+  none
+}
+
+// Judges an entry that follows `stays`, which have all ended.
+fn judge(stays: [Stay], entry: Entry, was_moved: Bool) -> Arrival {
+  claim if result is :revived(removal) { was_discarded(stays, entry.contents, removal) }
+  claim if was_moved { result is not :revived(_) }
+
+  first_seen = stays.find_where(stay => stay.entry.contents == entry.contents) else {
+    return if stays.is_empty() { :new } else { :edited }
+  }
+
+  if was_moved
+      or stays.any(
+        stay => stay.entry.contents == entry.contents and stay.entry.is_same_object(entry)
+      ) {
+    return :moved_back
+  }
+
+  if find_removal(stays, entry.contents) is some(removal) { return :revived(removal) }
+
+  // Going forward again, as when lost work is fetched from a backup, is an ordinary edit.
+  displaced = stays[stays.size - 1].entry.contents
+  is_older = not stays[..=first_seen].any(stay => stay.entry.contents == displaced)
+  if is_older { :rolled_back } else { :edited }
+}
+
+// Notes what a scan found at the path. `was_moved` says that the same contents left another path in
+// that scan.
+pub fn Timeline.observe(edit self, record: Size, entry: Entry, was_moved: Bool) {
+  claim @stays.last() is some(now) and now.end is none and now.entry.contents == entry.contents
+
+  if @current() is some(stay) {
+    if stay.entry.contents == entry.contents {
+      @stays[@stays.size - 1].entry = entry
+      return
+    }
+
+    cause: Cause = if stay.entry.is_file() == entry.is_file() { :replaced } else { :removed }
+    @close(End { record, cause })
+  }
+
+  arrival = judge(@stays, entry, was_moved)
+  @stays.push(Stay { entry, arrival, arrived: entry.touched, record })
+}
+
+// Ends the current stay.
+pub fn Timeline.close(edit self, end: End) {
+  require @current() is not none
+
+  @stays[@stays.size - 1].end = end
+}
+
+pub fn Timeline.set_flooded(edit self, is_flooded: Bool) {
+  require @current() is not none
+
+  @stays[@stays.size - 1].is_flooded = is_flooded
+}
+
+// Marks the path as restored on purpose.
+pub fn Timeline.mark(edit self) {
+  claim @is_marked
+
+  @is_marked = true
+}

@@ -1,0 +1,71 @@
+import ./entries { Identity }
+import ./samples { file, folder }
+
+// Each word is a scan's finding: "-" for a removal, "!" for setting aside, "/" for a folder, and
+// otherwise a file's text.
+fn after(story: Str) -> Timeline {
+  var timeline = Timeline()
+  for record, word in story.words().list() {
+    match word {
+      "-" => timeline.close(End { record, cause: :removed })
+      "!" => timeline.close(End { record, cause: :set_aside })
+      "/" => timeline.observe(record, folder(), false)
+      else => timeline.observe(record, file(word), false)
+    }
+  }
+
+  timeline
+}
+
+fn arrival_after(story: Str) -> Arrival? { after(story).current()?.arrival }
+
+test "contents that the path never had are new work" {
+  expect arrival_after("a") == :new
+  expect arrival_after("a a") == :new
+  expect arrival_after("a b") == :edited
+  expect arrival_after("a - b") == :edited
+}
+
+test "any version of a removed file is revived" {
+  expect arrival_after("a - a") == :revived(0)
+  expect arrival_after("a b - a") == :revived(1)
+  expect arrival_after("a - a ! a") == :revived(0)
+  expect arrival_after("a - half_copied a") == :revived(0)
+  expect arrival_after("a / - a") == :revived(0)
+}
+
+test "an old version of a file that's still in use is only rolled back" {
+  expect arrival_after("a b a") == :rolled_back
+  expect arrival_after("a - a b a") == :rolled_back
+}
+
+test "work that a stale copy overwrote can be fetched from a backup" {
+  expect arrival_after("a b a b") == :edited
+  expect arrival_after("a - b a ! b") == :edited
+}
+
+test "a file that's moved back isn't a copy" {
+  original = Entry { ..file("a"), identity: Identity { inode: 7, created: 100 } }
+  var timeline = Timeline()
+  timeline.observe(0, original, false)
+  timeline.close(End { record: 1, cause: :removed })
+
+  (created, was_moved, expected) = each(
+    (100, false, Arrival.moved_back),
+    (200, true, Arrival.moved_back),
+    (200, false, Arrival.revived(0)),
+  )
+
+  timeline.observe(2, Entry { ..original, identity: Identity { inode: 7, created } }, was_moved)
+  expect timeline.current()?.arrival == expected
+}
+
+test "a revived file is due once it's in a flood, until it's edited or marked" {
+  var timeline = after("a - a")
+  expect not timeline.is_due()
+  timeline.set_flooded(true)
+  expect timeline.is_due()
+
+  if each(true, false) { timeline.mark() } else { timeline.observe(3, file("b"), false) }
+  expect not timeline.is_due()
+}
