@@ -1,0 +1,109 @@
+// The drive's past: a series of dated records, each of which says what changed. Together they give
+// the whole inventory at any of those dates.
+import ./entries { Contents, Entry }
+import ./timelines { End, Stay, Timeline }
+
+pub type Event = found(Entry) | removed
+
+// Paths are relative to the top of the drive, as in plans/yard.pdf.
+pub data Change { path: Text, event: Event }
+
+pub data Record { date: Moment, changes: List<Change> }
+
+// What a scan saw. At and below an `unseen` path it couldn't tell what's there.
+pub data Listing { entries: Map<Text, Entry> = Map(), unseen: Set<Text> = Set() }
+
+pub type History {
+  pub readonly dates: List<Moment> = [],  // of each record
+  pub readonly timelines: Map<Text, Timeline> = Map(),
+}
+
+pub fn History.new() -> History { History {} }
+
+pub fn History.current(self, path: Str) -> read Stay? { (try @timelines.get(path)).current() }
+
+// Returns the folder that holds `path`. That's "" for the top of the drive.
+pub fn parent(path: Str) -> Str {
+  (folder, name) = path.cut_last('/')
+  if name is none { "" } else { folder }
+}
+
+// Whether `path` is one of `tops`, or is below one.
+pub fn is_within_any(path: Str, tops: Set<Text>) -> Bool {
+  var above = path
+  while not tops.has(above) {
+    if above.is_empty() { return false }
+    above = parent(above)
+  }
+
+  true
+}
+
+// Returns how the listing differs from the latest inventory.
+pub fn History.changes_in(self, listing: Listing) -> List<Change> {
+  claim every change in result {
+    if change.event is :removed {
+      not listing.entries.has(change.path) and not is_within_any(change.path, listing.unseen)
+    }
+  }
+
+  var changes = List<Change>()
+  for path, entry in listing.entries {
+    if @current(path) is some(stay) and is_unchanged(stay.entry, entry) { continue }
+    changes.push(Change { path, event: :found(entry) })
+  }
+
+  for path, timeline in @timelines {
+    if timeline.current() is none or listing.entries.has(path) { continue }
+    if not is_within_any(path, listing.unseen) { changes.push(Change { path, event: :removed }) }
+  }
+
+  changes
+}
+
+// `touched` is left out, since a folder's changes whenever anything in it does.
+fn is_unchanged(known: Entry, seen: Entry) -> Bool {
+  known.contents == seen.contents and known.identity == seen.identity and known.stamp == seen.stamp
+}
+
+pub fn History.add(edit self, record: Record) {
+  number = @dates.size
+  @dates.push(record.date)
+  moves = @moves_in(record.changes)
+  for change in record.changes {
+    edit timeline = @timelines.get_or_insert(change.path, Timeline())
+    match change.event {
+      :found(entry) => timeline.observe(number, entry, moves.has(entry.contents))
+      :removed => {
+        stay = timeline.current() else panic("only what's there is removed")
+        moved_to = moves.get(stay.entry.contents)
+        timeline.close(End { record: number, cause: :removed, moved_to })
+      }
+    }
+  }
+}
+
+// Finds the contents that left one path and reached another, and returns where each went.
+fn History.moves_in(self, changes: [Change]) -> Map<Contents, Text> {
+  var departed = Set<Contents>()
+  for change in changes {
+    // All empty files look alike, and so do all folders.
+    if change.event is :removed
+        and @current(change.path) is some(stay)
+        and stay.entry.contents is :file(_, size)
+        and size > 0 {
+      departed.add(stay.entry.contents)
+    }
+  }
+
+  var moves = Map<Contents, Text>()
+  for change in changes {
+    if change.event is :found(entry)
+        and departed.has(entry.contents)
+        and @current(change.path)?.entry.contents != entry.contents {
+      moves[entry.contents] = change.path
+    }
+  }
+
+  moves
+}

@@ -1,0 +1,52 @@
+import ./samples { daily, file, listing }
+
+fn removed_paths(changes: [Change]) -> Text {
+  changes.filter(change => change.event is :removed).map(change => change.path).join(" ")
+}
+
+test "a record holds only what changed" {
+  past = daily(["a b c"])
+  expect past.changes_in(listing("a b c", at_minute: 5)).is_empty()
+  expect past.changes_in(listing("a b=2"))
+    == [Change { path: "b", event: :found(file("2")) }, Change { path: "c", event: :removed }]
+}
+
+test "what a scan couldn't see isn't removed" {
+  past = daily(["plans/ plans/a plans/old/b plans2/c d"])
+  expect removed_paths(past.changes_in(Listing { unseen: Set.of(["plans", "d"]) })) == "plans2/c"
+}
+
+test "a move is remembered, and a copy at the old path is revived" {
+  past = daily(["a=plan", "b=plan", "a=plan b=plan"])
+  expect past.timelines["a"].stays[0].end == End { record: 1, cause: :removed, moved_to: "b" }
+  expect past.current("a")?.arrival == :revived(0)
+}
+
+test "a file that leaves its new path as it returns to its old one was moved back" {
+  expect daily(["a=plan", "b=plan", "a=plan"]).current("a")?.arrival == :moved_back
+}
+
+test "one empty file isn't taken for another that has moved" {
+  expect daily(["a=", "b=", "a="]).current("a")?.arrival == :revived(0)
+}
+
+test "removed contents are new at any other path" {
+  expect daily(["a=plan", "", "b=plan"]).current("b")?.arrival == :new
+}
+
+type Version = absent | first | second
+
+test "the latest inventory is the latest listing" (states: List<[Version; 3]>) {
+  var past = History()
+  for versions in states {
+    var seen = Listing {}
+    for index, version in versions {
+      if version != :absent { seen.entries["{index}"] = file(version.name) }
+    }
+
+    past.add(Record { date: Moment.epoch(), changes: past.changes_in(seen) })
+    for index in 0..3 {
+      expect past.current("{index}")?.entry == seen.entries.get("{index}")
+    }
+  }
+}
