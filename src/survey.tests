@@ -1,0 +1,61 @@
+import system { FakeDisk }
+import tasks
+import ./history { Record }
+import ./samples
+
+fn club_disk() -> FakeDisk {
+  var disk = FakeDisk.new()
+  for path in ["a", "plans/b", ".cameback/c"] { disk.files["club/{path}"] = path.bytes }
+  disk
+}
+
+with Fs, Disk, FileInfo, FileControl = club_disk()
+
+fn look(past: History = History()) -> Survey { survey(io.Folder.open_to_read("club"), past) }
+fn paths(found: Survey) -> Text { found.listing.entries.keys().join(" ") }
+
+fn recorded(found: Survey) -> History {
+  var past = History()
+  past.add(Record { date: Clock.now(), changes: past.changes_in(found.listing) })
+  past
+}
+
+test "files and folders are listed, but not links or the program's own folder" {
+  file_details.make_symlink("plans", "club/link")
+  found = look()
+  expect paths(found) == "a plans plans/b" and found.problems.is_empty()
+  expect found.listing.entries["plans/b"].contents == samples.file("plans/b").contents
+}
+
+test "what can't be read is reported, and isn't taken for removed" {
+  past = recorded(look())
+  path = each("a", "plans")
+  file_details.chmod("club/{path}", 0)
+  found = look(past)
+  expect found.problems == [Problem { path, reason: :denied }]
+  expect past.changes_in(found.listing).is_empty()
+}
+
+test "another disk that's mounted in the drive is left out" {
+  io.make_folders("club/stick")
+  Fs.mount("club/stick")
+  io.save("club/stick/d", "d")
+  found = look()
+  expect paths(found) == "a plans plans/b" and found.listing.unseen.has("stick")
+}
+
+test "a file that has just been written gets no stamp" {
+  io.save("club/a", "new")
+  expect look().listing.entries["a"].stamp is none
+  _ = tasks.sleep(3s)
+  expect look().listing.entries["a"].stamp is not none
+}
+
+test "an edit is seen even if it keeps the size and puts the time back" {
+  _ = tasks.sleep(1m)
+  past = recorded(look())
+  before = file_details.metadata("club/a", false) else panic("it's there")
+  io.open_to_write("club/a").write_at(0, "z")
+  file_details.set_times("club/a", before.modified, before.accessed)
+  expect look(past).listing.entries["a"].contents == samples.file("z").contents
+}
