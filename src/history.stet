@@ -1,5 +1,6 @@
 // The drive's past: a series of dated records, each of which says what changed. Together they give
 // the whole inventory at any of those dates.
+import bytes { Bytes }
 import ./entries { Contents, Entry }
 import ./timelines { End, Stay, Timeline }
 
@@ -9,6 +10,7 @@ pub type Event = found(Entry) | removed
 pub data Change { path: Text, event: Event }
 
 pub data Record { date: Moment, changes: List<Change> }
+pub Record is Bytes { is_saved = true }
 
 // What a scan saw. At and below an `unseen` path it couldn't tell what's there.
 pub data Listing { entries: Map<Text, Entry> = Map(), unseen: Set<Text> = Set() }
