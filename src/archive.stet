@@ -29,7 +29,7 @@ pub Unusable is Shown {
 // Other runs wait until this is dropped.
 pub type Archive {
   pub readonly drive: io.Folder,
-  pub readonly past: History = History(),
+  pub past: History = History(),
   lock: io.Lock,
   checksum: Digest = [0; 32],  // of the latest record
 }
@@ -85,11 +85,10 @@ fn Archive.read_record(edit self, number: Int) {
   @checksum = checksum
 }
 
-// Saves a record, and adds it to the history.
-pub fn Archive.commit(edit self, record: Record) {
+// Saves the record that has just been added to `past`.
+pub fn Archive.save(edit self, record: Record) {
   body = bytes.encode(record)
   checksum = @next_checksum(body)
-  @drive.save_new(record_path(@past.dates.size), concat([checksum[..], body]))
+  @drive.save_new(record_path(@past.dates.size - 1), concat([checksum[..], body]))
   @checksum = checksum
-  @past.add(record)
 }

@@ -3,6 +3,7 @@ import io
 import system
 import zone
 import ./archive { Archive }
+import ./floods { Policy }
 import ./history { Record }
 import ./report { shown }
 import ./survey
@@ -12,26 +13,39 @@ pub data Outcome { output: Text = "", problems: List<Text> = [] }
 
 pub fn init(top: Path) -> Outcome {
   var store = Archive.create(io.Folder.open_to_edit(top))
-  take_inventory(edit store)
+  var outcome = Outcome {}
+  record = take_inventory(store, edit outcome)
+  store.past.add(record)
+  store.save(record)
+  Outcome { ..outcome, output: report.scan_summary(store.past, 0) }
 }
 
-pub fn scan(top: Path) -> Outcome {
+pub fn scan(top: Path, policy: Policy) -> Outcome {
+  local = zone.local(system.time_zone())
   var store = Archive.open(io.Folder.open_to_edit(top))
-  take_inventory(edit store)
+  var outcome = Outcome {}
+  first = store.past.dates.size
+  var record = take_inventory(store, edit outcome)
+  if not record.changes.is_empty() {
+    store.past.add(record)
+    record.floods = floods.find(store.past, policy)
+    for flood in record.floods { store.past.add_flood(flood) }
+    store.save(record)
+    outcome.output.add(report.findings(store.past, record.floods, policy.gap, local))
+  }
+
+  outcome.output.add(report.scan_summary(store.past, first))
+  outcome
 }
 
-fn take_inventory(edit store: Archive) -> Outcome {
+fn take_inventory(store: Archive, edit outcome: Outcome) -> Record {
+  date = Clock.now()
   found = survey.survey(store.drive, store.past)
-  changes = store.past.changes_in(found.listing)
-  number = store.past.dates.size
-  if number == 0 or not changes.is_empty() { store.commit(Record { date: Clock.now(), changes }) }
-
-  Outcome {
-    output: report.scan_summary(store.past, number),
-    problems: found.problems.map(problem => {
-      "couldn't read {shown(problem.path)}: {problem.reason}"
-    }),
+  for problem in found.problems {
+    outcome.problems.push("couldn't read {shown(problem.path)}: {problem.reason}")
   }
+
+  Record { date, changes: store.past.changes_in(found.listing) }
 }
 
 pub fn show_history(top: Path) -> Outcome {

@@ -3,15 +3,11 @@
 // The best state is the one that had the most of the batch. Of those, it's the one with the fewest
 // files that should have come back too: those that are gone now, and were in or below the batch's
 // folders.
-import ./history { History, is_within_any, parent }
+import ./history { History, Likeness, is_within_any, parent }
 import ./timelines { Stay }
 
 // The stay that each path began when it came back, by its position in the path's timeline.
 pub type Batch = Map<Text, Size>
-
-// The copy was probably made between record `first` and the record after `last`. `matched` of the
-// batch's `total` files were on the drive then.
-pub data Likeness { first: Size, last: Size, matched: Int, total: Int }
 
 data Score { matched: Int = 0, missing: Int = 0 }
 

@@ -9,7 +9,16 @@ pub type Event = found(Entry) | removed
 // Paths are relative to the top of the drive, as in plans/yard.pdf.
 pub data Change { path: Text, event: Event }
 
-pub data Record { date: Moment, changes: List<Change> }
+// The copy was probably made between record `first` and the record after `last`. `matched` of the
+// batch's `total` files were on the drive then.
+pub data Likeness { first: Size, last: Size, matched: Int, total: Int }
+
+// A stale copy whose files arrived from `began` to `ended`. `paths` are those that were still
+// there.
+pub data Flood { began: Moment, ended: Moment, paths: List<Text>, likeness: Likeness }
+
+// A scan's date is when it began.
+pub data Record { date: Moment, changes: List<Change>, floods: List<Flood> = [] }
 pub Record is Bytes { is_saved = true }
 
 // What a scan saw. At and below an `unseen` path it couldn't tell what's there.
@@ -18,6 +27,7 @@ pub data Listing { entries: Map<Text, Entry> = Map(), unseen: Set<Text> = Set() 
 pub type History {
   pub readonly dates: List<Moment> = [],  // of each record
   pub readonly timelines: Map<Text, Timeline> = Map(),
+  pub readonly floods: Map<Moment, Flood> = Map(),  // by when they began
 }
 
 pub fn History.new() -> History { History {} }
@@ -70,12 +80,18 @@ fn is_unchanged(known: Entry, seen: Entry) -> Bool {
 
 pub fn History.add(edit self, record: Record) {
   number = @dates.size
+  previous_date = @dates.last()
   @dates.push(record.date)
   moves = @moves_in(record.changes)
   for change in record.changes {
     edit timeline = @timelines.get_or_insert(change.path, Timeline())
     match change.event {
-      :found(entry) => timeline.observe(number, entry, moves.has(entry.contents))
+      :found(entry) => {
+        // Moving a folder doesn't touch what's in it, so those times say nothing of its arrival.
+        is_too_early = previous_date is some(date) and entry.touched < date
+        touched = if is_too_early { record.date } else { entry.touched }
+        timeline.observe(number, Entry { ..entry, touched }, moves.has(entry.contents))
+      }
       :removed => {
         stay = timeline.current() else panic("only what's there is removed")
         moved_to = moves.get(stay.entry.contents)
@@ -83,6 +99,14 @@ pub fn History.add(edit self, record: Record) {
       }
     }
   }
+
+  for flood in record.floods { @add_flood(flood) }
+}
+
+// Adds a flood to the latest record. If it continues an earlier one, it takes that one's place.
+pub fn History.add_flood(edit self, flood: Flood) {
+  for path in flood.paths { @timelines[path].set_flooded(true) }
+  @floods[flood.began] = flood
 }
 
 // Finds the contents that left one path and reached another, and returns where each went.

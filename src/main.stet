@@ -6,14 +6,27 @@ import cli
 import io
 import system
 import ./commands { Outcome }
+import ./floods { Policy }
 
 // Sets aside the discarded files that a stale copy brings back to a shared drive.
 type Command =
-  | init(drive: cli.File)     // take the first inventory
-  | scan(drive: cli.File)     // take an inventory
-  | history(drive: cli.File)  // list the changes, day by day
+  | init(drive: cli.File)        // take the first inventory
+  | scan(drive: cli.File, Scan)  // take an inventory
+  | history(drive: cli.File)     // list the changes, day by day
+
+type FileCount = Int where it >= 1
+type Gap = Duration where it >= 0s, "can't be negative"
+
+const default_min_files = 3
+const default_gap = 30m
+
+data Scan {
+  min_files: FileCount = default_min_files,  // how many files have to come back to make a flood
+  gap: Gap = default_gap,                    // the longest pause between two files of a flood
+}
 
 Command is cli.Cli
+Scan is cli.Cli
 
 fn complain(message: Str) -> u8 { io.report(1, "cameback: {system.unquoted_line(message)}") }
 
@@ -27,7 +40,10 @@ fn finish(outcome: Outcome) -> u8 {
 fn run(command: Command) -> u8 {
   match command {
     :init(drive) => finish(commands.init(drive.path()))
-    :scan(drive) => finish(commands.scan(drive.path()))
+    :scan(drive, options) => {
+      policy = Policy { min_files: options.min_files, gap: options.gap }
+      finish(commands.scan(drive.path(), policy))
+    }
     :history(drive) => finish(commands.show_history(drive.path()))
   }
 }

@@ -107,3 +107,57 @@ test "an inventory is saved whole or not at all" with scenarios {
     check_all_or_nothing("scan club", reads: ["history club"])
   })
 }
+
+test "a flood is dated, and told from the work that came with it" with scenarios {
+  with_drive("rules=1", () => {
+    write("p/a p/b p/c")
+    _ = scan_after(10)
+    remove("p/a p/b p/c")
+    write("rules=2")
+    _ = scan_after(100)
+
+    wait(24h * 800)
+    write("p/a p/b p/c=edited p/new rules=1")
+    heading = """
+      A stale copy brought back 3 files on 2029-08-27 at 09:00.
+        It resembles the drive from 2027-03-11 until 2027-06-19 (3 of 3 match).
+        The copy is probably 2.1 years to 2.4 years old.
+
+      """
+
+    expect scan_after(1) == heading + """
+      kept: p/c (edited)
+      kept: p/new (new)
+      overwritten: rules (an older version replaced that of 2027-03-11)
+      Files: 2 added, 3 came back.
+
+      """
+
+    expect output("history club").ends_with(heading)
+  })
+}
+
+test "a file that comes back alone is left in place" with scenarios {
+  with_drive("a b c", () => {
+    remove("a b c")
+    _ = scan_after(1)
+    write("a")
+    expect scan_after(1) == "kept: a (came back, but not in a flood)\nFiles: 1 came back.\n"
+    expect scan_after(1) == "No files have changed.\n"
+    expect read_file("club/a") == "a"
+  })
+}
+
+test "the options say what makes a flood" with scenarios {
+  with_drive("a b", () => {
+    remove("a b")
+    _ = scan_after(1)
+    write("a")
+    wait(2h)
+    write("b")
+    expect run_command("scan club --min-files 0").exit_code == 2
+    (options, is_flood) =
+      each(("--min-files 2 --gap 3h", true), ("--min-files 2", false), ("--gap 3h", false))
+    expect output("scan club {options}").starts_with("A stale copy") == is_flood
+  })
+}

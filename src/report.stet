@@ -1,7 +1,8 @@
 // The words that the commands print.
 import printf
 import zone { Zone }
-import ./history { History }
+import ./history { Flood, History }
+import ./timelines { Timeline }
 
 // Members choose the names, and one could hold a line break or a terminal's escape.
 pub fn shown(path: Str) -> Text { printf.replace_control_chars(path) }
@@ -51,12 +52,82 @@ pub fn scan_summary(past: History, first: Size) -> Text {
 
 fn day(local: Zone, moment: Moment) -> Text { local.format("%Y-%m-%d", moment) }
 
-// Has a line for each day on which a scan found changes.
+fn age(span: Duration) -> Text {
+  days = span.seconds() / 86_400
+  if days < 1 { return "less than a day" }
+  if days < 61 { return days.with_noun("day", "days") }
+  if days < 731 { return "{days * 48 / 1461} months" }  // Four years have 1,461 days.
+
+  tenths = days * 40 / 1461
+  "{tenths / 10}.{tenths % 10} years"
+}
+
+expect [23h, 24h, 24h * 60, 24h * 61, 24h * 730, 24h * 731, 24h * 3470].map(age)
+  == ["less than a day", "1 day", "60 days", "2 months", "23 months", "2.0 years", "9.5 years"]
+
+fn flood_heading(past: History, flood: Flood, local: Zone) -> Text {
+  likeness = flood.likeness
+  (earliest, latest) = (past.dates[likeness.first], past.dates[likeness.last + 1])
+  (least, most) = (age(flood.began - latest), age(flood.began - earliest))
+
+  // Nothing is known of the time before the first inventory.
+  (since, likely_age) = if likeness.first == 0 {
+    ("{day(local, earliest)} or earlier", "{least} old, or older")
+  } else if least == most {
+    (day(local, earliest), "{least} old")
+  } else {
+    (day(local, earliest), "{least} to {most} old")
+  }
+
+  arrived = local.format("%Y-%m-%d at %H:%M", flood.began)
+  "A stale copy brought back {likeness.total.with_noun("file", "files")} on {arrived}.\n"
+    + "  It resembles the drive from {since} until {day(local, latest)}"
+    + " ({likeness.matched} of {likeness.total} match).\n"
+    + "  The copy is probably {likely_age}.\n"
+}
+
+// Describes the floods in the latest record, and the files that it leaves where they are.
+pub fn findings(past: History, floods: [Flood], gap: Duration, local: Zone) -> Text {
+  var lines = List<Text>()
+  for path, timeline in past.timelines {
+    stay = timeline.current() else continue
+    if stay.record != past.dates.size - 1 or timeline.is_marked or not stay.entry.is_file() {
+      continue
+    }
+
+    is_with_flood = floods.any(flood => flood.began - gap <= stay.arrived <= flood.ended + gap)
+    name = shown(path)
+    match stay.arrival {
+      :new => if is_with_flood { lines.push("kept: {name} (new)\n") }
+      :edited => if is_with_flood { lines.push("kept: {name} (edited)\n") }
+      :moved_back => lines.push("kept: {name} (moved back, and not copied)\n")
+      :revived(_) => if not stay.is_flooded {
+        lines.push("kept: {name} (came back, but not in a flood)\n")
+      }
+      :rolled_back => {}
+    }
+
+    if stay.is_stale() and overwritten_version(timeline) is some(arrived) {
+      lines.push("overwritten: {name} (an older version replaced that of {day(local, arrived)})\n")
+    }
+  }
+
+  floods.map(flood => flood_heading(past, flood, local)).join("") + lines.sorted().join("")
+}
+
+// If the current contents overwrote others, returns when those had arrived.
+fn overwritten_version(timeline: Timeline) -> Moment? {
+  previous = try timeline.stays.get(timeline.stays.size - 2)
+  if previous.ended_by(:replaced) { previous.arrived } else { none }
+}
+
+// Has a line for each day on which a scan found changes, and then the floods.
 pub fn history_lines(past: History, local: Zone) -> Text {
   var lines = ""
   for date, tally in tallies(past, past.dates.map(date => day(local, date))) {
     if tally != Tally {} { lines.add("{date}  {tally.text()}\n") }
   }
 
+  for _, flood in past.floods { lines.add(flood_heading(past, flood, local)) }
   lines
 }

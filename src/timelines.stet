@@ -26,6 +26,9 @@ pub data Stay {
 
 pub fn Stay.ended_by(self, cause: Cause) -> Bool { @end is some(end) and end.cause == cause }
 
+// Whether it may have come from a stale copy.
+pub fn Stay.is_stale(self) -> Bool { @arrival is :revived(_) | :rolled_back }
+
 // Somebody removed what was at the path at the end of stay `removal`, and it had `contents` then or
 // earlier.
 pub spec fn was_discarded(stays: [Stay], contents: Contents, removal: Int) -> Bool {
