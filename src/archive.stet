@@ -7,7 +7,7 @@ import sha256
 import system
 import unix { Process }
 import ./entries { Digest }
-import ./history { History, Record }
+import ./history { Change, History, Record }
 import ./survey { home }
 
 const records_folder = "{home}/history"
@@ -91,4 +91,12 @@ pub fn Archive.save(edit self, record: Record) {
   checksum = @next_checksum(body)
   @drive.save_new(record_path(@past.dates.size - 1), concat([checksum[..], body]))
   @checksum = checksum
+}
+
+// Records what this program has done, if anything.
+pub fn Archive.commit(edit self, take changes: List<Change>) {
+  if changes.is_empty() { return }
+  record = Record { date: Clock.now(), changes }
+  @past.add(record)
+  @save(record)
 }

@@ -1,41 +1,36 @@
-// What each command does.
+// What each command does. One that fails partway leaves what it has done so far in its outcome.
 import io
-import system
-import zone
 import ./archive { Archive }
 import ./floods { Policy }
 import ./history { Record }
-import ./report { shown }
+import ./report { Outcome, shown }
 import ./survey
+import ./sweep
 
-// `problems` are what the command had to leave undone.
-pub data Outcome { output: Text = "", problems: List<Text> = [] }
-
-pub fn init(top: Path) -> Outcome {
+pub fn init(top: Path, edit outcome: Outcome) {
   var store = Archive.create(io.Folder.open_to_edit(top))
-  var outcome = Outcome {}
   record = take_inventory(store, edit outcome)
   store.past.add(record)
   store.save(record)
-  Outcome { ..outcome, output: report.scan_summary(store.past, 0) }
+  outcome.output.add(report.scan_summary(store.past, 0))
 }
 
-pub fn scan(top: Path, policy: Policy) -> Outcome {
-  local = zone.local(system.time_zone())
+pub fn scan(top: Path, policy: Policy, edit outcome: Outcome) {
   var store = Archive.open(io.Folder.open_to_edit(top))
-  var outcome = Outcome {}
   first = store.past.dates.size
+  sweep.recover(edit store, edit outcome)
+
   var record = take_inventory(store, edit outcome)
   if not record.changes.is_empty() {
     store.past.add(record)
     record.floods = floods.find(store.past, policy)
     for flood in record.floods { store.past.add_flood(flood) }
     store.save(record)
-    outcome.output.add(report.findings(store.past, record.floods, policy.gap, local))
+    outcome.output.add(report.findings(store.past, record.floods, policy.gap, outcome.local))
   }
 
+  sweep.sweep(edit store, edit outcome)
   outcome.output.add(report.scan_summary(store.past, first))
-  outcome
 }
 
 fn take_inventory(store: Archive, edit outcome: Outcome) -> Record {
@@ -48,7 +43,7 @@ fn take_inventory(store: Archive, edit outcome: Outcome) -> Record {
   Record { date, changes: store.past.changes_in(found.listing) }
 }
 
-pub fn show_history(top: Path) -> Outcome {
+pub fn show_history(top: Path, edit outcome: Outcome) {
   store = Archive.open(io.Folder.open_to_edit(top))
-  Outcome { output: report.history_lines(store.past, zone.local(system.time_zone())) }
+  outcome.output.add(report.history_lines(store.past, outcome.local))
 }

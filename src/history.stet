@@ -4,7 +4,11 @@ import bytes { Bytes }
 import ./entries { Contents, Entry }
 import ./timelines { End, Stay, Timeline }
 
-pub type Event = found(Entry) | removed
+pub type Event =
+  | found(Entry)
+  | removed
+  | set_aside  // For a folder, it was empty and this program removed it.
+  | spared     // A folder that came with a flood stays, since it isn't empty.
 
 // Paths are relative to the top of the drive, as in plans/yard.pdf.
 pub data Change { path: Text, event: Event }
@@ -33,6 +37,10 @@ pub type History {
 pub fn History.new() -> History { History {} }
 
 pub fn History.current(self, path: Str) -> read Stay? { (try @timelines.get(path)).current() }
+
+pub fn History.is_due(self, path: Str) -> Bool {
+  @timelines.get(path) is some(timeline) and timeline.is_due()
+}
 
 // Returns the folder that holds `path`. That's "" for the top of the drive.
 pub fn parent(path: Str) -> Str {
@@ -97,6 +105,8 @@ pub fn History.add(edit self, record: Record) {
         moved_to = moves.get(stay.entry.contents)
         timeline.close(End { record: number, cause: :removed, moved_to })
       }
+      :set_aside => timeline.close(End { record: number, cause: :set_aside })
+      :spared => timeline.set_flooded(false)
     }
   }
 

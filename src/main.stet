@@ -5,13 +5,15 @@
 import cli
 import io
 import system
-import ./commands { Outcome }
+import zone
+import ./commands
 import ./floods { Policy }
+import ./report { Outcome }
 
 // Sets aside the discarded files that a stale copy brings back to a shared drive.
 type Command =
   | init(drive: cli.File)        // take the first inventory
-  | scan(drive: cli.File, Scan)  // take an inventory
+  | scan(drive: cli.File, Scan)  // take an inventory, and clear up floods
   | history(drive: cli.File)     // list the changes, day by day
 
 type FileCount = Int where it >= 1
@@ -30,8 +32,10 @@ Scan is cli.Cli
 
 fn complain(message: Str) -> u8 { io.report(1, "cameback: {system.unquoted_line(message)}") }
 
-// Prints what a command did, and returns its exit code.
-fn finish(outcome: Outcome) -> u8 {
+// Runs a command, prints what it did, and returns its exit code.
+fn perform<E: Shown>(command: fn(edit Outcome) fails E) -> u8 {
+  var outcome = Outcome { local: zone.local(system.time_zone()) }
+  command(edit outcome) catch e { outcome.problems.push("{e}") }
   io.write_stdout(outcome.output)
   for problem in outcome.problems { _ = complain(problem) }
   if outcome.problems.is_empty() { 0 } else { 1 }
@@ -39,12 +43,12 @@ fn finish(outcome: Outcome) -> u8 {
 
 fn run(command: Command) -> u8 {
   match command {
-    :init(drive) => finish(commands.init(drive.path()))
+    :init(drive) => perform((edit outcome) => commands.init(drive.path(), edit outcome))
     :scan(drive, options) => {
       policy = Policy { min_files: options.min_files, gap: options.gap }
-      finish(commands.scan(drive.path(), policy))
+      perform((edit outcome) => commands.scan(drive.path(), policy, edit outcome))
     }
-    :history(drive) => finish(commands.show_history(drive.path()))
+    :history(drive) => perform((edit outcome) => commands.show_history(drive.path(), edit outcome))
   }
 }
 

@@ -1,7 +1,9 @@
 // These tests run the real main on a simulated machine, whose drive is the folder club.
+import io
+import sim
 import server/scenarios {
-  CommandResult, check_all_or_nothing, main_host, read_file, read_file_bytes, remove_file,
-  run_command, wait, write_file,
+  CommandResult, check_all_or_nothing, current_failure, main_host, read_file, read_file_bytes,
+  remove_file, run_command, wait, write_file,
 }
 
 // Runs a scene on a drive that has these files, and a first inventory of them.
@@ -35,6 +37,41 @@ fn output(arguments: Str) -> Text {
 fn scan_after(days: Int) -> Text {
   wait(24h * days)
   output("scan club")
+}
+
+// Lists what's below a folder, in the form that `write` takes. A folder ends in a slash.
+fn listed(top: Path) -> List<Text> {
+  main_host().run_function(() => {
+    walked = io.walk(top, below => below != ".cameback") catch _ { [] }
+    walked.filter(entry => entry.name != ".cameback").map(entry => {
+      if entry.stat.kind is :folder { return "{entry.name}/" }
+      text = io.read_text(entry.path) catch e { panic("{e}") }
+      if entry.name.ends_with(text) { entry.name } else { "{entry.name}={text}" }
+    })
+  })
+}
+
+fn on_drive() -> Text { listed("club").join(" ") }
+
+// Lists the files on every shelf.
+fn on_shelves() -> Text {
+  files = listed("club/.cameback/set-aside").filter(name => not name.ends_with("/"))
+  files.map(name => copy (name.cut('/').1 else name)).sorted().join(" ")
+}
+
+fn remove_folder(name: Str) {
+  main_host().run_function(() => io.remove_tree("club/{name}") catch e { panic("{e}") })
+}
+
+// Runs a scene just after a stale copy has brought back the folder p, and before any scan.
+fn with_flood(scene: fn()) {
+  with_drive("p/a p/b p/q/c", () => {
+    remove_folder("p")
+    _ = scan_after(1)
+    wait(24h)
+    write("p/a p/b p/q/c")
+    scene()
+  })
 }
 
 fn refusal(message: Str) -> CommandResult {
@@ -129,11 +166,14 @@ test "a flood is dated, and told from the work that came with it" with scenarios
       kept: p/c (edited)
       kept: p/new (new)
       overwritten: rules (an older version replaced that of 2027-03-11)
-      Files: 2 added, 3 came back.
+      set aside: p/a (deleted on 2027-06-19)
+      set aside: p/b (deleted on 2027-06-19)
+      Files: 2 added, 3 came back, 2 set aside.
 
       """
 
     expect output("history club").ends_with(heading)
+    expect on_drive() == "p/ p/c=edited p/new rules=1" and on_shelves() == "p/a p/b"
   })
 }
 
@@ -159,5 +199,90 @@ test "the options say what makes a flood" with scenarios {
     (options, is_flood) =
       each(("--min-files 2 --gap 3h", true), ("--min-files 2", false), ("--gap 3h", false))
     expect output("scan club {options}").starts_with("A stale copy") == is_flood
+  })
+}
+
+test "revived folders go with their files, and so does a second flood" with scenarios {
+  with_flood(() => {
+    _ = scan_after(0)
+    expect on_drive() == "" and on_shelves() == "p/a p/b p/q/c"
+    expect scan_after(1) == "No files have changed.\n"
+
+    write("p/a p/b p/q/c p/new")
+    expect scan_after(0).contains("from 2027-03-01 or earlier until 2027-03-02 (3 of 3 match)")
+    expect on_drive() == "p/ p/new" and on_shelves() == "p/a p/a p/b p/b p/q/c p/q/c"
+
+    // The folder was spared, so it's the members' own again.
+    remove("p/new")
+    _ = scan_after(1)
+    expect on_drive() == "p/"
+  })
+}
+
+test "moved files are set aside at their old paths, and the old folder stays" with scenarios {
+  with_drive("p/a=1 p/b=2 p/c=3", () => {
+    remove("p/a p/b p/c")
+    write("q/a=1 q/b=2 q/c=3")
+    _ = scan_after(1)
+    write("p/a=1 p/b=2 p/c=3")
+    expect scan_after(1).contains("set aside: p/a (moved to q/a on 2027-03-02)\n")
+    expect on_drive() == "p/ q/ q/a=1 q/b=2 q/c=3"
+  })
+}
+
+test "the tail of a copy that a scan interrupted is set aside too" with scenarios {
+  with_drive("p/a p/b p/c p/d", () => {
+    remove_folder("p")
+    _ = scan_after(1)
+    write("p/a p/b p/c p/d=half")
+    _ = scan_after(0)
+    write("p/d")
+    _ = scan_after(1)
+    expect on_drive() == "" and on_shelves() == "p/a p/b p/c p/d"
+    expect output("history club").count("A stale copy") == 1
+  })
+}
+
+// Lists the names in order. A power cut in the middle of a rename can leave a file under both of
+// its names, so after one, each counts once.
+fn sorted_names(names: Str, had_power_cut: Bool) -> Text {
+  var files = names.words().filter(name => not name.ends_with("/")).sorted()
+  if had_power_cut { files.dedup() }
+  files.join(" ")
+}
+
+test "whatever fails, no file is lost, and the next scan finishes the work" with scenarios {
+  set_time_limit(240s)
+  with_flood(() => {
+    write("p/new")
+    simulate(() => { _ = run_command("scan club") })
+    had_power_cut = current_failure() is some(:power_loss(_))
+    expect sorted_names("{on_drive()} {on_shelves()}", had_power_cut) == "p/a p/b p/new p/q/c"
+
+    _ = scan_after(0)
+    main_host().power_loss()
+    expect on_drive() == "p/ p/new" and sorted_names(on_shelves(), had_power_cut) == "p/a p/b p/q/c"
+
+    moves = on_shelves().words().count()
+    expect output("history club").contains("1 added, {moves} came back, {moves} set aside\n")
+  })
+}
+
+test "a file that's saved at any moment of a scan stays on the drive" with scenarios {
+  with_flood(() => {
+    operation = each(1..=300)
+    (_, save) = sim.pause_at_file_operation(
+      operation,
+      1m,
+      () => run_command("scan club"),
+      _ => write("p/a=edited"),
+    )
+
+    if operation == 300 { expect save is none }  // So no operation was left out.
+    if save is none { return }
+
+    expect read_file("club/p/a") == "edited" and not on_shelves().contains("edited")
+    _ = scan_after(0)
+    expect read_file("club/p/a") == "edited"
   })
 }

@@ -4,11 +4,20 @@ import zone { Zone }
 import ./history { Flood, History }
 import ./timelines { Timeline }
 
+// What a command has to say. `problems` are what it had to leave undone, and `local` is for dates.
+pub data Outcome { local: Zone, output: Text = "", problems: List<Text> = [] }
+
 // Members choose the names, and one could hold a line break or a terminal's escape.
 pub fn shown(path: Str) -> Text { printf.replace_control_chars(path) }
 
 // How many files some records changed.
-data Tally { added: Int = 0, edited: Int = 0, removed: Int = 0, came_back: Int = 0 }
+data Tally {
+  added: Int = 0,
+  edited: Int = 0,
+  removed: Int = 0,
+  came_back: Int = 0,
+  set_aside: Int = 0,
+}
 
 fn Tally.text(self) -> Text {
   counts = [
@@ -16,6 +25,7 @@ fn Tally.text(self) -> Text {
     (@edited, "edited"),
     (@removed, "removed"),
     (@came_back, "came back"),
+    (@set_aside, "set aside"),
   ]
   counts.filter(((count, _)) => count > 0).map(((count, label)) => "{count} {label}").join(", ")
 }
@@ -34,8 +44,11 @@ fn tallies<Group: Key + Copy>(past: History, groups: [Group]) -> Map<Group, Tall
         :moved_back | :revived(_) | :rolled_back => tally.came_back += 1
       }
 
-      if stay.end is some(end) and end.cause == :removed {
-        by_group[groups[end.record]].removed += 1
+      end = stay.end else continue
+      match end.cause {
+        :removed => by_group[groups[end.record]].removed += 1
+        :set_aside => by_group[groups[end.record]].set_aside += 1
+        :replaced => {}
       }
     }
   }
@@ -113,6 +126,14 @@ pub fn findings(past: History, floods: [Flood], gap: Duration, local: Zone) -> T
   }
 
   floods.map(flood => flood_heading(past, flood, local)).join("") + lines.sorted().join("")
+}
+
+// Names a file that's due, and says when it had been discarded.
+pub fn due_line(label: Str, past: History, path: Str, local: Zone) -> Text {
+  some(:revived(removal)) = past.current(path)?.arrival else panic("only a revived file is due")
+  end = past.timelines[path].stays[removal].end else panic("that stay ended in a removal")
+  how = if end.moved_to is some(to) { "moved to {shown(to)}" } else { "deleted" }
+  "{label}: {shown(path)} ({how} on {day(local, past.dates[end.record])})\n"
 }
 
 // If the current contents overwrote others, returns when those had arrived.

@@ -1,0 +1,113 @@
+// Sets aside what's due. The flood is recorded before anything moves, and the moves afterward, so
+// whatever a crash leaves on a shelf is still due, and `recover` finds it.
+import io
+import ./archive { Archive }
+import ./history { Change, History, parent }
+import ./report { Outcome, shown }
+import ./shelves { Mover }
+
+pub fn due_files(past: History) -> List<Text> { due_paths(past, are_files: true) }
+
+fn due_paths(past: History, are_files: Bool) -> List<Text> {
+  var paths = List<Text>()
+  for path, timeline in past.timelines {
+    if timeline.is_due() and timeline.current()?.entry.is_file() == are_files { paths.push(path) }
+  }
+
+  paths.sort()
+  paths
+}
+
+// Finishes the moves of a run that was interrupted. This has to come before a scan, which would
+// take those files for deleted.
+pub fn recover(edit store: Archive, edit outcome: Outcome) {
+  var changes = List<Change>()
+  for path in due_files(store.past) {
+    if settle(store, path, edit outcome) {
+      // The run may have ended before its syncs.
+      stay = store.past.current(path) else panic("a file that's due is there")
+      store.drive.sync(parent("{shelves.shelf_name(store.past, stay.record)}/{path}"))
+      sync_parent(store.drive, path)
+      changes.push(Change { path, event: :set_aside })
+    }
+  }
+
+  for folder in due_paths(store.past, are_files: false) { sync_parent(store.drive, folder) }
+  store.commit(changes)
+}
+
+fn sync_parent(drive: io.Folder, path: Str) {
+  // Members may have replaced or closed that folder since, which mustn't stop every later scan.
+  drive.sync(parent(path)) catch io.Error { reason: :link | :not_folder | :denied, .. } {}
+}
+
+pub fn sweep(edit store: Archive, edit outcome: Outcome) {
+  var mover = Mover(), changes = List<Change>()
+  for path in due_files(store.past) {
+    _ = mover.move_out(store.drive, store.past, path) catch e {
+      outcome.problems.push("couldn't set {shown(path)} aside: {e.reason}")
+    }
+
+    if settle(store, path, edit outcome) {
+      changes.push(Change { path, event: :set_aside })
+    } else {
+      outcome.output.add("waiting: {shown(path)} (the next scan looks at it again)\n")
+    }
+  }
+
+  store.commit(changes)
+  remove_emptied_folders(edit store, edit outcome)
+}
+
+// Returns whether a due file is on its shelf, and is to stay there. Somebody may have opened or
+// saved it in the instant before it moved, and then it goes back.
+fn settle(store: Archive, path: Str, edit outcome: Outcome) -> Bool {
+  claim if succeeds and result {
+    store.past.current(path) is some(stay)
+      and shelves.is_idle_with(_, _, stay.entry.contents) returned true
+  }
+
+  stay = store.past.current(path) else panic("a file that's due is there")
+  shelf = shelves.shelf_name(store.past, stay.record)
+  if not store.drive.exists("{shelf}/{path}") { return false }
+
+  // If it can't be read, it isn't known to be the stale file.
+  if shelves.is_idle_with(store.drive, "{shelf}/{path}", stay.entry.contents) catch _ { false } {
+    outcome.output.add(report.due_line("set aside", store.past, path, outcome.local))
+    return true
+  }
+
+  var mover = Mover()
+  mover.move_back(store.drive, shelf, path, path) catch io.Error { reason: :exists, .. } {
+    beside = "{path}.rescued-{store.past.dates.size}"
+    mover.move_back(store.drive, shelf, path, beside)
+    outcome.problems.push(
+      "{shown(path)} was saved twice as it moved. One version is {shown(beside)}"
+    )
+  }
+
+  false
+}
+
+// Removes each revived folder that has nothing left in it. Any other is in use, and is spared.
+fn remove_emptied_folders(edit store: Archive, edit outcome: Outcome) {
+  // A folder has to wait for what's still due in it.
+  var waiting = Set.of(due_files(store.past).map(path => copy parent(path)))
+  var changes = List<Change>()
+  for folder in reverse due_paths(store.past, are_files: false) {
+    if waiting.has(folder) {
+      waiting.add(parent(folder))
+      continue
+    }
+
+    was_removed = store.drive.remove_folder_if_empty(folder) catch e {
+      outcome.problems.push("couldn't remove the folder {shown(folder)}: {e.reason}")
+      waiting.add(parent(folder))
+      continue
+    }
+
+    changes.push(Change { path: folder, event: if was_removed { :set_aside } else { :spared } })
+  }
+
+  store.commit(changes)
+}
