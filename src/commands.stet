@@ -3,7 +3,9 @@ import io
 import ./archive { Archive }
 import ./floods { Policy }
 import ./history { Record }
+import ./marks
 import ./report { Outcome, shown }
+import ./shelves
 import ./survey
 import ./sweep
 
@@ -41,6 +43,36 @@ fn take_inventory(store: Archive, edit outcome: Outcome) -> Record {
   }
 
   Record { date, changes: store.past.changes_in(found.listing) }
+}
+
+// Marks nothing unless every path is understood.
+pub fn keep(top: Path, typed_paths: [Text], edit outcome: Outcome) {
+  var store = Archive.open(io.Folder.open_to_edit(top))
+  sweep.recover(edit store, edit outcome)
+
+  real_top = io.real_path(top)
+  var files = Set<Text>()
+  for typed in typed_paths {
+    path = marks.path_on_drive(typed, real_top) else fail marks.NothingToKeep { path: typed }
+    meant = marks.files_meant(store, path)
+    if meant.is_empty() { fail marks.NothingToKeep { path: typed } }
+    files.extend(meant)
+  }
+
+  marks.keep(edit store, files, edit outcome)
+}
+
+pub fn list(top: Path, edit outcome: Outcome) {
+  store = Archive.open(io.Folder.open_to_edit(top))
+  var lines = List<Text>()
+  for path, timeline in store.past.timelines {
+    if timeline.is_marked { lines.push("marked: {shown(path)}\n") }
+    for shelf in shelves.holding(store.drive, store.past, path) {
+      lines.push("set aside: {shown(path)} (in {shelf})\n")
+    }
+  }
+
+  outcome.output.add(lines.sorted().join(""))
 }
 
 pub fn show_history(top: Path, edit outcome: Outcome) {

@@ -9,6 +9,7 @@ pub type Event =
   | removed
   | set_aside  // For a folder, it was empty and this program removed it.
   | spared     // A folder that came with a flood stays, since it isn't empty.
+  | marked     // as restored on purpose
 
 // Paths are relative to the top of the drive, as in plans/yard.pdf.
 pub data Change { path: Text, event: Event }
@@ -107,6 +108,7 @@ pub fn History.add(edit self, record: Record) {
       }
       :set_aside => timeline.close(End { record: number, cause: :set_aside })
       :spared => timeline.set_flooded(false)
+      :marked => timeline.mark()
     }
   }
 

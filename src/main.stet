@@ -12,10 +12,13 @@ import ./report { Outcome }
 
 // Sets aside the discarded files that a stale copy brings back to a shared drive.
 type Command =
-  | init(drive: cli.File)        // take the first inventory
-  | scan(drive: cli.File, Scan)  // take an inventory, and clear up floods
-  | history(drive: cli.File)     // list the changes, day by day
+  | init(drive: cli.File)                // take the first inventory
+  | scan(drive: cli.File, Scan)          // take an inventory, and clear up floods
+  | keep(drive: cli.File, paths: Paths)  // mark files as restored on purpose, and put them back
+  | list(drive: cli.File)                // list what's set aside or marked
+  | history(drive: cli.File)             // list the changes, day by day
 
+type Paths = List<Text> where it.size > 0
 type FileCount = Int where it >= 1
 type Gap = Duration where it >= 0s, "can't be negative"
 
@@ -48,6 +51,9 @@ fn run(command: Command) -> u8 {
       policy = Policy { min_files: options.min_files, gap: options.gap }
       perform((edit outcome) => commands.scan(drive.path(), policy, edit outcome))
     }
+    :keep(drive, paths) =>
+      perform((edit outcome) => commands.keep(drive.path(), paths, edit outcome))
+    :list(drive) => perform((edit outcome) => commands.list(drive.path(), edit outcome))
     :history(drive) => perform((edit outcome) => commands.show_history(drive.path(), edit outcome))
   }
 }

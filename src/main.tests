@@ -1,9 +1,10 @@
 // These tests run the real main on a simulated machine, whose drive is the folder club.
+import file_details
 import io
 import sim
 import server/scenarios {
-  CommandResult, check_all_or_nothing, current_failure, main_host, read_file, read_file_bytes,
-  remove_file, run_command, wait, write_file,
+  CommandResult, check_all_or_nothing, check_concurrent, current_failure, main_host, read_file,
+  read_file_bytes, remove_file, run_command, wait, write_file,
 }
 
 // Runs a scene on a drive that has these files, and a first inventory of them.
@@ -285,4 +286,121 @@ test "a file that's saved at any moment of a scan stays on the drive" with scena
     _ = scan_after(0)
     expect read_file("club/p/a") == "edited"
   })
+}
+
+test "a marked file is put back, and is never questioned again" with scenarios {
+  with_flood(() => {
+    _ = scan_after(0)
+    expect output("keep club p/a") == "marked: p/a\nput back: p/a\n"
+    expect output("list club") == """
+      marked: p/a
+      set aside: p/b (in .cameback/set-aside/2027-03-03-2)
+      set aside: p/q/c (in .cameback/set-aside/2027-03-03-2)
+
+      """
+
+    expect not scan_after(0).contains("p/a") and on_drive() == "p/ p/a"
+
+    // Not even after it's deleted again, and comes back in another flood.
+    remove("p/a")
+    _ = scan_after(1)
+    write("p/a p/b p/q/c")
+    wait(24h)
+    expect not output("scan club --min-files 1").contains("p/a") and on_drive() == "p/ p/a"
+  })
+}
+
+test "a restored folder can be marked before the scan or after it" with scenarios {
+  with_flood(() => {
+    write("p/new")
+    if each(true, false) { _ = scan_after(0) }
+    _ = output("keep club p/")
+    expect not scan_after(1).contains("set aside")
+    expect on_drive() == "p/ p/a p/b p/new p/q/ p/q/c"
+    expect output("list club") == "marked: p/a\nmarked: p/b\nmarked: p/q/c\n"
+  })
+}
+
+test "a file can be marked before it's restored, and then doesn't count toward a flood"
+    with scenarios {
+  with_drive("a b c", () => {
+    remove("a b c")
+    _ = scan_after(1)
+    expect output("keep club a") == "marked: a\n"
+    write("a b c")
+    expect not scan_after(1).contains("A stale copy") and on_drive() == "a b c"
+  })
+}
+
+test "putting a file back doesn't overwrite new work" with scenarios {
+  with_flood(() => {
+    _ = scan_after(0)
+    write("p/a=new")
+    expect output("keep club p/a")
+      == "marked: p/a\nstill aside: .cameback/set-aside/2027-03-03-2/p/a (its path is in use)\n"
+    expect on_drive() == "p/ p/a=new" and on_shelves() == "p/a p/b p/q/c"
+  })
+}
+
+test "a folder that's made again has its old owner and mode" with scenarios {
+  with_flood(() => {
+    main_host().run_function(() => {
+      file_details.chown("club/p/q", 1001, 50) catch e { panic("{e}") }
+      file_details.chmod("club/p/q", 0o2770) catch e { panic("{e}") }
+    })
+
+    _ = scan_after(0)
+    _ = output("keep club p")
+    made = main_host().run_function(() => file_details.metadata("club/p/q", false) catch _ { none })
+    expect made?.user == 1001 and made?.group == 50 and made?.mode == 0o2770
+  })
+}
+
+test "one path that isn't understood stops keep" with scenarios {
+  with_flood(() => {
+    _ = scan_after(0)
+    wrong = each("p/typo", "../p/a", "/elsewhere")
+    expect run_command("keep club p/a {wrong}") == refusal(
+      "{wrong} is neither a file that the drive has had, nor a folder with files that came back."
+        + " Paths start at the top of the drive"
+    )
+
+    expect on_drive() == "" and not output("list club").contains("marked")
+  })
+}
+
+test "an old copy of the program's own folder doesn't undo a mark" with scenarios {
+  with_flood(() => {
+    paths = [0, 1].map(number => "club/.cameback/history/0000000{number}")
+    copies = paths.map(path => read_file_bytes(path) else panic("it was saved"))
+    _ = output("keep club p")
+    for at, path in paths { write_file(path, copies[at]) }
+    _ = scan_after(0)
+    expect on_drive() == "p/ p/a p/b p/q/ p/q/c"
+  })
+}
+
+test "whatever fails in a scan or in keep, keep brings everything back" with scenarios {
+  set_time_limit(240s)
+  with_flood(() => {
+    if each(true, false) {
+      simulate(() => { _ = run_command("scan club") })
+    } else {
+      _ = scan_after(0)
+      simulate(() => { _ = run_command("keep club p") })
+    }
+
+    _ = output("keep club p")
+    main_host().power_loss()
+    _ = scan_after(0)
+    expect on_drive() == "p/ p/a p/b p/q/ p/q/c"
+  })
+}
+
+test "a scan and another command at once act as if one ran after the other" with scenarios {
+  set_time_limit(240s)
+  (first, second) =
+    each(("scan club", "scan club"), ("scan club", "keep club p/a"), ("keep club p/a", "scan club"))
+
+  with_flood(() => check_concurrent(first, second, reads: ["list club", "history club"]))
 }

@@ -16,6 +16,25 @@ pub fn shelf_name(past: History, record: Size) -> Text {
   "{top}/{time.date(past.dates[record])}-{record}"
 }
 
+// Lists the shelves that still have a copy of `path`, oldest first.
+pub fn holding(drive: io.Folder, past: History, path: Str) -> List<Text> {
+  timeline = past.timelines.get(path) else return []
+  var names = List<Text>()
+  for stay in timeline.stays {
+    if not (stay.entry.is_file() and stay.ended_by(:set_aside)) { continue }
+    shelf = shelf_name(past, stay.record)
+    if drive.exists("{shelf}/{path}") { names.push(shelf) }
+  }
+
+  names
+}
+
+// Makes a move to or from `path` durable, in case the run that made it ended before its syncs.
+pub fn sync_parent(drive: io.Folder, path: Str) {
+  // Members may have replaced or closed that folder since, which mustn't stop every later run.
+  drive.sync(parent(path)) catch io.Error { reason: :link | :not_folder | :denied, .. } {}
+}
+
 // Remembers the folders that it has made, since each takes a sync.
 pub type Mover { ready: Set<Text> = Set() }
 

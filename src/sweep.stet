@@ -24,21 +24,15 @@ pub fn recover(edit store: Archive, edit outcome: Outcome) {
   var changes = List<Change>()
   for path in due_files(store.past) {
     if settle(store, path, edit outcome) {
-      // The run may have ended before its syncs.
       stay = store.past.current(path) else panic("a file that's due is there")
-      store.drive.sync(parent("{shelves.shelf_name(store.past, stay.record)}/{path}"))
-      sync_parent(store.drive, path)
+      shelves.sync_parent(store.drive, "{shelves.shelf_name(store.past, stay.record)}/{path}")
+      shelves.sync_parent(store.drive, path)
       changes.push(Change { path, event: :set_aside })
     }
   }
 
-  for folder in due_paths(store.past, are_files: false) { sync_parent(store.drive, folder) }
+  for folder in due_paths(store.past, are_files: false) { shelves.sync_parent(store.drive, folder) }
   store.commit(changes)
-}
-
-fn sync_parent(drive: io.Folder, path: Str) {
-  // Members may have replaced or closed that folder since, which mustn't stop every later scan.
-  drive.sync(parent(path)) catch io.Error { reason: :link | :not_folder | :denied, .. } {}
 }
 
 pub fn sweep(edit store: Archive, edit outcome: Outcome) {

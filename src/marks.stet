@@ -1,0 +1,83 @@
+// Marks files as restored on purpose, and puts back any that were set aside.
+import io
+import ./archive { Archive }
+import ./history { Change, is_within_any }
+import ./report { Outcome, shown }
+import ./shelves { Mover }
+import ./timelines { Timeline }
+
+pub data NothingToKeep { path: Text }
+
+pub NothingToKeep is Shown {
+  fn text(self) -> Text {
+    "{shown(@path)} is neither a file that the drive has had, nor a folder with files that came back."
+      + " Paths start at the top of the drive"
+  }
+}
+
+// Spells a path as the history does. `real_top` is the drive's absolute path.
+pub fn path_on_drive(typed: Str, real_top: Str) -> Text? {
+  names = names_in(typed)
+  top = if typed.starts_with("/") { names_in(real_top) } else { [] }
+  if typed.is_empty() or names.has("..") or names.first_items(top.size) != top[..] { return none }
+  names[top.size..].join("/")
+}
+
+fn names_in(path: Str) -> List<Str> { path.split('/').filter(name => name != "" and name != ".") }
+
+// Returns the files that `path` stands for. For a folder, those are only the ones in question, so
+// that the rest of it is still protected from floods.
+pub fn files_meant(store: Archive, path: Str) -> List<Text> {
+  kind = store.drive.stat(path)?.kind
+  if kind == :file { return [path] }
+
+  tops = Set.of([copy path])
+  var files = List<Text>()
+  for known, timeline in store.past.timelines {
+    if is_within_any(known, tops) and is_in_question(store, known, timeline) { files.push(known) }
+  }
+
+  // A file can be marked before it's restored.
+  was_file = store.past.timelines.get(path)?.stays.any(stay => stay.entry.is_file()) else false
+  if files.is_empty() and kind is none and was_file { return [path] }
+
+  files.sorted()
+}
+
+// Whether the file has been set aside, or is back after a removal, even if no scan has seen it yet.
+fn is_in_question(store: Archive, path: Str, timeline: Timeline) -> Bool {
+  if not timeline.stays.any(stay => stay.ended_by(:removed)) { return false }
+
+  kind = store.drive.stat(path)?.kind catch io.Error { reason: :link, .. } { return false }
+  kind == :file
+    or (timeline.stays.last()?.ended_by(:set_aside) == true
+      and not shelves.holding(store.drive, store.past, path).is_empty())
+}
+
+// The marks are saved first, so that no scan can take a file that's been put back for a flood.
+pub fn keep(edit store: Archive, files: Set<Text>, edit outcome: Outcome) {
+  unmarked = files.filter(path => store.past.timelines.get(path)?.is_marked != true)
+  store.commit(unmarked.keys().map(path => Change { path, event: :marked }))
+
+  var mover = Mover()
+  for path in files {
+    outcome.output.add("marked: {shown(path)}\n")
+    holding = shelves.holding(store.drive, store.past, path)
+    shelf = holding.last() else {
+      shelves.sync_parent(store.drive, path)
+      continue
+    }
+
+    mover.move_back(store.drive, shelf, path, path) catch e {
+      if e.reason is :exists {
+        outcome.output.add("still aside: {shelf}/{shown(path)} (its path is in use)\n")
+      } else {
+        outcome.problems.push("couldn't put {shown(path)} back: {e.reason}")
+      }
+
+      continue
+    }
+
+    outcome.output.add("put back: {shown(path)}\n")
+  }
+}
