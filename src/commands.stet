@@ -21,18 +21,35 @@ pub fn scan(top: Path, policy: Policy, edit outcome: Outcome) {
   var store = Archive.open(io.Folder.open_to_edit(top))
   first = store.past.dates.size
   sweep.recover(edit store, edit outcome)
-
-  var record = take_inventory(store, edit outcome)
-  if not record.changes.is_empty() {
-    store.past.add(record)
-    record.floods = floods.find(store.past, policy)
-    for flood in record.floods { store.past.add_flood(flood) }
-    store.save(record)
-    outcome.output.add(report.findings(store.past, record.floods, policy.gap, outcome.local))
-  }
-
+  if examine(edit store, policy, edit outcome) is some(record) { store.save(record) }
   sweep.sweep(edit store, edit outcome)
   outcome.output.add(report.scan_summary(store.past, first))
+}
+
+// Says what a scan would do.
+pub fn preview(top: Path, policy: Policy, edit outcome: Outcome) {
+  claim never uses files except [files.read, io.Folder.open_to_edit, io.Folder.lock, io.Folder.sync]
+
+  var store = Archive.open(io.Folder.open_to_edit(top))
+  first = store.past.dates.size
+  _ = examine(edit store, policy, edit outcome)
+  for path in sweep.due_files(store.past) {
+    outcome.output.add(report.due_line("would set aside", store.past, path, outcome.local))
+  }
+
+  outcome.output.add(report.scan_summary(store.past, first))
+}
+
+// If the drive has changed, adds a record to the history in memory, and returns it to be saved.
+fn examine(edit store: Archive, policy: Policy, edit outcome: Outcome) -> Record? {
+  var record = take_inventory(store, edit outcome)
+  if record.changes.is_empty() { return none }
+
+  store.past.add(record)
+  record.floods = floods.find(store.past, policy)
+  for flood in record.floods { store.past.add_flood(flood) }
+  outcome.output.add(report.findings(store.past, record.floods, policy.gap, outcome.local))
+  record
 }
 
 fn take_inventory(store: Archive, edit outcome: Outcome) -> Record {

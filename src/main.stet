@@ -26,12 +26,13 @@ const default_min_files = 3
 const default_gap = 30m
 
 data Scan {
+  dry_run: Bool,                             // only say what would be set aside
   min_files: FileCount = default_min_files,  // how many files have to come back to make a flood
   gap: Gap = default_gap,                    // the longest pause between two files of a flood
 }
 
 Command is cli.Cli
-Scan is cli.Cli
+Scan is cli.Cli { dry_run as "-n --dry-run" }
 
 fn complain(message: Str) -> u8 { io.report(1, "cameback: {system.unquoted_line(message)}") }
 
@@ -49,7 +50,11 @@ fn run(command: Command) -> u8 {
     :init(drive) => perform((edit outcome) => commands.init(drive.path(), edit outcome))
     :scan(drive, options) => {
       policy = Policy { min_files: options.min_files, gap: options.gap }
-      perform((edit outcome) => commands.scan(drive.path(), policy, edit outcome))
+      if options.dry_run {
+        perform((edit outcome) => commands.preview(drive.path(), policy, edit outcome))
+      } else {
+        perform((edit outcome) => commands.scan(drive.path(), policy, edit outcome))
+      }
     }
     :keep(drive, paths) =>
       perform((edit outcome) => commands.keep(drive.path(), paths, edit outcome))

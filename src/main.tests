@@ -404,3 +404,14 @@ test "a scan and another command at once act as if one ran after the other" with
 
   with_flood(() => check_concurrent(first, second, reads: ["list club", "history club"]))
 }
+
+test "a dry run says what the scan then does, and changes nothing" with scenarios {
+  with_flood(() => {
+    before = (on_drive(), output("history club"))
+    preview = output("scan club --dry-run")
+    expect (on_drive(), output("history club")) == before
+    expect preview.count("would set aside: ") == 3
+    expect scan_after(0)
+      == preview.replace("would ", "").replace("came back.", "came back, 3 set aside.")
+  })
+}
