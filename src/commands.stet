@@ -14,7 +14,7 @@ pub fn init(top: Path, edit outcome: Outcome) {
   record = take_inventory(store, edit outcome)
   store.past.add(record)
   store.save(record)
-  outcome.output.add(report.scan_summary(store.past, 0))
+  outcome.summary = report.scan_summary(store.past, 0)
 }
 
 pub fn scan(top: Path, policy: Policy, edit outcome: Outcome) {
@@ -23,8 +23,11 @@ pub fn scan(top: Path, policy: Policy, edit outcome: Outcome) {
   sweep.recover(edit store, edit outcome)
   if examine(edit store, policy, edit outcome) is some(record) { store.save(record) }
   sweep.sweep(edit store, edit outcome)
-  outcome.output.add(report.scan_summary(store.past, first))
+  outcome.summary = report.scan_summary(store.past, first)
 }
+
+// Fails unless the drive has a history that can be used.
+pub fn check_drive(top: Path) { _store = Archive.open(io.Folder.open_to_edit(top)) }
 
 // Says what a scan would do.
 pub fn preview(top: Path, policy: Policy, edit outcome: Outcome) {
@@ -37,7 +40,7 @@ pub fn preview(top: Path, policy: Policy, edit outcome: Outcome) {
     outcome.output.add(report.due_line("would set aside", store.past, path, outcome.local))
   }
 
-  outcome.output.add(report.scan_summary(store.past, first))
+  outcome.summary = report.scan_summary(store.past, first)
 }
 
 // If the drive has changed, adds a record to the history in memory, and returns it to be saved.

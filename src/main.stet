@@ -9,11 +9,13 @@ import zone
 import ./commands
 import ./floods { Policy }
 import ./report { Outcome }
+import ./watching { Watcher }
 
 // Sets aside the discarded files that a stale copy brings back to a shared drive.
 type Command =
   | init(drive: cli.File)                // take the first inventory
   | scan(drive: cli.File, Scan)          // take an inventory, and clear up floods
+  | watch(drive: cli.File, Watch)        // keep running, and scan after each change
   | keep(drive: cli.File, paths: Paths)  // mark files as restored on purpose, and put them back
   | list(drive: cli.File)                // list what's set aside or marked
   | history(drive: cli.File)             // list the changes, day by day
@@ -21,6 +23,7 @@ type Command =
 type Paths = List<Text> where it.size > 0
 type FileCount = Int where it >= 1
 type Gap = Duration where it >= 0s, "can't be negative"
+type Lull = Duration where it > 0s, "has to be more than 0s"
 
 const default_min_files = 3
 const default_gap = 30m
@@ -31,7 +34,14 @@ data Scan {
   gap: Gap = default_gap,                    // the longest pause between two files of a flood
 }
 
+data Watch {
+  quiet: Lull = 1m,  // how long the drive has to be left alone before a scan
+  min_files: FileCount = default_min_files,  // how many files have to come back to make a flood
+  gap: Gap = default_gap,  // the longest pause between two files of a flood
+}
+
 Command is cli.Cli
+Watch is cli.Cli
 Scan is cli.Cli { dry_run as "-n --dry-run" }
 
 fn complain(message: Str) -> u8 { io.report(1, "cameback: {system.unquoted_line(message)}") }
@@ -40,9 +50,25 @@ fn complain(message: Str) -> u8 { io.report(1, "cameback: {system.unquoted_line(
 fn perform<E: Shown>(command: fn(edit Outcome) fails E) -> u8 {
   var outcome = Outcome { local: zone.local(system.time_zone()) }
   command(edit outcome) catch e { outcome.problems.push("{e}") }
-  io.write_stdout(outcome.output)
+  io.write_stdout(outcome.output + outcome.summary)
   for problem in outcome.problems { _ = complain(problem) }
   if outcome.problems.is_empty() { 0 } else { 1 }
+}
+
+// Runs until it's killed, which is safe at any moment. A scan that fails, as on a full disk, is
+// reported, and the next one tries again.
+fn watch(top: Path, options: Watch) -> u8 {
+  policy = Policy { min_files: options.min_files, gap: options.gap }
+  commands.check_drive(top)
+  var watcher = Watcher(top, options.quiet)
+  loop {
+    _ = perform((edit outcome) => {
+      commands.scan(top, policy, edit outcome)
+      outcome.summary = ""  // Everyday work would fill the log.
+    })
+
+    watcher.wait()
+  }
 }
 
 fn run(command: Command) -> u8 {
@@ -56,6 +82,7 @@ fn run(command: Command) -> u8 {
         perform((edit outcome) => commands.scan(drive.path(), policy, edit outcome))
       }
     }
+    :watch(drive, options) => watch(drive.path(), options)
     :keep(drive, paths) =>
       perform((edit outcome) => commands.keep(drive.path(), paths, edit outcome))
     :list(drive) => perform((edit outcome) => commands.list(drive.path(), edit outcome))

@@ -4,7 +4,7 @@ import io
 import sim
 import server/scenarios {
   CommandResult, check_all_or_nothing, check_concurrent, current_failure, main_host, read_file,
-  read_file_bytes, remove_file, run_command, wait, write_file,
+  read_file_bytes, remove_file, run_command, start_command, wait, write_file,
 }
 
 // Runs a scene on a drive that has these files, and a first inventory of them.
@@ -413,5 +413,68 @@ test "a dry run says what the scan then does, and changes nothing" with scenario
     expect preview.count("would set aside: ") == 3
     expect scan_after(0)
       == preview.replace("would ", "").replace("came back.", "came back, 3 set aside.")
+  })
+}
+
+test "watch notices a deletion, and clears up a flood once the copy is over" with scenarios {
+  with_drive("p/a p/b p/c p/d", () => {
+    watcher = start_command("watch club")
+    wait(1s)
+    remove_folder("p")
+    wait(2m)
+    for path in ["p/a", "p/b", "p/c", "p/d", "p/new"] {
+      write(path)
+      wait(40s)
+    }
+
+    expect on_shelves() == "" and watcher.stdout() == ""
+    wait(5m)
+    expect on_drive() == "p/ p/new" and on_shelves() == "p/a p/b p/c p/d"
+    expect watcher.stdout().count("A stale copy brought back 4 files") == 1
+
+    // Other commands work beside it.
+    _ = output("keep club p")
+    wait(5m)
+    expect on_drive() == "p/ p/a p/b p/c p/d p/new" and watcher.stderr() == ""
+    watcher.signal(:term)
+    expect watcher.wait_for_exit(1s) == 143
+  })
+}
+
+test "watch scans a drive that's never quiet" with scenarios {
+  with_drive("a", () => {
+    _ = start_command("watch club --quiet 10m")
+    wait(1s)
+    remove("a")
+    for turn in 0..13 {
+      write("log={turn}")
+      wait(5m)
+    }
+
+    expect output("history club").contains("1 removed")
+  })
+}
+
+test "watch outlasts a full disk" with scenarios {
+  with_flood(() => {
+    main_host().edit_disk(disk => disk.free_bytes = 0)
+    watcher = start_command("watch club")
+    wait(5m)
+    expect watcher.stderr().contains("full") and on_shelves() == ""
+    main_host().edit_disk(disk => disk.free_bytes = 1_000_000)
+    wait(1h)
+    expect on_shelves() == "p/a p/b p/q/c"
+  })
+}
+
+test "watch ends if the drive has no history, or goes away" with scenarios {
+  with_drive("a", () => {
+    write_file("other/a", "a")
+    expect run_command("watch other").exit_code == 1
+
+    watcher = start_command("watch club")
+    wait(1s)
+    main_host().run_function(() => io.rename("club", "moved") catch e { panic("{e}") })
+    expect watcher.wait_for_exit(5m) == 1
   })
 }

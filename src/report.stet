@@ -5,7 +5,7 @@ import ./history { Flood, History }
 import ./timelines { Timeline }
 
 // What a command has to say. `problems` are what it had to leave undone, and `local` is for dates.
-pub data Outcome { local: Zone, output: Text = "", problems: List<Text> = [] }
+pub data Outcome { local: Zone, output: Text = "", summary: Text = "", problems: List<Text> = [] }
 
 // Members choose the names, and one could hold a line break or a terminal's escape.
 pub fn shown(path: Str) -> Text { printf.replace_control_chars(path) }
