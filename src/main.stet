@@ -3,13 +3,32 @@
 // Keeps dated inventories of a shared drive, and sets aside the discarded files that a stale copy
 // brings back.
 import cli
+import file_details
 import io
 import system
 import zone
 import ./commands
 import ./floods { Policy }
 import ./report { Outcome }
+import ./shelves
 import ./watching { Watcher }
+
+// None of these calls deletes a file, or changes what one holds.
+claim never uses files except [
+  files.read,
+  io.Folder.open_to_edit,
+  io.Folder.lock,
+  io.Folder.sync,
+  io.Folder.make_folders,
+  io.Folder.save_new,
+  io.Folder.rename_new,
+  io.Folder.remove_folder_if_empty,
+  file_details.copy_permissions,
+  file_details.set_metadata,
+]
+
+// So the claims of `move_out` cover every file that leaves its place.
+claim never uses io.Folder.rename_new except [shelves.Mover.move_out, shelves.Mover.move_back]
 
 // Sets aside the discarded files that a stale copy brings back to a shared drive.
 type Command =

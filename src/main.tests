@@ -478,3 +478,79 @@ test "watch ends if the drive has no history, or goes away" with scenarios {
     expect watcher.wait_for_exit(5m) == 1
   })
 }
+
+test "an edit that a crash left on a shelf goes back, beside any newer file" with scenarios {
+  with_flood(() => {
+    // This scan records the flood, and can't move anything.
+    main_host().edit_disk(disk => disk.denied.push("club/.cameback/set-aside"))
+    expect run_command("scan club").exit_code == 1
+    main_host().edit_disk(disk => disk.denied.clear())
+
+    remove("p/a")
+    write(".cameback/set-aside/2027-03-03-2/p/a=edited")
+    if each(true, false) {
+      _ = scan_after(0)
+      expect on_drive() == "p/ p/a=edited"
+    } else {
+      write("p/a=newer")
+      expect run_command("scan club").stderr
+        == "cameback: p/a was saved twice as it moved. One version is p/a.rescued-3\n"
+      expect on_drive() == "p/ p/a=newer p/a.rescued-3=edited"
+    }
+
+    expect on_shelves() == "p/b p/q/c"
+  })
+}
+
+type Version = one | two | three
+
+// What the spec's rules say of one path, if every comeback is a flood.
+data Model {
+  there: Version? = none,
+  scanned: Version? = none,
+  in_use: Set<Version> = Set(),  // the versions since the last deletion
+  discarded: Set<Version> = Set(),
+  aside: List<Version> = [],
+  is_marked: Bool = false,
+}
+
+fn Model.scan(edit self) {
+  if @there is some(version) {
+    if @discarded.has(version) and not @is_marked {
+      @aside.push(version)
+      @there = none
+    } else {
+      @in_use.add(version)
+    }
+  } else if @scanned is not none {
+    @discarded.add_all(@in_use)
+    @in_use = Set()
+  }
+
+  @scanned = @there
+}
+
+test "the drive and the shelves match a simple model" (steps: [(Version?, Bool); 12], keep_at: u8)
+    with scenarios {
+  with_drive("a=one", () => {
+    var model = Model { there: :one }
+    model.scan()
+    for at, (saved, is_scanned) in steps {
+      if saved is some(version) { write("a={version.name}") } else { remove("a") }
+      model.there = saved
+      if at == keep_at % 24 {
+        _ = output("keep club a")
+        model.is_marked = true
+        if model.there is none { model.there = model.aside.pop() }
+      }
+
+      if is_scanned {
+        _ = output("scan club --min-files 1")
+        model.scan()
+      }
+
+      expect read_file("club/a") == model.there.map(version => version.name)
+      expect on_shelves() == model.aside.map(version => "a={version.name}").sorted().join(" ")
+    }
+  })
+}
