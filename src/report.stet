@@ -78,25 +78,34 @@ fn age(span: Duration) -> Text {
 expect [23h, 24h, 24h * 60, 24h * 61, 24h * 730, 24h * 731, 24h * 3470].map(age)
   == ["less than a day", "1 day", "60 days", "2 months", "23 months", "2.0 years", "9.5 years"]
 
+// `most` is none if the copy matches the first inventory, since nothing is known of the time
+// before.
+fn likely_age(least: Duration, most: Duration?) -> Text {
+  limit = most else {
+    return if least < 24h { "could be of any age" } else { "is probably at least {age(least)} old" }
+  }
+
+  if least < 24h <= limit { return "is probably up to {age(limit)} old" }
+  if age(least) == age(limit) { return "is probably {age(least)} old" }
+  "is probably {age(least)} to {age(limit)} old"
+}
+
+expect likely_age(1h, none) == "could be of any age"
+expect likely_age(48h, none) == "is probably at least 2 days old"
+expect likely_age(1h, 48h) == "is probably up to 2 days old"
+expect likely_age(48h, 50h) == "is probably 2 days old"
+
 fn flood_heading(past: History, flood: Flood, local: Zone) -> Text {
   likeness = flood.likeness
   (earliest, latest) = (past.dates[likeness.first], past.dates[likeness.last + 1])
-  (least, most) = (age(flood.began - latest), age(flood.began - earliest))
-
-  // Nothing is known of the time before the first inventory.
-  (since, likely_age) = if likeness.first == 0 {
-    ("{day(local, earliest)} or earlier", "{least} old, or older")
-  } else if least == most {
-    (day(local, earliest), "{least} old")
-  } else {
-    (day(local, earliest), "{least} to {most} old")
-  }
-
+  is_open_ended = likeness.first == 0
+  since = day(local, earliest) + if is_open_ended { " or earlier" } else { "" }
+  most = if is_open_ended { none } else { some(flood.began - earliest) }
   arrived = local.format("%Y-%m-%d at %H:%M", flood.began)
   "A stale copy brought back {likeness.total.with_noun("file", "files")} on {arrived}.\n"
     + "  It resembles the drive from {since} until {day(local, latest)}"
     + " ({likeness.matched} of {likeness.total} match).\n"
-    + "  The copy is probably {likely_age}.\n"
+    + "  The copy {likely_age(flood.began - latest, most)}.\n"
 }
 
 // Describes the floods in the latest record, and the files that it leaves where they are.
