@@ -16,7 +16,33 @@
 2. My new and edited files stay where I put them, even inside a folder that came back, and even if I
    save one while the program is at work.
 3. A file that I marked as restored on purpose is never questioned again.
-4. Nothing is destroyed. Whatever fails, and whenever the power goes, each file is either in its
+4. Nothing is destroyed. Whatever fails, and whenever the power goes, each file is in its
    place or set aside, from where I can have it back.
 5. What the program couldn't read isn't taken for deleted.
 6. The age that's reported is that of the past state that the batch resembles most.
+
+## Other rules
+- Only regular files and folders are inventoried. Links, pipes and other disks that are mounted in
+  the drive are left alone. Paths are compared byte for byte.
+- A file's arrival is the time at which the kernel last changed it, so a flood doesn't depend on when
+  scans run. A file that's restored within `--gap` of a flood is taken for part of it.
+- An older version that overwrites a file that was never removed isn't set aside, as that would leave
+  nothing there. It's reported as overwritten, and counts toward a flood and its date.
+- Marked files don't count toward a flood or its date.
+- A file was moved back if it has its old inode and time of creation, or if the same contents left
+  another path in the same scan. Empty files only qualify in the first way.
+- A file that was left in place isn't judged again by a later scan with other options, unless more
+  files come back within `--gap` of it.
+- A flood's file that's open for writing, or can't be moved, is tried again at each scan.
+- A folder that came back with a flood is removed if nothing is left in it. If `keep` has to make it
+  again, it gets its old mode and group, and under root its old owner.
+- `keep` on a folder marks only the files below it that are set aside, or are back after a removal.
+  On a file, it marks it even if it isn't back yet. It puts back the latest copy, if the path is free.
+- If a file is edited in the instant that it's moved, and its path is taken again before it can go
+  back, it returns as NAME.rescued-N.
+- A power cut during a move on a disk with no journal may leave the file in both places.
+- The copy's age is counted from the dates of scans, so it's only as exact as they are frequent.
+  Dates are shown in local time, but the folders in set-aside are named by UTC.
+- `watch` also scans at the start and at least once an hour. It leaves out the line of totals, goes on
+  after a scan that failed, and exits if the drive goes away.
+- Commands on one drive take turns. All of them refuse a `.cameback` that's damaged or another user's.
