@@ -51,7 +51,7 @@ aside took about a millisecond. NOTES.md has the finer rules.
 ## What's proved
 - A file is only moved aside if the history shows the same contents at that path before, and a
   removal since. So contents that are new to a path are never due to be set aside.
-- A path that the history shows as marked is never moved aside, and nothing in the rules takes a mark
+- A path that the history shows as marked is never moved aside, and no later record takes a mark
   away.
 - The program makes no call that deletes, overwrites or edits a file, and a dry run makes none that
   creates or moves one.

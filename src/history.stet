@@ -34,12 +34,27 @@ pub type History {
   pub readonly timelines: Map<Text, Timeline> = Map(),
   pub readonly floods: Map<Moment, Flood> = Map(),  // by when they began
 }
+  // No later record takes a mark away.
+  claim every method {
+    every path, timeline in old @timelines {
+      if timeline.is_marked { @timelines.get(path)?.is_marked == true }
+    }
+  }
 
 pub fn History.new() -> History { History {} }
 
 pub fn History.current(self, path: Str) -> read Stay? { (try @timelines.get(path)).current() }
 
 pub fn History.is_due(self, path: Str) -> Bool {
+  claim if result {
+    @timelines.get(path) is some(timeline)
+      and not timeline.is_marked
+      and timeline.stays.last() is some(now)
+      and any removal in 0..timeline.stays.size - 1 {
+        timelines.was_discarded(timeline.stays, now.entry.contents, removal)
+      }
+  }
+
   @timelines.get(path) is some(timeline) and timeline.is_due()
 }
 
