@@ -1,15 +1,5 @@
 # Notes
 
-## Open questions
-- **Does an earlier draft of a deleted file count as "removed from that path"?** A plan was edited
-  and later deleted, and the stale copy has the version from before the edit. We say yes, and set it
-  aside: it was at that path, it isn't new work, and its file was discarded.
-- **What tells a flood from an intentional restore that nobody marked?** The spec doesn't say. We go
-  by how many files came back together, and by whether they were copied or moved. So a whole folder
-  that's copied back from a backup counts as a flood until it's marked.
-- **Does a mark belong to the path or to the contents?** We say the path, for good. It outlasts edits
-  and later deletions, and doesn't follow a rename.
-
 ## Rules that must always hold
 1. A file is set aside only if the same contents were at that path before, and the file was then
    deleted or moved.
@@ -22,6 +12,11 @@
 6. The age that's reported is that of the past state that the batch resembles most.
 
 ## Other rules
+- An earlier draft of a deleted file counts as removed from that path.
+- Number and timing tell a flood from a restore that nobody marked. So a whole folder that's copied
+  back from a backup counts as a flood until it's marked.
+- A mark belongs to the path, for good. It outlasts edits and later deletions, and doesn't follow a
+  rename.
 - Only regular files and folders are inventoried. Links, pipes and other disks that are mounted in
   the drive are left alone. Paths are compared byte for byte.
 - A file's arrival is the time at which the kernel last changed it, so a flood doesn't depend on when
