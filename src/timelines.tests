@@ -60,6 +60,32 @@ test "a file that's moved back isn't a copy" {
   expect timeline.current()?.arrival == expected
 }
 
+fn file_with_inode(text: Str, inode: Int) -> Entry {
+  Entry { ..file(text), identity: Identity { inode, created: 100 } }
+}
+
+test "a file that's written over where it stands wasn't moved back" {
+  var timeline = Timeline()
+  for record, (text, expected) in [
+    ("v1", Arrival.new),
+    ("v2", Arrival.edited),
+    ("v1", Arrival.rolled_back),
+    ("v2", Arrival.edited),
+  ] {
+    timeline.observe(record, file_with_inode(text, 7), false)
+    expect timeline.current()?.arrival == expected
+  }
+}
+
+test "nor was an earlier draft that's written over a file as soon as that's back" {
+  var timeline = Timeline()
+  timeline.observe(0, file_with_inode("v1", 7), false)
+  timeline.observe(1, file_with_inode("v2", 7), false)
+  timeline.close(End { record: 2, cause: :removed })
+  timeline.observe(3, file_with_inode("v1", 7), false)
+  expect timeline.current()?.arrival == :revived(1)
+}
+
 test "a revived file is due once it's in a flood, until it's edited or marked" {
   var timeline = after("a - a")
   expect not timeline.is_due()
