@@ -118,6 +118,17 @@ fn judge(stays: [Stay], entry: Entry, was_moved: Bool) -> Arrival {
   if is_older { :rolled_back } else { :edited }
 }
 
+// A file that's written over where it stands is judged as a fresh copy with those contents is.
+pub proof fn saving_in_place_is_copying(stays: [Stay], saved: Entry, fresh: Entry, was_moved: Bool) {
+  require stays.last() is some(last)
+    and last.entry.is_same_object(saved)
+    and last.entry.contents != saved.contents
+  require fresh.contents == saved.contents
+  require every stay in stays { not stay.entry.is_same_object(fresh) }
+
+  claim judge(stays, saved, was_moved) == judge(stays, fresh, was_moved)
+}
+
 // Notes what a scan found at the path. `was_moved` says that the same contents left another path in
 // that scan.
 pub fn Timeline.observe(edit self, record: Size, entry: Entry, was_moved: Bool) {

@@ -1,0 +1,96 @@
+// These tests play stories on a made-up drive whose files have identities, which the simulated
+// disk's don't.
+import arrays
+import ./entries { Entry, Identity }
+import ./floods { Policy }
+import ./history { Change, Listing, Record }
+import ./samples
+import ./sweep
+
+type Version = one | two | three
+type Saving = in_place | by_rename
+type Action = leave | save(Version, Saving) | trash | move_back
+
+// What's done to each of the paths between two scans.
+type Day = [Action; 3]
+
+const paths = ["a", "b", "c"]
+const policy = Policy { min_files: 2, gap: 30m }
+
+data Drive {
+  past: History = History(),
+  files: Map<Text, Entry> = Map(),
+  trash: Map<Text, Entry> = Map(),
+  days: Int = 0,
+  inodes: Int = 0,
+}
+
+fn Drive.act(edit self, path: Str, action: Action) {
+  touched = samples.day(@days)
+  match action {
+    :leave => {}
+    :save(version, saving) => {
+      @inodes += 1
+      fresh = Identity { inode: @inodes, created: 0 }
+      identity = if saving == :in_place { @files.get(path)?.identity else fresh } else { fresh }
+      @files[path] = Entry { ..samples.file(version.name), touched, identity }
+    }
+    :trash => if @files.swap_remove(path) is some(entry) { @trash[path] = entry }
+    :move_back => if @trash.swap_remove(path) is some(entry) {
+      @files[path] = Entry { ..entry, touched }
+    }
+  }
+}
+
+// Plays a day, and returns what the scan at its end prints.
+fn Drive.play(edit self, actions: Day) -> Text {
+  @days += 1
+  for at, action in actions { @act(paths[at], action) }
+
+  (date, first, local) = (samples.day(@days), @past.dates.size, Zone.new_utc())
+  @past.add(Record { date, changes: @past.changes_in(Listing { entries: @files }) })
+  found = floods.find(@past, policy)
+  for flood in found { @past.add_flood(flood) }
+  var printed = findings(@past, found, policy.gap, local)
+  for path in sweep.due_files(@past) {
+    printed.add(due_line("set aside", @past, path, local))
+    _ = @files.swap_remove(path)
+    @past.add(Record { date, changes: [Change { path, event: :set_aside }] })
+  }
+
+  printed + scan_summary(@past, first)
+}
+
+fn with_fresh_copies(actions: Day) -> Day {
+  arrays.map(actions, action => {
+    if action is :save(version, _) { Action.save(version, :by_rename) } else { action }
+  })
+}
+
+test "how files were saved makes no difference to what's printed" (story: [Day; 12]) {
+  var drive = Drive {}, other = Drive {}
+  for actions in story {
+    expect drive.play(actions) == other.play(with_fresh_copies(actions))
+  }
+
+  expect history_lines(drive.past, Zone.new_utc()) == history_lines(other.past, Zone.new_utc())
+}
+
+test "a file that's moved back from the trash is left alone, whatever was in its place" (
+  story: [Day; 12],
+) {
+  var drive = Drive {}
+  for actions in story {
+    before = copy drive
+    printed = drive.play(actions)
+    for at, path in paths {
+      trashed = before.trash.get(path) else continue
+      if actions[at] != :move_back or before.files.get(path)?.contents == trashed.contents {
+        continue
+      }
+
+      expect printed.lines().filter(line => line.contains(": {path} ("))
+        == ["kept: {path} (moved back, and not copied)"]
+    }
+  }
+}
