@@ -10,6 +10,7 @@
    place or set aside, from where I can have it back.
 5. What the program couldn't read isn't taken for deleted.
 6. The age that's reported is that of the past state that the batch resembles most.
+7. A file that never left its place is never called moved back on account of how it was saved.
 
 ## Other rules
 - An earlier draft of a deleted file counts as removed from that path.
@@ -24,8 +25,10 @@
 - An older version that overwrites a file that was never removed isn't set aside, as that would leave
   nothing there. It's reported as overwritten, and counts toward a flood and its date.
 - Marked files don't count toward a flood or its date.
-- A file was moved back if it has its old inode and time of creation, or if the same contents left
-  another path in the same scan. Empty files only qualify in the first way.
+- A file that's written over where it stands is judged as if a fresh copy had replaced it.
+- A file was moved back if it has its old inode and time of creation, and the contents that it was
+  last seen with at that path, or if the same contents left another path in the same scan. Empty
+  files only qualify in the first way. It's left alone even if it takes the place of another file.
 - A file that was left in place isn't judged again by a later scan with other options, unless more
   files come back within `--gap` of it.
 - A flood's file that's open for writing, or can't be moved, is tried again at each scan.

@@ -5,8 +5,8 @@ pub type Digest = [u8; 32]  // SHA-256
 
 pub type Contents = folder | file(digest: Digest, size: Int)
 
-// Renaming a file keeps its identity, and copying it doesn't. Inode numbers are reused, so it takes
-// the time of creation too.
+// A file keeps its identity when it's renamed or written over, and a fresh copy gets a new one.
+// Inode numbers are reused, so it takes the time of creation too.
 pub data Identity { inode: Int, created: Int }
 
 // While a file's stamp stays the same it needn't be read again. A copy can fake `modified`, but

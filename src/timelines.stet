@@ -94,6 +94,12 @@ fn find_removal(stays: [Stay], contents: Contents) -> Size? {
   none
 }
 
+// Whether this very file was here before, and still holds what it did when it was last seen. A file
+// keeps its identity when it's written over, so what it held earlier than that doesn't count.
+fn has_returned(stays: [Stay], entry: Entry) -> Bool {
+  stays.last_where(stay => stay.entry.is_same_object(entry))?.entry.contents == entry.contents
+}
+
 // Judges an entry that follows `stays`, which have all ended.
 fn judge(stays: [Stay], entry: Entry, was_moved: Bool) -> Arrival {
   claim if result is :revived(removal) { was_discarded(stays, entry.contents, removal) }
@@ -103,13 +109,7 @@ fn judge(stays: [Stay], entry: Entry, was_moved: Bool) -> Arrival {
     return if stays.is_empty() { :new } else { :edited }
   }
 
-  if was_moved
-      or stays.any(
-        stay => stay.entry.contents == entry.contents and stay.entry.is_same_object(entry)
-      ) {
-    return :moved_back
-  }
-
+  if was_moved or has_returned(stays, entry) { return :moved_back }
   if find_removal(stays, entry.contents) is some(removal) { return :revived(removal) }
 
   // Going forward again, as when lost work is fetched from a backup, is an ordinary edit.
@@ -119,7 +119,12 @@ fn judge(stays: [Stay], entry: Entry, was_moved: Bool) -> Arrival {
 }
 
 // A file that's written over where it stands is judged as a fresh copy with those contents is.
-pub proof fn saving_in_place_is_copying(stays: [Stay], saved: Entry, fresh: Entry, was_moved: Bool) {
+pub proof fn saving_in_place_is_copying(
+  stays: [Stay],
+  saved: Entry,
+  fresh: Entry,
+  was_moved: Bool,
+) {
   require stays.last() is some(last)
     and last.entry.is_same_object(saved)
     and last.entry.contents != saved.contents
