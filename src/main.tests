@@ -178,6 +178,24 @@ test "a flood is dated, and told from the work that came with it" with scenarios
   })
 }
 
+test "an overwrite is reported even if a scan saw the old copy under a temporary name"
+    with scenarios {
+  with_drive("rules=1", () => {
+    write("rules=2")
+    _ = scan_after(1)
+    write("rules.part=1")
+    _ = scan_after(1)
+    remove("rules.part")
+    write("rules=1")
+    expect scan_after(1) == """
+      kept: rules (moved back, and not copied)
+      overwritten: rules (an older version replaced that of 2027-03-01)
+      Files: 1 removed, 1 came back.
+
+      """
+  })
+}
+
 test "a file that comes back alone is left in place" with scenarios {
   with_drive("a b c", () => {
     remove("a b c")

@@ -59,6 +59,23 @@ END
   echo 'Files: 1 edited.' | expect_output scan club
 }
 
+# The old contents leave one path as they reach another, which looks like a move.
+archived_version_goes_at_the_same_time() {
+  echo v1 > club/rules-2026
+  echo v1 > club/rules
+  echo 'Files: 2 added.' | expect_output init club
+  "$save_newer" v2 club/rules
+  echo 'Files: 1 edited.' | expect_output scan club
+
+  rm club/rules-2026
+  "$save_older" v1 club/rules
+  expect_output scan club <<END
+kept: rules (moved back, and not copied)
+overwritten: rules (an older version replaced that of DATE)
+Files: 1 removed, 1 came back.
+END
+}
+
 marked_file_is_not_questioned() {
   revise_rules
   echo 'marked: rules' | expect_output keep club rules
@@ -100,6 +117,7 @@ for save_newer in by_rename in_place; do
   for save_older in by_rename in_place; do
     play stale_copy_of_the_drive "$save_newer" "$save_older"
     play lost_work_is_fetched_from_a_backup "$save_newer" "$save_older"
+    play archived_version_goes_at_the_same_time "$save_newer" "$save_older"
     play marked_file_is_not_questioned "$save_newer" "$save_older"
   done
 done
