@@ -1,7 +1,7 @@
 // These tests play stories on a made-up drive whose files have identities, which the simulated
 // disk's don't.
 import arrays
-import ./entries { Entry, Identity }
+import ./entries { Contents, Entry, Identity }
 import ./floods { Policy }
 import ./history { Change, Listing, Record }
 import ./samples
@@ -91,6 +91,25 @@ test "a file that's moved back from the trash is left alone, whatever was in its
 
       expect printed.lines().filter(line => line.contains(": {path} ("))
         == ["kept: {path} (moved back, and not copied)"]
+    }
+  }
+}
+
+test "I'm told whenever a copy of an older version overwrites a newer one" (story: [Day; 12]) {
+  var drive = Drive {}, oldest_first = Map<Text, List<Contents>>()
+  for actions in story {
+    before = copy drive
+    printed = drive.play(actions)
+    for at, path in paths {
+      :save(version, _) = actions[at] else continue
+      saved = samples.file(version.name).contents
+      edit versions = oldest_first.get_or_insert(path, [])
+      versions.push_unique(saved)
+
+      lost = before.files.get(path) else continue
+      if versions[..versions.find(lost.contents) else panic("a scan saw it")].has(saved) {
+        expect printed.contains("overwritten: {path} (")
+      }
     }
   }
 }
