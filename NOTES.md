@@ -11,6 +11,8 @@
 5. What the program couldn't read isn't taken for deleted.
 6. The age that's reported is that of the past state that the batch resembles most.
 7. A file that never left its place is never called moved back on account of how it was saved.
+8. When a copy of an older version overwrites a newer, unmarked file that a scan had seen, I'm told
+   so, however either was saved.
 
 ## Other rules
 - An earlier draft of a deleted file counts as removed from that path.
@@ -29,6 +31,9 @@
 - A file was moved back if it has its old inode and time of creation, and the contents that it was
   last seen with at that path, or if the same contents left another path in the same scan. Empty
   files only qualify in the first way. It's left alone even if it takes the place of another file.
+- If it only qualifies in the second way, and replaced a newer version, it's also reported as
+  overwritten. It still doesn't count toward a flood.
+- Of two versions at a path, the older is the one that a scan saw there first.
 - A file that was left in place isn't judged again by a later scan with other options, unless more
   files come back within `--gap` of it.
 - A flood's file that's open for writing, or can't be moved, is tried again at each scan.

@@ -2,7 +2,6 @@
 import printf
 import zone { Zone }
 import ./history { Flood, History }
-import ./timelines { Timeline }
 
 // What a command has to say. `problems` are what it had to leave undone, and `local` is for dates.
 pub data Outcome { local: Zone, output: Text = "", summary: Text = "", problems: List<Text> = [] }
@@ -129,7 +128,7 @@ pub fn findings(past: History, floods: [Flood], gap: Duration, local: Zone) -> T
       :rolled_back => {}
     }
 
-    if stay.is_stale() and overwritten_version(timeline) is some(arrived) {
+    if timeline.overwritten_version() is some(arrived) {
       lines.push("overwritten: {name} (an older version replaced that of {day(local, arrived)})\n")
     }
   }
@@ -143,12 +142,6 @@ pub fn due_line(label: Str, past: History, path: Str, local: Zone) -> Text {
   end = past.timelines[path].stays[removal].end else panic("that stay ended in a removal")
   how = if end.moved_to is some(to) { "moved to {shown(to)}" } else { "deleted" }
   "{label}: {shown(path)} ({how} on {day(local, past.dates[end.record])})\n"
-}
-
-// If the current contents overwrote others, returns when those had arrived.
-fn overwritten_version(timeline: Timeline) -> Moment? {
-  previous = try timeline.stays.get(timeline.stays.size - 2)
-  if previous.ended_by(:replaced) { previous.arrived } else { none }
 }
 
 // Has a line for each day on which a scan found changes, and then the floods.

@@ -100,12 +100,19 @@ fn has_returned(stays: [Stay], entry: Entry) -> Bool {
   stays.last_where(stay => stay.entry.is_same_object(entry))?.entry.contents == entry.contents
 }
 
+// Whether the path had these contents before it first had those of its last stay.
+fn is_older(stays: [Stay], contents: Contents) -> Bool {
+  first_seen = stays.find_where(stay => stay.entry.contents == contents) else return false
+  displaced = stays[stays.size - 1].entry.contents
+  not stays[..=first_seen].any(stay => stay.entry.contents == displaced)
+}
+
 // Judges an entry that follows `stays`, which have all ended.
 fn judge(stays: [Stay], entry: Entry, was_moved: Bool) -> Arrival {
   claim if result is :revived(removal) { was_discarded(stays, entry.contents, removal) }
   claim if was_moved { result is not :revived(_) }
 
-  first_seen = stays.find_where(stay => stay.entry.contents == entry.contents) else {
+  if not stays.any(stay => stay.entry.contents == entry.contents) {
     return if stays.is_empty() { :new } else { :edited }
   }
 
@@ -113,9 +120,7 @@ fn judge(stays: [Stay], entry: Entry, was_moved: Bool) -> Arrival {
   if find_removal(stays, entry.contents) is some(removal) { return :revived(removal) }
 
   // Going forward again, as when lost work is fetched from a backup, is an ordinary edit.
-  displaced = stays[stays.size - 1].entry.contents
-  is_older = not stays[..=first_seen].any(stay => stay.entry.contents == displaced)
-  if is_older { :rolled_back } else { :edited }
+  if is_older(stays, entry.contents) { :rolled_back } else { :edited }
 }
 
 // A file that's written over where it stands is judged as a fresh copy with those contents is.
@@ -132,6 +137,19 @@ pub proof fn saving_in_place_is_copying(
   require every stay in stays { not stay.entry.is_same_object(fresh) }
 
   claim judge(stays, saved, was_moved) == judge(stays, fresh, was_moved)
+}
+
+// If what's here now may be an old copy, and overwrote another version, returns when that arrived.
+pub fn Timeline.overwritten_version(self) -> Moment? {
+  now = try @current()
+  earlier = @stays[..@stays.size - 1]
+  previous = try earlier.last()
+  if not previous.ended_by(:replaced) { return none }
+
+  // What was taken for moved back just because its contents left another path may still be a copy.
+  is_old_copy = now.is_stale()
+    or (is_older(earlier, now.entry.contents) and not has_returned(earlier, now.entry))
+  if is_old_copy { previous.arrived } else { none }
 }
 
 // Notes what a scan found at the path. `was_moved` says that the same contents left another path in
