@@ -1,5 +1,6 @@
 #!/bin/sh
-# Floods a drive of 20,000 files with 1,000 discarded ones, and then takes them all back.
+# Floods a drive of 20,000 files with 1,000 discarded ones, and then takes them all back. Then
+# a stale copy is written over 500 newer files.
 set -eu
 
 fill() {
@@ -24,3 +25,12 @@ test ! -e club/old
 "$PROGRAM" keep club old > out
 "$PROGRAM" scan club > out
 diff -r laptop club/old
+
+mkdir stale
+cp -r club/current/[1-5] stale
+for file in club/current/[1-5]/*; do echo newer > "$file"; done
+"$PROGRAM" scan club | grep -qF 'Files: 500 edited.'
+cp -r stale/. club/current
+"$PROGRAM" scan club > out
+grep -qF '(500 of 500 match)' out
+test "$(grep -c '^overwritten: ' out)" = 500
