@@ -1,5 +1,12 @@
 # Notes
 
+## Open questions
+- **Should an overwrite count toward a flood if its old contents left another path in the same
+  scan?** Say that rules-2026 is deleted as a stale copy of it replaces rules. That looks like a move,
+  so we leave it out of floods, and print both "moved back" and "overwritten".
+- **Should `history` name the files that were overwritten?** Only the scan that finds one names it.
+  If that scan is killed after it saves its inventory and before it prints, just the count remains.
+
 ## Rules that must always hold
 1. A file is set aside only if the same contents were at that path before, and the file was then
    deleted or moved.
@@ -31,8 +38,8 @@
 - A file was moved back if it has its old inode and time of creation, and the contents that it was
   last seen with at that path, or if the same contents left another path in the same scan. Empty
   files only qualify in the first way. It's left alone even if it takes the place of another file.
-- If it only qualifies in the second way, and replaced a newer version, it's also reported as
-  overwritten. It still doesn't count toward a flood.
+  If it only qualifies in the second way, and replaced a newer version, it's reported as overwritten
+  too.
 - Of two versions at a path, the older is the one that a scan saw there first.
 - A file that was left in place isn't judged again by a later scan with other options, unless more
   files come back within `--gap` of it.

@@ -42,7 +42,8 @@ quiet for a minute (`--quiet`). A deletion is only known if a scan saw it.
 - **Files are set aside** in `.cameback/set-aside` on the drive, until you delete them. Only the user
   who ran `init` can open `.cameback`, so run every command as that user. Root is best: Linux tells
   other users whether a file is open for writing only if it's their own.
-- **It's no backup.** If a stale copy overwrites a newer file, it can only tell you so.
+- **It's no backup.** If a stale copy overwrites a newer file, it can only tell you so. It does
+  whether the file was written over where it stands, as by `cp`, or replaced by a rename.
 - It exits with 1 if anything couldn't be read or done, and with 2 for a wrong command line.
 
 With 300,000 small files, a scan that found nothing new took 2 seconds and 180 MB. Setting a file
@@ -53,6 +54,8 @@ aside took about a millisecond. NOTES.md has the finer rules.
   removal since. So contents that are new to a path are never due to be set aside.
 - A path that the history shows as marked is never moved aside, and no later record takes a mark
   away.
+- Other contents that are written over a file where it stands get the same verdict (edited, came back
+  and so on) as a fresh copy of them would. That the report and the floods then agree is only tested.
 - The program makes no call that deletes, overwrites or edits a file, and a dry run makes none that
   creates or moves one.
 - Of the scores given to the drive's past states, the best is chosen, and the range covers every state
@@ -64,7 +67,9 @@ it stays, or goes back. The history's checksums are verified each time it's load
 
 ## What's only tested
 Everything else: that the history matches what happened on the drive and is saved, that what can't be
-read isn't taken for deleted, that revived files do get set aside, what counts as a flood, the scores
-and the age, `keep` and `watch`. The tests compare the set-aside rule and the dating with simple
-models, save a file at each step of a scan, run two commands at once, and try kills, power cuts and
-failing disks. The scripts in test/ use a real disk. Samba and NFS haven't been tried.
+read isn't taken for deleted, that revived files do get set aside, that overwrites are reported, that
+files which were moved back are left alone, what counts as a flood, the scores and the age, `keep` and
+`watch`. The tests compare the set-aside rule and the dating with simple models, play generated
+stories with files saved in both ways, open a history from an earlier build, save a file at each step
+of a scan, run two commands at once, and try kills, power cuts and failing disks. The scripts in test/
+use a real disk. Samba and NFS haven't been tried.
