@@ -1,6 +1,5 @@
 // These tests play stories on a made-up drive whose files have identities, which the simulated
 // disk's don't.
-import arrays
 import ./entries { Contents, Entry, Identity }
 import ./floods { Policy }
 import ./history { Change, Listing, Record }
@@ -61,10 +60,12 @@ fn Drive.play(edit self, actions: Day) -> Text {
   printed + scan_summary(@past, first)
 }
 
-fn with_fresh_copies(actions: Day) -> Day {
-  arrays.map(actions, action => {
-    if action is :save(version, _) { Action.save(version, :by_rename) } else { action }
-  })
+fn with_fresh_copies(take actions: Day) -> Day {
+  for edit action in actions {
+    if action is :save(version, _) { action = :save(version, :by_rename) }
+  }
+
+  actions
 }
 
 test "how files were saved makes no difference to what's printed" (story: [Day; 12]) {
