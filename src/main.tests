@@ -1,4 +1,5 @@
-// These tests run the real main on a simulated machine, whose drive is the folder club.
+// These tests run the real main on a simulated machine, whose drive is the folder club. Its disk
+// keeps no times of creation. For one that does, see identities.tests.
 import codec
 import file_details
 import io
@@ -7,6 +8,7 @@ import server/scenarios {
   CommandResult, check_all_or_nothing, check_concurrent, current_failure, main_host, read_file,
   read_file_bytes, remove_file, run_command, start_command, wait, write_file,
 }
+import ./club { on_drive, on_shelves, output, remove, remove_folder, scan_after, write }
 
 // Runs a scene on a drive that has these files, and a first inventory of them.
 fn with_drive(files: Str, scene: fn()) {
@@ -15,54 +17,6 @@ fn with_drive(files: Str, scene: fn()) {
     expect run_command("init club").exit_code == 0
     scene()
   })
-}
-
-// Writes files that are given as "plans/a=text", or as "plans/a" if the path is also the text.
-fn write(files: Str) {
-  for word in files.words() {
-    (path, text) = word.cut('=')
-    write_file("club/{path}", text else path)
-  }
-}
-
-fn remove(paths: Str) {
-  for path in paths.words() { remove_file("club/{path}") }
-}
-
-// Runs a command that has to succeed, and returns what it printed.
-fn output(arguments: Str) -> Text {
-  ended = run_command(arguments)
-  expect ended.stderr == "" and ended.exit_code == 0
-  ended.stdout
-}
-
-fn scan_after(days: Int) -> Text {
-  wait(24h * days)
-  output("scan club")
-}
-
-// Lists what's below a folder, in the form that `write` takes. A folder ends in a slash.
-fn listed(top: Path) -> List<Text> {
-  main_host().run_function(() => {
-    walked = io.walk(top, below => below != ".cameback") catch _ { [] }
-    walked.filter(entry => entry.name != ".cameback").map(entry => {
-      if entry.stat.kind is :folder { return "{entry.name}/" }
-      text = io.read_text(entry.path) catch e { panic("{e}") }
-      if entry.name.ends_with(text) { entry.name } else { "{entry.name}={text}" }
-    })
-  })
-}
-
-fn on_drive() -> Text { listed("club").join(" ") }
-
-// Lists the files on every shelf.
-fn on_shelves() -> Text {
-  files = listed("club/.cameback/set-aside").filter(name => not name.ends_with("/"))
-  files.map(name => copy (name.cut('/').1 else name)).sorted().join(" ")
-}
-
-fn remove_folder(name: Str) {
-  main_host().run_function(() => io.remove_tree("club/{name}") catch e { panic("{e}") })
 }
 
 // Runs a scene just after a stale copy has brought back the folder p, and before any scan.

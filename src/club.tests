@@ -1,0 +1,119 @@
+// Helpers for the tests that run the real main on a simulated machine. Its drive is the folder
+// club.
+import file_details
+import io
+import system { FileTime }
+import unix { FileIdentity, FileInfo }
+import server/scenarios { main_host, remove_file, run_command, wait, write_file }
+import ./history
+import ./main
+
+// Writes files that are given as "plans/a=text", or as "plans/a" if the path is also the text.
+pub fn write(files: Str) {
+  for word in files.words() {
+    (path, text) = word.cut('=')
+    write_file("club/{path}", text else path)
+  }
+}
+
+pub fn remove(paths: Str) {
+  for path in paths.words() { remove_file("club/{path}") }
+}
+
+// Runs a command that has to succeed, and returns what it printed.
+pub fn output(arguments: Str) -> Text {
+  ended = run_command(arguments)
+  expect ended.stderr == "" and ended.exit_code == 0
+  ended.stdout
+}
+
+pub fn scan_after(days: Int) -> Text {
+  wait(24h * days)
+  output("scan club")
+}
+
+// Lists what's below a folder, in the form that `write` takes. A folder ends in a slash.
+fn listed(top: Path) -> List<Text> {
+  main_host().run_function(() => {
+    walked = io.walk(top, below => below != ".cameback") catch _ { [] }
+    walked.filter(entry => entry.name != ".cameback").map(entry => {
+      if entry.stat.kind is :folder { return "{entry.name}/" }
+      text = io.read_text(entry.path) catch e { panic("{e}") }
+      if entry.name.ends_with(text) { entry.name } else { "{entry.name}={text}" }
+    })
+  })
+}
+
+pub fn on_drive() -> Text { listed("club").join(" ") }
+
+// Lists the files on every shelf.
+pub fn on_shelves() -> Text {
+  files = listed("club/.cameback/set-aside").filter(name => not name.ends_with("/"))
+  files.map(name => copy (name.cut('/').1 else name)).sorted().join(" ")
+}
+
+pub fn remove_folder(name: Str) {
+  main_host().run_function(() => io.remove_tree("club/{name}") catch e { panic("{e}") })
+}
+
+// Gives the simulated disk times of creation. That disk never changes a file's time of access by
+// itself, so `save` keeps them there.
+type CreationTimes {}
+
+CreationTimes is FileInfo {
+  fn id_of(self, file: system.OpenFile) -> FileInfo.id_of {
+    match FileInfo.stat_of(file) {
+      :ok(metadata) => :ok(FileIdentity { mount: 0, created: metadata.accessed.to_nanos() })
+      :failed(reason) => :failed(reason)
+    }
+  }
+
+  forward stat, stat_of, open_parent, read_folder, read_names, read_link_in, disk_space
+  forward get_attribute, read_attributes, check_access, has_writer_in, real_path_of
+  forward take_cause, forget_causes, are_new_files_private
+}
+
+fn main_with_identities() -> u8 {
+  with FileInfo = CreationTimes {} { main.main() }
+}
+
+// Runs a scene on a drive whose files keep their identities, after a first inventory of these.
+// Make its files with `save`, and not with `write`.
+pub fn with_identities(files: Str, scene: fn()) {
+  scenarios.run(main_with_identities, autostart: false, () => {
+    save(files)
+    _ = output("init club")
+    scene()
+  })
+}
+
+pub type Saving = in_place | as_new_file
+
+// Saves files that are given as for `write`. A new file may get the inode of the one it replaces.
+pub fn save(files: Str, saving: Saving = :as_new_file) {
+  for word in files.words() {
+    wait(1ms)  // So no two files have the same time of creation.
+    (path, text) = word.cut('=')
+    if saving == :as_new_file { remove(path) }
+    main_host().run_function(() => save_file(path, text else path) catch e { panic("{e}") })
+  }
+}
+
+fn save_file(path: Str, text: Str) {
+  full_path = system.any_path("club/{path}")
+  io.make_folders(system.any_path(history.parent("club/{path}")))
+  now = FileTime.of(Clock.now())
+  created = file_details.metadata(full_path, false)?.accessed else now
+  file = io.open_to_write(full_path)
+  file.resize(0)
+  file.add(text)
+  file_details.set_times(full_path, now, created)
+}
+
+// Renames a file or a folder. These paths start above the drive, as in club/a or trash/a.
+pub fn move(from: Str, to: Str) {
+  main_host().run_function(() => {
+    io.make_folders(system.any_path(history.parent(to))) catch e { panic("{e}") }
+    io.rename(system.any_path(from), system.any_path(to)) catch e { panic("{e}") }
+  })
+}

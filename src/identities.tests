@@ -1,0 +1,57 @@
+// These tests run the real main on a simulated disk whose files keep their identities.
+import server/scenarios { read_file }
+import ./club { Saving, move, on_drive, on_shelves, save, scan_after, with_identities }
+
+// Runs a scene once a scan has found that the folder p went to the trash.
+fn with_trashed_folder(scene: fn()) {
+  with_identities("p/a p/b p/c", () => {
+    move("club/p", "trash/p")
+    expect scan_after(1) == "Files: 3 removed.\n"
+    scene()
+  })
+}
+
+test "files that are moved back from the trash stay, one by one or in their folder" with scenarios {
+  with_trashed_folder(() => {
+    for path in each("p", "p/a p/b p/c").words() { move("trash/{path}", "club/{path}") }
+    expect scan_after(1) == """
+      kept: p/a (moved back, and not copied)
+      kept: p/b (moved back, and not copied)
+      kept: p/c (moved back, and not copied)
+      Files: 3 came back.
+
+      """
+
+    expect on_drive() == "p/ p/a p/b p/c" and on_shelves() == ""
+  })
+}
+
+test "copies are set aside, even if they get the inodes of the deleted files" with scenarios {
+  with_identities("a b c", () => {
+    club.remove("a b c")
+    _ = scan_after(1)
+    save("a b c")
+    _ = scan_after(1)
+    expect on_drive() == "" and on_shelves() == "a b c"
+  })
+}
+
+test "a file that's moved back during a flood isn't part of it" with scenarios {
+  with_trashed_folder(() => {
+    save("p/b p/c")
+    move("trash/p/a", "club/p/a")
+    expect club.output("scan club --min-files 2").starts_with("A stale copy brought back 2 files")
+    expect on_drive() == "p/ p/a" and on_shelves() == "p/b p/c"
+  })
+}
+
+test "an overwrite is reported, however either version was saved" with scenarios {
+  with_identities("rules=1", () => {
+    save("rules=2", each(Saving.all))
+    expect scan_after(1) == "Files: 1 edited.\n"
+    save("rules=1", each(Saving.all))
+    expect scan_after(1)
+      == "overwritten: rules (an older version replaced that of 2027-03-01)\nFiles: 1 came back.\n"
+    expect read_file("club/rules") == "1"
+  })
+}
