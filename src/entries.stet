@@ -1,6 +1,9 @@
 // What an inventory says about one file or folder.
 import system { FileTime }
 
+// File times are coarse, and may be this far behind the clock. FAT's are the coarsest.
+pub const time_step = 2s
+
 pub type Digest = [u8; 32]  // SHA-256
 
 pub type Contents = folder | file(digest: Digest, size: Int)

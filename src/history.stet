@@ -1,7 +1,7 @@
 // The drive's past: a series of dated records, each of which says what changed. Together they give
 // the whole inventory at any of those dates.
 import bytes { Bytes }
-import ./entries { Contents, Entry }
+import ./entries { Contents, Entry, time_step }
 import ./timelines { End, Stay, Timeline }
 
 pub type Event =
@@ -26,6 +26,11 @@ pub data Flood { began: Moment, ended: Moment, paths: List<Text>, likeness: Like
 pub data Record { date: Moment, changes: List<Change>, floods: List<Flood> = [] }
 pub Record is Bytes { is_saved = true }
 
+// The other records say what this program did, and nothing of what else was on the drive by then.
+fn Record.is_inventory(self) -> Bool {
+  @changes.all(change => change.event is :found(_) | :removed)
+}
+
 // What a scan saw. At and below an `unseen` path it couldn't tell what's there.
 pub data Listing { entries: Map<Text, Entry> = Map(), unseen: Set<Text> = Set() }
 
@@ -33,6 +38,7 @@ pub type History {
   pub readonly dates: List<Moment> = [],  // of each record
   pub readonly timelines: Map<Text, Timeline> = Map(),
   pub readonly floods: Map<Moment, Flood> = Map(),  // by when they began
+  last_scanned: Moment? = none,  // the date of the latest record that a scan's findings made
 }
   // No later record takes a mark away.
   claim every method {
@@ -104,15 +110,16 @@ fn is_unchanged(known: Entry, seen: Entry) -> Bool {
 
 pub fn History.add(edit self, record: Record) {
   number = @dates.size
-  previous_date = @dates.last()
+  previous_scan = @last_scanned
   @dates.push(record.date)
+  if record.is_inventory() { @last_scanned = record.date }
   moves = @moves_in(record.changes)
   for change in record.changes {
     edit timeline = @timelines.get_or_insert(change.path, Timeline())
     match change.event {
       :found(entry) => {
         // Moving a folder doesn't touch what's in it, so those times say nothing of its arrival.
-        is_too_early = previous_date is some(date) and entry.touched < date
+        is_too_early = previous_scan is some(date) and entry.touched < date - time_step
         touched = if is_too_early { record.date } else { entry.touched }
         timeline.observe(number, Entry { ..entry, touched }, moves.has(entry.contents))
       }

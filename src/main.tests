@@ -176,6 +176,39 @@ test "the options say what makes a flood" with scenarios {
   })
 }
 
+test "marking a file doesn't lump the day's restores together" with scenarios {
+  with_drive("a b c other", () => {
+    remove("a b c")
+    _ = scan_after(1)
+    for path in ["a", "b", "c"] {
+      wait(2h)
+      write(path)
+    }
+
+    wait(2h)
+    _ = output("keep club other")
+    expect not scan_after(0).contains("A stale copy") and on_drive() == "a b c other"
+  })
+}
+
+test "a copy's last file is set aside, at whatever moment of a scan it arrives" with scenarios {
+  with_drive("p/a p/b p/c p/d", () => {
+    remove("p/a p/b p/c p/d")
+    _ = scan_after(1)
+    wait(24h)
+    write("p/a p/b p/c")
+    operation = each(1..=300)
+    (_, arrival) =
+      sim.pause_at_file_operation(operation, 1m, () => run_command("scan club"), _ => write("p/d"))
+
+    if operation == 300 { expect arrival is none }  // So no operation was left out.
+    if arrival is none { return }
+
+    _ = scan_after(1)
+    expect on_drive() == "p/" and on_shelves() == "p/a p/b p/c p/d"
+  })
+}
+
 test "revived folders go with their files, and so does a second flood" with scenarios {
   with_flood(() => {
     _ = scan_after(0)

@@ -5,14 +5,11 @@ import io
 import sha256
 import system
 import unix { FileInfo, Metadata }
-import ./entries { Entry, Identity, Stamp }
+import ./entries { Entry, Identity, Stamp, time_step }
 import ./history { History, Listing }
 
 // The program's own folder, at the top of the drive.
 pub const home = ".cameback"
-
-// File times are coarse (2 s on FAT), so a write this soon after another may not change the stamp.
-const settling_time = 2s
 
 pub data Problem { path: Text, reason: system.FsError }
 pub data Survey { listing: Listing = Listing {}, problems: List<Problem> = [] }
@@ -78,12 +75,13 @@ pub fn read_entry(file: io.File) -> Entry {
   stamp = stamp_of(metadata)
   if stamp_of(file_details.metadata_of(file)) != stamp { fail file.error(:changed) }
 
+  // A write within one step of the last may not change the stamp.
   touched = metadata.changed.moment()
   Entry {
     contents: :file(hash.digest(), metadata.size),
     touched,
     identity: identity_of(file, metadata),
-    stamp: if began - touched > settling_time { stamp } else { none },
+    stamp: if began - touched > time_step { stamp } else { none },
   }
 }
 
