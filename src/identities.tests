@@ -55,3 +55,28 @@ test "an overwrite is reported, however either version was saved" with scenarios
     expect read_file("club/rules") == "1"
   })
 }
+
+test "a file that's moved back stays, even in the place of a copy that a flood then takes in"
+    with scenarios {
+  with_trashed_folder(() => {
+    save("p/a")
+    expect scan_after(0).contains("kept: p/a (came back, but not in a flood)")
+    move("trash/p/a", "club/p/a")
+    save("p/b p/c")
+    expect club.output("scan club --min-files 2").starts_with("A stale copy")
+    expect on_drive() == "p/ p/a" and on_shelves() == "p/b p/c"
+  })
+}
+
+test "files that are moved back stay, even if exact copies stood in for them a while"
+    with scenarios {
+  with_identities("p/a p/b p/c", () => {
+    move("club/p", "trash/p")
+    save("p/a p/b p/c")
+    expect scan_after(1) == "No files have changed.\n"
+    club.remove_folder("p")
+    _ = scan_after(1)
+    move("trash/p", "club/p")
+    expect scan_after(1).count("moved back") == 3 and on_drive() == "p/ p/a p/b p/c"
+  })
+}

@@ -86,12 +86,12 @@ test "a file that's moved back from the trash is left alone, whatever was in its
     printed = drive.play(actions)
     for at, path in paths {
       trashed = before.trash.get(path) else continue
-      if actions[at] != :move_back or before.files.get(path)?.contents == trashed.contents {
-        continue
-      }
+      if actions[at] != :move_back { continue }
 
+      // If it takes the place of an exact copy, there's no change to report.
+      is_change = before.files.get(path)?.contents != trashed.contents
       expect printed.lines().filter(line => line.contains(": {path} ("))
-        == ["kept: {path} (moved back, and not copied)"]
+        == if is_change { ["kept: {path} (moved back, and not copied)"] } else { [] }
     }
   }
 }

@@ -1,6 +1,6 @@
 // All that has happened at one path, and the rule for what may be set aside. Records of the history
 // are numbered from 0, and stand for times here.
-import ./entries { Contents, Entry }
+import ./entries { Contents, Entry, Identity }
 
 // How some contents came to be at the path.
 pub type Arrival =
@@ -21,13 +21,18 @@ pub data Stay {
   arrived: Moment,
   record: Size,  // the first record that has it
   end: End? = none,
-  is_flooded: Bool = false,  // whether it was judged to be part of a flood
+  is_flooded: Bool = false,    // whether it was judged to be part of a flood
+  twins: List<Identity> = [],  // earlier files of this stay, which exact copies replaced
 }
 
 pub fn Stay.ended_by(self, cause: Cause) -> Bool { @end is some(end) and end.cause == cause }
 
 // Whether it may have come from a stale copy.
 pub fn Stay.is_stale(self) -> Bool { @arrival is :revived(_) | :rolled_back }
+
+fn Stay.had_object(self, entry: Entry) -> Bool {
+  @entry.is_same_object(entry) or (entry.identity is some(identity) and @twins.has(identity))
+}
 
 // Somebody removed what was at the path at the end of stay `removal`, and it had `contents` then or
 // earlier.
@@ -97,7 +102,7 @@ fn find_removal(stays: [Stay], contents: Contents) -> Size? {
 // Whether this very file was here before, and still holds what it did when it was last seen. A file
 // keeps its identity when it's written over, so what it held earlier than that doesn't count.
 fn has_returned(stays: [Stay], entry: Entry) -> Bool {
-  stays.last_where(stay => stay.entry.is_same_object(entry))?.entry.contents == entry.contents
+  stays.last_where(stay => stay.had_object(entry))?.entry.contents == entry.contents
 }
 
 // Whether the path had these contents before it first had those of its last stay.
@@ -123,6 +128,19 @@ fn judge(stays: [Stay], entry: Entry, was_moved: Bool) -> Arrival {
   if is_older(stays, entry.contents) { :rolled_back } else { :edited }
 }
 
+// Returns the last stay as it goes on, once a scan has found its contents again, maybe in another
+// file.
+fn continued(stays: [Stay], entry: Entry) -> Stay {
+  var stay = stays[stays.size - 1]
+  if stay.entry.identity is some(known) and entry.identity is some(found) and known != found {
+    if stay.is_stale() and has_returned(stays, entry) { stay.arrival = :moved_back }
+    stay.twins.push(known)
+  }
+
+  stay.entry = entry
+  stay
+}
+
 // A file that's written over where it stands is judged as a fresh copy with those contents is.
 pub proof fn saving_in_place_is_copying(
   stays: [Stay],
@@ -134,7 +152,7 @@ pub proof fn saving_in_place_is_copying(
     and last.entry.is_same_object(saved)
     and last.entry.contents != saved.contents
   require fresh.contents == saved.contents
-  require every stay in stays { not stay.entry.is_same_object(fresh) }
+  require every stay in stays { not stay.had_object(fresh) }
 
   claim judge(stays, saved, was_moved) == judge(stays, fresh, was_moved)
 }
@@ -159,7 +177,7 @@ pub fn Timeline.observe(edit self, record: Size, entry: Entry, was_moved: Bool) 
 
   if @current() is some(stay) {
     if stay.entry.contents == entry.contents {
-      @stays[@stays.size - 1].entry = entry
+      @stays[@stays.size - 1] = continued(@stays, entry)
       return
     }
 
