@@ -1,8 +1,8 @@
 // Works out which past state of the drive a batch of returned files resembles.
 //
 // The best state is the one that had the most of the batch. Of those, it's the one with the fewest
-// files that should have come back too: those that are gone now, and were in or below the batch's
-// folders.
+// files that should have come back too: those that are gone now, aren't marked, and were in or
+// below the batch's folders.
 import ./history { History, Likeness, is_within_any, parent }
 import ./timelines { Stay }
 
@@ -57,7 +57,9 @@ fn scores(past: History, batch: Batch) -> List<Score> {
       for stay in timeline.stays[..position] {
         if stay.entry.contents == contents { add_steps(edit steps, stay, Score { matched: 1 }) }
       }
-    } else if timeline.current() is none and is_within_any(path, folders) {
+    } else if timeline.current() is none
+        and not timeline.is_marked
+        and is_within_any(path, folders) {
       for stay in timeline.stays { add_steps(edit steps, stay, Score { missing: 1 }) }
     }
   }

@@ -1,4 +1,5 @@
-import ./samples { daily }
+import ./history { Change, Record }
+import ./samples { daily, day }
 
 // Dates the files that came back on the last of these days.
 fn date(states: [Str]) -> Likeness {
@@ -28,6 +29,12 @@ test "the version of a file dates it" {
 test "a file that didn't come back narrows it, unless it was in another folder" {
   expect date(["p/a p/b", "p/a", "", "p/a"]).first == 1
   expect date(["p/a q/b", "p/a", "", "p/a"]).first == 0
+}
+
+test "a marked file that didn't come back says nothing of the date" {
+  var past = daily(["p/a p/b", "p/a", "", "p/a"])
+  past.add(Record { date: day(4), changes: [Change { path: "p/b", event: :marked }] })
+  expect likeness(past, Map.of_pairs([("p/a", Size(1))])).first == 0
 }
 
 test "files that were never on the drive together match in part" {
