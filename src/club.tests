@@ -53,7 +53,8 @@ pub fn on_shelves() -> Text {
 }
 
 pub fn remove_folder(name: Str) {
-  main_host().run_function(() => io.remove_tree("club/{name}") catch e { panic("{e}") })
+  main_host()
+    .run_function(() => io.remove_tree(system.any_path("club/{name}")) catch e { panic("{e}") })
 }
 
 // Gives the simulated disk times of creation. That disk never changes a file's time of access by
@@ -94,7 +95,7 @@ pub fn save(files: Str, saving: Saving = :as_new_file) {
   for word in files.words() {
     wait(1ms)  // So no two files have the same time of creation.
     (path, text) = word.cut('=')
-    if saving == :as_new_file { remove(path) }
+    if saving == :as_new_file { delete(path) }
     main_host().run_function(() => save_file(path, text else path) catch e { panic("{e}") })
   }
 }
@@ -108,6 +109,11 @@ fn save_file(path: Str, text: Str) {
   file.resize(0)
   file.add(text)
   file_details.set_times(full_path, now, created)
+}
+
+// Unlike `remove`, this changes the folder's time at once, and not at the next command.
+pub fn delete(path: Str) {
+  main_host().run_function(() => io.remove(system.any_path("club/{path}")) catch e { panic("{e}") })
 }
 
 // Renames a file or a folder. These paths start above the drive, as in club/a or trash/a.

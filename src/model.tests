@@ -1,0 +1,263 @@
+// A plain model of a drive and of what NOTES.md says the program does with it. It shares no code
+// with the program. Times are in minutes.
+
+pub type Version = one | two | three | empty
+
+// A folder has no version, and no identity.
+pub data Item { version: Version?, identity: Int = 0, touched: Int }
+
+type Verdict = new | edited | moved_back | revived | rolled_back
+
+// What the scans have learned of one path.
+data Memory {
+  there: Item? = none,
+  verdict: Verdict = :new,
+  is_flooded: Bool = false,
+  comebacks: List<Int> = [],
+  versions: List<Version?> = [],  // oldest first
+  latest: Version? = none,
+  in_use: Set<Version?> = Set(),  // the versions that were accepted since the last deletion
+  discarded: Set<Version?> = Set(),
+  last_held: Map<Int, Version?> = Map(),  // by each file that was here
+  was_removed: Bool = false,
+  ends_aside: Bool = false,
+  shelf: List<Item> = [],
+  is_marked: Bool = false,
+  arrived: Int = 0,
+}
+
+// The paths of `items` start above the drive, as in club/a or trash/a.
+pub data Model {
+  min_files: Int,
+  gap: Int,
+  now: Int = 0,
+  items: Map<Text, Item> = Map(),
+  memories: Map<Text, Memory> = Map(),
+  identities: Int = 0,
+  last_scanned: Int = 0,
+}
+
+fn is_in(path: Str, top: Str) -> Bool { path == top or path.starts_with("{top}/") }
+
+fn Model.touch_parent(edit self, path: Str) {
+  (folder, some(_)) = path.cut_last('/') else return
+  if not @items.has(folder) { @touch_parent(folder) }
+  @items[folder] = Item { version: none, touched: @now }
+}
+
+fn Model.put(edit self, path: Str, item: Item) {
+  @touch_parent(path)
+  @items[path] = Item { ..item, touched: @now }
+}
+
+pub fn Model.save(edit self, path: Str, version: Version, is_in_place: Bool) {
+  if is_in_place and @items.get(path) is some(item) {
+    @items[path] = Item { ..item, version, touched: @now }
+  } else {
+    @identities += 1
+    @put(path, Item { version, identity: @identities, touched: @now })
+  }
+}
+
+pub fn Model.delete(edit self, top: Str) {
+  @items.retain((path, _) => not is_in(path, top))
+  @touch_parent(top)
+}
+
+// What's inside a folder isn't touched.
+pub fn Model.move(edit self, from: Str, to: Str) {
+  moved = @items.filter((path, _) => is_in(path, from))
+  @delete(from)
+  for path, item in moved { @items["{to}{path[from.size..]}"] = item }
+  @put(to, moved[from])
+}
+
+fn Memory.is_stale(self) -> Bool { @there is not none and @verdict is :revived | :rolled_back }
+
+fn Memory.accept(edit self) {
+  item = @there else return
+  @in_use.add(item.version)
+  _ = @discarded.swap_remove(item.version)
+}
+
+fn Memory.note_removal(edit self) {
+  @accept()
+  @discarded.add_all(@in_use)
+  (@in_use, @there, @was_removed) = (Set(), none, true)
+}
+
+// Returns whether the item overwrote a version that the members have to be told of.
+fn Memory.note(edit self, item: Item, arrived: Int, was_moved: Bool) -> Bool {
+  has_returned = item.version is not none and @last_held.get(item.identity) == some(item.version)
+  @last_held[item.identity] = item.version
+  if @there is some(known) and known.version == item.version {
+    if known.identity != item.identity and has_returned and @is_stale() {
+      @verdict = :moved_back
+      _ = @comebacks.pop()
+    }
+
+    @there = item
+    return false
+  }
+
+  @accept()
+  is_older = @versions[..@versions.find(@latest) else 0].has(item.version)
+  @verdict = if @versions.is_empty() {
+    :new
+  } else if not @versions.has(item.version) {
+    :edited
+  } else if has_returned or was_moved {
+    :moved_back
+  } else if @discarded.has(item.version) {
+    :revived
+  } else if is_older {
+    :rolled_back
+  } else {
+    :edited
+  }
+
+  is_overwrite = @there is not none and (@verdict == :revived or (is_older and not has_returned))
+  @versions.push_unique(item.version)
+  (@there, @latest, @arrived, @is_flooded, @ends_aside) =
+    (item, item.version, arrived, false, false)
+  if @is_stale() and item.version is not none { @comebacks.push(arrived) }
+  is_overwrite
+}
+
+// Returns the times of the first and last comebacks that pauses of at most `gap` link to `time`.
+fn Model.linked_period(self, time: Int) -> (Int, Int) {
+  times =
+    @memories.values().filter(memory => not memory.is_marked).flat_map(memory => memory.comebacks)
+  var from = time, to = time
+  while times.first_where(other => from - @gap <= other < from) is some(earlier) { from = earlier }
+  while times.first_where(other => to < other <= to + @gap) is some(later) { to = later }
+  (from, to)
+}
+
+// Returns the lines that a scan prints, less their dates, the copy's age and the totals.
+pub fn Model.scan(edit self) -> List<Text> {
+  var lines = List<Text>(), arrivals = List<Text>(), departed = Set<Version>(), has_changed = false
+  for path, edit memory in @memories {
+    known = memory.there else continue
+    if @items.has("club/{path}") { continue }
+    if known.version is some(version) and version != :empty { departed.add(version) }
+    memory.note_removal()
+    has_changed = true
+  }
+
+  for full_path, item in @items {
+    path = full_path.strip_prefix("club/") else continue
+    edit memory = @memories.get_or_insert(path, Memory {})
+    if memory.there != item and (item.version is not none or memory.there is none) {
+      has_changed = true
+    }
+
+    if item.version is some(version) and memory.there?.version != version and not memory.is_marked {
+      arrivals.push(path)
+    }
+
+    arrived = if item.touched < @last_scanned { @now } else { item.touched }
+    was_moved = item.version is some(version) and departed.has(version)
+    if memory.note(item, arrived, was_moved) and not memory.is_marked {
+      lines.push("overwritten: {path}")
+    }
+  }
+
+  if has_changed { @last_scanned = @now }
+  lines.append(@judge(arrivals))
+  lines.append(@sweep())
+  lines.sorted()
+}
+
+// Finds the floods that these unmarked files began or continued.
+fn Model.judge(edit self, arrivals: [Text]) -> List<Text> {
+  var lines = List<Text>(), periods = Set<(Int, Int)>()
+  for path in arrivals {
+    if not @memories[path].is_stale() { continue }
+    (from, to) = @linked_period(@memories[path].arrived)
+    files = @memories.count((_, memory) => {
+      not memory.is_marked and memory.comebacks.any(time => from <= time <= to)
+    })
+
+    if files < @min_files or periods.has((from - @gap, to + @gap)) { continue }
+    periods.add((from - @gap, to + @gap))
+    lines.push("A stale copy brought back {files.with_noun("file", "files")}")
+  }
+
+  for path, edit memory in @memories {
+    is_with_flood = periods.any(((from, to)) => from <= memory.arrived <= to)
+    if is_with_flood and memory.is_stale() { memory.is_flooded = true }
+    if not arrivals.has(path) { continue }
+    match memory.verdict {
+      :new | :edited => if is_with_flood { lines.push("kept: {path} ({memory.verdict.name})") }
+      :moved_back => lines.push("kept: {path} (moved back, and not copied)")
+      :revived => if not is_with_flood {
+        lines.push("kept: {path} (came back, but not in a flood)")
+      }
+      :rolled_back => {}
+    }
+  }
+
+  lines
+}
+
+fn Model.sweep(edit self) -> List<Text> {
+  var lines = List<Text>()
+  for path in reverse @memories.keys().sorted() {
+    edit memory = @memories[path]
+    item = memory.there else continue
+    if memory.is_marked or memory.verdict != :revived or not memory.is_flooded { continue }
+
+    memory.is_flooded = false
+    if @items.any((other, _) => other.starts_with("club/{path}/")) { continue }
+    (memory.there, memory.ends_aside) = (none, true)
+    if item.version is not none {
+      memory.shelf.push(item)
+      lines.push("set aside: {path}")
+    }
+
+    @delete("club/{path}")
+  }
+
+  lines
+}
+
+// Returns the files that `keep` marks if it's given this file or folder.
+pub fn Model.files_to_keep(self, top: Str) -> List<Text> {
+  is_file = @items.get("club/{top}")?.version is not none
+    or @memories.get(top)?.versions.any(version => version is not none) == true
+  if is_file { return [top] }
+
+  @memories.keys().sorted().filter(path => {
+    memory = @memories[path]
+    is_back = memory.was_removed and @items.get("club/{path}")?.version is not none
+    is_in(path, top) and (is_back or (memory.ends_aside and not memory.shelf.is_empty()))
+  })
+}
+
+pub fn Model.keep(edit self, path: Str) {
+  edit memory = @memories.get_or_insert(path, Memory {})
+  memory.is_marked = true
+  if @items.has("club/{path}") { return }
+  if memory.shelf.pop() is some(item) { @put("club/{path}", item) }
+}
+
+pub fn text_of(version: Version) -> Text {
+  if version == :empty { "" } else { version.name }
+}
+
+// These list files as club.tests does.
+fn listed(path: Str, item: Item) -> Text {
+  version = item.version else return "{path}/"
+  if version == :empty { path } else { "{path}={version.name}" }
+}
+
+pub fn Model.on_drive(self) -> Text {
+  found = @items.filter_map((path, item) => listed(try path.strip_prefix("club/"), item))
+  found.sorted().join(" ")
+}
+
+pub fn Model.on_shelves(self) -> Text {
+  found = @memories.map((path, memory) => memory.shelf.map(item => listed(path, item)).join(" "))
+  found.join(" ").words().list().sorted().join(" ")
+}
