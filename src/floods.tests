@@ -1,3 +1,5 @@
+import ./entries { Entry }
+import ./history { Change, Listing, Record }
 import ./samples { daily, minute, scan }
 
 const policy = Policy { min_files: 3, gap: 30m }
@@ -36,7 +38,7 @@ test "a scan in the middle of a copy doesn't split it, but a long pause does" {
 test "a restore in the morning isn't part of the evening's flood" {
   var past = emptied(), seen = samples.listing("e=2 p/b p/c p/d", start + 600)
   seen.entries["p/a"] = samples.file("p/a", start)
-  past.add(history.Record { date: minute(start + 900), changes: past.changes_in(seen) })
+  past.add(Record { date: minute(start + 900), changes: past.changes_in(seen) })
   expect flooded(past) == ["p/b p/c p/d"]
 }
 
@@ -59,6 +61,71 @@ test "a flood isn't found again by a later scan" {
 test "files in a folder that was moved onto the drive arrive when they're found" {
   var past = emptied()
   changes = past.changes_in(samples.listing("p/a p/b p/c", at_minute: 5))
-  past.add(history.Record { date: minute(start), changes })
+  past.add(Record { date: minute(start), changes })
   expect find(past, policy).map(flood => flood.began) == [minute(start)]
+}
+
+// How long after the last one a file comes back, measured against the gap.
+type Pause = no_time | just_under | whole_gap | just_over
+
+// Which file comes back, and whether a scan follows at once.
+data Return { file: FileNumber, pause: Pause, is_scanned: Bool }
+type FileNumber = Int where 0 <= it < 5
+
+fn Pause.length(self, gap: Duration) -> Duration {
+  match self {
+    :no_time => 0s
+    :just_under => max(gap - 1us, 0s)
+    :whole_gap => gap
+    :just_over => gap + 1us
+  }
+}
+
+test "the floods are the groups of enough unmarked files with no longer pause than the gap" (
+  returns: [Return; 10],
+  marked: FileNumber?,
+  extra_files: FileNumber,
+) {
+  rule = Policy { min_files: extra_files + 1, gap: each(0s, 30m) }
+  var past = daily(["0 1 2 3 4", ""]), now = minute(start), seen = Listing {}
+  if marked is some(file) {
+    past.add(Record { date: now, changes: [Change { path: "{file}", event: :marked }] })
+  }
+
+  // Each group has the times at which its files arrived.
+  var groups = List<Map<Text, Moment>>(), last_arrival = Moment.epoch()
+  for step in returns {
+    now += step.pause.length(rule.gap)
+    path = "{step.file}"
+    if not seen.entries.has(path) {
+      seen.entries[path] = Entry { ..samples.file(path), touched: now }
+      if step.file != marked {
+        if now - last_arrival > rule.gap { groups.push(Map()) }
+        groups[groups.size - 1][path] = now
+        last_arrival = now
+      }
+    }
+
+    if step.is_scanned { scan_for_floods(edit past, seen, now, rule) }
+  }
+
+  scan_for_floods(edit past, seen, now, rule)
+  expected = groups.filter(group => group.size >= rule.min_files)
+  expect past.floods.values().map(flood => (some(flood.began), some(flood.ended), flood.paths))
+    == expected.map(group => (group.values().min(), group.values().max(), group.keys().sorted()))
+  for path, _ in seen.entries {
+    expect past.is_due(path) == expected.any(group => group.has(path))
+  }
+}
+
+fn scan_for_floods(edit past: History, seen: Listing, date: Moment, rule: Policy) {
+  past.add(Record { date, changes: past.changes_in(seen) })
+  for flood in find(past, rule) { past.add_flood(flood) }
+}
+
+test "a gap may be as long as any time" {
+  var past = emptied()
+  scan(edit past, "p/a p/b p/c", start)
+  endless = Policy { min_files: 3, gap: Duration.from_ms(Int.max_value()) }
+  expect find(past, endless).map(flood => flood.paths.join(" ")) == ["p/a p/b p/c"]
 }
