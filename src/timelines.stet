@@ -43,6 +43,70 @@ pub spec fn was_discarded(stays: [Stay], contents: Contents, removal: Int) -> Bo
     and any earlier in 0..=removal { stays[earlier].entry.contents == contents }
 }
 
+// The path had `contents` and was then removed, and has only had them since in copies that were set
+// aside.
+pub spec fn is_still_discarded(stays: [Stay], contents: Contents) -> Bool {
+  any latest in 0..stays.size {
+    accepts(stays[latest], contents)
+      and (every later in latest + 1..stays.size { not accepts(stays[later], contents) })
+      and any removal in latest..stays.size { stays[removal].end?.cause == :removed }
+  }
+}
+
+spec fn accepts(stay: Stay, contents: Contents) -> Bool {
+  stay.entry.contents == contents and stay.end?.cause != :set_aside
+}
+
+// This very file was at the path before, and holds what it did when it was last seen there.
+pub spec fn is_as_it_left(stays: [Stay], entry: Entry) -> Bool {
+  entry.identity is some(identity) and any latest in 0..stays.size {
+    has_file(stays[latest], identity)
+      and stays[latest].entry.contents == entry.contents
+      and every later in latest + 1..stays.size { not has_file(stays[later], identity) }
+  }
+}
+
+spec fn has_file(stay: Stay, identity: Identity) -> Bool {
+  stay.entry.identity == identity or stay.twins.has(identity)
+}
+
+// The path had `older` before it ever had `newer`.
+pub spec fn came_first(stays: [Stay], older: Contents, newer: Contents) -> Bool {
+  any first in 0..stays.size {
+    stays[first].entry.contents == older
+      and every earlier in 0..=first { stays[earlier].entry.contents != newer }
+  }
+}
+
+pub spec fn has_now(stays: [Stay], contents: Contents) -> Bool {
+  stays.last() is some(now) and now.end is none and now.entry.contents == contents
+}
+
+// The next three say what it means that a scan finds `entry` at a path that has had `stays`.
+
+// A copy of discarded contents has arrived.
+pub spec fn is_revival(stays: [Stay], entry: Entry) -> Bool {
+  is_still_discarded(stays, entry.contents)
+    and not is_as_it_left(stays, entry)
+    and not has_now(stays, entry.contents)
+}
+
+// A file that had left is back, as from the trash.
+pub spec fn is_return(stays: [Stay], entry: Entry) -> Bool {
+  is_as_it_left(stays, entry)
+    and not (stays.last() is some(now) and now.end is none and now.entry.identity == entry.identity)
+}
+
+// A copy of an older version has taken the place of a newer one.
+pub spec fn is_overwrite(stays: [Stay], entry: Entry) -> Bool {
+  stays.last() is some(now)
+    and now.end is none
+    and now.entry.contents is :file(_, _)
+    and entry.contents is :file(_, _)
+    and came_first(stays, entry.contents, now.entry.contents)
+    and not is_as_it_left(stays, entry)
+}
+
 pub type Timeline { pub readonly stays: List<Stay> = [], pub readonly is_marked: Bool = false }
   claim every at in 0..@stays.size {
     if @stays[at].arrival is :revived(removal) {
@@ -66,6 +130,10 @@ pub fn Timeline.current(self) -> read Stay? {
 // Whether what's at the path now has to be set aside.
 pub fn Timeline.is_due(self) -> Bool {
   claim if @is_marked { not result }
+  claim if not @is_marked and @stays.last() is some(now) and now.end is none {
+    result == (now.is_flooded and now.arrival is :revived(_))
+  }
+
   claim if result {
     @stays.last() is some(now)
       and now.end is none
@@ -87,6 +155,7 @@ pub fn Timeline.is_due(self) -> Bool {
 // since. A copy that was set aside was never accepted.
 fn find_removal(stays: [Stay], contents: Contents) -> Size? {
   claim if result is some(removal) { was_discarded(stays, contents, removal) }
+  claim (result is not none) == is_still_discarded(stays, contents)
 
   latest = try stays.find_last_where(stay => {
     stay.entry.contents == contents and not stay.ended_by(:set_aside)
@@ -102,11 +171,15 @@ fn find_removal(stays: [Stay], contents: Contents) -> Size? {
 // Whether this very file was here before, and still holds what it did when it was last seen. A file
 // keeps its identity when it's written over, so what it held earlier than that doesn't count.
 fn has_returned(stays: [Stay], entry: Entry) -> Bool {
+  claim result == is_as_it_left(stays, entry)
+
   stays.last_where(stay => stay.had_object(entry))?.entry.contents == entry.contents
 }
 
 // Whether the path had these contents before it first had those of its last stay.
 fn is_older(stays: [Stay], contents: Contents) -> Bool {
+  claim result == (stays.last() is some(last) and came_first(stays, contents, last.entry.contents))
+
   first_seen = stays.find_where(stay => stay.entry.contents == contents) else return false
   displaced = stays[stays.size - 1].entry.contents
   not stays[..=first_seen].any(stay => stay.entry.contents == displaced)
@@ -116,6 +189,12 @@ fn is_older(stays: [Stay], contents: Contents) -> Bool {
 fn judge(stays: [Stay], entry: Entry, was_moved: Bool) -> Arrival {
   claim if result is :revived(removal) { was_discarded(stays, entry.contents, removal) }
   claim if was_moved { result is not :revived(_) }
+  claim if is_as_it_left(stays, entry) { result == :moved_back }
+  claim if result == :moved_back { was_moved or is_as_it_left(stays, entry) }
+  claim (result is :revived(_))
+    == (is_still_discarded(stays, entry.contents)
+      and not was_moved
+      and not is_as_it_left(stays, entry))
 
   if not stays.any(stay => stay.entry.contents == entry.contents) {
     return if stays.is_empty() { :new } else { :edited }
@@ -132,9 +211,9 @@ fn judge(stays: [Stay], entry: Entry, was_moved: Bool) -> Arrival {
 // file.
 fn continued(stays: [Stay], entry: Entry) -> Stay {
   var stay = stays[stays.size - 1]
-  if stay.entry.identity is some(known) and entry.identity is some(found) and known != found {
+  if entry.identity is not none and not stay.entry.is_same_object(entry) {
     if stay.is_stale() and has_returned(stays, entry) { stay.arrival = :moved_back }
-    stay.twins.push(known)
+    if stay.entry.identity is some(replaced) { stay.twins.push(replaced) }
   }
 
   stay.entry = entry
@@ -174,6 +253,35 @@ pub fn Timeline.overwritten_version(self) -> Moment? {
 // that scan.
 pub fn Timeline.observe(edit self, record: Size, entry: Entry, was_moved: Bool) {
   claim @stays.last() is some(now) and now.end is none and now.entry.contents == entry.contents
+  claim if is_revival(old @stays, entry) and not was_moved {
+    @stays.last() is some(now)
+      and now.arrival is :revived(_)
+      and now.record == record
+      and now.arrived == entry.touched
+  }
+
+  claim if is_return(old @stays, entry) or (was_moved and not has_now(old @stays, entry.contents)) {
+    @stays.last() is some(now) and not now.is_stale()
+  }
+
+  claim if is_overwrite(old @stays, entry) {
+    @stays.last()?.record == record and @overwritten_version() == (old @stays).last()?.arrived
+  }
+
+  // What's found again never comes under a suspicion that it wasn't under before.
+  claim if (old @stays).last() is some(was)
+      and was.end is none
+      and was.entry.contents == entry.contents {
+    @stays.last() is some(now) and (was.is_stale() or not now.is_stale())
+  }
+
+  // A file that's written over where it stands is only moved back if its contents left another
+  // path.
+  claim if (old @stays).last() is some(was)
+      and was.entry.is_same_object(entry)
+      and was.entry.contents != entry.contents {
+    was_moved or @stays.last()?.arrival != :moved_back
+  }
 
   if @current() is some(stay) {
     if stay.entry.contents == entry.contents {
