@@ -27,8 +27,8 @@ pub data Record { date: Moment, changes: List<Change>, floods: List<Flood> = [] 
 pub Record is Bytes { is_saved = true }
 
 // The other records say what this program did, and nothing of what else was on the drive by then.
-fn Record.is_inventory(self) -> Bool {
-  @changes.all(change => change.event is :found(_) | :removed)
+fn is_inventory(changes: [Change]) -> Bool {
+  changes.all(change => change.event is :found(_) | :removed)
 }
 
 // What a scan saw. At and below an `unseen` path it couldn't tell what's there.
@@ -50,6 +50,12 @@ pub type History {
 pub fn History.new() -> History { History {} }
 
 pub fn History.current(self, path: Str) -> read Stay? { (try @timelines.get(path)).current() }
+
+pub spec fn History.stays_at(self, path: Str) -> [Stay] {
+  if @timelines.get(path) is some(timeline) { timeline.stays } else { [] }
+}
+
+pub spec fn History.is_marked(self, path: Str) -> Bool { @timelines.get(path)?.is_marked == true }
 
 pub fn History.is_due(self, path: Str) -> Bool {
   claim if result {
@@ -81,6 +87,12 @@ pub fn is_within_any(path: Str, tops: Set<Text>) -> Bool {
   true
 }
 
+pub spec fn has_no_path_twice(changes: [Change]) -> Bool {
+  every later in 0..changes.size {
+    every earlier in 0..later { changes[earlier].path != changes[later].path }
+  }
+}
+
 // Returns how the listing differs from the latest inventory.
 pub fn History.changes_in(self, listing: Listing) -> List<Change> {
   claim every change in result {
@@ -89,13 +101,42 @@ pub fn History.changes_in(self, listing: Listing) -> List<Change> {
     }
   }
 
+  // Nothing that has changed is left out.
+  claim every path, entry in listing.entries {
+    result.has(Change { path, event: :found(entry) })
+      or (@current(path) is some(stay)
+        and stay.entry.contents == entry.contents
+        and stay.entry.identity == entry.identity)
+  }
+
+  claim every path, timeline in @timelines {
+    if timeline.current() is not none
+        and not listing.entries.has(path)
+        and not is_within_any(path, listing.unseen) {
+      result.has(Change { path, event: :removed })
+    }
+  }
+
+  claim every change in result { change.event is :found(_) | :removed }
+  claim has_no_path_twice(result)
+
   var changes = List<Change>()
   for path, entry in listing.entries {
+    invariant has_no_path_twice(changes)
+    invariant every change in changes {
+      listing.entries.has(change.path) and not _rest.has(change.path)
+    }
+
     if @current(path) is some(stay) and is_unchanged(stay.entry, entry) { continue }
     changes.push(Change { path, event: :found(entry) })
   }
 
   for path, timeline in @timelines {
+    invariant has_no_path_twice(changes)
+    invariant every change in changes {
+      listing.entries.has(change.path) or not _rest.has(change.path)
+    }
+
     if timeline.current() is none or listing.entries.has(path) { continue }
     if not is_within_any(path, listing.unseen) { changes.push(Change { path, event: :removed }) }
   }
@@ -108,33 +149,96 @@ fn is_unchanged(known: Entry, seen: Entry) -> Bool {
   known.contents == seen.contents and known.identity == seen.identity and known.stamp == seen.stamp
 }
 
+// One of the changes removes a file that has these contents, and isn't empty.
+pub spec fn History.loses(self, changes: [Change], contents: Contents) -> Bool {
+  contents is :file(_, size) and size > 0 and any change in changes {
+    change.event is :removed and timelines.has_now(@stays_at(change.path), contents)
+  }
+}
+
 pub fn History.add(edit self, record: Record) {
-  number = @dates.size
-  previous_scan = @last_scanned
-  @dates.push(record.date)
-  if record.is_inventory() { @last_scanned = record.date }
-  moves = @moves_in(record.changes)
-  for change in record.changes {
-    edit timeline = @timelines.get_or_insert(change.path, Timeline())
-    match change.event {
-      :found(entry) => {
-        // Moving a folder doesn't touch what's in it, so those times say nothing of its arrival.
-        is_too_early = previous_scan is some(date) and entry.touched < date - time_step
-        touched = if is_too_early { record.date } else { entry.touched }
-        timeline.observe(number, Entry { ..entry, touched }, moves.has(entry.contents))
-      }
-      :removed => {
-        stay = timeline.current() else panic("only what's there is removed")
-        moved_to = moves.get(stay.entry.contents)
-        timeline.close(End { record: number, cause: :removed, moved_to })
-      }
-      :set_aside => timeline.close(End { record: number, cause: :set_aside })
-      :spared => timeline.set_flooded(false)
-      :marked => timeline.mark()
-    }
+  @add_changes(record.date, record.changes)
+  for flood in record.floods { @add_flood(flood) }
+}
+
+// Begins a new record.
+pub fn History.add_changes(edit self, date: Moment, changes: [Change]) {
+  claim @dates == old @dates + [date]
+  claim if has_no_path_twice(changes) {
+    every change in changes { @has_judged(old self, changes, change) }
   }
 
-  for flood in record.floods { @add_flood(flood) }
+  spec before = self
+  occasion = Occasion {
+    number: @dates.size,
+    date,
+    previous_scan: @last_scanned,
+    moves: @moves_in(changes),
+  }
+
+  @dates.push(date)
+  if is_inventory(changes) { @last_scanned = date }
+  for done, change in changes {
+    invariant if has_no_path_twice(changes) {
+      every at in done..changes.size {
+        @stays_at(changes[at].path) == before.stays_at(changes[at].path)
+      }
+    }
+
+    invariant if has_no_path_twice(changes) {
+      every at in 0..done { @has_judged(before, changes, changes[at]) }
+    }
+
+    apply(edit @timelines.get_or_insert(change.path, Timeline()), change.event, occasion)
+  }
+}
+
+// What one of `changes` found has been judged by the rules, against the history from before them.
+pub spec fn History.has_judged(self, before: History, changes: [Change], change: Change) -> Bool {
+  if change.event is :found(entry) {
+    @timelines.get(change.path) is some(after)
+      and timelines.is_judged(
+        before.stays_at(change.path),
+        entry,
+        before.loses(changes, entry.contents),
+        before.dates.size,
+        after,
+      )
+  }
+}
+
+// What the changes of one record have in common. `moves` says where each moved file went.
+data Occasion { number: Size, date: Moment, previous_scan: Moment?, moves: Map<Contents, Text> }
+
+fn apply(edit timeline: Timeline, event: Event, occasion: Occasion) {
+  claim if old timeline.is_marked { timeline.is_marked }
+  claim if event is :found(entry) {
+    timelines.is_judged(
+      old timeline.stays,
+      entry,
+      occasion.moves.has(entry.contents),
+      occasion.number,
+      timeline,
+    )
+  }
+
+  number = occasion.number
+  match event {
+    :found(entry) => {
+      // Moving a folder doesn't touch what's in it, so those times say nothing of its arrival.
+      is_too_early = occasion.previous_scan is some(date) and entry.touched < date - time_step
+      touched = if is_too_early { occasion.date } else { entry.touched }
+      timeline.observe(number, Entry { ..entry, touched }, occasion.moves.has(entry.contents))
+    }
+    :removed => {
+      stay = timeline.current() else panic("only what's there is removed")
+      moved_to = occasion.moves.get(stay.entry.contents)
+      timeline.close(End { record: number, cause: :removed, moved_to })
+    }
+    :set_aside => timeline.close(End { record: number, cause: :set_aside })
+    :spared => timeline.set_flooded(false)
+    :marked => timeline.mark()
+  }
 }
 
 // Adds a flood to the latest record. If it continues an earlier one, it takes that one's place.
@@ -145,8 +249,21 @@ pub fn History.add_flood(edit self, flood: Flood) {
 
 // Finds the contents that left one path and reached another, and returns where each went.
 fn History.moves_in(self, changes: [Change]) -> Map<Contents, Text> {
+  claim every contents, _ in result { @loses(changes, contents) }
+  claim every change in changes {
+    if change.event is :found(entry)
+        and @loses(changes, entry.contents)
+        and not timelines.has_now(@stays_at(change.path), entry.contents) {
+      result.has(entry.contents)
+    }
+  }
+
   var departed = Set<Contents>()
-  for change in changes {
+  for done, change in changes {
+    invariant every contents: Contents {
+      departed.has(contents) == @loses(changes[..done], contents)
+    }
+
     // All empty files look alike, and so do all folders.
     if change.event is :removed
         and @current(change.path) is some(stay)
@@ -157,7 +274,16 @@ fn History.moves_in(self, changes: [Change]) -> Map<Contents, Text> {
   }
 
   var moves = Map<Contents, Text>()
-  for change in changes {
+  for done, change in changes {
+    invariant every contents, _ in moves { departed.has(contents) }
+    invariant every earlier in changes[..done] {
+      if earlier.event is :found(entry)
+          and departed.has(entry.contents)
+          and not timelines.has_now(@stays_at(earlier.path), entry.contents) {
+        moves.has(entry.contents)
+      }
+    }
+
     if change.event is :found(entry)
         and departed.has(entry.contents)
         and @current(change.path)?.entry.contents != entry.contents {

@@ -249,24 +249,31 @@ pub fn Timeline.overwritten_version(self) -> Moment? {
   if is_old_copy { previous.arrived } else { none }
 }
 
+// What has to hold of a path's timeline once `record` has found `entry` there.
+pub spec fn is_judged(
+  before: [Stay],
+  entry: Entry,
+  was_moved: Bool,
+  record: Int,
+  after: Timeline,
+) -> Bool {
+  now = after.stays.last() else return false
+  is_moved_here = is_return(before, entry) or (was_moved and not has_now(before, entry.contents))
+  has_now(after.stays, entry.contents)
+    and (if is_revival(before, entry) and not was_moved {
+      now.arrival is :revived(_) and now.record == record
+    })
+    and (if is_moved_here { not now.is_stale() })
+    and (if is_overwrite(before, entry) {
+      now.record == record and after.overwritten_version() == before.last()?.arrived
+    })
+}
+
 // Notes what a scan found at the path. `was_moved` says that the same contents left another path in
 // that scan.
 pub fn Timeline.observe(edit self, record: Size, entry: Entry, was_moved: Bool) {
   claim @stays.last() is some(now) and now.end is none and now.entry.contents == entry.contents
-  claim if is_revival(old @stays, entry) and not was_moved {
-    @stays.last() is some(now)
-      and now.arrival is :revived(_)
-      and now.record == record
-      and now.arrived == entry.touched
-  }
-
-  claim if is_return(old @stays, entry) or (was_moved and not has_now(old @stays, entry.contents)) {
-    @stays.last() is some(now) and not now.is_stale()
-  }
-
-  claim if is_overwrite(old @stays, entry) {
-    @stays.last()?.record == record and @overwritten_version() == (old @stays).last()?.arrived
-  }
+  claim is_judged(old @stays, entry, was_moved, record, self)
 
   // What's found again never comes under a suspicion that it wasn't under before.
   claim if (old @stays).last() is some(was)
