@@ -8,7 +8,7 @@ import io
 import system
 import zone
 import ./commands
-import ./floods { Policy }
+import ./floods { Gap, Policy }
 import ./report { Outcome }
 import ./shelves
 import ./watching { Watcher }
@@ -41,7 +41,6 @@ type Command =
 
 type Paths = List<Text> where it.size > 0
 type FileCount = Int where it >= 1
-type Gap = Duration where it >= 0s, "can't be negative"
 type Lull = Duration where it > 0s, "has to be more than 0s"
 
 const default_min_files = 3
