@@ -40,6 +40,8 @@ pub type History {
   pub readonly floods: Map<Moment, Flood> = Map(),  // by when they began
   last_scanned: Moment? = none,  // the date of the latest record that a scan's findings made
 }
+  claim every _, timeline in @timelines { timeline.is_up_to(@dates.size - 1) }
+
   // No later record takes a mark away.
   claim every method {
     every path, timeline in old @timelines {
@@ -72,14 +74,30 @@ pub fn History.is_due(self, path: Str) -> Bool {
 
 // Returns the folder that holds `path`. That's "" for the top of the drive.
 pub fn parent(path: Str) -> Str {
+  claim is_within(path, result) and (result.size < path.size or path.is_empty())
+  claim every top: Text {
+    if is_within(path, top) and top != path { is_within(result, top) }
+  }
+
   (folder, name) = path.cut_last('/')
   if name is none { "" } else { folder }
 }
 
-// Whether `path` is one of `tops`, or is below one.
+// `path` is `top`, or is below it.
+pub spec fn is_within(path: [u8], top: [u8]) -> Bool {
+  top.size == 0 or (top.is_prefix_of(path) and (path.size == top.size or path[top.size] == '/'))
+}
+
 pub fn is_within_any(path: Str, tops: Set<Text>) -> Bool {
+  claim result == any top in tops { is_within(path, top) }
+
   var above = path
   while not tops.has(above) {
+    invariant is_within(path, above)
+    invariant every top in tops {
+      if is_within(path, top) { is_within(above, top) }
+    }
+
     if above.is_empty() { return false }
     above = parent(above)
   }
@@ -211,6 +229,8 @@ pub spec fn History.has_judged(self, before: History, changes: [Change], change:
 data Occasion { number: Size, date: Moment, previous_scan: Moment?, moves: Map<Contents, Text> }
 
 fn apply(edit timeline: Timeline, event: Event, occasion: Occasion) {
+  proved require timeline.is_up_to(occasion.number)
+  claim timeline.is_up_to(occasion.number)
   claim if old timeline.is_marked { timeline.is_marked }
   claim if event is :found(entry) {
     timelines.is_judged(

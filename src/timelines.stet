@@ -114,12 +114,29 @@ pub type Timeline { pub readonly stays: List<Stay> = [], pub readonly is_marked:
     }
   }
 
+  // The stays follow one another, and don't overlap.
+  claim every stay in @stays {
+    if stay.end is some(end) { stay.record <= end.record }
+  }
+  claim every later in 0..@stays.size {
+    every earlier in 0..later {
+      @stays[earlier].end is some(end) and end.record <= @stays[later].record
+    }
+  }
+
   // Nothing takes a mark away.
   claim every method {
     if old @is_marked { @is_marked }
   }
 
 pub fn Timeline.new() -> Timeline { Timeline {} }
+
+// Nothing in the timeline is later than `record`.
+pub spec fn Timeline.is_up_to(self, record: Int) -> Bool {
+  every stay in @stays {
+    stay.record <= record and (stay.end?.record else 0) <= record
+  }
+}
 
 // Returns what's at the path now.
 pub fn Timeline.current(self) -> read Stay? {
@@ -272,6 +289,8 @@ pub spec fn is_judged(
 // Notes what a scan found at the path. `was_moved` says that the same contents left another path in
 // that scan.
 pub fn Timeline.observe(edit self, record: Size, entry: Entry, was_moved: Bool) {
+  proved require @is_up_to(record)
+  claim @is_up_to(record)
   claim @stays.last() is some(now) and now.end is none and now.entry.contents == entry.contents
   claim is_judged(old @stays, entry, was_moved, record, self)
 
@@ -307,6 +326,7 @@ pub fn Timeline.observe(edit self, record: Size, entry: Entry, was_moved: Bool) 
 // Ends the current stay.
 pub fn Timeline.close(edit self, end: End) {
   require @current() is not none
+  proved require @is_up_to(end.record)
 
   @stays[@stays.size - 1].end = end
 }
