@@ -2,7 +2,7 @@
 import io
 import ./archive { Archive }
 import ./floods { Policy }
-import ./history { Record }
+import ./history { Record, is_within }
 import ./marks
 import ./report { Outcome, shown }
 import ./shelves
@@ -56,6 +56,15 @@ fn examine(edit store: Archive, policy: Policy, edit outcome: Outcome) -> Record
 }
 
 fn take_inventory(store: Archive, edit outcome: Outcome) -> Record {
+  // Nothing at or below a path that couldn't be read is taken for deleted.
+  claim if succeeds {
+    every survey.visit(_, unread) failed _ {
+      every change in result.changes {
+        change.event is not :removed or not is_within(change.path, unread)
+      }
+    }
+  }
+
   date = Clock.now()
   found = survey.survey(store.drive, store.past)
   for problem in found.problems {

@@ -16,9 +16,22 @@ pub data Survey { listing: Listing = Listing {}, problems: List<Problem> = [] }
 
 // Lists the drive. It reads only the files whose stamp isn't the one in `past`.
 pub fn survey(drive: io.Folder, past: History) -> Survey {
+  claim if succeeds {
+    every visit(_, path) failed _ {
+      result.listing.unseen.has(path) and any problem in result.problems { problem.path == path }
+    }
+  }
+
+  claim if succeeds { file_trees.walk_in returned _ }
+
   device = file_details.metadata_of(drive).device
   var found = Survey {}
   file_trees.walk_in(drive, item => {
+    // All but the program's own folder is visited, and the walk goes on as the visit says.
+    claim system.decode_file_name(item.relative_path) == home
+      or visit(path: system.decode_file_name(item.relative_path)) called
+    claim result is not :stop and every visit returned action { result == action }
+
     path = system.decode_file_name(item.relative_path)
     if path == home { return :skip }
 
@@ -39,6 +52,34 @@ fn visit(
   past: History,
   edit listing: Listing,
 ) -> file_trees.WalkAction {
+  // No failure is passed over.
+  claim if succeeds {
+    item.event is not :failed(_)
+      and file_trees.metadata_of never failed
+      and file_trees.open_entry never failed
+      and read_entry never failed
+  }
+
+  // A file or a folder is only left out if it has gone, or is said to be unseen.
+  claim if succeeds and item.event is not :leaving(..) {
+    listing.entries.has(path)
+      or listing.unseen.has(path)
+      or file_trees.open_entry returned none
+      or any file_trees.metadata_of returned metadata {
+        metadata?.kind != :file and metadata?.kind != :folder
+      }
+  }
+
+  // A folder is entered unless it's unseen, and the walk is never cut short.
+  claim if succeeds {
+    result is not :stop and every file_trees.metadata_of returned metadata {
+      if metadata?.kind == :folder { result is :enter or listing.unseen.has(path) }
+    }
+  }
+
+  claim every known, _ in old listing.entries { listing.entries.has(known) }
+  claim every known in old listing.unseen { listing.unseen.has(known) }
+
   if item.event is :failed(reason) { fail file_trees.error_at(item, reason) }
   if item.event is :leaving(..) { return :skip }
 

@@ -36,6 +36,25 @@ test "what can't be read is reported, and isn't taken for removed" {
   expect past.changes_in(found.listing).is_empty()
 }
 
+test "whichever call of a survey fails, nothing is taken for removed, and I'm told" {
+  past = recorded(look())
+  drive = io.Folder.open_to_read("club")
+  calls_before = each(0..=80)
+  Fs.failing_calls = [calls_before]
+  found = survey(drive, past) catch _ { return }                    // Then nothing is recorded.
+  if calls_before == 80 { expect not Fs.failing_calls.is_empty() }  // So no call was left out.
+
+  expect past.changes_in(found.listing).all(change => change.event is not :removed)
+  expect paths(found) == "a plans plans/b" or not found.problems.is_empty()
+}
+
+test "nor is what's in a folder that can be listed, and not entered" {
+  past = recorded(look())
+  file_details.chmod("club/plans", 0o400)
+  found = look(past)
+  expect past.changes_in(found.listing).is_empty() and not found.problems.is_empty()
+}
+
 test "another disk that's mounted in the drive is left out" {
   io.make_folders("club/stick")
   Fs.mount("club/stick")
