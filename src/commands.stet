@@ -2,16 +2,17 @@
 import io
 import ./archive { Archive }
 import ./floods { Policy }
-import ./history { Record, is_within }
+import ./history { Listing, Record, is_within }
 import ./marks
 import ./report { Outcome, shown }
 import ./shelves
 import ./survey
 import ./sweep
+import ./verdicts
 
 pub fn init(top: Path, edit outcome: Outcome) {
   var store = Archive.create(io.Folder.open_to_edit(top))
-  record = take_inventory(store, edit outcome)
+  record = Record { date: Clock.now(), changes: store.past.changes_in(look(store, edit outcome)) }
   store.past.add(record)
   store.save(record)
   outcome.summary = report.scan_summary(store.past, 0)
@@ -45,33 +46,34 @@ pub fn preview(top: Path, policy: Policy, edit outcome: Outcome) {
 
 // If the drive has changed, adds a record to the history in memory, and returns it to be saved.
 fn examine(edit store: Archive, policy: Policy, edit outcome: Outcome) -> Record? {
-  var record = take_inventory(store, edit outcome)
-  if record.changes.is_empty() { return none }
-
-  store.past.add(record)
-  record.floods = floods.find(store.past, policy)
-  for flood in record.floods { store.past.add_flood(flood) }
-  outcome.output.add(report.findings(store.past, record.floods, policy.gap, outcome.local))
-  record
-}
-
-fn take_inventory(store: Archive, edit outcome: Outcome) -> Record {
   // Nothing at or below a path that couldn't be read is taken for deleted.
-  claim if succeeds {
+  claim if succeeds and result is some(record) {
     every survey.visit(_, unread) failed _ {
-      every change in result.changes {
+      every change in record.changes {
         change.event is not :removed or not is_within(change.path, unread)
       }
     }
   }
 
   date = Clock.now()
+  listing = look(store, edit outcome)
+  record = try verdicts.review(edit store.past, listing, date, policy)
+  outcome.output.add(report.findings(store.past, record.floods, policy.gap, outcome.local))
+  record
+}
+
+// Lists the drive, and notes what couldn't be read.
+fn look(store: Archive, edit outcome: Outcome) -> Listing {
+  claim if succeeds {
+    every survey.visit(_, unread) failed _ { result.unseen.has(unread) }
+  }
+
   found = survey.survey(store.drive, store.past)
   for problem in found.problems {
     outcome.problems.push("couldn't read {shown(problem.path)}: {problem.reason}")
   }
 
-  Record { date, changes: store.past.changes_in(found.listing) }
+  found.listing
 }
 
 // Marks nothing unless every path is understood.

@@ -120,7 +120,7 @@ test "the floods are the groups of enough unmarked files with no longer pause th
 
 fn scan_for_floods(edit past: History, seen: Listing, date: Moment, rule: Policy) {
   past.add(Record { date, changes: past.changes_in(seen) })
-  for flood in find(past, rule) { past.add_flood(flood) }
+  past.add_floods(find(past, rule))
 }
 
 test "a gap may be as long as any time" {

@@ -59,7 +59,19 @@ pub spec fn History.stays_at(self, path: Str) -> [Stay] {
 
 pub spec fn History.is_marked(self, path: Str) -> Bool { @timelines.get(path)?.is_marked == true }
 
+// The latest record found that an unmarked file was overwritten by what may be an old copy.
+pub spec fn History.finds_overwritten(self, path: Str) -> Bool {
+  @timelines.get(path) is some(timeline)
+    and not timeline.is_marked
+    and timeline.stays.last() is some(now)
+    and now.end is none
+    and now.record == @dates.size - 1
+    and now.entry.contents is :file(_, _)
+    and timeline.overwritten_version() is not none
+}
+
 pub fn History.is_due(self, path: Str) -> Bool {
+  claim result == (not @is_marked(path) and timelines.is_in_flood(@stays_at(path)))
   claim if result {
     @timelines.get(path) is some(timeline)
       and not timeline.is_marked
@@ -176,12 +188,20 @@ pub spec fn History.loses(self, changes: [Change], contents: Contents) -> Bool {
 
 pub fn History.add(edit self, record: Record) {
   @add_changes(record.date, record.changes)
-  for flood in record.floods { @add_flood(flood) }
+  @add_floods(record.floods)
 }
 
 // Begins a new record.
 pub fn History.add_changes(edit self, date: Moment, changes: [Change]) {
   claim @dates == old @dates + [date]
+  claim every path: Text {
+    if timelines.is_in_flood(@stays_at(path)) { timelines.is_in_flood((old self).stays_at(path)) }
+  }
+
+  claim every path: Text {
+    @is_marked(path) == ((old self).is_marked(path) or changes.has(Change { path, event: :marked }))
+  }
+
   claim if has_no_path_twice(changes) {
     every change in changes { @has_judged(old self, changes, change) }
   }
@@ -197,6 +217,15 @@ pub fn History.add_changes(edit self, date: Moment, changes: [Change]) {
   @dates.push(date)
   if is_inventory(changes) { @last_scanned = date }
   for done, change in changes {
+    invariant every path: Text {
+      if timelines.is_in_flood(@stays_at(path)) { timelines.is_in_flood(before.stays_at(path)) }
+    }
+
+    invariant every path: Text {
+      @is_marked(path)
+        == (before.is_marked(path) or changes[..done].has(Change { path, event: :marked }))
+    }
+
     invariant if has_no_path_twice(changes) {
       every at in done..changes.size {
         @stays_at(changes[at].path) == before.stays_at(changes[at].path)
@@ -231,7 +260,8 @@ data Occasion { number: Size, date: Moment, previous_scan: Moment?, moves: Map<C
 fn apply(edit timeline: Timeline, event: Event, occasion: Occasion) {
   proved require timeline.is_up_to(occasion.number)
   claim timeline.is_up_to(occasion.number)
-  claim if old timeline.is_marked { timeline.is_marked }
+  claim timeline.is_marked == (old timeline.is_marked or event == :marked)
+  claim if timelines.is_in_flood(timeline.stays) { timelines.is_in_flood(old timeline.stays) }
   claim if event is :found(entry) {
     timelines.is_judged(
       old timeline.stays,
@@ -261,10 +291,39 @@ fn apply(edit timeline: Timeline, event: Event, occasion: Occasion) {
   }
 }
 
-// Adds a flood to the latest record. If it continues an earlier one, it takes that one's place.
-pub fn History.add_flood(edit self, flood: Flood) {
-  for path in flood.paths { @timelines[path].set_flooded(true) }
-  @floods[flood.began] = flood
+// Adds floods to the latest record. One that continues an earlier flood takes its place.
+pub fn History.add_floods(edit self, found: [Flood]) {
+  claim @dates == old @dates
+  claim every path: Text {
+    @is_flooded_as(old self, path, any flood in found { flood.paths.has(path) })
+  }
+
+  for done, flood in found {
+    invariant every path: Text {
+      @is_flooded_as(old self, path, any earlier in found[..done] { earlier.paths.has(path) })
+    }
+
+    spec before = self
+    for at, member in flood.paths {
+      invariant every path: Text { @is_flooded_as(before, path, flood.paths[..at].has(path)) }
+
+      @timelines[member].set_flooded(true)
+    }
+
+    @floods[flood.began] = flood
+  }
+}
+
+// The path is as it was, except that what's there is now part of a flood if `is_member`.
+pub spec fn History.is_flooded_as(self, before: History, path: Str, is_member: Bool) -> Bool {
+  stays = before.stays_at(path)
+  @is_marked(path) == before.is_marked(path)
+    and @stays_at(path)
+      == if is_member and stays.last() is some(now) {
+        stays.with_item_at(stays.size - 1, Stay { ..now, is_flooded: true })
+      } else {
+        stays
+      }
 }
 
 // Finds the contents that left one path and reached another, and returns where each went.

@@ -1,10 +1,11 @@
-// These tests play stories on a made-up drive whose files have identities, which the simulated
-// disk's don't.
+// These tests play stories on a made-up drive whose files have identities. With no disk to
+// simulate, they can try many more than stories.tests does.
 import ./entries { Contents, Entry, Identity }
 import ./floods { Policy }
 import ./history { Change, Listing, Record }
 import ./samples
 import ./sweep
+import ./verdicts
 
 type Version = one | two | three
 type Saving = in_place | by_rename
@@ -47,10 +48,11 @@ fn Drive.play(edit self, actions: Day) -> Text {
   for at, action in actions { @act(paths[at], action) }
 
   (date, first, local) = (samples.day(@days), @past.dates.size, Zone.new_utc())
-  @past.add(Record { date, changes: @past.changes_in(Listing { entries: @files }) })
-  found = floods.find(@past, policy)
-  for flood in found { @past.add_flood(flood) }
-  var printed = findings(@past, found, policy.gap, local)
+  var printed = ""
+  if verdicts.review(edit @past, Listing { entries: @files }, date, policy) is some(record) {
+    printed = findings(@past, record.floods, policy.gap, local)
+  }
+
   for path in sweep.due_files(@past) {
     printed.add(due_line("set aside", @past, path, local))
     _ = @files.swap_remove(path)

@@ -82,6 +82,11 @@ pub spec fn has_now(stays: [Stay], contents: Contents) -> Bool {
   stays.last() is some(now) and now.end is none and now.entry.contents == contents
 }
 
+// What's at the path now is revived, and was judged to be part of a flood.
+pub spec fn is_in_flood(stays: [Stay]) -> Bool {
+  stays.last() is some(now) and now.end is none and now.is_flooded and now.arrival is :revived(_)
+}
+
 // The next three say what it means that a scan finds `entry` at a path that has had `stays`.
 
 // A copy of discarded contents has arrived.
@@ -147,10 +152,7 @@ pub fn Timeline.current(self) -> read Stay? {
 // Whether what's at the path now has to be set aside.
 pub fn Timeline.is_due(self) -> Bool {
   claim if @is_marked { not result }
-  claim if not @is_marked and @stays.last() is some(now) and now.end is none {
-    result == (now.is_flooded and now.arrival is :revived(_))
-  }
-
+  claim if not @is_marked { result == is_in_flood(@stays) }
   claim if result {
     @stays.last() is some(now)
       and now.end is none
@@ -293,6 +295,7 @@ pub fn Timeline.observe(edit self, record: Size, entry: Entry, was_moved: Bool) 
   claim @is_up_to(record)
   claim @stays.last() is some(now) and now.end is none and now.entry.contents == entry.contents
   claim is_judged(old @stays, entry, was_moved, record, self)
+  claim if is_in_flood(@stays) { is_in_flood(old @stays) }
 
   // What's found again never comes under a suspicion that it wasn't under before.
   claim if (old @stays).last() is some(was)

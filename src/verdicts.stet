@@ -1,0 +1,82 @@
+// Takes a scan's listing into the history, and decides what's to be done about it.
+import ./floods { Policy, came_back }
+import ./history { History, Listing, Record, is_within_any }
+import ./timelines { has_now, is_overwrite, is_return, is_revival }
+
+// If the drive has changed, adds a record to the history, and returns it to be saved.
+pub fn review(edit past: History, listing: Listing, date: Moment, policy: Policy) -> Record? {
+  spec before = old past
+  claim if result is none { identical(past, before) }
+
+  // What wasn't seen isn't removed.
+  claim if result is some(record) {
+    every change in record.changes {
+      if change.event is :removed { not is_within_any(change.path, listing.unseen) }
+    }
+  }
+
+  // A copy of discarded contents is known for revived, unless they left another path just now.
+  claim every path, entry in listing.entries {
+    if is_revival(before.stays_at(path), entry) {
+      result is some(record)
+        and (before.loses(record.changes, entry.contents) or is_revived(past, path))
+    }
+  }
+
+  // A revived, unmarked file that arrived during a flood is due.
+  claim if result is some(record) {
+    any floods.find(_, used) returned found { used == policy and found == record.floods }
+  }
+
+  claim if result is some(record) {
+    every flood in record.floods {
+      every path: Text {
+        if is_revived(past, path) and came_back(past, path, flood.began, flood.ended) {
+          past.is_due(path)
+        }
+      }
+    }
+  }
+
+  // Nothing else becomes due.
+  claim if result is some(record) {
+    every path: Text {
+      if past.is_due(path) {
+        before.is_due(path) or any flood in record.floods { flood.paths.has(path) }
+      }
+    }
+  }
+
+  // A file that's moved back is left alone, whether from the trash or from another path.
+  claim every path, entry in listing.entries {
+    if is_return(before.stays_at(path), entry) { not past.is_due(path) }
+  }
+
+  claim if result is some(record) {
+    every path, entry in listing.entries {
+      if before.loses(record.changes, entry.contents)
+          and not has_now(before.stays_at(path), entry.contents) {
+        not past.is_due(path)
+      }
+    }
+  }
+
+  // Every overwrite of an unmarked file by an older version is found.
+  claim every path, entry in listing.entries {
+    if is_overwrite(before.stays_at(path), entry) and not before.is_marked(path) {
+      result is not none and past.finds_overwritten(path)
+    }
+  }
+
+  changes = past.changes_in(listing)
+  if changes.is_empty() { return none }
+
+  past.add_changes(date, changes)
+  found = floods.find(past, policy)
+  past.add_floods(found)
+  Record { date, changes, floods: found }
+}
+
+spec fn is_revived(past: History, path: Str) -> Bool {
+  past.stays_at(path).last() is some(now) and now.end is none and now.arrival is :revived(_)
+}
