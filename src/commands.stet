@@ -8,6 +8,7 @@ import ./report { Outcome, shown }
 import ./shelves
 import ./survey
 import ./sweep
+import ./timelines { is_overwrite }
 import ./verdicts
 
 pub fn init(top: Path, edit outcome: Outcome) {
@@ -19,6 +20,17 @@ pub fn init(top: Path, edit outcome: Outcome) {
 }
 
 pub fn scan(top: Path, policy: Policy, edit outcome: Outcome) {
+  // What a crash left on a shelf isn't taken for deleted, and nothing moves until its flood is
+  // saved.
+  claim before examine { sweep.recover returned _ }
+  claim before sweep.sweep {
+    any examine returned found {
+      found is none or any Archive.save(_, saved) returned _ { found == saved }
+    }
+  }
+
+  claim if succeeds { sweep.sweep returned _ }
+
   var store = Archive.open(io.Folder.open_to_edit(top))
   first = store.past.dates.size
   sweep.recover(edit store, edit outcome)
@@ -51,6 +63,18 @@ fn examine(edit store: Archive, policy: Policy, edit outcome: Outcome) -> Record
     every survey.visit(_, unread) failed _ {
       every change in record.changes {
         change.event is not :removed or not is_within(change.path, unread)
+      }
+    }
+  }
+
+  // When an older version has overwritten an unmarked file, the output says so.
+  claim if succeeds {
+    any look returned listing {
+      every path, entry in listing.entries {
+        if is_overwrite((old store.past).stays_at(path), entry)
+            and not (old store.past).is_marked(path) {
+          outcome.output.contains(report.overwrite_line(store.past, path, outcome.local))
+        }
       }
     }
   }

@@ -109,8 +109,28 @@ fn flood_heading(past: History, flood: Flood, local: Zone) -> Text {
 
 // Describes the floods in the latest record, and the files that it leaves where they are.
 pub fn findings(past: History, floods: [Flood], gap: Duration, local: Zone) -> Text {
+  claim every path: Text {
+    if past.finds_overwritten(path) { result.contains(overwrite_line(past, path, local)) }
+  }
+
+  lines = file_lines(past, floods, gap, local)
+  floods.map(flood => flood_heading(past, flood, local)).join("") + lines.sorted().join("")
+}
+
+fn file_lines(past: History, floods: [Flood], gap: Duration, local: Zone) -> List<Text> {
+  claim every path: Text {
+    if past.finds_overwritten(path) { result.has(overwrite_line(past, path, local)) }
+  }
+
   var lines = List<Text>()
   for path, timeline in past.timelines {
+    // Stating this saves the prover a long search.
+    invariant every done: Text {
+      if past.finds_overwritten(done) and not _rest.has(done) {
+        lines.has(overwrite_line(past, done, local))
+      }
+    }
+
     stay = timeline.current() else continue
     if stay.record != past.dates.size - 1 or timeline.is_marked or not stay.entry.is_file() {
       continue
@@ -128,12 +148,17 @@ pub fn findings(past: History, floods: [Flood], gap: Duration, local: Zone) -> T
       :rolled_back => {}
     }
 
-    if timeline.overwritten_version() is some(arrived) {
-      lines.push("overwritten: {name} (an older version replaced that of {day(local, arrived)})\n")
-    }
+    if timeline.overwritten_version() is not none { lines.push(overwrite_line(past, path, local)) }
   }
 
-  floods.map(flood => flood_heading(past, flood, local)).join("") + lines.sorted().join("")
+  lines
+}
+
+pub fn overwrite_line(past: History, path: Str, local: Zone) -> Text {
+  claim result.starts_with("overwritten: {shown(path)} (")
+
+  arrived = past.timelines[path].overwritten_version() else panic("the file was overwritten")
+  "overwritten: {shown(path)} (an older version replaced that of {day(local, arrived)})\n"
 }
 
 // Names a file that's due, and says when it had been discarded.

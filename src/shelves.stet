@@ -42,6 +42,13 @@ pub fn Mover.new() -> Mover { Mover {} }
 
 // Whether the file has these contents, and nobody is known to be writing to it.
 pub fn is_idle_with(drive: io.Folder, path: Str, contents: Contents) -> Bool {
+  claim if succeeds {
+    result
+      == (not io.Folder.is_open_for_writing(drive, path) returned some(true)
+        and io.Folder.open(drive, path) returned _
+        and any survey.read_entry returned entry { entry.contents == contents })
+  }
+
   drive.is_open_for_writing(path) != true
     and survey.read_entry(drive.open(path)).contents == contents
 }
@@ -53,6 +60,10 @@ pub fn Mover.move_out(edit self, drive: io.Folder, past: History, path: Str) {
     from == path
       and past.current(path) is some(stay)
       and last is_idle_with(_, path, stay.entry.contents) returned true
+  }
+
+  claim if succeeds {
+    is_idle_with returned false or io.Folder.rename_new(from: path) returned _
   }
 
   stay = past.current(path) else panic("a file that's due is there")

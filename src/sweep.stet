@@ -6,7 +6,14 @@ import ./history { Change, History, parent }
 import ./report { Outcome, shown }
 import ./shelves { Mover }
 
-pub fn due_files(past: History) -> List<Text> { due_paths(past, are_files: true) }
+pub fn due_files(past: History) -> List<Text> {
+  claim every path: Text {
+    result.has(path)
+      == (past.is_due(path) and past.stays_at(path).last()?.entry.contents != :folder)
+  }
+
+  due_paths(past, are_files: true)
+}
 
 fn due_paths(past: History, are_files: Bool) -> List<Text> {
   var paths = List<Text>()
@@ -36,6 +43,11 @@ pub fn recover(edit store: Archive, edit outcome: Outcome) {
 }
 
 pub fn sweep(edit store: Archive, edit outcome: Outcome) {
+  // No file that's due is passed over.
+  claim if succeeds {
+    every path in due_files(old store.past) { Mover.move_out(path: path) called }
+  }
+
   var mover = Mover(), changes = List<Change>()
   for path in due_files(store.past) {
     _ = mover.move_out(store.drive, store.past, path) catch e {
