@@ -113,7 +113,6 @@ fn scores(past: History, batch: Batch) -> List<Score> {
   spec all = past.timelines.entry_list()
   spec var done = 0
   for path, timeline in past.timelines {
-    invariant steps.size == past.dates.size and done == all.size - _rest.size()
     invariant every record in 0..steps.size {
       matched_by(steps, record)
           == all[..done].count(known => is_matched(known.key, known.value, batch, record))

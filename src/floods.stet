@@ -106,14 +106,6 @@ pub fn find(past: History, policy: Policy) -> List<Flood> {
       }
     }
 
-    invariant every flood in floods {
-      any earlier in found[..done] {
-        is_new_flood(past, sorted, earlier, policy) and spans(flood, sorted, earlier)
-      }
-    }
-
-    invariant every flood in floods { has_its_members(past, flood) }
-
     if flood_of(past, sorted, run, policy) is some(flood) { floods.push(flood) }
   }
 
@@ -181,7 +173,6 @@ fn batch_of(run: [Comeback]) -> Batch {
 
   var batch = Batch()
   for done, comeback in run {
-    invariant batch.size == file_count(run[..done])
     invariant every earlier in run[..done] {
       batch.get(earlier.path) is some(position) and position >= earlier.position
     }

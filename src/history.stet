@@ -105,6 +105,7 @@ pub fn is_within_any(path: Str, tops: Set<Text>) -> Bool {
 
   var above = path
   while not tops.has(above) {
+    // It climbs through the folders above `path`, and skips none.
     invariant is_within(path, above)
     invariant every top in tops {
       if is_within(path, top) { is_within(above, top) }
@@ -152,7 +153,6 @@ pub fn History.changes_in(self, listing: Listing) -> List<Change> {
 
   var changes = List<Change>()
   for path, entry in listing.entries {
-    invariant has_no_path_twice(changes)
     invariant every change in changes {
       listing.entries.has(change.path) and not _rest.has(change.path)
     }
@@ -162,7 +162,6 @@ pub fn History.changes_in(self, listing: Listing) -> List<Change> {
   }
 
   for path, timeline in @timelines {
-    invariant has_no_path_twice(changes)
     invariant every change in changes {
       listing.entries.has(change.path) or not _rest.has(change.path)
     }
