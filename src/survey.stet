@@ -22,6 +22,14 @@ pub fn survey(drive: io.Folder, past: History) -> Survey {
     }
   }
 
+  // Nothing that a visit noted is dropped afterward.
+  claim if succeeds {
+    every visit(_, path, _, _, noted) returned _ {
+      (if noted.entries.has(path) { result.listing.entries.has(path) })
+        and (if noted.unseen.has(path) { result.listing.unseen.has(path) })
+    }
+  }
+
   claim if succeeds { file_trees.walk_in returned _ }
 
   device = file_details.metadata_of(drive).device
