@@ -120,11 +120,9 @@ fn Story.compare(self) {
 
 type MinFiles = Int where 1 <= it <= 3
 
-test "the drive, the shelves and the reports match the model" (
-  steps: [(Step, Bool); 40],
-  min_files: MinFiles,
-) with scenarios {
-  set_time_limit(240s)
+// Plays the steps on a drive that has every file, as the laptop does. A scan follows each step
+// that's paired with true.
+fn check_story(steps: [(Step, Bool)], min_files: MinFiles) {
   with_identities("z=one", () => {
     var story = Story { model: Model { min_files, gap: 3 } }
     story.model.save("club/z", :one, false)
@@ -141,4 +139,32 @@ test "the drive, the shelves and the reports match the model" (
       story.compare()
     }
   })
+}
+
+test "the drive, the shelves and the reports match the model" (
+  steps: [(Step, Bool); 40],
+  min_files: MinFiles,
+) with scenarios {
+  set_time_limit(240s)
+  check_story(steps, min_files)
+}
+
+// With so few kinds of step, originals and copies often meet at one path.
+table CrowdedStep  | step: Step {
+  trash_folder     | :trash(:folder(:p))
+  delete_folder    | :delete(:folder(:p))
+  move_folder_back | :move_back(:folder(:p))
+  move_file_back   | :move_back(:file(:b))
+  copy_file        | :save(:b, :two, :as_new_file)
+  copy_all         | :copy_from_laptop(:as_new_file)
+  keep_other       | :keep(:file(:a))
+  pause            | :pause
+}
+
+test "they match it too when one folder keeps coming and going" (
+  steps: [(CrowdedStep, Bool); 24],
+  min_files: MinFiles,
+) with scenarios {
+  set_time_limit(240s)
+  check_story(steps.map(((crowded, is_scanned)) => (crowded.step, is_scanned)), min_files)
 }
