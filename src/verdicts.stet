@@ -4,19 +4,20 @@ import ./history { History, Listing, Record, is_within_any }
 import ./timelines { has_now, is_overwrite, is_return, is_revival }
 
 // If the drive has changed, adds a record to the history, and returns it to be saved.
-pub fn review(edit past: History, listing: Listing, date: Moment, policy: Policy) -> Record? {
+pub fn review(edit past: History, take listing: Listing, date: Moment, policy: Policy) -> Record? {
   spec before = old past
+  spec seen = old listing
   claim if result is none { identical(past, before) }
 
   // What wasn't seen isn't removed.
   claim if result is some(record) {
     every change in record.changes {
-      if change.event is :removed { not is_within_any(change.path, listing.unseen) }
+      if change.event is :removed { not is_within_any(change.path, seen.unseen) }
     }
   }
 
   // A copy of discarded contents is known for revived, unless they left another path just now.
-  claim every path, entry in listing.entries {
+  claim every path, entry in seen.entries {
     if is_revival(before.stays_at(path), entry) {
       result is some(record)
         and (before.loses(record.changes, entry.contents) or is_revived(past, path))
@@ -48,12 +49,12 @@ pub fn review(edit past: History, listing: Listing, date: Moment, policy: Policy
   }
 
   // A file that's moved back is left alone, whether from the trash or from another path.
-  claim every path, entry in listing.entries {
+  claim every path, entry in seen.entries {
     if is_return(before.stays_at(path), entry) { not past.is_due(path) }
   }
 
   claim if result is some(record) {
-    every path, entry in listing.entries {
+    every path, entry in seen.entries {
       if before.loses(record.changes, entry.contents)
           and not has_now(before.stays_at(path), entry.contents) {
         not past.is_due(path)
@@ -62,13 +63,14 @@ pub fn review(edit past: History, listing: Listing, date: Moment, policy: Policy
   }
 
   // Every overwrite of an unmarked file by an older version is found.
-  claim every path, entry in listing.entries {
+  claim every path, entry in seen.entries {
     if is_overwrite(before.stays_at(path), entry) and not before.is_marked(path) {
       result is not none and past.finds_overwritten(path)
     }
   }
 
   changes = past.changes_in(listing)
+  _ = take listing  // On a large drive, the history needs its memory.
   if changes.is_empty() { return none }
 
   past.add_changes(date, changes)
