@@ -67,6 +67,12 @@ fn examine(edit store: Archive, policy: Policy, edit outcome: Outcome) -> Record
     }
   }
 
+  claim if succeeds {
+    any verdicts.review(after, _, _, used) returned record {
+      used == policy and record == result and identical(after, store.past)
+    }
+  }
+
   // When an older version has overwritten an unmarked file, the output says so.
   claim if succeeds {
     any look returned listing {

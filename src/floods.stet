@@ -90,7 +90,9 @@ pub fn find(past: History, policy: Policy) -> List<Flood> {
 
   claim every flood in result {
     any run: Run {
-      is_new_flood(past, all, run, policy) and spans(flood, all, run)
+      is_new_flood(past, all, run, policy)
+        and spans(flood, all, run)
+        and flood.likeness == dating.likeness(past, batch_of(all[run.from..run.to]))
     }
   }
 

@@ -215,6 +215,13 @@ fn judge(stays: [Stay], entry: Entry, was_moved: Bool) -> Arrival {
       and not was_moved
       and not is_as_it_left(stays, entry))
 
+  claim (result == :rolled_back)
+    == (not was_moved
+      and not is_as_it_left(stays, entry)
+      and not is_still_discarded(stays, entry.contents)
+      and stays.last() is some(last)
+      and came_first(stays, entry.contents, last.entry.contents))
+
   if not stays.any(stay => stay.entry.contents == entry.contents) {
     return if stays.is_empty() { :new } else { :edited }
   }

@@ -24,11 +24,16 @@ pub fn review(edit past: History, take listing: Listing, date: Moment, policy: P
     }
   }
 
-  // A revived, unmarked file that arrived during a flood is due.
+  // The floods are those of the history as it is with this listing, and they change nothing else.
   claim if result is some(record) {
-    any floods.find(_, used) returned found { used == policy and found == record.floods }
+    any floods.find(known, used) returned found {
+      used == policy and found == record.floods and known.dates == past.dates and every path: Text {
+        past.is_flooded_as(known, path, any flood in found { flood.paths.has(path) })
+      }
+    }
   }
 
+  // A revived, unmarked file that arrived during a flood is due.
   claim if result is some(record) {
     every flood in record.floods {
       every path: Text {
