@@ -6,6 +6,9 @@
   so we leave it out of floods, and print both "moved back" and "overwritten".
 - **Should `history` name the files that were overwritten?** Only the scan that finds one names it.
   If that scan is killed after it saves its inventory and before it prints, just the count remains.
+- **Is it an overwrite if a discarded version replaces one that's older still?** Say that a file with
+  two drafts is deleted, somebody restores the first, and a stale copy writes the second over it. We
+  report that, so the loss is noticed, but the line calls the second draft "an older version".
 
 ## Rules that must always hold
 1. A file is set aside only if the same contents were at that path before, and the file was then
@@ -30,16 +33,20 @@
 - Only regular files and folders are inventoried. Links, pipes and other disks that are mounted in
   the drive are left alone. Paths are compared byte for byte.
 - A file's arrival is the time at which the kernel last changed it, so a flood doesn't depend on when
-  scans run. A file that's restored within `--gap` of a flood is taken for part of it.
+  scans run, or on `keep`. If that time is over 2 seconds before the last scan that recorded a change,
+  as when its folder was moved onto the drive, it arrives with the scan that finds it.
+- A file that's restored within `--gap` of a flood is taken for part of it.
 - An older version that overwrites a file that was never removed isn't set aside, as that would leave
   nothing there. It's reported as overwritten, and counts toward a flood and its date.
 - Marked files don't count toward a flood or its date.
 - A file that's written over where it stands is judged as if a fresh copy had replaced it.
 - A file was moved back if it has its old inode and time of creation, and the contents that it was
-  last seen with at that path, or if the same contents left another path in the same scan. Empty
-  files only qualify in the first way. It's left alone even if it takes the place of another file.
-  If it only qualifies in the second way, and replaced a newer version, it's reported as overwritten
-  too.
+  last seen with at that path, or if the same scan finds that a file with those contents is gone and
+  its path is empty. Empty files only qualify in the first way. It's left alone even if it takes the
+  place of another file. If it only qualifies in the second way, and replaced a newer version, it's
+  reported as overwritten too.
+- A file that's moved back over an exact copy of itself only qualifies in the first way. Nothing is
+  reported, and the copy no longer counts toward a flood.
 - Of two versions at a path, the older is the one that a scan saw there first.
 - A file that was left in place isn't judged again by a later scan with other options, unless more
   files come back within `--gap` of it.

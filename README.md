@@ -50,26 +50,46 @@ With 300,000 small files, a scan that found nothing new took 2 seconds and 180 M
 aside took about a millisecond. NOTES.md has the finer rules.
 
 ## What's proved
-- A file is only moved aside if the history shows the same contents at that path before, and a
-  removal since. So contents that are new to a path are never due to be set aside.
-- A path that the history shows as marked is never moved aside, and no later record takes a mark
-  away.
-- Other contents that are written over a file where it stands get the same verdict (edited, came back
-  and so on) as a fresh copy of them would. That the report and the floods then agree is only tested.
-- The program makes no call that deletes, overwrites or edits a file, and a dry run makes none that
-  creates or moves one.
-- Of the scores given to the drive's past states, the best is chosen, and the range covers every state
-  that ties with it.
+The proofs go by the history and by what the disk answers. They cover the commands that don't panic.
+- **What may be set aside.** A file is only moved aside if the history shows the same contents at that
+  path before, and a removal since. So contents that are new to a path are never due to be set aside.
+- **What has to be.** A copy of discarded contents counts as revived, unless they left another path in
+  the same scan. A revived, unmarked file that arrived during a flood is due, and nothing outside a
+  flood becomes due. A scan that doesn't fail tries to move every file that's due.
+- **Floods.** A scan finds a flood exactly where `--min-files` or more different, unmarked files came
+  back with no pause longer than `--gap`, and one of them is new to that scan. It takes in all of those
+  that are still there, and no other file. The time at which each file arrived is only tested.
+- **Moving back.** After a scan finds a file that was moved back, from the trash or from another path,
+  that file isn't due. Reading a file's identity from the disk is only tested.
+- **Overwrites.** If a scan finds that a copy of an older version has replaced a newer, unmarked file,
+  it adds an "overwritten" line for it to its output. Printing that output is only tested.
+- **Saving in place.** Other contents that are written over a file where it stands get the same verdict
+  (edited, came back and so on) as a fresh copy of them would. That the floods and the rest of the
+  report then agree is only tested.
+- **Marks.** A path that the history shows as marked is never moved aside, and no later record takes a
+  mark away.
+- **What can't be read.** If a file or a folder can't be read, nothing at or below it is recorded as
+  deleted. This trusts the library's walk of the drive to name every path, or to say that it failed.
+- **The date.** The past state that's chosen had the most of the flood's files, and of such states the
+  fewest that should have come back too. The range covers every state that ties with it. Turning that
+  into dates and an age is only tested.
+- **Nothing is destroyed.** The program makes no call that deletes, overwrites or edits a file, and a
+  dry run makes none that creates or moves one.
 
 ## What's checked at run time
 A file is read again just before it's moved and just after. If it has changed or is open for writing,
 it stays, or goes back. The history's checksums are verified each time it's loaded.
 
 ## What's only tested
-Everything else: that the history matches what happened on the drive and is saved, that what can't be
-read isn't taken for deleted, that revived files do get set aside, that overwrites are reported, that
-files which were moved back are left alone, what counts as a flood, the scores and the age, `keep` and
-`watch`. The tests compare the set-aside rule and the dating with simple models, play generated
-stories with files saved in both ways, open a history from an earlier build, save a file at each step
-of a scan, run two commands at once, and try kills, power cuts and failing disks. The scripts in test/
-use a real disk. Samba and NFS haven't been tried.
+Everything else: that files are read and compared correctly, that the history is saved and loads as it
+was, that the work is finished after a crash, which folders are removed, the wording and the totals of
+reports, the options, `keep` and `watch`.
+- Generated stories of saves, renames, folders, the trash, marks and stale copies are played on the
+  whole program, on a simulated disk with times of creation. The drive, the set-aside files and the
+  reports have to match a plain model (src/stories.tests).
+- Floods are compared with a model at the edges of `--gap` and `--min-files`. The dating has a model
+  too.
+- Other tests open a history from an earlier build, save a file at each step of a scan, fail each call
+  of a survey, run two commands at once, and try kills, power cuts and failing disks. Their disk has no
+  times of creation.
+- The scripts in test/ use a real disk. Samba and NFS haven't been tried.
