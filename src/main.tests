@@ -348,17 +348,37 @@ test "putting a file back doesn't overwrite new work" with scenarios {
   })
 }
 
+fn give_to_members(folder: Path) {
+  main_host().run_function(() => {
+    file_details.chown(folder, 1001, 50) catch e { panic("{e}") }
+    file_details.chmod(folder, 0o2770) catch e { panic("{e}") }
+  })
+}
+
+fn is_given_to_members(folder: Path) -> Bool {
+  made = main_host().run_function(() => file_details.metadata(folder, false) catch _ { none })
+  made?.user == 1001 and made?.group == 50 and made?.mode == 0o2770
+}
+
 test "a folder that's made again has its old owner and mode" with scenarios {
   with_flood(() => {
+    give_to_members("club/p/q")
+    _ = scan_after(0)
+    _ = output("keep club p")
+    expect is_given_to_members("club/p/q")
+  })
+}
+
+test "it has them even if a scan was killed just after it made the folder's shelf" with scenarios {
+  with_flood(() => {
+    give_to_members("club/p/q")
     main_host().run_function(() => {
-      file_details.chown("club/p/q", 1001, 50) catch e { panic("{e}") }
-      file_details.chmod("club/p/q", 0o2770) catch e { panic("{e}") }
+      io.make_folders("club/.cameback/set-aside/2027-03-03-2/p/q") catch e { panic("{e}") }
     })
 
     _ = scan_after(0)
     _ = output("keep club p")
-    made = main_host().run_function(() => file_details.metadata("club/p/q", false) catch _ { none })
-    expect made?.user == 1001 and made?.group == 50 and made?.mode == 0o2770
+    expect is_given_to_members("club/p/q")
   })
 }
 
