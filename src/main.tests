@@ -352,6 +352,7 @@ fn give_to_members(folder: Path) {
   main_host().run_function(() => {
     file_details.chown(folder, 1001, 50) catch e { panic("{e}") }
     file_details.chmod(folder, 0o2770) catch e { panic("{e}") }
+    io.sync(folder) catch e { panic("{e}") }
   })
 }
 
@@ -409,6 +410,8 @@ test "an old copy of the program's own folder doesn't undo a mark" with scenario
 test "whatever fails in a scan or in keep, keep brings everything back" with scenarios {
   set_time_limit(240s)
   with_flood(() => {
+    give_to_members("club/p")
+    give_to_members("club/p/q")
     if each(true, false) {
       simulate(() => { _ = run_command("scan club") })
     } else {
@@ -420,6 +423,7 @@ test "whatever fails in a scan or in keep, keep brings everything back" with sce
     main_host().power_loss()
     _ = scan_after(0)
     expect on_drive() == "p/ p/a p/b p/q/ p/q/c"
+    expect is_given_to_members("club/p") and is_given_to_members("club/p/q")
   })
 }
 
