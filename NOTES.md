@@ -52,7 +52,8 @@
   files come back within `--gap` of it.
 - A flood's file that's open for writing, or can't be moved, is tried again at each scan.
 - A folder that came back with a flood is removed if nothing is left in it. If `keep` has to make it
-  again, it gets its old mode and group, and under root its old owner.
+  again, it gets its old mode, group and ACLs, and under root its old owner. A `keep` that's
+  interrupted there may leave an empty folder `.cameback-new`, until it's run again.
 - `keep` on a folder marks only the files below it that are set aside, or are back after a removal.
   On a file, it marks it even if it isn't back yet. It puts back the latest copy, if the path is free.
 - If a file is edited in the instant that it's moved, and its path is taken again before it can go

@@ -6,6 +6,7 @@ import cli
 import file_details
 import io
 import system
+import unix
 import zone
 import ./commands
 import ./floods { Gap, Policy }
@@ -25,6 +26,7 @@ claim never uses files except [
   io.Folder.remove_folder_if_empty,
   file_details.copy_permissions,
   file_details.set_metadata,
+  unix.FileControl.set_attribute,
 ]
 
 // So the claims of `move_out` cover every file that leaves its place.

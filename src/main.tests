@@ -383,6 +383,17 @@ test "it has them even if a scan was killed just after it made the folder's shel
   })
 }
 
+test "keep doesn't hand over a folder that was given the name of its draft" with scenarios {
+  with_flood(() => {
+    give_to_members("club/p")
+    _ = scan_after(0)
+    write(".cameback-new/secret")
+    expect run_command("keep club p/a").exit_code == 1
+    expect on_drive() == ".cameback-new/ .cameback-new/secret"
+    expect not is_given_to_members("club/.cameback-new")
+  })
+}
+
 test "one path that isn't understood stops keep" with scenarios {
   with_flood(() => {
     _ = scan_after(0)

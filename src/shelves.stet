@@ -1,9 +1,9 @@
 // Moves files between the drive and the shelves where they're set aside. A file has the same path
 // on its shelf as it had on the drive. Every move is one rename that replaces nothing, so a file is
 // never lost on the way.
-import file_details
 import io
 import time
+import ./access
 import ./entries { Contents }
 import ./history { History, parent }
 import ./survey { home }
@@ -70,13 +70,13 @@ pub fn Mover.move_out(edit self, drive: io.Folder, past: History, path: Str) {
   shelf = shelf_name(past, stay.record)
   @make_folders(drive, top)
   @make_folders(drive, shelf)
-  @mirror_folders(drive, parent(path), "", "{shelf}/")
+  @shelve_folders(drive, shelf, parent(path))
   if is_idle_with(drive, path, stay.entry.contents) { drive.rename_new(path, "{shelf}/{path}") }
 }
 
 // Moves a file from its shelf to `to`, in its old folder. Fails with `exists` if that's taken.
 pub fn Mover.move_back(edit self, drive: io.Folder, shelf: Str, path: Str, to: Str) {
-  @mirror_folders(drive, parent(path), "{shelf}/", "")
+  @restore_folders(drive, shelf, parent(path))
   drive.rename_new("{shelf}/{path}", to)
 }
 
@@ -86,24 +86,43 @@ fn Mover.make_folders(edit self, drive: io.Folder, folder: Str) {
   @ready.add(folder)
 }
 
-// Makes `folder` and those above it under one prefix, like the ones under another. So a folder that
-// has to be made again is open to the same members as before.
-fn Mover.mirror_folders(edit self, drive: io.Folder, folder: Str, from: Str, to: Str) {
-  if folder.is_empty() or @ready.has("{to}{folder}") { return }
-  @mirror_folders(drive, parent(folder), from, to)
+// Makes `folder` and those above it on the shelf, where they remember who had access. One that's
+// there already may have been left half made.
+fn Mover.shelve_folders(edit self, drive: io.Folder, shelf: Str, folder: Str) {
+  shelved = "{shelf}/{folder}"
+  if folder.is_empty() or @ready.has(shelved) { return }
+  @shelve_folders(drive, shelf, parent(folder))
 
-  is_new = not drive.exists("{to}{folder}")
-  @make_folders(drive, "{to}{folder}")
-  if is_new {
-    copy_access(drive.subfolder("{from}{folder}"), drive.subfolder("{to}{folder}"))
-  }
+  drive.make_folders(shelved)
+  access.copy_to(drive.subfolder(folder), drive.subfolder(shelved))
+  @ready.add(shelved)
 }
 
-fn copy_access(from: io.Folder, to: io.Folder) {
-  // Some disks, such as FAT, give everything one mode and owner, and refuse to set them.
-  (wanted, made) = (file_details.metadata_of(from), file_details.metadata_of(to))
-  if (wanted.mode, wanted.user, wanted.group) == (made.mode, made.user, made.group) { return }
+// Makes `folder` and those above it again where they're missing, open to the same members as
+// before.
+fn Mover.restore_folders(edit self, drive: io.Folder, shelf: Str, folder: Str) {
+  if folder.is_empty() or @ready.has(folder) { return }
+  @restore_folders(drive, shelf, parent(folder))
 
-  // That leaves out the set-group-ID bit, which shared folders often have.
-  if file_details.copy_permissions(from, to) { file_details.set_metadata(to, mode: wanted.mode) }
+  if not drive.exists(folder) {
+    // It only gets its name once it's finished, since a later run couldn't tell it from a member's.
+    draft = make_draft(drive, parent(folder))
+    access.copy_to(drive.subfolder("{shelf}/{folder}"), drive.subfolder(draft))
+    drive.rename_new(draft, folder) catch io.Error { reason: :exists, .. } {
+      _ = drive.remove_folder_if_empty(draft)
+    }
+  }
+
+  @make_folders(drive, folder)
+}
+
+// Makes an empty folder in `above`, in place of any that an interrupted run left there.
+fn make_draft(drive: io.Folder, above: Str) -> Text {
+  draft = if above.is_empty() { "{home}-new" } else { "{above}/{home}-new" }
+  _ = drive.remove_folder_if_empty(draft)
+
+  // A member mustn't get access to somebody else's folder by giving it this name.
+  if drive.exists(draft) { fail drive.error(draft, :not_empty) }
+  drive.make_folders(draft)
+  draft
 }

@@ -28,7 +28,7 @@ def fill(folder):
 
 
 os.umask(0o022)
-for number, names in enumerate([[ACCESS], [DEFAULT], [ACCESS, DEFAULT]]):
+for number, names in enumerate([[], [ACCESS], [DEFAULT], [ACCESS, DEFAULT]]):
     drive = f"club{number}"
     folder = f"{drive}/p"
     fill(folder)
@@ -41,6 +41,8 @@ for number, names in enumerate([[ACCESS], [DEFAULT], [ACCESS, DEFAULT]]):
     try:
         for name, acl in acls.items():
             os.setxattr(folder, name, acl)
+        if not acls:
+            os.setxattr(drive, DEFAULT, shutting_out(1003))  # The folder mustn't inherit this.
     except OSError as error:
         if error.errno == errno.EOPNOTSUPP:
             sys.exit()  # This disk has no ACLs.

@@ -1,0 +1,49 @@
+// Opens one folder to the same members as another.
+import file_details
+import io
+import unix { FileControl, FileInfo }
+
+// The ACL that a folder hands on to what's made in it.
+const default_acl = "system.posix_acl_default"
+
+// Durably gives `to` the mode, group and ACLs of `from`, and its owner if this user may.
+pub fn copy_to(from: io.Folder, to: io.Folder) {
+  // Some disks, such as FAT, give everything one mode and owner, and refuse to set them.
+  (wanted, made) = (file_details.metadata_of(from), file_details.metadata_of(to))
+  if (wanted.mode, wanted.user, wanted.group) != (made.mode, made.user, made.group)
+      or has_acl(from)
+      or has_acl(to) {
+    // `copy_permissions` would take a failing disk for a refusal to change the owner.
+    file_details.set_metadata(to, user: wanted.user) catch e {
+      if e.reason is not :denied | :unsupported | :invalid { fail e }
+    }
+
+    // It leaves out the set-group-ID bit, which shared folders often have.
+    if file_details.copy_permissions(from, to) { file_details.set_metadata(to, mode: wanted.mode) }
+    copy_default_acl(from, to)
+  }
+
+  to.sync()
+}
+
+fn has_acl(folder: io.Folder) -> Bool {
+  names = file_details.attributes(folder) catch io.Error { reason: :unsupported, .. } { [] }
+  names.any(name => name.starts_with("system.posix_acl_"))
+}
+
+// It's empty if the folder has none.
+fn default_acl_of(folder: io.Folder) -> List<u8> {
+  match FileInfo.get_attribute(folder.handle, default_acl) {
+    :ok(acl) => acl
+    :failed(:missing | :unsupported) => []
+    :failed(reason) => fail folder.error("", reason)
+  }
+}
+
+fn copy_default_acl(from: io.Folder, to: io.Folder) {
+  acl = default_acl_of(from)
+  if acl == default_acl_of(to) { return }
+  if FileControl.set_attribute(to.handle, default_acl, acl) is :failed(reason) {
+    fail to.error("", reason)
+  }
+}
