@@ -80,3 +80,41 @@ test "files that are moved back stay, even if exact copies stood in for them a w
     expect scan_after(1).count("moved back") == 3 and on_drive() == "p/ p/a p/b p/c"
   })
 }
+
+test "a stale copy is set aside, even if the files' new folder is renamed before the same scan"
+    with scenarios {
+  with_identities("p/a=1 p/b=2 p/c=3", () => {
+    move("club/p", "club/q")
+    _ = scan_after(1)
+    move("club/q", "club/r")
+    save("p/a=1 p/b=2 p/c=3")
+    expect scan_after(1).starts_with("A stale copy brought back 3 files")
+    expect on_drive() == "r/ r/a=1 r/b=2 r/c=3" and on_shelves() == "p/a=1 p/b=2 p/c=3"
+  })
+}
+
+test "files that are copied back, and deleted where they had gone, were moved back" with scenarios {
+  with_identities("p/a=1 p/b=2 p/c=3", () => {
+    move("club/p", "club/q")
+    _ = scan_after(1)
+    save("p/a=1 p/b=2 p/c=3")
+    club.remove_folder("q")
+    expect scan_after(1).count("moved back") == 3 and on_shelves() == ""
+  })
+}
+
+test "the report says where a file was moved, and not where one that's just like it was"
+    with scenarios {
+  with_identities("p/a=1 p/b=1 p/c=1", () => {
+    move("club/p/a", "club/q/a")
+    move("club/p/b", "club/q/b")
+    club.delete("p/c")
+    _ = scan_after(1)
+    save("p/a=1 p/b=1 p/c=1")
+    expect scan_after(1).contains("""
+      set aside: p/a (moved to q/a on 2027-03-02)
+      set aside: p/b (moved to q/b on 2027-03-02)
+      set aside: p/c (deleted on 2027-03-02)
+      """)
+  })
+}
