@@ -116,3 +116,31 @@ test "I'm told whenever a copy of an older version overwrites a newer one" (stor
     }
   }
 }
+
+// Every version also has a file in an archive, whose folder may get a new name each day.
+fn Drive.place_archive(edit self, folder: Int) {
+  @files.retain((path, _) => not path.starts_with("archive"))
+  for version in Version.all {
+    identity = Identity { inode: Int(version), created: 1 }
+    @files["archive{folder}/{version.name}"] = Entry { ..samples.file(version.name), identity }
+  }
+}
+
+// The lines about the three paths, less where and when a file had been discarded.
+fn verdicts_in(printed: Str) -> List<Text> {
+  printed.lines().filter(line => paths.any(path => line.contains(": {path} ("))).map(line => {
+    copy (if line.starts_with("set aside") { line.cut_text(" (").0 } else { line })
+  })
+}
+
+test "renaming other files makes no difference to what's decided about mine" (
+  story: [(Day, Bool); 12],
+) {
+  var drive = Drive {}, other = Drive {}, folder = 0
+  for (actions, is_renamed) in story {
+    if is_renamed { folder += 1 }
+    drive.place_archive(0)
+    other.place_archive(folder)
+    expect verdicts_in(drive.play(actions)) == verdicts_in(other.play(actions))
+  }
+}
