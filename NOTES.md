@@ -42,7 +42,7 @@
 - A file that's written over where it stands is judged as if a fresh copy had replaced it.
 - A file was moved back if it has its old inode and time of creation, and the contents that it was
   last seen with at that path, or if the same scan finds that a file with those contents is gone and
-  its path is empty. Empty files only qualify in the first way. It's left alone even if it takes the
+  its path is empty, unless that file turns up at a third path. Empty files only qualify in the first way. It's left alone even if it takes the
   place of another file. If it only qualifies in the second way, and replaced a newer version, it's
   reported as overwritten too.
 - A file that's moved back over an exact copy of itself only qualifies in the first way. Nothing is

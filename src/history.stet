@@ -1,7 +1,7 @@
 // The drive's past: a series of dated records, each of which says what changed. Together they give
 // the whole inventory at any of those dates.
 import bytes { Bytes }
-import ./entries { Contents, Entry, time_step }
+import ./entries { Contents, Entry, Identity, time_step }
 import ./timelines { End, Stay, Timeline }
 
 pub type Event =
@@ -178,11 +178,25 @@ fn is_unchanged(known: Entry, seen: Entry) -> Bool {
   known.contents == seen.contents and known.identity == seen.identity and known.stamp == seen.stamp
 }
 
-// One of the changes removes a file that has these contents, and isn't empty.
-pub spec fn History.loses(self, changes: [Change], contents: Contents) -> Bool {
-  contents is :file(_, size) and size > 0 and any change in changes {
-    change.event is :removed and timelines.has_now(@stays_at(change.path), contents)
-  }
+// One of the changes removes a file that may have become `entry`.
+pub spec fn History.loses(self, changes: [Change], entry: Entry) -> Bool {
+  any change in changes { @may_have_become(changes, change, entry) }
+}
+
+// The removed file had the same contents and wasn't empty. It's either this very file, or one that
+// the changes find nowhere.
+spec fn History.may_have_become(self, changes: [Change], removal: Change, entry: Entry) -> Bool {
+  removal.event is :removed
+    and @current(removal.path) is some(gone)
+    and gone.entry.contents == entry.contents
+    and entry.contents is :file(_, size)
+    and size > 0
+    and (gone.entry.identity == entry.identity or not finds(changes, gone.entry.identity))
+}
+
+spec fn finds(changes: [Change], identity: Identity?) -> Bool {
+  identity is not none
+    and any change in changes { change.event is :found(entry) and entry.identity == identity }
 }
 
 pub fn History.add(edit self, record: Record) {
@@ -246,7 +260,7 @@ pub spec fn History.has_judged(self, before: History, changes: [Change], change:
       and timelines.is_judged(
         before.stays_at(change.path),
         entry,
-        before.loses(changes, entry.contents),
+        before.loses(changes, entry),
         before.dates.size,
         after,
       )
@@ -254,7 +268,7 @@ pub spec fn History.has_judged(self, before: History, changes: [Change], change:
 }
 
 // What the changes of one record have in common. `moves` says where each moved file went.
-data Occasion { number: Size, date: Moment, previous_scan: Moment?, moves: Map<Contents, Text> }
+data Occasion { number: Size, date: Moment, previous_scan: Moment?, moves: Map<Departure, Text> }
 
 fn apply(edit timeline: Timeline, event: Event, occasion: Occasion) {
   proved require timeline.is_up_to(occasion.number)
@@ -265,7 +279,7 @@ fn apply(edit timeline: Timeline, event: Event, occasion: Occasion) {
     timelines.is_judged(
       old timeline.stays,
       entry,
-      occasion.moves.has(entry.contents),
+      destination(occasion.moves, entry) is not none,
       occasion.number,
       timeline,
     )
@@ -277,11 +291,12 @@ fn apply(edit timeline: Timeline, event: Event, occasion: Occasion) {
       // Moving a folder doesn't touch what's in it, so those times say nothing of its arrival.
       is_too_early = occasion.previous_scan is some(date) and entry.touched < date - time_step
       touched = if is_too_early { occasion.date } else { entry.touched }
-      timeline.observe(number, Entry { ..entry, touched }, occasion.moves.has(entry.contents))
+      was_moved = destination(occasion.moves, entry) is not none
+      timeline.observe(number, Entry { ..entry, touched }, was_moved)
     }
     :removed => {
       stay = timeline.current() else panic("only what's there is removed")
-      moved_to = occasion.moves.get(stay.entry.contents)
+      moved_to = destination(occasion.moves, stay.entry)
       timeline.close(End { record: number, cause: :removed, moved_to })
     }
     :set_aside => timeline.close(End { record: number, cause: :set_aside })
@@ -325,47 +340,94 @@ pub spec fn History.is_flooded_as(self, before: History, path: Str, is_member: B
       }
 }
 
-// Finds the contents that left one path and reached another, and returns where each went.
-fn History.moves_in(self, changes: [Change]) -> Map<Contents, Text> {
-  claim every contents, _ in result { @loses(changes, contents) }
-  claim every change in changes {
-    if change.event is :found(entry)
-        and @loses(changes, entry.contents)
-        and not timelines.has_now(@stays_at(change.path), entry.contents) {
-      result.has(entry.contents)
-    }
+// A file that left its path. If the same scan found it elsewhere, it goes by its identity. If not,
+// any file with its contents may be what became of it.
+data Departure { contents: Contents, identity: Identity? = none }
+
+// Returns where a file that left its path went, or the path of one that came from another.
+fn destination(moves: Map<Departure, Text>, entry: Entry) -> read Text? {
+  moves.get(Departure { contents: entry.contents, identity: entry.identity })
+    else moves.get(Departure { contents: entry.contents })
+}
+
+spec fn has_match(departed: Set<Departure>, entry: Entry) -> Bool {
+  departed.has(Departure { contents: entry.contents, identity: entry.identity })
+    or departed.has(Departure { contents: entry.contents })
+}
+
+fn identities_in(changes: [Change]) -> Set<Identity> {
+  claim every identity: Identity { result.has(identity) == finds(changes, identity) }
+
+  var found = Set<Identity>()
+  for done, change in changes {
+    invariant every identity: Identity { found.has(identity) == finds(changes[..done], identity) }
+
+    if change.event is :found(entry) and entry.identity is some(identity) { found.add(identity) }
   }
 
-  var departed = Set<Contents>()
+  found
+}
+
+fn History.departures_in(self, changes: [Change]) -> Set<Departure> {
+  claim every entry: Entry { has_match(result, entry) == @loses(changes, entry) }
+
+  var departed = Set<Departure>()
+  if not changes.any(change => change.event is :removed) { return departed }
+
+  found = identities_in(changes)
   for done, change in changes {
-    invariant every contents: Contents {
-      departed.has(contents) == @loses(changes[..done], contents)
+    invariant every entry: Entry {
+      has_match(departed, entry)
+        == any earlier in changes[..done] { @may_have_become(changes, earlier, entry) }
     }
 
     // All empty files look alike, and so do all folders.
     if change.event is :removed
-        and @current(change.path) is some(stay)
-        and stay.entry.contents is :file(_, size)
+        and @current(change.path) is some(gone)
+        and gone.entry.contents is :file(_, size)
         and size > 0 {
-      departed.add(stay.entry.contents)
+      is_found = gone.entry.identity is some(identity) and found.has(identity)
+      departed.add(Departure {
+        contents: gone.entry.contents,
+        identity: if is_found { gone.entry.identity } else { none },
+      })
     }
   }
 
-  var moves = Map<Contents, Text>()
+  departed
+}
+
+// Finds the files that left one path and reached another, and returns where each went.
+fn History.moves_in(self, changes: [Change]) -> Map<Departure, Text> {
+  claim every entry: Entry {
+    if destination(result, entry) is not none { @loses(changes, entry) }
+  }
+
+  claim every change in changes {
+    if change.event is :found(entry)
+        and @loses(changes, entry)
+        and not timelines.has_now(@stays_at(change.path), entry.contents) {
+      destination(result, entry) is not none
+    }
+  }
+
+  departed = @departures_in(changes)
+  var moves = Map<Departure, Text>()
   for done, change in changes {
-    invariant every contents, _ in moves { departed.has(contents) }
+    invariant every departure, _ in moves { departed.has(departure) }
     invariant every earlier in changes[..done] {
       if earlier.event is :found(entry)
-          and departed.has(entry.contents)
+          and has_match(departed, entry)
           and not timelines.has_now(@stays_at(earlier.path), entry.contents) {
-        moves.has(entry.contents)
+        destination(moves, entry) is not none
       }
     }
 
-    if change.event is :found(entry)
-        and departed.has(entry.contents)
-        and @current(change.path)?.entry.contents != entry.contents {
-      moves[entry.contents] = change.path
+    :found(entry) = change.event else continue
+    var departure = Departure { contents: entry.contents, identity: entry.identity }
+    if not departed.has(departure) { departure.identity = none }
+    if departed.has(departure) and @current(change.path)?.entry.contents != entry.contents {
+      moves[departure] = change.path
     }
   }
 

@@ -134,19 +134,27 @@ fn Model.linked_period(self, time: Int) -> (Int, Int) {
   (from, to)
 }
 
+fn Model.has_on_drive(self, file: Item) -> Bool {
+  @items.any((path, item) => path.starts_with("club/") and item.identity == file.identity)
+}
+
 // Returns the lines that a scan prints, less their dates, the copy's age and the totals.
 pub fn Model.scan(edit self) -> List<Text> {
-  var lines = List<Text>(), arrivals = List<Text>(), departed = Set<Version>(), has_changed = false
+  var lines = List<Text>(), arrivals = List<Text>(), departed = List<Item>(), has_changed = false
   for path, edit memory in @memories {
     known = memory.there else continue
     if @items.has("club/{path}") { continue }
-    if known.version is some(version) and version != :empty { departed.add(version) }
+    if known.version is some(version) and version != :empty { departed.push(known) }
     memory.note_removal()
     has_changed = true
   }
 
   for full_path, item in @items {
     path = full_path.strip_prefix("club/") else continue
+    was_moved = departed.any(gone => {
+      gone.version == item.version and (gone.identity == item.identity or not @has_on_drive(gone))
+    })
+
     edit memory = @memories.get_or_insert(path, Memory {})
     if memory.there != item and (item.version is not none or memory.there is none) {
       has_changed = true
@@ -157,7 +165,6 @@ pub fn Model.scan(edit self) -> List<Text> {
     }
 
     arrived = if item.touched < @last_scanned { @now } else { item.touched }
-    was_moved = item.version is some(version) and departed.has(version)
     if memory.note(item, arrived, was_moved) and not memory.is_marked {
       lines.push("overwritten: {path}")
     }

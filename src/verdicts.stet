@@ -16,11 +16,11 @@ pub fn review(edit past: History, take listing: Listing, date: Moment, policy: P
     }
   }
 
-  // A copy of discarded contents is known for revived, unless they left another path just now.
+  // A copy of discarded contents is known for revived, unless it may be a file that has just left
+  // another path.
   claim every path, entry in seen.entries {
     if is_revival(before.stays_at(path), entry) {
-      result is some(record)
-        and (before.loses(record.changes, entry.contents) or is_revived(past, path))
+      result is some(record) and (before.loses(record.changes, entry) or is_revived(past, path))
     }
   }
 
@@ -60,7 +60,7 @@ pub fn review(edit past: History, take listing: Listing, date: Moment, policy: P
 
   claim if result is some(record) {
     every path, entry in seen.entries {
-      if before.loses(record.changes, entry.contents)
+      if before.loses(record.changes, entry)
           and not has_now(before.stays_at(path), entry.contents) {
         not past.is_due(path)
       }
