@@ -118,3 +118,19 @@ test "the report says where a file was moved, and not where one that's just like
       """)
   })
 }
+
+test "marked files stay if I move them to their later folder before the next scan" with scenarios {
+  with_identities("p/a=1 p/b=2 p/c=3", () => {
+    move("club/p", "club/q")
+    _ = scan_after(1)
+    club.remove_folder("q")
+    _ = scan_after(1)
+    save("p/a=1 p/b=2 p/c=3")
+    if each(true, false) { _ = scan_after(1) }
+
+    _ = club.output("keep club p")
+    move("club/p", "club/q")
+    _ = scan_after(1)
+    expect on_drive() == "q/ q/a=1 q/b=2 q/c=3" and on_shelves() == ""
+  })
+}
