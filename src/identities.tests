@@ -134,3 +134,34 @@ test "marked files stay if I move them to their later folder before the next sca
     expect on_drive() == "q/ q/a=1 q/b=2 q/c=3" and on_shelves() == ""
   })
 }
+
+table Place | path: Str {
+  a         | "club/a"
+  b         | "club/b"
+  c         | "club/p/c"
+  trash     | "trash/a"
+}
+
+// Its contents were discarded at every path, and one file makes a flood. A scan follows each move
+// that's paired with true.
+test "a marked file is never set aside, wherever it's moved and whenever scans run" (
+  moves: [(Place, Bool); 5],
+  was_set_aside: Bool,
+) with scenarios {
+  set_time_limit(240s)
+  with_identities("a=1 b=1 p/c=1", () => {
+    club.remove("a b p/c")
+    _ = scan_after(1)
+    save("a=1")
+    if was_set_aside { _ = club.output("scan club --min-files 1") }
+    _ = club.output("keep club a")
+
+    var place = Place.a
+    for (next, is_scanned) in moves {
+      if next != place { move(place.path, next.path) }
+      place = next
+      if is_scanned { _ = club.output("scan club --min-files 1") }
+      expect on_shelves() == ""
+    }
+  })
+}
