@@ -28,8 +28,9 @@
 - An earlier draft of a deleted file counts as removed from that path.
 - Number and timing tell a flood from a restore that nobody marked. So a whole folder that's copied
   back from a backup counts as a flood until it's marked.
-- A mark belongs to the path, for good. It outlasts edits and later deletions, and doesn't follow a
-  rename.
+- A mark belongs to the path, for good. It outlasts edits and later deletions. The file that was
+  marked counts as moved back at any other path, on a disk that keeps times of creation, but it
+  doesn't mark that path.
 - Only regular files and folders are inventoried. Links, pipes and other disks that are mounted in
   the drive are left alone. Paths are compared byte for byte.
 - A file's arrival is the time at which the kernel last changed it, so a flood doesn't depend on when

@@ -7,9 +7,10 @@ import ./timelines { End, Stay, Timeline }
 pub type Event =
   | found(Entry)
   | removed
-  | set_aside  // For a folder, it was empty and this program removed it.
-  | spared     // A folder that came with a flood stays, since it isn't empty.
-  | marked     // as restored on purpose
+  | set_aside       // For a folder, it was empty and this program removed it.
+  | spared          // A folder that came with a flood stays, since it isn't empty.
+  | marked          // as restored on purpose
+  | kept(Identity)  // This very file is the one that was marked.
 
 // Paths are relative to the top of the drive, as in plans/yard.pdf.
 pub data Change { path: Text, event: Event }
@@ -38,6 +39,7 @@ pub type History {
   pub readonly dates: List<Moment> = [],  // of each record
   pub readonly timelines: Map<Text, Timeline> = Map(),
   pub readonly floods: Map<Moment, Flood> = Map(),  // by when they began
+  pub readonly kept: Set<Identity> = Set(),  // the files that have been marked
   last_scanned: Moment? = none,  // the date of the latest record that a scan's findings made
 }
   claim every _, timeline in @timelines { timeline.is_up_to(@dates.size - 1) }
@@ -178,6 +180,13 @@ fn is_unchanged(known: Entry, seen: Entry) -> Bool {
   known.contents == seen.contents and known.identity == seen.identity and known.stamp == seen.stamp
 }
 
+// A file that has been marked, and wasn't at this path before.
+pub spec fn History.is_kept_arrival(self, path: Str, entry: Entry) -> Bool {
+  entry.identity is some(identity)
+    and @kept.has(identity)
+    and not timelines.is_here(@stays_at(path), entry)
+}
+
 // One of the changes removes a file that may have become `entry`.
 pub spec fn History.loses(self, changes: [Change], entry: Entry) -> Bool {
   any change in changes { @may_have_become(changes, change, entry) }
@@ -202,6 +211,9 @@ spec fn finds(changes: [Change], identity: Identity?) -> Bool {
 pub fn History.add(edit self, record: Record) {
   @add_changes(record.date, record.changes)
   @add_floods(record.floods)
+  for change in record.changes {
+    if change.event is :kept(identity) { @kept.add(identity) }
+  }
 }
 
 // Begins a new record.
@@ -249,7 +261,7 @@ pub fn History.add_changes(edit self, date: Moment, changes: [Change]) {
       every at in 0..done { @has_judged(before, changes, changes[at]) }
     }
 
-    apply(edit @timelines.get_or_insert(change.path, Timeline()), change.event, occasion)
+    apply(edit @timelines.get_or_insert(change.path, Timeline()), change.event, occasion, @kept)
   }
 }
 
@@ -260,7 +272,7 @@ pub spec fn History.has_judged(self, before: History, changes: [Change], change:
       and timelines.is_judged(
         before.stays_at(change.path),
         entry,
-        before.loses(changes, entry),
+        before.loses(changes, entry) or before.is_kept_arrival(change.path, entry),
         before.dates.size,
         after,
       )
@@ -270,7 +282,15 @@ pub spec fn History.has_judged(self, before: History, changes: [Change], change:
 // What the changes of one record have in common. `moves` says where each moved file went.
 data Occasion { number: Size, date: Moment, previous_scan: Moment?, moves: Map<Departure, Text> }
 
-fn apply(edit timeline: Timeline, event: Event, occasion: Occasion) {
+// A marked file may have been moved before any scan saw it, so it needn't be missed elsewhere.
+fn was_moved(timeline: Timeline, entry: Entry, occasion: Occasion, kept: Set<Identity>) -> Bool {
+  destination(occasion.moves, entry) is not none
+    or (entry.identity is some(identity)
+      and kept.has(identity)
+      and timeline.current()?.entry.identity != identity)
+}
+
+fn apply(edit timeline: Timeline, event: Event, occasion: Occasion, kept: Set<Identity>) {
   proved require timeline.is_up_to(occasion.number)
   claim timeline.is_up_to(occasion.number)
   claim timeline.is_marked == (old timeline.is_marked or event == :marked)
@@ -279,7 +299,7 @@ fn apply(edit timeline: Timeline, event: Event, occasion: Occasion) {
     timelines.is_judged(
       old timeline.stays,
       entry,
-      destination(occasion.moves, entry) is not none,
+      was_moved(old timeline, entry, occasion, kept),
       occasion.number,
       timeline,
     )
@@ -291,8 +311,11 @@ fn apply(edit timeline: Timeline, event: Event, occasion: Occasion) {
       // Moving a folder doesn't touch what's in it, so those times say nothing of its arrival.
       is_too_early = occasion.previous_scan is some(date) and entry.touched < date - time_step
       touched = if is_too_early { occasion.date } else { entry.touched }
-      was_moved = destination(occasion.moves, entry) is not none
-      timeline.observe(number, Entry { ..entry, touched }, was_moved)
+      timeline.observe(
+        number,
+        Entry { ..entry, touched },
+        was_moved(timeline, entry, occasion, kept),
+      )
     }
     :removed => {
       stay = timeline.current() else panic("only what's there is removed")
@@ -302,6 +325,7 @@ fn apply(edit timeline: Timeline, event: Event, occasion: Occasion) {
     :set_aside => timeline.close(End { record: number, cause: :set_aside })
     :spared => timeline.set_flooded(false)
     :marked => timeline.mark()
+    :kept(_) => {}
   }
 }
 

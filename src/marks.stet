@@ -1,9 +1,11 @@
 // Marks files as restored on purpose, and puts back any that were set aside.
 import io
 import ./archive { Archive }
+import ./entries { Identity }
 import ./history { Change, is_within_any }
 import ./report { Outcome, shown }
 import ./shelves { Mover }
+import ./survey
 import ./timelines { Timeline }
 
 pub data NothingToKeep { path: Text }
@@ -54,10 +56,32 @@ fn is_in_question(store: Archive, path: Str, timeline: Timeline) -> Bool {
       and not shelves.holding(store.drive, store.past, path).is_empty())
 }
 
+// Returns the identity of the file that's at `path`, or else of the one that would be put back.
+fn identity_meant(store: Archive, path: Str) -> Identity? {
+  if survey.identity_at(store.drive, path) is some(identity) { return identity }
+  holding = shelves.holding(store.drive, store.past, path)
+  survey.identity_at(store.drive, "{try holding.last()}/{path}")
+}
+
+// Marks the paths, and the files themselves in case they're moved.
+fn mark(edit store: Archive, paths: Set<Text>) {
+  var changes = List<Change>()
+  for path in paths {
+    if store.past.timelines.get(path)?.is_marked != true {
+      changes.push(Change { path, event: :marked })
+    }
+
+    if identity_meant(store, path) is some(identity) and not store.past.kept.has(identity) {
+      changes.push(Change { path, event: :kept(identity) })
+    }
+  }
+
+  store.commit(changes)
+}
+
 // The marks are saved first, so that no scan can take a file that's been put back for a flood.
 pub fn keep(edit store: Archive, files: Set<Text>, edit outcome: Outcome) {
-  unmarked = files.filter(path => store.past.timelines.get(path)?.is_marked != true)
-  store.commit(unmarked.keys().map(path => Change { path, event: :marked }))
+  mark(edit store, files)
 
   var mover = Mover()
   for path in files {

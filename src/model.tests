@@ -34,6 +34,7 @@ pub data Model {
   items: Map<Text, Item> = Map(),
   memories: Map<Text, Memory> = Map(),
   identities: Int = 0,
+  kept: Set<Int> = Set(),
   last_scanned: Int = 0,
 }
 
@@ -165,7 +166,8 @@ pub fn Model.scan(edit self) -> List<Text> {
     }
 
     arrived = if item.touched < @last_scanned { @now } else { item.touched }
-    if memory.note(item, arrived, was_moved) and not memory.is_marked {
+    is_kept = @kept.has(item.identity) and memory.there?.identity != item.identity
+    if memory.note(item, arrived, was_moved or is_kept) and not memory.is_marked {
       lines.push("overwritten: {path}")
     }
   }
@@ -245,8 +247,11 @@ pub fn Model.files_to_keep(self, top: Str) -> List<Text> {
 pub fn Model.keep(edit self, path: Str) {
   edit memory = @memories.get_or_insert(path, Memory {})
   memory.is_marked = true
-  if @items.has("club/{path}") { return }
-  if memory.shelf.pop() is some(item) { @put("club/{path}", item) }
+  if not @items.has("club/{path}") and memory.shelf.pop() is some(item) {
+    @put("club/{path}", item)
+  }
+
+  if @items.get("club/{path}") is some(item) { @kept.add(item.identity) }
 }
 
 pub fn text_of(version: Version) -> Text {

@@ -143,6 +143,16 @@ fn stamp_of(metadata: Metadata) -> Stamp {
   }
 }
 
+// Returns none if no file that this user may read is at `path`.
+pub fn identity_at(drive: io.Folder, path: Str) -> Identity? {
+  file = drive.open(path) catch e {
+    if e.reason is :missing | :not_folder | :is_folder | :not_file | :link | :denied { return none }
+    fail e
+  }
+
+  identity_of(file, file_details.metadata_of(file))
+}
+
 fn identity_of(file: io.File, metadata: Metadata) -> Identity? {
   match FileInfo.id_of(file.handle) {
     :ok(id) => id.created.map(created => Identity { inode: metadata.inode, created })

@@ -82,6 +82,11 @@ pub spec fn has_now(stays: [Stay], contents: Contents) -> Bool {
   stays.last() is some(now) and now.end is none and now.entry.contents == contents
 }
 
+// This very file is at the path now.
+pub spec fn is_here(stays: [Stay], entry: Entry) -> Bool {
+  stays.last() is some(now) and now.end is none and now.entry.identity == entry.identity
+}
+
 // What's at the path now is revived, and was judged to be part of a flood.
 pub spec fn is_in_flood(stays: [Stay]) -> Bool {
   stays.last() is some(now) and now.end is none and now.is_flooded and now.arrival is :revived(_)
@@ -98,8 +103,7 @@ pub spec fn is_revival(stays: [Stay], entry: Entry) -> Bool {
 
 // A file that had left is back, as from the trash.
 pub spec fn is_return(stays: [Stay], entry: Entry) -> Bool {
-  is_as_it_left(stays, entry)
-    and not (stays.last() is some(now) and now.end is none and now.entry.identity == entry.identity)
+  is_as_it_left(stays, entry) and not is_here(stays, entry)
 }
 
 // A copy of an older version has taken the place of a newer one.
@@ -295,8 +299,8 @@ pub spec fn is_judged(
     })
 }
 
-// Notes what a scan found at the path. `was_moved` says that the same contents left another path in
-// that scan.
+// Notes what a scan found at the path. `was_moved` says that it seems to have come from another
+// path.
 pub fn Timeline.observe(edit self, record: Size, entry: Entry, was_moved: Bool) {
   proved require @is_up_to(record)
   claim @is_up_to(record)

@@ -16,10 +16,10 @@ pub fn review(edit past: History, take listing: Listing, date: Moment, policy: P
     }
   }
 
-  // A copy of discarded contents is known for revived, unless it may be a file that has just left
-  // another path.
+  // A copy of discarded contents is known for revived, unless it has been marked, or may be a file
+  // that has just left another path.
   claim every path, entry in seen.entries {
-    if is_revival(before.stays_at(path), entry) {
+    if is_revival(before.stays_at(path), entry) and not before.is_kept_arrival(path, entry) {
       result is some(record) and (before.loses(record.changes, entry) or is_revived(past, path))
     }
   }
@@ -64,6 +64,13 @@ pub fn review(edit past: History, take listing: Listing, date: Moment, policy: P
           and not has_now(before.stays_at(path), entry.contents) {
         not past.is_due(path)
       }
+    }
+  }
+
+  // So is a marked file, wherever it's moved to.
+  claim every path, entry in seen.entries {
+    if before.is_kept_arrival(path, entry) and not has_now(before.stays_at(path), entry.contents) {
+      not past.is_due(path)
     }
   }
 
