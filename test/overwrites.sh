@@ -76,6 +76,16 @@ Files: 1 removed, 1 came back.
 END
 }
 
+report_that_cant_be_written_is_repeated() {
+  revise_rules
+  "$save_older" v1 club/rules
+  if "$PROGRAM" scan club > /dev/full 2> err; then echo 'the failure was hidden'; exit 1; fi
+  expect_output scan club <<END
+overwritten: rules (an older version replaced that of DATE)
+Files: 1 came back.
+END
+}
+
 marked_file_is_not_questioned() {
   revise_rules
   echo 'marked: rules' | expect_output keep club rules
@@ -118,6 +128,7 @@ for save_newer in by_rename in_place; do
     play stale_copy_of_the_drive "$save_newer" "$save_older"
     play lost_work_is_fetched_from_a_backup "$save_newer" "$save_older"
     play archived_version_goes_at_the_same_time "$save_newer" "$save_older"
+    play report_that_cant_be_written_is_repeated "$save_newer" "$save_older"
     play marked_file_is_not_questioned "$save_newer" "$save_older"
   done
 done
