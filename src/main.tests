@@ -275,6 +275,19 @@ test "whatever fails, no file is lost, and the next scan finishes the work" with
   })
 }
 
+test "whatever fails, that scan or the next tells me of an overwrite" with scenarios {
+  set_time_limit(240s)
+  with_drive("rules=1", () => {
+    write("rules=2")
+    _ = scan_after(1)
+    write("rules=1")
+    var printed = ""
+    simulate(() => { printed = run_command("scan club").stdout })
+    printed.add(scan_after(0))
+    expect printed.contains("overwritten: rules (")
+  })
+}
+
 test "a file that's saved at any moment of a scan stays on the drive" with scenarios {
   with_flood(() => {
     operation = each(1..=300)
