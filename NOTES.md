@@ -4,8 +4,8 @@
 - **Should an overwrite count toward a flood if its old contents left another path in the same
   scan?** Say that rules-2026 is deleted as a stale copy of it replaces rules. That looks like a move,
   so we leave it out of floods, and print both "moved back" and "overwritten".
-- **Should `history` name the files that were overwritten?** Only the scan that finds one names it.
-  If that scan is killed after it saves its inventory and before it prints, just the count remains.
+- **Should `history` name the files that were overwritten?** Only the scan that finds one names it, so
+  if nobody keeps that scan's output, just the count remains.
 - **Is it an overwrite if a discarded version replaces one that's older still?** Say that a file with
   two drafts is deleted, somebody restores the first, and a stale copy writes the second over it. We
   report that, so the loss is noticed, but the line calls the second draft "an older version".
@@ -62,6 +62,8 @@
 - A power cut during a move on a disk with no journal may leave the file in both places.
 - The copy's age is counted from the dates of scans, so it's only as exact as they are frequent.
   Dates are shown in local time, but the folders in set-aside are named by UTC.
+- A scan prints what it found before it records it. If it can't print that, it records and moves
+  nothing, and the next scan finds the same. So after a crash, a finding may be printed twice.
 - `watch` also scans at the start and at least once an hour. It leaves out the line of totals, goes on
   after a scan that failed, and exits if the drive goes away.
 - Commands on one drive take turns. All of them refuse a `.cameback` that's damaged or another user's.

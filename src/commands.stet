@@ -24,9 +24,14 @@ pub fn scan(top: Path, policy: Policy, edit outcome: Outcome) {
   // saved.
   claim before examine { sweep.recover returned _ }
   claim before sweep.sweep {
-    any examine returned found {
-      found is none or any Archive.save(_, saved) returned _ { found == saved }
+    any examine returned examined {
+      examined is none or any Archive.save(_, saved) returned _ { examined == saved }
     }
+  }
+
+  // Only this scan can name what it found, so that's printed before it's saved.
+  claim before Archive.save {
+    after examine returned _ { Outcome.flush returned _ }
   }
 
   claim if succeeds { sweep.sweep returned _ }
@@ -34,7 +39,9 @@ pub fn scan(top: Path, policy: Policy, edit outcome: Outcome) {
   var store = Archive.open(io.Folder.open_to_edit(top))
   first = store.past.dates.size
   sweep.recover(edit store, edit outcome)
-  if examine(edit store, policy, edit outcome) is some(record) { store.save(record) }
+  found = examine(edit store, policy, edit outcome)
+  outcome.flush()
+  if found is some(record) { store.save(record) }
   sweep.sweep(edit store, edit outcome)
   outcome.summary = report.scan_summary(store.past, first)
 }

@@ -1,10 +1,22 @@
 // The words that the commands print.
+import io
 import printf
 import zone { Zone }
 import ./history { Flood, History }
 
 // What a command has to say. `problems` are what it had to leave undone, and `local` is for dates.
 pub data Outcome { local: Zone, output: Text = "", summary: Text = "", problems: List<Text> = [] }
+
+// Prints the output so far.
+pub fn Outcome.flush(edit self) {
+  claim if succeeds {
+    (old @output).is_empty()
+      or any io.write_stdout(printed) returned _ { printed == old @output.bytes }
+  }
+
+  output = replace(edit @output, "")
+  if not output.is_empty() { io.write_stdout(output) }
+}
 
 // Members choose the names, and one could hold a line break or a terminal's escape.
 pub fn shown(path: Str) -> Text { printf.replace_control_chars(path) }
