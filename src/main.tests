@@ -533,13 +533,35 @@ test "watch ends if the drive has no history, or goes away" with scenarios {
   })
 }
 
+// Runs a scan that records the flood, and can't move anything.
+fn record_flood_only() {
+  main_host().edit_disk(disk => disk.denied.push("club/.cameback/set-aside"))
+  expect run_command("scan club").exit_code == 1
+  main_host().edit_disk(disk => disk.denied.clear())
+}
+
+test "list and a dry run know of a file that a scan moved just before it was killed"
+    with scenarios {
+  with_flood(() => {
+    record_flood_only()
+    club.move("club/p/a", "club/.cameback/set-aside/2027-03-03-2/p/a")
+    if each(true, false) {
+      expect output("list club") == "set aside: p/a (in .cameback/set-aside/2027-03-03-2)\n"
+    } else {
+      expect output("scan club --dry-run") == """
+        would set aside: p/a (deleted on 2027-03-02)
+        would set aside: p/b (deleted on 2027-03-02)
+        would set aside: p/q/c (deleted on 2027-03-02)
+        No files have changed.
+
+        """
+    }
+  })
+}
+
 test "an edit that a crash left on a shelf goes back, beside any newer file" with scenarios {
   with_flood(() => {
-    // This scan records the flood, and can't move anything.
-    main_host().edit_disk(disk => disk.denied.push("club/.cameback/set-aside"))
-    expect run_command("scan club").exit_code == 1
-    main_host().edit_disk(disk => disk.denied.clear())
-
+    record_flood_only()
     remove("p/a")
     write(".cameback/set-aside/2027-03-03-2/p/a=edited")
     if each(true, false) {
