@@ -54,6 +54,7 @@ pub fn preview(top: Path, policy: Policy, edit outcome: Outcome) {
   claim never uses files except [files.read, io.Folder.open_to_edit, io.Folder.lock, io.Folder.sync]
 
   var store = Archive.open(io.Folder.open_to_edit(top))
+  sweep.preview_recovery(edit store, edit outcome)
   first = store.past.dates.size
   _ = examine(edit store, policy, edit outcome)
   for path in sweep.due_files(store.past) {

@@ -21,7 +21,9 @@ pub fn holding(drive: io.Folder, past: History, path: Str) -> List<Text> {
   timeline = past.timelines.get(path) else return []
   var names = List<Text>()
   for stay in timeline.stays {
-    if not (stay.entry.is_file() and stay.ended_by(:set_aside)) { continue }
+    // A file that's still due may have been moved by a run that was then interrupted.
+    may_be_aside = stay.ended_by(:set_aside) or (stay.end is none and timeline.is_due())
+    if not (stay.entry.is_file() and may_be_aside) { continue }
     shelf = shelf_name(past, stay.record)
     if drive.exists("{shelf}/{path}") { names.push(shelf) }
   }

@@ -2,7 +2,7 @@
 // whatever a crash leaves on a shelf is still due, and `recover` finds it.
 import io
 import ./archive { Archive }
-import ./history { Change, History, parent }
+import ./history { Change, History, Record, parent }
 import ./report { Outcome, shown }
 import ./shelves { Mover }
 
@@ -40,6 +40,22 @@ pub fn recover(edit store: Archive, edit outcome: Outcome) {
 
   for folder in due_paths(store.past, are_files: false) { shelves.sync_parent(store.drive, folder) }
   store.commit(changes)
+}
+
+// Says which moves `recover` would finish, and notes them in the history in memory alone.
+pub fn preview_recovery(edit store: Archive, edit outcome: Outcome) {
+  var changes = List<Change>()
+  for path in due_files(store.past) {
+    stay = store.past.current(path) else panic("a file that's due is there")
+    shelved = "{shelves.shelf_name(store.past, stay.record)}/{path}"
+    if store.drive.exists(shelved)
+        and shelves.is_idle_with(store.drive, shelved, stay.entry.contents) {
+      outcome.output.add(report.due_line("would set aside", store.past, path, outcome.local))
+      changes.push(Change { path, event: :set_aside })
+    }
+  }
+
+  if not changes.is_empty() { store.past.add(Record { date: Clock.now(), changes }) }
 }
 
 pub fn sweep(edit store: Archive, edit outcome: Outcome) {
