@@ -250,6 +250,21 @@ test "the tail of a copy that a scan interrupted is set aside too" with scenario
   })
 }
 
+test "a flood that goes on after its first file was marked is listed once" with scenarios {
+  with_drive("a b c d e", () => {
+    remove("a b c d e")
+    _ = scan_after(1)
+    write("a")
+    wait(1m)
+    write("b c d")
+    _ = scan_after(0)
+    _ = output("keep club a")
+    write("e")
+    _ = scan_after(0)
+    expect output("history club").count("A stale copy") == 1
+  })
+}
+
 // Lists the names in order. A power cut in the middle of a rename can leave a file under both of
 // its names, so after one, each counts once.
 fn sorted_names(names: Str, had_power_cut: Bool) -> Text {
