@@ -23,6 +23,8 @@ pub data Likeness { first: Size, last: Size, matched: Int, total: Int }
 // there.
 pub data Flood { began: Moment, ended: Moment, paths: List<Text>, likeness: Likeness }
 
+fn Flood.overlaps(self, other: Flood) -> Bool { @began <= other.ended and other.began <= @ended }
+
 // A scan's date is when it began.
 pub data Record { date: Moment, changes: List<Change>, floods: List<Flood> = [] }
 pub Record is Bytes { is_saved = true }
@@ -43,6 +45,11 @@ pub type History {
   last_scanned: Moment? = none,  // the date of the latest record that a scan's findings made
 }
   claim every _, timeline in @timelines { timeline.is_up_to(@dates.size - 1) }
+
+  // No moment belongs to two floods, so no stale copy is listed twice.
+  claim every began, flood in @floods {
+    every other_began, other in @floods { began == other_began or not flood.overlaps(other) }
+  }
 
   // No later record takes a mark away.
   claim every method {
