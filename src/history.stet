@@ -355,6 +355,7 @@ pub fn History.add_floods(edit self, found: [Flood]) {
       @timelines[member].set_flooded(true)
     }
 
+    @floods.retain((began, earlier) => began == flood.began or not earlier.overlaps(flood))
     @floods[flood.began] = flood
   }
 }
