@@ -53,6 +53,12 @@ test "$(ls club/plans | xargs)" = 'loop station'
 expect_line 'put back: plans/Br' keep club "$PWD/club/plans/$latin1"
 cmp "laptop/plans/$latin1" "club/plans/$latin1"
 
+# The drive may be reached through a link, and a full path may be spelled either way.
+ln -s club link
+for top in club link; do
+  expect_line 'marked: plans/station' keep "$PWD/link" "$PWD/$top/plans/station"
+done
+
 # A link in place of a folder can't lead a file off the drive.
 mkdir outside
 mv club/plans club/current
