@@ -57,6 +57,7 @@
   interrupted there may leave an empty folder `.cameback-new`, until it's run again.
 - `keep` on a folder marks only the files below it that are set aside, or are back after a removal.
   On a file, it marks it even if it isn't back yet. It puts back the latest copy, if the path is free.
+  A full path has to begin with the drive's real path, or with the full path that named the drive.
 - If a file is edited in the instant that it's moved, and its path is taken again before it can go
   back, it returns as NAME.rescued-N.
 - A power cut during a move on a disk with no journal may leave the file in both places.

@@ -122,7 +122,9 @@ pub fn keep(top: Path, typed_paths: [Text], edit outcome: Outcome) {
   real_top = io.real_path(top)
   var files = Set<Text>()
   for typed in typed_paths {
-    path = marks.path_on_drive(typed, real_top) else fail marks.NothingToKeep { path: typed }
+    path = marks.path_on_drive(typed, top.display())
+      else marks.path_on_drive(typed, real_top)
+      else fail marks.NothingToKeep { path: typed }
     meant = marks.files_meant(store, path)
     if meant.is_empty() { fail marks.NothingToKeep { path: typed } }
     files.extend(meant)

@@ -17,10 +17,13 @@ pub NothingToKeep is Shown {
   }
 }
 
-// Spells a path as the history does. `real_top` is the drive's absolute path.
-pub fn path_on_drive(typed: Str, real_top: Str) -> Text? {
+// Spells a path as the history does. A full path has to begin with `drive`.
+pub fn path_on_drive(typed: Str, drive: Str) -> Text? {
+  is_full = typed.starts_with("/")
+  if is_full and not drive.starts_with("/") { return none }
+
   names = names_in(typed)
-  top = if typed.starts_with("/") { names_in(real_top) } else { [] }
+  top = if is_full { names_in(drive) } else { [] }
   if typed.is_empty() or names.has("..") or names.first_items(top.size) != top[..] { return none }
   names[top.size..].join("/")
 }

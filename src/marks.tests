@@ -6,4 +6,5 @@ test "a path may be spelled loosely, or in full" {
 
 test "a path can't lead off the drive" {
   expect path_on_drive(each("", "../a", "p/../a", "/srv", "/srv/club2/a"), "/srv/club") is none
+  expect path_on_drive("/club/a", "club") is none
 }
