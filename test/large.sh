@@ -1,6 +1,6 @@
 #!/bin/sh
 # Floods a drive of 20,000 files with 1,000 discarded ones, and then takes them all back. Then
-# a stale copy is written over 500 newer files.
+# a stale copy is written over 500 newer files. Last, 19,000 deleted files are marked by name.
 set -eu
 
 fill() {
@@ -34,3 +34,9 @@ cp -r stale/. club/current
 "$PROGRAM" scan club > out
 grep -qF '(500 of 500 match)' out
 test "$(grep -c '^overwritten: ' out)" = 500
+
+# The time mustn't grow with the number of paths times the size of the drive.
+mv club/current current
+"$PROGRAM" scan club > out
+(ulimit -t 5; "$PROGRAM" keep club current/*/* > out)
+test "$(grep -c '^marked: ' out)" = 19000
