@@ -120,12 +120,13 @@ pub fn keep(top: Path, typed_paths: [Text], edit outcome: Outcome) {
   sweep.recover(edit store, edit outcome)
 
   real_top = io.real_path(top)
+  removed = marks.ever_removed(store.past)
   var files = Set<Text>()
   for typed in typed_paths {
     path = marks.path_on_drive(typed, top.display())
       else marks.path_on_drive(typed, real_top)
       else fail marks.NothingToKeep { path: typed }
-    meant = marks.files_meant(store, path)
+    meant = marks.files_meant(store, removed, path)
     if meant.is_empty() { fail marks.NothingToKeep { path: typed } }
     files.extend(meant)
   }

@@ -2,11 +2,10 @@
 import io
 import ./archive { Archive }
 import ./entries { Identity }
-import ./history { Change, is_within_any }
+import ./history { Change, History, is_within_any }
 import ./report { Outcome, shown }
 import ./shelves { Mover }
 import ./survey
-import ./timelines { Timeline }
 
 pub data NothingToKeep { path: Text }
 
@@ -30,32 +29,42 @@ pub fn path_on_drive(typed: Str, drive: Str) -> Text? {
 
 fn names_in(path: Str) -> List<Str> { path.split('/').filter(name => name != "" and name != ".") }
 
+// Lists the paths from which something has been removed, in order.
+pub fn ever_removed(past: History) -> List<Text> {
+  var paths = List<Text>()
+  for path, timeline in past.timelines {
+    if timeline.stays.any(stay => stay.ended_by(:removed)) { paths.push(path) }
+  }
+
+  paths.sort()
+  paths
+}
+
 // Returns the files that `path` stands for. For a folder, those are only the ones in question, so
-// that the rest of it is still protected from floods.
-pub fn files_meant(store: Archive, path: Str) -> List<Text> {
+// that the rest of it is still protected from floods. `removed` is from `ever_removed`.
+pub fn files_meant(store: Archive, removed: [Text], path: Str) -> List<Text> {
   kind = store.drive.stat(path)?.kind
   if kind == :file { return [path] }
 
   tops = Set.of([copy path])
   var files = List<Text>()
-  for known, timeline in store.past.timelines {
-    if is_within_any(known, tops) and is_in_question(store, known, timeline) { files.push(known) }
+  for known in removed[removed.partition_point(other => other < path)..] {
+    if not known.starts_with(path) { break }
+    if is_within_any(known, tops) and is_in_question(store, known) { files.push(known) }
   }
 
   // A file can be marked before it's restored.
   was_file = store.past.timelines.get(path)?.stays.any(stay => stay.entry.is_file()) else false
   if files.is_empty() and kind is none and was_file { return [path] }
 
-  files.sorted()
+  files
 }
 
-// Whether the file has been set aside, or is back after a removal, even if no scan has seen it yet.
-fn is_in_question(store: Archive, path: Str, timeline: Timeline) -> Bool {
-  if not timeline.stays.any(stay => stay.ended_by(:removed)) { return false }
-
+// Whether a file that was once removed has been set aside, or is back, even if no scan has seen it.
+fn is_in_question(store: Archive, path: Str) -> Bool {
   kind = store.drive.stat(path)?.kind catch io.Error { reason: :link, .. } { return false }
   kind == :file
-    or (timeline.stays.last()?.ended_by(:set_aside) == true
+    or (store.past.timelines[path].stays.last()?.ended_by(:set_aside) == true
       and not shelves.holding(store.drive, store.past, path).is_empty())
 }
 
