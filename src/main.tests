@@ -600,6 +600,22 @@ test "an edit that a crash left on a shelf goes back, beside any newer file" wit
   })
 }
 
+test "an edit goes back beside a newer file, however long its name is" with scenarios {
+  name = each("n".repeat(245), "n".repeat(246), "n".repeat(255), "€".repeat(85))
+  with_drive("p/{name}=1 p/b p/c", () => {
+    remove_folder("p")
+    _ = scan_after(1)
+    wait(24h)
+    write("p/{name}=1 p/b p/c")
+    record_flood_only()
+    write(".cameback/set-aside/2027-03-03-2/p/{name}=edited p/{name}=newer")
+    expect run_command("scan club").stderr.contains("was saved twice as it moved")
+    _ = scan_after(0)
+    expect on_drive().contains(".rescued-3=edited") and on_shelves() == "p/b p/c"
+    expect read_file("club/p/{name}") == "newer"
+  })
+}
+
 // The records, in base64, that an earlier build saved on a real disk. a and b were deleted, came
 // back and were set aside. Meanwhile rules was written over in place with 2, 1 and 2, and that
 // build took the last two for moves.
