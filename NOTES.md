@@ -59,7 +59,7 @@
   On a file, it marks it even if it isn't back yet. It puts back the latest copy, if the path is free.
   A full path has to begin with the drive's real path, or with the full path that named the drive.
 - If a file is edited in the instant that it's moved, and its path is taken again before it can go
-  back, it returns as NAME.rescued-N.
+  back, it returns as NAME.rescued-N, with NAME cut short if it has to be.
 - A power cut during a move on a disk with no journal may leave the file in both places.
 - The copy's age is counted from the dates of scans, so it's only as exact as they are frequent.
   Dates are shown in local time, but the folders in set-aside are named by UTC.

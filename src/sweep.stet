@@ -101,7 +101,7 @@ fn settle(store: Archive, path: Str, edit outcome: Outcome) -> Bool {
 
   var mover = Mover()
   mover.move_back(store.drive, shelf, path, path) catch io.Error { reason: :exists, .. } {
-    beside = "{path}.rescued-{store.past.dates.size}"
+    beside = with_suffix(path, ".rescued-{store.past.dates.size}")
     mover.move_back(store.drive, shelf, path, beside)
     outcome.problems.push(
       "{shown(path)} was saved twice as it moved. One version is {shown(beside)}"
@@ -109,6 +109,14 @@ fn settle(store: Archive, path: Str, edit outcome: Outcome) -> Bool {
   }
 
   false
+}
+
+const max_name_bytes = 255
+
+// Cuts the file's name short if there's no room for the suffix.
+fn with_suffix(path: Str, suffix: Str) -> Text {
+  name = path.cut_last('/').1 else path
+  path.first_bytes(path.size - name.size + max_name_bytes - suffix.size) + suffix
 }
 
 // Removes each revived folder that has nothing left in it. Any other is in use, and is spared.
