@@ -1,6 +1,24 @@
 # Notes
 
 ## Open questions
+- **Should a file's time of modification tell that it's an older version?** A copy from before `init`,
+  or a version that no scan saw, overwrites a newer file as a plain edit. That falls short of rule 8.
+  Its time could give it away, but only if the copy kept it, and restores would raise false alarms.
+- **Should I be told when a marked file is overwritten?** We take "never questioned again" to mean no,
+  so a stale copy can replace years of later edits to it in silence.
+- **Should a move be noticed if a stale copy refills the old path before the next scan?** To a scan,
+  nothing left that path, so both copies stay. The files' identities could tell, but some editors save
+  in just that way.
+- **Should empty files and lock files count toward a flood?** Two lock files that an editor makes
+  again, and one plan that's restored on purpose, are a flood today, and all three are set aside.
+- **Should a change of mode or owner count as an arrival?** A `chmod -R` before the scan makes a flood
+  of restores that were hours apart. Times of creation would avoid that, but would split a flood that
+  was gathered elsewhere and then moved onto the drive.
+- **Should a copy stay if it reached its old paths by way of another folder on the drive?** If a scan
+  saw it in that folder, it counts as moved back, and stays.
+- **Should `scan` wait for a copy to end, as `watch` does?** A scan in the middle of one may remove a
+  folder that the copy still needs, so that the copy fails there. It also takes a half-copied file
+  for a version, which the next scan reports as overwritten.
 - **Should an overwrite count toward a flood if its old contents left another path in the same
   scan?** Say that rules-2026 is deleted as a stale copy of it replaces rules. That looks like a move,
   so we leave it out of floods, and print both "moved back" and "overwritten".
@@ -59,7 +77,8 @@
   On a file, it marks it even if it isn't back yet. It puts back the latest copy, if the path is free.
   A full path has to begin with the drive's real path, or with the full path that named the drive.
 - If a file is edited in the instant that it's moved, and its path is taken again before it can go
-  back, it returns as NAME.rescued-N, with NAME cut short if it has to be.
+  back, it returns as NAME.rescued-N, with NAME cut short if it has to be. If it can't go back at all,
+  as when a link has replaced its folder, `scan` and `keep` fail until that's mended.
 - A power cut during a move on a disk with no journal may leave the file in both places.
 - The copy's age is counted from the dates of scans, so it's only as exact as they are frequent.
   Dates are shown in local time, but the folders in set-aside are named by UTC.
@@ -68,3 +87,4 @@
 - `watch` also scans at the start and at least once an hour. It leaves out the line of totals, goes on
   after a scan that failed, and exits if the drive goes away.
 - Commands on one drive take turns. All of them refuse a `.cameback` that's damaged or another user's.
+  But if its newest records are deleted, the history just ends earlier, without their marks.

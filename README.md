@@ -43,7 +43,8 @@ quiet for a minute (`--quiet`). A deletion is only known if a scan saw it.
   who ran `init` can open `.cameback`, so run every command as that user. Root is best: Linux tells
   other users whether a file is open for writing only if it's their own.
 - **It's no backup.** If a stale copy overwrites a newer file, it can only tell you so. It does
-  whether the file was written over where it stands, as by `cp`, or replaced by a rename.
+  if scans saw both versions and the file isn't marked, whether it was written over where it stands,
+  as by `cp`, or replaced by a rename.
 - It exits with 1 if anything couldn't be read or done, and with 2 for a wrong command line.
 
 With 300,000 small files, a scan that found nothing new took 2 seconds and 180 MB. Setting a file
@@ -53,21 +54,25 @@ aside took about a millisecond. NOTES.md has the finer rules.
 The proofs go by the history and by what the disk answers. They cover the commands that don't panic.
 - **What may be set aside.** A file is only moved aside if the history shows the same contents at that
   path before, and a removal since. So contents that are new to a path are never due to be set aside.
-- **What has to be.** A copy of discarded contents counts as revived, unless they left another path in
-  the same scan. A revived, unmarked file that arrived during a flood is due, and nothing outside a
-  flood becomes due. A scan that doesn't fail tries to move every file that's due.
+- **What has to be.** A copy of discarded contents counts as revived, unless it was marked, or the same
+  scan misses a file with those contents and finds it nowhere else. A revived, unmarked file that
+  arrived during a flood is due, and nothing outside a flood becomes due. A scan that doesn't fail
+  tries to move every file that's due.
 - **Floods.** A scan finds a flood exactly where `--min-files` or more different, unmarked files came
   back with no pause longer than `--gap`, and one of them is new to that scan. It takes in all of those
-  that are still there, and no other file. The time at which each file arrived is only tested.
+  that are still there, and no other file. No two floods in the history overlap in time. The time at
+  which each file arrived is only tested.
 - **Moving back.** After a scan finds a file that was moved back, from the trash or from another path,
   that file isn't due. Reading a file's identity from the disk is only tested.
 - **Overwrites.** If a scan finds that a copy of an older version has replaced a newer, unmarked file,
-  it adds an "overwritten" line for it to its output. Printing that output is only tested.
+  it adds an "overwritten" line for it to its output. "Older" means that a scan saw it there first. A
+  scan prints before it saves what it found. That the line is among what's printed is only tested.
 - **Saving in place.** Other contents that are written over a file where it stands get the same verdict
   (edited, came back and so on) as a fresh copy of them would. That the floods and the rest of the
   report then agree is only tested.
 - **Marks.** A path that the history shows as marked is never moved aside, and no later record takes a
-  mark away.
+  mark away. If a marked file is moved to another path, the scan that finds it there doesn't make it
+  due, unless it replaced an exact copy. That `keep` records the right paths and files is only tested.
 - **What can't be read.** If a file or a folder can't be read, nothing at or below it is recorded as
   deleted. This trusts the library's walk of the drive to name every path, or to say that it failed.
 - **The date.** The past state that's chosen had the most of the flood's files, and of such states the
@@ -82,8 +87,8 @@ it stays, or goes back. The history's checksums are verified each time it's load
 
 ## What's only tested
 Everything else: that files are read and compared correctly, that the history is saved and loads as it
-was, that the work is finished after a crash, which folders are removed, the wording and the totals of
-reports, the options, `keep` and `watch`.
+was, that the work is finished after a crash, which folders are removed and who may open those that
+are made again, the wording and the totals of reports, the options, `keep` and `watch`.
 - Generated stories of saves, renames, folders, the trash, marks and stale copies are played on the
   whole program, on a simulated disk with times of creation. The drive, the set-aside files and the
   reports have to match a plain model (src/stories.tests).
@@ -92,4 +97,5 @@ reports, the options, `keep` and `watch`.
 - Other tests open a history from an earlier build, save a file at each step of a scan, fail each call
   of a survey, run two commands at once, and try kills, power cuts and failing disks. Their disk has no
   times of creation.
-- The scripts in test/ use a real disk. Samba and NFS haven't been tried.
+- The scripts in test/ use a real disk, and the one for ACLs needs Python. Samba and NFS haven't
+  been tried.
