@@ -391,9 +391,7 @@ fn identities_in(changes: [Change]) -> Set<Identity> {
   claim every identity: Identity { result.has(identity) == finds(changes, identity) }
 
   var found = Set<Identity>()
-  for done, change in changes {
-    invariant every identity: Identity { found.has(identity) == finds(changes[..done], identity) }
-
+  for change in changes {
     if change.event is :found(entry) and entry.identity is some(identity) { found.add(identity) }
   }
 
