@@ -13,10 +13,9 @@ pub fn copy_to(from: io.Folder, to: io.Folder) {
   if (wanted.mode, wanted.user, wanted.group) != (made.mode, made.user, made.group)
       or has_acl(from)
       or has_acl(to) {
-    // `copy_permissions` would take a failing disk for a refusal to change the owner.
-    file_details.set_metadata(to, user: wanted.user) catch e {
-      if e.reason is not :denied | :unsupported | :invalid { fail e }
-    }
+    // `copy_permissions` would take a failing disk for a refusal to change the owner or the group.
+    chown_if_allowed(to, wanted.user, none)
+    chown_if_allowed(to, none, wanted.group)
 
     // It leaves out the set-group-ID bit, which shared folders often have.
     if file_details.copy_permissions(from, to) { file_details.set_metadata(to, mode: wanted.mode) }
@@ -24,6 +23,12 @@ pub fn copy_to(from: io.Folder, to: io.Folder) {
   }
 
   to.sync()
+}
+
+fn chown_if_allowed(folder: io.Folder, user: Int?, group: Int?) {
+  file_details.set_metadata(folder, user: user, group: group) catch e {
+    if e.reason is not :denied | :unsupported | :invalid { fail e }
+  }
 }
 
 fn has_acl(folder: io.Folder) -> Bool {
