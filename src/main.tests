@@ -281,19 +281,23 @@ test "whatever fails, no file is lost, and the next scan finishes the work" with
     had_power_cut = current_failure() is some(:power_loss(_))
     expect sorted_names("{on_drive()} {on_shelves()}", had_power_cut) == "p/a p/b p/new p/q/c"
 
-    // The commands that only look tell the truth meanwhile.
-    listed =
-      output("list club").lines().map(line => copy line.trim_prefix("set aside: ").cut(' ').0)
-    expect listed.join(" ") == on_shelves()
-    preview = output("scan club --dry-run")
-    expect not preview.contains("removed")
-
     _ = scan_after(0)
     main_host().power_loss()
     expect on_drive() == "p/ p/new" and sorted_names(on_shelves(), had_power_cut) == "p/a p/b p/q/c"
 
     moves = on_shelves().words().count()
     expect output("history club").contains("1 added, {moves} came back, {moves} set aside\n")
+  })
+}
+
+test "whatever fails, list and a dry run know which files were moved" with scenarios {
+  set_time_limit(240s)
+  with_flood(() => {
+    simulate(() => { _ = run_command("scan club") })
+    shelved = on_shelves()
+    paths = output("list club").lines().map(line => copy line.trim_prefix("set aside: ").cut(' ').0)
+    expect paths.join(" ") == shelved
+    expect not output("scan club --dry-run").contains("removed")
   })
 }
 
