@@ -3,6 +3,7 @@ import io
 import system
 import server/scenarios { main_host, read_file, wait }
 import ./club { on_drive, on_shelves, output, remove_folder, save, scan_after, with_identities }
+import ./history
 
 // Copies a file as `cp` does, which fails if its folder has gone.
 fn copy_in(path: Str) -> Bool {
@@ -44,5 +45,49 @@ test "a new plan that's copied in after the scan arrives, and stays" with scenar
       _ = output("scan club --gap 2s")
       expect on_drive() == "plans/ plans/station rules"
     }
+  })
+}
+
+table Plan | path: Str {
+  a        | "p/a"
+  b        | "p/b"
+  c        | "p/q/c"
+  d        | "p/q/d"
+  e        | "r/s/e"
+  f        | "r/s/f"
+}
+
+type Minutes = Int where 0 <= it < 30
+
+// A plan is copied, and so much time passes. Then a scan may run.
+data Turn { plan: Plan, pause: Minutes, is_scanned: Bool }
+
+// The second copy may find the folders of the first still there.
+test "no scan removes a folder before the gap has passed since a copy's last file" (
+  copies: [[Turn; 5]; 2],
+) with scenarios {
+  set_time_limit(240s)
+  with_identities(Plan.all.map(plan => plan.path).join(" "), () => {
+    for folder in ["p", "r"] { remove_folder(folder) }
+    _ = scan_after(1)
+    for turns in copies {
+      var folders = Set<Text>(), copied = Set<Plan>()
+      for turn in turns {
+        if copied.has(turn.plan) { continue }
+        copied.add(turn.plan)
+        folders.add("{history.parent(turn.plan.path)}/")
+        save(turn.plan.path)
+        wait(1m * turn.pause)
+        if turn.is_scanned { _ = output("scan club --min-files 1") }
+        for folder in folders { expect on_drive().words().has(folder) }
+      }
+
+      _ = output("scan club --min-files 1")
+      for folder in folders { expect on_drive().words().has(folder) }
+      wait(31m)
+    }
+
+    _ = scan_after(0)
+    expect on_drive() == ""
   })
 }
