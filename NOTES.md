@@ -16,9 +16,8 @@
   was gathered elsewhere and then moved onto the drive.
 - **Should a copy stay if it reached its old paths by way of another folder on the drive?** If a scan
   saw it in that folder, it counts as moved back, and stays.
-- **Should `scan` wait for a copy to end, as `watch` does?** A scan in the middle of one may remove a
-  folder that the copy still needs, so that the copy fails there. It also takes a half-copied file
-  for a version, which the next scan reports as overwritten.
+- **Should `scan` wait for a copy to end, as `watch` does?** A scan in the middle of one takes a
+  half-copied file for a version, which the next scan reports as overwritten.
 - **Should an overwrite count toward a flood if its old contents left another path in the same
   scan?** Say that rules-2026 is deleted as a stale copy of it replaces rules. That looks like a move,
   so we leave it out of floods, and print both "moved back" and "overwritten".
@@ -41,6 +40,7 @@
 7. A file that never left its place is never called moved back on account of how it was saved.
 8. When a copy of an older version overwrites a newer, unmarked file that a scan had seen, I'm told
    so, however either was saved.
+9. No folder is removed until `--gap` has passed since its flood's last file arrived.
 
 ## Other rules
 - An earlier draft of a deleted file counts as removed from that path.
@@ -70,9 +70,13 @@
 - A file that was left in place isn't judged again by a later scan with other options, unless more
   files come back within `--gap` of it.
 - A flood's file that's open for writing, or can't be moved, is tried again at each scan.
-- A folder that came back with a flood is removed if nothing is left in it. If `keep` has to make it
-  again, it gets its old mode, group and ACLs, and under root its old owner. A `keep` that's
-  interrupted there may leave an empty folder `.cameback-new`, until it's run again.
+- A folder that came back with a flood, and has nothing left in it, is removed in silence by the first
+  scan that begins more than its own `--gap` after the flood's last file arrived. It also waits for
+  any later flood that reaches it. Once a scan has found something in it that stays, the folder stays
+  too, even if it's emptied later.
+- If `keep` has to make a folder again, it gets its old mode, group and ACLs, and under root its old
+  owner. A `keep` that's interrupted there may leave an empty folder `.cameback-new`, until it's run
+  again.
 - `keep` on a folder marks only the files below it that are set aside, or are back after a removal.
   On a file, it marks it even if it isn't back yet. It puts back the latest copy, if the path is free.
   A full path has to begin with the drive's real path, or with the full path that named the drive.

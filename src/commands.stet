@@ -36,6 +36,7 @@ pub fn scan(top: Path, policy: Policy, edit outcome: Outcome) {
 
   claim if succeeds { sweep.sweep returned _ }
 
+  began = Clock.now()
   var store = Archive.open(io.Folder.open_to_edit(top))
   first = store.past.dates.size
   sweep.recover(edit store, edit outcome)
@@ -43,6 +44,7 @@ pub fn scan(top: Path, policy: Policy, edit outcome: Outcome) {
   outcome.flush()
   if found is some(record) { store.save(record) }
   sweep.sweep(edit store, edit outcome)
+  sweep.remove_emptied_folders(edit store, began, policy.gap, edit outcome)
   outcome.summary = report.scan_summary(store.past, first)
 }
 

@@ -25,6 +25,10 @@ pub data Flood { began: Moment, ended: Moment, paths: List<Text>, likeness: Like
 
 fn Flood.overlaps(self, other: Flood) -> Bool { @began <= other.ended and other.began <= @ended }
 
+spec fn is_flooded_until(ends: Map<Text, Moment>, path: Text, moment: Moment) -> Bool {
+  ends.get(path) is some(ended) and ended >= moment
+}
+
 // A scan's date is when it began.
 pub data Record { date: Moment, changes: List<Change>, floods: List<Flood> = [] }
 pub Record is Bytes { is_saved = true }
@@ -42,6 +46,7 @@ pub type History {
   pub readonly timelines: Map<Text, Timeline> = Map(),
   pub readonly floods: Map<Moment, Flood> = Map(),  // by when they began
   pub readonly kept: Set<Identity> = Set(),  // the files that have been marked
+  flood_ends: Map<Text, Moment> = Map(),  // of the latest flood that took in each path
   last_scanned: Moment? = none,  // the date of the latest record that a scan's findings made
 }
   claim every _, timeline in @timelines { timeline.is_up_to(@dates.size - 1) }
@@ -49,6 +54,10 @@ pub type History {
   // No moment belongs to two floods, so no stale copy is listed twice.
   claim every began, flood in @floods {
     every other_began, other in @floods { began == other_began or not flood.overlaps(other) }
+  }
+
+  claim every _, flood in @floods {
+    every path in flood.paths { is_flooded_until(@flood_ends, path, flood.ended) }
   }
 
   // No later record takes a mark away.
@@ -351,13 +360,42 @@ pub fn History.add_floods(edit self, found: [Flood]) {
     spec before = self
     for at, member in flood.paths {
       invariant every path: Text { @is_flooded_as(before, path, flood.paths[..at].has(path)) }
+      invariant every path in flood.paths[..at] { is_flooded_until(@flood_ends, path, flood.ended) }
+      invariant every path, ended in before.flood_ends {
+        is_flooded_until(@flood_ends, path, ended)
+      }
 
       @timelines[member].set_flooded(true)
+      @flood_ends[member] = max(flood.ended, @flood_ends.get(member) else flood.ended)
     }
 
     @floods.retain((began, earlier) => began == flood.began or not earlier.overlaps(flood))
     @floods[flood.began] = flood
   }
+}
+
+// Lists the paths of the floods that may still be going on at `date`. That includes what a flood
+// lost to earlier scans, and no longer lists.
+pub fn History.still_flooding(self, date: Moment, gap: Duration) -> List<Text> {
+  claim every _, flood in @floods {
+    every path in flood.paths { result.has(path) or date - flood.ended > gap }
+  }
+
+  var since = date
+  for _, flood in @floods {
+    if date - flood.ended <= gap { since = min(since, flood.began) }
+  }
+
+  var paths = List<Text>()
+  for path, ended in @flood_ends {
+    invariant every done, last in @flood_ends {
+      _rest.has(done) or paths.has(done) or date - last > gap
+    }
+
+    if date - ended <= gap or ended >= since { paths.push(path) }
+  }
+
+  paths
 }
 
 // The path is as it was, except that what's there is now part of a flood if `is_member`.

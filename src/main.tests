@@ -30,6 +30,13 @@ fn with_flood(scene: fn()) {
   })
 }
 
+// Sets a flood aside, and scans again once its folders may be removed.
+fn clear_up() {
+  _ = scan_after(0)
+  wait(1h)
+  _ = scan_after(0)
+}
+
 fn refusal(message: Str) -> CommandResult {
   CommandResult { exit_code: 1, stderr: "cameback: {message}\n" }
 }
@@ -211,15 +218,15 @@ test "a copy's last file is set aside, at whatever moment of a scan it arrives" 
 
 test "revived folders go with their files, and so does a second flood" with scenarios {
   with_flood(() => {
-    _ = scan_after(0)
+    clear_up()
     expect on_drive() == "" and on_shelves() == "p/a p/b p/q/c"
     expect scan_after(1) == "No files have changed.\n"
 
     write("p/a p/b p/q/c p/new")
     expect scan_after(0).contains("from 2027-03-01 or earlier until 2027-03-02 (3 of 3 match)")
-    expect on_drive() == "p/ p/new" and on_shelves() == "p/a p/a p/b p/b p/q/c p/q/c"
+    expect on_drive() == "p/ p/new p/q/" and on_shelves() == "p/a p/a p/b p/b p/q/c p/q/c"
 
-    // The folder was spared, so it's the members' own again.
+    // The outer folder was spared, so it's the members' own again.
     remove("p/new")
     _ = scan_after(1)
     expect on_drive() == "p/"
@@ -283,10 +290,25 @@ test "whatever fails, no file is lost, and the next scan finishes the work" with
 
     _ = scan_after(0)
     main_host().power_loss()
-    expect on_drive() == "p/ p/new" and sorted_names(on_shelves(), had_power_cut) == "p/a p/b p/q/c"
+    expect on_drive() == "p/ p/new p/q/"
+    expect sorted_names(on_shelves(), had_power_cut) == "p/a p/b p/q/c"
 
     moves = on_shelves().words().count()
     expect output("history club").contains("1 added, {moves} came back, {moves} set aside\n")
+    _ = scan_after(1)
+    expect on_drive() == "p/ p/new"
+  })
+}
+
+test "whatever fails as folders are removed, the next scan finishes that too" with scenarios {
+  set_time_limit(240s)
+  with_flood(() => {
+    _ = scan_after(0)
+    wait(1h)
+    simulate(() => { _ = run_command("scan club") })
+    expect scan_after(0) == "No files have changed.\n"
+    main_host().power_loss()
+    expect on_drive() == "" and on_shelves() == "p/a p/b p/q/c"
   })
 }
 
@@ -335,7 +357,7 @@ test "a file that's saved at any moment of a scan stays on the drive" with scena
 
 test "a marked file is put back, and is never questioned again" with scenarios {
   with_flood(() => {
-    _ = scan_after(0)
+    clear_up()
     expect output("keep club p/a") == "marked: p/a\nput back: p/a\n"
     expect output("list club") == """
       marked: p/a
@@ -358,7 +380,12 @@ test "a marked file is put back, and is never questioned again" with scenarios {
 test "a restored folder can be marked before the scan or after it" with scenarios {
   with_flood(() => {
     write("p/new")
-    if each(true, false) { _ = scan_after(0) }
+    match each("before", "after", "long after") {
+      "after" => _ = scan_after(0)
+      "long after" => clear_up()
+      else => {}
+    }
+
     _ = output("keep club p/")
     expect not scan_after(1).contains("set aside")
     expect on_drive() == "p/ p/a p/b p/new p/q/ p/q/c"
@@ -379,7 +406,7 @@ test "a file can be marked before it's restored, and then doesn't count toward a
 
 test "putting a file back doesn't overwrite new work" with scenarios {
   with_flood(() => {
-    _ = scan_after(0)
+    clear_up()
     write("p/a=new")
     expect output("keep club p/a")
       == "marked: p/a\nstill aside: .cameback/set-aside/2027-03-03-2/p/a (its path is in use)\n"
@@ -403,7 +430,7 @@ fn is_given_to_members(folder: Path) -> Bool {
 test "a folder that's made again has its old owner and mode" with scenarios {
   with_flood(() => {
     give_to_members("club/p/q")
-    _ = scan_after(0)
+    clear_up()
     _ = output("keep club p")
     expect is_given_to_members("club/p/q")
   })
@@ -416,7 +443,7 @@ test "it has them even if a scan was killed just after it made the folder's shel
       io.make_folders("club/.cameback/set-aside/2027-03-03-2/p/q") catch e { panic("{e}") }
     })
 
-    _ = scan_after(0)
+    clear_up()
     _ = output("keep club p")
     expect is_given_to_members("club/p/q")
   })
@@ -425,7 +452,7 @@ test "it has them even if a scan was killed just after it made the folder's shel
 test "keep doesn't hand over a folder that was given the name of its draft" with scenarios {
   with_flood(() => {
     give_to_members("club/p")
-    _ = scan_after(0)
+    clear_up()
     write(".cameback-new/secret")
     expect run_command("keep club p/a").exit_code == 1
     expect on_drive() == ".cameback-new/ .cameback-new/secret"
@@ -435,7 +462,7 @@ test "keep doesn't hand over a folder that was given the name of its draft" with
 
 test "one path that isn't understood stops keep" with scenarios {
   with_flood(() => {
-    _ = scan_after(0)
+    clear_up()
     wrong = each("p/typo", "../p/a", "/elsewhere")
     expect run_command("keep club p/a {wrong}") == refusal(
       "{wrong} is neither a file that the drive has had, nor a folder with files that came back."
@@ -463,9 +490,10 @@ test "whatever fails in a scan or in keep, keep brings everything back" with sce
     give_to_members("club/p")
     give_to_members("club/p/q")
     if each(true, false) {
+      wait(1h)  // So this scan removes the folders too.
       simulate(() => { _ = run_command("scan club") })
     } else {
-      _ = scan_after(0)
+      clear_up()
       simulate(() => { _ = run_command("keep club p") })
     }
 
@@ -482,7 +510,10 @@ test "a scan and another command at once act as if one ran after the other" with
   (first, second) =
     each(("scan club", "scan club"), ("scan club", "keep club p/a"), ("keep club p/a", "scan club"))
 
-  with_flood(() => check_concurrent(first, second, reads: ["list club", "history club"]))
+  with_flood(() => {
+    wait(1h)  // So a scan removes the folders too.
+    check_concurrent(first, second, reads: ["list club", "history club"])
+  })
 }
 
 test "a dry run says what the scan then does, and changes nothing" with scenarios {
@@ -591,10 +622,11 @@ test "an edit that a crash left on a shelf goes back, beside any newer file" wit
     remove("p/a")
     write(".cameback/set-aside/2027-03-03-2/p/a=edited")
     if each(true, false) {
-      _ = scan_after(0)
+      _ = scan_after(1)
       expect on_drive() == "p/ p/a=edited"
     } else {
       write("p/a=newer")
+      wait(1h)
       expect run_command("scan club").stderr
         == "cameback: p/a was saved twice as it moved. One version is p/a.rescued-3\n"
       expect on_drive() == "p/ p/a=newer p/a.rescued-3=edited"

@@ -13,6 +13,7 @@ data Memory {
   there: Item? = none,
   verdict: Verdict = :new,
   is_flooded: Bool = false,
+  flood_end: Int? = none,  // of the latest flood that it was in
   comebacks: List<Int> = [],
   versions: List<Version?> = [],  // oldest first
   latest: Version? = none,
@@ -36,6 +37,7 @@ pub data Model {
   identities: Int = 0,
   kept: Set<Int> = Set(),
   last_scanned: Int = 0,
+  latest_flood: (Int, Int)? = none,  // when it began and ended
 }
 
 fn is_in(path: Str, top: Str) -> Bool { path == top or path.starts_with("{top}/") }
@@ -190,12 +192,19 @@ fn Model.judge(edit self, arrivals: [Text]) -> List<Text> {
 
     if files < @min_files or periods.has((from - @gap, to + @gap)) { continue }
     periods.add((from - @gap, to + @gap))
+    if @latest_flood.map(((_, ended)) => ended <= to) else true { @latest_flood = (from, to) }
     lines.push("A stale copy brought back {files.with_noun("file", "files")}")
   }
 
   for path, edit memory in @memories {
-    is_with_flood = periods.any(((from, to)) => from <= memory.arrived <= to)
-    if is_with_flood and memory.is_stale() { memory.is_flooded = true }
+    ends = periods.keys()
+      .filter(((from, to)) => from <= memory.arrived <= to)
+      .map(((_, to)) => to - @gap)
+    is_with_flood = not ends.is_empty()
+    if is_with_flood and memory.is_stale() and not memory.is_marked {
+      (memory.is_flooded, memory.flood_end) = (true, ends.max())
+    }
+
     if not arrivals.has(path) { continue }
     match memory.verdict {
       :new | :edited => if is_with_flood { lines.push("kept: {path} ({memory.verdict.name})") }
@@ -210,15 +219,32 @@ fn Model.judge(edit self, arrivals: [Text]) -> List<Text> {
   lines
 }
 
+fn Memory.is_due(self) -> Bool { not @is_marked and @verdict == :revived and @is_flooded }
+
+// Whether a flood that reached the folder had a file no more than `gap` ago.
+fn Model.is_flooding(self, folder: Str) -> Bool {
+  @memories.any((path, memory) => {
+    end = memory.flood_end else return false
+    last = if @latest_flood is some((from, to)) and from <= end { to } else { end }
+    is_in(path, folder) and @now - last <= @gap
+  })
+}
+
 fn Model.sweep(edit self) -> List<Text> {
   var lines = List<Text>()
   for path in reverse @memories.keys().sorted() {
-    edit memory = @memories[path]
-    item = memory.there else continue
-    if memory.is_marked or memory.verdict != :revived or not memory.is_flooded { continue }
+    item = @memories[path].there else continue
+    if not @memories[path].is_due() { continue }
 
+    is_in_use = @memories.any((other, inside) => {
+      other.starts_with("{path}/") and inside.there is not none and not inside.is_due()
+    })
+
+    if item.version is none and not is_in_use and @is_flooding(path) { continue }
+
+    edit memory = @memories[path]
     memory.is_flooded = false
-    if @items.any((other, _) => other.starts_with("club/{path}/")) { continue }
+    if is_in_use { continue }
     (memory.there, memory.ends_aside) = (none, true)
     if item.version is not none {
       memory.shelf.push(item)

@@ -2,6 +2,7 @@
 // whatever a crash leaves on a shelf is still due, and `recover` finds it.
 import io
 import ./archive { Archive }
+import ./floods { Gap }
 import ./history { Change, History, Record, parent }
 import ./report { Outcome, shown }
 import ./shelves { Mover }
@@ -78,7 +79,6 @@ pub fn sweep(edit store: Archive, edit outcome: Outcome) {
   }
 
   store.commit(changes)
-  remove_emptied_folders(edit store, edit outcome)
 }
 
 // Returns whether a due file is on its shelf, and is to stay there. Somebody may have opened or
@@ -119,14 +119,60 @@ fn with_suffix(path: Str, suffix: Str) -> Text {
   path.first_bytes(path.size - name.size + max_name_bytes - suffix.size) + suffix
 }
 
-// Removes each revived folder that has nothing left in it. Any other is in use, and is spared.
-fn remove_emptied_folders(edit store: Archive, edit outcome: Outcome) {
+// Returns the paths, and all the folders above them.
+fn with_folders_above(paths: [Text]) -> Set<Text> {
+  claim every path in paths { result.has(path) }
+
+  var found = Set<Text>()
+  for path in paths {
+    found.add(path)
+    var above = parent(path)
+    while not found.has(above) {
+      found.add(above)
+      above = parent(above)
+    }
+  }
+
+  found
+}
+
+// Returns the folders that hold something that's to stay.
+fn folders_in_use(past: History) -> Set<Text> {
+  var folders = Set<Text>()
+  for path, timeline in past.timelines {
+    if timeline.current() is not none and not timeline.is_due() { folders.add(parent(path)) }
+  }
+
+  with_folders_above(folders.keys())
+}
+
+// Removes each revived folder that has nothing left in it, unless a copy may still have needed it
+// when the scan `began`. Any other is in use, and is spared.
+pub fn remove_emptied_folders(edit store: Archive, began: Moment, gap: Gap, edit outcome: Outcome) {
+  // No folder is removed until the gap has passed since its flood's last file arrived.
+  claim before io.Folder.remove_folder_if_empty(_, folder) {
+    every _, flood in (old store.past).floods {
+      if flood.paths.has(folder) { began - flood.ended > gap }
+    }
+  }
+
+  folders = due_paths(store.past, are_files: false)
+  if folders.is_empty() { return }
+
+  flooding = with_folders_above(store.past.still_flooding(began, gap))
+  in_use = folders_in_use(store.past)
+
   // A folder has to wait for what's still due in it.
   var waiting = Set.of(due_files(store.past).map(path => copy parent(path)))
   var changes = List<Change>()
-  for folder in reverse due_paths(store.past, are_files: false) {
+  for folder in reverse folders {
     if waiting.has(folder) {
       waiting.add(parent(folder))
+      continue
+    }
+
+    if flooding.has(folder) {
+      if in_use.has(folder) { changes.push(Change { path: folder, event: :spared }) }
       continue
     }
 

@@ -1,5 +1,5 @@
 // Decides when to scan a drive that's being watched. It waits for a lull, so that a copy is judged
-// as a whole, and its folders aren't removed from under it.
+// as a whole.
 import file_watch { TreeWatch }
 import tasks
 import ./survey { home }

@@ -49,6 +49,7 @@ for number, names in enumerate([[], [ACCESS], [DEFAULT], [ACCESS, DEFAULT]]):
         raise
 
     run("scan", drive)
+    run("scan", drive, "--gap", "0s")
     assert not os.path.exists(folder)
     run("keep", drive, "p")
     assert acls_of(folder) == acls, f"{names} became {acls_of(folder)}"

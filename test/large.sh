@@ -20,6 +20,8 @@ rm -r club/old
 cp -a laptop club/old
 "$PROGRAM" scan club > out
 grep -qF 'Files: 1000 came back, 1000 set aside.' out
+test -d club/old/1
+"$PROGRAM" scan club --gap 0s | grep -qF 'No files have changed.'
 test ! -e club/old
 
 "$PROGRAM" keep club old > out

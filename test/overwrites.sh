@@ -35,6 +35,7 @@ set aside: plans/loop (deleted on DATE)
 set aside: plans/yard (deleted on DATE)
 Files: 3 came back, 2 set aside.
 END
+  echo 'No files have changed.' | expect_output scan club --gap 0s
   test "$(ls club)" = rules
   test "$(cat club/rules)" = v1
 }
