@@ -1,7 +1,7 @@
 // These tests run the real main while a copy is under way.
 import io
 import system
-import server/scenarios { main_host, read_file, wait }
+import server/scenarios { main_host, wait }
 import ./club { on_drive, on_shelves, output, remove_folder, save, scan_after, with_identities }
 import ./history
 
@@ -89,5 +89,33 @@ test "no scan removes a folder before the gap has passed since a copy's last fil
 
     _ = scan_after(0)
     expect on_drive() == ""
+  })
+}
+
+// Opens a file for writing, and empties it. It's open until the result is dropped.
+fn begin_writing(path: Str) -> io.File {
+  main_host().run_function(() => {
+    file = io.open_to_write(system.any_path("club/{path}")) catch e { panic("{e}") }
+    file.resize(0) catch e { panic("{e}") }
+    file
+  })
+}
+
+fn append(file: io.File, text: Str) {
+  main_host().run_function(() => file.add(text) catch e { panic("{e}") })
+}
+
+// Writes the rest, and closes the file.
+fn finish(take file: io.File, text: Str) { append(file, text) }
+
+test "a file that's half written is passed over in silence" with scenarios {
+  with_identities("rules=first-second", () => {
+    file = begin_writing("rules")
+    append(file, "first-")
+    expect scan_after(0) == "No files have changed.\n"
+
+    (rest, told) = each(("second", "No files have changed.\n"), ("other", "Files: 1 edited.\n"))
+    finish(file, rest)
+    expect scan_after(0) == told
   })
 }
