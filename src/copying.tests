@@ -1,9 +1,11 @@
 // These tests run the real main while a copy is under way.
 import io
+import sim
 import system
-import server/scenarios { main_host, wait }
+import server/scenarios { CommandResult, main_host, start_command, wait }
 import ./club { on_drive, on_shelves, output, remove_folder, save, scan_after, with_identities }
 import ./history
+import ./main
 
 // Copies a file as `cp` does, which fails if its folder has gone.
 fn copy_in(path: Str) -> Bool {
@@ -117,5 +119,60 @@ test "a file that's half written is passed over in silence" with scenarios {
     (rest, told) = each(("second", "No files have changed.\n"), ("other", "Files: 1 edited.\n"))
     finish(file, rest)
     expect scan_after(0) == told
+  })
+}
+
+test "only a file that's open, just changed and has new contents is passed over" with scenarios {
+  with_identities("rules=1", () => {
+    save("rules=2")
+    _ = scan_after(1)
+    (text, idle, is_open) = (each("1", "3"), each(0s, 59s, 61s), each(true, false))
+    var file: io.File? = begin_writing("rules")
+    if file is some(open) { append(open, text) }
+    if not is_open { file = none }
+    wait(idle)
+
+    is_passed_over = is_open and idle < 1m and text == "3"
+    expect (output("scan club") == "No files have changed.\n") == is_passed_over
+    _ = take file
+  })
+}
+
+test "init passes over a file that's half written too" with scenarios {
+  scenarios.run(main.main, autostart: false, () => {
+    club.write("a")
+    file = begin_writing("rules")
+    append(file, "first-")
+    expect output("init club") == "Files: 1 added.\n"
+    finish(file, "second")
+    expect scan_after(0) == "Files: 1 added.\n"
+  })
+}
+
+type Stage = begins | goes_on | ends
+
+// Scans while rules is written over with "123". Ten seconds in, that `stage` of the writing comes.
+fn scan_while_writing(stage: Stage) -> CommandResult {
+  early = if stage == :begins { none } else { some(begin_writing("rules")) }
+  scan = start_command("scan club")
+  wait(10s)
+  var file: io.File? = early else begin_writing("rules")
+  if file is some(open) { append(open, "1") }
+  if stage == :ends and file.take() is some(open) { finish(open, "23") }
+
+  exit_code = scan.wait_for_exit(1m) else panic("the scan ends")
+  if file.take() is some(open) { finish(open, "23") }
+  CommandResult { exit_code, stdout: scan.stdout(), stderr: scan.stderr() }
+}
+
+test "half a file is never a version, at whatever moment of a scan it's written to" with scenarios {
+  with_identities("rules=123", () => {
+    (stage, operation) = (each(Stage.all), each(1..=80))
+    (scan, pause) =
+      sim.pause_at_file_operation(operation, 1m, () => scan_while_writing(stage), _ => wait(20s))
+    if operation == 80 { expect pause is none }  // So no operation was left out.
+
+    expect scan == CommandResult { stdout: "No files have changed.\n" }
+    expect scan_after(0) == "No files have changed.\n"
   })
 }
