@@ -284,8 +284,13 @@ test "whatever fails, no file is lost, and the next scan finishes the work" with
   set_time_limit(240s)
   with_flood(() => {
     write("p/new")
-    simulate(() => { _ = run_command("scan club") })
+    var errors = ""
+    simulate(() => { errors = run_command("scan club").stderr })
+
+    // `simulate` also cuts the power after a failed sync. That only catches a move unfinished if
+    // its sync failed again, which ends the scan with a second error.
     had_power_cut = current_failure() is some(:power_loss(_))
+      or (errors.starts_with("cameback: couldn't set ") and errors.contains("\ncameback: \"club"))
     expect sorted_names("{on_drive()} {on_shelves()}", had_power_cut) == "p/a p/b p/new p/q/c"
 
     _ = scan_after(0)

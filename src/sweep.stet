@@ -32,15 +32,20 @@ pub fn recover(edit store: Archive, edit outcome: Outcome) {
   var changes = List<Change>()
   for path in due_files(store.past) {
     if settle(store, path, edit outcome) {
-      stay = store.past.current(path) else panic("a file that's due is there")
-      shelves.sync_parent(store.drive, "{shelves.shelf_name(store.past, stay.record)}/{path}")
-      shelves.sync_parent(store.drive, path)
+      sync_move(store, path)
       changes.push(Change { path, event: :set_aside })
     }
   }
 
   for folder in due_paths(store.past, are_files: false) { shelves.sync_parent(store.drive, folder) }
   store.commit(changes)
+}
+
+// Makes a due file's move durable, in case it was cut short before its syncs.
+fn sync_move(store: Archive, path: Str) {
+  stay = store.past.current(path) else panic("a file that's due is there")
+  shelves.sync_parent(store.drive, "{shelves.shelf_name(store.past, stay.record)}/{path}")
+  shelves.sync_parent(store.drive, path)
 }
 
 // Says which moves `recover` would finish, and notes them in the history in memory alone.
@@ -67,11 +72,14 @@ pub fn sweep(edit store: Archive, edit outcome: Outcome) {
 
   var mover = Mover(), changes = List<Change>()
   for path in due_files(store.past) {
+    var has_failed = false
     _ = mover.move_out(store.drive, store.past, path) catch e {
+      has_failed = true
       outcome.problems.push("couldn't set {shown(path)} aside: {e.reason}")
     }
 
     if settle(store, path, edit outcome) {
+      if has_failed { sync_move(store, path) }
       changes.push(Change { path, event: :set_aside })
     } else {
       outcome.output.add("waiting: {shown(path)} (the next scan looks at it again)\n")
