@@ -16,8 +16,6 @@
   was gathered elsewhere and then moved onto the drive.
 - **Should a copy stay if it reached its old paths by way of another folder on the drive?** If a scan
   saw it in that folder, it counts as moved back, and stays.
-- **Should `scan` wait for a copy to end, as `watch` does?** A scan in the middle of one takes a
-  half-copied file for a version, which the next scan reports as overwritten.
 - **Should an overwrite count toward a flood if its old contents left another path in the same
   scan?** Say that rules-2026 is deleted as a stale copy of it replaces rules. That looks like a move,
   so we leave it out of floods, and print both "moved back" and "overwritten".
@@ -51,6 +49,9 @@
   doesn't mark that path.
 - Only regular files and folders are inventoried. Links, pipes and other disks that are mounted in
   the drive are left alone. Paths are compared byte for byte.
+- `init` and scans pass over a file in silence if it's open for writing, changed under a minute ago,
+  and holds contents that are new to its path. So they do if it's written to while they read it. The
+  path stays as it was last known. Where Linux can't tell that it's open, it counts as closed.
 - A file's arrival is the time at which the kernel last changed it, so a flood doesn't depend on when
   scans run, or on `keep`. If that time is over 2 seconds before the last scan that recorded a change,
   as when its folder was moved onto the drive, it arrives with the scan that finds it.

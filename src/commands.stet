@@ -60,6 +60,7 @@ pub fn preview(top: Path, policy: Policy, edit outcome: Outcome) {
   first = store.past.dates.size
   _ = examine(edit store, policy, edit outcome)
   for path in sweep.due_files(store.past) {
+    if outcome.passed_over.has(path) { continue }
     outcome.output.add(report.due_line("would set aside", store.past, path, outcome.local))
   }
 
@@ -113,6 +114,7 @@ fn look(store: Archive, edit outcome: Outcome) -> Listing {
     outcome.problems.push("couldn't read {shown(problem.path)}: {problem.reason}")
   }
 
+  outcome.passed_over = found.listing.half_written
   found.listing
 }
 

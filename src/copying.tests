@@ -149,6 +149,22 @@ test "init passes over a file that's half written too" with scenarios {
   })
 }
 
+test "so is a flood's file that was waiting, once somebody begins to edit it" with scenarios {
+  with_identities("a b c", () => {
+    club.remove("a b c")
+    _ = scan_after(1)
+    save("b c")
+    file = begin_writing("a")
+    append(file, "a")
+    expect scan_after(0).contains("waiting: a ")
+
+    append(file, "-first")
+    expect output(each("scan club", "scan club --dry-run")) == "No files have changed.\n"
+    finish(file, "-second")
+    expect scan_after(0) == "Files: 1 edited.\n" and on_drive() == "a=a-first-second"
+  })
+}
+
 type Stage = begins | goes_on | ends
 
 // Scans while rules is written over with "123". Ten seconds in, that `stage` of the writing comes.

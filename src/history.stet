@@ -38,8 +38,12 @@ fn is_inventory(changes: [Change]) -> Bool {
   changes.all(change => change.event is :found(_) | :removed)
 }
 
-// What a scan saw. At and below an `unseen` path it couldn't tell what's there.
-pub data Listing { entries: Map<Text, Entry> = Map(), unseen: Set<Text> = Set() }
+// What a scan saw.
+pub data Listing {
+  entries: Map<Text, Entry> = Map(),
+  unseen: Set<Text> = Set(),        // it couldn't tell what's at or below these paths
+  half_written: Set<Text> = Set(),  // those of them that somebody was writing
+}
 
 pub type History {
   pub readonly dates: List<Moment> = [],  // of each record
@@ -70,6 +74,10 @@ pub type History {
 pub fn History.new() -> History { History {} }
 
 pub fn History.current(self, path: Str) -> read Stay? { (try @timelines.get(path)).current() }
+
+pub fn History.has_had(self, path: Str, contents: Contents) -> Bool {
+  @timelines.get(path)?.stays.any(stay => stay.entry.contents == contents) == true
+}
 
 pub spec fn History.stays_at(self, path: Str) -> [Stay] {
   if @timelines.get(path) is some(timeline) { timeline.stays } else { [] }

@@ -4,8 +4,14 @@ import printf
 import zone { Zone }
 import ./history { Flood, History }
 
-// What a command has to say. `problems` are what it had to leave undone, and `local` is for dates.
-pub data Outcome { local: Zone, output: Text = "", summary: Text = "", problems: List<Text> = [] }
+// What a command has to say.
+pub data Outcome {
+  local: Zone,  // for dates
+  output: Text = "",
+  summary: Text = "",
+  problems: List<Text> = [],       // what it had to leave undone
+  passed_over: Set<Text> = Set(),  // half-written files, of which nothing is said
+}
 
 // Prints the output so far.
 pub fn Outcome.flush(edit self) {

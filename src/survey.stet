@@ -11,6 +11,9 @@ import ./history { History, Listing }
 // The program's own folder, at the top of the drive.
 pub const home = ".cameback"
 
+// A file that's open for writing, and changed less than this long ago, may be half written.
+const longest_write_pause = 1m
+
 pub data Problem { path: Text, reason: system.FsError }
 pub data Survey { listing: Listing = Listing {}, problems: List<Problem> = [] }
 
@@ -24,7 +27,7 @@ pub fn survey(drive: io.Folder, past: History) -> Survey {
 
   // Nothing that a visit noted is dropped afterward.
   claim if succeeds {
-    every visit(_, path, _, _, noted) returned _ {
+    every visit(_, path, _, _, _, noted) returned _ {
       (if noted.entries.has(path) { result.listing.entries.has(path) })
         and (if noted.unseen.has(path) { result.listing.unseen.has(path) })
     }
@@ -43,7 +46,7 @@ pub fn survey(drive: io.Folder, past: History) -> Survey {
     path = system.decode_file_name(item.relative_path)
     if path == home { return :skip }
 
-    visit(item, path, device, past, edit found.listing) catch e {
+    visit(item, path, drive, device, past, edit found.listing) catch e {
       found.listing.unseen.add(path)
       found.problems.push(Problem { path, reason: e.reason })
       :skip
@@ -56,6 +59,7 @@ pub fn survey(drive: io.Folder, past: History) -> Survey {
 fn visit(
   item: file_trees.WalkEntry,
   path: Str,
+  drive: io.Folder,
   device: Int,
   past: History,
   edit listing: Listing,
@@ -65,7 +69,7 @@ fn visit(
     item.event is not :failed(_)
       and file_trees.metadata_of never failed
       and file_trees.open_entry never failed
-      and read_entry never failed
+      and read_if_whole never failed
   }
 
   // A file or a folder is only left out if it has gone, or is said to be unseen.
@@ -107,16 +111,47 @@ fn visit(
   if past.current(path) is some(stay) and stay.entry.stamp == stamp_of(metadata) {
     listing.entries[path] = stay.entry
   } else if file_trees.open_entry(item) is some(file) {
-    listing.entries[path] = read_entry(file)
+    if read_if_whole(drive, path, file, past) is some(entry) {
+      listing.entries[path] = entry
+    } else {
+      listing.unseen.add(path)
+      listing.half_written.add(path)
+    }
   }
 
   :skip
 }
 
-// Reads a whole file. Fails with `changed` if it's written to meanwhile.
-pub fn read_entry(file: io.File) -> Entry {
-  began = Clock.now()
+// Returns none if somebody is in the middle of writing the file.
+fn read_if_whole(drive: io.Folder, path: Str, file: io.File, past: History) -> Entry? {
+  // The only failure that's passed over is that the file changed. One that got shorter is `busy`.
+  claim if succeeds {
+    every read_since failed failure { failure.reason is :changed | :busy and result is none }
+  }
+
+  // If a writer finishes after this, and before it's asked about, the read finds a change.
   metadata = file_details.metadata_of(file)
+  is_being_written = Clock.now() - metadata.changed.moment() < longest_write_pause
+    and drive.is_open_for_writing(path) == true
+
+  entry = read_since(file, metadata) catch e {
+    was_written = e.reason is :changed | :busy
+      and (is_being_written
+        or file.size() != metadata.size
+        or drive.is_open_for_writing(path) == true)
+    if was_written { return none }
+    fail e
+  }
+
+  if is_being_written and not past.has_had(path, entry.contents) { none } else { entry }
+}
+
+// Reads a whole file. Fails with `changed` if it's written to meanwhile.
+pub fn read_entry(file: io.File) -> Entry { read_since(file, file_details.metadata_of(file)) }
+
+// The same, but fails if it has changed since `metadata` was taken.
+fn read_since(file: io.File, metadata: Metadata) -> Entry {
+  began = Clock.now()
   if metadata.kind is not :file { fail file.error(:not_file) }
 
   var hash = sha256.Sha256.new()

@@ -81,7 +81,7 @@ pub fn sweep(edit store: Archive, edit outcome: Outcome) {
     if settle(store, path, edit outcome) {
       if has_failed { sync_move(store, path) }
       changes.push(Change { path, event: :set_aside })
-    } else {
+    } else if not outcome.passed_over.has(path) {
       outcome.output.add("waiting: {shown(path)} (the next scan looks at it again)\n")
     }
   }

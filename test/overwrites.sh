@@ -96,6 +96,17 @@ marked_file_is_not_questioned() {
   echo 'Files: 1 edited.' | expect_output scan club
 }
 
+half_written_file_is_passed_over() {
+  echo 'first second' > club/rules
+  echo 'Files: 1 added.' | expect_output init club
+  exec 3> club/rules
+  printf 'first ' >&3
+  echo 'No files have changed.' | expect_output scan club 3>&-
+  echo second >&3
+  exec 3>&-
+  echo 'No files have changed.' | expect_output scan club
+}
+
 files_are_moved_back_from_the_trash() {
   for name in a b c; do echo "$name" > "club/$name"; done
   if [ "$(stat -c %W club/a)" = 0 ]; then return; fi  # This disk keeps no birth times.
@@ -123,6 +134,7 @@ play() {
   (cd "$folder"; "$1")
 }
 
+play half_written_file_is_passed_over
 play files_are_moved_back_from_the_trash
 for save_newer in by_rename in_place; do
   for save_older in by_rename in_place; do
