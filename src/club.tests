@@ -3,7 +3,7 @@
 import file_details
 import io
 import system { FileTime }
-import unix { FileIdentity, FileInfo }
+import unix { FileIdentity, FileInfo, Metadata }
 import server/scenarios { main_host, remove_file, run_command, wait, write_file }
 import ./history
 import ./main
@@ -109,6 +109,23 @@ fn save_file(path: Str, text: Str) {
   file.resize(0)
   file.add(text)
   file_details.set_times(full_path, now, created)
+}
+
+// Gives a file another time of modification, as a copy that keeps its times does.
+pub fn set_modified(path: Str, modified: FileTime) {
+  created = metadata(path).accessed
+  main_host().run_function(() => {
+    file_details.set_times(system.any_path("club/{path}"), modified, created) catch e {
+      panic("{e}")
+    }
+  })
+}
+
+pub fn metadata(path: Str) -> Metadata {
+  main_host().run_function(() => {
+    found = file_details.metadata(system.any_path("club/{path}"), false) catch e { panic("{e}") }
+    found else panic("the file is there")
+  })
 }
 
 // Unlike `remove`, this changes the folder's time at once, and not at the next command.

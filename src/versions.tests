@@ -1,0 +1,65 @@
+// These tests run the real main on files that are replaced by other versions.
+import system { FileTime }
+import server/scenarios
+import ./club {
+  Saving, metadata, on_drive, output, save, scan_after, set_modified, with_identities,
+}
+
+const may_2019 = FileTime.from_seconds(1_556_712_000)  // the first, at noon
+const told_of_2019 = "overwritten: rules (a version dated 2019-05-01 replaced that of 2027-03-01)\n"
+
+fn save_2019(saving: Saving = :in_place) {
+  save("rules=2019", saving)
+  set_modified("rules", may_2019)
+}
+
+test "an old version that no scan saw is an overwrite, and is then the oldest" with scenarios {
+  with_identities("rules=today", () => {
+    (saving, today) = (each(Saving.all), metadata("rules").modified)
+    save_2019(saving)
+    expect scan_after(1) == told_of_2019 + "Files: 1 edited.\n"
+    expect on_drive() == "rules=2019"
+
+    save("rules=today", saving)
+    if each(true, false) { set_modified("rules", today) }
+    expect scan_after(1) == "Files: 1 edited.\n"
+
+    save_2019(saving)
+    expect scan_after(1)
+      == "overwritten: rules (an older version replaced that of 2027-03-02)\nFiles: 1 came back.\n"
+  })
+}
+
+test "it has to be dated over 2 seconds earlier" with scenarios {
+  with_identities("rules=today", () => {
+    today = metadata("rules").modified.to_nanos() else panic("it's in range")
+    (nanos, is_told) = each((0, false), (2_000_000_000, false), (2_000_000_001, true))
+    save("rules=other")
+    set_modified("rules", FileTime.from_nanos(today - nanos))
+    told = "overwritten: rules (a version dated 2027-03-01 replaced that of 2027-03-01)\n"
+    expect scan_after(0) == (if is_told { told } else { "" }) + "Files: 1 edited.\n"
+  })
+}
+
+test "nothing is said of it if the file is marked" with scenarios {
+  with_identities("rules=today", () => {
+    _ = output("keep club rules")
+    save_2019()
+    expect scan_after(0) == "Files: 1 edited.\n"
+  })
+}
+
+test "it's told in place of a kept line, and doesn't count toward the flood" with scenarios {
+  with_identities("a b rules=today", () => {
+    club.remove("a b")
+    _ = scan_after(1)
+    save("a b")
+    save_2019()
+    expect output("scan club --dry-run").count("not in a flood") == 2
+
+    printed = output("scan club --min-files 2")
+    expect printed.starts_with("A stale copy brought back 2 files")
+    expect printed.contains(told_of_2019) and not printed.contains("kept: ")
+    expect printed.ends_with("Files: 1 edited, 2 came back, 2 set aside.\n")
+  })
+}
