@@ -4,9 +4,9 @@
 pub type Version = one | two | three | empty
 
 // A folder has no version, and no identity.
-pub data Item { version: Version?, identity: Int = 0, touched: Int }
+pub data Item { version: Version?, identity: Int = 0, touched: Int, modified: Int = 0 }
 
-type Verdict = new | edited | moved_back | revived | rolled_back
+type Verdict = new | edited | backdated | moved_back | revived | rolled_back
 
 // What the scans have learned of one path.
 data Memory {
@@ -55,10 +55,10 @@ fn Model.put(edit self, path: Str, item: Item) {
 
 pub fn Model.save(edit self, path: Str, version: Version, is_in_place: Bool) {
   if is_in_place and @items.get(path) is some(item) {
-    @items[path] = Item { ..item, version, touched: @now }
+    @items[path] = Item { ..item, version, touched: @now, modified: @now }
   } else {
     @identities += 1
-    @put(path, Item { version, identity: @identities, touched: @now })
+    @put(path, Item { version, identity: @identities, touched: @now, modified: @now })
   }
 }
 
@@ -108,7 +108,7 @@ fn Memory.note(edit self, item: Item, arrived: Int, was_moved: Bool) -> Bool {
   @verdict = if @versions.is_empty() {
     :new
   } else if not @versions.has(item.version) {
-    :edited
+    if @there is some(known) and item.modified < known.modified { :backdated } else { :edited }
   } else if has_returned or was_moved {
     :moved_back
   } else if @discarded.has(item.version) {
@@ -119,7 +119,9 @@ fn Memory.note(edit self, item: Item, arrived: Int, was_moved: Bool) -> Bool {
     :edited
   }
 
-  is_overwrite = @there is not none and (@verdict == :revived or (is_older and not has_returned))
+  is_overwrite =
+    @there is not none and (@verdict is :revived | :backdated or (is_older and not has_returned))
+  if @verdict == :backdated { @versions.insert(0, item.version) }
   @versions.push_unique(item.version)
   (@there, @latest, @arrived, @is_flooded, @ends_aside) =
     (item, item.version, arrived, false, false)
@@ -170,7 +172,9 @@ pub fn Model.scan(edit self) -> List<Text> {
     arrived = if item.touched < @last_scanned { @now } else { item.touched }
     is_kept = @kept.has(item.identity) and memory.there?.identity != item.identity
     if memory.note(item, arrived, was_moved or is_kept) and not memory.is_marked {
-      lines.push("overwritten: {path}")
+      lines.push(
+        "overwritten: {path} ({if memory.verdict == :backdated { "a version" } else { "an older version" }}"
+      )
     }
   }
 
@@ -212,7 +216,7 @@ fn Model.judge(edit self, arrivals: [Text]) -> List<Text> {
       :revived => if not is_with_flood {
         lines.push("kept: {path} (came back, but not in a flood)")
       }
-      :rolled_back => {}
+      :backdated | :rolled_back => {}
     }
   }
 

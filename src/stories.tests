@@ -1,4 +1,5 @@
 // Plays generated stories on the real main and on the model, and compares the two after each step.
+import system { FileTime }
 import server/scenarios { wait }
 import ./club { Saving, on_drive, on_shelves, output, with_identities }
 import ./model { Model, Version, text_of }
@@ -17,8 +18,11 @@ table Folder | path: Str {
 
 type Target = file(File) | folder(Folder)
 
+type Year = Int where 2018 <= it <= 2020
+
 type Step =
   | save(File, Version, Saving)
+  | save_old(File, Version, Saving, Year)
   | rename(File, File)
   | delete(Target)
   | trash(Target)
@@ -54,6 +58,11 @@ fn Story.play(edit self, step: Step) {
   @pass(1)
   match step {
     :save(file, version, saving) => @save(file.path, version, saving)
+    :save_old(file, version, saving, year) => {
+      @save(file.path, version, saving)
+      club.set_modified(file.path, FileTime.from_seconds((year - 1970) * 365 * 86_400))
+      @model.items["club/{file.path}"].modified = (year - 2027) * 365 * 24 * 60
+    }
     :rename(from, to) => @move("club/{from.path}", "club/{to.path}")
     :delete(target) => if @model.items.has("club/{target.path()}") {
       if target is :file(_) {
@@ -98,11 +107,11 @@ fn Story.keep(edit self, path: Str) {
 fn undated(line: Str) -> Text? {
   if line.starts_with("kept: ") { return line }
   if line.starts_with("A stale copy") { return line.cut_text(" on ").0 }
-  if line.starts_with("set aside: ") or line.starts_with("overwritten: ") {
-    line.cut_text(" (").0
-  } else {
-    none
+  if line.starts_with("overwritten: ") {
+    return line.cut_text(" replaced ").0.cut_text(" dated ").0
   }
+
+  if line.starts_with("set aside: ") { line.cut_text(" (").0 } else { none }
 }
 
 fn Story.scan(edit self) {
