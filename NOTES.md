@@ -1,9 +1,6 @@
 # Notes
 
 ## Open questions
-- **Should a file's time of modification tell that it's an older version?** A copy from before `init`,
-  or a version that no scan saw, overwrites a newer file as a plain edit. That falls short of rule 8.
-  Its time could give it away, but only if the copy kept it, and restores would raise false alarms.
 - **Should I be told when a marked file is overwritten?** We take "never questioned again" to mean no,
   so a stale copy can replace years of later edits to it in silence.
 - **Should a move be noticed if a stale copy refills the old path before the next scan?** To a scan,
@@ -37,7 +34,8 @@
 6. The age that's reported is that of the past state that the batch resembles most.
 7. A file that never left its place is never called moved back on account of how it was saved.
 8. When a copy of an older version overwrites a newer, unmarked file that a scan had seen, I'm told
-   so, however either was saved.
+   so, however either was saved. So I am when an unmarked file is replaced by contents that are new to
+   its path and dated earlier.
 9. No folder is removed until `--gap` has passed since its flood's last file arrived.
 
 ## Other rules
@@ -67,7 +65,14 @@
   reported as overwritten too.
 - A file that's moved back over an exact copy of itself only qualifies in the first way. Nothing is
   reported, and the copy no longer counts toward a flood.
-- Of two versions at a path, the older is the one that a scan saw there first.
+- New contents are dated earlier if their time of modification is over 2 seconds before the one that
+  the file was last seen with. They get an "overwritten" line with that date, and no "kept" line, even
+  if they came by a rename. They stay, are totaled as edited, and don't count toward a flood then.
+- Of two versions at a path, the older is the one that a scan saw there first. But new contents that
+  were dated earlier count as older than all that the path had had.
+- An earlier build only saved a file's time of modification if it was over 2 seconds since the file had
+  changed. Without that time, new contents are a plain edit. With it, the two rules above also apply
+  to what that build recorded.
 - A file that was left in place isn't judged again by a later scan with other options, unless more
   files come back within `--gap` of it.
 - A flood's file that's open for writing, or can't be moved, is tried again at each scan.

@@ -21,9 +21,33 @@ pub data Entry {
   touched: Moment,             // when it was last written, renamed or created on this drive
   identity: Identity? = none,  // none if the file system keeps no time of creation
   stamp: Stamp? = none,        // none if it has to be read at the next scan
+  modified: FileTime? = none,  // none for a folder, and in the records of earlier builds
 }
 
 pub fn Entry.is_file(self) -> Bool { @contents is :file(_, _) }
+
+// Earlier builds only saved this as part of a stamp.
+pub fn Entry.modification_time(self) -> FileTime? { @modified else @stamp?.modified }
+
+// Both times of modification are known, and the entry's is over 2 seconds before the other's.
+pub spec fn is_dated_before(entry: Entry, other: Entry) -> Bool {
+  entry.modification_time() is some(early)
+    and other.modification_time() is some(late)
+    and (late.seconds - early.seconds) * 1_000_000_000
+        + late.subsecond_nanos
+        - early.subsecond_nanos
+      > 2_000_000_000
+}
+
+pub fn Entry.predates(self, other: Entry) -> Bool {
+  claim result == is_dated_before(self, other)
+
+  (some(early), some(late)) = (@modification_time(), other.modification_time()) else return false
+  nanos(late) - nanos(early) > time_step.micros() * 1000
+}
+
+// A copy can set any time, even one that's too far off for an Int.
+fn nanos(time: FileTime) -> i128 { i128(time.seconds) * 1_000_000_000 + time.subsecond_nanos }
 
 pub fn Entry.is_same_object(self, other: Entry) -> Bool {
   @identity is not none and @identity == other.identity

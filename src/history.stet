@@ -163,7 +163,8 @@ pub fn History.changes_in(self, listing: Listing) -> List<Change> {
     result.has(Change { path, event: :found(entry) })
       or (@current(path) is some(stay)
         and stay.entry.contents == entry.contents
-        and stay.entry.identity == entry.identity)
+        and stay.entry.identity == entry.identity
+        and stay.entry.modification_time() == entry.modification_time())
   }
 
   claim every path, timeline in @timelines {
@@ -201,7 +202,10 @@ pub fn History.changes_in(self, listing: Listing) -> List<Change> {
 
 // `touched` is left out, since a folder's changes whenever anything in it does.
 fn is_unchanged(known: Entry, seen: Entry) -> Bool {
-  known.contents == seen.contents and known.identity == seen.identity and known.stamp == seen.stamp
+  known.contents == seen.contents
+    and known.identity == seen.identity
+    and known.stamp == seen.stamp
+    and known.modification_time() == seen.modification_time()
 }
 
 // A file that has been marked, and wasn't at this path before.

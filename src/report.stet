@@ -3,6 +3,7 @@ import io
 import printf
 import zone { Zone }
 import ./history { Flood, History }
+import ./timelines { Timeline }
 
 // What a command has to say.
 pub data Outcome {
@@ -57,7 +58,7 @@ fn tallies<Group: Key + Copy>(past: History, groups: [Group]) -> Map<Group, Tall
       is_edit = at > 0 and timeline.stays[at - 1].ended_by(:replaced)
       edit tally = by_group[groups[stay.record]]
       match stay.arrival {
-        :new | :edited => if is_edit { tally.edited += 1 } else { tally.added += 1 }
+        :new | :edited | :backdated => if is_edit { tally.edited += 1 } else { tally.added += 1 }
         :moved_back | :revived(_) | :rolled_back => tally.came_back += 1
       }
 
@@ -163,7 +164,7 @@ fn file_lines(past: History, floods: [Flood], gap: Duration, local: Zone) -> Lis
       :revived(_) => if not stay.is_flooded {
         lines.push("kept: {name} (came back, but not in a flood)\n")
       }
-      :rolled_back => {}
+      :backdated | :rolled_back => {}
     }
 
     if timeline.overwritten_version() is not none { lines.push(overwrite_line(past, path, local)) }
@@ -175,8 +176,18 @@ fn file_lines(past: History, floods: [Flood], gap: Duration, local: Zone) -> Lis
 pub fn overwrite_line(past: History, path: Str, local: Zone) -> Text {
   claim result.starts_with("overwritten: {shown(path)} (")
 
-  arrived = past.timelines[path].overwritten_version() else panic("the file was overwritten")
-  "overwritten: {shown(path)} (an older version replaced that of {day(local, arrived)})\n"
+  timeline = past.timelines[path]
+  arrived = timeline.overwritten_version() else panic("the file was overwritten")
+  "overwritten: {shown(path)} ({old_version(timeline, local)} replaced that of {day(local, arrived)})\n"
+}
+
+// Describes what has overwritten a file.
+fn old_version(timeline: Timeline, local: Zone) -> Text {
+  now = timeline.current() else panic("the file was overwritten")
+  if now.arrival != :backdated { return "an older version" }
+
+  modified = now.entry.modification_time() else panic("a backdated file has a time")
+  "a version dated {day(local, modified.moment())}"
 }
 
 // Names a file that's due, and says when it had been discarded.

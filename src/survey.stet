@@ -166,6 +166,7 @@ fn read_since(file: io.File, metadata: Metadata) -> Entry {
     touched,
     identity: identity_of(file, metadata),
     stamp: if began - touched > time_step { stamp } else { none },
+    modified: metadata.modified,
   }
 }
 

@@ -1,11 +1,12 @@
 // All that has happened at one path, and the rule for what may be set aside. Records of the history
 // are numbered from 0, and stand for times here.
-import ./entries { Contents, Entry, Identity }
+import ./entries { Contents, Entry, Identity, is_dated_before }
 
 // How some contents came to be at the path.
 pub type Arrival =
   | new
   | edited
+  | backdated               // They're new here, but are dated before the file that they replaced.
   | moved_back              // They were here before, and were moved here again and not copied.
   | revived(removal: Size)  // A copy of what was removed. `removal` is the stay that ended so.
   | rolled_back             // An older version overwrote a file that was never removed.
@@ -32,6 +33,10 @@ pub fn Stay.is_stale(self) -> Bool { @arrival is :revived(_) | :rolled_back }
 
 fn Stay.had_object(self, entry: Entry) -> Bool {
   @entry.is_same_object(entry) or (entry.identity is some(identity) and @twins.has(identity))
+}
+
+fn Stay.is_either(self, one: Contents, other: Contents) -> Bool {
+  @entry.contents == one or @entry.contents == other
 }
 
 // Somebody removed what was at the path at the end of stay `removal`, and it had `contents` then or
@@ -70,12 +75,24 @@ spec fn has_file(stay: Stay, identity: Identity) -> Bool {
   stay.entry.identity == identity or stay.twins.has(identity)
 }
 
-// The path had `older` before it ever had `newer`.
+// The path had `older` before it ever had `newer`, except that a backdated version goes before all
+// that the path had had.
 pub spec fn came_first(stays: [Stay], older: Contents, newer: Contents) -> Bool {
   any first in 0..stays.size {
     stays[first].entry.contents == older
-      and every earlier in 0..=first { stays[earlier].entry.contents != newer }
+      and (stays[first].arrival == :backdated
+        or every earlier in 0..=first { stays[earlier].entry.contents != newer })
+      and every later in first..stays.size {
+        stays[later].entry.contents != newer or stays[later].arrival != :backdated
+      }
   }
+}
+
+// The path has never had these contents, and they're dated before what it had last.
+pub spec fn is_backdated(stays: [Stay], entry: Entry) -> Bool {
+  stays.last() is some(last)
+    and is_dated_before(entry, last.entry)
+    and every stay in stays { stay.entry.contents != entry.contents }
 }
 
 pub spec fn has_now(stays: [Stay], contents: Contents) -> Bool {
@@ -106,14 +123,16 @@ pub spec fn is_return(stays: [Stay], entry: Entry) -> Bool {
   is_as_it_left(stays, entry) and not is_here(stays, entry)
 }
 
-// A copy of an older version has taken the place of a newer one.
+// A copy of an older version, whether a scan has seen it or not, has taken the place of a newer
+// one.
 pub spec fn is_overwrite(stays: [Stay], entry: Entry) -> Bool {
   stays.last() is some(now)
     and now.end is none
     and now.entry.contents is :file(_, _)
     and entry.contents is :file(_, _)
-    and came_first(stays, entry.contents, now.entry.contents)
-    and not is_as_it_left(stays, entry)
+    and (is_backdated(stays, entry)
+      or (came_first(stays, entry.contents, now.entry.contents)
+        and not is_as_it_left(stays, entry)))
 }
 
 pub type Timeline { pub readonly stays: List<Stay> = [], pub readonly is_marked: Bool = false }
@@ -199,13 +218,15 @@ fn has_returned(stays: [Stay], entry: Entry) -> Bool {
   stays.last_where(stay => stay.had_object(entry))?.entry.contents == entry.contents
 }
 
-// Whether the path had these contents before it first had those of its last stay.
+// Whether these contents are an older version than those of the last stay.
 fn is_older(stays: [Stay], contents: Contents) -> Bool {
   claim result == (stays.last() is some(last) and came_first(stays, contents, last.entry.contents))
 
-  first_seen = stays.find_where(stay => stay.entry.contents == contents) else return false
-  displaced = stays[stays.size - 1].entry.contents
-  not stays[..=first_seen].any(stay => stay.entry.contents == displaced)
+  displaced = stays.last()?.entry.contents else return false
+  oldest = stays.last_where(
+    stay => stay.arrival == :backdated and stay.is_either(contents, displaced)
+  ) else stays.first_where(stay => stay.is_either(contents, displaced))
+  contents != displaced and oldest?.entry.contents == contents
 }
 
 // Judges an entry that follows `stays`, which have all ended.
@@ -226,8 +247,16 @@ fn judge(stays: [Stay], entry: Entry, was_moved: Bool) -> Arrival {
       and stays.last() is some(last)
       and came_first(stays, entry.contents, last.entry.contents))
 
+  claim (result == :backdated)
+    == (stays.last()?.end?.cause == :replaced and is_backdated(stays, entry))
+
   if not stays.any(stay => stay.entry.contents == entry.contents) {
-    return if stays.is_empty() { :new } else { :edited }
+    last = stays.last() else return :new
+    return if last.ended_by(:replaced) and entry.predates(last.entry) {
+      :backdated
+    } else {
+      :edited
+    }
   }
 
   if was_moved or has_returned(stays, entry) { return :moved_back }
@@ -250,7 +279,8 @@ fn continued(stays: [Stay], entry: Entry) -> Stay {
   stay
 }
 
-// A file that's written over where it stands is judged as a fresh copy with those contents is.
+// A file that's written over where it stands is judged as a fresh copy with those contents and that
+// time is.
 pub proof fn saving_in_place_is_copying(
   stays: [Stay],
   saved: Entry,
@@ -261,6 +291,7 @@ pub proof fn saving_in_place_is_copying(
     and last.entry.is_same_object(saved)
     and last.entry.contents != saved.contents
   require fresh.contents == saved.contents
+  require fresh.modification_time() == saved.modification_time()
   require every stay in stays { not stay.had_object(fresh) }
 
   claim judge(stays, saved, was_moved) == judge(stays, fresh, was_moved)
@@ -275,6 +306,7 @@ pub fn Timeline.overwritten_version(self) -> Moment? {
 
   // What was taken for moved back just because its contents left another path may still be a copy.
   is_old_copy = now.is_stale()
+    or now.arrival == :backdated
     or (is_older(earlier, now.entry.contents) and not has_returned(earlier, now.entry))
   if is_old_copy { previous.arrived } else { none }
 }

@@ -1,4 +1,5 @@
-import ./entries { Identity }
+import system { FileTime }
+import ./entries { Identity, Stamp }
 import ./samples { file, folder }
 
 // Each word is a scan's finding: "-" for a removal, "!" for setting aside, "/" for a folder, and
@@ -94,4 +95,28 @@ test "a revived file is due once it's in a flood, until it's edited or marked" {
 
   if each(true, false) { timeline.mark() } else { timeline.observe(3, file("b"), false) }
   expect not timeline.is_due()
+}
+
+fn dated(text: Str, seconds: Int) -> Entry {
+  Entry { ..file(text), modified: FileTime.from_seconds(seconds) }
+}
+
+fn arrival_of(second: Entry, first: Entry) -> Arrival? {
+  var timeline = Timeline()
+  timeline.observe(0, first, false)
+  timeline.observe(1, second, false)
+  timeline.current()?.arrival
+}
+
+test "any two times of modification can be compared" {
+  (first, last) = (Int.min_value(), Int.max_value())
+  expect arrival_of(dated("b", first), dated("a", last)) == :backdated
+  expect arrival_of(dated("b", last), dated("a", first)) == :edited
+}
+
+test "an earlier build's record only has a file's time if it has a stamp" {
+  time = FileTime.from_seconds(100)
+  stamp = Stamp { size: 1, inode: 1, modified: time, changed: time }
+  expect arrival_of(dated("b", 0), file("a")) == :edited
+  expect arrival_of(dated("b", 0), Entry { ..file("a"), stamp }) == :backdated
 }

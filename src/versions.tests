@@ -63,3 +63,12 @@ test "it's told in place of a kept line, and doesn't count toward the flood" wit
     expect printed.ends_with("Files: 1 edited, 2 came back, 2 set aside.\n")
   })
 }
+
+test "the time that counts is the one that the file was last seen with" with scenarios {
+  with_identities("rules=today", () => {
+    set_modified("rules", may_2019)
+    expect scan_after(each(0, 1)) == "No files have changed.\n"
+    save_2019()
+    expect scan_after(0) == "Files: 1 edited.\n"
+  })
+}

@@ -60,6 +60,20 @@ END
   echo 'Files: 1 edited.' | expect_output scan club
 }
 
+version_that_no_scan_saw() {
+  echo today > club/rules
+  echo 'Files: 1 added.' | expect_output init club
+  "$save_older" 2019 club/rules
+  touch -d '2019-05-01 12:00' club/rules
+  expect_output scan club <<END
+overwritten: rules (a version dated DATE replaced that of DATE)
+Files: 1 edited.
+END
+  grep -qF 'dated 2019-05-01' out
+  "$save_newer" today club/rules
+  echo 'Files: 1 edited.' | expect_output scan club
+}
+
 # The old contents leave one path as they reach another, which looks like a move.
 archived_version_goes_at_the_same_time() {
   echo v1 > club/rules-2026
@@ -140,6 +154,7 @@ for save_newer in by_rename in_place; do
   for save_older in by_rename in_place; do
     play stale_copy_of_the_drive "$save_newer" "$save_older"
     play lost_work_is_fetched_from_a_backup "$save_newer" "$save_older"
+    play version_that_no_scan_saw "$save_newer" "$save_older"
     play archived_version_goes_at_the_same_time "$save_newer" "$save_older"
     play report_that_cant_be_written_is_repeated "$save_newer" "$save_older"
     play marked_file_is_not_questioned "$save_newer" "$save_older"
