@@ -18,9 +18,6 @@
   so we leave it out of floods, and print both "moved back" and "overwritten".
 - **Should `history` name the files that were overwritten?** Only the scan that finds one names it, so
   if nobody keeps that scan's output, just the count remains.
-- **Is it an overwrite if a discarded version replaces one that's older still?** Say that a file with
-  two drafts is deleted, somebody restores the first, and a stale copy writes the second over it. We
-  report that, so the loss is noticed, but the line calls the second draft "an older version".
 
 ## Rules that must always hold
 1. A file is set aside only if the same contents were at that path before, and the file was then
@@ -56,6 +53,8 @@
 - A file that's restored within `--gap` of a flood is taken for part of it.
 - An older version that overwrites a file that was never removed isn't set aside, as that would leave
   nothing there. It's reported as overwritten, and counts toward a flood and its date.
+- A discarded version that replaces one that's older still is reported as an overwrite too. Its line
+  says "a discarded version".
 - Marked files don't count toward a flood or its date.
 - A file that's written over where it stands is judged as if a fresh copy had replaced it.
 - A file was moved back if it has its old inode and time of creation, and the contents that it was

@@ -89,8 +89,8 @@ fn Memory.note_removal(edit self) {
   (@in_use, @there, @was_removed) = (Set(), none, true)
 }
 
-// Returns whether the item overwrote a version that the members have to be told of.
-fn Memory.note(edit self, item: Item, arrived: Int, was_moved: Bool) -> Bool {
+// If the item overwrote a version that the members have to be told of, returns what it's called.
+fn Memory.note(edit self, item: Item, arrived: Int, was_moved: Bool) -> Text? {
   has_returned = item.version is not none and @last_held.get(item.identity) == some(item.version)
   @last_held[item.identity] = item.version
   if @there is some(known) and known.version == item.version {
@@ -100,7 +100,7 @@ fn Memory.note(edit self, item: Item, arrived: Int, was_moved: Bool) -> Bool {
     }
 
     @there = item
-    return false
+    return none
   }
 
   @accept()
@@ -126,7 +126,9 @@ fn Memory.note(edit self, item: Item, arrived: Int, was_moved: Bool) -> Bool {
   (@there, @latest, @arrived, @is_flooded, @ends_aside) =
     (item, item.version, arrived, false, false)
   if @is_stale() and item.version is not none { @comebacks.push(arrived) }
-  is_overwrite
+  if not is_overwrite { return none }
+  if @verdict == :backdated { return "a version" }
+  if is_older { "an older version" } else { "a discarded version" }
 }
 
 // Returns the times of the first and last comebacks that pauses of at most `gap` link to `time`.
@@ -171,10 +173,8 @@ pub fn Model.scan(edit self) -> List<Text> {
 
     arrived = if item.touched < @last_scanned { @now } else { item.touched }
     is_kept = @kept.has(item.identity) and memory.there?.identity != item.identity
-    if memory.note(item, arrived, was_moved or is_kept) and not memory.is_marked {
-      lines.push(
-        "overwritten: {path} ({if memory.verdict == :backdated { "a version" } else { "an older version" }}"
-      )
+    if memory.note(item, arrived, was_moved or is_kept) is some(version) and not memory.is_marked {
+      lines.push("overwritten: {path} ({version}")
     }
   }
 

@@ -184,7 +184,8 @@ pub fn overwrite_line(past: History, path: Str, local: Zone) -> Text {
 // Describes what has overwritten a file.
 fn old_version(timeline: Timeline, local: Zone) -> Text {
   now = timeline.current() else panic("the file was overwritten")
-  if now.arrival != :backdated { return "an older version" }
+  if timeline.has_gone_back() { return "an older version" }
+  if now.arrival != :backdated { return "a discarded version" }
 
   modified = now.entry.modification_time() else panic("a backdated file has a time")
   "a version dated {day(local, modified.moment())}"

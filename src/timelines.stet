@@ -311,6 +311,12 @@ pub fn Timeline.overwritten_version(self) -> Moment? {
   if is_old_copy { previous.arrived } else { none }
 }
 
+// Whether what's here now is an older version than what was here just before it.
+pub fn Timeline.has_gone_back(self) -> Bool {
+  now = @current() else return false
+  is_older(@stays[..@stays.size - 1], now.entry.contents)
+}
+
 // What has to hold of a path's timeline once `record` has found `entry` there.
 pub spec fn is_judged(
   before: [Stay],

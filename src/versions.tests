@@ -72,3 +72,23 @@ test "the time that counts is the one that the file was last seen with" with sce
     expect scan_after(0) == "Files: 1 edited.\n"
   })
 }
+
+test "a discarded version that overwrites one that's older still isn't called older"
+    with scenarios {
+  with_identities("rules=1", () => {
+    save("rules=2")
+    _ = scan_after(1)
+    club.delete("rules")
+    _ = scan_after(1)
+    (restored, copied, called) = each(("1", "2", "a discarded"), ("2", "1", "an older"))
+    save("rules={restored}")
+    _ = scan_after(1)
+    save("rules={copied}", each(Saving.all))
+    expect scan_after(1) == """
+      kept: rules (came back, but not in a flood)
+      overwritten: rules ({called} version replaced that of 2027-03-03)
+      Files: 1 came back.
+
+      """
+  })
+}
