@@ -169,6 +169,33 @@ test "a file that comes back alone is left in place" with scenarios {
   })
 }
 
+test "two lock files and one restore aren't a flood" with scenarios {
+  with_drive("plans/a plans/b plans/c rules .lock= ~$rules=Anna", () => {
+    remove(".lock ~$rules plans/a")
+    _ = scan_after(1)
+    write(".lock= ~$rules=Anna plans/a")
+    expect scan_after(0) == """
+      kept: .lock (came back, but not in a flood)
+      kept: plans/a (came back, but not in a flood)
+      kept: ~$rules (came back, but not in a flood)
+      Files: 3 came back.
+
+      """
+  })
+}
+
+test "lock files that come with a real flood are set aside, and not counted" with scenarios {
+  with_drive("plans/a plans/b plans/c rules .lock= ~$rules=Anna", () => {
+    remove(".lock ~$rules")
+    remove_folder("plans")
+    _ = scan_after(1)
+    write(".lock= ~$rules=Anna plans/a plans/b plans/c")
+    printed = scan_after(0)
+    expect printed.contains("brought back 3 files") and printed.contains("(3 of 3 match)")
+    expect printed.ends_with("Files: 5 came back, 5 set aside.\n")
+  })
+}
+
 test "the options say what makes a flood" with scenarios {
   with_drive("a b", () => {
     remove("a b")
