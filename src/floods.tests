@@ -129,3 +129,52 @@ test "a gap may be as long as any time" {
   endless = Policy { min_files: 3, gap: Duration.from_ms(Int.max_value()) }
   expect find(past, endless).map(flood => flood.paths.join(" ")) == ["p/a p/b p/c"]
 }
+
+// The first three are plans. Names like theirs don't make a lock file.
+const mixed_files = ["p/a~$", "~$p/b", "p/~lock.c", "p/~$a", ".~lock.b#", "p/empty="]
+
+type MixedFile = Int where 0 <= it < 6
+
+// Plays a drive that had some of the first `count` files on each of three days, and then none. Then
+// they come back, and a scan may follow each.
+fn after_returns(days: [[Bool; 6]], returns: [(MixedFile, Pause, Bool)], count: Size) -> History {
+  rule = Policy { min_files: 2, gap: 30m }
+  var past = History(), now = minute(start), seen = Listing {}
+  for day, has in days {
+    var files = ""
+    for at in 0..count {
+      if has[at] { files.add("{mixed_files[at]} ") }
+    }
+
+    scan(edit past, files, day)
+  }
+
+  scan(edit past, "", days.size)
+  for (file, pause, is_scanned) in returns {
+    now += pause.length(rule.gap)
+    for path, entry in samples.listing(if file < count { mixed_files[file] } else { "" }).entries {
+      if not seen.entries.has(path) { seen.entries[path] = Entry { ..entry, touched: now } }
+    }
+
+    if is_scanned { scan_for_floods(edit past, seen, now, rule) }
+  }
+
+  scan_for_floods(edit past, seen, now, rule)
+  past
+}
+
+test "lock files and empty files make no difference to floods, their dates or what's due" (
+  days: [[Bool; 6]; 3],
+  returns: [(MixedFile, Pause, Bool); 10],
+) {
+  (plain, mixed) = (after_returns(days, returns, 3), after_returns(days, returns, 6))
+  expect mixed.floods.values().map(flood => (flood.began, flood.ended, flood.likeness))
+    == plain.floods.values().map(flood => (flood.began, flood.ended, flood.likeness))
+  for plan in mixed_files[..3] { expect mixed.is_due(plan) == plain.is_due(plan) }
+}
+
+test "a file only counts for nothing if its own name begins as a lock file's does" {
+  var past = daily([mixed_files.join(" "), ""])
+  scan(edit past, mixed_files.join(" "), start)
+  expect find(past, policy).map(flood => (flood.likeness.total, flood.paths.size)) == [(3, 6)]
+}

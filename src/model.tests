@@ -42,6 +42,10 @@ pub data Model {
 
 fn is_in(path: Str, top: Str) -> Bool { path == top or path.starts_with("{top}/") }
 
+fn counts_toward_floods(path: Str, item: Item) -> Bool {
+  item.version is some(version) and version != :empty and not path.contains("~$")
+}
+
 fn Model.touch_parent(edit self, path: Str) {
   (folder, some(_)) = path.cut_last('/') else return
   if not @items.has(folder) { @touch_parent(folder) }
@@ -90,13 +94,13 @@ fn Memory.note_removal(edit self) {
 }
 
 // If the item overwrote a version that the members have to be told of, returns what it's called.
-fn Memory.note(edit self, item: Item, arrived: Int, was_moved: Bool) -> Text? {
+fn Memory.note(edit self, item: Item, arrived: Int, was_moved: Bool, counts: Bool) -> Text? {
   has_returned = item.version is not none and @last_held.get(item.identity) == some(item.version)
   @last_held[item.identity] = item.version
   if @there is some(known) and known.version == item.version {
     if known.identity != item.identity and has_returned and @is_stale() {
       @verdict = :moved_back
-      _ = @comebacks.pop()
+      if counts { _ = @comebacks.pop() }
     }
 
     @there = item
@@ -125,7 +129,7 @@ fn Memory.note(edit self, item: Item, arrived: Int, was_moved: Bool) -> Text? {
   @versions.push_unique(item.version)
   (@there, @latest, @arrived, @is_flooded, @ends_aside) =
     (item, item.version, arrived, false, false)
-  if @is_stale() and item.version is not none { @comebacks.push(arrived) }
+  if @is_stale() and counts { @comebacks.push(arrived) }
   if not is_overwrite { return none }
   if @verdict == :backdated { return "a version" }
   if is_older { "an older version" } else { "a discarded version" }
@@ -173,7 +177,8 @@ pub fn Model.scan(edit self) -> List<Text> {
 
     arrived = if item.touched < @last_scanned { @now } else { item.touched }
     is_kept = @kept.has(item.identity) and memory.there?.identity != item.identity
-    if memory.note(item, arrived, was_moved or is_kept) is some(version) and not memory.is_marked {
+    told = memory.note(item, arrived, was_moved or is_kept, counts_toward_floods(path, item))
+    if told is some(version) and not memory.is_marked {
       lines.push("overwritten: {path} ({version}")
     }
   }
@@ -189,6 +194,7 @@ fn Model.judge(edit self, arrivals: [Text]) -> List<Text> {
   var lines = List<Text>(), periods = Set<(Int, Int)>()
   for path in arrivals {
     if not @memories[path].is_stale() { continue }
+    if not counts_toward_floods(path, @items["club/{path}"]) { continue }
     (from, to) = @linked_period(@memories[path].arrived)
     files = @memories.count((_, memory) => {
       not memory.is_marked and memory.comebacks.any(time => from <= time <= to)

@@ -9,6 +9,7 @@ table File | path: Str {
   b        | "p/b"
   c        | "p/c"
   d        | "p/q/d"
+  lock     | "p/~$b"
 }
 
 table Folder | path: Str {
@@ -137,7 +138,7 @@ fn check_story(steps: [(Step, Bool)], min_files: MinFiles) {
     story.model.save("club/z", :one, false)
     _ = story.model.scan()
     for file in File.all {
-      story.play(:save(file, Version.all[Int(file)], :as_new_file))
+      story.play(:save(file, Version.all[Int(file) % 4], :as_new_file))
     }
 
     story.play(:copy_to_laptop)
