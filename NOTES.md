@@ -6,8 +6,6 @@
 - **Should a move be noticed if a stale copy refills the old path before the next scan?** To a scan,
   nothing left that path, so both copies stay. The files' identities could tell, but some editors save
   in just that way.
-- **Should empty files and lock files count toward a flood?** Two lock files that an editor makes
-  again, and one plan that's restored on purpose, are a flood today, and all three are set aside.
 - **Should a change of mode or owner count as an arrival?** A `chmod -R` before the scan makes a flood
   of restores that were hours apart. Times of creation would avoid that, but would split a flood that
   was gathered elsewhere and then moved onto the drive.
@@ -34,6 +32,7 @@
    so, however either was saved. So I am when an unmarked file is replaced by contents that are new to
    its path and dated earlier.
 9. No folder is removed until `--gap` has passed since its flood's last file arrived.
+10. Lock files and empty files never turn a restore into a flood.
 
 ## Other rules
 - An earlier draft of a deleted file counts as removed from that path.
@@ -56,6 +55,9 @@
 - A discarded version that replaces one that's older still is reported as an overwrite too. Its line
   says "a discarded version".
 - Marked files don't count toward a flood or its date.
+- An empty file, or one whose own name begins with `~$` or `.~lock.`, counts for nothing toward a
+  flood: not its number of files, its pauses, its date or the wait for its folders. It's only set aside
+  by a scan that finds or continues a flood of other files, if it came back within `--gap` of that.
 - A file that's written over where it stands is judged as if a fresh copy had replaced it.
 - A file was moved back if it has its old inode and time of creation, and the contents that it was
   last seen with at that path, or if the same scan finds that a file with those contents is gone and

@@ -2,7 +2,8 @@
 //
 // The best state is the one that had the most of the batch. Of those, it's the one with the fewest
 // files that should have come back too: those that are gone now, aren't marked, and were in or
-// below the batch's folders.
+// below the batch's folders. Lock files and empty files are left out.
+import ./entries { is_telling }
 import ./history { History, Likeness, is_within, is_within_any, parent }
 import ./timelines { Stay, Timeline }
 
@@ -35,7 +36,9 @@ spec fn is_missing(path: Text, timeline: Timeline, batch: Batch, record: Int) ->
     and not timeline.is_marked
     and timeline.stays.last()?.end is not none
     and (any member, _ in batch { is_within(path, parent(member)) })
-    and any stay in timeline.stays { was_there(stay, record) }
+    and any stay in timeline.stays {
+      is_telling(path, stay.entry.contents) and was_there(stay, record)
+    }
 }
 
 spec fn matched_at(past: History, batch: Batch, record: Int) -> Int {
@@ -182,11 +185,12 @@ fn add_path(edit steps: [Score], path: Str, timeline: Timeline, batch: Batch, fo
     for done, stay in timeline.stays {
       invariant every record in 0..steps.size {
         has_gained(old steps, steps, record, Score { missing: 1 }, any at in 0..done {
-          was_there(timeline.stays[at], record)
+          is_telling(path, timeline.stays[at].entry.contents)
+            and was_there(timeline.stays[at], record)
         })
       }
 
-      add_steps(edit steps, stay, Score { missing: 1 })
+      if is_telling(path, stay.entry.contents) { add_steps(edit steps, stay, Score { missing: 1 }) }
     }
   }
 }

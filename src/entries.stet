@@ -52,3 +52,19 @@ fn nanos(time: FileTime) -> i128 { i128(time.seconds) * 1_000_000_000 + time.sub
 pub fn Entry.is_same_object(self, other: Entry) -> Bool {
   @identity is not none and @identity == other.identity
 }
+
+// Whether it's a file that says anything of a flood. Editors make the same lock files again and
+// again, and all empty files look alike.
+pub fn is_telling(path: Str, contents: Contents) -> Bool {
+  claim result == (contents is :file(_, size) and size > 0 and not is_lock_file(path))
+
+  name = path.cut_last('/').1 else path
+  contents is :file(_, size)
+    and size > 0
+    and not (name.starts_with("~$") or name.starts_with(".~lock."))
+}
+
+spec fn is_lock_file(path: [u8]) -> Bool {
+  name = path[(path.find_last('/') else -1) + 1..]
+  name.starts_with("~$") or name.starts_with(".~lock.")
+}

@@ -5,6 +5,7 @@
 // the middle of a copy doesn't split it, and a nightly one doesn't lump the day's restores
 // together.
 import ./dating { Batch }
+import ./entries { is_telling }
 import ./history { Flood, History }
 
 pub type Gap = Duration where it >= 0s, "can't be negative"
@@ -14,7 +15,8 @@ pub data Policy {
   gap: Gap,        // the longest pause within one
 }
 
-// A time that old contents returned to a path. `position` is the stay's, in the path's timeline.
+// A time that old contents returned to a path, other than as a lock file or an empty file.
+// `position` is the stay's, in the path's timeline.
 data Comeback { path: Text, position: Size, arrived: Moment, record: Size }
 
 // The comebacks at positions `from..to` of the sorted list.
@@ -23,7 +25,7 @@ data Run { from: Size, to: Size }
 spec fn is_comeback(past: History, comeback: Comeback) -> Bool {
   not past.is_marked(comeback.path)
     and past.stays_at(comeback.path).get(comeback.position) is some(stay)
-    and stay.entry.contents is :file(_, _)
+    and is_telling(comeback.path, stay.entry.contents)
     and stay.arrival is :revived(_) | :rolled_back
     and (stay.arrived, stay.record) == (comeback.arrived, comeback.record)
 }
@@ -68,14 +70,19 @@ pub spec fn came_back(past: History, path: Str, from: Moment, to: Moment) -> Boo
     and from <= now.arrived <= to
 }
 
-// The flood has all that came back during it, and no file that came back before or after it.
-pub spec fn has_its_members(past: History, flood: Flood) -> Bool {
+// The latest thing at the path is a file, and neither a lock file nor an empty one.
+spec fn has_telling_file(past: History, path: Text) -> Bool {
+  past.stays_at(path).last() is some(now) and is_telling(path, now.entry.contents)
+}
+
+// The flood has just what came back within the gap of it. Of that, only folders, lock files and
+// empty files came before or after it.
+pub spec fn has_its_members(past: History, flood: Flood, gap: Duration) -> Bool {
   every path: Text {
-    if came_back(past, path, flood.began, flood.ended) {
-      flood.paths.has(path)
-    } else {
-      not flood.paths.has(path) or past.stays_at(path).last()?.entry.contents == :folder
-    }
+    flood.paths.has(path) == came_back(past, path, flood.began - gap, flood.ended + gap)
+      and if flood.paths.has(path) and has_telling_file(past, path) {
+        came_back(past, path, flood.began, flood.ended)
+      }
   }
 }
 
@@ -96,7 +103,7 @@ pub fn find(past: History, policy: Policy) -> List<Flood> {
     }
   }
 
-  claim every flood in result { has_its_members(past, flood) }
+  claim every flood in result { has_its_members(past, flood, policy.gap) }
 
   sorted = comebacks(past)
   var floods = List<Flood>()
@@ -117,7 +124,10 @@ pub fn find(past: History, policy: Policy) -> List<Flood> {
 fn flood_of(past: History, sorted: [Comeback], run: Run, policy: Policy) -> Flood? {
   proved require lists_comebacks(past, sorted) and is_run(sorted, run, policy.gap)
   claim (result is not none) == is_new_flood(past, sorted, run, policy)
-  claim if result is some(flood) { spans(flood, sorted, run) and has_its_members(past, flood) }
+  claim if result is some(flood) {
+    spans(flood, sorted, run) and has_its_members(past, flood, policy.gap)
+  }
+
   claim if result is some(flood) {
     flood.likeness == dating.likeness(past, batch_of(sorted[run.from..run.to]))
   }
@@ -131,7 +141,7 @@ fn flood_of(past: History, sorted: [Comeback], run: Run, policy: Policy) -> Floo
   (began, ended) = (sorted[run.from].arrived, sorted[run.to - 1].arrived)
   prove every path: Text {
     if came_back(past, path, began - policy.gap, ended + policy.gap) {
-      came_back(past, path, began, ended) or past.stays_at(path).last()?.entry.contents == :folder
+      came_back(past, path, began, ended) or not has_telling_file(past, path)
     }
   } by {
     no_file_is_near(past, sorted, run, policy.gap, path)
@@ -145,16 +155,16 @@ fn flood_of(past: History, sorted: [Comeback], run: Run, policy: Policy) -> Floo
   }
 }
 
-// Looking a gap's length to either side of a run finds its folders, and no other run's files.
+// Looking a gap's length to either side of a run finds no other run's files.
 proof fn no_file_is_near(past: History, sorted: [Comeback], run: Run, gap: Gap, path: Text) {
   require lists_comebacks(past, sorted) and is_run(sorted, run, gap)
   require came_back(past, path, sorted[run.from].arrived - gap, sorted[run.to - 1].arrived + gap)
   claim came_back(past, path, sorted[run.from].arrived, sorted[run.to - 1].arrived)
-    or past.stays_at(path).last()?.entry.contents == :folder
+    or not has_telling_file(past, path)
 
   stays = past.stays_at(path)
   now = stays[stays.size - 1]
-  if now.entry.contents is :file(_, _) {
+  if is_telling(path, now.entry.contents) {
     comeback = Comeback { path, position: stays.size - 1, arrived: now.arrived, record: now.record }
     prove is_comeback(past, comeback)
     prove sorted.has(comeback)
@@ -217,7 +227,7 @@ fn comebacks(past: History) -> List<Comeback> {
               and comeback.position < position))
       }
 
-      if stay.entry.is_file() and stay.is_stale() {
+      if stay.is_stale() and is_telling(path, stay.entry.contents) {
         found.push(Comeback { path, position, arrived: stay.arrived, record: stay.record })
       }
     }

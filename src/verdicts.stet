@@ -33,11 +33,12 @@ pub fn review(edit past: History, take listing: Listing, date: Moment, policy: P
     }
   }
 
-  // A revived, unmarked file that arrived during a flood is due.
+  // A revived, unmarked file that arrived during a flood, or within the gap of it, is due.
   claim if result is some(record) {
     every flood in record.floods {
       every path: Text {
-        if is_revived(past, path) and came_back(past, path, flood.began, flood.ended) {
+        if is_revived(past, path)
+            and came_back(past, path, flood.began - policy.gap, flood.ended + policy.gap) {
           past.is_due(path)
         }
       }
