@@ -88,6 +88,16 @@ pub fn with_identities(files: Str, scene: fn()) {
   })
 }
 
+// The same, and then again on a disk that keeps no times of creation.
+pub fn on_either_disk(files: Str, scene: fn()) {
+  if each(true, false) { return with_identities(files, scene) }
+  scenarios.run(main.main, autostart: false, () => {
+    save(files)
+    _ = output("init club")
+    scene()
+  })
+}
+
 pub type Saving = in_place | as_new_file
 
 // Saves files that are given as for `write`. A new file may get the inode of the one it replaces.
@@ -109,6 +119,7 @@ fn save_file(path: Str, text: Str) {
   file.resize(0)
   file.add(text)
   file_details.set_times(full_path, now, created)
+  file.sync()
 }
 
 // Gives a file another time of modification, as a copy that keeps its times does.

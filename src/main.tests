@@ -1,5 +1,6 @@
 // These tests run the real main on a simulated machine, whose drive is the folder club. Its disk
-// keeps no times of creation. For one that does, see identities.tests.
+// keeps no times of creation, but the tests of crashes also run on one that does, as those in
+// identities.tests do.
 import codec
 import file_details
 import io
@@ -8,7 +9,9 @@ import server/scenarios {
   CommandResult, check_all_or_nothing, check_concurrent, current_failure, main_host, read_file,
   read_file_bytes, remove_file, run_command, start_command, wait, write_file,
 }
-import ./club { on_drive, on_shelves, output, remove, remove_folder, scan_after, write }
+import ./club {
+  on_drive, on_either_disk, on_shelves, output, remove, remove_folder, save, scan_after, write,
+}
 
 // Runs a scene on a drive that has these files, and a first inventory of them.
 fn with_drive(files: Str, scene: fn()) {
@@ -26,6 +29,16 @@ fn with_flood(scene: fn()) {
     _ = scan_after(1)
     wait(24h)
     write("p/a p/b p/q/c")
+    scene()
+  })
+}
+
+fn with_flood_on_either_disk(scene: fn()) {
+  on_either_disk("p/a p/b p/q/c", () => {
+    remove_folder("p")
+    _ = scan_after(1)
+    wait(24h)
+    save("p/a p/b p/q/c")
     scene()
   })
 }
@@ -102,7 +115,7 @@ test "a file that can't be read is reported, and the rest is still recorded" wit
 }
 
 test "an inventory is saved whole or not at all" with scenarios {
-  with_drive("a b", () => {
+  on_either_disk("a b", () => {
     remove("a")
     check_all_or_nothing("scan club", reads: ["history club"])
   })
@@ -309,7 +322,7 @@ fn sorted_names(names: Str, had_power_cut: Bool) -> Text {
 
 test "whatever fails, no file is lost, and the next scan finishes the work" with scenarios {
   set_time_limit(240s)
-  with_flood(() => {
+  with_flood_on_either_disk(() => {
     write("p/new")
     var errors = ""
     simulate(() => { errors = run_command("scan club").stderr })
@@ -334,7 +347,7 @@ test "whatever fails, no file is lost, and the next scan finishes the work" with
 
 test "whatever fails as folders are removed, the next scan finishes that too" with scenarios {
   set_time_limit(240s)
-  with_flood(() => {
+  with_flood_on_either_disk(() => {
     _ = scan_after(0)
     wait(1h)
     simulate(() => { _ = run_command("scan club") })
@@ -346,7 +359,7 @@ test "whatever fails as folders are removed, the next scan finishes that too" wi
 
 test "whatever fails, list and a dry run know which files were moved" with scenarios {
   set_time_limit(240s)
-  with_flood(() => {
+  with_flood_on_either_disk(() => {
     simulate(() => { _ = run_command("scan club") })
     shelved = on_shelves()
     paths = output("list club").lines().map(line => copy line.trim_prefix("set aside: ").cut(' ').0)
@@ -357,10 +370,10 @@ test "whatever fails, list and a dry run know which files were moved" with scena
 
 test "whatever fails, that scan or the next tells me of an overwrite" with scenarios {
   set_time_limit(240s)
-  with_drive("rules=1", () => {
-    write("rules=2")
+  on_either_disk("rules=1", () => {
+    save("rules=2")
     _ = scan_after(1)
-    write("rules=1")
+    save("rules=1", each(club.Saving.all))
     var printed = ""
     simulate(() => { printed = run_command("scan club").stdout })
     printed.add(scan_after(0))
@@ -518,7 +531,7 @@ test "an old copy of the program's own folder doesn't undo a mark" with scenario
 
 test "whatever fails in a scan or in keep, keep brings everything back" with scenarios {
   set_time_limit(240s)
-  with_flood(() => {
+  with_flood_on_either_disk(() => {
     give_to_members("club/p")
     give_to_members("club/p/q")
     if each(true, false) {
