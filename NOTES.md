@@ -90,7 +90,8 @@
 - If a file is edited in the instant that it's moved, and its path is taken again before it can go
   back, it returns as NAME.rescued-N, with NAME cut short if it has to be. If it can't go back at all,
   as when a link has replaced its folder, `scan` and `keep` fail until that's mended.
-- A power cut during a move on a disk with no journal may leave the file in both places.
+- A power cut during a move on a disk with no journal may leave the file in both places. The next
+  scan judges the one on the drive as a fresh copy.
 - The copy's age is counted from the dates of scans, so it's only as exact as they are frequent.
   Dates are shown in local time, but the folders in set-aside are named by UTC.
 - A scan prints what it found before it records it. If it can't print that, it records and moves

@@ -2,10 +2,12 @@
 // whatever a crash leaves on a shelf is still due, and `recover` finds it.
 import io
 import ./archive { Archive }
+import ./entries { Entry }
 import ./floods { Gap }
 import ./history { Change, History, Record, parent }
 import ./report { Outcome, shown }
 import ./shelves { Mover }
+import ./survey
 
 pub fn due_files(past: History) -> List<Text> {
   claim every path: Text {
@@ -33,12 +35,24 @@ pub fn recover(edit store: Archive, edit outcome: Outcome) {
   for path in due_files(store.past) {
     if settle(store, path, edit outcome) {
       sync_move(store, path)
-      changes.push(Change { path, event: :set_aside })
+      changes.append(interrupted_move(store, path))
     }
   }
 
   for folder in due_paths(store.past, are_files: false) { shelves.sync_parent(store.drive, folder) }
   store.commit(changes)
+}
+
+// Returns the changes that record a move which an interrupted run made. A power cut can leave the
+// file at its path as well. Then its identity is forgotten, so that it isn't taken for moved back.
+fn interrupted_move(store: Archive, path: Str) -> List<Change> {
+  entry = store.past.current(path)?.entry else panic("a file that's due is there")
+  moved = Change { path, event: :set_aside }
+  if entry.identity is none or survey.identity_at(store.drive, path) != entry.identity {
+    return [moved]
+  }
+
+  [Change { path, event: :found(Entry { ..entry, identity: none }) }, moved]
 }
 
 // Makes a due file's move durable, in case it was cut short before its syncs.
@@ -57,7 +71,7 @@ pub fn preview_recovery(edit store: Archive, edit outcome: Outcome) {
     if store.drive.exists(shelved)
         and shelves.is_idle_with(store.drive, shelved, stay.entry.contents) {
       outcome.output.add(report.due_line("would set aside", store.past, path, outcome.local))
-      changes.push(Change { path, event: :set_aside })
+      changes.append(interrupted_move(store, path))
     }
   }
 
