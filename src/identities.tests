@@ -1,5 +1,5 @@
 // These tests run the real main on a simulated disk whose files keep their identities.
-import server/scenarios { read_file }
+import server/scenarios { read_file, run_command }
 import ./club { Saving, move, on_drive, on_shelves, save, scan_after, with_identities }
 
 // Runs a scene once a scan has found that the folder p went to the trash.
@@ -132,6 +132,25 @@ test "marked files stay if I move them to their later folder before the next sca
     move("club/p", "club/q")
     _ = scan_after(1)
     expect on_drive() == "q/ q/a=1 q/b=2 q/c=3" and on_shelves() == ""
+  })
+}
+
+test "whatever fails in keep, the files that it has put back stay when they're moved"
+    with scenarios {
+  set_time_limit(240s)
+  with_identities("p/a=1 p/b=2 p/c=3", () => {
+    move("club/p", "club/q")
+    _ = scan_after(1)
+    club.remove_folder("q")
+    _ = scan_after(1)
+    save("p/a=1 p/b=2 p/c=3")
+    expect scan_after(0).ends_with("3 set aside.\n")
+
+    simulate(() => { _ = run_command("keep club p") })
+    put_back = on_drive().replace("p/", "q/")
+    move("club/p", "club/q")
+    expect not club.output("scan club --min-files 1").contains("set aside")
+    expect on_drive() == put_back
   })
 }
 

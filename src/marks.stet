@@ -75,10 +75,23 @@ fn identity_meant(store: Archive, path: Str) -> Identity? {
   survey.identity_at(store.drive, "{try holding.last()}/{path}")
 }
 
+// Between them, the history and the changes mark `path`, and the file that was found for it.
+spec fn has_both_marks(past: History, changes: [Change], path: Text) -> Bool {
+  (past.is_marked(path) or changes.has(Change { path, event: :marked }))
+    and any identity_meant(_, asked) returned found {
+      asked == path
+        and if found is some(identity) {
+          past.kept.has(identity) or changes.has(Change { path, event: :kept(identity) })
+        }
+    }
+}
+
 // Marks the paths, and the files themselves in case they're moved.
 fn mark(edit store: Archive, paths: Set<Text>) {
   var changes = List<Change>()
   for path in paths {
+    invariant every done in paths { _rest.has(done) or has_both_marks(store.past, changes, done) }
+
     if store.past.timelines.get(path)?.is_marked != true {
       changes.push(Change { path, event: :marked })
     }
@@ -93,6 +106,10 @@ fn mark(edit store: Archive, paths: Set<Text>) {
 
 // The marks are saved first, so that no scan can take a file that's been put back for a flood.
 pub fn keep(edit store: Archive, files: Set<Text>, edit outcome: Outcome) {
+  claim before Mover.move_back(_, _, _, path, _) {
+    any Archive.commit(_, saved) returned _ { has_both_marks(old store.past, saved, path) }
+  }
+
   mark(edit store, files)
 
   var mover = Mover()
