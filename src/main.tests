@@ -209,6 +209,20 @@ test "lock files that come with a real flood are set aside, and not counted" wit
   })
 }
 
+test "lock files and empty files are added, edited and marked like any others" with scenarios {
+  scenarios.run(main, autostart: false, () => {
+    write(".lock= ~$yard=Anna yard=v1")
+    expect output("init club") == "Files: 3 added.\n"
+    write("yard=v2")
+    expect output("scan club --dry-run") == "Files: 1 edited.\n"
+    write("~$yard=Bernd .~lock.yard#=Bernd")
+    expect output("scan club") == "Files: 1 added, 2 edited.\n"
+    write("yard=")
+    expect output("scan club --min-files 1") == "Files: 1 edited.\n"
+    expect output("keep club ~$yard") == "marked: ~$yard\n"
+  })
+}
+
 test "the options say what makes a flood" with scenarios {
   with_drive("a b", () => {
     remove("a b")
