@@ -44,8 +44,9 @@
 - Only regular files and folders are inventoried. Links, pipes and other disks that are mounted in
   the drive are left alone. Paths are compared byte for byte.
 - `init` and scans pass over a file in silence if it's open for writing, changed under a minute ago,
-  and holds contents that are new to its path. So they do if it's written to while they read it. The
-  path stays as it was last known. Where Linux can't tell that it's open, it counts as closed.
+  and holds contents that are new to its path. So they do if it's open and changes as they read it.
+  The path stays as it was last known. Where Linux can't tell that it's open, it counts as closed. A
+  closed file that changes as it's read is read once more, and reported if it changes again.
 - A file's arrival is the time at which the kernel last changed it, so a flood doesn't depend on when
   scans run, or on `keep`. If that time is over 2 seconds before the last scan that recorded a change,
   as when its folder was moved onto the drive, it arrives with the scan that finds it.

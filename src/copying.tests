@@ -165,14 +165,21 @@ test "so is a flood's file that was waiting, once somebody begins to edit it" wi
   })
 }
 
-type Stage = begins | goes_on | ends
+type Stage = begins | goes_on | ends | is_dated
 
 // Scans while rules is written over with "123". Ten seconds in, that `stage` of the writing comes.
 fn scan_while_writing(stage: Stage) -> CommandResult {
   early = if stage == :begins { none } else { some(begin_writing("rules")) }
+  if stage == :is_dated and early is some(open) { append(open, "123") }
   scan = start_command("scan club")
   wait(10s)
   var file: io.File? = early else begin_writing("rules")
+  if stage == :is_dated {
+    // This is how `cp -p` ends.
+    club.set_modified("rules", system.FileTime.from_seconds(0))
+    file = none
+  }
+
   if file is some(open) { append(open, "1") }
   if stage == :ends and file.take() is some(open) { finish(open, "23") }
 

@@ -126,24 +126,30 @@ fn visit(
 fn read_if_whole(drive: io.Folder, path: Str, file: io.File, past: History) -> Entry? {
   // The only failure that's passed over is that the file changed. One that got shorter is `busy`.
   claim if succeeds {
-    every read_since failed failure { failure.reason is :changed | :busy and result is none }
+    every read_since failed failure { failure.reason is :changed | :busy }
   }
 
-  // If a writer finishes after this, and before it's asked about, the read finds a change.
-  metadata = file_details.metadata_of(file)
-  is_being_written = Clock.now() - metadata.changed.moment() < longest_write_pause
-    and drive.is_open_for_writing(path) == true
-
-  entry = read_since(file, metadata) catch e {
-    was_written = e.reason is :changed | :busy
-      and (is_being_written
-        or file.size() != metadata.size
-        or drive.is_open_for_writing(path) == true)
-    if was_written { return none }
-    fail e
+  claim if succeeds and result is some(entry) {
+    any read_since returned found { found == entry }
   }
 
-  if is_being_written and not past.has_had(path, entry.contents) { none } else { entry }
+  var is_second_try = false
+  loop {
+    // If a writer finishes after this, and before it's asked about, the read finds a change.
+    metadata = file_details.metadata_of(file)
+    is_being_written = Clock.now() - metadata.changed.moment() < longest_write_pause
+      and drive.is_open_for_writing(path) == true
+
+    entry = read_since(file, metadata) catch e {
+      if e.reason is not :changed | :busy { fail e }
+      if is_being_written or drive.is_open_for_writing(path) == true { return none }
+      if is_second_try { fail e }
+      is_second_try = true  // Whoever changed it may just have finished.
+      continue
+    }
+
+    return if is_being_written and not past.has_had(path, entry.contents) { none } else { entry }
+  }
 }
 
 // Reads a whole file. Fails with `changed` if it's written to meanwhile.
