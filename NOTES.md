@@ -1,21 +1,7 @@
 # Notes
 
 ## Open questions
-- **Should I be told when a marked file is overwritten?** We take "never questioned again" to mean no,
-  so a stale copy can replace years of later edits to it in silence.
-- **Should a move be noticed if a stale copy refills the old path before the next scan?** To a scan,
-  nothing left that path, so both copies stay. The files' identities could tell, but some editors save
-  in just that way.
-- **Should a change of mode or owner count as an arrival?** A `chmod -R` before the scan makes a flood
-  of restores that were hours apart. Times of creation would avoid that, but would split a flood that
-  was gathered elsewhere and then moved onto the drive.
-- **Should a copy stay if it reached its old paths by way of another folder on the drive?** If a scan
-  saw it in that folder, it counts as moved back, and stays.
-- **Should an overwrite count toward a flood if its old contents left another path in the same
-  scan?** Say that rules-2026 is deleted as a stale copy of it replaces rules. That looks like a move,
-  so we leave it out of floods, and print both "moved back" and "overwritten".
-- **Should `history` name the files that were overwritten?** Only the scan that finds one names it, so
-  if nobody keeps that scan's output, just the count remains.
+None.
 
 ## Rules that must always hold
 1. A file is set aside only if the same contents were at that path before, and the file was then
@@ -40,16 +26,19 @@
   back from a backup counts as a flood until it's marked.
 - A mark belongs to the path, for good. It outlasts edits and later deletions. The file that was
   marked counts as moved back at any other path, on a disk that keeps times of creation, but it
-  doesn't mark that path.
+  doesn't mark that path. Nothing is said when a marked file is overwritten.
 - Only regular files and folders are inventoried. Links, pipes and other disks that are mounted in
   the drive are left alone. Paths are compared byte for byte.
 - `init` and scans pass over a file in silence if it's open for writing, changed under a minute ago,
   and holds contents that are new to its path. So they do if it's open and changes as they read it.
   The path stays as it was last known. Where Linux can't tell that it's open, it counts as closed. A
   closed file that changes as it's read is read once more, and reported if it changes again.
-- A file's arrival is the time at which the kernel last changed it, so a flood doesn't depend on when
-  scans run, or on `keep`. If that time is over 2 seconds before the last scan that recorded a change,
-  as when its folder was moved onto the drive, it arrives with the scan that finds it.
+- A file's arrival is the time at which the kernel last changed it, even just its mode or owner, so a
+  flood doesn't depend on when scans run, or on `keep`. If that time is over 2 seconds before the last
+  scan that recorded a change, as when its folder was moved onto the drive or that scan couldn't read
+  it, it arrives with the scan that finds it.
+- A move or a deletion only counts if a scan finds the path empty. If a stale copy refills it first,
+  both copies stay.
 - A file that's restored within `--gap` of a flood is taken for part of it.
 - An older version that overwrites a file that was never removed isn't set aside, as that would leave
   nothing there. It's reported as overwritten, and counts toward a flood and its date.
@@ -62,9 +51,12 @@
 - A file that's written over where it stands is judged as if a fresh copy had replaced it.
 - A file was moved back if it has its old inode and time of creation, and the contents that it was
   last seen with at that path, or if the same scan finds that a file with those contents is gone and
-  its path is empty, unless that file turns up at a third path. Empty files only qualify in the first way. It's left alone even if it takes the
-  place of another file. If it only qualifies in the second way, and replaced a newer version, it's
-  reported as overwritten too.
+  its path is empty, unless that file turns up at a third path. Empty files only qualify in the first
+  way. It's left alone even if it takes the place of another file. If it only qualifies in the second
+  way, and replaced a newer version, it's reported as overwritten too, but doesn't count toward a
+  flood.
+- So a copy that a scan saw in another folder on the drive, and that then goes to its old paths, was
+  moved back, and stays.
 - A file that's moved back over an exact copy of itself only qualifies in the first way. Nothing is
   reported, and the copy no longer counts toward a flood.
 - New contents are dated earlier if their time of modification is over 2 seconds before the one that
@@ -95,9 +87,11 @@
   scan judges the one on the drive as a fresh copy.
 - The copy's age is counted from the dates of scans, so it's only as exact as they are frequent.
   Dates are shown in local time, but the folders in set-aside are named by UTC.
+- Only the scan that finds an overwrite names the file. `history` just counts it.
 - A scan prints what it found before it records it. If it can't print that, it records and moves
   nothing, and the next scan finds the same. So after a crash, a finding may be printed twice.
 - `watch` also scans at the start and at least once an hour. It leaves out the line of totals, goes on
-  after a scan that failed, and exits if the drive goes away.
+  after a scan that failed, and exits if the drive goes away. It doesn't scan just to remove a folder,
+  so an emptied one may outlast `--gap` by an hour.
 - Commands on one drive take turns. All of them refuse a `.cameback` that's damaged or another user's.
   But if its newest records are deleted, the history just ends earlier, without their marks.

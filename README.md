@@ -36,48 +36,69 @@ quiet for a minute (`--quiet`). A deletion is only known if a scan saw it.
 
 - **A flood** is three or more files (`--min-files`) that came back with no pause of over 30 minutes
   (`--gap`). Fewer are taken for an intentional restore, and so are files that were moved back, as
-  from the trash, and not copied.
+  from the trash, and not copied. Empty files and lock files (`~$…`, `.~lock.…`) don't count, but
+  they're set aside with a real flood.
+- **A scan may run during a copy.** It sets files aside at once, but passes over one that's half
+  written, and leaves emptied folders to a scan that begins over `--gap` after the flood's last file.
 - **`keep`** takes files or folders, by their paths from the top of the drive or in full. Use it
   before the scan or after it.
 - **Files are set aside** in `.cameback/set-aside` on the drive, until you delete them. Only the user
   who ran `init` can open `.cameback`, so run every command as that user. Root is best: Linux tells
   other users whether a file is open for writing only if it's their own.
-- **It's no backup.** If a stale copy overwrites a newer file, it can only tell you so. It does
-  if scans saw both versions and the file isn't marked, whether it was written over where it stands,
-  as by `cp`, or replaced by a rename.
+- **It's no backup.** If a stale copy overwrites a newer file, it can only tell you so. It does if
+  scans saw both versions, or if the copy's time of modification is over 2 seconds earlier, whether
+  the file was written over where it stands, as by `cp`, or replaced by a rename.
 - It exits with 1 if anything couldn't be read or done, and with 2 for a wrong command line.
 
 With 300,000 small files, a scan that found nothing new took 2 seconds and 180 MB. Setting a file
 aside took about a millisecond. NOTES.md has the finer rules.
 
+## Limits
+- **A copy that doesn't keep its times,** as with `cp` and no `-p`, looks like new work. If no scan saw
+  that version, its overwrite is called an edit.
+- **Overwrites of marked files** aren't reported, however much later work they replace.
+- **A move that's refilled between scans** isn't noticed. If a stale copy fills the old path before a
+  scan has found it empty, both copies stay.
+- **`chmod -R` before a scan,** or `chown -R`, makes files seem to have arrived together. So restores
+  that were hours apart can become a flood.
+- **A copy that came by way of another folder** on the drive counts as moved back if a scan saw it
+  there, and stays.
+
 ## What's proved
 The proofs go by the history and by what the disk answers. They cover the commands that don't panic.
 - **What may be set aside.** A file is only moved aside if the history shows the same contents at that
   path before, and a removal since. So contents that are new to a path are never due to be set aside.
-- **What has to be.** A copy of discarded contents counts as revived, unless it was marked, or the same
-  scan misses a file with those contents and finds it nowhere else. A revived, unmarked file that
-  arrived during a flood is due, and nothing outside a flood becomes due. A scan that doesn't fail
-  tries to move every file that's due.
+- **What has to be.** A copy of discarded contents counts as revived, unless it was marked, or the
+  same scan misses a file with those contents and finds it nowhere else. A revived, unmarked file that
+  arrived within `--gap` of a flood that the scan finds is due, and nothing outside a flood becomes
+  due. A scan that doesn't fail tries to move every file that's due.
 - **Floods.** A scan finds a flood exactly where `--min-files` or more different, unmarked files came
-  back with no pause longer than `--gap`, and one of them is new to that scan. It takes in all of those
-  that are still there, and no other file. No two floods in the history overlap in time. The time at
-  which each file arrived is only tested.
+  back with no pause longer than `--gap`, and one of them is new to that scan. Lock files and empty
+  files count for nothing there. It takes in all of those that are still there, and no other file but
+  lock files and empty files that came back within `--gap` of it. No two floods in the history overlap
+  in time. The time at which each file arrived is only tested.
+- **Folders.** A folder that a flood in the history lists is only removed if over `--gap` has passed
+  since that flood's last file. That this is measured at the scan's start, and that a folder also waits
+  for a later flood that reaches it, is only tested.
 - **Moving back.** After a scan finds a file that was moved back, from the trash or from another path,
   that file isn't due. Reading a file's identity from the disk is only tested.
 - **Overwrites.** If a scan finds that a copy of an older version has replaced a newer, unmarked file,
-  it adds an "overwritten" line for it to its output. "Older" means that a scan saw it there first. A
-  scan prints before it saves what it found. That the line is among what's printed is only tested.
+  it adds an "overwritten" line for it to its output. That covers contents that are new to the path
+  and dated over 2 seconds before the file was. Those are the path's oldest from then on, and otherwise
+  "older" means that a scan saw it there first. A scan prints before it saves what it found. That the
+  line is among what's printed, and what it says in parentheses, is only tested.
 - **Saving in place.** Other contents that are written over a file where it stands get the same verdict
-  (edited, came back and so on) as a fresh copy of them would. That the floods and the rest of the
-  report then agree is only tested.
+  (edited, came back and so on) as a fresh copy with the same time of modification would. That the
+  floods and the rest of the report then agree is only tested.
 - **Marks.** A path that the history shows as marked is never moved aside, and no later record takes a
   mark away. If a marked file is moved to another path, the scan that finds it there doesn't make it
-  due, unless it replaced an exact copy. That `keep` records the right paths and files is only tested.
+  due, unless it replaced an exact copy. `keep` records the path's mark and the file's identity before
+  it puts a file back. That it picks the right paths and files is only tested.
 - **What can't be read.** If a file or a folder can't be read, nothing at or below it is recorded as
   deleted. This trusts the library's walk of the drive to name every path, or to say that it failed.
 - **The date.** The past state that's chosen had the most of the flood's files, and of such states the
-  fewest that should have come back too. The range covers every state that ties with it. Turning that
-  into dates and an age is only tested.
+  fewest that should have come back too, leaving out lock files and empty files. The range covers every
+  state that ties with it. Turning that into dates and an age is only tested.
 - **Nothing is destroyed.** The program makes no call that deletes, overwrites or edits a file, and a
   dry run makes none that creates or moves one.
 
@@ -87,15 +108,17 @@ it stays, or goes back. The history's checksums are verified each time it's load
 
 ## What's only tested
 Everything else: that files are read and compared correctly, that the history is saved and loads as it
-was, that the work is finished after a crash, which folders are removed and who may open those that
-are made again, the wording and the totals of reports, the options, `keep` and `watch`.
-- Generated stories of saves, renames, folders, the trash, marks and stale copies are played on the
-  whole program, on a simulated disk with times of creation. The drive, the set-aside files and the
-  reports have to match a plain model (src/stories.tests).
+was, that the work is finished after a crash, which files are passed over as half written, which
+folders are removed and who may open those that are made again, the wording and the totals of reports,
+the options, `keep` and `watch`.
+- Generated stories of saves, old dates, renames, folders, the trash, marks and stale copies are played
+  on the whole program, on a simulated disk with times of creation. The drive, the set-aside files and
+  the reports have to match a plain model (src/stories.tests).
+- Scans run between the files of generated copies, and a file is written to at each step of a scan.
 - Floods are compared with a model at the edges of `--gap` and `--min-files`. The dating has a model
-  too.
+  too. Both have to come out the same with and without lock files.
 - Other tests open a history from an earlier build, save a file at each step of a scan, fail each call
-  of a survey, run two commands at once, and try kills, power cuts and failing disks. Their disk has no
-  times of creation.
+  of a survey, and run two commands at once. Their disk has no times of creation.
+- Kills, power cuts and failing disks are tried on disks with and without times of creation.
 - The scripts in test/ use a real disk, and the one for ACLs needs Python. Samba and NFS haven't
   been tried.
