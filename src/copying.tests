@@ -39,6 +39,18 @@ test "an emptied folder stays until the gap has passed, and then any real scan r
   })
 }
 
+test "a slow scan leaves it too, if the gap only passes after that scan began" with scenarios {
+  with_emptied_folder(() => {
+    (_, pause) = sim.pause_at_file_operation(
+      each(5..=15),  // The first few read the time zone, before the scan begins.
+      1m,
+      () => output("scan club --gap 2s"),
+      _ => wait(5s),
+    )
+    expect pause is not none and on_drive() == "plans/ rules"
+  })
+}
+
 test "a new plan that's copied in after the scan arrives, and stays" with scenarios {
   with_emptied_folder(() => {
     expect copy_in("plans/station")
