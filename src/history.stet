@@ -189,6 +189,7 @@ pub fn History.changes_in(self, listing: Listing) -> List<Change> {
   }
 
   for path, timeline in @timelines {
+    // No path that's still to come has been removed already, so none is named twice.
     invariant every change in changes {
       listing.entries.has(change.path) or not _rest.has(change.path)
     }
