@@ -1,7 +1,8 @@
 # Notes
 
 ## Open questions
-None.
+- Should `recover` displace a file that was marked after it overwrote another? The ticket doesn't say,
+  and rule 3 says that it's never questioned again. So it stays, and the lost version goes beside it.
 
 ## Rules that must always hold
 1. A file is set aside only if the same contents were at that path before, and the file was then
@@ -9,16 +10,22 @@ None.
 2. My new and edited files stay where I put them, even inside a folder that came back, and even if I
    save one while the program is at work.
 3. A file that I marked as restored on purpose is never questioned again.
-4. Nothing is destroyed. Whatever fails, and whenever the power goes, each file is in its
-   place or set aside, from where I can have it back.
+4. Nothing is destroyed. Whatever fails, and whenever the power goes, each file is in its place, or
+   set aside or replaced in `.cameback`, from where I can have it back. Only spares, and the program's
+   own drafts of copies, are ever deleted.
 5. What the program couldn't read isn't taken for deleted.
 6. The age that's reported is that of the past state that the batch resembles most.
 7. A file that never left its place is never called moved back on account of how it was saved.
 8. When a copy of an older version overwrites a newer, unmarked file that a scan had seen, I'm told
    so, however either was saved. So I am when an unmarked file is replaced by contents that are new to
-   its path and dated earlier.
+   its path and dated earlier. A file that I recovered is no such copy.
 9. No folder is removed until `--gap` has passed since its flood's last file arrived.
 10. Lock files and empty files never turn a restore into a flood.
+11. Once a version has a spare, and is then overwritten, I can have it back byte for byte until its
+    loss is closed.
+12. Recovering destroys nothing, and displaces only the version that did the overwriting, even if
+    someone saves meanwhile.
+13. A file that I recovered is never taken for a stale copy.
 
 ## Other rules
 - An earlier draft of a deleted file counts as removed from that path.
@@ -87,7 +94,7 @@ None.
   scan judges the one on the drive as a fresh copy.
 - The copy's age is counted from the dates of scans, so it's only as exact as they are frequent.
   Dates are shown in local time, but the folders in set-aside are named by UTC.
-- Only the scan that finds an overwrite names the file. `history` just counts it.
+- `history` just counts an overwrite, and doesn't name the file.
 - A scan prints what it found before it records it. If it can't print that, it records and moves
   nothing, and the next scan finds the same. So after a crash, a finding may be printed twice.
 - `watch` also scans at the start and at least once an hour. It leaves out the line of totals, goes on
@@ -95,3 +102,30 @@ None.
   so an emptied one may outlast `--gap` by an hour.
 - Commands on one drive take turns. All of them refuse a `.cameback` that's damaged or another user's.
   But if its newest records are deleted, the history just ends earlier, without their marks.
+- `protect` counts a file as protected if it's as the last scan saw it and has a spare, and as too large
+  by the size that scan saw. It deletes no spare. It reads the spares that it counts, and stores a
+  damaged one again. A scan only looks at which are missing.
+- `--hold` runs from the scan that found the contents gone from their last path. A file in `.cameback`
+  doesn't hold a spare. A spare that's over the size limit stays while a file that was last seen with
+  its contents has changed or can't be read, since that may be a loss that no scan has found yet.
+- Each "overwritten" line opens a loss, even of an empty file or a lock file. Marking the file doesn't
+  close it. `list` says "no spare" of a damaged spare too.
+- "Newest version first" goes by the rule above for which of two versions is older.
+- A path that's given to `recover` counts as a named file only if there's no open loss at or below it.
+  Setting a file aside is neither an edit nor a deletion. A recovery is an edit once a scan has seen it.
+- A name is cut short if `recovered-N-` leaves no room for it.
+- If someone saves a file in the instant that `recover` displaces it, it goes back as a file that's
+  being set aside does, and the version goes beside it.
+- A user other than root may be unable to give a recovered file its owner or group. Then it isn't
+  set-user-ID or set-group-ID, and the group that it has gets no more rights than everyone else. A
+  version that only an earlier build saw, and that `protect` never did, is recovered with mode 600.
+- A recovered file is known from the moment that it's recovered, so a stale copy that overwrites it is
+  reported even if no scan came between. The first scan that sees it totals it.
+- A recovered file that's moved to another path unchanged, as from recovered-1-rules to rules, counts as
+  recovered there too, on a disk that keeps times of creation. On another disk it can only count as
+  moved back. A copy of it is judged like any other copy.
+- A stale copy that a recovered file replaced is neither discarded nor accepted by that, and doesn't
+  count as a past state when a flood is dated. So the next one gets the same verdict.
+- After a `recover` that was interrupted, the next command that changes anything records in silence
+  what it had recovered, and puts back a file that it had only displaced. The other losses stay open.
+  If that command is `recover`, it names those files too, and doesn't recover them twice.
