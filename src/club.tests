@@ -4,7 +4,7 @@ import file_details
 import io
 import system { FileTime }
 import unix { FileIdentity, FileInfo, Metadata }
-import server/scenarios { main_host, remove_file, run_command, wait, write_file }
+import server/scenarios { CommandResult, main_host, remove_file, run_command, wait, write_file }
 import ./history
 import ./main
 
@@ -25,6 +25,10 @@ pub fn output(arguments: Str) -> Text {
   ended = run_command(arguments)
   expect ended.stderr == "" and ended.exit_code == 0
   ended.stdout
+}
+
+pub fn refusal(message: Str) -> CommandResult {
+  CommandResult { exit_code: 1, stderr: "cameback: {message}\n" }
 }
 
 pub fn scan_after(days: Int) -> Text {

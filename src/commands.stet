@@ -2,7 +2,8 @@
 import io
 import ./archive { Archive }
 import ./floods { Policy }
-import ./history { Listing, Record, is_within }
+import ./history { Listing, Record, FileVersion, is_within }
+import ./losses
 import ./marks
 import ./report { Outcome, shown }
 import ./shelves
@@ -127,15 +128,49 @@ pub fn keep(top: Path, typed_paths: [Text], edit outcome: Outcome) {
   removed = marks.ever_removed(store.past)
   var files = Set<Text>()
   for typed in typed_paths {
-    path = marks.path_on_drive(typed, top.display())
-      else marks.path_on_drive(typed, real_top)
-      else fail marks.NothingToKeep { path: typed }
+    path = path_meant(typed, top, real_top) else fail marks.NothingToKeep { path: typed }
     meant = marks.files_meant(store, removed, path)
     if meant.is_empty() { fail marks.NothingToKeep { path: typed } }
     files.extend(meant)
   }
 
   marks.keep(edit store, files, edit outcome)
+}
+
+fn path_meant(typed: Str, top: Path, real_top: Str) -> Text? {
+  marks.path_on_drive(typed, top.display()) else marks.path_on_drive(typed, real_top)
+}
+
+// Returns the versions that `versions_at` gives for the paths. If it gives none for some, it names
+// those, and returns none.
+fn versions_meant(
+  top: Path,
+  typed_paths: [Text],
+  edit outcome: Outcome,
+  versions_at: fn(Str) -> List<FileVersion>,
+) -> List<FileVersion>? {
+  real_top = io.real_path(top)
+  var versions = Set<FileVersion>(), is_understood = true
+  for typed in typed_paths {
+    meant = path_meant(typed, top, real_top).map(path => versions_at(path)) else []
+    versions.extend(meant)
+    if meant.is_empty() {
+      outcome.problems.push(
+        "{shown(typed)} stands for no lost version. Paths start at the top of the drive"
+      )
+      is_understood = false
+    }
+  }
+
+  if is_understood { versions.keys() } else { none }
+}
+
+pub fn dismiss(top: Path, typed_paths: [Text], edit outcome: Outcome) {
+  var store = Archive.open(io.Folder.open_to_edit(top))
+  lost = losses.open_losses(store.past)
+  versions = versions_meant(top, typed_paths, edit outcome, path => losses.at_or_below(lost, path))
+    else return
+  losses.dismiss(edit store, versions, edit outcome)
 }
 
 pub fn list(top: Path, edit outcome: Outcome) {
@@ -146,6 +181,10 @@ pub fn list(top: Path, edit outcome: Outcome) {
     for shelf in shelves.holding(store.drive, store.past, path) {
       lines.push("set aside: {shown(path)} (in {shelf})\n")
     }
+  }
+
+  for version in losses.open_losses(store.past) {
+    lines.push(report.loss_line(store.past, version, false, outcome.local))
   }
 
   outcome.output.add(lines.sorted().join(""))

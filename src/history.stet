@@ -7,10 +7,11 @@ import ./timelines { End, Stay, Timeline }
 pub type Event =
   | found(Entry)
   | removed
-  | set_aside       // For a folder, it was empty and this program removed it.
-  | spared          // A folder that came with a flood stays, since it isn't empty.
-  | marked          // as restored on purpose
-  | kept(Identity)  // This very file is the one that was marked.
+  | set_aside              // For a folder, it was empty and this program removed it.
+  | spared                 // A folder that came with a flood stays, since it isn't empty.
+  | marked                 // as restored on purpose
+  | kept(Identity)         // This very file is the one that was marked.
+  | loss_closed(Contents)  // They were dismissed or recovered.
 
 // Paths are relative to the top of the drive, as in plans/yard.pdf.
 pub data Change { path: Text, event: Event }
@@ -77,6 +78,13 @@ pub fn History.current(self, path: Str) -> read Stay? { (try @timelines.get(path
 
 pub fn History.has_had(self, path: Str, contents: Contents) -> Bool {
   @timelines.get(path)?.stays.any(stay => stay.entry.contents == contents) == true
+}
+
+// One of the things that a path has held, by its position in the path's timeline.
+pub data FileVersion { path: Text, position: Size }
+
+pub fn History.stay_of(self, version: FileVersion) -> read Stay {
+  @timelines[version.path].stays[version.position]
 }
 
 pub spec fn History.stays_at(self, path: Str) -> [Stay] {
@@ -355,6 +363,7 @@ fn apply(edit timeline: Timeline, event: Event, occasion: Occasion, kept: Set<Id
     :spared => timeline.set_flooded(false)
     :marked => timeline.mark()
     :kept(_) => {}
+    :loss_closed(contents) => timeline.close_loss(contents)
   }
 }
 

@@ -34,12 +34,13 @@ claim never uses io.Folder.rename_new except [shelves.Mover.move_out, shelves.Mo
 
 // Sets aside the discarded files that a stale copy brings back to a shared drive.
 type Command =
-  | init(drive: cli.File)                // take the first inventory
-  | scan(drive: cli.File, Scan)          // take an inventory, and clear up floods
-  | watch(drive: cli.File, Watch)        // keep running, and scan after each change
-  | keep(drive: cli.File, paths: Paths)  // mark files as restored on purpose, and put them back
-  | list(drive: cli.File)                // list what's set aside or marked
-  | history(drive: cli.File)             // list the changes, day by day
+  | init(drive: cli.File)                   // take the first inventory
+  | scan(drive: cli.File, Scan)             // take an inventory, and clear up floods
+  | watch(drive: cli.File, Watch)           // keep running, and scan after each change
+  | keep(drive: cli.File, paths: Paths)     // mark files as restored on purpose, and put them back
+  | dismiss(drive: cli.File, paths: Paths)  // give up overwritten versions
+  | list(drive: cli.File)                   // list what's set aside, marked or lost
+  | history(drive: cli.File)                // list the changes, day by day
 
 type Paths = List<Text> where it.size > 0
 type FileCount = Int where it >= 1
@@ -105,6 +106,8 @@ fn run(command: Command) -> u8 {
     :watch(drive, options) => watch(drive.path(), options)
     :keep(drive, paths) =>
       perform((edit outcome) => commands.keep(drive.path(), paths, edit outcome))
+    :dismiss(drive, paths) =>
+      perform((edit outcome) => commands.dismiss(drive.path(), paths, edit outcome))
     :list(drive) => perform((edit outcome) => commands.list(drive.path(), edit outcome))
     :history(drive) => perform((edit outcome) => commands.show_history(drive.path(), edit outcome))
   }

@@ -10,7 +10,8 @@ import server/scenarios {
   read_file_bytes, remove_file, run_command, start_command, wait, write_file,
 }
 import ./club {
-  on_drive, on_either_disk, on_shelves, output, remove, remove_folder, save, scan_after, write,
+  on_drive, on_either_disk, on_shelves, output, refusal, remove, remove_folder, save, scan_after,
+  write,
 }
 
 // Runs a scene on a drive that has these files, and a first inventory of them.
@@ -48,10 +49,6 @@ fn clear_up() {
   _ = scan_after(0)
   wait(1h)
   _ = scan_after(0)
-}
-
-fn refusal(message: Str) -> CommandResult {
-  CommandResult { exit_code: 1, stderr: "cameback: {message}\n" }
 }
 
 test "each scan that finds a change adds a dated inventory" with scenarios {
@@ -760,6 +757,17 @@ test "every command works on a history that an earlier build saved" with scenari
     wait(1s)
     expect watcher.stdout() == told
     expect scan_after(0) == "No files have changed.\n" and on_drive() == "a rules=1"
+  })
+}
+
+test "an overwrite that an earlier build recorded is a loss" with scenarios {
+  scenarios.run(main, autostart: false, () => {
+    for number, record in earlier_history.split_text("\n\n").list()[..4] {
+      saved = codec.from_base64(record) else panic("it's base64")
+      write_file("club/.cameback/history/{number.zero_pad(8)}", saved)
+    }
+
+    expect output("list club") == "lost: rules (the version of 2027-01-08, no spare)\n"
   })
 }
 

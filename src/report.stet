@@ -2,7 +2,7 @@
 import io
 import printf
 import zone { Zone }
-import ./history { Flood, History }
+import ./history { Flood, History, FileVersion }
 import ./timelines { Timeline }
 
 // What a command has to say.
@@ -189,6 +189,11 @@ fn old_version(timeline: Timeline, local: Zone) -> Text {
 
   modified = now.entry.modification_time() else panic("a backdated file has a time")
   "a version dated {day(local, modified.moment())}"
+}
+
+pub fn loss_line(past: History, lost: FileVersion, has_spare: Bool, local: Zone) -> Text {
+  remark = if has_spare { "" } else { ", no spare" }
+  "lost: {shown(lost.path)} (the version of {day(local, past.stay_of(lost).arrived)}{remark})\n"
 }
 
 // Names a file that's due, and says when it had been discarded.

@@ -135,7 +135,14 @@ pub spec fn is_overwrite(stays: [Stay], entry: Entry) -> Bool {
         and not is_as_it_left(stays, entry)))
 }
 
-pub type Timeline { pub readonly stays: List<Stay> = [], pub readonly is_marked: Bool = false }
+// A stay that was reported as overwritten. `version` is its position in the timeline.
+pub data Loss { version: Size, is_open: Bool = true }
+
+pub type Timeline {
+  pub readonly stays: List<Stay> = [],
+  pub readonly is_marked: Bool = false,
+  pub readonly losses: List<Loss> = [],  // in the order of their overwrites
+}
   claim every at in 0..@stays.size {
     if @stays[at].arrival is :revived(removal) {
       removal < at and was_discarded(@stays, @stays[at].entry.contents, removal)
@@ -373,6 +380,22 @@ pub fn Timeline.observe(edit self, record: Size, entry: Entry, was_moved: Bool) 
 
   arrival = judge(@stays, entry, was_moved)
   @stays.push(Stay { entry, arrival, arrived: entry.touched, record })
+  @close_loss(entry.contents)
+  if not @is_marked and @overwritten_version() is not none {
+    @losses.push(Loss { version: @stays.size - 2 })
+  }
+}
+
+// Closes the loss of these contents, if one is open.
+pub fn Timeline.close_loss(edit self, contents: Contents) {
+  for edit loss in @losses {
+    if @stays[loss.version].entry.contents == contents { loss.is_open = false }
+  }
+}
+
+// Returns the positions of the stays whose losses are open.
+pub fn Timeline.lost_versions(self) -> List<Size> {
+  @losses.filter(loss => loss.is_open).map(loss => loss.version)
 }
 
 // Ends the current stay.

@@ -1,0 +1,38 @@
+// Works out which lost versions a path stands for, and dismisses them.
+import ./archive { Archive }
+import ./history { Change, History, FileVersion, is_within_any }
+import ./report { Outcome, shown }
+
+// Lists the open losses, in order of path.
+pub fn open_losses(past: History) -> List<FileVersion> {
+  var lost = List<FileVersion>()
+  for path, timeline in past.timelines {
+    for position in timeline.lost_versions() { lost.push(FileVersion { path, position }) }
+  }
+
+  lost.sort_by(version => version.path[..])
+  lost
+}
+
+// Returns those of `lost` that are at or below `path`. `lost` is from `open_losses`.
+pub fn at_or_below(lost: [FileVersion], path: Str) -> List<FileVersion> {
+  tops = Set.of([copy path])
+  var found = List<FileVersion>()
+  for version in lost[lost.partition_point(other => other.path < path)..] {
+    if not version.path.starts_with(path) { break }
+    if is_within_any(version.path, tops) { found.push(version) }
+  }
+
+  found
+}
+
+pub fn closing(past: History, version: FileVersion) -> Change {
+  Change { path: version.path, event: :loss_closed(past.stay_of(version).entry.contents) }
+}
+
+pub fn dismiss(edit store: Archive, versions: [FileVersion], edit outcome: Outcome) {
+  store.commit(versions.map(version => closing(store.past, version)))
+  for path in Set.of(versions.map(version => version.path)).keys().sorted() {
+    outcome.output.add("dismissed: {shown(path)}\n")
+  }
+}
