@@ -1,7 +1,10 @@
-// Opens one folder to the same members as another.
+// Opens a folder or a file to the same members as another was.
 import file_details
 import io
-import unix { FileControl, FileInfo }
+import unix { FileControl, FileInfo, Metadata }
+import ./entries { Access }
+
+const file_acl = "system.posix_acl_access"
 
 // The ACL that a folder hands on to what's made in it.
 const default_acl = "system.posix_acl_default"
@@ -50,5 +53,22 @@ fn copy_default_acl(from: io.Folder, to: io.Folder) {
   if acl == default_acl_of(to) { return }
   if FileControl.set_attribute(to.handle, default_acl, acl) is :failed(reason) {
     fail to.error("", reason)
+  }
+}
+
+pub fn of_file(file: io.File, metadata: Metadata) -> Access {
+  Access {
+    mode: u16(metadata.mode),
+    user: u32(metadata.user),
+    group: u32(metadata.group),
+    acl: acl_of(file),
+  }
+}
+
+fn acl_of(file: io.File) -> List<u8> {
+  match FileInfo.get_attribute(file.handle, file_acl) {
+    :ok(acl) => acl
+    :failed(:missing | :unsupported) => []
+    :failed(reason) => fail file.error(reason)
   }
 }

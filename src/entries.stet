@@ -16,12 +16,16 @@ pub data Identity { inode: Int, created: Int }
 // only the kernel sets `changed`.
 pub data Stamp { size: Int, inode: Int, modified: FileTime, changed: FileTime }
 
+// Who may use a file. `acl` is its POSIX ACL as the kernel gives it, and is empty if it has none.
+pub data Access { mode: u16, user: u32, group: u32, acl: List<u8> = [] }
+
 pub data Entry {
   contents: Contents,
   touched: Moment,             // when it was last written, renamed or created on this drive
   identity: Identity? = none,  // none if the file system keeps no time of creation
   stamp: Stamp? = none,        // none if it has to be read at the next scan
   modified: FileTime? = none,  // none for a folder, and in the records of earlier builds
+  access: Access? = none,      // likewise
 }
 
 pub fn Entry.is_file(self) -> Bool { @contents is :file(_, _) }

@@ -215,6 +215,7 @@ fn is_unchanged(known: Entry, seen: Entry) -> Bool {
     and known.identity == seen.identity
     and known.stamp == seen.stamp
     and known.modification_time() == seen.modification_time()
+    and known.access == seen.access
 }
 
 // A file that has been marked, and wasn't at this path before.

@@ -5,6 +5,7 @@ import io
 import sha256
 import system
 import unix { FileInfo, Metadata }
+import ./access
 import ./entries { Entry, Identity, Stamp, time_step }
 import ./history { History, Listing }
 
@@ -162,6 +163,7 @@ fn read_since(file: io.File, metadata: Metadata) -> Entry {
 
   var hash = sha256.Sha256.new()
   file.read_with(chunk => hash.add(chunk))
+  permissions = access.of_file(file, metadata)
   stamp = stamp_of(metadata)
   if stamp_of(file_details.metadata_of(file)) != stamp { fail file.error(:changed) }
 
@@ -173,6 +175,7 @@ fn read_since(file: io.File, metadata: Metadata) -> Entry {
     identity: identity_of(file, metadata),
     stamp: if began - touched > time_step { stamp } else { none },
     modified: metadata.modified,
+    access: permissions,
   }
 }
 

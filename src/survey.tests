@@ -1,6 +1,7 @@
 import system { FakeDisk }
 import tasks
-import ./history { Record }
+import ./entries { Access }
+import ./history { Change, Record }
 import ./samples
 
 fn club_disk() -> FakeDisk {
@@ -77,4 +78,15 @@ test "an edit is seen even if it keeps the size and puts the time back" {
   io.open_to_write("club/a").write_at(0, "z")
   file_details.set_times("club/a", before.modified, before.accessed)
   expect look(past).listing.entries["a"].contents == samples.file("z").contents
+}
+
+test "a change of mode or owner is recorded, even just after a write" {
+  io.save("club/a", "new")
+  _ = tasks.sleep(each(0s, 1m))
+  past = recorded(look())
+  file_details.chown("club/a", 1001, 50)
+  file_details.chmod("club/a", 0o640)
+  [Change { event: :found(entry), .. }] =
+    past.changes_in(look(past).listing) else panic("one file has changed")
+  expect entry.access == Access { mode: 0o640, user: 1001, group: 50 }
 }
