@@ -1,7 +1,9 @@
 // Helpers for the tests that run the real main on a simulated machine. Its drive is the folder
 // club.
+import codec
 import file_details
 import io
+import sha256
 import system { FileTime }
 import unix { FileIdentity, FileInfo, Metadata }
 import server/scenarios { CommandResult, main_host, remove_file, run_command, wait, write_file }
@@ -55,6 +57,14 @@ pub fn on_shelves() -> Text {
   files = listed("club/.cameback/set-aside").filter(name => not name.ends_with("/"))
   files.map(name => copy (name.cut('/').1 else name)).sorted().join(" ")
 }
+
+// Lists what the spares hold.
+pub fn in_spares() -> Text {
+  listed("club/.cameback/spares").map(name => copy (name.cut('=').1 else name)).sorted().join(" ")
+}
+
+// Returns the path of the spare of a file that holds `text`.
+pub fn spare_of(text: Str) -> Text { ".cameback/spares/{codec.hex(sha256.sha256(text))}" }
 
 pub fn remove_folder(name: Str) {
   main_host()

@@ -2,11 +2,12 @@
 import io
 import ./archive { Archive }
 import ./floods { Policy }
-import ./history { Listing, Record, FileVersion, is_within }
+import ./history { Change, FileVersion, Listing, Protection, Record, is_within }
 import ./losses
 import ./marks
 import ./report { Outcome, shown }
 import ./shelves
+import ./spares
 import ./survey
 import ./sweep
 import ./timelines { is_overwrite }
@@ -47,6 +48,34 @@ pub fn scan(top: Path, policy: Policy, edit outcome: Outcome) {
   sweep.sweep(edit store, edit outcome)
   sweep.remove_emptied_folders(edit store, began, policy.gap, edit outcome)
   outcome.summary = report.scan_summary(store.past, first)
+  if store.past.protection is some(protection) {
+    spares.update(store.drive, store.past, protection, edit outcome) catch e {
+      outcome.problems.push("couldn't bring the spares up to date: {e}")
+    }
+  }
+}
+
+pub fn protect(top: Path, protection: Protection, edit outcome: Outcome) {
+  var store = Archive.open(io.Folder.open_to_edit(top))
+  store.commit([Change { path: "", event: :protected(protection) }])
+
+  listing = look(store, edit outcome)
+  var unchanged = List<Text>(), changes = List<Change>(), too_large = 0
+  for path, timeline in store.past.timelines {
+    known = timeline.current()?.entry else continue
+    if not protection.covers(known.contents) {
+      if known.is_file() { too_large += 1 }
+    } else if listing.entries.get(path) is some(seen) and seen.contents == known.contents {
+      unchanged.push(path)
+      if seen.access is some(access) and known.access != access {
+        changes.push(Change { path, event: :access_seen(access) })
+      }
+    }
+  }
+
+  store.commit(changes)
+  protected = spares.ensure(store.drive, store.past, unchanged, edit outcome)
+  outcome.summary = report.protection_summary(protected, too_large)
 }
 
 // Fails unless the drive has a history that can be used.
@@ -184,7 +213,13 @@ pub fn list(top: Path, edit outcome: Outcome) {
   }
 
   for version in losses.open_losses(store.past) {
-    lines.push(report.loss_line(store.past, version, false, outcome.local))
+    contents = store.past.stay_of(version).entry.contents
+    has_spare = spares.is_intact(store.drive, contents) catch e {
+      outcome.problems.push("couldn't read the spare of {shown(version.path)}: {e.reason}")
+      false
+    }
+
+    lines.push(report.loss_line(store.past, version, has_spare, outcome.local))
   }
 
   outcome.output.add(lines.sorted().join(""))

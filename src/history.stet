@@ -1,7 +1,7 @@
 // The drive's past: a series of dated records, each of which says what changed. Together they give
 // the whole inventory at any of those dates.
 import bytes { Bytes }
-import ./entries { Contents, Entry, Identity, time_step }
+import ./entries { Access, Contents, Entry, Identity, time_step }
 import ./timelines { End, Stay, Timeline }
 
 pub type Event =
@@ -12,6 +12,15 @@ pub type Event =
   | marked                 // as restored on purpose
   | kept(Identity)         // This very file is the one that was marked.
   | loss_closed(Contents)  // They were dismissed or recovered.
+  | protected(Protection)  // Its path is the top of the drive.
+  | access_seen(Access)    // `protect` found the file with these permissions.
+
+// Which files have spares, and for how long after their contents have left the drive.
+pub data Protection { max_size: Int, hold: Duration }
+
+pub fn Protection.covers(self, contents: Contents) -> Bool {
+  contents is :file(_, size) and size <= @max_size
+}
 
 // Paths are relative to the top of the drive, as in plans/yard.pdf.
 pub data Change { path: Text, event: Event }
@@ -50,7 +59,8 @@ pub type History {
   pub readonly dates: List<Moment> = [],  // of each record
   pub readonly timelines: Map<Text, Timeline> = Map(),
   pub readonly floods: Map<Moment, Flood> = Map(),  // by when they began
-  pub readonly kept: Set<Identity> = Set(),  // the files that have been marked
+  pub readonly kept: Set<Identity> = Set(),         // the files that have been marked
+  pub readonly protection: Protection? = none,
   flood_ends: Map<Text, Moment> = Map(),  // of the latest flood that took in each path
   last_scanned: Moment? = none,  // the date of the latest record that a scan's findings made
 }
@@ -78,6 +88,11 @@ pub fn History.current(self, path: Str) -> read Stay? { (try @timelines.get(path
 
 pub fn History.has_had(self, path: Str, contents: Contents) -> Bool {
   @timelines.get(path)?.stays.any(stay => stay.entry.contents == contents) == true
+}
+
+// An earlier build didn't record the file's permissions, and now it may have to be recovered.
+pub fn History.needs_access(self, entry: Entry) -> Bool {
+  entry.access is none and @protection?.covers(entry.contents) == true
 }
 
 // One of the things that a path has held, by its position in the path's timeline.
@@ -251,6 +266,7 @@ pub fn History.add(edit self, record: Record) {
   @add_floods(record.floods)
   for change in record.changes {
     if change.event is :kept(identity) { @kept.add(identity) }
+    if change.event is :protected(protection) { @protection = protection }
   }
 }
 
@@ -363,7 +379,8 @@ fn apply(edit timeline: Timeline, event: Event, occasion: Occasion, kept: Set<Id
     :set_aside => timeline.close(End { record: number, cause: :set_aside })
     :spared => timeline.set_flooded(false)
     :marked => timeline.mark()
-    :kept(_) => {}
+    :kept(_) | :protected(_) => {}
+    :access_seen(access) => timeline.set_access(access)
     :loss_closed(contents) => timeline.close_loss(contents)
   }
 }

@@ -27,6 +27,19 @@ test "a loss is listed with the date of its version, among the other lines" with
   })
 }
 
+test "it says so if the spare is missing or damaged" with scenarios {
+  with_identities("rules=1", () => {
+    _ = output("protect club")
+    save("rules=2")
+    _ = scan_after(0)
+    save("rules=1")
+    _ = scan_after(1)
+    expect output("list club") == "lost: rules (the version of 2027-03-01)\n"
+    if each(true, false) { club.delete(club.spare_of("2")) } else { save("{club.spare_of("2")}=3") }
+    expect output("list club") == "lost: rules (the version of 2027-03-01, no spare)\n"
+  })
+}
+
 test "an overwrite of a marked file opens no loss" with scenarios {
   with_identities("rules=1", () => {
     save("rules=2")

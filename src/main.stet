@@ -9,13 +9,19 @@ import system
 import unix
 import zone
 import ./commands
+import ./drafts
 import ./floods { Gap, Policy }
+import ./history { Protection }
 import ./report { Outcome }
 import ./shelves
+import ./spares
 import ./watching { Watcher }
 
-// None of these calls deletes a file, or changes what one holds.
+// Apart from the first three, none of these calls deletes a file, or changes what one holds.
 claim never uses files except [
+  drafts.write,
+  drafts.discard,
+  spares.publish,
   files.read,
   io.Folder.open_to_edit,
   io.Folder.lock,
@@ -38,6 +44,7 @@ type Command =
   | scan(drive: cli.File, Scan)             // take an inventory, and clear up floods
   | watch(drive: cli.File, Watch)           // keep running, and scan after each change
   | keep(drive: cli.File, paths: Paths)     // mark files as restored on purpose, and put them back
+  | protect(drive: cli.File, Protect)       // keep spare copies, to recover overwritten files from
   | dismiss(drive: cli.File, paths: Paths)  // give up overwritten versions
   | list(drive: cli.File)                   // list what's set aside, marked or lost
   | history(drive: cli.File)                // list the changes, day by day
@@ -45,6 +52,8 @@ type Command =
 type Paths = List<Text> where it.size > 0
 type FileCount = Int where it >= 1
 type Lull = Duration where it > 0s, "has to be more than 0s"
+type ByteCount = Int where it >= 0, "can't be negative"
+type Hold = Duration where it >= 0s, "can't be negative"
 
 const default_min_files = 3
 const default_gap = 30m
@@ -61,7 +70,13 @@ data Watch {
   gap: Gap = default_gap,  // the longest pause between two files of a flood
 }
 
+data Protect {
+  max_size: ByteCount = 50_000_000,  // the largest file that gets a spare
+  hold: Hold = 24h * 30,             // how long a spare stays once no file has its contents
+}
+
 Command is cli.Cli
+Protect is cli.Cli { max_size as "--max-size BYTES", hold as "--hold TIME" }
 Watch is cli.Cli
 Scan is cli.Cli { dry_run as "-n --dry-run" }
 
@@ -106,6 +121,10 @@ fn run(command: Command) -> u8 {
     :watch(drive, options) => watch(drive.path(), options)
     :keep(drive, paths) =>
       perform((edit outcome) => commands.keep(drive.path(), paths, edit outcome))
+    :protect(drive, options) => {
+      protection = Protection { max_size: options.max_size, hold: options.hold }
+      perform((edit outcome) => commands.protect(drive.path(), protection, edit outcome))
+    }
     :dismiss(drive, paths) =>
       perform((edit outcome) => commands.dismiss(drive.path(), paths, edit outcome))
     :list(drive) => perform((edit outcome) => commands.list(drive.path(), edit outcome))

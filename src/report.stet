@@ -81,6 +81,10 @@ pub fn scan_summary(past: History, first: Size) -> Text {
   if changes == Tally {} { "No files have changed.\n" } else { "Files: {changes.text()}.\n" }
 }
 
+pub fn protection_summary(protected: Int, too_large: Int) -> Text {
+  "Files: {protected} protected{if too_large > 0 { ", {too_large} too large" } else { "" }}.\n"
+}
+
 fn day(local: Zone, moment: Moment) -> Text { local.format("%Y-%m-%d", moment) }
 
 fn age(span: Duration) -> Text {

@@ -109,7 +109,9 @@ fn visit(
 
   if metadata.kind is not :file { return :skip }
 
-  if past.current(path) is some(stay) and stay.entry.stamp == stamp_of(metadata) {
+  if past.current(path) is some(stay)
+      and stay.entry.stamp == stamp_of(metadata)
+      and not past.needs_access(stay.entry) {
     listing.entries[path] = stay.entry
   } else if file_trees.open_entry(item) is some(file) {
     if read_if_whole(drive, path, file, past) is some(entry) {
@@ -188,13 +190,19 @@ fn stamp_of(metadata: Metadata) -> Stamp {
   }
 }
 
+// Returns none if no regular file is at `path`.
+pub fn open_if_file(drive: io.Folder, path: Str) -> io.File? {
+  drive.open(path) catch io.Error {
+    reason: :missing | :not_folder | :is_folder | :not_file | :link,
+    ..,
+  } {
+    none
+  }
+}
+
 // Returns none if no file that this user may read is at `path`.
 pub fn identity_at(drive: io.Folder, path: Str) -> Identity? {
-  file = drive.open(path) catch e {
-    if e.reason is :missing | :not_folder | :is_folder | :not_file | :link | :denied { return none }
-    fail e
-  }
-
+  file = try (open_if_file(drive, path) catch io.Error { reason: :denied, .. } { none })
   identity_of(file, file_details.metadata_of(file))
 }
 

@@ -1,6 +1,6 @@
 // All that has happened at one path, and the rule for what may be set aside. Records of the history
 // are numbered from 0, and stand for times here.
-import ./entries { Contents, Entry, Identity, is_dated_before }
+import ./entries { Access, Contents, Entry, Identity, is_dated_before }
 
 // How some contents came to be at the path.
 pub type Arrival =
@@ -410,6 +410,12 @@ pub fn Timeline.set_flooded(edit self, is_flooded: Bool) {
   require @current() is not none
 
   @stays[@stays.size - 1].is_flooded = is_flooded
+}
+
+pub fn Timeline.set_access(edit self, take access: Access) {
+  require @current() is not none
+
+  @stays[@stays.size - 1].entry.access = access
 }
 
 // Marks the path as restored on purpose.

@@ -1,0 +1,43 @@
+// Makes copies in the program's own folder, where they stay until they're whole and checked.
+import io
+import sha256
+import ./entries { Contents }
+import ./survey { home }
+
+pub const folder = "{home}/drafts"
+
+fn path_of(number: Int) -> Text { "{folder}/draft-{number}" }
+
+// `path` is the name that it has until it's moved into place.
+pub data Draft { path: Text, file: io.File }
+
+// Copies `source`, unless it turns out not to have these contents. The copy isn't synced.
+pub fn write(drive: io.Folder, number: Int, source: io.File, contents: Contents) -> Draft? {
+  :file(digest, size) = contents else panic("only files are copied")
+  if source.size() != size { return none }
+
+  path = path_of(number)
+  file = drive.create_new(path, none, mode: 0o600)
+  var hash = sha256.Sha256.new()
+  source.read_with(chunk => {
+    hash.add(chunk)
+    file.add(chunk)
+  }) catch e {
+    discard(drive, number)  // On a full disk, the members need the space.
+    if e.reason is :busy and source.size() != size { return none }
+    fail e
+  }
+
+  if hash.digest() == digest { return Draft { path, file } }
+  discard(drive, number)
+  none
+}
+
+fn discard(drive: io.Folder, number: Int) { drive.remove(path_of(number), durable: false) }
+
+// Deletes the drafts that were never moved into place.
+pub fn clear(drive: io.Folder) {
+  for name in drive.list_names(folder) catch io.Error { reason: :missing, .. } { [] } {
+    if name.strip_prefix("draft-")?.to_int() is some(number) { discard(drive, number) }
+  }
+}
