@@ -17,11 +17,12 @@ import ./shelves
 import ./spares
 import ./watching { Watcher }
 
-// Apart from the first three, none of these calls deletes a file, or changes what one holds.
+// Apart from the first four, none of these calls deletes a file, or changes what one holds.
 claim never uses files except [
   drafts.write,
   drafts.discard,
   spares.publish,
+  spares.delete,
   files.read,
   io.Folder.open_to_edit,
   io.Folder.lock,

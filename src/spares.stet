@@ -26,7 +26,7 @@ pub fn open(drive: io.Folder, contents: Contents) -> io.File? {
 }
 
 pub fn is_intact(drive: io.Folder, contents: Contents) -> Bool {
-  open(drive, contents) is some(spare) and survey.read_entry(spare).contents == contents
+  survey.holds(drive, path_of(digest_of(contents)), contents)
 }
 
 // Lists the spares that are there, without reading them.
@@ -46,9 +46,11 @@ fn stored(drive: io.Folder) -> Set<Digest> {
   digests
 }
 
-// Stores what's missing after a scan.
+// Deletes what has expired, to make room, and stores what's missing. The scan's findings have to
+// be saved first, since they may open a loss.
 pub fn update(drive: io.Folder, past: History, protection: Protection, edit outcome: Outcome) {
   var present = stored(drive), missing = List<Text>()
+  delete_expired(drive, past, protection, present, edit outcome)
   for path, timeline in past.timelines {
     contents = timeline.current()?.entry.contents else continue
     if protection.covers(contents) and not present.has(digest_of(contents)) { missing.push(path) }
@@ -56,6 +58,61 @@ pub fn update(drive: io.Folder, past: History, protection: Protection, edit outc
 
   store(drive, past, missing, edit present, edit outcome)
 }
+
+// Lists the contents that have a spare and no more use for it.
+fn expired(
+  past: History,
+  protection: Protection,
+  present: Set<Digest>,
+  now: Moment,
+) -> Set<Digest> {
+  var unwanted = Set<Digest>(), wanted = Set<Digest>()
+  for _, timeline in past.timelines {
+    for stay in timeline.stays {
+      :file(digest, _) = stay.entry.contents else continue
+      is_held = stay.end.map(end => now - past.dates[end.record] < protection.hold) else true
+      if is_held and protection.covers(stay.entry.contents) {
+        wanted.add(digest)
+      } else if present.has(digest) {
+        unwanted.add(digest)
+      }
+    }
+
+    for position in timeline.lost_versions() {
+      wanted.add(digest_of(timeline.stays[position].entry.contents))
+    }
+  }
+
+  unwanted.difference(wanted)
+}
+
+fn delete_expired(
+  drive: io.Folder,
+  past: History,
+  protection: Protection,
+  present: Set<Digest>,
+  edit outcome: Outcome,
+) {
+  var digests = expired(past, protection, present, Clock.now())
+  if digests.is_empty() { return }
+
+  // A file that's now too large may have been overwritten since a scan last read it.
+  for path, timeline in past.timelines {
+    contents = timeline.current()?.entry.contents else continue
+    if contents is :file(digest, _)
+        and digests.has(digest)
+        and not (survey.holds(drive, path, contents) catch _ { false }) {
+      _ = digests.swap_remove(digest)
+    }
+  }
+
+  for digest in digests {
+    delete(drive, digest) catch e { outcome.problems.push("couldn't delete a spare: {e}") }
+  }
+}
+
+// If a power cut brings it back, the next scan deletes it again.
+fn delete(drive: io.Folder, digest: Digest) { drive.remove(path_of(digest), durable: false) }
 
 // Stores spares of these files, in place of any damaged ones. Returns how many of them have one.
 pub fn ensure(drive: io.Folder, past: History, paths: [Text], edit outcome: Outcome) -> Int {
@@ -102,7 +159,11 @@ fn store(
       if draft is some(name) { drafted[digest] = name }
     }
 
-    publish(drive, drafted)
+    publish(drive, drafted) catch e {
+      drafts.clear(drive)
+      fail e
+    }
+
     present.extend(drafted.keys())
   }
 }

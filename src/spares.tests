@@ -1,6 +1,6 @@
 // These tests run the real main on a protected drive.
 import sim
-import server/scenarios { CommandResult, main_host, read_file, run_command }
+import server/scenarios { CommandResult, main_host, read_file, run_command, wait }
 import ./club { in_spares, output, save, scan_after, spare_of, with_identities }
 
 fn with_protected(files: Str, options: Str, scene: fn()) {
@@ -105,5 +105,78 @@ test "whatever fails, a spare is whole or missing, and running it again stores t
     if exit_code != 0 { _ = output(command) }
     main_host().power_loss()
     expect in_spares() == if command == "scan club" { "one six ten two" } else { "one two" }
+  })
+}
+
+test "a spare is deleted once no file has had its contents for the hold" with scenarios {
+  with_protected("a=one b=one c=two", "", () => {
+    wait(24h * 100)
+    save("a=six")
+    club.delete("c")
+    _ = scan_after(0)
+    wait(24h * 30 - 1m)
+    _ = scan_after(0)
+    expect in_spares() == "one six two"
+
+    wait(1m)
+    _ = output(each("scan club --dry-run", "protect club", "list club"))
+    expect in_spares() == "one six two"
+    expect scan_after(0) == "No files have changed.\n" and in_spares() == "one six"
+  })
+}
+
+test "running protect again sets both options anew" with scenarios {
+  with_protected("a=one b=three", "--max-size 3 --hold 0s", () => {
+    _ = output("protect club")
+    save("a=six")
+    _ = scan_after(1)
+    expect in_spares() == "one six three"
+
+    expect output("protect club --max-size 3") == "Files: 1 protected, 1 too large.\n"
+    expect in_spares() == "one six three"
+    _ = scan_after(0)
+    expect in_spares() == "one six"
+  })
+}
+
+test "an open loss keeps its spare, whatever the options" with scenarios {
+  with_protected("rules=one", "", () => {
+    save("rules=two")
+    _ = scan_after(0)
+    _ = output("protect club --hold 0s --max-size 0")
+    save("rules=one")
+    _ = scan_after(1000)
+    expect in_spares() == "two"
+
+    _ = output("dismiss club rules")
+    _ = scan_after(0)
+    expect in_spares() == ""
+  })
+}
+
+test "so does a file that's now too large, if it may have been overwritten unseen" with scenarios {
+  with_protected("rules=one", "", () => {
+    save("rules=two")
+    _ = scan_after(0)
+    _ = output("protect club --max-size 0")
+    save("rules=one")
+    main_host().edit_disk(disk => disk.denied.push("club/rules"))
+    expect run_command("scan club").exit_code == 1
+    main_host().edit_disk(disk => disk.denied.clear())
+    expect scan_after(0).starts_with("overwritten: rules") and in_spares() == "two"
+  })
+}
+
+test "no other file in the program's folder is deleted" with scenarios {
+  with_protected("a=one", "--max-size 0 --hold 0s", () => {
+    others = [
+      ".cameback/spares/notes",
+      spare_of("unknown"),
+      ".cameback/drafts/draft-a",
+      ".cameback/drafts/1",
+    ]
+    for path in others { club.write("{path}=mine") }
+    _ = scan_after(1)
+    for path in others { expect read_file("club/{path}") == "mine" }
   })
 }

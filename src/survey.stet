@@ -6,7 +6,7 @@ import sha256
 import system
 import unix { FileInfo, Metadata }
 import ./access
-import ./entries { Entry, Identity, Stamp, time_step }
+import ./entries { Contents, Entry, Identity, Stamp, time_step }
 import ./history { History, Listing }
 
 // The program's own folder, at the top of the drive.
@@ -198,6 +198,10 @@ pub fn open_if_file(drive: io.Folder, path: Str) -> io.File? {
   } {
     none
   }
+}
+
+pub fn holds(drive: io.Folder, path: Str, contents: Contents) -> Bool {
+  open_if_file(drive, path) is some(file) and read_entry(file).contents == contents
 }
 
 // Returns none if no file that this user may read is at `path`.
