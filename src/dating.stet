@@ -12,12 +12,13 @@ pub type Batch = Map<Text, Size>
 
 data Score { matched: Int = 0, missing: Int = 0 }
 
-// Whether the drive had this file at `record`, and has lost it since. A copy that was set aside
-// doesn't count, since an earlier flood from the same laptop would look just like this one.
+// Whether the drive had this file at `record`, and has lost it since. A copy that was set aside or
+// displaced doesn't count, since an earlier flood from the same laptop would look just like this
+// one.
 spec fn was_there(stay: Stay, record: Int) -> Bool {
   stay.entry.contents is :file(_, _)
     and stay.end is some(end)
-    and end.cause != :set_aside
+    and end.cause is not :set_aside | :displaced
     and stay.record <= record < end.record
 }
 
@@ -202,7 +203,7 @@ fn add_steps(edit steps: [Score], stay: Stay, score: Score) {
   }
 
   end = stay.end else panic("every stay but the current one has ended")
-  if end.cause == :set_aside or not stay.entry.is_file() { return }
+  if stay.was_rejected() or not stay.entry.is_file() { return }
 
   steps[stay.record].add(score, 1)
   steps[end.record].add(score, -1)

@@ -14,6 +14,7 @@ pub type Event =
   | loss_closed(Contents)  // They were dismissed or recovered.
   | protected(Protection)  // Its path is the top of the drive.
   | access_seen(Access)    // `protect` found the file with these permissions.
+  | recovered(Entry)
 
 // Which files have spares, and for how long after their contents have left the drive.
 pub data Protection { max_size: Int, hold: Duration }
@@ -207,7 +208,10 @@ pub fn History.changes_in(self, listing: Listing) -> List<Change> {
       listing.entries.has(change.path) and not _rest.has(change.path)
     }
 
-    if @current(path) is some(stay) and is_unchanged(stay.entry, entry) { continue }
+    if @current(path) is some(stay) and stay.seen is not none and is_unchanged(stay.entry, entry) {
+      continue
+    }
+
     changes.push(Change { path, event: :found(entry) })
   }
 
@@ -380,6 +384,7 @@ fn apply(edit timeline: Timeline, event: Event, occasion: Occasion, kept: Set<Id
     :spared => timeline.set_flooded(false)
     :marked => timeline.mark()
     :kept(_) | :protected(_) => {}
+    :recovered(entry) => timeline.recover(number, entry)
     :access_seen(access) => timeline.set_access(access)
     :loss_closed(contents) => timeline.close_loss(contents)
   }

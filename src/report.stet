@@ -52,22 +52,32 @@ fn Tally.text(self) -> Text {
 fn tallies<Group: Key + Copy>(past: History, groups: [Group]) -> Map<Group, Tally> {
   var by_group = Map.of(groups, group => (group, Tally {}))
   for _, timeline in past.timelines {
-    for at, stay in timeline.stays {
+    var has_file = false  // as far as the scans have seen
+    for stay in timeline.stays {
       if not stay.entry.is_file() { continue }
 
-      is_edit = at > 0 and timeline.stays[at - 1].ended_by(:replaced)
-      edit tally = by_group[groups[stay.record]]
-      match stay.arrival {
-        :new | :edited | :backdated => if is_edit { tally.edited += 1 } else { tally.added += 1 }
-        :moved_back | :revived(_) | :rolled_back => tally.came_back += 1
+      if stay.seen is some(record) {
+        edit tally = by_group[groups[record]]
+        match stay.arrival {
+          :new | :edited | :backdated | :recovered => if has_file {
+            tally.edited += 1
+          } else {
+            tally.added += 1
+          }
+          :moved_back | :revived(_) | :rolled_back => tally.came_back += 1
+        }
+
+        has_file = true
       }
 
       end = stay.end else continue
       match end.cause {
-        :removed => by_group[groups[end.record]].removed += 1
+        :removed => if has_file { by_group[groups[end.record]].removed += 1 }
         :set_aside => by_group[groups[end.record]].set_aside += 1
-        :replaced => {}
+        :replaced | :displaced => continue
       }
+
+      has_file = false
     }
   }
 
@@ -168,7 +178,7 @@ fn file_lines(past: History, floods: [Flood], gap: Duration, local: Zone) -> Lis
       :revived(_) => if not stay.is_flooded {
         lines.push("kept: {name} (came back, but not in a flood)\n")
       }
-      :backdated | :rolled_back => {}
+      :backdated | :rolled_back | :recovered => {}
     }
 
     if timeline.overwritten_version() is not none { lines.push(overwrite_line(past, path, local)) }

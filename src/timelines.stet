@@ -10,8 +10,10 @@ pub type Arrival =
   | moved_back              // They were here before, and were moved here again and not copied.
   | revived(removal: Size)  // A copy of what was removed. `removal` is the stay that ended so.
   | rolled_back             // An older version overwrote a file that was never removed.
+  | recovered               // `recover` made this very file.
 
-pub type Cause = replaced | removed | set_aside
+// `displaced` is for a stale copy whose place a recovered file took.
+pub type Cause = replaced | removed | set_aside | displaced
 
 pub data End { record: Size, cause: Cause, moved_to: Text? = none }
 
@@ -20,13 +22,17 @@ pub data Stay {
   entry: Entry,
   arrival: Arrival,
   arrived: Moment,
-  record: Size,  // the first record that has it
+  record: Size,        // the first record that has it
+  seen: Size? = none,  // that of the first scan that saw it, which is later for a recovered file
   end: End? = none,
   is_flooded: Bool = false,    // whether it was judged to be part of a flood
   twins: List<Identity> = [],  // earlier files of this stay, which exact copies replaced
 }
 
 pub fn Stay.ended_by(self, cause: Cause) -> Bool { @end is some(end) and end.cause == cause }
+
+// Whether it was a stale copy that this program took off the drive.
+pub fn Stay.was_rejected(self) -> Bool { @ended_by(:set_aside) or @ended_by(:displaced) }
 
 // Whether it may have come from a stale copy.
 pub fn Stay.is_stale(self) -> Bool { @arrival is :revived(_) | :rolled_back }
@@ -49,7 +55,7 @@ pub spec fn was_discarded(stays: [Stay], contents: Contents, removal: Int) -> Bo
 }
 
 // The path had `contents` and was then removed, and has only had them since in copies that were set
-// aside.
+// aside or displaced.
 pub spec fn is_still_discarded(stays: [Stay], contents: Contents) -> Bool {
   any latest in 0..stays.size {
     accepts(stays[latest], contents)
@@ -59,7 +65,9 @@ pub spec fn is_still_discarded(stays: [Stay], contents: Contents) -> Bool {
 }
 
 spec fn accepts(stay: Stay, contents: Contents) -> Bool {
-  stay.entry.contents == contents and stay.end?.cause != :set_aside
+  stay.entry.contents == contents
+    and stay.end?.cause != :set_aside
+    and stay.end?.cause != :displaced
 }
 
 // This very file was at the path before, and holds what it did when it was last seen there.
@@ -201,13 +209,13 @@ pub fn Timeline.is_due(self) -> Bool {
 }
 
 // Returns the stay at whose end these contents were discarded, unless they've been accepted here
-// since. A copy that was set aside was never accepted.
+// since. A copy that was rejected was never accepted.
 fn find_removal(stays: [Stay], contents: Contents) -> Size? {
   claim if result is some(removal) { was_discarded(stays, contents, removal) }
   claim (result is not none) == is_still_discarded(stays, contents)
 
   latest = try stays.find_last_where(stay => {
-    stay.entry.contents == contents and not stay.ended_by(:set_aside)
+    stay.entry.contents == contents and not stay.was_rejected()
   })
 
   for at in latest..stays.size {
@@ -275,7 +283,7 @@ fn judge(stays: [Stay], entry: Entry, was_moved: Bool) -> Arrival {
 
 // Returns the last stay as it goes on, once a scan has found its contents again, maybe in another
 // file.
-fn continued(stays: [Stay], entry: Entry) -> Stay {
+fn continued(stays: [Stay], record: Size, entry: Entry) -> Stay {
   var stay = stays[stays.size - 1]
   if entry.identity is not none and not stay.entry.is_same_object(entry) {
     if stay.is_stale() and has_returned(stays, entry) { stay.arrival = :moved_back }
@@ -283,6 +291,7 @@ fn continued(stays: [Stay], entry: Entry) -> Stay {
   }
 
   stay.entry = entry
+  stay.seen = stay.seen else record
   stay
 }
 
@@ -309,7 +318,7 @@ pub fn Timeline.overwritten_version(self) -> Moment? {
   now = try @current()
   earlier = @stays[..@stays.size - 1]
   previous = try earlier.last()
-  if not previous.ended_by(:replaced) { return none }
+  if now.arrival == :recovered or not previous.ended_by(:replaced) { return none }
 
   // What was taken for moved back just because its contents left another path may still be a copy.
   is_old_copy = now.is_stale()
@@ -370,7 +379,7 @@ pub fn Timeline.observe(edit self, record: Size, entry: Entry, was_moved: Bool) 
 
   if @current() is some(stay) {
     if stay.entry.contents == entry.contents {
-      @stays[@stays.size - 1] = continued(@stays, entry)
+      @stays[@stays.size - 1] = continued(@stays, record, entry)
       return
     }
 
@@ -379,11 +388,31 @@ pub fn Timeline.observe(edit self, record: Size, entry: Entry, was_moved: Bool) 
   }
 
   arrival = judge(@stays, entry, was_moved)
-  @stays.push(Stay { entry, arrival, arrived: entry.touched, record })
+  @stays.push(Stay { entry, arrival, arrived: entry.touched, record, seen: record })
   @close_loss(entry.contents)
   if not @is_marked and @overwritten_version() is not none {
     @losses.push(Loss { version: @stays.size - 2 })
   }
+}
+
+// Notes that a recovered file is at the path. Whatever was there doesn't count as removed.
+pub fn Timeline.recover(edit self, record: Size, entry: Entry) {
+  proved require @is_up_to(record)
+
+  if @current() is some(stay) {
+    cause: Cause = if not stay.entry.is_file() {
+      :removed
+    } else if stay.is_stale() {
+      :displaced
+    } else {
+      :replaced
+    }
+
+    @close(End { record, cause })
+  }
+
+  @stays.push(Stay { entry, arrival: :recovered, arrived: entry.touched, record })
+  @close_loss(entry.contents)
 }
 
 // Closes the loss of these contents, if one is open.

@@ -3,7 +3,7 @@ import ./entries { Identity, Stamp }
 import ./samples { file, folder }
 
 // Each word is a scan's finding: "-" for a removal, "!" for setting aside, "/" for a folder, and
-// otherwise a file's text.
+// otherwise a file's text. "+a" says that a was recovered.
 fn after(story: Str) -> Timeline {
   var timeline = Timeline()
   for record, word in story.words().list() {
@@ -11,6 +11,7 @@ fn after(story: Str) -> Timeline {
       "-" => timeline.close(End { record, cause: :removed })
       "!" => timeline.close(End { record, cause: :set_aside })
       "/" => timeline.observe(record, folder(), false)
+      _ if word.starts_with("+") => timeline.recover(record, file(word[1..]))
       else => timeline.observe(record, file(word), false)
     }
   }
@@ -119,4 +120,18 @@ test "an earlier build's record only has a file's time if it has a stamp" {
   stamp = Stamp { size: 1, inode: 1, modified: time, changed: time }
   expect arrival_of(dated("b", 0), file("a")) == :edited
   expect arrival_of(dated("b", 0), Entry { ..file("a"), stamp }) == :backdated
+}
+
+test "a recovered file is neither stale nor an overwrite, when a scan finds it or before" {
+  story = each("a - +a", "a b +a", "a b a +b", "a - a +a", "a - b a ! +b")
+  timeline = after(each(story, "{story} {story.cut_last('+').1 else ""}"))
+  expect timeline.current()?.arrival == :recovered and timeline.overwritten_version() is none
+  expect timeline.lost_versions().is_empty()
+}
+
+test "the next stale copy gets the verdict that the displaced one did" {
+  story = each("a b a", "a - b a", "b a - b a")
+  again = after("{story} +b a")
+  expect again.current()?.arrival == arrival_after(story)
+  expect again.lost_versions() == [again.stays.size - 2]
 }
