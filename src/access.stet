@@ -1,4 +1,5 @@
 // Opens a folder or a file to the same members as another was.
+import file_details { Opened }
 import file_details
 import io
 import unix { FileControl, FileInfo, Metadata }
@@ -28,8 +29,8 @@ pub fn copy_to(from: io.Folder, to: io.Folder) {
   to.sync()
 }
 
-fn chown_if_allowed(folder: io.Folder, user: Int?, group: Int?) {
-  file_details.set_metadata(folder, user: user, group: group) catch e {
+fn chown_if_allowed(opened: any Opened, user: Int?, group: Int?) {
+  file_details.set_metadata(opened, user: user, group: group) catch e {
     if e.reason is not :denied | :unsupported | :invalid { fail e }
   }
 }
@@ -71,4 +72,35 @@ fn acl_of(file: io.File) -> List<u8> {
     :failed(:missing | :unsupported) => []
     :failed(reason) => fail file.error(reason)
   }
+}
+
+// Gives a file this mode, group and ACL, and the owner if this user may.
+pub fn give(file: io.File, wanted: Access) {
+  chown_if_allowed(file, Int(wanted.user), none)
+  chown_if_allowed(file, none, Int(wanted.group))
+
+  // An empty one takes away what the file has inherited.
+  if acl_of(file) != wanted.acl
+      and FileControl.set_attribute(file.handle, file_acl, wanted.acl) is :failed(reason) {
+    fail file.error(reason)
+  }
+
+  made = file_details.metadata_of(file)
+  mode = safe_mode(wanted.mode, made.user == wanted.user, made.group == wanted.group)
+  if made.mode != mode { file_details.set_metadata(file, mode: mode) }
+}
+
+// Rights that were meant for one owner or group mustn't pass to another.
+fn safe_mode(wanted: u16, has_owner: Bool, has_group: Bool) -> u16 {
+  var mode = wanted
+  if not has_owner { mode &= ~0o4000 }
+  if not has_group { mode &= ~0o2070 | ((mode & 0o007) << 3) }
+  mode
+}
+
+test safe_mode {
+  0o6764, true, true   => 0o6764
+  0o6764, false, true  => 0o2764
+  0o6764, true, false  => 0o4744
+  0o0604, false, false => 0o0604
 }

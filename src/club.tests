@@ -88,7 +88,7 @@ CreationTimes is FileInfo {
   forward take_cause, forget_causes, are_new_files_private
 }
 
-fn main_with_identities() -> u8 {
+pub fn main_with_identities() -> u8 {
   with FileInfo = CreationTimes {} { main.main() }
 }
 
@@ -102,7 +102,15 @@ pub fn with_identities(files: Str, scene: fn()) {
   })
 }
 
-// The same, and then again on a disk that keeps no times of creation.
+// The same, after `protect` with these options.
+pub fn with_protected(files: Str, options: Str, scene: fn()) {
+  with_identities(files, () => {
+    _ = output("protect club {options}")
+    scene()
+  })
+}
+
+// As `with_identities`, and then again on a disk that keeps no times of creation.
 pub fn on_either_disk(files: Str, scene: fn()) {
   if each(true, false) { return with_identities(files, scene) }
   scenarios.run(main.main, autostart: false, () => {

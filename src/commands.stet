@@ -5,6 +5,7 @@ import ./floods { Policy }
 import ./history { Change, FileVersion, Listing, Protection, Record, is_within }
 import ./losses
 import ./marks
+import ./recovery
 import ./report { Outcome, shown }
 import ./shelves
 import ./spares
@@ -40,6 +41,7 @@ pub fn scan(top: Path, policy: Policy, edit outcome: Outcome) {
 
   began = Clock.now()
   var store = Archive.open(io.Folder.open_to_edit(top))
+  recovery.finish(edit store)
   first = store.past.dates.size
   sweep.recover(edit store, edit outcome)
   found = examine(edit store, policy, edit outcome)
@@ -57,6 +59,7 @@ pub fn scan(top: Path, policy: Policy, edit outcome: Outcome) {
 
 pub fn protect(top: Path, protection: Protection, edit outcome: Outcome) {
   var store = Archive.open(io.Folder.open_to_edit(top))
+  recovery.finish(edit store)
   store.commit([Change { path: "", event: :protected(protection) }])
 
   listing = look(store, edit outcome)
@@ -86,6 +89,7 @@ pub fn preview(top: Path, policy: Policy, edit outcome: Outcome) {
   claim never uses files except [files.read, io.Folder.open_to_edit, io.Folder.lock, io.Folder.sync]
 
   var store = Archive.open(io.Folder.open_to_edit(top))
+  recovery.preview_finish(edit store)
   sweep.preview_recovery(edit store, edit outcome)
   first = store.past.dates.size
   _ = examine(edit store, policy, edit outcome)
@@ -151,6 +155,7 @@ fn look(store: Archive, edit outcome: Outcome) -> Listing {
 // Marks nothing unless every path is understood.
 pub fn keep(top: Path, typed_paths: [Text], edit outcome: Outcome) {
   var store = Archive.open(io.Folder.open_to_edit(top))
+  recovery.finish(edit store)
   sweep.recover(edit store, edit outcome)
 
   real_top = io.real_path(top)
@@ -194,8 +199,22 @@ fn versions_meant(
   if is_understood { versions.keys() } else { none }
 }
 
+pub fn recover(top: Path, typed_paths: [Text], edit outcome: Outcome) {
+  var store = Archive.open(io.Folder.open_to_edit(top))
+
+  // This comes first, so that the paths mean what they did to a run that was interrupted.
+  lost = losses.open_losses(store.past)
+  versions = versions_meant(top, typed_paths, edit outcome, path => {
+    losses.recoverable(store.past, lost, path)
+  }) else return
+
+  sweep.recover(edit store, edit outcome)
+  recovery.recover(edit store, versions, edit outcome)
+}
+
 pub fn dismiss(top: Path, typed_paths: [Text], edit outcome: Outcome) {
   var store = Archive.open(io.Folder.open_to_edit(top))
+  recovery.finish(edit store)
   lost = losses.open_losses(store.past)
   versions = versions_meant(top, typed_paths, edit outcome, path => losses.at_or_below(lost, path))
     else return

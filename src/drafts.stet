@@ -1,4 +1,5 @@
 // Makes copies in the program's own folder, where they stay until they're whole and checked.
+import file_details
 import io
 import sha256
 import ./entries { Contents }
@@ -33,9 +34,23 @@ pub fn write(drive: io.Folder, number: Int, source: io.File, contents: Contents)
   none
 }
 
+// Fails with `exists` if `to` is taken. The move isn't synced.
+pub fn place(drive: io.Folder, draft: Str, to: Str) { drive.rename_new(draft, to, durable: false) }
+
+// Whether a draft has been moved to `to`. After a power cut it may have both names.
+pub fn is_placed(drive: io.Folder, draft: Str, to: Str) -> Bool {
+  left = file_details.metadata_in(drive, draft) else return true
+  there = file_details.metadata_in(drive, to) catch io.Error { reason: :link | :denied, .. } {
+    none
+  }
+
+  there?.is_same_file(left) == true
+}
+
 fn discard(drive: io.Folder, number: Int) { drive.remove(path_of(number), durable: false) }
 
-// Deletes the drafts that were never moved into place.
+// Deletes the drafts that were never moved into place. No recovery may be under way, or its draft
+// would seem to have been.
 pub fn clear(drive: io.Folder) {
   for name in drive.list_names(folder) catch io.Error { reason: :missing, .. } { [] } {
     if name.strip_prefix("draft-")?.to_int() is some(number) { discard(drive, number) }

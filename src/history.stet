@@ -14,7 +14,12 @@ pub type Event =
   | loss_closed(Contents)  // They were dismissed or recovered.
   | protected(Protection)  // Its path is the top of the drive.
   | access_seen(Access)    // `protect` found the file with these permissions.
-  | recovered(Entry)
+  | recovering(Recovery)   // A draft is about to be moved to this path.
+  | recovered(Entry)       // It got there.
+  | abandoned              // It didn't.
+
+// A copy of `version` waits in the file `draft`, which `entry` describes.
+pub data Recovery { version: FileVersion, draft: Text, entry: Entry }
 
 // Which files have spares, and for how long after their contents have left the drive.
 pub data Protection { max_size: Int, hold: Duration }
@@ -62,6 +67,7 @@ pub type History {
   pub readonly floods: Map<Moment, Flood> = Map(),  // by when they began
   pub readonly kept: Set<Identity> = Set(),         // the files that have been marked
   pub readonly protection: Protection? = none,
+  pub readonly recoveries: Map<Text, Recovery> = Map(),  // those under way, by where they go
   flood_ends: Map<Text, Moment> = Map(),  // of the latest flood that took in each path
   last_scanned: Moment? = none,  // the date of the latest record that a scan's findings made
 }
@@ -269,8 +275,13 @@ pub fn History.add(edit self, record: Record) {
   @add_changes(record.date, record.changes)
   @add_floods(record.floods)
   for change in record.changes {
-    if change.event is :kept(identity) { @kept.add(identity) }
-    if change.event is :protected(protection) { @protection = protection }
+    match change.event {
+      :kept(identity) => @kept.add(identity)
+      :protected(protection) => @protection = protection
+      :recovering(recovery) => @recoveries[change.path] = recovery
+      :recovered(_) | :abandoned => _ = @recoveries.swap_remove(change.path)
+      else => {}
+    }
   }
 }
 
@@ -383,7 +394,7 @@ fn apply(edit timeline: Timeline, event: Event, occasion: Occasion, kept: Set<Id
     :set_aside => timeline.close(End { record: number, cause: :set_aside })
     :spared => timeline.set_flooded(false)
     :marked => timeline.mark()
-    :kept(_) | :protected(_) => {}
+    :kept(_) | :protected(_) | :recovering(_) | :abandoned => {}
     :recovered(entry) => timeline.recover(number, entry)
     :access_seen(access) => timeline.set_access(access)
     :loss_closed(contents) => timeline.close_loss(contents)

@@ -26,6 +26,15 @@ pub fn at_or_below(lost: [FileVersion], path: Str) -> List<FileVersion> {
   found
 }
 
+// The same, but a file with no open loss stands for its previous version.
+pub fn recoverable(past: History, lost: [FileVersion], path: Str) -> List<FileVersion> {
+  found = at_or_below(lost, path)
+  if not found.is_empty() { return found }
+
+  position = past.timelines.get(path)?.previous_version() else return []
+  [FileVersion { path, position }]
+}
+
 pub fn closing(past: History, version: FileVersion) -> Change {
   Change { path: version.path, event: :loss_closed(past.stay_of(version).entry.contents) }
 }

@@ -27,6 +27,7 @@ claim never uses files except [
   io.Folder.open_to_edit,
   io.Folder.lock,
   io.Folder.sync,
+  io.Folder.sync_all,
   io.Folder.make_folders,
   io.Folder.save_new,
   io.Folder.rename_new,
@@ -37,7 +38,11 @@ claim never uses files except [
 ]
 
 // So the claims of `move_out` cover every file that leaves its place.
-claim never uses io.Folder.rename_new except [shelves.Mover.move_out, shelves.Mover.move_back]
+claim never uses io.Folder.rename_new except [
+  shelves.Mover.move_out,
+  shelves.Mover.move_back,
+  drafts.place,
+]
 
 // Sets aside the discarded files that a stale copy brings back to a shared drive.
 type Command =
@@ -46,6 +51,7 @@ type Command =
   | watch(drive: cli.File, Watch)           // keep running, and scan after each change
   | keep(drive: cli.File, paths: Paths)     // mark files as restored on purpose, and put them back
   | protect(drive: cli.File, Protect)       // keep spare copies, to recover overwritten files from
+  | recover(drive: cli.File, paths: Paths)  // bring back overwritten versions
   | dismiss(drive: cli.File, paths: Paths)  // give up overwritten versions
   | list(drive: cli.File)                   // list what's set aside, marked or lost
   | history(drive: cli.File)                // list the changes, day by day
@@ -126,6 +132,8 @@ fn run(command: Command) -> u8 {
       protection = Protection { max_size: options.max_size, hold: options.hold }
       perform((edit outcome) => commands.protect(drive.path(), protection, edit outcome))
     }
+    :recover(drive, paths) =>
+      perform((edit outcome) => commands.recover(drive.path(), paths, edit outcome))
     :dismiss(drive, paths) =>
       perform((edit outcome) => commands.dismiss(drive.path(), paths, edit outcome))
     :list(drive) => perform((edit outcome) => commands.list(drive.path(), edit outcome))

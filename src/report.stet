@@ -210,6 +210,10 @@ pub fn loss_line(past: History, lost: FileVersion, has_spare: Bool, local: Zone)
   "lost: {shown(lost.path)} (the version of {day(local, past.stay_of(lost).arrived)}{remark})\n"
 }
 
+pub fn recovery_line(path: Str, to: Str) -> Text {
+  "recovered: {shown(path)}{if to == path { "" } else { " (as {shown(to)})" }}\n"
+}
+
 // Names a file that's due, and says when it had been discarded.
 pub fn due_line(label: Str, past: History, path: Str, local: Zone) -> Text {
   some(:revived(removal)) = past.current(path)?.arrival else panic("only a revived file is due")

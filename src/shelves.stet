@@ -9,6 +9,7 @@ import ./history { History, parent }
 import ./survey { home }
 
 pub const top = "{home}/set-aside"
+pub const max_name_bytes = 255
 
 // Each record has a shelf, for the files that it was the first to find. So a path that comes back
 // twice has two places, and a run can tell where one that crashed would have put a file.

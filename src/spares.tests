@@ -1,14 +1,7 @@
 // These tests run the real main on a protected drive.
 import sim
 import server/scenarios { CommandResult, main_host, read_file, run_command, wait }
-import ./club { in_spares, output, save, scan_after, spare_of, with_identities }
-
-fn with_protected(files: Str, options: Str, scene: fn()) {
-  with_identities(files, () => {
-    _ = output("protect club {options}")
-    scene()
-  })
-}
+import ./club { in_spares, output, save, scan_after, spare_of, with_identities, with_protected }
 
 test "protect stores each file up to the limit, and equal contents once" with scenarios {
   with_identities("a=one p/b=one c=three d=eleven", () => {

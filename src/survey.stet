@@ -210,7 +210,7 @@ pub fn identity_at(drive: io.Folder, path: Str) -> Identity? {
   identity_of(file, file_details.metadata_of(file))
 }
 
-fn identity_of(file: io.File, metadata: Metadata) -> Identity? {
+pub fn identity_of(file: io.File, metadata: Metadata) -> Identity? {
   match FileInfo.id_of(file.handle) {
     :ok(id) => id.created.map(created => Identity { inode: metadata.inode, created })
     :unsupported => none

@@ -6,7 +6,7 @@ import ./entries { Entry }
 import ./floods { Gap }
 import ./history { Change, History, Record, parent }
 import ./report { Outcome, shown }
-import ./shelves { Mover }
+import ./shelves { Mover, max_name_bytes }
 import ./survey
 
 pub fn due_files(past: History) -> List<Text> {
@@ -132,8 +132,6 @@ fn settle(store: Archive, path: Str, edit outcome: Outcome) -> Bool {
 
   false
 }
-
-const max_name_bytes = 255
 
 // Cuts the file's name short if there's no room for the suffix.
 fn with_suffix(path: Str, suffix: Str) -> Text {

@@ -427,6 +427,23 @@ pub fn Timeline.lost_versions(self) -> List<Size> {
   @losses.filter(loss => loss.is_open).map(loss => loss.version)
 }
 
+// Returns the position of the file that was here before the last edit or deletion that a scan saw.
+pub fn Timeline.previous_version(self) -> Size? {
+  for at, stay in reverse @stays {
+    is_edited = not stay.ended_by(:set_aside) and @stays.get(at + 1)?.seen is not none
+    if stay.entry.is_file() and (stay.ended_by(:removed) or is_edited) { return at }
+  }
+
+  none
+}
+
+// Of two versions, the older has the lower rank.
+pub fn Timeline.rank(self, position: Size) -> Int {
+  contents = @stays[position].entry.contents
+  first = @stays.find_where(stay => stay.entry.contents == contents) else panic("this stay does")
+  if @stays[first].arrival == :backdated { -first } else { first }
+}
+
 // Ends the current stay.
 pub fn Timeline.close(edit self, end: End) {
   require @current() is not none

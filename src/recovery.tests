@@ -1,0 +1,139 @@
+// These tests run the real main's recover.
+import server/scenarios { CommandResult, read_file, run_command, wait }
+import ./club { on_drive, output, refusal, save, scan_after, with_identities, with_protected }
+
+const plans = "plans/a plans/b plans/c"
+const laptop = "{plans} rules"
+
+fn save_and_scan(files: Str) -> Text {
+  save(files)
+  scan_after(1)
+}
+
+test "a named file with no loss gets back what it held before its last edit" with scenarios {
+  scenarios.run(club.main_with_identities, autostart: false, () => {
+    save("rules=v1 plans/yard=yard-1 film=film--v1")
+    expect output("init club") == "Files: 3 added.\n"
+    expect output("protect club --max-size 7") == "Files: 2 protected, 1 too large.\n"
+    expect save_and_scan("rules=v2 plans/yard=yard-2 film=film--v2") == "Files: 3 edited.\n"
+    expect output("recover club rules plans/yard")
+      == "recovered: plans/yard (as plans/recovered-1-yard)\nrecovered: rules (as recovered-1-rules)\n"
+    expect run_command("recover club film rules") == CommandResult {
+      ..refusal("no spare of film"),
+      stdout: "recovered: rules (as recovered-2-rules)\n",
+    }
+
+    expect on_drive()
+      == "film=film--v2 plans/ plans/recovered-1-yard=yard-1 plans/yard=yard-2"
+        + " recovered-1-rules=v1 recovered-2-rules=v1 rules=v2"
+    expect output("scan club") == "Files: 3 added.\n"
+    expect run_command("dismiss club rules")
+      == refusal("rules stands for no lost version. Paths start at the top of the drive")
+    expect output("protect club") == "Files: 6 protected.\n"
+  })
+}
+
+test "deleted files take their paths, and aren't a flood" with scenarios {
+  with_protected(laptop, "", () => {
+    club.remove(plans)
+    _ = scan_after(1)
+    expect output("recover club {plans}")
+      == "recovered: plans/a\nrecovered: plans/b\nrecovered: plans/c\n"
+    expect output("scan club --dry-run") == "Files: 3 added.\n"
+    expect scan_after(each(0, 1)) == "Files: 3 added.\n"
+    expect scan_after(0) == "No files have changed.\n"
+    expect on_drive() == "plans/ {laptop}" and output("list club") == ""
+  })
+}
+
+test "new plans that a flood overwrote take the paths that it left empty" with scenarios {
+  with_protected(laptop, "", () => {
+    club.remove(plans)
+    _ = scan_after(1)
+    _ = save_and_scan("plans/a=A plans/b=B plans/c=C")
+    printed = save_and_scan(plans)
+    expect printed.count("overwritten: ") == 3 and printed.count("set aside: ") == 3
+
+    _ = output("recover club plans")
+    expect on_drive() == "plans/ plans/a=A plans/b=B plans/c=C rules"
+    expect scan_after(0) == "Files: 3 added.\n" and not output("list club").contains("lost")
+  })
+}
+
+test "a loss goes beside a file that has been edited since" with scenarios {
+  with_protected(laptop, "", () => {
+    _ = save_and_scan("rules=edit")
+    _ = save_and_scan("rules")
+    save("rules=rules-and-more", :in_place)
+    expect output("recover club .") == "recovered: rules (as recovered-1-rules)\n"
+    expect on_drive() == "plans/ {plans} recovered-1-rules=edit rules=rules-and-more"
+    expect output("list club") == ""
+  })
+}
+
+test "a version keeps its spare for the hold, and a lost one for good" with scenarios {
+  with_protected(laptop, "--hold 2s", () => {
+    _ = save_and_scan("rules=edit plans/a=A")
+    _ = save_and_scan("rules")
+    wait(3s)
+    _ = scan_after(0)
+    expect run_command("recover club plans/a") == refusal("no spare of plans/a")
+
+    _ = output("protect club --max-size 1")
+    _ = scan_after(0)
+    _ = output("recover club rules")
+    expect on_drive().ends_with("rules=edit") or read_file("club/recovered-1-rules") == "edit"
+  })
+}
+
+test "without a spare, a loss can only be dismissed" with scenarios {
+  with_identities(laptop, () => {
+    _ = save_and_scan("rules=edit")
+    _ = save_and_scan("rules")
+    before = (output("list club"), on_drive())
+    expect before.0.ends_with(", no spare)\n")
+    expect run_command("recover club rules") == refusal("no spare of rules")
+    expect (output("list club"), on_drive()) == before
+    expect output("dismiss club .") == "dismissed: rules\n" and output("list club") == ""
+  })
+}
+
+test "a damaged spare or a missing folder leaves its loss open, and the rest are recovered"
+    with scenarios {
+  with_protected("a p/b z", "", () => {
+    _ = save_and_scan("a=one p/b=two z=six")
+    _ = save_and_scan("a p/b z")
+    club.write("{club.spare_of("one")}={each("ONE", "on", "ones")}")
+    club.remove_folder("p")
+    club.delete("z")
+    if each(true, false) { save("p") }
+    expect run_command("recover club .") == CommandResult {
+      exit_code: 1,
+      stdout: "recovered: z\n",
+      stderr: "cameback: no spare of a\ncameback: couldn't recover p/b: its folder is missing\n",
+    }
+
+    expect output("list club").lines().map(line => line[..7]).join(" ") == "lost: a lost: p"
+  })
+}
+
+test "paths that stand for no version are named, and nothing is recovered" with scenarios {
+  with_protected(laptop, "", () => {
+    _ = save_and_scan("rules=edit plans/a=A")
+    ended = run_command("recover club rules plans plans/b typo .")
+    expect ended.stderr.lines().filter_map(line => line.words().get(1)).join(" ")
+      == "plans plans/b typo ."
+    expect ended.exit_code == 1 and not on_drive().contains("recovered")
+  })
+}
+
+test "the lowest free number is used, and a long name is cut short" with scenarios {
+  name = each("a", "n".repeat(255), "€".repeat(85))
+  with_protected("{name}=1", "", () => {
+    _ = save_and_scan("{name}=2")
+    names = [1, 2, 3].map(number => copy "recovered-{number}-{name}".first_bytes(255))
+    save("{names[0]}/x {names[2]}=mine")
+    expect output("recover club {name}") == "recovered: {name} (as {names[1]})\n"
+    expect read_file("club/{names[1]}") == "1" and read_file("club/{names[2]}") == "mine"
+  })
+}
