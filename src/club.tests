@@ -53,8 +53,13 @@ fn listed(top: Path) -> List<Text> {
 pub fn on_drive() -> Text { listed("club").join(" ") }
 
 // Lists the files on every shelf.
-pub fn on_shelves() -> Text {
-  files = listed("club/.cameback/set-aside").filter(name => not name.ends_with("/"))
+pub fn on_shelves() -> Text { on_shelves_in("club/.cameback/set-aside") }
+
+// Lists the files that recovered ones have replaced.
+pub fn replaced() -> Text { on_shelves_in("club/.cameback/replaced") }
+
+fn on_shelves_in(top: Path) -> Text {
+  files = listed(top).filter(name => not name.ends_with("/"))
   files.map(name => copy (name.cut('/').1 else name)).sorted().join(" ")
 }
 
@@ -142,6 +147,14 @@ fn save_file(path: Str, text: Str) {
   file.add(text)
   file_details.set_times(full_path, now, created)
   file.sync()
+}
+
+// Gives a file to a member, who alone may change it.
+pub fn make_private(path: Str) {
+  main_host().run_function(() => {
+    file_details.chown(system.any_path("club/{path}"), 1001, 50) catch e { panic("{e}") }
+    file_details.chmod(system.any_path("club/{path}"), 0o640) catch e { panic("{e}") }
+  })
 }
 
 // Gives a file another time of modification, as a copy that keeps its times does.

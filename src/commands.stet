@@ -41,7 +41,7 @@ pub fn scan(top: Path, policy: Policy, edit outcome: Outcome) {
 
   began = Clock.now()
   var store = Archive.open(io.Folder.open_to_edit(top))
-  recovery.finish(edit store)
+  recovery.finish(edit store, edit outcome)
   first = store.past.dates.size
   sweep.recover(edit store, edit outcome)
   found = examine(edit store, policy, edit outcome)
@@ -59,7 +59,7 @@ pub fn scan(top: Path, policy: Policy, edit outcome: Outcome) {
 
 pub fn protect(top: Path, protection: Protection, edit outcome: Outcome) {
   var store = Archive.open(io.Folder.open_to_edit(top))
-  recovery.finish(edit store)
+  recovery.finish(edit store, edit outcome)
   store.commit([Change { path: "", event: :protected(protection) }])
 
   listing = look(store, edit outcome)
@@ -143,7 +143,13 @@ fn look(store: Archive, edit outcome: Outcome) -> Listing {
     every survey.visit(_, unread) failed _ { result.unseen.has(unread) }
   }
 
-  found = survey.survey(store.drive, store.past)
+  var found = survey.survey(store.drive, store.past)
+
+  // Only a dry run has any of these left. A real scan would have put back what they displaced.
+  for path, under_way in store.past.recoveries {
+    if under_way.displacement is not none { found.listing.unseen.add(path) }
+  }
+
   for problem in found.problems {
     outcome.problems.push("couldn't read {shown(problem.path)}: {problem.reason}")
   }
@@ -155,7 +161,7 @@ fn look(store: Archive, edit outcome: Outcome) -> Listing {
 // Marks nothing unless every path is understood.
 pub fn keep(top: Path, typed_paths: [Text], edit outcome: Outcome) {
   var store = Archive.open(io.Folder.open_to_edit(top))
-  recovery.finish(edit store)
+  recovery.finish(edit store, edit outcome)
   sweep.recover(edit store, edit outcome)
 
   real_top = io.real_path(top)
@@ -214,7 +220,7 @@ pub fn recover(top: Path, typed_paths: [Text], edit outcome: Outcome) {
 
 pub fn dismiss(top: Path, typed_paths: [Text], edit outcome: Outcome) {
   var store = Archive.open(io.Folder.open_to_edit(top))
-  recovery.finish(edit store)
+  recovery.finish(edit store, edit outcome)
   lost = losses.open_losses(store.past)
   versions = versions_meant(top, typed_paths, edit outcome, path => losses.at_or_below(lost, path))
     else return
@@ -229,6 +235,10 @@ pub fn list(top: Path, edit outcome: Outcome) {
     for shelf in shelves.holding(store.drive, store.past, path) {
       lines.push("set aside: {shown(path)} (in {shelf})\n")
     }
+  }
+
+  for (path, shelf) in shelves.replaced_files(store.drive) {
+    lines.push("replaced: {shown(path)} (in {shown(shelf)})\n")
   }
 
   for version in losses.open_losses(store.past) {

@@ -19,7 +19,15 @@ pub type Event =
   | abandoned              // It didn't.
 
 // A copy of `version` waits in the file `draft`, which `entry` describes.
-pub data Recovery { version: FileVersion, draft: Text, entry: Entry }
+pub data Recovery {
+  version: FileVersion,
+  draft: Text,
+  entry: Entry,
+  displacement: Displacement? = none,
+}
+
+// The file that's in the way goes to `shelf` first, if it holds `contents`.
+pub data Displacement { contents: Contents, shelf: Text }
 
 // Which files have spares, and for how long after their contents have left the drive.
 pub data Protection { max_size: Int, hold: Duration }

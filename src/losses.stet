@@ -2,6 +2,7 @@
 import ./archive { Archive }
 import ./history { Change, History, FileVersion, is_within_any }
 import ./report { Outcome, shown }
+import ./entries { Contents }
 
 // Lists the open losses, in order of path.
 pub fn open_losses(past: History) -> List<FileVersion> {
@@ -33,6 +34,22 @@ pub fn recoverable(past: History, lost: [FileVersion], path: Str) -> List<FileVe
 
   position = past.timelines.get(path)?.previous_version() else return []
   [FileVersion { path, position }]
+}
+
+// Returns the contents of a file whose place this version may take.
+pub fn displaceable(past: History, version: FileVersion) -> Contents? {
+  timeline = past.timelines[version.path]
+  if timeline.is_marked or not timeline.lost_versions().has(version.position) { return none }
+
+  contents = try timeline.last_overwriter()
+  if timeline.current() is some(stay) {
+    // If a scan has seen something else since, they've overwritten that too, and the next scan has
+    // to find them there to say so.
+    if stay.entry.contents != contents { return none }
+    if stay.entry.identity is some(identity) and past.kept.has(identity) { return none }
+  }
+
+  contents
 }
 
 pub fn closing(past: History, version: FileVersion) -> Change {

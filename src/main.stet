@@ -37,10 +37,11 @@ claim never uses files except [
   unix.FileControl.set_attribute,
 ]
 
-// So the claims of `move_out` cover every file that leaves its place.
+// So the claims of `move_out` and `displace` cover every file that leaves its place.
 claim never uses io.Folder.rename_new except [
   shelves.Mover.move_out,
   shelves.Mover.move_back,
+  shelves.Mover.displace,
   drafts.place,
 ]
 
@@ -53,7 +54,7 @@ type Command =
   | protect(drive: cli.File, Protect)       // keep spare copies, to recover overwritten files from
   | recover(drive: cli.File, paths: Paths)  // bring back overwritten versions
   | dismiss(drive: cli.File, paths: Paths)  // give up overwritten versions
-  | list(drive: cli.File)                   // list what's set aside, marked or lost
+  | list(drive: cli.File)                   // list what's set aside, marked, lost or replaced
   | history(drive: cli.File)                // list the changes, day by day
 
 type Paths = List<Text> where it.size > 0

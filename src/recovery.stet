@@ -6,23 +6,28 @@ import io
 import ./access
 import ./archive { Archive }
 import ./drafts
-import ./entries { Entry }
-import ./history { Change, FileVersion, History, Record, Recovery, parent }
+import ./entries { Contents, Entry }
+import ./history { Change, Displacement, FileVersion, History, Record, Recovery, parent }
 import ./losses
 import ./report { Outcome, shown }
-import ./shelves { max_name_bytes }
+import ./shelves { Mover, max_name_bytes }
 import ./spares
 import ./survey
+import ./sweep
 
 pub fn recover(edit store: Archive, versions: [FileVersion], edit outcome: Outcome) {
   // An interrupted run may have done some of the work.
   done = Set.of(report_placed(store, edit outcome))
-  finish(edit store)
+  finish(edit store, edit outcome)
   drafts.clear(store.drive)
 
   wanted = versions.filter(version => not done.has(version))
-  var waiting = draft_all(store, in_order(store.past, wanted), edit outcome)
-  while not waiting.is_empty() { waiting = place_all(edit store, waiting, edit outcome) }
+  drafted = draft_all(store, in_order(store.past, wanted), edit outcome)
+  var left = place_all(edit store, drafted, may_displace: true, edit outcome)
+  while not left.is_empty() {
+    left = place_all(edit store, left, may_displace: false, edit outcome)
+  }
+
   drafts.clear(store.drive)
 }
 
@@ -81,43 +86,73 @@ fn draft(store: Archive, number: Int, version: FileVersion) -> Recovery? {
   Recovery { version, draft: made.path, entry }
 }
 
-// Moves the drafts onto the drive. Returns those whose places somebody took meanwhile.
-fn place_all(edit store: Archive, waiting: [Recovery], edit outcome: Outcome) -> List<Recovery> {
-  var plan = Map<Text, Recovery>()
-  for recovery in waiting {
-    to = destination(store.drive, recovery.version.path, plan) catch e {
+// Moves the drafts onto the drive. Returns those whose places somebody took or saved meanwhile.
+fn place_all(
+  edit store: Archive,
+  waiting: [Recovery],
+  may_displace: Bool,
+  edit outcome: Outcome,
+) -> List<Recovery> {
+  plan = make_plan(store, waiting, may_displace, edit outcome)
+  store.commit(plan.map((path, recovery) => Change { path, event: :recovering(recovery) }))
+
+  var mover = Mover(), left = List<Recovery>()
+  for to, recovery in plan {
+    is_placed = place(store, edit mover, to, recovery, edit outcome) catch e {
       complain(edit outcome, recovery.version, "{e.reason}")
       continue
     }
 
-    if to is some(path) {
-      plan[path] = recovery
+    if not is_placed { left.push(Recovery { ..recovery, displacement: none }) }
+  }
+
+  _ = report_placed(store, edit outcome)
+  finish(edit store, edit outcome)
+  left
+}
+
+// Decides where each draft is to go.
+fn make_plan(
+  store: Archive,
+  waiting: [Recovery],
+  may_displace: Bool,
+  edit outcome: Outcome,
+) -> Map<Text, Recovery> {
+  shelf = shelves.next_replaced_shelf(store.past, Clock.now())
+  var plan = Map<Text, Recovery>()
+  for recovery in waiting {
+    path = recovery.version.path
+    if may_displace
+        and not plan.has(path)
+        and losses.displaceable(store.past, recovery.version) is some(contents)
+        and is_untouched(store, path, contents) {
+      plan[path] = Recovery { ..recovery, displacement: Displacement { contents, shelf } }
+      continue
+    }
+
+    to = free_place(store.drive, path, plan) catch e {
+      complain(edit outcome, recovery.version, "{e.reason}")
+      continue
+    }
+
+    if to is some(free) {
+      plan[free] = recovery
     } else {
       complain(edit outcome, recovery.version, "its folder is missing")
     }
   }
 
-  store.commit(plan.map((path, recovery) => Change { path, event: :recovering(recovery) }))
-
-  var left = List<Recovery>()
-  for to, recovery in plan {
-    drafts.place(store.drive, recovery.draft, to) catch e {
-      if e.reason is :exists {
-        left.push(recovery)
-      } else {
-        complain(edit outcome, recovery.version, "{e.reason}")
-      }
-    }
-  }
-
-  _ = report_placed(store, edit outcome)
-  finish(edit store)
-  left
+  plan
 }
 
-// Returns where a version of `path` is to go, or none if its folder is missing.
-fn destination(drive: io.Folder, path: Str, plan: Map<Text, Recovery>) -> Text? {
-  if drive.stat(parent(path))?.kind != :folder { return none }
+// If it can't be read, it isn't known to be the file that did the overwriting.
+fn is_untouched(store: Archive, path: Str, contents: Contents) -> Bool {
+  shelves.is_idle_with(store.drive, path, contents) catch _ { false }
+}
+
+// Returns `path` or else a name beside it, or none if its folder is missing.
+fn free_place(drive: io.Folder, path: Str, plan: Map<Text, Recovery>) -> Text? {
+  if not has_folder(drive, path) { return none }
 
   var to: Text = path, number = 0
   while plan.has(to) or drive.exists(to) {
@@ -128,6 +163,10 @@ fn destination(drive: io.Folder, path: Str, plan: Map<Text, Recovery>) -> Text? 
   to
 }
 
+fn has_folder(drive: io.Folder, path: Str) -> Bool {
+  (drive.stat(parent(path))?.kind == :folder) catch io.Error { reason: :link, .. } { false }
+}
+
 fn beside(path: Str, number: Int) -> Text {
   name = path.cut_last('/').1 else path
   "{path[..path.size - name.size]}{"recovered-{number}-{name}".first_bytes(max_name_bytes)}"
@@ -136,6 +175,52 @@ fn beside(path: Str, number: Int) -> Text {
 test beside {
   "rules", 1      => "recovered-1-rules"
   "plans/a.b", 12 => "plans/recovered-12-a.b"
+}
+
+// Returns false if the place is taken.
+fn place(
+  store: Archive,
+  edit mover: Mover,
+  to: Str,
+  recovery: Recovery,
+  edit outcome: Outcome,
+) -> Bool {
+  if recovery.displacement is some(displacement) {
+    _ = mover.displace(store.drive, displacement.shelf, to, displacement.contents) catch e {
+      if e.reason is not :missing | :changed | :busy { fail e }  // Somebody deleted or saved it.
+    }
+
+    if not settle(store, to, displacement, edit outcome) { return false }
+  }
+
+  drafts.place(store.drive, recovery.draft, to) catch io.Error { reason: :exists, .. } {
+    return false
+  }
+
+  true
+}
+
+// Returns whether the file that was in the way is on its shelf, and is the one that was meant.
+// Somebody may have opened or saved it in the instant before it moved, and then it goes back.
+fn settle(store: Archive, path: Str, displacement: Displacement, edit outcome: Outcome) -> Bool {
+  shelved = "{displacement.shelf}/{path}"
+  if not store.drive.exists(shelved) { return false }
+  if is_untouched(store, shelved, displacement.contents) { return true }
+
+  sweep.rescue(store, displacement.shelf, path, edit outcome)
+  false
+}
+
+// Puts back a file whose place wasn't taken after all, so that no scan counts it as discarded.
+fn undo(store: Archive, path: Str, displacement: Displacement, edit outcome: Outcome) {
+  if not settle(store, path, displacement, edit outcome) { return }
+
+  // If a member has filled the path or done away with its folder, the file stays replaced.
+  if not has_folder(store.drive, path) { return }
+  var mover = Mover()
+  mover.move_back(
+    store.drive, displacement.shelf, path, path,
+  ) catch io.Error { reason: :exists, .. } {}
 }
 
 // Lists where the recoveries that are under way have got their files to, in order.
@@ -168,19 +253,25 @@ fn success(past: History, to: Str) -> List<Change> {
 
 // Records how the recoveries that are under way have ended. This has to come before a scan, which
 // could take their files for stale copies.
-pub fn finish(edit store: Archive) {
+pub fn finish(edit store: Archive, edit outcome: Outcome) {
   if store.past.recoveries.is_empty() { return }
 
   done = placed(store)
-  var changes = List<Change>(), folders = Set<Text>()
+  var changes = List<Change>()
   for to, recovery in store.past.recoveries {
     if done.has(to) {
       changes.append(success(store.past, to))
     } else {
       changes.push(Change { path: to, event: :abandoned })
+      if recovery.displacement is some(displacement) { undo(store, to, displacement, edit outcome) }
     }
+  }
 
-    for path in [to, recovery.draft] {
+  // The moves have to be on the disk before the record of them is.
+  var folders = Set<Text>()
+  for to, recovery in store.past.recoveries {
+    shelved = recovery.displacement.map(displacement => "{displacement.shelf}/{to}")
+    for path in [to, recovery.draft, shelved else to] {
       if not folders.has(parent(path)) { shelves.sync_parent(store.drive, path) }
       folders.add(parent(path))
     }

@@ -1,6 +1,10 @@
 // These tests run the real main's recover.
-import server/scenarios { CommandResult, read_file, run_command, wait }
-import ./club { on_drive, output, refusal, save, scan_after, with_identities, with_protected }
+import io
+import system { FileTime }
+import server/scenarios { CommandResult, main_host, read_file, run_command, wait }
+import ./club {
+  on_drive, metadata, output, refusal, replaced, save, scan_after, with_identities, with_protected,
+}
 
 const plans = "plans/a plans/b plans/c"
 const laptop = "{plans} rules"
@@ -81,8 +85,8 @@ test "a version keeps its spare for the hold, and a lost one for good" with scen
 
     _ = output("protect club --max-size 1")
     _ = scan_after(0)
-    _ = output("recover club rules")
-    expect on_drive().ends_with("rules=edit") or read_file("club/recovered-1-rules") == "edit"
+    expect output("recover club rules") == "recovered: rules\n"
+      and read_file("club/rules") == "edit"
   })
 }
 
@@ -135,5 +139,127 @@ test "the lowest free number is used, and a long name is cut short" with scenari
     save("{names[0]}/x {names[2]}=mine")
     expect output("recover club {name}") == "recovered: {name} (as {names[1]})\n"
     expect read_file("club/{names[1]}") == "1" and read_file("club/{names[2]}") == "mine"
+  })
+}
+
+// Runs a scene once a scan has found that the laptop's rules overwrote an edit.
+fn with_lost_rules(scene: fn()) {
+  with_protected("rules", "", () => {
+    _ = save_and_scan("rules=edit")
+    _ = save_and_scan("rules")
+    scene()
+  })
+}
+
+test "a lost version takes the stale copy's place, as it was last seen" with scenarios {
+  with_protected(laptop, "", () => {
+    save("rules=edit")
+    club.make_private("rules")
+    edited = metadata("rules")
+    club.remove_folder("plans")
+    _ = scan_after(1)
+    saving = each(club.Saving.all)
+    _ = save_and_scan(laptop)
+    aside = ["a", "b", "c"]
+      .map(name => "set aside: plans/{name} (in .cameback/set-aside/2027-03-03-3)\n")
+      .join("")
+    expect output("list club") == "lost: rules (the version of 2027-03-01)\n" + aside
+
+    expect output("recover club .") == "recovered: rules\n" and read_file("club/rules") == "edit"
+    made = metadata("rules")
+    expect (made.modified, made.mode, made.user, made.group) == (edited.modified, 0o640, 1001, 50)
+    expect output("list club") == "replaced: rules (in .cameback/replaced/2027-03-03-6)\n" + aside
+    expect replaced() == "rules" and scan_after(0) == "Files: 1 edited.\n"
+
+    save("rules", saving)
+    printed = scan_after(0)
+    expect printed.contains("overwritten: rules (an older") and not printed.contains("set aside")
+
+    club.remove_folder(".cameback/replaced")
+    expect output("list club") == "lost: rules (the version of 2027-03-03)\n" + aside
+  })
+}
+
+test "of two lost versions, the newer takes the path" with scenarios {
+  with_lost_rules(() => {
+    save("rules=2019")
+    club.set_modified("rules", FileTime.from_seconds(1_556_712_000))
+    _ = scan_after(0)
+    expect output("list club").count("lost: rules") == 2
+    expect output("recover club rules")
+      == "recovered: rules\nrecovered: rules (as recovered-1-rules)\n"
+    expect on_drive() == "recovered-1-rules rules=edit" and replaced() == "rules=2019"
+    expect scan_after(0) == "Files: 1 added, 1 edited.\n"
+  })
+}
+
+test "a stale copy that's open for writing or marked stays" with scenarios {
+  with_lost_rules(() => {
+    var file: io.File? = none
+    if each(true, false) {
+      _ = output("keep club rules")
+    } else {
+      file = main_host().run_function(() => io.open_to_write("club/rules") catch e { panic("{e}") })
+    }
+
+    expect output("recover club rules") == "recovered: rules (as recovered-1-rules)\n"
+    expect on_drive() == "recovered-1-rules=edit rules" and replaced() == ""
+    _ = take file
+  })
+}
+
+test "so does one whose second overwrite no scan has told me of" with scenarios {
+  with_lost_rules(() => {
+    _ = save_and_scan("rules=second-edit")
+    save("rules")
+    expect output("recover club rules") == "recovered: rules (as recovered-1-rules)\n"
+    expect scan_after(0).starts_with("overwritten: rules")
+    _ = output("recover club rules")
+    expect on_drive() == "recovered-1-rules=edit rules=second-edit"
+  })
+}
+
+test "what happens to a recovered file before any scan is totaled once, and not missed"
+    with scenarios {
+  with_lost_rules(() => {
+    _ = output("recover club rules")
+    (text, printed) = each(
+      (
+        "rules",
+        "overwritten: rules (an older version replaced that of 2027-03-03)\nFiles: 1 came back.\n",
+      ),
+      ("more", "Files: 1 edited.\n"),
+      ("", "Files: 1 removed.\n"),
+    )
+
+    if text == "" { club.delete("rules") } else { save("rules={text}", each(club.Saving.all)) }
+    expect scan_after(0) == printed
+    _ = output("recover club rules")
+    expect on_drive().contains("rules=edit")
+  })
+}
+
+test "a flood that comes again after a recovery is dated and treated as before" with scenarios {
+  with_protected("z", "", () => {
+    _ = save_and_scan(plans)
+    _ = save_and_scan("plans/a=A plans/b=B plans/c=C")
+    for _ in 0..2 {
+      printed = save_and_scan(plans)
+      expect printed.contains("from 2027-03-02 until 2027-03-03 (3 of 3 match)")
+      expect printed.count("overwritten: ") == 3 and not printed.contains("set aside")
+      _ = scan_after(1)
+      _ = output("recover club plans")
+      expect scan_after(1) == "Files: 3 edited.\n"
+    }
+  })
+}
+
+test "protect notes the permissions that a file has by then" with scenarios {
+  with_identities("rules", () => {
+    club.make_private("rules")
+    _ = output("protect club")
+    _ = save_and_scan("rules=edit")
+    _ = output("recover club rules")
+    expect metadata("recovered-1-rules").mode == 0o640
   })
 }

@@ -9,6 +9,7 @@ import ./history { History, parent }
 import ./survey { home }
 
 pub const top = "{home}/set-aside"
+const replaced_top = "{home}/replaced"
 pub const max_name_bytes = 255
 
 // Each record has a shelf, for the files that it was the first to find. So a path that comes back
@@ -30,6 +31,21 @@ pub fn holding(drive: io.Folder, past: History, path: Str) -> List<Text> {
   }
 
   names
+}
+
+// Names the shelf for the files that the next record plans to displace.
+pub fn next_replaced_shelf(past: History, now: Moment) -> Text {
+  "{replaced_top}/{time.date(now)}-{past.dates.size}"
+}
+
+// Lists the files that recovered ones have replaced, each with its shelf.
+pub fn replaced_files(drive: io.Folder) -> List<(Text, Text)> {
+  if not drive.exists(replaced_top) { return [] }
+
+  drive.walk(replaced_top, _ => true).filter_map(entry => {
+    (shelf, some(path)) = entry.name.cut('/') else return none
+    if entry.stat.kind is :file { (copy path, "{replaced_top}/{shelf}") } else { none }
+  })
 }
 
 // Makes a move to or from `path` durable, in case the run that made it ended before its syncs.
@@ -75,6 +91,14 @@ pub fn Mover.move_out(edit self, drive: io.Folder, past: History, path: Str) {
   @make_folders(drive, shelf)
   @shelve_folders(drive, shelf, parent(path))
   if is_idle_with(drive, path, stay.entry.contents) { drive.rename_new(path, "{shelf}/{path}") }
+}
+
+// Moves a file out of a recovered one's way, unless it's in use or doesn't hold these contents.
+pub fn Mover.displace(edit self, drive: io.Folder, shelf: Str, path: Str, contents: Contents) {
+  @make_folders(drive, replaced_top)
+  @make_folders(drive, shelf)
+  @shelve_folders(drive, shelf, parent(path))
+  if is_idle_with(drive, path, contents) { drive.rename_new(path, "{shelf}/{path}") }
 }
 
 // Moves a file from its shelf to `to`, in its old folder. Fails with `exists` if that's taken.

@@ -121,6 +121,12 @@ fn settle(store: Archive, path: Str, edit outcome: Outcome) -> Bool {
     return true
   }
 
+  rescue(store, shelf, path, edit outcome)
+  false
+}
+
+// Puts back a file that somebody saved as it was moved, beside any that has taken its path.
+pub fn rescue(store: Archive, shelf: Str, path: Str, edit outcome: Outcome) {
   var mover = Mover()
   mover.move_back(store.drive, shelf, path, path) catch io.Error { reason: :exists, .. } {
     beside = with_suffix(path, ".rescued-{store.past.dates.size}")
@@ -129,8 +135,6 @@ fn settle(store: Archive, path: Str, edit outcome: Outcome) -> Bool {
       "{shown(path)} was saved twice as it moved. One version is {shown(beside)}"
     )
   }
-
-  false
 }
 
 // Cuts the file's name short if there's no room for the suffix.

@@ -427,6 +427,11 @@ pub fn Timeline.lost_versions(self) -> List<Size> {
   @losses.filter(loss => loss.is_open).map(loss => loss.version)
 }
 
+// Returns the contents that the last overwrite left.
+pub fn Timeline.last_overwriter(self) -> Contents? {
+  @stays[(try @losses.last()).version + 1].entry.contents
+}
+
 // Returns the position of the file that was here before the last edit or deletion that a scan saw.
 pub fn Timeline.previous_version(self) -> Size? {
   for at, stay in reverse @stays {
