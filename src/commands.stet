@@ -118,12 +118,14 @@ fn examine(edit store: Archive, policy: Policy, edit outcome: Outcome) -> Record
     }
   }
 
-  // When an older version has overwritten an unmarked file, the output says so.
+  // When an older version has overwritten an unmarked file, the output says so, unless I recovered
+  // that version.
   claim if succeeds {
     any look returned listing {
       every path, entry in listing.entries {
         if is_overwrite((old store.past).stays_at(path), entry)
-            and not (old store.past).is_marked(path) {
+            and not (old store.past).is_marked(path)
+            and not (old store.past).is_recovered_arrival(path, entry) {
           outcome.output.contains(report.overwrite_line(store.past, path, outcome.local))
         }
       }

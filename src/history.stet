@@ -76,6 +76,7 @@ pub type History {
   pub readonly kept: Set<Identity> = Set(),         // the files that have been marked
   pub readonly protection: Protection? = none,
   pub readonly recoveries: Map<Text, Recovery> = Map(),  // those under way, by where they go
+  pub readonly recovered: Map<Identity, Contents> = Map(),  // the files that `recover` has made
   flood_ends: Map<Text, Moment> = Map(),  // of the latest flood that took in each path
   last_scanned: Moment? = none,  // the date of the latest record that a scan's findings made
 }
@@ -258,6 +259,17 @@ pub spec fn History.is_kept_arrival(self, path: Str, entry: Entry) -> Bool {
     and not timelines.is_here(@stays_at(path), entry)
 }
 
+// A file that's as it was recovered, and has come from another path.
+pub spec fn History.is_recovered_arrival(self, path: Str, entry: Entry) -> Bool {
+  is_moved_recovery(@recovered, @stays_at(path), entry)
+}
+
+spec fn is_moved_recovery(recovered: Map<Identity, Contents>, stays: [Stay], entry: Entry) -> Bool {
+  entry.identity is some(identity)
+    and recovered.get(identity) == entry.contents
+    and not timelines.is_here(stays, entry)
+}
+
 // One of the changes removes a file that may have become `entry`.
 pub spec fn History.loses(self, changes: [Change], entry: Entry) -> Bool {
   any change in changes { @may_have_become(changes, change, entry) }
@@ -287,7 +299,11 @@ pub fn History.add(edit self, record: Record) {
       :kept(identity) => @kept.add(identity)
       :protected(protection) => @protection = protection
       :recovering(recovery) => @recoveries[change.path] = recovery
-      :recovered(_) | :abandoned => _ = @recoveries.swap_remove(change.path)
+      :recovered(entry) => {
+        _ = @recoveries.swap_remove(change.path)
+        if entry.identity is some(identity) { @recovered[identity] = entry.contents }
+      }
+      :abandoned => _ = @recoveries.swap_remove(change.path)
       else => {}
     }
   }
@@ -338,7 +354,13 @@ pub fn History.add_changes(edit self, date: Moment, changes: [Change]) {
       every at in 0..done { @has_judged(before, changes, changes[at]) }
     }
 
-    apply(edit @timelines.get_or_insert(change.path, Timeline()), change.event, occasion, @kept)
+    apply(
+      edit @timelines.get_or_insert(change.path, Timeline()),
+      change.event,
+      occasion,
+      @kept,
+      @recovered,
+    )
   }
 }
 
@@ -346,13 +368,17 @@ pub fn History.add_changes(edit self, date: Moment, changes: [Change]) {
 pub spec fn History.has_judged(self, before: History, changes: [Change], change: Change) -> Bool {
   if change.event is :found(entry) {
     @timelines.get(change.path) is some(after)
-      and timelines.is_judged(
-        before.stays_at(change.path),
-        entry,
-        before.loses(changes, entry) or before.is_kept_arrival(change.path, entry),
-        before.dates.size,
-        after,
-      )
+      and if before.is_recovered_arrival(change.path, entry) {
+        timelines.has_recovered(after.stays, entry.contents)
+      } else {
+        timelines.is_judged(
+          before.stays_at(change.path),
+          entry,
+          before.loses(changes, entry) or before.is_kept_arrival(change.path, entry),
+          before.dates.size,
+          after,
+        )
+      }
   }
 }
 
@@ -367,19 +393,29 @@ fn was_moved(timeline: Timeline, entry: Entry, occasion: Occasion, kept: Set<Ide
       and timeline.current()?.entry.identity != identity)
 }
 
-fn apply(edit timeline: Timeline, event: Event, occasion: Occasion, kept: Set<Identity>) {
+fn apply(
+  edit timeline: Timeline,
+  event: Event,
+  occasion: Occasion,
+  kept: Set<Identity>,
+  recovered: Map<Identity, Contents>,
+) {
   proved require timeline.is_up_to(occasion.number)
   claim timeline.is_up_to(occasion.number)
   claim timeline.is_marked == (old timeline.is_marked or event == :marked)
   claim if timelines.is_in_flood(timeline.stays) { timelines.is_in_flood(old timeline.stays) }
   claim if event is :found(entry) {
-    timelines.is_judged(
-      old timeline.stays,
-      entry,
-      was_moved(old timeline, entry, occasion, kept),
-      occasion.number,
-      timeline,
-    )
+    if is_moved_recovery(recovered, old timeline.stays, entry) {
+      timelines.has_recovered(timeline.stays, entry.contents)
+    } else {
+      timelines.is_judged(
+        old timeline.stays,
+        entry,
+        was_moved(old timeline, entry, occasion, kept),
+        occasion.number,
+        timeline,
+      )
+    }
   }
 
   number = occasion.number
@@ -388,11 +424,14 @@ fn apply(edit timeline: Timeline, event: Event, occasion: Occasion, kept: Set<Id
       // Moving a folder doesn't touch what's in it, so those times say nothing of its arrival.
       is_too_early = occasion.previous_scan is some(date) and entry.touched < date - time_step
       touched = if is_too_early { occasion.date } else { entry.touched }
-      timeline.observe(
-        number,
-        Entry { ..entry, touched },
-        was_moved(timeline, entry, occasion, kept),
-      )
+      arrived = Entry { ..entry, touched }
+      if entry.identity is some(identity)
+          and recovered.get(identity) == entry.contents
+          and timeline.current()?.entry.identity != identity {
+        timeline.recover(number, arrived, seen: number)
+      } else {
+        timeline.observe(number, arrived, was_moved(timeline, entry, occasion, kept))
+      }
     }
     :removed => {
       stay = timeline.current() else panic("only what's there is removed")

@@ -263,3 +263,34 @@ test "protect notes the permissions that a file has by then" with scenarios {
     expect metadata("recovered-1-rules").mode == 0o640
   })
 }
+
+test "a recovered file that I move into place is an edit, and a copy of it isn't" with scenarios {
+  with_protected("a b c", "", () => {
+    _ = save_and_scan("a=A b=B c=C")
+    _ = output("recover club a b c")
+    is_scanned = each(true, false)
+    if is_scanned { _ = scan_after(0) }
+    for name in ["a", "b", "c"] { club.move("club/recovered-1-{name}", "club/{name}") }
+    expect scan_after(0)
+      == if is_scanned { "Files: 3 edited, 3 removed.\n" } else { "Files: 3 edited.\n" }
+
+    save("a=A", :in_place)
+    _ = scan_after(1)
+    save("a", each(club.Saving.all))
+    expect scan_after(1).starts_with("overwritten: a (an older")
+  })
+}
+
+test "nor is it set aside with a flood, at a path where its contents were discarded"
+    with scenarios {
+  with_protected("a b c d", "", () => {
+    club.remove("a b c d")
+    _ = scan_after(1)
+    _ = save_and_scan("a=A")
+    expect output("recover club a") == "recovered: a (as recovered-1-a)\n"
+    save("b c d")
+    club.move("club/recovered-1-a", "club/a")
+    expect scan_after(0).ends_with("Files: 1 edited, 3 came back, 3 set aside.\n")
+    expect on_drive() == "a"
+  })
+}

@@ -107,6 +107,11 @@ pub spec fn has_now(stays: [Stay], contents: Contents) -> Bool {
   stays.last() is some(now) and now.end is none and now.entry.contents == contents
 }
 
+// What's at the path now counts as a recovered file, with these contents.
+pub spec fn has_recovered(stays: [Stay], contents: Contents) -> Bool {
+  has_now(stays, contents) and stays.last()?.arrival == :recovered
+}
+
 // This very file is at the path now.
 pub spec fn is_here(stays: [Stay], entry: Entry) -> Bool {
   stays.last() is some(now) and now.end is none and now.entry.identity == entry.identity
@@ -396,8 +401,9 @@ pub fn Timeline.observe(edit self, record: Size, entry: Entry, was_moved: Bool) 
 }
 
 // Notes that a recovered file is at the path. Whatever was there doesn't count as removed.
-pub fn Timeline.recover(edit self, record: Size, entry: Entry) {
+pub fn Timeline.recover(edit self, record: Size, entry: Entry, seen: Size? = none) {
   proved require @is_up_to(record)
+  claim @is_up_to(record) and has_recovered(@stays, entry.contents)
 
   if @current() is some(stay) {
     cause: Cause = if not stay.entry.is_file() {
@@ -411,7 +417,7 @@ pub fn Timeline.recover(edit self, record: Size, entry: Entry) {
     @close(End { record, cause })
   }
 
-  @stays.push(Stay { entry, arrival: :recovered, arrived: entry.touched, record })
+  @stays.push(Stay { entry, arrival: :recovered, arrived: entry.touched, record, seen })
   @close_loss(entry.contents)
 }
 

@@ -16,10 +16,12 @@ pub fn review(edit past: History, take listing: Listing, date: Moment, policy: P
     }
   }
 
-  // A copy of discarded contents is known for revived, unless it has been marked, or may be a file
-  // that has just left another path.
+  // A copy of discarded contents is known for revived, unless it has been marked or recovered, or
+  // may be a file that has just left another path.
   claim every path, entry in seen.entries {
-    if is_revival(before.stays_at(path), entry) and not before.is_kept_arrival(path, entry) {
+    if is_revival(before.stays_at(path), entry)
+        and not before.is_kept_arrival(path, entry)
+        and not before.is_recovered_arrival(path, entry) {
       result is some(record) and (before.loses(record.changes, entry) or is_revived(past, path))
     }
   }
@@ -75,9 +77,11 @@ pub fn review(edit past: History, take listing: Listing, date: Moment, policy: P
     }
   }
 
-  // Every overwrite of an unmarked file by an older version is found.
+  // Every overwrite of an unmarked file by an older version is found, unless I recovered that.
   claim every path, entry in seen.entries {
-    if is_overwrite(before.stays_at(path), entry) and not before.is_marked(path) {
+    if is_overwrite(before.stays_at(path), entry)
+        and not before.is_marked(path)
+        and not before.is_recovered_arrival(path, entry) {
       result is not none and past.finds_overwritten(path)
     }
   }
