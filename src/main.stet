@@ -37,11 +37,11 @@ claim never uses files except [
   unix.FileControl.set_attribute,
 ]
 
-// So the claims of `move_out` and `displace` cover every file that leaves its place.
+// So the claims of `move_out` and of `recovery.place` cover every file that leaves its place.
 claim never uses io.Folder.rename_new except [
   shelves.Mover.move_out,
   shelves.Mover.move_back,
-  shelves.Mover.displace,
+  shelves.displace,
   drafts.place,
 ]
 

@@ -17,8 +17,7 @@ import ./sweep
 
 pub fn recover(edit store: Archive, versions: [FileVersion], edit outcome: Outcome) {
   // An interrupted run may have done some of the work.
-  done = Set.of(report_placed(store, edit outcome))
-  finish(edit store, edit outcome)
+  done = finish_and_report(edit store, edit outcome)
   drafts.clear(store.drive)
 
   wanted = versions.filter(version => not done.has(version))
@@ -106,8 +105,7 @@ fn place_all(
     if not is_placed { left.push(Recovery { ..recovery, displacement: none }) }
   }
 
-  _ = report_placed(store, edit outcome)
-  finish(edit store, edit outcome)
+  _ = finish_and_report(edit store, edit outcome)
   left
 }
 
@@ -122,38 +120,40 @@ fn make_plan(
   var plan = Map<Text, Recovery>()
   for recovery in waiting {
     path = recovery.version.path
-    if may_displace
-        and not plan.has(path)
-        and losses.displaceable(store.past, recovery.version) is some(contents)
-        and is_untouched(store, path, contents) {
-      plan[path] = Recovery { ..recovery, displacement: Displacement { contents, shelf } }
-      continue
-    }
-
-    to = free_place(store.drive, path, plan) catch e {
+    _ = {
+      if not has_folder(store.drive, path) {
+        complain(edit outcome, recovery.version, "its folder is missing")
+      } else if may_displace
+          and not plan.has(path)
+          and losses.displaceable(store.past, recovery.version) is some(contents)
+          and is_untouched(store.drive, path, contents) {
+        plan[path] = Recovery { ..recovery, displacement: Displacement { contents, shelf } }
+      } else {
+        to = free_place(store.drive, path, plan)
+        plan[to] = recovery
+      }
+    } catch e {
       complain(edit outcome, recovery.version, "{e.reason}")
-      continue
-    }
-
-    if to is some(free) {
-      plan[free] = recovery
-    } else {
-      complain(edit outcome, recovery.version, "its folder is missing")
     }
   }
 
   plan
 }
 
-// If it can't be read, it isn't known to be the file that did the overwriting.
-fn is_untouched(store: Archive, path: Str, contents: Contents) -> Bool {
-  shelves.is_idle_with(store.drive, path, contents) catch _ { false }
+// Whether a file with these contents is at `path`, and nobody is at work on it. If the disk fails,
+// so does this, and the loss stays open.
+fn is_untouched(drive: io.Folder, path: Str, contents: Contents) -> Bool {
+  shelves.is_idle_with(drive, path, contents) catch e {
+    if e.reason is not :missing | :is_folder | :not_file | :link | :denied | :changed | :busy {
+      fail e
+    }
+
+    false
+  }
 }
 
-// Returns `path` or else a name beside it, or none if its folder is missing.
-fn free_place(drive: io.Folder, path: Str, plan: Map<Text, Recovery>) -> Text? {
-  if not has_folder(drive, path) { return none }
-
+// Returns `path`, or if that's taken, a name beside it.
+fn free_place(drive: io.Folder, path: Str, plan: Map<Text, Recovery>) -> Text {
   var to: Text = path, number = 0
   while plan.has(to) or drive.exists(to) {
     number += 1
@@ -185,12 +185,18 @@ fn place(
   recovery: Recovery,
   edit outcome: Outcome,
 ) -> Bool {
-  if recovery.displacement is some(displacement) {
-    _ = mover.displace(store.drive, displacement.shelf, to, displacement.contents) catch e {
-      if e.reason is not :missing | :changed | :busy { fail e }  // Somebody deleted or saved it.
+  if recovery.displacement is some(Displacement { contents, shelf }) {
+    mover.prepare_replaced_shelf(store.drive, shelf, to)
+    if not is_untouched(store.drive, to, contents) { return false }
+    shelves.displace(store.drive, shelf, to) catch io.Error { reason: :missing, .. } {
+      return false
     }
 
-    if not settle(store, to, displacement, edit outcome) { return false }
+    // Somebody may have opened or saved it in the instant before it moved, and then it goes back.
+    if not is_untouched(store.drive, "{shelf}/{to}", contents) {
+      sweep.rescue(store, shelf, to, edit outcome)
+      return false
+    }
   }
 
   drafts.place(store.drive, recovery.draft, to) catch io.Error { reason: :exists, .. } {
@@ -200,22 +206,17 @@ fn place(
   true
 }
 
-// Returns whether the file that was in the way is on its shelf, and is the one that was meant.
-// Somebody may have opened or saved it in the instant before it moved, and then it goes back.
-fn settle(store: Archive, path: Str, displacement: Displacement, edit outcome: Outcome) -> Bool {
-  shelved = "{displacement.shelf}/{path}"
-  if not store.drive.exists(shelved) { return false }
-  if is_untouched(store, shelved, displacement.contents) { return true }
-
-  sweep.rescue(store, displacement.shelf, path, edit outcome)
-  false
-}
-
 // Puts back a file whose place wasn't taken after all, so that no scan counts it as discarded.
 fn undo(store: Archive, path: Str, displacement: Displacement, edit outcome: Outcome) {
-  if not settle(store, path, displacement, edit outcome) { return }
+  shelved = "{displacement.shelf}/{path}"
+  if not store.drive.exists(shelved) { return }
 
-  // If a member has filled the path or done away with its folder, the file stays replaced.
+  // If it can't be read, it isn't known to be the stale file.
+  if not (is_untouched(store.drive, shelved, displacement.contents) catch _ { false }) {
+    return sweep.rescue(store, displacement.shelf, path, edit outcome)
+  }
+
+  // If a member has filled its path or done away with its folder, it stays replaced.
   if not has_folder(store.drive, path) { return }
   var mover = Mover()
   mover.move_back(
@@ -233,17 +234,23 @@ fn placed(store: Archive) -> Set<Text> {
   paths
 }
 
-// Prints a line for each of those, before they're recorded, and returns their versions.
-fn report_placed(store: Archive, edit outcome: Outcome) -> List<FileVersion> {
-  var versions = List<FileVersion>()
-  for to in placed(store) {
-    version = store.past.recoveries[to].version
-    outcome.output.add(report.recovery_line(version.path, to))
-    versions.push(version)
+// Undoes what's half done of the recoveries that are under way, and makes the rest durable. Returns
+// what `placed` does.
+fn settle(store: Archive, edit outcome: Outcome) -> Set<Text> {
+  done = placed(store)
+  var moved = Map<Text, Text>()  // a path in each folder that a file may have reached or left
+  for to, recovery in store.past.recoveries {
+    var paths: List<Text> = [to, recovery.draft]
+    if recovery.displacement is some(displacement) {
+      if not done.has(to) { undo(store, to, displacement, edit outcome) }
+      paths.push("{displacement.shelf}/{to}")
+    }
+
+    for path in paths { moved[parent(path)] = path }
   }
 
-  outcome.flush()
-  versions
+  for _, path in moved { shelves.sync_parent(store.drive, path) }
+  done
 }
 
 fn success(past: History, to: Str) -> List<Change> {
@@ -251,33 +258,32 @@ fn success(past: History, to: Str) -> List<Change> {
   [losses.closing(past, recovery.version), Change { path: to, event: :recovered(recovery.entry) }]
 }
 
+// Returns the changes that end every recovery, if those in `done` have succeeded.
+fn endings(past: History, done: Set<Text>) -> List<Change> {
+  past.recoveries.keys().flat_map(to => {
+    if done.has(to) { success(past, to) } else { [Change { path: to, event: :abandoned }] }
+  })
+}
+
 // Records how the recoveries that are under way have ended. This has to come before a scan, which
 // could take their files for stale copies.
 pub fn finish(edit store: Archive, edit outcome: Outcome) {
-  if store.past.recoveries.is_empty() { return }
+  store.commit(endings(store.past, settle(store, edit outcome)))
+}
 
-  done = placed(store)
-  var changes = List<Change>()
-  for to, recovery in store.past.recoveries {
-    if done.has(to) {
-      changes.append(success(store.past, to))
-    } else {
-      changes.push(Change { path: to, event: :abandoned })
-      if recovery.displacement is some(displacement) { undo(store, to, displacement, edit outcome) }
-    }
+// The same, but it first prints a line for each version that was recovered, and returns those.
+fn finish_and_report(edit store: Archive, edit outcome: Outcome) -> Set<FileVersion> {
+  done = settle(store, edit outcome)
+  var versions = Set<FileVersion>()
+  for to in done {
+    version = store.past.recoveries[to].version
+    outcome.output.add(report.recovery_line(version.path, to))
+    versions.add(version)
   }
 
-  // The moves have to be on the disk before the record of them is.
-  var folders = Set<Text>()
-  for to, recovery in store.past.recoveries {
-    shelved = recovery.displacement.map(displacement => "{displacement.shelf}/{to}")
-    for path in [to, recovery.draft, shelved else to] {
-      if not folders.has(parent(path)) { shelves.sync_parent(store.drive, path) }
-      folders.add(parent(path))
-    }
-  }
-
-  store.commit(changes)
+  outcome.flush()
+  store.commit(endings(store.past, done))
+  versions
 }
 
 // Notes the files that `finish` would record, in the history in memory alone.

@@ -93,12 +93,16 @@ pub fn Mover.move_out(edit self, drive: io.Folder, past: History, path: Str) {
   if is_idle_with(drive, path, stay.entry.contents) { drive.rename_new(path, "{shelf}/{path}") }
 }
 
-// Moves a file out of a recovered one's way, unless it's in use or doesn't hold these contents.
-pub fn Mover.displace(edit self, drive: io.Folder, shelf: Str, path: Str, contents: Contents) {
+// Makes the folders for `displace`, so that no time is lost between the file's check and its move.
+pub fn Mover.prepare_replaced_shelf(edit self, drive: io.Folder, shelf: Str, path: Str) {
   @make_folders(drive, replaced_top)
   @make_folders(drive, shelf)
   @shelve_folders(drive, shelf, parent(path))
-  if is_idle_with(drive, path, contents) { drive.rename_new(path, "{shelf}/{path}") }
+}
+
+// Moves a file out of a recovered one's way.
+pub fn displace(drive: io.Folder, shelf: Str, path: Str) {
+  drive.rename_new(path, "{shelf}/{path}")
 }
 
 // Moves a file from its shelf to `to`, in its old folder. Fails with `exists` if that's taken.
