@@ -6,7 +6,7 @@ pub type Version = one | two | three | empty
 // A folder has no version, and no identity.
 pub data Item { version: Version?, identity: Int = 0, touched: Int, modified: Int = 0 }
 
-type Verdict = new | edited | backdated | moved_back | revived | rolled_back
+type Verdict = new | edited | backdated | moved_back | revived | rolled_back | recovered
 
 // What the scans have learned of one path.
 data Memory {
@@ -25,7 +25,15 @@ data Memory {
   shelf: List<Item> = [],
   is_marked: Bool = false,
   arrived: Int = 0,
+  losses: List<Item> = [],
+  overwriter: Version? = none,  // what the last overwrite left
+  previous: Item? = none,  // what it held before the last edit or deletion that a scan saw
+  is_unscanned: Bool = false,  // whether what's there was recovered since the last scan
+  recovered_over: Item? = none,  // what that took the place of
+  replaced: List<Item> = [],
 }
+
+pub data Limits { max_size: Int, hold: Int }
 
 // The paths of `items` start above the drive, as in club/a or trash/a.
 pub data Model {
@@ -38,6 +46,10 @@ pub data Model {
   kept: Set<Int> = Set(),
   last_scanned: Int = 0,
   latest_flood: (Int, Int)? = none,  // when it began and ended
+  limits: Limits? = none,
+  spares: Set<Version> = Set(),
+  last_had: Map<Version, Int> = Map(),  // when a file was last known to have each
+  recovered: Map<Int, Version?> = Map(),  // by each file that was recovered
 }
 
 fn is_in(path: Str, top: Str) -> Bool { path == top or path.starts_with("{top}/") }
@@ -90,13 +102,24 @@ fn Memory.accept(edit self) {
 fn Memory.note_removal(edit self) {
   @accept()
   @discarded.add_all(@in_use)
+  (@previous, @is_unscanned) = (@there, false)
   (@in_use, @there, @was_removed) = (Set(), none, true)
+}
+
+fn Memory.note_recovered(edit self, item: Item) {
+  if not @is_stale() { @accept() }
+  @versions.push_unique(item.version)
+  @last_held[item.identity] = item.version
+  @losses.retain(lost => lost.version != item.version)
+  (@recovered_over, @there, @latest, @verdict) = (@there, item, item.version, :recovered)
+  (@is_unscanned, @is_flooded, @ends_aside) = (true, false, false)
 }
 
 // If the item overwrote a version that the members have to be told of, returns what it's called.
 fn Memory.note(edit self, item: Item, arrived: Int, was_moved: Bool, counts: Bool) -> Text? {
   has_returned = item.version is not none and @last_held.get(item.identity) == some(item.version)
   @last_held[item.identity] = item.version
+  if replace(edit @is_unscanned, false) { @previous = @recovered_over else @previous }
   if @there is some(known) and known.version == item.version {
     if known.identity != item.identity and has_returned and @is_stale() {
       @verdict = :moved_back
@@ -125,6 +148,13 @@ fn Memory.note(edit self, item: Item, arrived: Int, was_moved: Bool, counts: Boo
 
   is_overwrite =
     @there is not none and (@verdict is :revived | :backdated or (is_older and not has_returned))
+  @previous = @there else @previous
+  @losses.retain(lost => lost.version != item.version)
+  if is_overwrite and not @is_marked and @there is some(lost) {
+    @losses.push(lost)
+    @overwriter = item.version
+  }
+
   if @verdict == :backdated { @versions.insert(0, item.version) }
   @versions.push_unique(item.version)
   (@there, @latest, @arrived, @is_flooded, @ends_aside) =
@@ -152,8 +182,10 @@ fn Model.has_on_drive(self, file: Item) -> Bool {
 // Returns the lines that a scan prints, less their dates, the copy's age and the totals.
 pub fn Model.scan(edit self) -> List<Text> {
   var lines = List<Text>(), arrivals = List<Text>(), departed = List<Item>(), has_changed = false
+  @note_what_files_have()
   for path, edit memory in @memories {
     known = memory.there else continue
+    if memory.is_unscanned { has_changed = true }
     if @items.has("club/{path}") { continue }
     if known.version is some(version) and version != :empty { departed.push(known) }
     memory.note_removal()
@@ -175,6 +207,10 @@ pub fn Model.scan(edit self) -> List<Text> {
       arrivals.push(path)
     }
 
+    if @recovered.get(item.identity) == some(item.version) and memory.there?.identity != item.identity {
+      memory.note_recovered(item)
+    }
+
     arrived = if item.touched < @last_scanned { @now } else { item.touched }
     is_kept = @kept.has(item.identity) and memory.there?.identity != item.identity
     told = memory.note(item, arrived, was_moved or is_kept, counts_toward_floods(path, item))
@@ -185,7 +221,9 @@ pub fn Model.scan(edit self) -> List<Text> {
 
   if has_changed { @last_scanned = @now }
   lines.append(@judge(arrivals))
+  @note_what_files_have()
   lines.append(@sweep())
+  @update_spares()
   lines.sorted()
 }
 
@@ -222,7 +260,7 @@ fn Model.judge(edit self, arrivals: [Text]) -> List<Text> {
       :revived => if not is_with_flood {
         lines.push("kept: {path} (came back, but not in a flood)")
       }
-      :backdated | :rolled_back => {}
+      :backdated | :rolled_back | :recovered => {}
     }
   }
 
@@ -290,6 +328,117 @@ pub fn Model.keep(edit self, path: Str) {
   if @items.get("club/{path}") is some(item) { @kept.add(item.identity) }
 }
 
+fn Model.versions_there(self) -> List<Version> {
+  @memories.values().filter_map(memory => memory.there?.version)
+}
+
+fn Model.note_what_files_have(edit self) {
+  for version in @versions_there() { @last_had[version] = @now }
+}
+
+fn Model.update_spares(edit self) {
+  limits = @limits else return
+  lost = @memories.values().flat_map(memory => memory.losses).map(item => item.version)
+  @spares.extend(@versions_there().filter(version => text_of(version).size <= limits.max_size))
+  @spares = Set.of(@spares.keys().filter(version => {
+    lost.has(version)
+      or (text_of(version).size <= limits.max_size and @now - @last_had[version] <= limits.hold)
+  }))
+}
+
+// Returns how many files are protected, and how many are too large.
+pub fn Model.protect(edit self, limits: Limits) -> (Int, Int) {
+  @limits = limits
+  var protected = 0, too_large = 0
+  for path, memory in @memories {
+    version = memory.there?.version else continue
+    if text_of(version).size > limits.max_size {
+      too_large += 1
+    } else if @items.get("club/{path}")?.version == version {
+      protected += 1
+      @spares.add(version)
+    }
+  }
+
+  (protected, too_large)
+}
+
+// Lists the files at or below `top` that have open losses.
+fn Model.lost_files(self, top: Str) -> List<Text> {
+  @memories.keys().sorted().filter(path => {
+    (top == "." or is_in(path, top)) and not @memories[path].losses.is_empty()
+  })
+}
+
+pub fn Model.dismiss(edit self, top: Str) -> List<Text> {
+  paths = @lost_files(top)
+  for path in paths { @memories[path].losses.clear() }
+  paths.map(path => "dismissed: {path}")
+}
+
+// Returns the lines that are printed, and how many problems are reported.
+pub fn Model.recover(edit self, top: Str) -> (List<Text>, Int) {
+  var wanted = List<(Text, Item)>()
+  for path in @lost_files(top) {
+    memory = @memories[path]
+    for version in reverse memory.versions {
+      for lost in memory.losses.filter(item => item.version == version) { wanted.push((path, lost)) }
+    }
+  }
+
+  if wanted.is_empty() {
+    previous = @memories.get(top)?.previous else return ([], 1)
+    if previous.version is none { return ([], 1) }
+    wanted.push((top, previous))
+  }
+
+  @note_what_files_have()
+  lines = wanted.filter_map(((path, item)) => @bring_back(path, item))
+  (lines, wanted.size - lines.size)
+}
+
+fn Model.bring_back(edit self, path: Str, wanted: Item) -> Text? {
+  (folder, some(name)) = "club/{path}".cut_last('/') else panic("it has a slash")
+  if not @spares.has(try wanted.version) or not @items.has(folder) { return none }
+
+  edit memory = @memories[path]
+  if memory.losses.has(wanted)
+      and @items.get("club/{path}") is some(stale)
+      and stale.version == memory.overwriter
+      and not memory.is_marked
+      and (memory.there.map(known => known.version == stale.version and not @kept.has(known.identity)) else true) {
+    memory.replaced.push(stale)
+    _ = @items.swap_remove("club/{path}")
+  }
+
+  memory.losses.retain(lost => lost != wanted)
+  var place = "club/{path}", number = 0
+  while @items.has(place) {
+    number += 1
+    place = "{folder}/recovered-{number}-{name}"
+  }
+
+  @identities += 1
+  @put(place, Item { ..wanted, identity: @identities })
+  @recovered[@identities] = wanted.version
+  to = place.trim_prefix("club/")
+  @memories.get_or_insert(to, Memory {}).note_recovered(@items[place])
+  if number == 0 { "recovered: {path}" } else { "recovered: {path} (as {to})" }
+}
+
+// Returns the "lost" lines of `list`, less their dates.
+pub fn Model.lost_lines(self) -> List<Text> {
+  var lines = List<Text>()
+  for path, memory in @memories {
+    for lost in memory.losses {
+      has_spare = lost.version is some(version) and @spares.has(version)
+      lines.push(if has_spare { "lost: {path}" } else { "lost: {path}, no spare" })
+    }
+  }
+
+  lines.sorted()
+}
+
 pub fn text_of(version: Version) -> Text {
   if version == :empty { "" } else { version.name }
 }
@@ -307,5 +456,10 @@ pub fn Model.on_drive(self) -> Text {
 
 pub fn Model.on_shelves(self) -> Text {
   found = @memories.map((path, memory) => memory.shelf.map(item => listed(path, item)).join(" "))
+  found.join(" ").words().list().sorted().join(" ")
+}
+
+pub fn Model.replaced(self) -> Text {
+  found = @memories.map((path, memory) => memory.replaced.map(item => listed(path, item)).join(" "))
   found.join(" ").words().list().sorted().join(" ")
 }

@@ -2,7 +2,7 @@
 import system { FileTime }
 import server/scenarios { wait }
 import ./club { Saving, on_drive, on_shelves, output, with_identities }
-import ./model { Model, Version, text_of }
+import ./model { Limits, Model, Version, text_of }
 
 table File | path: Str {
   a        | "a"
@@ -20,6 +20,8 @@ table Folder | path: Str {
 type Target = file(File) | folder(Folder)
 
 type Year = Int where 2018 <= it <= 2020
+type MaxSize = Int where 2 <= it <= 5
+type Hold = Int where 0 <= it <= 12  // minutes
 
 type Step =
   | save(File, Version, Saving)
@@ -32,6 +34,10 @@ type Step =
   | copy_to_laptop
   | copy_from_laptop(Saving)
   | pause
+  | protect(MaxSize, Hold)
+  | recover(Target?)  // None is the whole drive.
+  | dismiss(Target?)
+  | adopt(File)  // The first version that was recovered beside it is moved over it.
 
 data Story { model: Model, laptop: Map<Text, Version> = Map() }
 
@@ -87,6 +93,14 @@ fn Story.play(edit self, step: Step) {
     }
     :copy_from_laptop(saving) => for path, version in copy @laptop { @save(path, version, saving) }
     :pause => @pass(@model.gap)
+    :protect(max_size, hold) => @protect(Limits { max_size, hold })
+    :recover(target) => @recover(target?.path() else ".")
+    :dismiss(target) => @dismiss(target?.path() else ".")
+    :adopt(file) => {
+      path = "club/{file.path}"
+      (folder, some(name)) = path.cut_last('/') else panic("it has a slash")
+      @move("{folder}/recovered-1-{name}", path)
+    }
   }
 }
 
@@ -104,12 +118,39 @@ fn Story.keep(edit self, path: Str) {
   for file in files { @model.keep(file) }
 }
 
+fn Story.protect(edit self, limits: Limits) {
+  (protected, too_large) = @model.protect(limits)
+  printed = output("protect club --max-size {limits.max_size} --hold {limits.hold * 60 + 30}s")
+  expect printed.starts_with("Files: {protected} protected")
+  expect printed.ends_with(
+    if too_large > 0 { ", {too_large} too large.\n" } else { "protected.\n" }
+  )
+}
+
+fn Story.recover(edit self, path: Str) {
+  (lines, problems) = @model.recover(path)
+  ended = scenarios.run_command("recover club {path}")
+  expect ended.stdout.lines().join(" ") == lines.join(" ")
+  expect ended.stderr.lines().size == problems and ended.exit_code == min(problems, 1)
+}
+
+fn Story.dismiss(edit self, path: Str) {
+  lines = @model.dismiss(path)
+  ended = scenarios.run_command("dismiss club {path}")
+  expect ended.stdout.lines().join(" ") == lines.join(" ")
+  expect ended.exit_code == if lines.is_empty() { 1 } else { 0 }
+}
+
 // Returns as much of a line as the model knows.
 fn undated(line: Str) -> Text? {
   if line.starts_with("kept: ") { return line }
   if line.starts_with("A stale copy") { return line.cut_text(" on ").0 }
   if line.starts_with("overwritten: ") {
     return line.cut_text(" replaced ").0.cut_text(" dated ").0
+  }
+
+  if line.starts_with("lost: ") {
+    return line.cut_text(" (").0 + if line.ends_with("no spare)") { ", no spare" } else { "" }
   }
 
   if line.starts_with("set aside: ") { line.cut_text(" (").0 } else { none }
@@ -125,7 +166,14 @@ fn Story.scan(edit self) {
 
 fn Story.compare(self) {
   expect on_drive().words().list().sorted().join(" ") == @model.on_drive()
-  expect on_shelves() == @model.on_shelves()
+  expect on_shelves() == @model.on_shelves() and club.replaced() == @model.replaced()
+  for version in Version.all {
+    spare = scenarios.read_file("club/{club.spare_of(text_of(version))}")
+    expect spare == if @model.spares.has(version) { some(text_of(version)) } else { none }
+  }
+
+  lost = output("list club").lines().filter_map(undated).filter(line => line.starts_with("lost: "))
+  expect lost.sorted() == @model.lost_lines()
 }
 
 type MinFiles = Int where 1 <= it <= 3
@@ -177,4 +225,28 @@ test "they match it too when one folder keeps coming and going" (
 ) with scenarios {
   set_time_limit(240s)
   check_story(steps.map(((crowded, is_scanned)) => (crowded.step, is_scanned)), min_files)
+}
+
+// With these, one file is often overwritten and recovered.
+table LossStep  | step: Step {
+  edit_file     | :save(:b, :three, :in_place)
+  edit_again    | :save(:b, :one, :as_new_file)
+  backdate      | :save_old(:b, :empty, :in_place, 2019)
+  copy_all      | :copy_from_laptop(:as_new_file)
+  copy_in_place | :copy_from_laptop(:in_place)
+  delete_file   | :delete(:file(:b))
+  recover_file  | :recover(:file(:b))
+  recover_all   | :recover(none)
+  adopt         | :adopt(:b)
+}
+
+test "they match it too when one file keeps being overwritten and recovered" (
+  steps: [(LossStep, Bool); 24],
+  min_files: MinFiles,
+  hold: Hold,
+) with scenarios {
+  set_time_limit(240s)
+  var story: List<(Step, Bool)> = [(:protect(5, hold), false)]
+  story.append(steps.map(((loss, is_scanned)) => (loss.step, is_scanned)))
+  check_story(story, min_files)
 }
