@@ -768,6 +768,13 @@ test "an overwrite that an earlier build recorded is a loss" with scenarios {
     }
 
     expect output("list club") == "lost: rules (the version of 2027-01-08, no spare)\n"
+
+    // The lost contents turn up elsewhere, so it gets a spare. Its permissions aren't known.
+    write("rules=1 backup=2")
+    _ = scan_after(0)
+    _ = output("protect club")
+    expect output("recover club .") == "recovered: rules\n" and on_drive() == "backup=2 rules=2"
+    expect club.metadata("rules").mode == 0o600
   })
 }
 

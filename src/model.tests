@@ -26,9 +26,9 @@ data Memory {
   is_marked: Bool = false,
   arrived: Int = 0,
   losses: List<Item> = [],
-  overwriter: Version? = none,  // what the last overwrite left
-  previous: Item? = none,  // what it held before the last edit or deletion that a scan saw
-  is_unscanned: Bool = false,  // whether what's there was recovered since the last scan
+  overwriter: Version? = none,   // what the last overwrite left
+  previous: Item? = none,        // what it held before the last edit or deletion that a scan saw
+  is_unscanned: Bool = false,    // whether what's there was recovered since the last scan
   recovered_over: Item? = none,  // what that took the place of
   replaced: List<Item> = [],
 }
@@ -48,7 +48,7 @@ pub data Model {
   latest_flood: (Int, Int)? = none,  // when it began and ended
   limits: Limits? = none,
   spares: Set<Version> = Set(),
-  last_had: Map<Version, Int> = Map(),  // when a file was last known to have each
+  last_had: Map<Version, Int> = Map(),    // when a file was last known to have each
   recovered: Map<Int, Version?> = Map(),  // by each file that was recovered
 }
 
@@ -207,7 +207,8 @@ pub fn Model.scan(edit self) -> List<Text> {
       arrivals.push(path)
     }
 
-    if @recovered.get(item.identity) == some(item.version) and memory.there?.identity != item.identity {
+    if @recovered.get(item.identity) == some(item.version)
+        and memory.there?.identity != item.identity {
       memory.note_recovered(item)
     }
 
@@ -382,7 +383,9 @@ pub fn Model.recover(edit self, top: Str) -> (List<Text>, Int) {
   for path in @lost_files(top) {
     memory = @memories[path]
     for version in reverse memory.versions {
-      for lost in memory.losses.filter(item => item.version == version) { wanted.push((path, lost)) }
+      for lost in memory.losses.filter(item => item.version == version) {
+        wanted.push((path, lost))
+      }
     }
   }
 
@@ -406,7 +409,9 @@ fn Model.bring_back(edit self, path: Str, wanted: Item) -> Text? {
       and @items.get("club/{path}") is some(stale)
       and stale.version == memory.overwriter
       and not memory.is_marked
-      and (memory.there.map(known => known.version == stale.version and not @kept.has(known.identity)) else true) {
+      and (memory.there.map(
+        known => known.version == stale.version and not @kept.has(known.identity)
+      ) else true) {
     memory.replaced.push(stale)
     _ = @items.swap_remove("club/{path}")
   }

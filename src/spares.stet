@@ -120,7 +120,7 @@ pub fn ensure(drive: io.Folder, past: History, paths: [Text], edit outcome: Outc
   var present = Set<Digest>()
   for contents in Set.of(paths.map(path => contents_at(past, path))) {
     digest = digest_of(contents)
-    if listed.has(digest) and is_intact(drive, contents) { present.add(digest) }
+    if listed.has(digest) and (is_intact(drive, contents) catch _ { false }) { present.add(digest) }
   }
 
   store(drive, past, paths, edit present, edit outcome)

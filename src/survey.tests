@@ -90,3 +90,15 @@ test "a change of mode or owner is recorded, even just after a write" {
     past.changes_in(look(past).listing) else panic("one file has changed")
   expect entry.access == Access { mode: 0o640, user: 1001, group: 50 }
 }
+
+test "a file whose permissions an earlier build left out is read again once it's protected" {
+  _ = tasks.sleep(1m)
+  var found = look()
+  found.listing.entries["a"].access = none
+  var past = recorded(found)
+  expect past.changes_in(look(past).listing).is_empty()
+
+  protecting = Change { path: "", event: :protected(history.Protection { max_size: 1, hold: 0s }) }
+  past.add(Record { date: Clock.now(), changes: [protecting] })
+  expect look(past).listing.entries["a"].access is not none
+}

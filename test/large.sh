@@ -1,6 +1,7 @@
 #!/bin/sh
 # Floods a drive of 20,000 files with 1,000 discarded ones, and then takes them all back. Then
-# a stale copy is written over 500 newer files. Last, 19,000 deleted files are marked by name.
+# a stale copy is written over 500 newer files, which are recovered. Last, 19,000 deleted files are
+# marked by name.
 set -eu
 
 fill() {
@@ -28,6 +29,7 @@ test ! -e club/old
 "$PROGRAM" scan club > out
 diff -r laptop club/old
 
+"$PROGRAM" protect club | grep -qF 'Files: 20000 protected.'
 mkdir stale
 cp -r club/current/[1-5] stale
 for file in club/current/[1-5]/*; do echo newer > "$file"; done
@@ -36,6 +38,10 @@ cp -r stale/. club/current
 "$PROGRAM" scan club > out
 grep -qF '(500 of 500 match)' out
 test "$(grep -c '^overwritten: ' out)" = 500
+"$PROGRAM" recover club . > out
+test "$(grep -c '^recovered: [^ ]*$' out)" = 500
+test "$(cat club/current/[1-5]/* | grep -c '^newer$')" = 500
+"$PROGRAM" scan club | grep -qF 'Files: 500 edited.'
 
 # The time mustn't grow with the number of paths times the size of the drive.
 mv club/current current
