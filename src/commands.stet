@@ -39,6 +39,14 @@ pub fn scan(top: Path, policy: Policy, edit outcome: Outcome) {
 
   claim if succeeds { sweep.sweep returned _ }
 
+  // A recovered file is known before it's looked at, and a loss is saved before any spare goes.
+  claim before examine { recovery.finish returned _ }
+  claim before spares.update {
+    any examine returned examined {
+      examined is none or any Archive.save(_, saved) returned _ { examined == saved }
+    }
+  }
+
   began = Clock.now()
   var store = Archive.open(io.Folder.open_to_edit(top))
   recovery.finish(edit store, edit outcome)

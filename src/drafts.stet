@@ -14,6 +14,12 @@ pub data Draft { path: Text, file: io.File }
 
 // Copies `source`, unless it turns out not to have these contents. The copy isn't synced.
 pub fn write(drive: io.Folder, number: Int, source: io.File, contents: Contents) -> Draft? {
+  // It only writes to the file that it has just created.
+  claim never uses files except [files.read, io.Folder.create_new, io.File.add, discard]
+  claim before io.File.add(target, _) {
+    any io.Folder.create_new returned created { created.name == target.name }
+  }
+
   :file(digest, size) = contents else panic("only files are copied")
   if source.size() != size { return none }
 
@@ -47,7 +53,12 @@ pub fn is_placed(drive: io.Folder, draft: Str, to: Str) -> Bool {
   there?.is_same_file(left) == true
 }
 
-fn discard(drive: io.Folder, number: Int) { drive.remove(path_of(number), durable: false) }
+fn discard(drive: io.Folder, number: Int) {
+  claim never uses files except [io.Folder.remove]
+  claim before io.Folder.remove(_, path, _) { path.starts_with(".cameback/drafts/draft-") }
+
+  drive.remove(path_of(number), durable: false)
+}
 
 // Deletes the drafts that were never moved into place. No recovery may be under way, or its draft
 // would seem to have been.

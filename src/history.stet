@@ -403,6 +403,15 @@ fn apply(
   proved require timeline.is_up_to(occasion.number)
   claim timeline.is_up_to(occasion.number)
   claim timeline.is_marked == (old timeline.is_marked or event == :marked)
+
+  // A loss is only closed by name, or when its contents are at the path again.
+  claim every lost: Contents {
+    if (old timeline).has_lost(lost) and not timeline.has_lost(lost) {
+      event == :loss_closed(lost)
+        or (event is :found(entry) | :recovered(entry) and entry.contents == lost)
+    }
+  }
+
   claim if timelines.is_in_flood(timeline.stays) { timelines.is_in_flood(old timeline.stays) }
   claim if event is :found(entry) {
     if is_moved_recovery(recovered, old timeline.stays, entry) {

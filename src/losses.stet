@@ -36,10 +36,21 @@ pub fn recoverable(past: History, lost: [FileVersion], path: Str) -> List<FileVe
   [FileVersion { path, position }]
 }
 
+// The version is lost, its path isn't marked, and `contents` followed the last loss there.
+pub spec fn may_displace(past: History, version: FileVersion, contents: Contents) -> Bool {
+  past.timelines.get(version.path) is some(timeline)
+    and not timeline.is_marked
+    and (any loss in timeline.losses { loss.is_open and loss.version == version.position })
+    and timeline.losses.last() is some(latest)
+    and timeline.stays.get(latest.version + 1)?.entry.contents == contents
+}
+
 // Returns the contents of a file whose place this version may take.
 pub fn displaceable(past: History, version: FileVersion) -> Contents? {
+  claim if result is some(contents) { may_displace(past, version, contents) }
+
   timeline = past.timelines[version.path]
-  if timeline.is_marked or not timeline.lost_versions().has(version.position) { return none }
+  if timeline.is_marked or not timeline.is_lost(version.position) { return none }
 
   contents = try timeline.last_overwriter()
   if timeline.current() is some(stay) {

@@ -12,12 +12,14 @@ import ./commands
 import ./drafts
 import ./floods { Gap, Policy }
 import ./history { Protection }
+import ./recovery
 import ./report { Outcome }
 import ./shelves
 import ./spares
 import ./watching { Watcher }
 
-// Apart from the first four, none of these calls deletes a file, or changes what one holds.
+// The first four claim to change only drafts and spares. None of the other calls deletes a file, or
+// changes what one holds.
 claim never uses files except [
   drafts.write,
   drafts.discard,
@@ -44,6 +46,11 @@ claim never uses io.Folder.rename_new except [
   shelves.displace,
   drafts.place,
 ]
+
+claim never uses shelves.displace except [recovery.place]
+
+// And those of `delete_expired` cover every spare that's deleted.
+claim never uses spares.delete except [spares.delete_expired]
 
 // Sets aside the discarded files that a stale copy brings back to a shared drive.
 type Command =

@@ -102,7 +102,7 @@ fn place_all(
       continue
     }
 
-    if not is_placed { left.push(Recovery { ..recovery, displacement: none }) }
+    if not is_placed { left.push(recovery) }
   }
 
   _ = finish_and_report(edit store, edit outcome)
@@ -116,6 +116,13 @@ fn make_plan(
   may_displace: Bool,
   edit outcome: Outcome,
 ) -> Map<Text, Recovery> {
+  claim every to, planned in result {
+    if planned.displacement is some(displacement) {
+      to == planned.version.path
+        and losses.may_displace(store.past, planned.version, displacement.contents)
+    }
+  }
+
   shelf = shelves.next_replaced_shelf(store.past, Clock.now())
   var plan = Map<Text, Recovery>()
   for recovery in waiting {
@@ -130,7 +137,7 @@ fn make_plan(
         plan[path] = Recovery { ..recovery, displacement: Displacement { contents, shelf } }
       } else {
         to = free_place(store.drive, path, plan)
-        plan[to] = recovery
+        plan[to] = Recovery { ..recovery, displacement: none }
       }
     } catch e {
       complain(edit outcome, recovery.version, "{e.reason}")
@@ -143,6 +150,8 @@ fn make_plan(
 // Whether a file with these contents is at `path`, and nobody is at work on it. If the disk fails,
 // so does this, and the loss stays open.
 fn is_untouched(drive: io.Folder, path: Str, contents: Contents) -> Bool {
+  claim if succeeds and result { shelves.is_idle_with(_, path, contents) returned true }
+
   shelves.is_idle_with(drive, path, contents) catch e {
     if e.reason is not :missing | :is_folder | :not_file | :link | :denied | :changed | :busy {
       fail e
@@ -185,6 +194,19 @@ fn place(
   recovery: Recovery,
   edit outcome: Outcome,
 ) -> Bool {
+  // Only the file that was meant is moved, and its place is only taken if it still was afterward.
+  claim before shelves.displace(_, _, path) {
+    path == to
+      and recovery.displacement is some(meant)
+      and last is_untouched(_, to, meant.contents) returned true
+  }
+
+  claim before drafts.place(_, _, _) {
+    if recovery.displacement is some(meant) {
+      last is_untouched(_, "{meant.shelf}/{to}", meant.contents) returned true
+    }
+  }
+
   if recovery.displacement is some(Displacement { contents, shelf }) {
     mover.prepare_replaced_shelf(store.drive, shelf, to)
     if not is_untouched(store.drive, to, contents) { return false }

@@ -7,6 +7,7 @@ import ./entries { Contents, Digest }
 import ./history { History, Protection }
 import ./report { Outcome, shown }
 import ./survey { home }
+import ./timelines { Timeline }
 
 const folder = "{home}/spares"
 
@@ -50,7 +51,7 @@ fn stored(drive: io.Folder) -> Set<Digest> {
 // be saved first, since they may open a loss.
 pub fn update(drive: io.Folder, past: History, protection: Protection, edit outcome: Outcome) {
   var present = stored(drive), missing = List<Text>()
-  delete_expired(drive, past, protection, present, edit outcome)
+  delete_expired(drive, past, protection, present, Clock.now(), edit outcome)
   for path, timeline in past.timelines {
     contents = timeline.current()?.entry.contents else continue
     if protection.covers(contents) and not present.has(digest_of(contents)) { missing.push(path) }
@@ -59,27 +60,71 @@ pub fn update(drive: io.Folder, past: History, protection: Protection, edit outc
   store(drive, past, missing, edit present, edit outcome)
 }
 
-// Lists the contents that have a spare and no more use for it.
+// The stay had these contents, and its loss is open. Or they're within the limit, and it's either
+// current or ended less than the hold ago.
+spec fn needs(
+  past: History,
+  timeline: Timeline,
+  position: Int,
+  digest: Digest,
+  protection: Protection,
+  now: Moment,
+) -> Bool {
+  stay = timeline.stays.get(position) else return false
+  :file(its_digest, size) = stay.entry.contents else return false
+  is_lost = any loss in timeline.losses { loss.is_open and loss.version == position }
+  is_held = stay.end is none
+    or (stay.end is some(end)
+      and past.dates.get(end.record) is some(left)
+      and now - left < protection.hold)
+  its_digest == digest and (is_lost or (size <= protection.max_size and is_held))
+}
+
+spec fn is_needed(past: History, digest: Digest, protection: Protection, now: Moment) -> Bool {
+  any _, timeline in past.timelines {
+    any position in 0..timeline.stays.size {
+      needs(past, timeline, position, digest, protection, now)
+    }
+  }
+}
+
+// Lists the spares that are of no more use. A file whose name the history doesn't know isn't one.
 fn expired(
   past: History,
   protection: Protection,
   present: Set<Digest>,
   now: Moment,
 ) -> Set<Digest> {
+  claim every digest in result { not is_needed(past, digest, protection, now) }
+
   var unwanted = Set<Digest>(), wanted = Set<Digest>()
   for _, timeline in past.timelines {
-    for stay in timeline.stays {
+    invariant every done, known in past.timelines {
+      every digest: Digest {
+        every at in 0..known.stays.size {
+          if not _rest.has(done) and needs(past, known, at, digest, protection, now) {
+            wanted.has(digest)
+          }
+        }
+      }
+    }
+
+    spec before = wanted
+    for position, stay in timeline.stays {
+      invariant every digest in before { wanted.has(digest) }
+      invariant every digest: Digest {
+        every at in 0..position {
+          if needs(past, timeline, at, digest, protection, now) { wanted.has(digest) }
+        }
+      }
+
       :file(digest, _) = stay.entry.contents else continue
       is_held = stay.end.map(end => now - past.dates[end.record] < protection.hold) else true
-      if is_held and protection.covers(stay.entry.contents) {
+      if (is_held and protection.covers(stay.entry.contents)) or timeline.is_lost(position) {
         wanted.add(digest)
       } else if present.has(digest) {
         unwanted.add(digest)
       }
-    }
-
-    for position in timeline.lost_versions() {
-      wanted.add(digest_of(timeline.stays[position].entry.contents))
     }
   }
 
@@ -91,9 +136,12 @@ fn delete_expired(
   past: History,
   protection: Protection,
   present: Set<Digest>,
+  now: Moment,
   edit outcome: Outcome,
 ) {
-  var digests = expired(past, protection, present, Clock.now())
+  claim before delete(_, digest) { not is_needed(past, digest, protection, now) }
+
+  var digests = expired(past, protection, present, now)
   if digests.is_empty() { return }
 
   // A file that's now too large may have been overwritten since a scan last read it.
@@ -112,7 +160,12 @@ fn delete_expired(
 }
 
 // If a power cut brings it back, the next scan deletes it again.
-fn delete(drive: io.Folder, digest: Digest) { drive.remove(path_of(digest), durable: false) }
+fn delete(drive: io.Folder, digest: Digest) {
+  claim never uses files except [io.Folder.remove]
+  claim before io.Folder.remove(_, path, _) { path == ".cameback/spares/{codec.hex(digest)}" }
+
+  drive.remove(path_of(digest), durable: false)
+}
 
 // Stores spares of these files, in place of any damaged ones. Returns how many of them have one.
 pub fn ensure(drive: io.Folder, past: History, paths: [Text], edit outcome: Outcome) -> Int {
@@ -174,6 +227,11 @@ fn draft_spare(drive: io.Folder, number: Int, path: Str, contents: Contents) -> 
 
 // Turns drafts into spares.
 fn publish(drive: io.Folder, drafted: Map<Digest, Text>) {
+  claim never uses files except [io.Folder.sync_all, io.Folder.rename, io.Folder.sync]
+  claim before io.Folder.rename(_, _, to, _, _) {
+    to.starts_with(".cameback/spares/") and io.Folder.sync_all returned _
+  }
+
   if drafted.is_empty() { return }
 
   drive.sync_all(drafted.values())

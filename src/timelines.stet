@@ -186,6 +186,13 @@ pub spec fn Timeline.is_up_to(self, record: Int) -> Bool {
   }
 }
 
+// An open loss is of these contents.
+pub spec fn Timeline.has_lost(self, contents: Contents) -> Bool {
+  any loss in @losses {
+    loss.is_open and @stays.get(loss.version)?.entry.contents == contents
+  }
+}
+
 // Returns what's at the path now.
 pub fn Timeline.current(self) -> read Stay? {
   last = try @stays.last()
@@ -367,6 +374,18 @@ pub fn Timeline.observe(edit self, record: Size, entry: Entry, was_moved: Bool) 
   claim is_judged(old @stays, entry, was_moved, record, self)
   claim if is_in_flood(@stays) { is_in_flood(old @stays) }
 
+  // An overwrite opens a loss, which no other contents than its own can close.
+  claim if is_overwrite(old @stays, entry) and not @is_marked and (old @stays).last() is some(was) {
+    @has_lost(was.entry.contents)
+  }
+
+  claim every lost: Contents {
+    if (old self).has_lost(lost) and lost != entry.contents { @has_lost(lost) }
+  }
+
+  // A recovered file stays one for as long as it's found unchanged.
+  claim if has_recovered(old @stays, entry.contents) { has_recovered(@stays, entry.contents) }
+
   // What's found again never comes under a suspicion that it wasn't under before.
   claim if (old @stays).last() is some(was)
       and was.end is none
@@ -404,6 +423,14 @@ pub fn Timeline.observe(edit self, record: Size, entry: Entry, was_moved: Bool) 
 pub fn Timeline.recover(edit self, record: Size, entry: Entry, seen: Size? = none) {
   proved require @is_up_to(record)
   claim @is_up_to(record) and has_recovered(@stays, entry.contents)
+  claim every lost: Contents {
+    if (old self).has_lost(lost) and lost != entry.contents { @has_lost(lost) }
+  }
+
+  // No file becomes discarded.
+  claim if (old @stays).last() is some(was) and was.end is none and was.entry.is_file() {
+    not @stays[(old @stays).size - 1].ended_by(:removed)
+  }
 
   if @current() is some(stay) {
     cause: Cause = if not stay.entry.is_file() {
@@ -423,9 +450,17 @@ pub fn Timeline.recover(edit self, record: Size, entry: Entry, seen: Size? = non
 
 // Closes the loss of these contents, if one is open.
 pub fn Timeline.close_loss(edit self, contents: Contents) {
+  claim every lost: Contents {
+    @has_lost(lost) == ((old self).has_lost(lost) and lost != contents)
+  }
+
   for edit loss in @losses {
     if @stays[loss.version].entry.contents == contents { loss.is_open = false }
   }
+}
+
+pub fn Timeline.is_lost(self, position: Size) -> Bool {
+  @losses.has(Loss { version: position, is_open: true })
 }
 
 // Returns the positions of the stays whose losses are open.

@@ -77,6 +77,13 @@ pub fn review(edit past: History, take listing: Listing, date: Moment, policy: P
     }
   }
 
+  // A recovered file that's moved to another path is neither due nor an overwrite.
+  claim every path, entry in seen.entries {
+    if before.is_recovered_arrival(path, entry) {
+      not past.is_due(path) and not past.finds_overwritten(path)
+    }
+  }
+
   // Every overwrite of an unmarked file by an older version is found, unless I recovered that.
   claim every path, entry in seen.entries {
     if is_overwrite(before.stays_at(path), entry)
