@@ -294,3 +294,29 @@ test "nor is it set aside with a flood, at a path where its contents were discar
     expect on_drive() == "a"
   })
 }
+
+test "a lost version that was dated earlier is recovered after those that it overwrote"
+    with scenarios {
+  with_protected("rules=today", "", () => {
+    for (text, seconds) in [("2019", 1_556_712_000), ("2018", 1_525_176_000)] {
+      save("rules={text}")
+      club.set_modified("rules", FileTime.from_seconds(seconds))
+      _ = scan_after(1)
+    }
+
+    _ = output("recover club .")
+    expect on_drive() == "recovered-1-rules=2019 rules=today" and replaced() == "rules=2018"
+  })
+}
+
+test "a version goes beside a folder that has its name, or takes the name once that's gone"
+    with scenarios {
+  with_protected("a=one", "", () => {
+    club.delete("a")
+    _ = save_and_scan("a/b")
+    expect output("recover club a") == "recovered: a (as recovered-1-a)\n"
+    club.remove_folder("a")
+    expect output("recover club a") == "recovered: a\n"
+    expect scan_after(0) == "Files: 2 added, 1 removed.\n"
+  })
+}

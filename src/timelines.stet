@@ -172,6 +172,9 @@ pub type Timeline {
     }
   }
 
+  // What overwrote a lost version is the stay after it.
+  claim every loss in @losses { loss.version + 1 < @stays.size }
+
   // Nothing takes a mark away.
   claim every method {
     if old @is_marked { @is_marked }
