@@ -113,6 +113,8 @@
 - "Newest version first" goes by the rule above for which of two versions is older.
 - A path that's given to `recover` counts as a named file only if there's no open loss at or below it.
   Setting a file aside is neither an edit nor a deletion. A recovery is an edit once a scan has seen it.
+- A lost version doesn't displace a copy that has overwritten other work since the last scan, even if it
+  holds what the last reported overwrite left. It goes beside it, so that the next scan can tell me.
 - A name is cut short if `recovered-N-` leaves no room for it.
 - If someone saves a file in the instant that `recover` displaces it, it goes back as a file that's
   being set aside does, and the version goes beside it.
@@ -128,4 +130,5 @@
   count as a past state when a flood is dated. So the next one gets the same verdict.
 - After a `recover` that was interrupted, the next command that changes anything records in silence
   what it had recovered, and puts back a file that it had only displaced. The other losses stay open.
-  If that command is `recover`, it names those files too, and doesn't recover them twice.
+  If that command is `recover`, it names those files too, and doesn't recover them twice. After
+  any other, they're no longer lost, so naming one again brings back its previous version.

@@ -2,7 +2,8 @@
 
 `cameback` looks after a shared drive on Linux. It keeps dated inventories, and when somebody's stale
 copy brings back files that were deleted or moved, it sets them aside and says how old that copy
-probably is. New and edited files stay where they are.
+probably is. New and edited files stay where they are. With spares turned on, it can also bring back
+the newer work that such a copy overwrote.
 
     A stale copy brought back 3 files on 2029-08-27 at 09:00.
       It resembles the drive from 2027-03-11 until 2027-06-19 (3 of 3 match).
@@ -28,8 +29,15 @@ Build it with `stet release -o out/cameback`, and put out/ on your PATH. Then, i
     cameback scan club --dry-run
     cameback scan club              # sets three files aside, and keeps the station
     cameback keep club plans/yard   # puts one back, and marks it as restored on purpose
-    cameback list club              # what's set aside or marked
+    cameback list club              # what's set aside, marked, lost or replaced
     cameback history club           # the changes by day, and the floods
+
+    cameback protect club           # turns on spares
+    echo better > club/plans/station
+    cameback scan club              # stores a spare of the edit
+    cp laptop/station club/plans
+    cameback scan club              # reports the overwrite, which opens a loss
+    cameback recover club .         # brings the edit back
 
 Run `scan` from cron, or leave `cameback watch club` running, which scans once the drive has been
 quiet for a minute (`--quiet`). A deletion is only known if a scan saw it.
@@ -45,18 +53,45 @@ quiet for a minute (`--quiet`). A deletion is only known if a scan saw it.
 - **Files are set aside** in `.cameback/set-aside` on the drive, until you delete them. Only the user
   who ran `init` can open `.cameback`, so run every command as that user. Root is best: Linux tells
   other users whether a file is open for writing only if it's their own.
-- **It's no backup.** If a stale copy overwrites a newer file, it can only tell you so. It does if
-  scans saw both versions, or if the copy's time of modification is over 2 seconds earlier, whether
-  the file was written over where it stands, as by `cp`, or replaced by a rename.
+- **If a stale copy overwrites a newer file,** a scan tells you so. It does if scans saw both versions,
+  or if the copy's time of modification is over 2 seconds earlier, whether the file was written over
+  where it stands, as by `cp`, or replaced by a rename.
 - It exits with 1 if anything couldn't be read or done, and with 2 for a wrong command line.
 
-With 300,000 small files, a scan that found nothing new took 2 seconds and 180 MB. Setting a file
-aside took about a millisecond. NOTES.md has the finer rules.
+With 300,000 small files, a scan that found nothing new took about a second and 240 MB, and `protect`
+took 25 seconds. Setting a file aside or recovering it took about a millisecond. NOTES.md has the
+finer rules.
+
+## Spares
+`protect DRIVE` stores a spare of each file of up to 50,000,000 bytes (`--max-size`), and later scans
+store what's missing. A scan deletes a spare that's over that limit, or whose contents no file has had
+for 30 days (`--hold`), unless an open loss needs it. Running `protect` again sets both options anew.
+
+- **They cost space.** Each is a full copy in `.cameback/spares`, though equal contents are stored once.
+  So protected files take up twice their size, plus that of each version that a scan saw within the
+  hold or that's lost. A scan also reads a new or changed file a second time to copy it.
+- **Work saved since the last scan has no spare.** If it's overwritten before a scan, it's gone.
+- **They're no backup.** They're on the same disk, and are lost with it.
+
+Each "overwritten" line opens a **loss**, which `list` shows. It closes when it's recovered, when a
+scan finds those contents at that path again, or by `dismiss DRIVE PATHS`.
+
+`recover DRIVE PATHS` brings back the open losses at or below the paths, newest version first. For a
+named file with no loss, it brings back what that held before its last edit or deletion. Both commands
+take paths as `keep` does, and `.` is the whole drive.
+
+- A version takes its path if that's empty. So does a lost one if the stale copy is still there,
+  unchanged, closed and unmarked. That copy stays in `.cameback/replaced` until you delete it.
+- Otherwise it goes beside the file, as `recovered-1-NAME`.
+- It has the time of modification, mode, group, ACL and, under root, owner that it was last seen with.
+- If its spare is missing or damaged, or its folder is missing, that's reported and the loss stays open.
+- After a crash, run it again.
 
 ## Limits
 - **A copy that doesn't keep its times,** as with `cp` and no `-p`, looks like new work. If no scan saw
   that version, its overwrite is called an edit.
-- **Overwrites of marked files** aren't reported, however much later work they replace.
+- **Overwrites of marked files** aren't reported, however much later work they replace. So they open
+  no loss, and have to be recovered by name within the hold.
 - **A move that's refilled between scans** isn't noticed. If a stale copy fills the old path before a
   scan has found it empty, both copies stay.
 - **`chmod -R` before a scan,** or `chown -R`, makes files seem to have arrived together. So restores
@@ -68,9 +103,9 @@ aside took about a millisecond. NOTES.md has the finer rules.
 The proofs go by the history and by what the disk answers. They cover the commands that don't panic.
 - **What may be set aside.** A file is only moved aside if the history shows the same contents at that
   path before, and a removal since. So contents that are new to a path are never due to be set aside.
-- **What has to be.** A copy of discarded contents counts as revived, unless it was marked, or the
-  same scan misses a file with those contents and finds it nowhere else. A revived, unmarked file that
-  arrived within `--gap` of a flood that the scan finds is due, and nothing outside a flood becomes
+- **What has to be.** A copy of discarded contents counts as revived, unless it was marked or recovered,
+  or the same scan misses a file with those contents and finds it nowhere else. A revived, unmarked file
+  that arrived within `--gap` of a flood that the scan finds is due, and nothing outside a flood becomes
   due. A scan that doesn't fail tries to move every file that's due.
 - **Floods.** A scan finds a flood exactly where `--min-files` or more different, unmarked files came
   back with no pause longer than `--gap`, and one of them is new to that scan. Lock files and empty
@@ -83,14 +118,15 @@ The proofs go by the history and by what the disk answers. They cover the comman
 - **Moving back.** After a scan finds a file that was moved back, from the trash or from another path,
   that file isn't due. Reading a file's identity from the disk is only tested.
 - **Overwrites.** If a scan finds that a copy of an older version has replaced a newer, unmarked file,
-  it adds an "overwritten" line for it to its output. That covers contents that are new to the path
-  and dated over 2 seconds before the file was. Those are the path's oldest from then on, and otherwise
-  "older" means that a scan saw it there first. A scan prints before it saves what it found. That the
-  line is among what's printed, and what it says in parentheses, is only tested.
+  it adds an "overwritten" line for it to its output, unless the copy is a recovered file. That covers
+  contents that are new to the path and dated over 2 seconds before the file was. Those are the path's
+  oldest from then on, and otherwise "older" means that a scan saw it there first. A scan prints before
+  it saves what it found. That the line is among what's printed, and what it says in parentheses, is
+  only tested.
 - **Saving in place.** Other contents that are written over a file where it stands get the same verdict
   (edited, came back and so on) as a fresh copy with the same time of modification would. That the
   floods and the rest of the report then agree is only tested.
-- **Marks.** A path that the history shows as marked is never moved aside, and no later record takes a
+- **Marks.** A path that the history shows as marked is never set aside, and no later record takes a
   mark away. If a marked file is moved to another path, the scan that finds it there doesn't make it
   due, unless it replaced an exact copy. `keep` records the path's mark and the file's identity before
   it puts a file back. That it picks the right paths and files is only tested.
@@ -99,26 +135,44 @@ The proofs go by the history and by what the disk answers. They cover the comman
 - **The date.** The past state that's chosen had the most of the flood's files, and of such states the
   fewest that should have come back too, leaving out lock files and empty files. The range covers every
   state that ties with it. Turning that into dates and an age is only tested.
-- **Nothing is destroyed.** The program makes no call that deletes, overwrites or edits a file, and a
-  dry run makes none that creates or moves one.
+- **Losses.** Recording an overwrite of an unmarked file by an older version opens a loss. No change in
+  the history closes it, except one that names those contents or has them at that path again. That the
+  losses match the "overwritten" lines, and which ones a command picks, is only tested.
+- **Spares that stay.** A spare is never deleted while the history shows an open loss of its contents.
+  Nor is one within the size limit, if a file has its contents or had them less than the hold ago. A
+  scan saves what it found before it deletes any. That spares are stored, and that the others are
+  deleted, is only tested.
+- **Displacing.** `recover` only plans to displace a file for an open loss at an unmarked path, and only
+  for the contents that the last overwrite there left. It only moves the file after finding those
+  contents in it, and only takes its place after finding them again. That the plan is carried out as it
+  was made, and that a changed file goes back, is only tested.
+- **Recovered files.** One that's recorded as recovered stays so while scans find its contents at that
+  path, and only a revived file can be due. A scan that finds it moved unchanged to another path neither
+  makes it due nor finds an overwrite. That it's recorded, even after a crash, is only tested.
+- **Nothing else is destroyed.** The program only deletes or replaces files that are named as its spares
+  or drafts, and only writes to files that it has just created. A dry run makes no call that creates,
+  moves or deletes one.
 
 ## What's checked at run time
 A file is read again just before it's moved and just after. If it has changed or is open for writing,
-it stays, or goes back. The history's checksums are verified each time it's loaded.
+it stays, or goes back. What's copied to a spare or from one is checked against the version's SHA-256.
+The history's checksums are verified each time it's loaded.
 
 ## What's only tested
 Everything else: that files are read and compared correctly, that the history is saved and loads as it
 was, that the work is finished after a crash, which files are passed over as half written, which
 folders are removed and who may open those that are made again, the wording and the totals of reports,
-the options, `keep` and `watch`.
-- Generated stories of saves, old dates, renames, folders, the trash, marks and stale copies are played
-  on the whole program, on a simulated disk with times of creation. The drive, the set-aside files and
-  the reports have to match a plain model (src/stories.tests).
+where a recovered file goes and with which permissions, the options, `keep` and `watch`.
+- Generated stories of saves, old dates, renames, folders, the trash, marks, stale copies and recoveries
+  are played on the whole program, on a simulated disk with times of creation. The drive, the set-aside
+  and replaced files, the spares, the losses and the reports have to match a plain model
+  (src/stories.tests).
+- A file is saved, or opened for writing, at each step of a recovery.
 - Scans run between the files of generated copies, and a file is written to at each step of a scan.
 - Floods are compared with a model at the edges of `--gap` and `--min-files`. The dating has a model
   too. Both have to come out the same with and without lock files.
 - Other tests open a history from an earlier build, save a file at each step of a scan, fail each call
   of a survey, and run two commands at once. Their disk has no times of creation.
 - Kills, power cuts and failing disks are tried on disks with and without times of creation.
-- The scripts in test/ use a real disk, and the one for ACLs needs Python. Samba and NFS haven't
-  been tried.
+- The scripts in test/ use a real disk, and those for ACLs and recovering need Python. Samba, NFS and
+  users other than root haven't been tried.
