@@ -1,8 +1,9 @@
 # Notes
 
 ## Open questions
-- Should `recover` displace a file that was marked after it overwrote another? The ticket doesn't say,
-  and rule 3 says that it's never questioned again. So it stays, and the lost version goes beside it.
+- Should `--max-total` ever cost me a lost version? The ticket's order would delete its spare like any
+  earlier version's, but rule 11 says that I can have it back. So those spares take their room first,
+  and stay even if they alone are over the limit, until I recover or dismiss the losses.
 
 ## Rules that must always hold
 1. A file is set aside only if the same contents were at that path before, and the file was then
@@ -26,6 +27,9 @@
 12. Recovering destroys nothing, and displaces only the version that did the overwriting, even if
     someone saves meanwhile.
 13. A file that I recovered is never taken for a stale copy.
+14. No spare is stored that would take the sum of the spares' sizes over `--max-total`.
+15. A scan that follows another, with nothing changed or expired in between, stores and deletes no
+    spare.
 
 ## Other rules
 - An earlier draft of a deleted file counts as removed from that path.
@@ -103,11 +107,23 @@
 - Commands on one drive take turns. All of them refuse a `.cameback` that's damaged or another user's.
   But if its newest records are deleted, the history just ends earlier, without their marks.
 - `protect` counts a file as protected if it's as the last scan saw it and has a spare, and as too large
-  by the size that scan saw. It deletes no spare. It reads the spares that it counts, and stores a
-  damaged one again. A scan only looks at which are missing.
+  by the size that scan saw. It only deletes the spares that `--max-total` has no room for. It
+  reads the spares that it counts, and stores a damaged one again. A scan only looks at which are
+  missing.
 - `--hold` runs from the scan that found the contents gone from their last path. A file in `.cameback`
   doesn't hold a spare. A spare that's over the size limit stays while a file that was last seen with
   its contents has changed or can't be read, since that may be a loss that no scan has found yet.
+- A spare also takes its room first, like a lost version's, while a file that was last seen with its
+  contents can't be read, is half written, or holds what would be an overwrite if it's a copy. A plain
+  edit or a deletion since the last scan doesn't do that.
+- Room is handed out, and files are counted as having none, by what the history knows. So a file that
+  has changed since the last scan still has its share, and a recovered file has one at once.
+- Contents are gone from when they left their last path. A copy that's set aside goes just after what
+  its scan found gone. In a tie, equal contents go by the first of the paths that have them, or had them
+  last.
+- Spares that are over `--max-size`, and that no scan has deleted yet, are the last to get room. An empty
+  file's spare always fits. A damaged spare counts with the size that it should have, and one that
+  can't be deleted keeps its room. Drafts, and set-aside and replaced files, don't count.
 - Each "overwritten" line opens a loss, even of an empty file or a lock file. Marking the file doesn't
   close it. `list` says "no spare" of a damaged spare too.
 - "Newest version first" goes by the rule above for which of two versions is older.
@@ -115,6 +131,7 @@
   Setting a file aside is neither an edit nor a deletion. A recovery is an edit once a scan has seen it.
 - A lost version doesn't displace a copy that has overwritten other work since the last scan, even if it
   holds what the last reported overwrite left. It goes beside it, so that the next scan can tell me.
+- Nor does it displace a stale copy that I marked afterward. It goes beside that too.
 - A name is cut short if `recovered-N-` leaves no room for it.
 - If someone saves a file in the instant that `recover` displaces it, it goes back as a file that's
   being set aside does, and the version goes beside it.
