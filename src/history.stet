@@ -111,6 +111,16 @@ pub fn History.needs_access(self, entry: Entry) -> Bool {
   entry.access is none and @protection?.covers(entry.contents) == true
 }
 
+// Whether a scan would open a loss if it found `entry` at the path, and took it for a copy.
+pub fn History.would_lose(self, path: Str, entry: Entry) -> Bool {
+  timeline = @timelines.get(path) else return false
+  if timeline.current()?.entry.contents == entry.contents { return false }
+
+  var next = copy timeline
+  next.observe(@dates.size, entry, was_moved: false)
+  next.losses.size > timeline.losses.size
+}
+
 // One of the things that a path has held, by its position in the path's timeline.
 pub data FileVersion { path: Text, position: Size }
 

@@ -34,6 +34,16 @@ test "removed contents are new at any other path" {
   expect daily(["a=plan", "", "b=plan"]).current("b")?.arrival == :new
 }
 
+test "only a file that would be reported as an overwrite would open a loss" {
+  var past = daily(["a=1 b=1 c=1", "a=2 b=2"])
+  expect past.would_lose("a", file("1"))
+  expect not past.would_lose("a", each(file("2"), file("3"), samples.folder()))
+  expect not past.would_lose(each("c", "d"), file("1"))
+
+  past.add(Record { date: samples.day(2), changes: [Change { path: "b", event: :marked }] })
+  expect not past.would_lose("b", file("1"))
+}
+
 type Version = absent | first | second
 
 test "the latest inventory is the latest listing" (states: List<[Version; 3]>) {
