@@ -59,9 +59,19 @@ pub fn scan(top: Path, policy: Policy, edit outcome: Outcome) {
   sweep.remove_emptied_folders(edit store, began, policy.gap, edit outcome)
   outcome.summary = report.scan_summary(store.past, first)
   if store.past.protection is some(protection) {
-    spares.update(store.drive, store.past, protection, edit outcome) catch e {
+    doubted = outcome.unseen
+    without_room = spares.update(
+      store.drive,
+      store.past,
+      protection,
+      doubted,
+      edit outcome,
+    ) catch e {
       outcome.problems.push("couldn't bring the spares up to date: {e}")
+      return
     }
+
+    outcome.summary.add(report.no_room_line(without_room))
   }
 }
 
@@ -72,8 +82,13 @@ pub fn protect(top: Path, protection: Protection, edit outcome: Outcome) {
 
   listing = look(store, edit outcome)
   var unchanged = List<Text>(), changes = List<Change>(), too_large = 0
+  var doubted = listing.unseen
   for path, timeline in store.past.timelines {
     known = timeline.current()?.entry else continue
+    if listing.entries.get(path) is some(seen) and store.past.would_lose(path, seen) {
+      doubted.add(path)
+    }
+
     if not protection.covers(known.contents) {
       if known.is_file() { too_large += 1 }
     } else if listing.entries.get(path) is some(seen) and seen.contents == known.contents {
@@ -85,8 +100,10 @@ pub fn protect(top: Path, protection: Protection, edit outcome: Outcome) {
   }
 
   store.commit(changes)
-  protected = spares.ensure(store.drive, store.past, unchanged, edit outcome)
-  outcome.summary = report.protection_summary(protected, too_large)
+  (protected, without_room) =
+    spares.ensure(store.drive, store.past, protection, unchanged, doubted, edit outcome)
+  outcome.summary =
+    report.protection_summary(protected, too_large) + report.no_room_line(without_room)
 }
 
 // Fails unless the drive has a history that can be used.
@@ -165,6 +182,7 @@ fn look(store: Archive, edit outcome: Outcome) -> Listing {
   }
 
   outcome.passed_over = found.listing.half_written
+  outcome.unseen = found.listing.unseen
   found.listing
 }
 

@@ -29,8 +29,9 @@ pub data Recovery {
 // The file that's in the way goes to `shelf` first, if it holds `contents`.
 pub data Displacement { contents: Contents, shelf: Text }
 
-// Which files have spares, and for how long after their contents have left the drive.
-pub data Protection { max_size: Int, hold: Duration }
+// Which files have spares, for how long after their contents have left the drive, and how many
+// bytes the spares may take in all.
+pub data Protection { max_size: Int, hold: Duration, max_total: Int? = none }
 
 pub fn Protection.covers(self, contents: Contents) -> Bool {
   contents is :file(_, size) and size <= @max_size

@@ -49,8 +49,8 @@ claim never uses io.Folder.rename_new except [
 
 claim never uses shelves.displace except [recovery.place]
 
-// And those of `delete_expired` cover every spare that's deleted.
-claim never uses spares.delete except [spares.delete_expired]
+// And those of these two cover every spare that's deleted.
+claim never uses spares.delete except [spares.delete_expired, spares.make_room]
 
 // Sets aside the discarded files that a stale copy brings back to a shared drive.
 type Command =
@@ -88,10 +88,15 @@ data Watch {
 data Protect {
   max_size: ByteCount = 50_000_000,  // the largest file that gets a spare
   hold: Hold = 24h * 30,             // how long a spare stays once no file has its contents
+  max_total: ByteCount?,             // the most that the spares may take in all
 }
 
 Command is cli.Cli
-Protect is cli.Cli { max_size as "--max-size BYTES", hold as "--hold TIME" }
+
+Protect is cli.Cli {
+  max_size as "--max-size BYTES", hold as "--hold TIME", max_total as "--max-total BYTES"
+}
+
 Watch is cli.Cli
 Scan is cli.Cli { dry_run as "-n --dry-run" }
 
@@ -137,7 +142,12 @@ fn run(command: Command) -> u8 {
     :keep(drive, paths) =>
       perform((edit outcome) => commands.keep(drive.path(), paths, edit outcome))
     :protect(drive, options) => {
-      protection = Protection { max_size: options.max_size, hold: options.hold }
+      protection = Protection {
+        max_size: options.max_size,
+        hold: options.hold,
+        max_total: options.max_total,
+      }
+
       perform((edit outcome) => commands.protect(drive.path(), protection, edit outcome))
     }
     :recover(drive, paths) =>

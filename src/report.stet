@@ -12,6 +12,7 @@ pub data Outcome {
   summary: Text = "",
   problems: List<Text> = [],       // what it had to leave undone
   passed_over: Set<Text> = Set(),  // half-written files, of which nothing is said
+  unseen: Set<Text> = Set(),       // those, and the other paths that it couldn't look at or below
 }
 
 // Prints the output so far.
@@ -93,6 +94,14 @@ pub fn scan_summary(past: History, first: Size) -> Text {
 
 pub fn protection_summary(protected: Int, too_large: Int) -> Text {
   "Files: {protected} protected{if too_large > 0 { ", {too_large} too large" } else { "" }}.\n"
+}
+
+pub fn no_room_line(files: Int) -> Text {
+  if files == 0 {
+    ""
+  } else {
+    "No room for the spares of {files.with_noun("file", "files")}.\n"
+  }
 }
 
 fn day(local: Zone, moment: Moment) -> Text { local.format("%Y-%m-%d", moment) }

@@ -4,8 +4,9 @@ import codec
 import io
 import ./drafts
 import ./entries { Contents, Digest }
-import ./history { History, Protection }
+import ./history { History, Protection, is_within_any }
 import ./report { Outcome, shown }
+import ./room
 import ./survey { home }
 import ./timelines { Timeline }
 
@@ -47,17 +48,37 @@ fn stored(drive: io.Folder) -> Set<Digest> {
   digests
 }
 
-// Deletes what has expired, to make room, and stores what's missing. The scan's findings have to
-// be saved first, since they may open a loss.
-pub fn update(drive: io.Folder, past: History, protection: Protection, edit outcome: Outcome) {
+// Deletes what has expired or doesn't fit, and stores what's missing. Returns how many files
+// there's no room for. The scan's findings have to be saved first, since they may open a loss.
+pub fn update(
+  drive: io.Folder,
+  past: History,
+  protection: Protection,
+  doubted: Set<Text>,
+  edit outcome: Outcome,
+) -> Int {
   var present = stored(drive), missing = List<Text>()
-  delete_expired(drive, past, protection, present, Clock.now(), edit outcome)
+  delete_expired(drive, past, protection, edit present, Clock.now(), edit outcome)
+  refused = make_room(drive, past, protection, doubted, edit present, edit outcome)
   for path, timeline in past.timelines {
     contents = timeline.current()?.entry.contents else continue
-    if protection.covers(contents) and not present.has(digest_of(contents)) { missing.push(path) }
+    if not protection.covers(contents) { continue }
+    digest = digest_of(contents)
+    if not present.has(digest) and not refused.has(digest) { missing.push(path) }
   }
 
   store(drive, past, missing, edit present, edit outcome)
+  count_files(past, protection, refused)
+}
+
+// Counts the files within the size limit that have one of these digests.
+fn count_files(past: History, protection: Protection, digests: Set<Digest>) -> Int {
+  if digests.is_empty() { return 0 }
+
+  past.timelines.count((_, timeline) => {
+    contents = timeline.current()?.entry.contents else return false
+    protection.covers(contents) and digests.has(digest_of(contents))
+  })
 }
 
 // The stay had these contents, and its loss is open. Or they're within the limit, and it's either
@@ -135,7 +156,7 @@ fn delete_expired(
   drive: io.Folder,
   past: History,
   protection: Protection,
-  present: Set<Digest>,
+  edit present: Set<Digest>,
   now: Moment,
   edit outcome: Outcome,
 ) {
@@ -154,9 +175,69 @@ fn delete_expired(
     }
   }
 
-  for digest in digests {
-    delete(drive, digest) catch e { outcome.problems.push("couldn't delete a spare: {e}") }
+  for digest in digests { discard(drive, digest, edit present, edit outcome) }
+}
+
+// Deletes the spares that don't fit. Returns the contents that there's no room to store. Files at
+// or below the `doubted` paths may have been overwritten since a scan last read them.
+fn make_room(
+  drive: io.Folder,
+  past: History,
+  protection: Protection,
+  doubted: Set<Text>,
+  edit present: Set<Digest>,
+  edit outcome: Outcome,
+) -> Set<Digest> {
+  max_total = protection.max_total else return Set()
+  candidates = room.queue(past, protection, present)
+  fixed = maybe_lost(past, doubted).intersection(present)
+  unwanted = room.passed_over(candidates, fixed, max_total).intersection(present)
+  for digest, paths in paths_with(past, unwanted) {
+    // A stale copy may have arrived since the drive was listed.
+    if paths.any(path => survey.may_be_overwritten(drive, past, path)) { continue }
+    discard(drive, digest, edit present, edit outcome)
   }
+
+  // No power cut may bring a spare back once another has its room.
+  drive.sync(folder)
+
+  // What had to stay, or couldn't be deleted, still takes room.
+  room.passed_over(candidates, present, max_total)
+}
+
+// Lists the contents of the open losses, and of the files at or below the `doubted` paths.
+fn maybe_lost(past: History, doubted: Set<Text>) -> Set<Digest> {
+  var digests = Set<Digest>()
+  for path, timeline in past.timelines {
+    for position, stay in timeline.stays {
+      :file(digest, _) = stay.entry.contents else continue
+      if timeline.is_lost(position) or (stay.end is none and is_within_any(path, doubted)) {
+        digests.add(digest)
+      }
+    }
+  }
+
+  digests
+}
+
+// Lists the files that have each of these digests.
+fn paths_with(past: History, digests: Set<Digest>) -> Map<Digest, List<Text>> {
+  var paths = Map.of(digests.keys(), digest => (digest, List<Text>()))
+  for path, timeline in past.timelines {
+    some(:file(digest, _)) = timeline.current()?.entry.contents else continue
+    if edit paths.get(digest) is some(found) { found.push(path) }
+  }
+
+  paths
+}
+
+fn discard(drive: io.Folder, digest: Digest, edit present: Set<Digest>, edit outcome: Outcome) {
+  delete(drive, digest) catch e {
+    outcome.problems.push("couldn't delete a spare: {e}")
+    return
+  }
+
+  _ = present.swap_remove(digest)
 }
 
 // If a power cut brings it back, the next scan deletes it again.
@@ -167,17 +248,27 @@ fn delete(drive: io.Folder, digest: Digest) {
   drive.remove(path_of(digest), durable: false)
 }
 
-// Stores spares of these files, in place of any damaged ones. Returns how many of them have one.
-pub fn ensure(drive: io.Folder, past: History, paths: [Text], edit outcome: Outcome) -> Int {
-  listed = stored(drive)
-  var present = Set<Digest>()
+// Stores spares of those `unchanged` files that there's room for, in place of any damaged ones.
+// Returns how many of them have one, and how many files there's no room for.
+pub fn ensure(
+  drive: io.Folder,
+  past: History,
+  protection: Protection,
+  unchanged: [Text],
+  doubted: Set<Text>,
+  edit outcome: Outcome,
+) -> (Int, Int) {
+  var listed = stored(drive), present = Set<Digest>()
+  refused = make_room(drive, past, protection, doubted, edit listed, edit outcome)
+  paths = unchanged.filter(path => not refused.has(digest_of(contents_at(past, path))))
   for contents in Set.of(paths.map(path => contents_at(past, path))) {
     digest = digest_of(contents)
     if listed.has(digest) and (is_intact(drive, contents) catch _ { false }) { present.add(digest) }
   }
 
   store(drive, past, paths, edit present, edit outcome)
-  paths.count(path => present.has(digest_of(contents_at(past, path))))
+  protected = paths.count(path => present.has(digest_of(contents_at(past, path))))
+  (protected, count_files(past, protection, refused))
 }
 
 fn contents_at(past: History, path: Str) -> Contents {

@@ -204,6 +204,17 @@ pub fn holds(drive: io.Folder, path: Str, contents: Contents) -> Bool {
   open_if_file(drive, path) is some(file) and read_entry(file).contents == contents
 }
 
+// Whether the next scan may find that the file at `path` was overwritten.
+pub fn may_be_overwritten(drive: io.Folder, past: History, path: Str) -> Bool {
+  {
+    file = open_if_file(drive, path) else return false
+    entry = read_if_whole(drive, path, file, past) else return true
+    past.would_lose(path, entry)
+  } catch _ {
+    true
+  }
+}
+
 // Returns none if no file that this user may read is at `path`.
 pub fn identity_at(drive: io.Folder, path: Str) -> Identity? {
   file = try (open_if_file(drive, path) catch io.Error { reason: :denied, .. } { none })
