@@ -33,7 +33,7 @@ data Memory {
   replaced: List<Item> = [],
 }
 
-pub data Limits { max_size: Int, hold: Int }
+pub data Limits { max_size: Int, hold: Int, max_total: Int? }
 
 // The paths of `items` start above the drive, as in club/a or trash/a.
 pub data Model {
@@ -48,7 +48,9 @@ pub data Model {
   latest_flood: (Int, Int)? = none,  // when it began and ended
   limits: Limits? = none,
   spares: Set<Version> = Set(),
-  last_had: Map<Version, Int> = Map(),    // when a file was last known to have each
+  without_room: Int = 0,  // how many files the last scan or protect had no room for
+  last_had: Map<Version, Int> = Map(),  // when a file was last known to have each
+  departures: List<List<(Text, Version)>> = [],  // what left which paths together, latest last
   recovered: Map<Int, Version?> = Map(),  // by each file that was recovered
 }
 
@@ -183,6 +185,7 @@ fn Model.has_on_drive(self, file: Item) -> Bool {
 pub fn Model.scan(edit self) -> List<Text> {
   var lines = List<Text>(), arrivals = List<Text>(), departed = List<Item>(), has_changed = false
   @note_what_files_have()
+  before = @files()
   for path, edit memory in @memories {
     known = memory.there else continue
     if memory.is_unscanned { has_changed = true }
@@ -223,7 +226,10 @@ pub fn Model.scan(edit self) -> List<Text> {
   if has_changed { @last_scanned = @now }
   lines.append(@judge(arrivals))
   @note_what_files_have()
+  @note_departures(before)
+  seen = @files()
   lines.append(@sweep())
+  @note_departures(seen)
   @update_spares()
   lines.sorted()
 }
@@ -337,25 +343,86 @@ fn Model.note_what_files_have(edit self) {
   for version in @versions_there() { @last_had[version] = @now }
 }
 
+// Lists the files that the program knows to be there.
+fn Model.files(self) -> List<(Text, Version)> {
+  @memories.filter_map((path, memory) => (path, try memory.there?.version))
+}
+
+fn Model.note_departures(edit self, before: [(Text, Version)]) {
+  @departures.push(before.filter(file => not @files().has(file)))
+}
+
+fn Model.lost(self) -> List<Version> {
+  @memories.values().flat_map(memory => memory.losses).filter_map(item => item.version)
+}
+
+fn size_of(version: Version) -> Int { text_of(version).size }
+
+fn smallest_first(files: [(Text, Version)]) -> List<Version> {
+  files.sorted_by(((path, version)) => (size_of(version), path[..])).map(file => file.1)
+}
+
+// Deletes the spares that there's no room for, and returns the versions that have room. The spares
+// of those in `lost` stay.
+fn Model.hand_out_room(edit self, limits: Limits, lost: [Version]) -> List<Version> {
+  var order = smallest_first(@files())
+  for files in reverse @departures {
+    order.append(smallest_first(files).filter(version => @spares.has(version)))
+  }
+
+  too_large = order.filter(version => size_of(version) > limits.max_size)
+  order.retain(version => not too_large.has(version))
+  order.append(too_large.filter(version => @spares.has(version)))
+
+  var chosen = @spares.keys().filter(version => lost.has(version))
+  for version in order {
+    sum = chosen.sum(size_of) + size_of(version)
+    if version == :empty or sum <= (limits.max_total else sum) { chosen.push_unique(version) }
+  }
+
+  @spares.retain(version => chosen.has(version))
+  chosen
+}
+
+// Counts the files that go without a spare for lack of room.
+fn Model.count_left_out(self, limits: Limits, chosen: [Version]) -> Int {
+  @versions_there()
+    .count(version => size_of(version) <= limits.max_size and not chosen.has(version))
+}
+
 fn Model.update_spares(edit self) {
   limits = @limits else return
-  lost = @memories.values().flat_map(memory => memory.losses).map(item => item.version)
-  @spares.extend(@versions_there().filter(version => text_of(version).size <= limits.max_size))
+  lost = @lost()
   @spares = Set.of(@spares.keys().filter(version => {
     lost.has(version)
       or (text_of(version).size <= limits.max_size and @now - @last_had[version] <= limits.hold)
   }))
+
+  chosen = @hand_out_room(limits, lost)
+  @spares.extend(chosen)
+  @without_room = @count_left_out(limits, chosen)
+}
+
+// Lists the versions that have been overwritten since the last scan.
+fn Model.overwritten_unseen(self) -> List<Version> {
+  @memories.filter_map((path, memory) => {
+    var next = copy memory
+    told = next.note(try @items.get("club/{path}"), @now, false, false)
+    if told is none or memory.is_marked { none } else { memory.there?.version }
+  })
 }
 
 // Returns how many files are protected, and how many are too large.
 pub fn Model.protect(edit self, limits: Limits) -> (Int, Int) {
   @limits = limits
+  chosen = @hand_out_room(limits, @lost() + @overwritten_unseen())
+  @without_room = @count_left_out(limits, chosen)
   var protected = 0, too_large = 0
   for path, memory in @memories {
     version = memory.there?.version else continue
     if text_of(version).size > limits.max_size {
       too_large += 1
-    } else if @items.get("club/{path}")?.version == version {
+    } else if @items.get("club/{path}")?.version == version and chosen.has(version) {
       protected += 1
       @spares.add(version)
     }
@@ -396,7 +463,9 @@ pub fn Model.recover(edit self, top: Str) -> (List<Text>, Int) {
   }
 
   @note_what_files_have()
+  before = @files()
   lines = wanted.filter_map(((path, item)) => @bring_back(path, item))
+  @note_departures(before)
   (lines, wanted.size - lines.size)
 }
 

@@ -22,6 +22,7 @@ type Target = file(File) | folder(Folder)
 type Year = Int where 2018 <= it <= 2020
 type MaxSize = Int where 2 <= it <= 5
 type Hold = Int where 0 <= it <= 12  // minutes
+type MaxTotal = Int where 0 <= it <= 11
 
 type Step =
   | save(File, Version, Saving)
@@ -34,7 +35,7 @@ type Step =
   | copy_to_laptop
   | copy_from_laptop(Saving)
   | pause
-  | protect(MaxSize, Hold)
+  | protect(MaxSize, Hold, MaxTotal?)
   | recover(Target?)  // None is the whole drive.
   | dismiss(Target?)
   | adopt(File)  // The first version that was recovered beside it is moved over it.
@@ -93,7 +94,7 @@ fn Story.play(edit self, step: Step) {
     }
     :copy_from_laptop(saving) => for path, version in copy @laptop { @save(path, version, saving) }
     :pause => @pass(@model.gap)
-    :protect(max_size, hold) => @protect(Limits { max_size, hold })
+    :protect(max_size, hold, max_total) => @protect(Limits { max_size, hold, max_total })
     :recover(target) => @recover(target?.path() else ".")
     :dismiss(target) => @dismiss(target?.path() else ".")
     :adopt(file) => {
@@ -120,11 +121,19 @@ fn Story.keep(edit self, path: Str) {
 
 fn Story.protect(edit self, limits: Limits) {
   (protected, too_large) = @model.protect(limits)
-  printed = output("protect club --max-size {limits.max_size} --hold {limits.hold * 60 + 30}s")
-  expect printed.starts_with("Files: {protected} protected")
-  expect printed.ends_with(
-    if too_large > 0 { ", {too_large} too large.\n" } else { "protected.\n" }
-  )
+  var command = "protect club --max-size {limits.max_size} --hold {limits.hold * 60 + 30}s"
+  if limits.max_total is some(bytes) { command.add(" --max-total {bytes}") }
+  remark = if too_large > 0 { ", {too_large} too large" } else { "" }
+  expect output(command) == "Files: {protected} protected{remark}.\n" + @last_line()
+}
+
+// Returns what follows the totals.
+fn Story.last_line(self) -> Text {
+  match @model.without_room {
+    0 => ""
+    1 => "No room for the spares of 1 file.\n"
+    else => "No room for the spares of {@model.without_room} files.\n"
+  }
 }
 
 fn Story.recover(edit self, path: Str) {
@@ -162,6 +171,7 @@ fn Story.scan(edit self) {
   // The half minute covers the time that commands take.
   printed = output("scan club --min-files {@model.min_files} --gap {@model.gap * 60 + 30}s")
   expect printed.lines().filter_map(undated).sorted() == @model.scan()
+  expect printed.ends_with(@last_line()) and printed.contains("No room") == (@last_line() != "")
 }
 
 fn Story.compare(self) {
@@ -246,7 +256,42 @@ test "they match it too when one file keeps being overwritten and recovered" (
   hold: Hold,
 ) with scenarios {
   set_time_limit(240s)
-  var story: List<(Step, Bool)> = [(:protect(5, hold), false)]
+  var story: List<(Step, Bool)> = [(:protect(5, hold, none), false)]
   story.append(steps.map(((loss, is_scanned)) => (loss.step, is_scanned)))
+  check_story(story, min_files)
+}
+
+// With these, versions often leave the drive altogether, and compete for room.
+type RoomStep =
+  | save(File, Version)
+  | save_all(Version)
+  | delete_folder
+  | protect(MaxSize, MaxTotal)
+  | recover(File)
+  | dismiss
+
+fn RoomStep.steps(self) -> List<Step> {
+  match self {
+    :save(file, version) => [:save(file, version, :in_place)]
+    :save_all(version) => File.all.map(file => Step.save(file, version, :as_new_file))
+    :delete_folder => [:delete(:folder(:p))]
+    :protect(max_size, max_total) => [:protect(max_size, 12, max_total)]
+    :recover(file) => [:recover(:file(file))]
+    :dismiss => [:dismiss(none)]
+  }
+}
+
+test "they match it too when room is short" (
+  steps: [(RoomStep, Bool); 16],
+  min_files: MinFiles,
+  max_total: MaxTotal,
+) with scenarios {
+  set_time_limit(240s)
+  var story: List<(Step, Bool)> = [(:protect(5, 12, max_total), false)]
+  for (room_step, is_scanned) in steps {
+    parts = room_step.steps()
+    for at, step in parts { story.push((step, is_scanned and at == parts.size - 1)) }
+  }
+
   check_story(story, min_files)
 }
