@@ -1,5 +1,8 @@
 // These tests run the real main on a drive that has a limit on the spares' total.
-import server/scenarios { run_command, start_command, wait }
+import io
+import sim
+import system
+import server/scenarios { check_concurrent, main_host, run_command, start_command, wait }
 import ./club { in_spares, output, refusal, save, scan_after, with_identities, with_protected }
 
 const one_without = "No room for the spares of 1 file.\n"
@@ -101,5 +104,150 @@ test "so does an overwrite that no scan has found yet, but not an edit or a dele
     (text, kept) = each(("one", "newer"), ("edit", "1 one"), ("", "1 one"))
     if text == "" { club.delete("rules") } else { save("rules={text}") }
     expect output("protect club --max-total 5").ends_with(one_without) and in_spares() == kept
+  })
+}
+
+// Runs a scene in which the spares of a and rules fill the room, and rules has been edited.
+fn with_no_room_left(scene: fn()) {
+  with_protected("a=four rules=1", "--max-total 9", () => {
+    save("rules=newer")
+    _ = scan_after(0)
+    expect in_spares() == "four newer"
+    scene()
+  })
+}
+
+test "so does a file that can't be read, or is half written" with scenarios {
+  with_no_room_left(() => {
+    var file: io.File? = none
+    if each(true, false) {
+      save("rules=1")
+      main_host().edit_disk(disk => disk.denied.push("club/rules"))
+    } else {
+      save("rules=")
+      file = main_host().run_function(() => io.open_to_write("club/rules") catch e { panic("{e}") })
+    }
+
+    save("b=two")
+    command = each("scan club", "protect club --max-total 8")
+    for _ in 0..2 {
+      expect run_command(command).stdout.ends_with(one_without)
+      expect in_spares() == if command == "scan club" { "newer two" } else { "newer" }
+    }
+
+    _ = take file
+  })
+}
+
+test "a version that has a spare when it's overwritten keeps it, while a command makes room"
+    with scenarios {
+  set_time_limit(240s)
+  with_no_room_left(() => {
+    save("b=two")
+    (command, operation) = (each("scan club", "protect club --max-total 8"), each(1..=200))
+    (_, had_spare) = sim.pause_at_file_operation(
+      operation,
+      1m,
+      () => run_command(command),
+      _ => {
+        save("rules=1", each(club.Saving.all))
+        in_spares().contains("newer")
+      },
+    )
+
+    if operation == 200 { expect had_spare is none }  // So no operation was left out.
+    if had_spare != true { return }
+    _ = scan_after(0)
+    expect output("recover club rules") == "recovered: rules\n"
+  })
+}
+
+fn total_of_spares() -> Int { in_spares().replace(" ", "").size }
+
+test "whatever fails, the spares stay within the limit, and running it again does the rest"
+    with scenarios {
+  set_time_limit(240s)
+  with_no_room_left(() => {
+    command = each("scan club", "protect club --max-total 9")
+    save("b=two")
+    if command != "scan club" {
+      _ = output("protect club --max-total 12")
+      _ = scan_after(0)
+      club.delete(club.spare_of("two"))
+    }
+
+    expect in_spares() == "four newer"
+    simulate(() => { _ = run_command(command) })
+    expect total_of_spares() <= 9
+    expect output(command).ends_with(one_without) and in_spares() == "four two"
+  })
+}
+
+test "a spare that can't be deleted keeps its room" with scenarios {
+  with_no_room_left(() => {
+    save("b=two c=1")
+    main_host().edit_disk(disk => disk.denied.push("club/{club.spare_of("newer")}"))
+    ended = run_command("scan club")
+    expect ended.exit_code == 1 and ended.stderr.starts_with("cameback: couldn't delete a spare: ")
+    main_host().edit_disk(disk => disk.denied.clear())
+    expect in_spares() == "four newer"
+    expect scan_after(0).ends_with(one_without) and in_spares() == "1 four two"
+  })
+}
+
+test "protect and a scan at once act as if one ran after the other" with scenarios {
+  set_time_limit(240s)
+  with_no_room_left(() => {
+    save("b=two")
+    check_concurrent("protect club --max-total 7", "scan club", reads: ["scan club"])
+  })
+}
+
+type Name = a | b | c | d
+type Length = Int where 1 <= it <= 5
+type Limit = Int where 0 <= it <= 16
+type Step = save(Name, Bool, Length) | delete(Name) | protect(Length, Limit) | recover(Name)
+
+// Tells a spare from one that was stored in its place.
+fn stamps() -> List<(Text, system.FileTime)> {
+  in_spares().words().map(text => (copy text, club.metadata(club.spare_of(text)).changed))
+}
+
+test "no spare is stored beyond the limit, a loss keeps its own, and a second scan changes none" (
+  steps: [Step; 24],
+  first_limit: Limit,
+) with scenarios {
+  set_time_limit(240s)
+  with_protected("a=1 b=22 c=333 d=4444", "--max-total {first_limit}", () => {
+    var limit = first_limit
+    for step in steps {
+      before = Set.of(in_spares().words().map(text => copy text))
+      var replaced: Text? = none
+      match step {
+        :save(name, is_x, length) => {
+          replaced = scenarios.read_file("club/{name.name}")
+          save("{name.name}={(if is_x { "x" } else { "y" }).repeat(length)}")
+        }
+        :delete(name) => club.delete(name.name)
+        :protect(max_size, max_total) => {
+          limit = max_total
+          _ = output("protect club --max-size {max_size} --max-total {limit}")
+          expect total_of_spares() <= limit or in_spares().words().all(text => before.has(text))
+        }
+        :recover(name) => _ = run_command("recover club {name.name}")
+      }
+
+      printed = output("scan club --min-files 2")
+      expect total_of_spares() <= limit or in_spares().words().all(text => before.has(text))
+      expect total_of_spares() <= limit or output("list club").contains("lost: ")
+      if printed.contains("overwritten: ") and replaced is some(lost) and before.has(lost) {
+        expect in_spares().words().has(lost)
+      }
+
+      stored = stamps()
+      wait(1s)
+      _ = output("scan club --min-files 2")
+      expect stamps() == stored
+    }
   })
 }

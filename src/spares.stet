@@ -175,7 +175,14 @@ fn delete_expired(
     }
   }
 
-  for digest in digests { discard(drive, digest, edit present, edit outcome) }
+  for digest in digests {
+    delete(drive, digest) catch e {
+      outcome.problems.push("couldn't delete a spare: {e}")
+      continue
+    }
+
+    _ = present.swap_remove(digest)
+  }
 }
 
 // Deletes the spares that don't fit. Returns the contents that there's no room to store. Files at
@@ -193,9 +200,12 @@ fn make_room(
   fixed = maybe_lost(past, doubted).intersection(present)
   unwanted = room.passed_over(candidates, fixed, max_total).intersection(present)
   for digest, paths in paths_with(past, unwanted) {
-    // A stale copy may have arrived since the drive was listed.
-    if paths.any(path => survey.may_be_overwritten(drive, past, path)) { continue }
-    discard(drive, digest, edit present, edit outcome)
+    is_gone = evict(drive, past, digest, paths) catch e {
+      outcome.problems.push("couldn't delete a spare: {e}")
+      continue
+    }
+
+    if is_gone { _ = present.swap_remove(digest) }
   }
 
   // No power cut may bring a spare back once another has its room.
@@ -231,13 +241,21 @@ fn paths_with(past: History, digests: Set<Digest>) -> Map<Digest, List<Text>> {
   paths
 }
 
-fn discard(drive: io.Folder, digest: Digest, edit present: Set<Digest>, edit outcome: Outcome) {
-  delete(drive, digest) catch e {
-    outcome.problems.push("couldn't delete a spare: {e}")
-    return
-  }
+// Deletes the spare of the files at `paths`, unless a stale copy has overwritten one of them since
+// the drive was listed. Returns whether it's gone.
+fn evict(drive: io.Folder, past: History, digest: Digest, paths: [Text]) -> Bool {
+  if paths.any(path => survey.may_be_overwritten(drive, past, path)) { return false }
+  spare = if paths.is_empty() { none } else { survey.open_if_file(drive, path_of(digest)) }
+  delete(drive, digest)
+  if not paths.any(path => survey.may_be_overwritten(drive, past, path)) { return true }
 
-  _ = present.swap_remove(digest)
+  // That was in the instant before it was deleted, so it's put back from the open file.
+  source = spare else return true
+  drafts.clear(drive)
+  drive.make_folders(drafts.folder)
+  draft = drafts.write(drive, 0, source, contents_at(past, paths[0])) else return true
+  publish(drive, Map.of_pairs([(digest, draft.path)]))
+  false
 }
 
 // If a power cut brings it back, the next scan deletes it again.

@@ -208,6 +208,7 @@ pub fn holds(drive: io.Folder, path: Str, contents: Contents) -> Bool {
 pub fn may_be_overwritten(drive: io.Folder, past: History, path: Str) -> Bool {
   {
     file = open_if_file(drive, path) else return false
+    if past.current(path)?.entry.stamp == stamp_of(file_details.metadata_of(file)) { return false }
     entry = read_if_whole(drive, path, file, past) else return true
     past.would_lose(path, entry)
   } catch _ {
