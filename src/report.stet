@@ -97,11 +97,8 @@ pub fn protection_summary(protected: Int, too_large: Int) -> Text {
 }
 
 pub fn no_room_line(files: Int) -> Text {
-  if files == 0 {
-    ""
-  } else {
-    "No room for the spares of {files.with_noun("file", "files")}.\n"
-  }
+  if files == 0 { return "" }
+  "No room for the spares of {files} {if files == 1 { "file" } else { "files" }}.\n"
 }
 
 fn day(local: Zone, moment: Moment) -> Text { local.format("%Y-%m-%d", moment) }

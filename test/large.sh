@@ -1,7 +1,7 @@
 #!/bin/sh
 # Floods a drive of 20,000 files with 1,000 discarded ones, and then takes them all back. Then
-# a stale copy is written over 500 newer files, which are recovered. Last, 19,000 deleted files are
-# marked by name.
+# a stale copy is written over 500 newer files, which are recovered, and the spares' room is
+# halved. Last, 19,000 deleted files are marked by name.
 set -eu
 
 fill() {
@@ -42,6 +42,16 @@ test "$(grep -c '^overwritten: ' out)" = 500
 test "$(grep -c '^recovered: [^ ]*$' out)" = 500
 test "$(cat club/current/[1-5]/* | grep -c '^newer$')" = 500
 "$PROGRAM" scan club | grep -qF 'Files: 500 edited.'
+
+spares_size() { ls -ln club/.cameback/spares | awk '{ sum += $5 } END { print sum }'; }
+limit=$(($(spares_size) / 2))
+"$PROGRAM" protect club --max-total "$limit" | tail -n 1 > no_room
+grep -q '^No room for the spares of [0-9]\{4,\} files\.$' no_room
+test "$(spares_size)" -le "$limit"
+test "$(spares_size)" -gt $((limit - 30))
+ls -i club/.cameback/spares > before
+"$PROGRAM" scan club | tail -n 1 | cmp - no_room
+ls -i club/.cameback/spares | cmp - before
 
 # The time mustn't grow with the number of paths times the size of the drive.
 mv club/current current
