@@ -114,6 +114,8 @@ pub fn History.needs_access(self, entry: Entry) -> Bool {
 
 // Whether a scan would open a loss if it found `entry` at the path, and took it for a copy.
 pub fn History.would_lose(self, path: Str, entry: Entry) -> Bool {
+  claim if timelines.is_overwrite(@stays_at(path), entry) and not @is_marked(path) { result }
+
   timeline = @timelines.get(path) else return false
   if timeline.current()?.entry.contents == entry.contents { return false }
 

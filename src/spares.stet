@@ -109,6 +109,20 @@ spec fn is_needed(past: History, digest: Digest, protection: Protection, now: Mo
   }
 }
 
+// An open loss is of these contents.
+spec fn has_lost(timeline: Timeline, digest: Digest) -> Bool {
+  any loss in timeline.losses {
+    loss.is_open
+      and timeline.stays.get(loss.version) is some(stay)
+      and stay.entry.contents is :file(its_digest, _)
+      and its_digest == digest
+  }
+}
+
+spec fn is_lost(past: History, digest: Digest) -> Bool {
+  any _, timeline in past.timelines { has_lost(timeline, digest) }
+}
+
 // Lists the spares that are of no more use. A file whose name the history doesn't know isn't one.
 fn expired(
   past: History,
@@ -195,6 +209,10 @@ fn make_room(
   edit present: Set<Digest>,
   edit outcome: Outcome,
 ) -> Set<Digest> {
+  claim before delete(_, digest) {
+    protection.max_total is not none and not is_lost(past, digest)
+  }
+
   max_total = protection.max_total else return Set()
   candidates = room.queue(past, protection, present)
   fixed = maybe_lost(past, doubted).intersection(present)
@@ -217,13 +235,35 @@ fn make_room(
 
 // Lists the contents of the open losses, and of the files at or below the `doubted` paths.
 fn maybe_lost(past: History, doubted: Set<Text>) -> Set<Digest> {
+  claim every digest: Digest {
+    if is_lost(past, digest) { result.has(digest) }
+  }
+
   var digests = Set<Digest>()
   for path, timeline in past.timelines {
-    for position, stay in timeline.stays {
-      :file(digest, _) = stay.entry.contents else continue
-      if timeline.is_lost(position) or (stay.end is none and is_within_any(path, doubted)) {
+    invariant every done, known in past.timelines {
+      every digest: Digest {
+        if not _rest.has(done) and has_lost(known, digest) { digests.has(digest) }
+      }
+    }
+
+    spec before = digests
+    for at, loss in timeline.losses {
+      invariant every digest in before { digests.has(digest) }
+      invariant every earlier in timeline.losses[..at] {
+        if earlier.is_open and timeline.stays[earlier.version].entry.contents is :file(digest, _) {
+          digests.has(digest)
+        }
+      }
+
+      if loss.is_open and timeline.stays[loss.version].entry.contents is :file(digest, _) {
         digests.add(digest)
       }
+    }
+
+    if timeline.current()?.entry.contents is some(:file(digest, _))
+        and is_within_any(path, doubted) {
+      digests.add(digest)
     }
   }
 
@@ -232,6 +272,8 @@ fn maybe_lost(past: History, doubted: Set<Text>) -> Set<Digest> {
 
 // Lists the files that have each of these digests.
 fn paths_with(past: History, digests: Set<Digest>) -> Map<Digest, List<Text>> {
+  claim every digest, _ in result { digests.has(digest) }
+
   var paths = Map.of(digests.keys(), digest => (digest, List<Text>()))
   for path, timeline in past.timelines {
     some(:file(digest, _)) = timeline.current()?.entry.contents else continue
