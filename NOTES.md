@@ -115,7 +115,8 @@
   its contents has changed or can't be read, since that may be a loss that no scan has found yet.
 - A spare also takes its room first, like a lost version's, while a file that was last seen with its
   contents can't be read, is half written, or holds what would be an overwrite if it's a copy. A plain
-  edit or a deletion since the last scan doesn't do that.
+  edit or a deletion since the last scan doesn't do that. If the overwrite comes as the spare is being
+  deleted, the spare is put back, even if the sum is then over the limit until the next scan.
 - Room is handed out, and files are counted as having none, by what the history knows. So a file that
   has changed since the last scan still has its share, and a recovered file has one at once.
 - Contents are gone from when they left their last path. A copy that's set aside goes just after what

@@ -65,13 +65,28 @@ finer rules.
 ## Spares
 `protect DRIVE` stores a spare of each file of up to 50,000,000 bytes (`--max-size`), and later scans
 store what's missing. A scan deletes a spare that's over that limit, or whose contents no file has had
-for 30 days (`--hold`), unless an open loss needs it. Running `protect` again sets both options anew.
+for 30 days (`--hold`), unless an open loss needs it. `--max-total BYTES` limits the sum of their
+sizes, which otherwise has no limit. Running `protect` again sets all three options anew.
 
 - **They cost space.** Each is a full copy in `.cameback/spares`, though equal contents are stored once.
   So protected files take up twice their size, plus that of each version that a scan saw within the
   hold or that's lost. A scan also reads a new or changed file a second time to copy it.
 - **Work saved since the last scan has no spare.** If it's overwritten before a scan, it's gone.
 - **They're no backup.** They're on the same disk, and are lost with it.
+
+With `--max-total`, equal contents count once, and a sum of exactly BYTES fits. `protect` and each scan
+hand out the room in this order, with remaining ties by path:
+
+1. The spares that an open loss needs, or may need because a file can't be read or has been overwritten
+   since the last scan. **These stay even if they alone are over the limit.** To free their room,
+   recover or dismiss the losses, and scan.
+2. Contents that the last scan saw in a file, smallest first.
+3. Earlier versions that still have a spare, the most recently gone first, and then the smallest.
+
+One that doesn't fit is passed over, and its spare is deleted without waiting for `--hold`. A file gets
+its spare again once there's room. Until then `protect` and `scan` end with a line such as "No room for
+the spares of 2 files.", which isn't a failure and leaves out files over `--max-size`. `watch` and a dry
+run don't print it.
 
 Each "overwritten" line opens a **loss**, which `list` shows. It closes when it's recovered, when a
 scan finds those contents at that path again, or by `dismiss DRIVE PATHS`.
@@ -91,7 +106,7 @@ take paths as `keep` does, and `.` is the whole drive.
 - **A copy that doesn't keep its times,** as with `cp` and no `-p`, looks like new work. If no scan saw
   that version, its overwrite is called an edit.
 - **Overwrites of marked files** aren't reported, however much later work they replace. So they open
-  no loss, and have to be recovered by name within the hold.
+  no loss, and have to be recovered by name within the hold, and before `--max-total` needs the room.
 - **A move that's refilled between scans** isn't noticed. If a stale copy fills the old path before a
   scan has found it empty, both copies stay.
 - **`chmod -R` before a scan,** or `chown -R`, makes files seem to have arrived together. So restores
@@ -139,9 +154,13 @@ The proofs go by the history and by what the disk answers. They cover the comman
   the history closes it, except one that names those contents or has them at that path again. That the
   losses match the "overwritten" lines, and which ones a command picks, is only tested.
 - **Spares that stay.** A spare is never deleted while the history shows an open loss of its contents.
-  Nor is one within the size limit, if a file has its contents or had them less than the hold ago. A
-  scan saves what it found before it deletes any. That spares are stored, and that the others are
-  deleted, is only tested.
+  Without `--max-total`, nor is one within the size limit, if a file has its contents or had them less
+  than the hold ago. A scan saves what it found before it deletes any. That spares are stored, that the
+  others are deleted, and that one stays for an overwrite that no scan has found yet, is only tested.
+- **Room.** The spares that are given room fit in what `--max-total` leaves after those that have to
+  stay, and none is passed over that would fit as well. That's proved of the choice alone. The sizes and
+  the order that it starts from, that the spares on the disk then match it, and that a second scan
+  stores and deletes none, are only tested.
 - **Displacing.** `recover` only plans to displace a file for an open loss at an unmarked path, and only
   for the contents that the last overwrite there left. It only moves the file after finding those
   contents in it, and only takes its place after finding them again. That the plan is carried out as it
@@ -156,6 +175,8 @@ The proofs go by the history and by what the disk answers. They cover the comman
 ## What's checked at run time
 A file is read again just before it's moved and just after. If it has changed or is open for writing,
 it stays, or goes back. What's copied to a spare or from one is checked against the version's SHA-256.
+A file is also looked at just before and just after its spare is deleted for lack of room. If it may have
+been overwritten, the spare stays, or is put back.
 The history's checksums are verified each time it's loaded.
 
 ## What's only tested
@@ -167,7 +188,8 @@ where a recovered file goes and with which permissions, the options, `keep` and 
   are played on the whole program, on a simulated disk with times of creation. The drive, the set-aside
   and replaced files, the spares, the losses and the reports have to match a plain model
   (src/stories.tests).
-- A file is saved, or opened for writing, at each step of a recovery.
+- A file is saved, or opened for writing, at each step of a recovery, and overwritten at each step of
+  making room.
 - Scans run between the files of generated copies, and a file is written to at each step of a scan.
 - Floods are compared with a model at the edges of `--gap` and `--min-files`. The dating has a model
   too. Both have to come out the same with and without lock files.
