@@ -295,3 +295,23 @@ test "they match it too when room is short" (
 
   check_story(story, min_files)
 }
+
+// These keep two versions close to the limit, beside the contents that z always has.
+table TightStep | step: Step {
+  save_two      | :save(:a, :two, :in_place)
+  save_three    | :save(:a, :three, :in_place)
+  save_one      | :save(:a, :one, :in_place)
+  other_two     | :save(:b, :two, :in_place)
+  other_three   | :save(:b, :three, :in_place)
+  delete_folder | :delete(:folder(:p))
+  dismiss       | :dismiss(none)
+  no_limit      | :protect(5, 12, none)
+  room_for_one  | :protect(5, 12, 8)
+}
+
+test "they match it too when two versions compete for room that only one can have" (
+  steps: [(TightStep, Bool); 32],
+) with scenarios {
+  set_time_limit(240s)
+  check_story(steps.map(((tight, is_scanned)) => (tight.step, is_scanned)), 3)
+}
