@@ -46,8 +46,9 @@ quiet for a minute (`--quiet`). A deletion is only known if a scan saw it.
   (`--gap`). Fewer are taken for an intentional restore, and so are files that were moved back, as
   from the trash, and not copied. Empty files and lock files (`~$…`, `.~lock.…`) don't count, but
   they're set aside with a real flood.
-- **A scan may run during a copy.** It sets files aside at once, but passes over one that's half
-  written, and leaves emptied folders to a scan that begins over `--gap` after the flood's last file.
+- **A scan may run during a copy.** It sets files aside at once, and leaves emptied folders to a scan
+  that begins over `--gap` after the flood's last file. It passes over a half-written file that's still
+  open and changed in the last minute. What a stalled or broken copy leaves is taken for an edit.
 - **`keep`** takes files or folders, by their paths from the top of the drive or in full. Use it
   before the scan or after it.
 - **Files are set aside** in `.cameback/set-aside` on the drive, until you delete them. Only the user
@@ -92,8 +93,8 @@ Each "overwritten" line opens a **loss**, which `list` shows. It closes when it'
 scan finds those contents at that path again, or by `dismiss DRIVE PATHS`.
 
 `recover DRIVE PATHS` brings back the open losses at or below the paths, newest version first. For a
-named file with no loss, it brings back what that held before its last edit or deletion. Both commands
-take paths as `keep` does, and `.` is the whole drive.
+named file with no loss, it brings back what that held before the last edit or deletion that a scan saw,
+so scan first. Both commands take paths as `keep` does, and `.` is the whole drive.
 
 - A version takes its path if that's empty. So does a lost one if the stale copy is still there,
   unchanged, closed and unmarked. That copy stays in `.cameback/replaced` until you delete it.
@@ -115,62 +116,70 @@ take paths as `keep` does, and `.` is the whole drive.
   there, and stays.
 
 ## What's proved
-The proofs go by the history and by what the disk answers. They cover the commands that don't panic.
-- **What may be set aside.** A file is only moved aside if the history shows the same contents at that
-  path before, and a removal since. So contents that are new to a path are never due to be set aside.
-- **What has to be.** A copy of discarded contents counts as revived, unless it was marked or recovered,
-  or the same scan misses a file with those contents and finds it nowhere else. A revived, unmarked file
-  that arrived within `--gap` of a flood that the scan finds is due, and nothing outside a flood becomes
-  due. A scan that doesn't fail tries to move every file that's due.
-- **Floods.** A scan finds a flood exactly where `--min-files` or more different, unmarked files came
+These rules are proved of what the scans saw and recorded, for any command that doesn't panic. A scan
+compares a file only with what earlier scans saw at its path, and knows nothing of what happened in
+between. Reading the disk, including when a file arrived and whether it's the same file, is only tested.
+
+A file is **discarded** if it was deleted or moved from its path, and no copy of it has been left there
+since. It's **due** once a scan has decided to set it aside.
+
+- **What may be set aside.** A file is only set aside if the same contents were at that path before, and
+  the file was then deleted or moved. So contents that are new to a path are never set aside.
+- **What has to be.** An unmarked copy of a discarded file is due if it arrived within `--gap` of a flood
+  that the scan finds. That leaves out recovered files, and any that may have been moved there because
+  a file with the same contents has just vanished. Nothing outside a flood becomes due. A scan that
+  doesn't fail tries to move every file that's due.
+- **Floods.** A scan finds a flood exactly when `--min-files` or more different, unmarked files came
   back with no pause longer than `--gap`, and one of them is new to that scan. Lock files and empty
-  files count for nothing there. It takes in all of those that are still there, and no other file but
-  lock files and empty files that came back within `--gap` of it. No two floods in the history overlap
-  in time. The time at which each file arrived is only tested.
-- **Folders.** A folder that a flood in the history lists is only removed if over `--gap` has passed
-  since that flood's last file. That this is measured at the scan's start, and that a folder also waits
-  for a later flood that reaches it, is only tested.
-- **Moving back.** After a scan finds a file that was moved back, from the trash or from another path,
-  that file isn't due. Reading a file's identity from the disk is only tested.
+  files don't count. The flood takes in all of its files that are still there, and no other file but
+  lock files and empty files that came back within `--gap` of it. No two floods overlap in time. Which
+  overwrites count as having come back is only tested. A version that no scan saw before doesn't.
+- **Folders.** A flood's folder is only removed once over `--gap` has passed since the flood's last
+  file. That this is measured at the scan's start, and that a folder also waits for a later flood that
+  reaches it, is only tested.
+- **Moving back.** A file that a scan finds moved back, from the trash or from another path, isn't due.
 - **Overwrites.** If a scan finds that a copy of an older version has replaced a newer, unmarked file,
-  it adds an "overwritten" line for it to its output, unless the copy is a recovered file. That covers
-  contents that are new to the path and dated over 2 seconds before the file was. Those are the path's
-  oldest from then on, and otherwise "older" means that a scan saw it there first. A scan prints before
-  it saves what it found. That the line is among what's printed, and what it says in parentheses, is
-  only tested.
-- **Saving in place.** Other contents that are written over a file where it stands get the same verdict
-  (edited, came back and so on) as a fresh copy with the same time of modification would. That the
-  floods and the rest of the report then agree is only tested.
-- **Marks.** A path that the history shows as marked is never set aside, and no later record takes a
-  mark away. If a marked file is moved to another path, the scan that finds it there doesn't make it
-  due, unless it replaced an exact copy. `keep` records the path's mark and the file's identity before
-  it puts a file back. That it picks the right paths and files is only tested.
+  its report gets an "overwritten" line, unless the copy is a recovered file. A version is older if a
+  scan saw it at that path first. But contents that are new to the path, and dated over 2 seconds before
+  the file that they replace, are its oldest from then on. A scan prints before it saves what it found.
+  That the line reaches the printed text, and what it says in parentheses, is only tested.
+- **Saving in place.** A file that's written over where it stands gets the same verdict (edited, came
+  back and so on) as a fresh copy with the same contents and time of modification. That the floods and
+  the rest of the report then agree is only tested.
+- **Marks.** Nothing at a marked path is ever set aside, and no mark is ever taken away. If a marked
+  file is moved to another path, the scan that finds it there doesn't make it due, unless it replaced an
+  exact copy. `keep` saves the marks before it puts a file back. That it picks the right paths and files
+  is only tested.
 - **What can't be read.** If a file or a folder can't be read, nothing at or below it is recorded as
   deleted. This trusts the library's walk of the drive to name every path, or to say that it failed.
-- **The date.** The past state that's chosen had the most of the flood's files, and of such states the
-  fewest that should have come back too, leaving out lock files and empty files. The range covers every
-  state that ties with it. Turning that into dates and an age is only tested.
-- **Losses.** Recording an overwrite of an unmarked file by an older version opens a loss. No change in
-  the history closes it, except one that names those contents or has them at that path again. That the
-  losses match the "overwritten" lines, and which ones a command picks, is only tested.
-- **Spares that stay.** A spare is never deleted while the history shows an open loss of its contents.
-  Without `--max-total`, nor is one within the size limit, if a file has its contents or had them less
-  than the hold ago. A scan saves what it found before it deletes any. That spares are stored, that the
-  others are deleted, and that one stays for an overwrite that no scan has found yet, is only tested.
-- **Room.** The spares that are given room fit in what `--max-total` leaves after those that have to
-  stay, and none is passed over that would fit as well. That's proved of the choice alone. The sizes and
-  the order that it starts from, that the spares on the disk then match it, and that a second scan
-  stores and deletes none, are only tested.
+- **The date.** The past state that's chosen had the most of the flood's files. Of such states, it had
+  the fewest that should have come back too, leaving out lock files and empty files. The range covers
+  every state that ties with it. Turning that into dates and an age is only tested.
+- **Losses.** When an older version overwrites an unmarked file, a loss opens for what the last scan saw
+  there. **That may not be your work:** if the scan saw the fragment of a stalled or broken copy, the
+  loss is of the fragment (REVIEWS.md, bug 1). A loss only closes when a command closes it, or its
+  contents are at that path again. That the losses match the "overwritten" lines, which ones a command
+  closes, and that `recover` brings them back, is only tested.
+- **Spares that stay.** A spare is never deleted while a loss of its contents is open. Without
+  `--max-total`, nor is one within `--max-size`, if a file has its contents or had them within `--hold`.
+  A scan saves what it found before it deletes any. That spares are stored, and that the others are
+  deleted, is only tested. So is keeping one for an overwrite that no scan has found yet, which can fail
+  just after `--max-size` is lowered (REVIEWS.md, bug 3).
+- **Room.** The spares that are chosen fit in what `--max-total` leaves after those that have to stay,
+  and none is passed over that would fit as well. Only this choice is proved, so **that the spares on
+  the disk keep to the limit is only tested.** So are the sizes and the order that the choice starts
+  from, which spares have to stay besides those of open losses, and that a second scan stores and
+  deletes none.
 - **Displacing.** `recover` only plans to displace a file for an open loss at an unmarked path, and only
-  for the contents that the last overwrite there left. It only moves the file after finding those
-  contents in it, and only takes its place after finding them again. That the plan is carried out as it
-  was made, and that a changed file goes back, is only tested.
-- **Recovered files.** One that's recorded as recovered stays so while scans find its contents at that
-  path, and only a revived file can be due. A scan that finds it moved unchanged to another path neither
-  makes it due nor finds an overwrite. That it's recorded, even after a crash, is only tested.
+  if it holds what the last overwrite there left. It checks the file's contents before moving it, and
+  again before taking its place. That it follows its plan, and that a changed file goes back, is only
+  tested.
+- **Recovered files.** A recovered file isn't due for as long as scans find its contents at that path.
+  If it's moved unchanged to another path, the scan that finds it there neither makes it due nor calls
+  it an overwrite. That every recovery is recorded, even after a crash, is only tested.
 - **Nothing else is destroyed.** The program only deletes or replaces files that are named as its spares
-  or drafts, and only writes to files that it has just created. A dry run makes no call that creates,
-  moves or deletes one.
+  or its unfinished copies, and only writes to files that it has just created. A dry run creates, moves
+  and deletes none.
 
 ## What's checked at run time
 A file is read again just before it's moved and just after. If it has changed or is open for writing,
