@@ -98,8 +98,9 @@ I read all the code, and ran the built program as root on ext4, where the review
 went well: 29 odd names through `recover` and `keep`, a 5 GB file, a flood of 60,000 files and as many
 recoveries (under 15 s each), three `watch`es under 10,000 scans of random renames and deletions, and
 312 kills or disk errors, injected by strace into `scan`, `keep`, `protect`, `recover` and `dismiss`.
-Running the command again gave the undisturbed result each time. I didn't try Samba, NFS, power cuts or
-running as another user. The bugs' numbers go on from those above.
+Running the command again gave the undisturbed result each time. In 65 minutes of `watch` on its
+defaults, the hourly scan came both on a quiet drive and on one that never was. I didn't try Samba, NFS,
+power cuts or running as another user. The bugs' numbers go on from those above.
 
 ### Bugs, worst first
 **5. A member can plant a history, and have root's `recover` make him a set-user-ID root file.** He needs
