@@ -529,6 +529,22 @@ test "one path that isn't understood stops keep" with scenarios {
   })
 }
 
+test "keep refuses what's in the program's own folder" with scenarios {
+  with_flood(() => {
+    clear_up()
+    wrong = each(
+      ".cameback/history/00000000",
+      "/here/club/.cameback/history/00000000",
+      "./.cameback//set-aside/2027-03-03-2/p/a",
+      ".cameback",
+    )
+
+    ended = run_command("keep club {wrong}")
+    expect ended.exit_code == 1 and ended.stdout == "" and ended.stderr.contains(".cameback")
+    expect not output("list club").contains("marked")
+  })
+}
+
 test "an old copy of the program's own folder doesn't undo a mark" with scenarios {
   with_flood(() => {
     paths = [0, 1].map(number => "club/.cameback/history/0000000{number}")
