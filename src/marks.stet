@@ -18,6 +18,9 @@ pub NothingToKeep is Shown {
 
 // Spells a path as the history does. A full path has to begin with `drive`.
 pub fn path_on_drive(typed: Str, drive: Str) -> Text? {
+  // No command is given a path in the program's own folder.
+  claim if result is some(path) { not history.is_within(path, survey.home) }
+
   is_full = typed.starts_with("/")
   if is_full and not drive.starts_with("/") { return none }
 
