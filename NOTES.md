@@ -91,6 +91,7 @@
 - `keep` on a folder marks only the files below it that are set aside, or are back after a removal.
   On a file, it marks it even if it isn't back yet. It puts back the latest copy, if the path is free.
   A full path has to begin with the drive's real path, or with the full path that named the drive.
+  Anything in `.cameback` is refused.
 - If a file is edited in the instant that it's moved, and its path is taken again before it can go
   back, it returns as NAME.rescued-N, with NAME cut short if it has to be. If it can't go back at all,
   as when a link has replaced its folder, `scan` and `keep` fail until that's mended.

@@ -27,7 +27,9 @@ pub fn path_on_drive(typed: Str, drive: Str) -> Text? {
   names = names_in(typed)
   top = if is_full { names_in(drive) } else { [] }
   if typed.is_empty() or names.has("..") or names.first_items(top.size) != top[..] { return none }
-  names[top.size..].join("/")
+
+  path = names[top.size..].join("/")
+  if path.cut('/').0 == survey.home { none } else { path }
 }
 
 fn names_in(path: Str) -> List<Str> { path.split('/').filter(name => name != "" and name != ".") }
