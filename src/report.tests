@@ -144,3 +144,11 @@ test "renaming other files makes no difference to what's decided about mine" (
     expect verdicts_in(drive.play(actions)) == verdicts_in(other.play(actions))
   }
 }
+
+test "a flood's heading writes its numbers as the totals do" {
+  files = List.filled_by(2500, number => "{number}").join(" ")
+  past = samples.daily([files, "", files])
+  printed = findings(past, floods.find(past, policy), policy.gap, Zone.new_utc())
+  expect printed.starts_with("A stale copy brought back 2500 files on ")
+  expect printed.contains("(2500 of 2500 match)")
+}
