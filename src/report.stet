@@ -96,9 +96,12 @@ pub fn protection_summary(protected: Int, too_large: Int) -> Text {
   "Files: {protected} protected{if too_large > 0 { ", {too_large} too large" } else { "" }}.\n"
 }
 
+fn file_count(files: Int) -> Text {
+  if files == 1 { "1 file" } else { "{files} files" }
+}
+
 pub fn no_room_line(files: Int) -> Text {
-  if files == 0 { return "" }
-  "No room for the spares of {files} {if files == 1 { "file" } else { "files" }}.\n"
+  if files == 0 { "" } else { "No room for the spares of {file_count(files)}.\n" }
 }
 
 fn day(local: Zone, moment: Moment) -> Text { local.format("%Y-%m-%d", moment) }
@@ -140,7 +143,7 @@ fn flood_heading(past: History, flood: Flood, local: Zone) -> Text {
   since = day(local, earliest) + if is_open_ended { " or earlier" } else { "" }
   most = if is_open_ended { none } else { some(flood.began - earliest) }
   arrived = local.format("%Y-%m-%d at %H:%M", flood.began)
-  "A stale copy brought back {likeness.total.with_noun("file", "files")} on {arrived}.\n"
+  "A stale copy brought back {file_count(likeness.total)} on {arrived}.\n"
     + "  It resembles the drive from {since} until {day(local, latest)}"
     + " ({likeness.matched} of {likeness.total} match).\n"
     + "  The copy {likely_age(flood.began - latest, most)}.\n"
