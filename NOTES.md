@@ -30,6 +30,7 @@
 14. No spare is stored that would take the sum of the spares' sizes over `--max-total`.
 15. A scan that follows another, with nothing changed or expired in between, stores and deletes no
     spare.
+16. No command acts on a history that another user could have written.
 
 ## Other rules
 - An earlier draft of a deleted file counts as removed from that path.
@@ -105,8 +106,14 @@
 - `watch` also scans at the start and at least once an hour. It leaves out the line of totals, goes on
   after a scan that failed, and exits if the drive goes away. It doesn't scan just to remove a folder,
   so an emptied one may outlast `--gap` by an hour.
-- Commands on one drive take turns. All of them refuse a `.cameback` that's damaged or another user's.
-  But if its newest records are deleted, the history just ends earlier, without their marks.
+- Commands on one drive take turns. All of them refuse a history that's damaged. But if its newest
+  records are deleted, it just ends earlier, without their marks.
+- All of them refuse a `.cameback` if it, the history, the spares or the folder of drafts belongs to
+  another user, or if its own mode lets others write. The other modes only count if others may enter
+  `.cameback`, or for a file with a second hard link. A group counts as others, whoever is in it.
+- `list`, `history` and a dry run leave the mode of `.cameback` as it is. The other commands close it to
+  others at the start, and fail if they can't. A command also fails rather than save a record once
+  `.cameback` has been moved.
 - `protect` counts a file as protected if it's as the last scan saw it and has a spare, and as too large
   by the size that scan saw. It only deletes the spares that `--max-total` has no room for. It
   reads the spares that it counts, and stores a damaged one again. A scan only looks at which are

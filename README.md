@@ -54,6 +54,8 @@ quiet for a minute (`--quiet`). A deletion is only known if a scan saw it.
 - **Files are set aside** in `.cameback/set-aside` on the drive, until you delete them. Only the user
   who ran `init` can open `.cameback`, so run every command as that user. Root is best: Linux tells
   other users whether a file is open for writing only if it's their own.
+- **A history or spares that another user owns, or could write to, are refused,** and nothing is changed.
+  If others can only read `.cameback`, it's closed to them again before anything is written there.
 - **If a stale copy overwrites a newer file,** a scan tells you so. It does if scans saw both versions,
   or if the copy's time of modification is over 2 seconds earlier, whether the file was written over
   where it stands, as by `cp`, or replaced by a rename.
@@ -114,6 +116,12 @@ so scan first. Both commands take paths as `keep` does, and `.` is the whole dri
   that were hours apart can become a flood.
 - **A copy that came by way of another folder** on the drive counts as moved back if a scan saw it
   there, and stays.
+- **Members who can write to the top of the drive can rename `.cameback`,** unless the top is sticky
+  (`chmod +t`). Commands then refuse the drive. One that's already running neither reads nor adds to the
+  history of a folder that's swapped in, but until it next saves a record, it may put spares, drafts and
+  set-aside files there.
+- **Only today's owners and modes are known.** If you close or take over a `.cameback` that was refused,
+  you vouch for what's in it.
 
 ## What's proved
 These rules are proved of what the scans saw and recorded, for any command that doesn't panic. A scan

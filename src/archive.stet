@@ -1,27 +1,25 @@
 // Keeps the history in the drive's own folder, with one file for each record. A record's file never
 // changes, so a stale copy of this folder can't turn the history back.
 import bytes
-import file_details
 import io
 import sha256
 import system
-import unix { Process }
 import ./entries { Digest }
 import ./history { Change, History, Record }
 import ./survey { home }
+import ./trust
 
-const records_folder = "{home}/history"
+const records_folder = "history"
 
-pub type Unusable = not_started | already_started | foreign_owner | damaged(record: Text)
+pub type Unusable = not_started | already_started | damaged(path: Text)
 
 pub Unusable is Shown {
   fn text(self) -> LogLine {
     match self {
       :not_started => "this drive has no inventory yet. If it's the right one, run init"
       :already_started => "this drive has an inventory already"
-      :foreign_owner => "the drive's .cameback folder belongs to another user"
-      :damaged(record) =>
-        "{system.unquoted_line(record)} is missing or damaged, so the history can't be trusted"
+      :damaged(path) =>
+        "{system.unquoted_line(path)} is missing or damaged, so the history can't be trusted"
     }
   }
 }
@@ -30,38 +28,48 @@ pub Unusable is Shown {
 pub type Archive {
   pub readonly drive: io.Folder,
   pub past: History = History(),
+  // Records are reached by this, and not by a name that a member could take.
+  own: io.Folder,
   lock: io.Lock,
   checksum: Digest = [0; 32],  // of the latest record
 }
 
 // Opens a drive that has no history yet.
 pub fn Archive.create(take drive: io.Folder) -> Archive {
-  // It's private because it holds names and files from folders that not every member may read.
   drive.make_folders(home, mode: 0o700)
   archive = load(drive)
   if not archive.past.dates.is_empty() { fail Unusable.already_started }
-  archive.drive.make_folders(records_folder)
+  trust.close(archive.own)
+  archive.own.make_folders(records_folder)
   archive
 }
 
-pub fn Archive.open(take drive: io.Folder) -> Archive {
+// Opens a drive for a command that changes nothing.
+pub fn Archive.open_to_read(take drive: io.Folder) -> Archive {
   if not drive.exists(home) { fail Unusable.not_started }
   archive = load(drive)
   if archive.past.dates.is_empty() { fail Unusable.not_started }
   archive
 }
 
-fn load(take drive: io.Folder) -> Archive {
-  // Whoever can write to the drive could plant a folder of this name, with a forged history.
-  folder = drive.subfolder(home)
-  if file_details.metadata_of(folder).user != Process.user() { fail Unusable.foreign_owner }
+pub fn Archive.open(take drive: io.Folder) -> Archive {
+  archive = Archive.open_to_read(drive)
+  trust.close(archive.own)
+  archive
+}
 
-  var archive = Archive { lock: folder.lock(), drive }
-  names = archive.drive.list_names(records_folder) catch io.Error { reason: :missing, .. } { [] }
+fn load(take drive: io.Folder) -> Archive {
+  own = trust.open_home(drive)
+  lock = own.lock()
+  trust.check_place(drive, own)
+  trust.check_contents(own)
+
+  var archive = Archive { drive, own, lock }
+  names = archive.own.list_names(records_folder) catch io.Error { reason: :missing, .. } { [] }
   for number in 0..names.count(name => name.to_u64() is not none) { archive.read_record(number) }
 
   // A run that was killed may not have synced its record, and this one may act on it.
-  archive.drive.sync(records_folder)
+  archive.own.sync(records_folder)
   archive
 }
 
@@ -76,12 +84,13 @@ fn Archive.next_checksum(self, body: [u8]) -> Digest {
 
 fn Archive.read_record(edit self, number: Int) {
   path = record_path(number)
-  saved = @drive.read(path) catch io.Error { reason: :missing, .. } { fail Unusable.damaged(path) }
-  if saved.size < 32 { fail Unusable.damaged(path) }
+  damage = Unusable.damaged("{home}/{path}")
+  saved = @own.read(path) catch io.Error { reason: :missing, .. } { fail damage }
+  if saved.size < 32 { fail damage }
 
   checksum = @next_checksum(saved[32..])
-  if saved[..32] != checksum[..] { fail Unusable.damaged(path) }
-  @past.add(bytes.try_decode<Record>(saved[32..]) else fail Unusable.damaged(path))
+  if saved[..32] != checksum[..] { fail damage }
+  @past.add(bytes.try_decode<Record>(saved[32..]) else fail damage)
   @checksum = checksum
 }
 
@@ -89,7 +98,8 @@ fn Archive.read_record(edit self, number: Int) {
 pub fn Archive.save(edit self, record: Record) {
   body = bytes.encode(record)
   checksum = @next_checksum(body)
-  @drive.save_new(record_path(@past.dates.size - 1), concat([checksum[..], body]))
+  trust.check_place(@drive, @own)
+  @own.save_new(record_path(@past.dates.size - 1), concat([checksum[..], body]))
   @checksum = checksum
 }
 

@@ -107,13 +107,13 @@ pub fn protect(top: Path, protection: Protection, edit outcome: Outcome) {
 }
 
 // Fails unless the drive has a history that can be used.
-pub fn check_drive(top: Path) { _store = Archive.open(io.Folder.open_to_edit(top)) }
+pub fn check_drive(top: Path) { _store = Archive.open_to_read(io.Folder.open_to_edit(top)) }
 
 // Says what a scan would do.
 pub fn preview(top: Path, policy: Policy, edit outcome: Outcome) {
   claim never uses files except [files.read, io.Folder.open_to_edit, io.Folder.lock, io.Folder.sync]
 
-  var store = Archive.open(io.Folder.open_to_edit(top))
+  var store = Archive.open_to_read(io.Folder.open_to_edit(top))
   recovery.preview_finish(edit store)
   sweep.preview_recovery(edit store, edit outcome)
   first = store.past.dates.size
@@ -256,7 +256,7 @@ pub fn dismiss(top: Path, typed_paths: [Text], edit outcome: Outcome) {
 }
 
 pub fn list(top: Path, edit outcome: Outcome) {
-  store = Archive.open(io.Folder.open_to_edit(top))
+  store = Archive.open_to_read(io.Folder.open_to_edit(top))
   var lines = List<Text>()
   for path, timeline in store.past.timelines {
     if timeline.is_marked { lines.push("marked: {shown(path)}\n") }
@@ -283,6 +283,6 @@ pub fn list(top: Path, edit outcome: Outcome) {
 }
 
 pub fn show_history(top: Path, edit outcome: Outcome) {
-  store = Archive.open(io.Folder.open_to_edit(top))
+  store = Archive.open_to_read(io.Folder.open_to_edit(top))
   outcome.output.add(report.history_lines(store.past, outcome.local))
 }
