@@ -24,11 +24,40 @@ fn found(version: Int, inode: Int, seconds: Int) -> Event {
   })
 }
 
+// Ways for a file to keep changing.
+type Habit =
+  | saved_in_place
+  | saved_by_rename
+  | flips               // between two contents
+  | returns_to_idle     // after each new version, which is then lost
+  | dated_ever_earlier  // so each version is lost too
+  | deleted_each_time
+  | counts_again         // from the start, after it's deleted halfway through
+  | rolled_back_in_vain  // and then replaced by exact copies
+
+// Returns what the scans find at a path in one of its turns.
+fn Habit.event(self, turn: Int, turns: Int) -> Event {
+  is_odd = turn % 2 == 1
+  match self {
+    :saved_in_place => found(turn, 0, turn)
+    :saved_by_rename => found(turn, turn, turn)
+    :flips => found(turn % 2, turn, turn)
+    :returns_to_idle => found(if is_odd { turn } else { 0 }, 0, turn)
+    :dated_ever_earlier => found(turn, 0, (turns - turn) * 10)
+    :deleted_each_time => if is_odd { :removed } else { found(turn % 1000, turn, turn) }
+    :counts_again => if turn == turns / 2 {
+      :removed
+    } else {
+      found(turn % (turns / 2), turn, turn)
+    }
+    :rolled_back_in_vain => found(if turn == 1 { 1 } else { 0 }, turn, turn)
+  }
+}
+
 // Writes a history as src/archive.stet does.
-fn write_history(drive: Path, files: Int, is_protected: Bool) {
+fn write_history(drive: Path, habit: Habit, files: Int, is_protected: Bool) {
   var all = List.filled_by(changes, number => {
-    turn = number / files
-    Change { path: "{number % files}", event: found(turn, 0, turn) }
+    Change { path: "{number % files}", event: habit.event(number / files, changes / files) }
   })
 
   if is_protected {
@@ -46,21 +75,44 @@ fn write_history(drive: Path, files: Int, is_protected: Bool) {
   }
 }
 
-fn time_scan(program: Str, drive: Path) -> Duration {
+// No lost version has a spare, so `recover` fails, and `dismiss` does if there's none.
+table Use    | words: List<Text> | is_about_losses: Bool {
+  scan       | ["scan"]          | false
+  list       | ["list"]          | false
+  history    | ["history"]       | false
+  recover    | ["recover", "."]  | true
+  dismiss    | ["dismiss", "."]  | true
+  scan_again | ["scan"]          | false
+}
+
+fn time_of(use: Use, drive: Path) -> Duration {
+  program = Env.get("PROGRAM") else fail error.other("PROGRAM isn't set")
+  var words = copy use.words
+  words.insert(1, drive.display())
+
   began = Clock.monotonic()
-  _ = exec.output(exec.any_program(program, ["scan", drive.display()]), timeout: 5m)
+  ended = exec.run(exec.any_program(program, words), timeout: 5m, max_output_bytes: 1 << 30)
+  if ended.code() != 0 and not (use.is_about_losses and ended.code() == 1) {
+    fail error.other("{use.name} failed on {drive.display()}")
+  }
+
   Clock.monotonic() - began
 }
 
 fn main() {
-  program = Env.get("PROGRAM") else fail error.other("PROGRAM isn't set")
-  for is_protected in [false, true] {
-    (busy, spread): (Path, Path) = ("busy-{is_protected}", "spread-{is_protected}")
-    write_history(busy, 1, is_protected)
-    write_history(spread, 1000, is_protected)
-    (slow, usual) = (time_scan(program, busy), time_scan(program, spread))
-    if slow > usual * 3 + 1s {
-      fail error.other("a scan took {slow}, and not about {usual}")
+  for habit in Habit.all {
+    for is_protected in [false, true] {
+      write_history("busy", habit, 1, is_protected)
+      write_history("spread", habit, 1000, is_protected)
+      for use in Use.all {
+        (busy, spread) = (time_of(use, "busy"), time_of(use, "spread"))
+        if busy > spread * 3 + 1s {
+          fail error.other("{habit.name}: {use.name} took {busy}, and not about {spread}")
+        }
+      }
+
+      io.remove_tree("busy")
+      io.remove_tree("spread")
     }
   }
 }
