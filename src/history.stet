@@ -104,7 +104,7 @@ pub fn History.new() -> History { History {} }
 pub fn History.current(self, path: Str) -> read Stay? { (try @timelines.get(path)).current() }
 
 pub fn History.has_had(self, path: Str, contents: Contents) -> Bool {
-  @timelines.get(path)?.stays.any(stay => stay.entry.contents == contents) == true
+  @timelines.get(path)?.has_had(contents) == true
 }
 
 // An earlier build didn't record the file's permissions, and now it may have to be recovered.
@@ -121,7 +121,7 @@ pub fn History.would_lose(self, path: Str, entry: Entry) -> Bool {
 
   var next = copy timeline
   next.observe(@dates.size, entry, was_moved: false)
-  next.losses.size > timeline.losses.size
+  next.overwriter != timeline.overwriter
 }
 
 // One of the things that a path has held, by its position in the path's timeline.
@@ -359,7 +359,7 @@ pub fn History.add_changes(edit self, date: Moment, changes: [Change]) {
 
     invariant if has_no_path_twice(changes) {
       every at in done..changes.size {
-        @stays_at(changes[at].path) == before.stays_at(changes[at].path)
+        identical(@stays_at(changes[at].path), before.stays_at(changes[at].path))
       }
     }
 
@@ -527,12 +527,14 @@ pub fn History.still_flooding(self, date: Moment, gap: Duration) -> List<Text> {
 pub spec fn History.is_flooded_as(self, before: History, path: Str, is_member: Bool) -> Bool {
   stays = before.stays_at(path)
   @is_marked(path) == before.is_marked(path)
-    and @stays_at(path)
-      == if is_member and stays.last() is some(now) {
+    and identical(
+      @stays_at(path),
+      if is_member and stays.last() is some(now) {
         stays.with_item_at(stays.size - 1, Stay { ..now, is_flooded: true })
       } else {
         stays
-      }
+      },
+    )
 }
 
 // A file that left its path. If the same scan found it elsewhere, it goes by its identity. If not,

@@ -40,9 +40,9 @@ pub fn recoverable(past: History, lost: [FileVersion], path: Str) -> List<FileVe
 pub spec fn may_displace(past: History, version: FileVersion, contents: Contents) -> Bool {
   past.timelines.get(version.path) is some(timeline)
     and not timeline.is_marked
-    and (any loss in timeline.losses { loss.is_open and loss.version == version.position })
-    and timeline.losses.last() is some(latest)
-    and timeline.stays.get(latest.version + 1)?.entry.contents == contents
+    and (any _, lost in timeline.losses { lost == version.position })
+    and timeline.overwriter is some(latest)
+    and timeline.stays.get(latest)?.entry.contents == contents
 }
 
 // Returns the contents of a file whose place this version may take.

@@ -124,7 +124,7 @@ fn make_plan(
   }
 
   shelf = shelves.next_replaced_shelf(store.past, Clock.now())
-  var plan = Map<Text, Recovery>()
+  var plan = Map<Text, Recovery>(), names_tried = Map<Text, Int>()
   for recovery in waiting {
     path = recovery.version.path
     _ = {
@@ -136,7 +136,7 @@ fn make_plan(
           and is_untouched(store.drive, path, contents) {
         plan[path] = Recovery { ..recovery, displacement: Displacement { contents, shelf } }
       } else {
-        to = free_place(store.drive, path, plan)
+        to = free_place(store.drive, path, plan, edit names_tried.get_or_insert(path, 0))
         plan[to] = Recovery { ..recovery, displacement: none }
       }
     } catch e {
@@ -161,15 +161,14 @@ fn is_untouched(drive: io.Folder, path: Str, contents: Contents) -> Bool {
   }
 }
 
-// Returns `path`, or if that's taken, a name beside it.
-fn free_place(drive: io.Folder, path: Str, plan: Map<Text, Recovery>) -> Text {
-  var to: Text = path, number = 0
-  while plan.has(to) or drive.exists(to) {
+// Returns `path`, or if that's taken, a name beside it. The names before `number` are known to be
+// taken, and `path` itself is number 0.
+fn free_place(drive: io.Folder, path: Str, plan: Map<Text, Recovery>, edit number: Int) -> Text {
+  loop {
+    to: Text = if number == 0 { path } else { beside(path, number) }
+    if not plan.has(to) and not drive.exists(to) { return to }
     number += 1
-    to = beside(path, number)
   }
-
-  to
 }
 
 fn has_folder(drive: io.Folder, path: Str) -> Bool {

@@ -93,7 +93,7 @@ spec fn needs(
 ) -> Bool {
   stay = timeline.stays.get(position) else return false
   :file(its_digest, size) = stay.entry.contents else return false
-  is_lost = any loss in timeline.losses { loss.is_open and loss.version == position }
+  is_lost = any _, lost in timeline.losses { lost == position }
   is_held = stay.end is none
     or (stay.end is some(end)
       and past.dates.get(end.record) is some(left)
@@ -111,12 +111,7 @@ spec fn is_needed(past: History, digest: Digest, protection: Protection, now: Mo
 
 // An open loss is of these contents.
 spec fn has_lost(timeline: Timeline, digest: Digest) -> Bool {
-  any loss in timeline.losses {
-    loss.is_open
-      and timeline.stays.get(loss.version) is some(stay)
-      and stay.entry.contents is :file(its_digest, _)
-      and its_digest == digest
-  }
+  any contents, _ in timeline.losses { contents is :file(its_digest, _) and its_digest == digest }
 }
 
 spec fn is_lost(past: History, digest: Digest) -> Bool {
@@ -248,17 +243,13 @@ fn maybe_lost(past: History, doubted: Set<Text>) -> Set<Digest> {
     }
 
     spec before = digests
-    for at, loss in timeline.losses {
+    for contents, _ in timeline.losses {
       invariant every digest in before { digests.has(digest) }
-      invariant every earlier in timeline.losses[..at] {
-        if earlier.is_open and timeline.stays[earlier.version].entry.contents is :file(digest, _) {
-          digests.has(digest)
-        }
+      invariant every lost, _ in timeline.losses {
+        if not _rest.has(lost) and lost is :file(digest, _) { digests.has(digest) }
       }
 
-      if loss.is_open and timeline.stays[loss.version].entry.contents is :file(digest, _) {
-        digests.add(digest)
-      }
+      if contents is :file(digest, _) { digests.add(digest) }
     }
 
     if timeline.current()?.entry.contents is some(:file(digest, _))

@@ -1,6 +1,7 @@
 // All that has happened at one path, and the rule for what may be set aside. Records of the history
 // are numbered from 0, and stand for times here.
 import ./entries { Access, Contents, Entry, Identity, is_dated_before }
+import ./lookup { Index }
 
 // How some contents came to be at the path.
 pub type Arrival =
@@ -25,8 +26,9 @@ pub data Stay {
   record: Size,        // the first record that has it
   seen: Size? = none,  // that of the first scan that saw it, which is later for a recovered file
   end: End? = none,
-  is_flooded: Bool = false,    // whether it was judged to be part of a flood
-  twins: List<Identity> = [],  // earlier files of this stay, which exact copies replaced
+  overwrote: Size? = none,       // if it may be an old copy, the stay whose version it replaced
+  is_flooded: Bool = false,      // whether it was judged to be part of a flood
+  twins: Set<Identity> = Set(),  // earlier files of this stay, which exact copies replaced
 }
 
 pub fn Stay.ended_by(self, cause: Cause) -> Bool { @end is some(end) and end.cause == cause }
@@ -37,12 +39,8 @@ pub fn Stay.was_rejected(self) -> Bool { @ended_by(:set_aside) or @ended_by(:dis
 // Whether it may have come from a stale copy.
 pub fn Stay.is_stale(self) -> Bool { @arrival is :revived(_) | :rolled_back }
 
-fn Stay.had_object(self, entry: Entry) -> Bool {
-  @entry.is_same_object(entry) or (entry.identity is some(identity) and @twins.has(identity))
-}
-
-fn Stay.is_either(self, one: Contents, other: Contents) -> Bool {
-  @entry.contents == one or @entry.contents == other
+pub fn Stay.had_file(self, identity: Identity) -> Bool {
+  @entry.identity == identity or @twins.has(identity)
 }
 
 // Somebody removed what was at the path at the end of stay `removal`, and it had `contents` then or
@@ -148,13 +146,12 @@ pub spec fn is_overwrite(stays: [Stay], entry: Entry) -> Bool {
         and not is_as_it_left(stays, entry)))
 }
 
-// A stay that was reported as overwritten. `version` is its position in the timeline.
-pub data Loss { version: Size, is_open: Bool = true }
-
 pub type Timeline {
   pub readonly stays: List<Stay> = [],
   pub readonly is_marked: Bool = false,
-  pub readonly losses: List<Loss> = [],  // in the order of their overwrites
+  pub readonly losses: Map<Contents, Size> = Map(),  // the position of each open loss's stay
+  pub readonly overwriter: Size? = none,             // that of the last stay that opened a loss
+  index: Index = Index(),
 }
   claim every at in 0..@stays.size {
     if @stays[at].arrival is :revived(removal) {
@@ -172,8 +169,18 @@ pub type Timeline {
     }
   }
 
-  // What overwrote a lost version is the stay after it.
-  claim every loss in @losses { loss.version + 1 < @stays.size }
+  claim every contents, version in @losses {
+    version + 1 < @stays.size and @stays[version].entry.contents == contents
+  }
+
+  claim every at, stay in @stays {
+    if stay.overwrote is some(lost) { lost < at and stay.arrival != :recovered }
+  }
+  claim if @overwriter is some(position) { position < @stays.size }
+  claim is_only_first_backdated(@stays)
+
+  // The index leaves out the last stay, which can still change.
+  claim @index.is_of(@stays) and @index.size() < max(@stays.size, 1)
 
   // Nothing takes a mark away.
   claim every method {
@@ -190,10 +197,10 @@ pub spec fn Timeline.is_up_to(self, record: Int) -> Bool {
 }
 
 // An open loss is of these contents.
-pub spec fn Timeline.has_lost(self, contents: Contents) -> Bool {
-  any loss in @losses {
-    loss.is_open and @stays.get(loss.version)?.entry.contents == contents
-  }
+pub fn Timeline.has_lost(self, contents: Contents) -> Bool { @losses.has(contents) }
+
+pub fn Timeline.has_had(self, contents: Contents) -> Bool {
+  @index.first_with(@stays, contents) is not none
 }
 
 // Returns what's at the path now.
@@ -225,42 +232,52 @@ pub fn Timeline.is_due(self) -> Bool {
 
 // Returns the stay at whose end these contents were discarded, unless they've been accepted here
 // since. A copy that was rejected was never accepted.
-fn find_removal(stays: [Stay], contents: Contents) -> Size? {
+fn find_removal(stays: [Stay], index: Index, contents: Contents) -> Size? {
+  proved require index.is_of(stays)
   claim if result is some(removal) { was_discarded(stays, contents, removal) }
   claim (result is not none) == is_still_discarded(stays, contents)
 
-  latest = try stays.find_last_where(stay => {
-    stay.entry.contents == contents and not stay.was_rejected()
-  })
-
-  for at in latest..stays.size {
-    if stays[at].ended_by(:removed) { return at }
-  }
-
-  none
+  index.next_removal(stays, try index.last_accepting(stays, contents))
 }
 
 // Whether this very file was here before, and still holds what it did when it was last seen. A file
 // keeps its identity when it's written over, so what it held earlier than that doesn't count.
-fn has_returned(stays: [Stay], entry: Entry) -> Bool {
+fn has_returned(stays: [Stay], index: Index, entry: Entry) -> Bool {
+  proved require index.is_of(stays)
   claim result == is_as_it_left(stays, entry)
 
-  stays.last_where(stay => stay.had_object(entry))?.entry.contents == entry.contents
+  entry.identity is some(identity)
+    and index.last_with_file(stays, identity) is some(at)
+    and stays[at].entry.contents == entry.contents
+}
+
+// Ranks contents by their first stay. Of two versions, the older has the lower rank.
+fn rank_of(stays: [Stay], first: Size) -> Int {
+  if stays[first].arrival == :backdated { -first } else { first }
+}
+
+spec fn is_only_first_backdated(stays: [Stay]) -> Bool {
+  every at, stay in stays {
+    if stay.arrival == :backdated {
+      every earlier in 0..at { stays[earlier].entry.contents != stay.entry.contents }
+    }
+  }
 }
 
 // Whether these contents are an older version than those of the last stay.
-fn is_older(stays: [Stay], contents: Contents) -> Bool {
+fn is_older(stays: [Stay], index: Index, contents: Contents) -> Bool {
+  proved require index.is_of(stays) and is_only_first_backdated(stays)
   claim result == (stays.last() is some(last) and came_first(stays, contents, last.entry.contents))
 
-  displaced = stays.last()?.entry.contents else return false
-  oldest = stays.last_where(
-    stay => stay.arrival == :backdated and stay.is_either(contents, displaced)
-  ) else stays.first_where(stay => stay.is_either(contents, displaced))
-  contents != displaced and oldest?.entry.contents == contents
+  stays.last() is some(last)
+    and index.first_with(stays, contents) is some(one)
+    and index.first_with(stays, last.entry.contents) is some(other)
+    and rank_of(stays, one) < rank_of(stays, other)
 }
 
 // Judges an entry that follows `stays`, which have all ended.
-fn judge(stays: [Stay], entry: Entry, was_moved: Bool) -> Arrival {
+fn judge(stays: [Stay], index: Index, entry: Entry, was_moved: Bool) -> Arrival {
+  proved require index.is_of(stays) and is_only_first_backdated(stays)
   claim if result is :revived(removal) { was_discarded(stays, entry.contents, removal) }
   claim if was_moved { result is not :revived(_) }
   claim if is_as_it_left(stays, entry) { result == :moved_back }
@@ -280,7 +297,7 @@ fn judge(stays: [Stay], entry: Entry, was_moved: Bool) -> Arrival {
   claim (result == :backdated)
     == (stays.last()?.end?.cause == :replaced and is_backdated(stays, entry))
 
-  if not stays.any(stay => stay.entry.contents == entry.contents) {
+  if index.first_with(stays, entry.contents) is none {
     last = stays.last() else return :new
     return if last.ended_by(:replaced) and entry.predates(last.entry) {
       :backdated
@@ -289,63 +306,52 @@ fn judge(stays: [Stay], entry: Entry, was_moved: Bool) -> Arrival {
     }
   }
 
-  if was_moved or has_returned(stays, entry) { return :moved_back }
-  if find_removal(stays, entry.contents) is some(removal) { return :revived(removal) }
+  if was_moved or has_returned(stays, index, entry) { return :moved_back }
+  if find_removal(stays, index, entry.contents) is some(removal) { return :revived(removal) }
 
   // Going forward again, as when lost work is fetched from a backup, is an ordinary edit.
-  if is_older(stays, entry.contents) { :rolled_back } else { :edited }
-}
-
-// Returns the last stay as it goes on, once a scan has found its contents again, maybe in another
-// file.
-fn continued(stays: [Stay], record: Size, entry: Entry) -> Stay {
-  var stay = stays[stays.size - 1]
-  if entry.identity is not none and not stay.entry.is_same_object(entry) {
-    if stay.is_stale() and has_returned(stays, entry) { stay.arrival = :moved_back }
-    if stay.entry.identity is some(replaced) { stay.twins.push(replaced) }
-  }
-
-  stay.entry = entry
-  stay.seen = stay.seen else record
-  stay
+  if is_older(stays, index, entry.contents) { :rolled_back } else { :edited }
 }
 
 // A file that's written over where it stands is judged as a fresh copy with those contents and that
 // time is.
 pub proof fn saving_in_place_is_copying(
   stays: [Stay],
+  index: Index,
   saved: Entry,
   fresh: Entry,
   was_moved: Bool,
 ) {
+  require index.is_of(stays) and is_only_first_backdated(stays)
   require stays.last() is some(last)
     and last.entry.is_same_object(saved)
     and last.entry.contents != saved.contents
   require fresh.contents == saved.contents
   require fresh.modification_time() == saved.modification_time()
-  require every stay in stays { not stay.had_object(fresh) }
+  require every stay in stays {
+    not (fresh.identity is some(identity) and has_file(stay, identity))
+  }
 
-  claim judge(stays, saved, was_moved) == judge(stays, fresh, was_moved)
+  claim judge(stays, index, saved, was_moved) == judge(stays, index, fresh, was_moved)
+}
+
+// Whether an entry that was judged so may be an old copy, and has overwritten the last stay.
+fn overwrites(stays: [Stay], index: Index, entry: Entry, arrival: Arrival) -> Bool {
+  proved require index.is_of(stays) and is_only_first_backdated(stays)
+
+  // What was taken for moved back just because its contents left another path may still be a copy.
+  stays.last()?.ended_by(:replaced) == true
+    and (arrival is :revived(_) | :rolled_back | :backdated
+      or (is_older(stays, index, entry.contents) and not has_returned(stays, index, entry)))
 }
 
 // If what's here now may be an old copy, and overwrote another version, returns when that arrived.
-pub fn Timeline.overwritten_version(self) -> Moment? {
-  now = try @current()
-  earlier = @stays[..@stays.size - 1]
-  previous = try earlier.last()
-  if now.arrival == :recovered or not previous.ended_by(:replaced) { return none }
-
-  // What was taken for moved back just because its contents left another path may still be a copy.
-  is_old_copy = now.is_stale()
-    or now.arrival == :backdated
-    or (is_older(earlier, now.entry.contents) and not has_returned(earlier, now.entry))
-  if is_old_copy { previous.arrived } else { none }
-}
+pub fn Timeline.overwritten_version(self) -> Moment? { @stays[try @current()?.overwrote].arrived }
 
 // Whether what's here now is an older version than what was here just before it.
 pub fn Timeline.has_gone_back(self) -> Bool {
   now = @current() else return false
-  is_older(@stays[..@stays.size - 1], now.entry.contents)
+  is_older(@stays[..@stays.size - 1], @index, now.entry.contents)
 }
 
 // What has to hold of a path's timeline once `record` has found `entry` there.
@@ -364,7 +370,7 @@ pub spec fn is_judged(
     })
     and (if is_moved_here { not now.is_stale() })
     and (if is_overwrite(before, entry) {
-      now.record == record and after.overwritten_version() == before.last()?.arrived
+      now.record == record and now.overwrote is some(lost) and lost == before.size - 1
     })
 }
 
@@ -406,7 +412,7 @@ pub fn Timeline.observe(edit self, record: Size, entry: Entry, was_moved: Bool) 
 
   if @current() is some(stay) {
     if stay.entry.contents == entry.contents {
-      @stays[@stays.size - 1] = continued(@stays, record, entry)
+      @continue_stay(record, entry)
       return
     }
 
@@ -414,12 +420,35 @@ pub fn Timeline.observe(edit self, record: Size, entry: Entry, was_moved: Bool) 
     @close(End { record, cause })
   }
 
-  arrival = judge(@stays, entry, was_moved)
-  @stays.push(Stay { entry, arrival, arrived: entry.touched, record, seen: record })
-  @close_loss(entry.contents)
-  if not @is_marked and @overwritten_version() is not none {
-    @losses.push(Loss { version: @stays.size - 2 })
+  @index.update(@stays)
+  arrival = judge(@stays, @index, entry, was_moved)
+  overwrote = if overwrites(@stays, @index, entry, arrival) {
+    some(Size(@stays.size - 1))
+  } else {
+    none
   }
+
+  @stays.push(Stay { entry, arrival, arrived: entry.touched, record, seen: record, overwrote })
+  @close_loss(entry.contents)
+  if not @is_marked and overwrote is some(lost) {
+    @losses[@stays[lost].entry.contents] = lost
+    @overwriter = @stays.size - 1
+  }
+}
+
+// Notes that a scan has found the last stay's contents again, maybe in another file.
+fn Timeline.continue_stay(edit self, record: Size, entry: Entry) {
+  proved require has_now(@stays, entry.contents)
+
+  is_back = has_returned(@stays, @index, entry)
+  edit stay = @stays[@stays.size - 1]
+  if entry.identity is not none and not stay.entry.is_same_object(entry) {
+    if stay.is_stale() and is_back { stay.arrival = :moved_back }
+    if stay.entry.identity is some(replaced) { stay.twins.add(replaced) }
+  }
+
+  stay.entry = entry
+  stay.seen = stay.seen else record
 }
 
 // Notes that a recovered file is at the path. Whatever was there doesn't count as removed.
@@ -447,6 +476,7 @@ pub fn Timeline.recover(edit self, record: Size, entry: Entry, seen: Size? = non
     @close(End { record, cause })
   }
 
+  @index.update(@stays)
   @stays.push(Stay { entry, arrival: :recovered, arrived: entry.touched, record, seen })
   @close_loss(entry.contents)
 }
@@ -457,24 +487,18 @@ pub fn Timeline.close_loss(edit self, contents: Contents) {
     @has_lost(lost) == ((old self).has_lost(lost) and lost != contents)
   }
 
-  for edit loss in @losses {
-    if @stays[loss.version].entry.contents == contents { loss.is_open = false }
-  }
+  _ = @losses.swap_remove(contents)
 }
 
 pub fn Timeline.is_lost(self, position: Size) -> Bool {
-  @losses.has(Loss { version: position, is_open: true })
+  @losses.get(@stays[position].entry.contents) == position
 }
 
-// Returns the positions of the stays whose losses are open.
-pub fn Timeline.lost_versions(self) -> List<Size> {
-  @losses.filter(loss => loss.is_open).map(loss => loss.version)
-}
+// Returns the positions of the stays whose losses are open, in order.
+pub fn Timeline.lost_versions(self) -> List<Size> { @losses.values().sorted() }
 
 // Returns the contents that the last overwrite left.
-pub fn Timeline.last_overwriter(self) -> Contents? {
-  @stays[(try @losses.last()).version + 1].entry.contents
-}
+pub fn Timeline.last_overwriter(self) -> Contents? { @stays[try @overwriter].entry.contents }
 
 // Returns the position of the file that was here before the last edit or deletion that a scan saw.
 pub fn Timeline.previous_version(self) -> Size? {
@@ -488,9 +512,9 @@ pub fn Timeline.previous_version(self) -> Size? {
 
 // Of two versions, the older has the lower rank.
 pub fn Timeline.rank(self, position: Size) -> Int {
-  contents = @stays[position].entry.contents
-  first = @stays.find_where(stay => stay.entry.contents == contents) else panic("this stay does")
-  if @stays[first].arrival == :backdated { -first } else { first }
+  first =
+    @index.first_with(@stays, @stays[position].entry.contents) else panic("this stay has them")
+  rank_of(@stays, first)
 }
 
 // Ends the current stay.
