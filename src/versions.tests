@@ -92,3 +92,41 @@ test "a discarded version that overwrites one that's older still isn't called ol
       """
   })
 }
+
+test "a copy that's dated earlier is an overwrite, though the order of the scans makes it the newer"
+    with scenarios {
+  club.with_protected("z", "", () => {
+    save_2019()
+    _ = scan_after(0)
+    save("rules=typo-fixed")
+    _ = scan_after(1)
+    save("rules=NEW-WORK")
+    set_modified("rules", FileTime.of(Clock.now() - 30h))
+    _ = scan_after(0)
+    _ = output("dismiss club rules")
+
+    for _ in 0..2 {
+      save_2019(each(Saving.all))
+      expect scan_after(0)
+        == "overwritten: rules (a version dated 2019-05-01 replaced that of 2027-03-02)\n"
+          + "Files: 1 edited.\n"
+      expect output("recover club .") == "recovered: rules\n" and on_drive() == "rules=NEW-WORK z"
+    }
+  })
+}
+
+test "but not if it brings back an open loss's version" with scenarios {
+  with_identities("rules=v1", () => {
+    began = Clock.now()
+    for (text, hours) in [("v2", 1), ("v1", 2)] {
+      save("rules={text}")
+      set_modified("rules", FileTime.of(began + 1h * hours))
+      _ = scan_after(0)
+    }
+
+    expect output("list club").starts_with("lost: rules")
+    save("rules=v2", each(Saving.all))
+    set_modified("rules", FileTime.of(began + 1h))
+    expect scan_after(0) == "Files: 1 edited.\n" and output("list club") == ""
+  })
+}
