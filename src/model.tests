@@ -134,16 +134,19 @@ fn Memory.note(edit self, item: Item, arrived: Int, was_moved: Bool, counts: Boo
 
   @accept()
   is_older = @versions[..@versions.find(@latest) else 0].has(item.version)
+  is_dated_earlier = @there is some(known) and item.modified < known.modified
   @verdict = if @versions.is_empty() {
     :new
   } else if not @versions.has(item.version) {
-    if @there is some(known) and item.modified < known.modified { :backdated } else { :edited }
+    if is_dated_earlier { :backdated } else { :edited }
   } else if has_returned or was_moved {
     :moved_back
   } else if @discarded.has(item.version) {
     :revived
   } else if is_older {
     :rolled_back
+  } else if is_dated_earlier and not @losses.any(lost => lost.version == item.version) {
+    :backdated
   } else {
     :edited
   }
@@ -157,7 +160,7 @@ fn Memory.note(edit self, item: Item, arrived: Int, was_moved: Bool, counts: Boo
     @overwriter = item.version
   }
 
-  if @verdict == :backdated { @versions.insert(0, item.version) }
+  if @verdict == :backdated and not @versions.has(item.version) { @versions.insert(0, item.version) }
   @versions.push_unique(item.version)
   (@there, @latest, @arrived, @is_flooded, @ends_aside) =
     (item, item.version, arrived, false, false)

@@ -261,6 +261,29 @@ test "they match it too when one file keeps being overwritten and recovered" (
   check_story(story, min_files)
 }
 
+// With these, one file's versions come in any order, with and without their dates.
+type DatedStep = save(Version) | save_old(Version, Year) | delete | recover | dismiss
+
+fn DatedStep.step(self, saving: Saving) -> Step {
+  match self {
+    :save(version) => :save(:a, version, saving)
+    :save_old(version, year) => :save_old(:a, version, saving, year)
+    :delete => :delete(:file(:a))
+    :recover => :recover(none)
+    :dismiss => :dismiss(none)
+  }
+}
+
+test "they match it too when one file's versions keep their dates" (
+  steps: [(DatedStep, Saving); 24],
+  min_files: MinFiles,
+) with scenarios {
+  set_time_limit(240s)
+  var story: List<(Step, Bool)> = [(:protect(5, 12, none), false)]
+  story.append(steps.map(((dated, saving)) => (dated.step(saving), true)))
+  check_story(story, min_files)
+}
+
 // With these, versions often leave the drive altogether, and compete for room.
 type RoomStep =
   | save(File, Version)

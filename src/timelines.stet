@@ -120,7 +120,7 @@ pub spec fn is_in_flood(stays: [Stay]) -> Bool {
   stays.last() is some(now) and now.end is none and now.is_flooded and now.arrival is :revived(_)
 }
 
-// The next three say what it means that a scan finds `entry` at a path that has had `stays`.
+// The next four say what it means that a scan finds `entry` at a path that has had `stays`.
 
 // A copy of discarded contents has arrived.
 pub spec fn is_revival(stays: [Stay], entry: Entry) -> Bool {
@@ -144,6 +144,18 @@ pub spec fn is_overwrite(stays: [Stay], entry: Entry) -> Bool {
     and (is_backdated(stays, entry)
       or (came_first(stays, entry.contents, now.entry.contents)
         and not is_as_it_left(stays, entry)))
+}
+
+// The entry has taken the place of a file with other contents that's dated over 2 seconds later,
+// and isn't a file that has been here before as it is.
+pub spec fn is_dated_overwrite(stays: [Stay], entry: Entry) -> Bool {
+  stays.last() is some(now)
+    and now.end is none
+    and now.entry.contents is :file(_, _)
+    and entry.contents is :file(_, _)
+    and entry.contents != now.entry.contents
+    and is_dated_before(entry, now.entry)
+    and not is_as_it_left(stays, entry)
 }
 
 pub type Timeline {
@@ -385,6 +397,13 @@ pub fn Timeline.observe(edit self, record: Size, entry: Entry, was_moved: Bool) 
 
   // An overwrite opens a loss, which no other contents than its own can close.
   claim if is_overwrite(old @stays, entry) and not @is_marked and (old @stays).last() is some(was) {
+    @has_lost(was.entry.contents)
+  }
+
+  // So does a copy that's dated earlier, whatever the path has had, unless it brings back lost work.
+  claim if is_dated_overwrite(old @stays, entry)
+      and not (@is_marked or was_moved or (old self).has_lost(entry.contents))
+      and (old @stays).last() is some(was) {
     @has_lost(was.entry.contents)
   }
 
