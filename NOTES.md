@@ -18,8 +18,9 @@
 6. The age that's reported is that of the past state that the batch resembles most.
 7. A file that never left its place is never called moved back on account of how it was saved.
 8. When a copy of an older version overwrites a newer, unmarked file that a scan had seen, I'm told
-   so, however either was saved. So I am when an unmarked file is replaced by contents that are new to
-   its path and dated earlier. A file that I recovered is no such copy.
+   so, however either was saved. So I am when an unmarked file is replaced by a copy that's dated
+   earlier, in whatever order scans saw the two, unless it was moved back or brings back an open loss's
+   version. A file that I recovered is no such copy.
 9. No folder is removed until `--gap` has passed since its flood's last file arrived.
 10. Lock files and empty files never turn a restore into a flood.
 11. Once a version has a spare, and is then overwritten, I can have it back byte for byte until its
@@ -71,13 +72,15 @@
   moved back, and stays.
 - A file that's moved back over an exact copy of itself only qualifies in the first way. Nothing is
   reported, and the copy no longer counts toward a flood.
-- New contents are dated earlier if their time of modification is over 2 seconds before the one that
-  the file was last seen with. They get an "overwritten" line with that date, and no "kept" line, even
-  if they came by a rename. They stay, are totaled as edited, and don't count toward a flood then.
-- Of two versions at a path, the older is the one that a scan saw there first. But new contents that
-  were dated earlier count as older than all that the path had had.
+- A copy is dated earlier if its time of modification is over 2 seconds before the one that the file
+  was last seen with. Unless it's an older or a discarded version anyway, it gets an "overwritten" line
+  with that date, and no "kept" line. It stays, is totaled as edited, and doesn't count toward a flood
+  then. Contents that are new to the path are treated so even if they came by a rename.
+- Of two versions at a path, the older is the one that a scan saw there first. But contents that were
+  dated earlier when they were new there count as older than all that the path had had. Later dates
+  don't change the order.
 - An earlier build only saved a file's time of modification if it was over 2 seconds since the file had
-  changed. Without that time, new contents are a plain edit. With it, the two rules above also apply
+  changed. Without that time, no copy counts as dated earlier. With it, the two rules above also apply
   to what that build recorded.
 - A file that was left in place isn't judged again by a later scan with other options, unless more
   files come back within `--gap` of it.

@@ -57,8 +57,9 @@ quiet for a minute (`--quiet`). A deletion is only known if a scan saw it.
 - **A history or spares that another user owns, or could write to, are refused,** and nothing is changed.
   If others can only read `.cameback`, it's closed to them again before anything is written there.
 - **If a stale copy overwrites a newer file,** a scan tells you so. It does if scans saw both versions,
-  or if the copy's time of modification is over 2 seconds earlier, whether the file was written over
-  where it stands, as by `cp`, or replaced by a rename.
+  the copy's first, or if the copy's time of modification is over 2 seconds earlier, whether the file was
+  written over where it stands, as by `cp`, or replaced by a rename. Copying a lost version back isn't
+  reported for its date.
 - It exits with 1 if anything couldn't be read or done, and with 2 for a wrong command line.
 
 With 300,000 small files, a scan that found nothing new took about a second and 240 MB, and `protect`
@@ -149,8 +150,9 @@ since. It's **due** once a scan has decided to set it aside.
 - **Overwrites.** If a scan finds that a copy of an older version has replaced a newer, unmarked file,
   its report gets an "overwritten" line, unless the copy is a recovered file. A version is older if a
   scan saw it at that path first. But contents that are new to the path, and dated over 2 seconds before
-  the file that they replace, are its oldest from then on. A scan prints before it saves what it found.
-  That the line reaches the printed text, and what it says in parentheses, is only tested.
+  the file that they replace, are its oldest from then on. Any other copy that's dated so gets the line
+  too, unless it's an open loss's version, or a file that was recovered, marked or maybe moved there. A
+  scan prints before it saves what it found. That the line reaches the printed text, and what it says in parentheses, is only tested.
 - **Saving in place.** A file that's written over where it stands gets the same verdict (edited, came
   back and so on) as a fresh copy with the same contents and time of modification. That the floods and
   the rest of the report then agree is only tested.

@@ -157,6 +157,17 @@ fn examine(edit store: Archive, policy: Policy, edit outcome: Outcome) -> Record
     }
   }
 
+  // So it does when a copy that's dated earlier has.
+  claim if succeeds {
+    any look returned listing {
+      every path, entry in listing.entries {
+        if (old store.past).is_outdated_copy(result?.changes else [], path, entry) {
+          outcome.output.contains(report.overwrite_line(store.past, path, outcome.local))
+        }
+      }
+    }
+  }
+
   date = Clock.now()
   listing = look(store, edit outcome)
   record = try verdicts.review(edit store.past, listing, date, policy)

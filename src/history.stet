@@ -137,6 +137,21 @@ pub spec fn History.stays_at(self, path: Str) -> [Stay] {
 
 pub spec fn History.is_marked(self, path: Str) -> Bool { @timelines.get(path)?.is_marked == true }
 
+pub spec fn History.has_lost(self, path: Str, contents: Contents) -> Bool {
+  @timelines.get(path)?.has_lost(contents) == true
+}
+
+// A copy that's dated earlier has replaced an unmarked file. It doesn't bring back lost work, and
+// isn't a file that's been recovered or marked, or that the changes may have moved here.
+pub spec fn History.is_outdated_copy(self, changes: [Change], path: Str, entry: Entry) -> Bool {
+  timelines.is_dated_overwrite(@stays_at(path), entry)
+    and not @is_marked(path)
+    and not @has_lost(path, entry.contents)
+    and not @is_recovered_arrival(path, entry)
+    and not @is_kept_arrival(path, entry)
+    and not @loses(changes, entry)
+}
+
 // The latest record found that an unmarked file was overwritten by what may be an old copy.
 pub spec fn History.finds_overwritten(self, path: Str) -> Bool {
   @timelines.get(path) is some(timeline)
@@ -359,7 +374,7 @@ pub fn History.add_changes(edit self, date: Moment, changes: [Change]) {
 
     invariant if has_no_path_twice(changes) {
       every at in done..changes.size {
-        identical(@stays_at(changes[at].path), before.stays_at(changes[at].path))
+        identical(@timelines.get(changes[at].path), before.timelines.get(changes[at].path))
       }
     }
 
@@ -388,6 +403,7 @@ pub spec fn History.has_judged(self, before: History, changes: [Change], change:
           before.stays_at(change.path),
           entry,
           before.loses(changes, entry) or before.is_kept_arrival(change.path, entry),
+          before.has_lost(change.path, entry.contents),
           before.dates.size,
           after,
         )
@@ -434,6 +450,7 @@ fn apply(
         old timeline.stays,
         entry,
         was_moved(old timeline, entry, occasion, kept),
+        (old timeline).has_lost(entry.contents),
         occasion.number,
         timeline,
       )

@@ -160,7 +160,10 @@ fn Memory.note(edit self, item: Item, arrived: Int, was_moved: Bool, counts: Boo
     @overwriter = item.version
   }
 
-  if @verdict == :backdated and not @versions.has(item.version) { @versions.insert(0, item.version) }
+  if @verdict == :backdated and not @versions.has(item.version) {
+    @versions.insert(0, item.version)
+  }
+
   @versions.push_unique(item.version)
   (@there, @latest, @arrived, @is_flooded, @ends_aside) =
     (item, item.version, arrived, false, false)

@@ -60,7 +60,7 @@ fn tallies<Group: Key + Copy>(past: History, groups: [Group]) -> Map<Group, Tall
       if stay.seen is some(record) {
         edit tally = by_group[groups[record]]
         match stay.arrival {
-          :new | :edited | :backdated | :recovered => if has_file {
+          :new | :edited | :backdated | :outdated | :recovered => if has_file {
             tally.edited += 1
           } else {
             tally.added += 1
@@ -187,7 +187,7 @@ fn file_lines(past: History, floods: [Flood], gap: Duration, local: Zone) -> Lis
       :revived(_) => if not stay.is_flooded {
         lines.push("kept: {name} (came back, but not in a flood)\n")
       }
-      :backdated | :rolled_back | :recovered => {}
+      :backdated | :outdated | :rolled_back | :recovered => {}
     }
 
     if timeline.overwritten_version() is not none { lines.push(overwrite_line(past, path, local)) }
@@ -208,7 +208,7 @@ pub fn overwrite_line(past: History, path: Str, local: Zone) -> Text {
 fn old_version(timeline: Timeline, local: Zone) -> Text {
   now = timeline.current() else panic("the file was overwritten")
   if timeline.has_gone_back() { return "an older version" }
-  if now.arrival != :backdated { return "a discarded version" }
+  if now.arrival is not :backdated | :outdated { return "a discarded version" }
 
   modified = now.entry.modification_time() else panic("a backdated file has a time")
   "a version dated {day(local, modified.moment())}"

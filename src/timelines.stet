@@ -7,11 +7,12 @@ import ./lookup { Index }
 pub type Arrival =
   | new
   | edited
-  | backdated               // They're new here, but are dated before the file that they replaced.
-  | moved_back              // They were here before, and were moved here again and not copied.
+  | backdated  // They're new here, but are dated before the file that they replaced.
+  | outdated  // Likewise, but they were here before, and keep their place in the order.
+  | moved_back  // They were here before, and were moved here again and not copied.
   | revived(removal: Size)  // A copy of what was removed. `removal` is the stay that ended so.
-  | rolled_back             // An older version overwrote a file that was never removed.
-  | recovered               // `recover` made this very file.
+  | rolled_back  // An older version overwrote a file that was never removed.
+  | recovered  // `recover` made this very file.
 
 // `displaced` is for a stale copy whose place a recovered file took.
 pub type Cause = replaced | removed | set_aside | displaced
@@ -287,8 +288,9 @@ fn is_older(stays: [Stay], index: Index, contents: Contents) -> Bool {
     and rank_of(stays, one) < rank_of(stays, other)
 }
 
-// Judges an entry that follows `stays`, which have all ended.
-fn judge(stays: [Stay], index: Index, entry: Entry, was_moved: Bool) -> Arrival {
+// Judges an entry that follows `stays`, which have all ended. `was_lost` says that an open loss is
+// of its contents.
+fn judge(stays: [Stay], index: Index, entry: Entry, was_moved: Bool, was_lost: Bool) -> Arrival {
   proved require index.is_of(stays) and is_only_first_backdated(stays)
   claim if result is :revived(removal) { was_discarded(stays, entry.contents, removal) }
   claim if was_moved { result is not :revived(_) }
@@ -309,20 +311,18 @@ fn judge(stays: [Stay], index: Index, entry: Entry, was_moved: Bool) -> Arrival 
   claim (result == :backdated)
     == (stays.last()?.end?.cause == :replaced and is_backdated(stays, entry))
 
+  last = stays.last() else return :new
+  is_dated_earlier = last.ended_by(:replaced) and entry.predates(last.entry)
   if index.first_with(stays, entry.contents) is none {
-    last = stays.last() else return :new
-    return if last.ended_by(:replaced) and entry.predates(last.entry) {
-      :backdated
-    } else {
-      :edited
-    }
+    return if is_dated_earlier { :backdated } else { :edited }
   }
 
   if was_moved or has_returned(stays, index, entry) { return :moved_back }
   if find_removal(stays, index, entry.contents) is some(removal) { return :revived(removal) }
+  if is_older(stays, index, entry.contents) { return :rolled_back }
 
   // Going forward again, as when lost work is fetched from a backup, is an ordinary edit.
-  if is_older(stays, index, entry.contents) { :rolled_back } else { :edited }
+  if is_dated_earlier and not was_lost { :outdated } else { :edited }
 }
 
 // A file that's written over where it stands is judged as a fresh copy with those contents and that
@@ -333,6 +333,7 @@ pub proof fn saving_in_place_is_copying(
   saved: Entry,
   fresh: Entry,
   was_moved: Bool,
+  was_lost: Bool,
 ) {
   require index.is_of(stays) and is_only_first_backdated(stays)
   require stays.last() is some(last)
@@ -344,7 +345,8 @@ pub proof fn saving_in_place_is_copying(
     not (fresh.identity is some(identity) and has_file(stay, identity))
   }
 
-  claim judge(stays, index, saved, was_moved) == judge(stays, index, fresh, was_moved)
+  claim judge(stays, index, saved, was_moved, was_lost)
+    == judge(stays, index, fresh, was_moved, was_lost)
 }
 
 // Whether an entry that was judged so may be an old copy, and has overwritten the last stay.
@@ -353,7 +355,7 @@ fn overwrites(stays: [Stay], index: Index, entry: Entry, arrival: Arrival) -> Bo
 
   // What was taken for moved back just because its contents left another path may still be a copy.
   stays.last()?.ended_by(:replaced) == true
-    and (arrival is :revived(_) | :rolled_back | :backdated
+    and (arrival is :revived(_) | :rolled_back | :backdated | :outdated
       or (is_older(stays, index, entry.contents) and not has_returned(stays, index, entry)))
 }
 
@@ -371,6 +373,7 @@ pub spec fn is_judged(
   before: [Stay],
   entry: Entry,
   was_moved: Bool,
+  was_lost: Bool,
   record: Int,
   after: Timeline,
 ) -> Bool {
@@ -381,9 +384,10 @@ pub spec fn is_judged(
       now.arrival is :revived(_) and now.record == record
     })
     and (if is_moved_here { not now.is_stale() })
-    and (if is_overwrite(before, entry) {
-      now.record == record and now.overwrote is some(lost) and lost == before.size - 1
-    })
+    and (if is_overwrite(before, entry)
+        or (is_dated_overwrite(before, entry) and not was_moved and not was_lost) {
+          now.record == record and now.overwrote is some(lost) and lost == before.size - 1
+        })
 }
 
 // Notes what a scan found at the path. `was_moved` says that it seems to have come from another
@@ -392,7 +396,7 @@ pub fn Timeline.observe(edit self, record: Size, entry: Entry, was_moved: Bool) 
   proved require @is_up_to(record)
   claim @is_up_to(record)
   claim @stays.last() is some(now) and now.end is none and now.entry.contents == entry.contents
-  claim is_judged(old @stays, entry, was_moved, record, self)
+  claim is_judged(old @stays, entry, was_moved, (old self).has_lost(entry.contents), record, self)
   claim if is_in_flood(@stays) { is_in_flood(old @stays) }
 
   // An overwrite opens a loss, which no other contents than its own can close.
@@ -400,7 +404,8 @@ pub fn Timeline.observe(edit self, record: Size, entry: Entry, was_moved: Bool) 
     @has_lost(was.entry.contents)
   }
 
-  // So does a copy that's dated earlier, whatever the path has had, unless it brings back lost work.
+  // So does a copy that's dated earlier, whatever the path has had, unless it brings back lost
+  // work.
   claim if is_dated_overwrite(old @stays, entry)
       and not (@is_marked or was_moved or (old self).has_lost(entry.contents))
       and (old @stays).last() is some(was) {
@@ -440,7 +445,7 @@ pub fn Timeline.observe(edit self, record: Size, entry: Entry, was_moved: Bool) 
   }
 
   @index.update(@stays)
-  arrival = judge(@stays, @index, entry, was_moved)
+  arrival = judge(@stays, @index, entry, was_moved, @has_lost(entry.contents))
   overwrote = if overwrites(@stays, @index, entry, arrival) {
     some(Size(@stays.size - 1))
   } else {

@@ -93,6 +93,13 @@ pub fn review(edit past: History, take listing: Listing, date: Moment, policy: P
     }
   }
 
+  // So is every one by a copy that's dated earlier, in whatever order the scans saw the two.
+  claim every path, entry in seen.entries {
+    if before.is_outdated_copy(result?.changes else [], path, entry) {
+      result is not none and past.finds_overwritten(path)
+    }
+  }
+
   changes = past.changes_in(listing)
   _ = take listing  // On a large drive, the history needs its memory.
   if changes.is_empty() { return none }
