@@ -320,3 +320,58 @@ test "a version goes beside a folder that has its name, or takes the name once t
     expect scan_after(0) == "Files: 2 added, 1 removed.\n"
   })
 }
+
+// Copies a laptop that's older than the first inventory.
+fn copy_2020(keeps_times: Bool = true) {
+  save("a=old-a b=old-b c=old-c", each(club.Saving.all))
+  if not keeps_times { return }
+  for path in ["a", "b", "c"] {
+    club.set_modified(path, FileTime.from_seconds(1_577_880_000))
+  }
+}
+
+fn overwritten_abc(by_what: Str, day: Str) -> Text {
+  ["a", "b", "c"].map(path => "overwritten: {path} ({by_what} replaced that of {day})\n").join("")
+    + "Files: 3 edited.\n"
+}
+
+test "each copy of a laptop that's older than init gets the report that its first did"
+    with scenarios {
+  with_protected("a b c", "", () => {
+    for _ in 0..3 {
+      copy_2020()
+      expect scan_after(0) == overwritten_abc("a version dated 2020-01-01", "2027-03-01")
+      expect output("recover club .").count("recovered: ") == 3 and on_drive() == "a b c"
+    }
+
+    copy_2020(keeps_times: false)
+    expect scan_after(0) == overwritten_abc("an older version", "2027-03-01")
+    expect not output("history club").contains("stale")
+  })
+}
+
+test "nor is it a flood once the files that it overwrote have been deleted" with scenarios {
+  with_protected("a b c", "", () => {
+    copy_2020()
+    _ = scan_after(1)
+    _ = output("recover club .")
+    club.remove("a b c")
+    _ = scan_after(1)
+    copy_2020()
+    expect scan_after(1) == "Files: 3 added.\n"
+  })
+}
+
+test "a flood isn't dated by a replaced copy that had come by way of another folder"
+    with scenarios {
+  with_protected("z", "", () => {
+    _ = save_and_scan("a=old-a b=old-b c=old-c")
+    _ = save_and_scan("a b c")
+    _ = save_and_scan("in/a=old-a in/b=old-b in/c=old-c")
+    for path in ["a", "b", "c"] { club.move("club/in/{path}", "club/{path}") }
+    expect scan_after(1).count("overwritten: ") == 3
+    wait(24h)
+    _ = output("recover club .")
+    expect save_and_scan("a=old-a b=old-b c=old-c").contains("from 2027-03-02 until 2027-03-03 (")
+  })
+}
