@@ -17,7 +17,9 @@ data Memory {
   comebacks: List<Int> = [],
   versions: List<Version?> = [],  // oldest first
   latest: Version? = none,
-  in_use: Set<Version?> = Set(),  // the versions that were accepted since the last deletion
+  really_had: Set<Version?> = Set(),  // not just as a copy that was set aside or recovered from
+  has_overwritten: Bool = false,      // whether what's there came as an overwrite
+  in_use: Set<Version?> = Set(),      // the versions that were accepted since the last deletion
   discarded: Set<Version?> = Set(),
   last_held: Map<Int, Version?> = Map(),  // by each file that was here
   was_removed: Bool = false,
@@ -98,6 +100,7 @@ fn Memory.is_stale(self) -> Bool { @there is not none and @verdict is :revived |
 fn Memory.accept(edit self) {
   item = @there else return
   @in_use.add(item.version)
+  @really_had.add(item.version)
   _ = @discarded.swap_remove(item.version)
 }
 
@@ -109,7 +112,8 @@ fn Memory.note_removal(edit self) {
 }
 
 fn Memory.note_recovered(edit self, item: Item) {
-  if not @is_stale() { @accept() }
+  if not @is_stale() and not @has_overwritten { @accept() }
+  @has_overwritten = false
   @versions.push_unique(item.version)
   @last_held[item.identity] = item.version
   @losses.retain(lost => lost.version != item.version)
@@ -139,6 +143,8 @@ fn Memory.note(edit self, item: Item, arrived: Int, was_moved: Bool, counts: Boo
     :new
   } else if not @versions.has(item.version) {
     if is_dated_earlier { :backdated } else { :edited }
+  } else if not @really_had.has(item.version) and not has_returned {
+    if @there is none { :edited } else { :backdated }
   } else if has_returned or was_moved {
     :moved_back
   } else if @discarded.has(item.version) {
@@ -153,6 +159,7 @@ fn Memory.note(edit self, item: Item, arrived: Int, was_moved: Bool, counts: Boo
 
   is_overwrite =
     @there is not none and (@verdict is :revived | :backdated or (is_older and not has_returned))
+  @has_overwritten = is_overwrite
   @previous = @there else @previous
   @losses.retain(lost => lost.version != item.version)
   if is_overwrite and not @is_marked and @there is some(lost) {
@@ -169,7 +176,7 @@ fn Memory.note(edit self, item: Item, arrived: Int, was_moved: Bool, counts: Boo
     (item, item.version, arrived, false, false)
   if @is_stale() and counts { @comebacks.push(arrived) }
   if not is_overwrite { return none }
-  if @verdict == :backdated { return "a version" }
+  if @verdict == :backdated and is_dated_earlier { return "a version" }
   if is_older { "an older version" } else { "a discarded version" }
 }
 

@@ -69,6 +69,10 @@ spec fn accepts(stay: Stay, contents: Contents) -> Bool {
     and stay.end?.cause != :displaced
 }
 
+pub spec fn was_accepted(stays: [Stay], contents: Contents) -> Bool {
+  any stay in stays { accepts(stay, contents) }
+}
+
 // This very file was at the path before, and holds what it did when it was last seen there.
 pub spec fn is_as_it_left(stays: [Stay], entry: Entry) -> Bool {
   entry.identity is some(identity) and any latest in 0..stays.size {
@@ -170,6 +174,11 @@ pub type Timeline {
     if @stays[at].arrival is :revived(removal) {
       removal < at and was_discarded(@stays, @stays[at].entry.contents, removal)
     }
+  }
+
+  // Only a version that the drive really had counts toward a flood.
+  claim every at, stay in @stays {
+    if stay.is_stale() { was_accepted(@stays[..at], stay.entry.contents) }
   }
 
   // The stays follow one another, and don't overlap.
@@ -481,6 +490,14 @@ pub fn Timeline.recover(edit self, record: Size, entry: Entry, seen: Size? = non
   claim @is_up_to(record) and has_recovered(@stays, entry.contents)
   claim every lost: Contents {
     if (old self).has_lost(lost) and lost != entry.contents { @has_lost(lost) }
+  }
+
+  // Whatever copy had overwritten something is rejected, so it's no past state to date others by.
+  claim if (old @stays).last() is some(was)
+      and was.end is none
+      and was.entry.is_file()
+      and was.overwrote is not none {
+    @stays[(old @stays).size - 1].ended_by(:displaced)
   }
 
   // No file becomes discarded.
