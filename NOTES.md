@@ -32,6 +32,7 @@
 15. A scan that follows another, with nothing changed or expired in between, stores and deletes no
     spare.
 16. No command acts on a history that another user could have written.
+17. A copy is never dated by an earlier stale copy that I replaced by recovering.
 
 ## Other rules
 - An earlier draft of a deleted file counts as removed from that path.
@@ -156,7 +157,10 @@
   recovered there too, on a disk that keeps times of creation. On another disk it can only count as
   moved back. A copy of it is judged like any other copy.
 - A stale copy that a recovered file replaced is neither discarded nor accepted by that, and doesn't
-  count as a past state when a flood is dated. So the next one gets the same verdict.
+  count as a past state when a flood is dated. So the next one gets the same verdict. That's any copy
+  that came as an overwrite, but not one that a scan found deleted or overwritten before I recovered.
+- Contents that a path has only had in such copies overwrite whatever file they replace, however they're
+  dated, and are totaled as edited. At an empty path they're an added file. They count toward no flood.
 - After a `recover` that was interrupted, the next command that changes anything records in silence
   what it had recovered, and puts back a file that it had only displaced. The other losses stay open.
   If that command is `recover`, it names those files too, and doesn't recover them twice. After

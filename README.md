@@ -164,7 +164,8 @@ since. It's **due** once a scan has decided to set it aside.
   deleted. This trusts the library's walk of the drive to name every path, or to say that it failed.
 - **The date.** The past state that's chosen had the most of the flood's files. Of such states, it had
   the fewest that should have come back too, leaving out lock files and empty files. The range covers
-  every state that ties with it. Turning that into dates and an age is only tested.
+  every state that ties with it. A copy that came as an overwrite, and that a recovered file replaced, is
+  no past state, and contents that a path has only had so count toward no flood. Turning that into dates and an age is only tested.
 - **Losses.** When an older version overwrites an unmarked file, a loss opens for what the last scan saw
   there. **That may not be your work:** if the scan saw the fragment of a stalled or broken copy, the
   loss is of the fragment (REVIEWS.md, bug 1). A loss only closes when a command closes it, or its

@@ -207,11 +207,13 @@ pub fn overwrite_line(past: History, path: Str, local: Zone) -> Text {
 // Describes what has overwritten a file.
 fn old_version(timeline: Timeline, local: Zone) -> Text {
   now = timeline.current() else panic("the file was overwritten")
-  if timeline.has_gone_back() { return "an older version" }
-  if now.arrival is not :backdated | :outdated { return "a discarded version" }
+  lost = timeline.stays[now.overwrote else panic("the file was overwritten")]
+  if now.arrival is :backdated | :outdated and now.entry.predates(lost.entry) {
+    modified = now.entry.modification_time() else panic("it's dated earlier")
+    return "a version dated {day(local, modified.moment())}"
+  }
 
-  modified = now.entry.modification_time() else panic("a backdated file has a time")
-  "a version dated {day(local, modified.moment())}"
+  if timeline.has_gone_back() { "an older version" } else { "a discarded version" }
 }
 
 pub fn loss_line(past: History, lost: FileVersion, has_spare: Bool, local: Zone) -> Text {

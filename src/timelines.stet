@@ -7,12 +7,12 @@ import ./lookup { Index }
 pub type Arrival =
   | new
   | edited
-  | backdated  // They're new here, but are dated before the file that they replaced.
-  | outdated  // Likewise, but they were here before, and keep their place in the order.
-  | moved_back  // They were here before, and were moved here again and not copied.
+  | backdated               // They're new here, but are dated before the file that they replaced.
+  | outdated                // They aren't new, but are dated so, or came only in rejected copies.
+  | moved_back              // They were here before, and were moved here again and not copied.
   | revived(removal: Size)  // A copy of what was removed. `removal` is the stay that ended so.
-  | rolled_back  // An older version overwrote a file that was never removed.
-  | recovered  // `recover` made this very file.
+  | rolled_back             // An older version overwrote a file that was never removed.
+  | recovered               // `recover` made this very file.
 
 // `displaced` is for a stale copy whose place a recovered file took.
 pub type Cause = replaced | removed | set_aside | displaced
@@ -314,6 +314,7 @@ fn judge(stays: [Stay], index: Index, entry: Entry, was_moved: Bool, was_lost: B
     == (not was_moved
       and not is_as_it_left(stays, entry)
       and not is_still_discarded(stays, entry.contents)
+      and was_accepted(stays, entry.contents)
       and stays.last() is some(last)
       and came_first(stays, entry.contents, last.entry.contents))
 
@@ -326,7 +327,14 @@ fn judge(stays: [Stay], index: Index, entry: Entry, was_moved: Bool, was_lost: B
     return if is_dated_earlier { :backdated } else { :edited }
   }
 
-  if was_moved or has_returned(stays, index, entry) { return :moved_back }
+  if has_returned(stays, index, entry) { return :moved_back }
+
+  // The drive has only had these contents in stale copies that I recovered from.
+  if index.last_accepting(stays, entry.contents) is none {
+    return if last.ended_by(:replaced) { :outdated } else { :edited }
+  }
+
+  if was_moved { return :moved_back }
   if find_removal(stays, index, entry.contents) is some(removal) { return :revived(removal) }
   if is_older(stays, index, entry.contents) { return :rolled_back }
 
@@ -508,7 +516,7 @@ pub fn Timeline.recover(edit self, record: Size, entry: Entry, seen: Size? = non
   if @current() is some(stay) {
     cause: Cause = if not stay.entry.is_file() {
       :removed
-    } else if stay.is_stale() {
+    } else if stay.is_stale() or stay.overwrote is not none {
       :displaced
     } else {
       :replaced
