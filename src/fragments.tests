@@ -1,0 +1,131 @@
+// These tests run the real main on stale copies that broke off, and were then repeated.
+import codec
+import system { FileTime }
+import server/scenarios { read_file, run_command }
+import ./club { Saving, on_drive, output, replaced, save, scan_after, with_protected }
+
+const whole = "one,two,three"
+const work = "{whole},NEW-WORK"
+
+const lost_work = "lost: rules (the version of 2027-03-01)\n"
+const lost_fragment = "lost: rules (the version of 2027-03-01, maybe a fragment)\n"
+const both_recovered = "recovered: rules\nrecovered: rules (as recovered-1-rules)\n"
+
+fn save_and_scan(text: Str, saving: Saving = :in_place) -> Text {
+  save("rules={text}", saving)
+  scan_after(0)
+}
+
+fn copy_2020(text: Str, saving: Saving = :in_place) -> Text {
+  save("rules={text}", saving)
+  club.set_modified("rules", FileTime.from_seconds(1_577_880_000))
+  scan_after(0)
+}
+
+test "my work gets a loss too, and takes the path, and the fragment goes beside it" with scenarios {
+  with_protected("rules={each(whole, "younger-than-the-laptop")}", "", () => {
+    (saving, seen) = (each(Saving.all), each(["one,t"], [""], ["on", "one,t"], ["one,t", "on"]))
+    _ = save_and_scan(work)
+    for fragment in seen {
+      expect save_and_scan(fragment, saving) == "Files: 1 edited.\n"
+    }
+
+    expect copy_2020(whole, saving).count("overwritten: ") == 1
+    expect output("list club") == lost_work + lost_fragment
+    expect output("recover club .") == both_recovered
+    expect read_file("club/rules") == work and replaced() == "rules={whole}"
+    expect read_file("club/recovered-1-rules") == seen[seen.size - 1]
+  })
+}
+
+test "if nobody had changed the file, it stays whole" with scenarios {
+  with_protected("rules={whole}", "", () => {
+    _ = save_and_scan("one,t")
+    _ = copy_2020(whole)
+    expect output("list club") == lost_fragment
+    expect output("recover club .") == "recovered: rules (as recovered-1-rules)\n"
+    expect on_drive() == "recovered-1-rules=one,t rules={whole}"
+  })
+}
+
+test "a fragment that nothing has overwritten is an edit" with scenarios {
+  scenarios.run(club.main_with_identities, autostart: false, () => {
+    scenarios.write_file("club/rules", "one\ntwo\n")
+    expect output("init club") == "Files: 1 added.\n"
+    expect output("protect club") == "Files: 1 protected.\n"
+    for text in ["one\ntwo\nNEW WORK\n", "one\nt"] {
+      scenarios.write_file("club/rules", text)
+      expect output("scan club") == "Files: 1 edited.\n"
+    }
+
+    expect output("recover club rules") == "recovered: rules (as recovered-1-rules)\n"
+    expect read_file("club/recovered-1-rules") == "one\ntwo\nNEW WORK\n"
+    expect run_command("keep club .cameback/history/00000000").exit_code == 1
+    expect output("list club") == ""
+  })
+}
+
+test "a fragment is known without its spare" with scenarios {
+  club.with_identities("rules={whole}", () => {
+    for text in [work, "one,t", whole] { _ = save_and_scan(text) }
+    expect output("list club") == (lost_fragment + lost_work).replace(")", ", no spare)")
+  })
+}
+
+test "my work gets its loss even if the copy isn't older than its last fragment" with scenarios {
+  with_protected("rules=", "", () => {
+    for text in [whole, work, "one,t", ""] { _ = save_and_scan(text) }
+    expect save_and_scan(whole)
+      == "overwritten: rules (an older version replaced that of 2027-03-01)\nFiles: 1 edited.\n"
+    expect output("list club") == lost_work + lost_fragment
+    expect output("recover club .") == both_recovered and read_file("club/rules") == work
+  })
+}
+
+test "a file that I deleted before the copy began isn't lost" with scenarios {
+  with_protected("rules=first", "", () => {
+    club.delete("rules")
+    _ = scan_after(0)
+    _ = save_and_scan("one,t")
+    _ = copy_2020(whole)
+    expect output("list club") == lost_fragment
+  })
+}
+
+test "my work keeps its spare if room runs out just before the scan that finds it lost"
+    with scenarios {
+  with_protected("rules={whole}", "", () => {
+    for text in [work, "one,t"] { _ = save_and_scan(text) }
+    save("rules={whole}")
+    _ = output("protect club --max-total 0")
+    _ = scan_after(0)
+    expect output("recover club .") == both_recovered and read_file("club/rules") == work
+  })
+}
+
+// The records, in base64, that an earlier build saved of the whole file, a fragment and the whole.
+const earlier_history = """
+  ABWnCvYtcPbQHO+u1bcNn1L4l3UTDlCDxLROaMYarguDKwhj7KjwHtmclkybZAahAq8uscnBYB+Gxg3Rc+2C3p3N
+  23fe4B4SbpZMm2QGwqn9WCD/jIHmHKJ2pPeZCviwlm7YXIunkb0LWWuId4EUb44Btw2CBQdWRRqrQJgf1PmdK6P+
+  +BiEfAyKPjVBaWcZpAEAAEBiG/uzQWsb1OubNUVydWxlc2A=
+
+  NlrXpH52OHb/IrvASYRGiqzY/CEEgL6eGPkJlIhFKk2DKwhj7KjwHtqylkybZAahAq8uscnBYB+Gxg3Rc+2C3p3N
+  23fe4B7UoJZMm2QGwqn9WCCN4WwQbDboL/wOq++C3U2AQYltVx5TEUHsjdTzHJ537QWCBQdWRRqrQJgf1PmdK6P+
+  +BiEfAyKPjVBaWcZpAEAAEBiG/uzQWsb6C5iNkVydWxlc2A=
+
+  nHDbnAeu0276KLdM0l7RN6F1Xpr8Z8qids5zfbDFtsGDKwhj7KjwHnjHlkybZAahAq8uscnBYB+Gxg3Rc+2C3p3N
+  23fe4B7Kt5ZMm2QGwqn9WCD/jIHmHKJ2pPeZCviwlm7YXIunkb0LWWuId4EUb44Btw2CBQdWRRqrQJgf1PmdK6P+
+  +BiEfAyKPjVBaWcZpAEAAEBiG/uzQWsbEuK7NkVydWxlc2A=
+  """
+
+test "a fragment that an earlier build recorded displaces nothing either" with scenarios {
+  scenarios.run(club.main_with_identities, autostart: false, () => {
+    for number, record in earlier_history.split_text("\n\n").list() {
+      saved = codec.from_base64(record) else panic("it's base64")
+      scenarios.write_file("club/.cameback/history/{number.zero_pad(8)}", saved)
+    }
+
+    club.write("rules={whole} {club.spare_of("one,t")}=one,t")
+    expect output("recover club .") == "recovered: rules (as recovered-1-rules)\n"
+  })
+}
