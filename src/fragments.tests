@@ -103,6 +103,61 @@ test "my work keeps its spare if room runs out just before the scan that finds i
   })
 }
 
+// Some of these are the beginnings of others.
+table Draft | text: Str {
+  blank     | ""
+  short     | "one,"
+  long      | "one,two"
+  other     | "three"
+  another   | "four,five"
+}
+
+type Year = Int where 2018 <= it <= 2020
+type Cut = Int where 0 <= it <= 8
+
+fn put(path: Str, text: Str, year: Year?) {
+  save("{path}={text}", :in_place)
+  if year is some(dated) {
+    club.set_modified(path, FileTime.from_seconds((dated - 1970) * 365 * 86_400))
+  }
+}
+
+// Lists what a file holds, and then what was recovered beside it.
+fn texts_of(name: Str) -> List<Text> {
+  paths = [copy name] + List.filled_by(9, number => "recovered-{number}-{name}")
+  paths.filter_map(path => read_file("club/{path}"))
+}
+
+test "scans in the middle of a copy cost me no work, and leave no fragment at its path" (
+  before: [(Draft, Year?); 4],
+  stale: Draft,
+  year: Year?,
+  cuts: [(Cut, Year?); 3],
+) with scenarios {
+  // Both files have the same past, but the scans only see fragments of one.
+  with_protected("cut=first uncut=first", "", () => {
+    for (draft, saved) in before {
+      for path in ["cut", "uncut"] { put(path, draft.text, saved) }
+      _ = scan_after(1)
+    }
+
+    _ = run_command("dismiss club .")
+    for (size, saved) in cuts {
+      if size >= stale.text.size { continue }
+      put("cut", stale.text[..size], saved)
+      _ = scan_after(1)
+    }
+
+    for path in ["cut", "uncut"] { put(path, stale.text, year) }
+    _ = scan_after(1)
+    _ = run_command("recover club .")
+
+    kept = texts_of("cut")
+    expect kept[0] == stale.text or not stale.text.starts_with(kept[0])
+    for text in texts_of("uncut") { expect kept.has(text) or stale.text.starts_with(text) }
+  })
+}
+
 // The records, in base64, that an earlier build saved of the whole file, a fragment and the whole.
 const earlier_history = """
   ABWnCvYtcPbQHO+u1bcNn1L4l3UTDlCDxLROaMYarguDKwhj7KjwHtmclkybZAahAq8uscnBYB+Gxg3Rc+2C3p3N

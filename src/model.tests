@@ -1,7 +1,7 @@
 // A plain model of a drive and of what NOTES.md says the program does with it. It shares no code
 // with the program. Times are in minutes.
 
-pub type Version = one | two | three | empty
+pub type Version = one | two | three | empty | thr  // The last is the beginning of three.
 
 // A folder has no version, and no identity.
 pub data Item { version: Version?, identity: Int = 0, touched: Int, modified: Int = 0 }
@@ -28,6 +28,8 @@ data Memory {
   is_marked: Bool = false,
   arrived: Int = 0,
   losses: List<Item> = [],
+  fragments: Set<Version?> = Set(),  // what may be a fragment, if it's lost
+  written_over: List<Item> = [],  // what has been there since the path was last empty, latest last
   overwriter: Version? = none,   // what the last overwrite left
   previous: Item? = none,        // what it held before the last edit or deletion that a scan saw
   is_unscanned: Bool = false,    // whether what's there was recovered since the last scan
@@ -112,7 +114,13 @@ fn Memory.note_removal(edit self) {
 }
 
 fn Memory.note_recovered(edit self, item: Item) {
-  if not @is_stale() and not @has_overwritten { @accept() }
+  if @there is some(known) and not @is_stale() and not @has_overwritten {
+    @accept()
+    @written_over.push(known)
+  } else {
+    @written_over.clear()
+  }
+
   @has_overwritten = false
   @versions.push_unique(item.version)
   @last_held[item.identity] = item.version
@@ -137,33 +145,30 @@ fn Memory.note(edit self, item: Item, arrived: Int, was_moved: Bool, counts: Boo
   }
 
   @accept()
-  is_older = @versions[..@versions.find(@latest) else 0].has(item.version)
-  is_dated_earlier = @there is some(known) and item.modified < known.modified
-  @verdict = if @versions.is_empty() {
-    :new
-  } else if not @versions.has(item.version) {
-    if is_dated_earlier { :backdated } else { :edited }
-  } else if not @really_had.has(item.version) and not has_returned {
-    if @there is none { :edited } else { :backdated }
-  } else if has_returned or was_moved {
-    :moved_back
-  } else if @discarded.has(item.version) {
-    :revived
-  } else if is_older {
-    :rolled_back
-  } else if is_dated_earlier and not @losses.any(lost => lost.version == item.version) {
-    :backdated
-  } else {
-    :edited
+  if @there is some(known) { @written_over.push(known) } else { @written_over.clear() }
+  (verdict, told_of_last) = @judge(item, @there, has_returned, was_moved)
+  var lost = List<Item>(), told = told_of_last
+  if told is not none and @there is some(known) { lost.push(known) }
+
+  whole = @written_over.find_last_where(known => not is_beginning(known, item))
+  fragments = @written_over[(whole else -1) + 1..].map(known => known.version)
+  if whole is some(at) and not fragments.is_empty() {
+    known = @written_over[at]
+    if known.version != item.version
+        and not @has_lost(known)
+        and @judge(item, known, has_returned, was_moved).1 is some(called) {
+      lost.push(known)
+      told = told else called
+    }
   }
 
-  is_overwrite =
-    @there is not none and (@verdict is :revived | :backdated or (is_older and not has_returned))
-  @has_overwritten = is_overwrite
+  (@verdict, @has_overwritten) = (verdict, told is not none)
   @previous = @there else @previous
-  @losses.retain(lost => lost.version != item.version)
-  if is_overwrite and not @is_marked and @there is some(lost) {
-    @losses.push(lost)
+  @losses.retain(other => other.version != item.version)
+  if told is not none and not @is_marked {
+    for known in lost { _ = @fragments.swap_remove(known.version) }
+    @losses.append(lost)
+    @fragments.extend(fragments)
     @overwriter = item.version
   }
 
@@ -175,9 +180,44 @@ fn Memory.note(edit self, item: Item, arrived: Int, was_moved: Bool, counts: Boo
   (@there, @latest, @arrived, @is_flooded, @ends_aside) =
     (item, item.version, arrived, false, false)
   if @is_stale() and counts { @comebacks.push(arrived) }
-  if not is_overwrite { return none }
-  if @verdict == :backdated and is_dated_earlier { return "a version" }
-  if is_older { "an older version" } else { "a discarded version" }
+  told
+}
+
+fn is_beginning(part: Item, whole: Item) -> Bool {
+  (some(start), some(full)) = (part.version, whole.version) else return false
+  start != full and text_of(full).starts_with(text_of(start))
+}
+
+fn Memory.has_lost(self, item: Item) -> Bool { @losses.any(lost => lost.version == item.version) }
+
+// Judges an item that has taken the place of `known`. If that's an overwrite, it also returns what
+// the item is called.
+fn Memory.judge(self, item: Item, known: Item?, has_returned: Bool, was_moved: Bool) -> (Verdict, Text?) {
+  newer = if known is some(there) { there.version } else { @latest }
+  is_older = @versions[..@versions.find(newer) else 0].has(item.version)
+  is_dated_earlier = known is some(there) and item.modified < there.modified
+  verdict: Verdict = if @versions.is_empty() {
+    :new
+  } else if not @versions.has(item.version) {
+    if is_dated_earlier { :backdated } else { :edited }
+  } else if not @really_had.has(item.version) and not has_returned {
+    if known is none { :edited } else { :backdated }
+  } else if has_returned or was_moved {
+    :moved_back
+  } else if @discarded.has(item.version) {
+    :revived
+  } else if is_older {
+    :rolled_back
+  } else if is_dated_earlier and not @has_lost(item) {
+    :backdated
+  } else {
+    :edited
+  }
+
+  is_overwrite = known is not none and (verdict is :revived | :backdated or (is_older and not has_returned))
+  if not is_overwrite { return (verdict, none) }
+  if verdict == :backdated and is_dated_earlier { return (verdict, "a version") }
+  (verdict, if is_older { "an older version" } else { "a discarded version" })
 }
 
 // Returns the times of the first and last comebacks that pauses of at most `gap` link to `time`.
@@ -418,11 +458,14 @@ fn Model.update_spares(edit self) {
 
 // Lists the versions that have been overwritten since the last scan.
 fn Model.overwritten_unseen(self) -> List<Version> {
-  @memories.filter_map((path, memory) => {
+  var lost = List<Version>()
+  for path, memory in @memories {
     var next = copy memory
-    told = next.note(try @items.get("club/{path}"), @now, false, false)
-    if told is none or memory.is_marked { none } else { memory.there?.version }
-  })
+    _ = next.note(@items.get("club/{path}") else continue, @now, false, false)
+    lost.append(next.losses.filter_map(item => item.version))
+  }
+
+  lost
 }
 
 // Returns how many files are protected, and how many are too large.
@@ -462,7 +505,7 @@ pub fn Model.recover(edit self, top: Str) -> (List<Text>, Int) {
   var wanted = List<(Text, Item)>()
   for path in @lost_files(top) {
     memory = @memories[path]
-    for version in reverse memory.versions {
+    for version in memory.versions.reversed().sorted_by(known => memory.fragments.has(known)) {
       for lost in memory.losses.filter(item => item.version == version) {
         wanted.push((path, lost))
       }
@@ -488,6 +531,7 @@ fn Model.bring_back(edit self, path: Str, wanted: Item) -> Text? {
 
   edit memory = @memories[path]
   if memory.losses.has(wanted)
+      and not memory.fragments.has(wanted.version)
       and @items.get("club/{path}") is some(stale)
       and stale.version == memory.overwriter
       and not memory.is_marked
@@ -519,7 +563,8 @@ pub fn Model.lost_lines(self) -> List<Text> {
   for path, memory in @memories {
     for lost in memory.losses {
       has_spare = lost.version is some(version) and @spares.has(version)
-      lines.push(if has_spare { "lost: {path}" } else { "lost: {path}, no spare" })
+      remark = if memory.fragments.has(lost.version) { ", maybe a fragment" } else { "" }
+      lines.push("lost: {path}{remark}{if has_spare { "" } else { ", no spare" }}")
     }
   }
 

@@ -159,7 +159,7 @@ fn undated(line: Str) -> Text? {
   }
 
   if line.starts_with("lost: ") {
-    return line.cut_text(" (").0 + if line.ends_with("no spare)") { ", no spare" } else { "" }
+    return line.cut_text(" (").0 + line[line.find_or_end(',')..].trim_suffix(")")
   }
 
   if line.starts_with("set aside: ") { line.cut_text(" (").0 } else { none }
