@@ -33,6 +33,8 @@
     spare.
 16. No command acts on a history that another user could have written.
 17. A copy is never dated by an earlier stale copy that I replaced by recovering.
+18. A fragment of a stale copy, which is empty or just its beginning, never displaces a file or costs me
+    the work that the copy overwrote.
 
 ## Other rules
 - An earlier draft of a deleted file counts as removed from that path.
@@ -126,8 +128,9 @@
   doesn't hold a spare. A spare that's over the size limit stays while a file that was last seen with
   its contents has changed or can't be read, since that may be a loss that no scan has found yet.
 - A spare also takes its room first, like a lost version's, while a file that was last seen with its
-  contents can't be read, is half written, or holds what would be an overwrite if it's a copy. A plain
-  edit or a deletion since the last scan doesn't do that. If the overwrite comes as the spare is being
+  contents can't be read, is half written, or holds what would be an overwrite if it's a copy. In
+  `protect`, so does that of the version before such a copy's fragments. A plain edit or a deletion
+  since the last scan doesn't do that. If the overwrite comes as the spare is being
   deleted, the spare is put back, even if the sum is then over the limit until the next scan.
 - Room is handed out, and files are counted as having none, by what the history knows. So a file that
   has changed since the last scan still has its share, and a recovered file has one at once.
@@ -139,6 +142,12 @@
   can't be deleted keeps its room. Drafts, and set-aside and replaced files, don't count.
 - Each "overwritten" line opens a loss, even of an empty file or a lock file. Marking the file doesn't
   close it. `list` says "no spare" of a damaged spare too.
+- A copy's fragments are the versions just before it, in a row, that are empty or only its beginning. A
+  deletion ends the row. Only the last one's loss opens, but any of them that's lost is "maybe a
+  fragment", which `list` says before "no spare". One can still be recovered to an empty path.
+- If a copy is an overwrite of the version before its fragments, and not of the last fragment, it's
+  judged and reported as if it had come right after that version. That's unless this version's loss is
+  open already. One that I dismissed opens again.
 - "Newest version first" goes by the rule above for which of two versions is older.
 - A path that's given to `recover` counts as a named file only if there's no open loss at or below it.
   Setting a file aside is neither an edit nor a deletion. A recovery is an edit once a scan has seen it.

@@ -95,6 +95,11 @@ run don't print it.
 Each "overwritten" line opens a **loss**, which `list` shows. It closes when it's recovered, when a
 scan finds those contents at that path again, or by `dismiss DRIVE PATHS`.
 
+A scan may see the **fragment** of a copy that stalled or broke off, before the whole copy arrives. So if
+an overwritten version is empty, or is just the beginning of the copy that overwrote it, `list` calls it
+"maybe a fragment". A loss then also opens for the last version before such fragments, if the copy would
+have been reported for overwriting that one.
+
 `recover DRIVE PATHS` brings back the open losses at or below the paths, newest version first. For a
 named file with no loss, it brings back what that held before the last edit or deletion that a scan saw,
 so scan first. Both commands take paths as `keep` does, and `.` is the whole drive.
@@ -102,6 +107,7 @@ so scan first. Both commands take paths as `keep` does, and `.` is the whole dri
 - A version takes its path if that's empty. So does a lost one if the stale copy is still there,
   unchanged, closed and unmarked. That copy stays in `.cameback/replaced` until you delete it.
 - Otherwise it goes beside the file, as `recovered-1-NAME`.
+- What may be a fragment comes after its path's other losses, and never displaces a file.
 - It has the time of modification, mode, group, ACL and, under root, owner that it was last seen with.
 - If its spare is missing or damaged, or its folder is missing, that's reported and the loss stays open.
 - After a crash, run it again.
@@ -109,6 +115,11 @@ so scan first. Both commands take paths as `keep` does, and `.` is the whole dri
 ## Limits
 - **A copy that doesn't keep its times,** as with `cp` and no `-p`, looks like new work. If no scan saw
   that version, its overwrite is called an edit.
+- **Other kinds of fragment aren't recognized,** such as one that's padded with zeros to its full size.
+  Its loss is taken for your work's, and no loss opens for the version before it. The same goes for a
+  fragment that an earlier build recorded, unless it's empty, though that one displaces nothing.
+- **A fragment is an edit until the whole copy arrives.** So until then, the spare of the work before it
+  only stays for the hold, and while `--max-total` has room for it.
 - **Overwrites of marked files** aren't reported, however much later work they replace. So they open
   no loss, and have to be recovered by name within the hold, and before `--max-total` needs the room.
 - **A move that's refilled between scans** isn't noticed. If a stale copy fills the old path before a
@@ -166,11 +177,12 @@ since. It's **due** once a scan has decided to set it aside.
   the fewest that should have come back too, leaving out lock files and empty files. The range covers
   every state that ties with it. A copy that came as an overwrite, and that a recovered file replaced, is
   no past state, and contents that a path has only had so count toward no flood. Turning that into dates and an age is only tested.
-- **Losses.** When an older version overwrites an unmarked file, a loss opens for what the last scan saw
-  there. **That may not be your work:** if the scan saw the fragment of a stalled or broken copy, the
-  loss is of the fragment (REVIEWS.md, bug 1). A loss only closes when a command closes it, or its
-  contents are at that path again. That the losses match the "overwritten" lines, which ones a command
-  closes, and that `recover` brings them back, is only tested.
+- **Losses.** When an unmarked file is overwritten as above, a loss opens for what the last scan saw
+  there. If the scan counted fragments of the copy, the version before them is lost too, if the copy is
+  older than that in the same way, and the fragments' losses are known for what they are. Counting the
+  fragments is only tested. A loss only closes when a command closes it, or its contents are at that path
+  again. That the losses match the "overwritten" lines, which ones a command closes, and that `recover`
+  brings them back, is only tested.
 - **Spares that stay.** A spare is never deleted while a loss of its contents is open. Without
   `--max-total`, nor is one within `--max-size`, if a file has its contents or had them within `--hold`.
   A scan saves what it found before it deletes any. That spares are stored, and that the others are
@@ -181,8 +193,8 @@ since. It's **due** once a scan has decided to set it aside.
   the disk keep to the limit is only tested.** So are the sizes and the order that the choice starts
   from, which spares have to stay besides those of open losses, and that a second scan stores and
   deletes none.
-- **Displacing.** `recover` only plans to displace a file for an open loss at an unmarked path, and only
-  if it holds what the last overwrite there left. It checks the file's contents before moving it, and
+- **Displacing.** `recover` only plans to displace a file for an open loss at an unmarked path, never for
+  one that's known as maybe a fragment, and only if it holds what the last overwrite there left. It checks the file's contents before moving it, and
   again before taking its place. That it follows its plan, and that a changed file goes back, is only
   tested.
 - **Recovered files.** A recovered file isn't due for as long as scans find its contents at that path.

@@ -1,6 +1,7 @@
 // What each command does. One that fails partway leaves what it has done so far in its outcome.
 import io
 import ./archive { Archive }
+import ./entries { Contents }
 import ./floods { Policy }
 import ./history { Change, FileVersion, Listing, Protection, Record, is_within }
 import ./losses
@@ -59,12 +60,12 @@ pub fn scan(top: Path, policy: Policy, edit outcome: Outcome) {
   sweep.remove_emptied_folders(edit store, began, policy.gap, edit outcome)
   outcome.summary = report.scan_summary(store.past, first)
   if store.past.protection is some(protection) {
-    doubted = outcome.unseen
+    doubts = spares.Doubts { unseen: outcome.unseen }
     without_room = spares.update(
       store.drive,
       store.past,
       protection,
-      doubted,
+      doubts,
       edit outcome,
     ) catch e {
       outcome.problems.push("couldn't bring the spares up to date: {e}")
@@ -82,11 +83,11 @@ pub fn protect(top: Path, protection: Protection, edit outcome: Outcome) {
 
   listing = look(store, edit outcome)
   var unchanged = List<Text>(), changes = List<Change>(), too_large = 0
-  var doubted = listing.unseen
+  var overwritten = List<Contents>()
   for path, timeline in store.past.timelines {
     known = timeline.current()?.entry else continue
-    if listing.entries.get(path) is some(seen) and store.past.would_lose(path, seen) {
-      doubted.add(path)
+    if listing.entries.get(path) is some(seen) {
+      overwritten.append(store.past.losses_from(path, seen))
     }
 
     if not protection.covers(known.contents) {
@@ -100,8 +101,9 @@ pub fn protect(top: Path, protection: Protection, edit outcome: Outcome) {
   }
 
   store.commit(changes)
+  doubts = spares.Doubts { unseen: listing.unseen, overwritten }
   (protected, without_room) =
-    spares.ensure(store.drive, store.past, protection, unchanged, doubted, edit outcome)
+    spares.ensure(store.drive, store.past, protection, unchanged, doubts, edit outcome)
   outcome.summary =
     report.protection_summary(protected, too_large) + report.no_room_line(without_room)
 }

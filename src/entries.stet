@@ -8,6 +8,10 @@ pub type Digest = [u8; 32]  // SHA-256
 
 pub type Contents = folder | file(digest: Digest, size: Int)
 
+pub fn Contents.size(self) -> Int? {
+  if self is :file(_, size) { size } else { none }
+}
+
 // A file keeps its identity when it's renamed or written over, and a fresh copy gets a new one.
 // Inode numbers are reused, so it takes the time of creation too.
 pub data Identity { inode: Int, created: Int }
@@ -26,6 +30,9 @@ pub data Entry {
   stamp: Stamp? = none,        // none if it has to be read at the next scan
   modified: FileTime? = none,  // none for a folder, and in the records of earlier builds
   access: Access? = none,      // likewise
+  // How many of the last versions at its path, in a row, are just its beginning. Earlier builds
+  // didn't count them.
+  fragments: Size = 0,
 }
 
 pub fn Entry.is_file(self) -> Bool { @contents is :file(_, _) }

@@ -1,5 +1,6 @@
 // These tests run the real main on stale copies that broke off, and were then repeated.
 import codec
+import sha256
 import system { FileTime }
 import server/scenarios { read_file, run_command }
 import ./club { Saving, on_drive, output, replaced, save, scan_after, with_protected }
@@ -20,6 +21,23 @@ fn copy_2020(text: Str, saving: Saving = :in_place) -> Text {
   save("rules={text}", saving)
   club.set_modified("rules", FileTime.from_seconds(1_577_880_000))
   scan_after(0)
+}
+
+test "the beginnings of a file are found, in whatever pieces it's read" (
+  pieces: List<List<u8>>,
+  drawn: List<(u8, Bool)>,
+) {
+  file = pieces.join([])
+  versions = drawn.map(((size, is_changed)) => {
+    file.first_items(size % 16) + if is_changed { [u8(0)] } else { [] }
+  })
+
+  suspects = versions.map(bytes => Contents.file(sha256.sha256(bytes), bytes.size))
+  var hasher = Hasher(suspects)
+  for piece in pieces { hasher.add(piece) }
+  expect hasher.digest() == sha256.sha256(file)
+  expect hasher.count_fragments(suspects)
+    == (versions.find_where(bytes => bytes == file or not file.starts_with(bytes)) else drawn.size)
 }
 
 test "my work gets a loss too, and takes the path, and the fragment goes beside it" with scenarios {
@@ -76,7 +94,7 @@ test "my work gets its loss even if the copy isn't older than its last fragment"
   with_protected("rules=", "", () => {
     for text in [whole, work, "one,t", ""] { _ = save_and_scan(text) }
     expect save_and_scan(whole)
-      == "overwritten: rules (an older version replaced that of 2027-03-01)\nFiles: 1 edited.\n"
+      == "overwritten: rules (an older version replaced that of 2027-03-01)\nFiles: 1 came back.\n"
     expect output("list club") == lost_work + lost_fragment
     expect output("recover club .") == both_recovered and read_file("club/rules") == work
   })
@@ -89,6 +107,15 @@ test "a file that I deleted before the copy began isn't lost" with scenarios {
     _ = save_and_scan("one,t")
     _ = copy_2020(whole)
     expect output("list club") == lost_fragment
+  })
+}
+
+test "nor is what was there before an empty file that I deleted" with scenarios {
+  with_protected("rules={whole}", "", () => {
+    for text in [work, ""] { _ = save_and_scan(text) }
+    club.delete("rules")
+    _ = scan_after(0)
+    expect not save_and_scan(whole).contains("overwritten") and output("list club") == ""
   })
 }
 

@@ -112,16 +112,26 @@ pub fn History.needs_access(self, entry: Entry) -> Bool {
   entry.access is none and @protection?.covers(entry.contents) == true
 }
 
-// Whether a scan would open a loss if it found `entry` at the path, and took it for a copy.
-pub fn History.would_lose(self, path: Str, entry: Entry) -> Bool {
-  claim if timelines.is_overwrite(@stays_at(path), entry) and not @is_marked(path) { result }
+pub fn History.possible_fragments(self, path: Str, size: Int) -> List<Contents> {
+  @timelines.get(path)?.possible_fragments(size) else []
+}
 
-  timeline = @timelines.get(path) else return false
-  if timeline.current()?.entry.contents == entry.contents { return false }
+// Lists what would be lost at the path if a scan found new contents there, and took them for a
+// copy.
+pub fn History.losses_from(self, path: Str, entry: Entry) -> List<Contents> {
+  timeline = @timelines.get(path) else return []
+  if timeline.current()?.entry.contents == entry.contents { return [] }
 
   var next = copy timeline
   next.observe(@dates.size, entry, was_moved: false)
-  next.overwriter != timeline.overwriter
+  next.losses.keys()
+}
+
+// Whether that includes what's there now.
+pub fn History.would_lose(self, path: Str, entry: Entry) -> Bool {
+  claim if timelines.is_overwrite(@stays_at(path), entry) and not @is_marked(path) { result }
+
+  @current(path) is some(stay) and @losses_from(path, entry).has(stay.entry.contents)
 }
 
 // One of the things that a path has held, by its position in the path's timeline.

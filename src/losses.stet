@@ -36,11 +36,14 @@ pub fn recoverable(past: History, lost: [FileVersion], path: Str) -> List<FileVe
   [FileVersion { path, position }]
 }
 
-// The version is lost, its path isn't marked, and `contents` followed the last loss there.
+// The version is lost and is no fragment, its path isn't marked, and `contents` followed the last
+// loss there.
 pub spec fn may_displace(past: History, version: FileVersion, contents: Contents) -> Bool {
   past.timelines.get(version.path) is some(timeline)
     and not timeline.is_marked
-    and (any _, lost in timeline.losses { lost == version.position })
+    and (any _, lost in timeline.losses {
+      lost.version == version.position and not lost.may_be_fragment
+    })
     and timeline.overwriter is some(latest)
     and timeline.stays.get(latest)?.entry.contents == contents
 }
@@ -51,6 +54,7 @@ pub fn displaceable(past: History, version: FileVersion) -> Contents? {
 
   timeline = past.timelines[version.path]
   if timeline.is_marked or not timeline.is_lost(version.position) { return none }
+  if timeline.may_be_fragment(version.position) { return none }
 
   contents = try timeline.last_overwriter()
   if timeline.current() is some(stay) {

@@ -30,9 +30,9 @@ data Memory {
   losses: List<Item> = [],
   fragments: Set<Version?> = Set(),  // what may be a fragment, if it's lost
   written_over: List<Item> = [],  // what has been there since the path was last empty, latest last
-  overwriter: Version? = none,   // what the last overwrite left
-  previous: Item? = none,        // what it held before the last edit or deletion that a scan saw
-  is_unscanned: Bool = false,    // whether what's there was recovered since the last scan
+  overwriter: Version? = none,  // what the last overwrite left
+  previous: Item? = none,  // what it held before the last edit or deletion that a scan saw
+  is_unscanned: Bool = false,  // whether what's there was recovered since the last scan
   recovered_over: Item? = none,  // what that took the place of
   replaced: List<Item> = [],
 }
@@ -146,8 +146,8 @@ fn Memory.note(edit self, item: Item, arrived: Int, was_moved: Bool, counts: Boo
 
   @accept()
   if @there is some(known) { @written_over.push(known) } else { @written_over.clear() }
-  (verdict, told_of_last) = @judge(item, @there, has_returned, was_moved)
-  var lost = List<Item>(), told = told_of_last
+  judged = @judge(item, @there, has_returned, was_moved)
+  var verdict = judged.0, told = judged.1, lost = List<Item>()
   if told is not none and @there is some(known) { lost.push(known) }
 
   whole = @written_over.find_last_where(known => not is_beginning(known, item))
@@ -156,9 +156,9 @@ fn Memory.note(edit self, item: Item, arrived: Int, was_moved: Bool, counts: Boo
     known = @written_over[at]
     if known.version != item.version
         and not @has_lost(known)
-        and @judge(item, known, has_returned, was_moved).1 is some(called) {
+        and @judge(item, known, has_returned, was_moved) is (instead, some(called)) {
       lost.push(known)
-      told = told else called
+      if told is none { (verdict, told) = (instead, called) }
     }
   }
 
@@ -192,7 +192,13 @@ fn Memory.has_lost(self, item: Item) -> Bool { @losses.any(lost => lost.version 
 
 // Judges an item that has taken the place of `known`. If that's an overwrite, it also returns what
 // the item is called.
-fn Memory.judge(self, item: Item, known: Item?, has_returned: Bool, was_moved: Bool) -> (Verdict, Text?) {
+fn Memory.judge(
+  self,
+  item: Item,
+  known: Item?,
+  has_returned: Bool,
+  was_moved: Bool,
+) -> (Verdict, Text?) {
   newer = if known is some(there) { there.version } else { @latest }
   is_older = @versions[..@versions.find(newer) else 0].has(item.version)
   is_dated_earlier = known is some(there) and item.modified < there.modified
@@ -214,7 +220,8 @@ fn Memory.judge(self, item: Item, known: Item?, has_returned: Bool, was_moved: B
     :edited
   }
 
-  is_overwrite = known is not none and (verdict is :revived | :backdated or (is_older and not has_returned))
+  is_overwrite =
+    known is not none and (verdict is :revived | :backdated or (is_older and not has_returned))
   if not is_overwrite { return (verdict, none) }
   if verdict == :backdated and is_dated_earlier { return (verdict, "a version") }
   (verdict, if is_older { "an older version" } else { "a discarded version" })

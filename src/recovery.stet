@@ -30,10 +30,11 @@ pub fn recover(edit store: Archive, versions: [FileVersion], edit outcome: Outco
   drafts.clear(store.drive)
 }
 
-// Sorts by path, and puts the newest version first.
+// Sorts by path, and puts the newest version first and possible fragments last.
 fn in_order(past: History, versions: [FileVersion]) -> List<FileVersion> {
   versions.sorted_by(version => {
-    (version.path[..], -past.timelines[version.path].rank(version.position))
+    timeline = past.timelines[version.path]
+    (version.path[..], timeline.may_be_fragment(version.position), -timeline.rank(version.position))
   })
 }
 
@@ -133,7 +134,8 @@ fn make_plan(
       } else if may_displace
           and not plan.has(path)
           and losses.displaceable(store.past, recovery.version) is some(contents)
-          and is_untouched(store.drive, path, contents) {
+          and is_untouched(store.drive, path, contents)
+          and not is_unnoted_fragment(store, recovery.version, contents) {
         plan[path] = Recovery { ..recovery, displacement: Displacement { contents, shelf } }
       } else {
         to = free_place(store.drive, path, plan, edit names_tried.get_or_insert(path, 0))
@@ -145,6 +147,13 @@ fn make_plan(
   }
 
   plan
+}
+
+// Whether the file that holds `contents` overwrote this version, and begins with it. The records of
+// earlier builds don't say.
+fn is_unnoted_fragment(store: Archive, version: FileVersion, contents: Contents) -> Bool {
+  store.past.timelines[version.path].stays[version.position + 1].entry.contents == contents
+    and survey.begins_with(store.drive, version.path, store.past.stay_of(version).entry.contents)
 }
 
 // Whether a file with these contents is at `path`, and nobody is at work on it. If the disk fails,

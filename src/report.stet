@@ -217,7 +217,9 @@ fn old_version(timeline: Timeline, local: Zone) -> Text {
 }
 
 pub fn loss_line(past: History, lost: FileVersion, has_spare: Bool, local: Zone) -> Text {
-  remark = if has_spare { "" } else { ", no spare" }
+  var remark = ""
+  if past.timelines[lost.path].may_be_fragment(lost.position) { remark.add(", maybe a fragment") }
+  if not has_spare { remark.add(", no spare") }
   "lost: {shown(lost.path)} (the version of {day(local, past.stay_of(lost).arrived)}{remark})\n"
 }
 

@@ -15,6 +15,10 @@ const folder = "{home}/spares"
 // So many spares share a sync.
 const batch_size = 1000
 
+// What may be lost, though no scan has said so yet: the files at or below the `unseen` paths, and
+// the versions that were `overwritten` since the last scan.
+pub data Doubts { unseen: Set<Text>, overwritten: List<Contents> = [] }
+
 fn path_of(digest: Digest) -> Text { "{folder}/{codec.hex(digest)}" }
 
 fn digest_of(contents: Contents) -> Digest {
@@ -54,12 +58,12 @@ pub fn update(
   drive: io.Folder,
   past: History,
   protection: Protection,
-  doubted: Set<Text>,
+  doubts: Doubts,
   edit outcome: Outcome,
 ) -> Int {
   var present = stored(drive), missing = List<Text>()
   delete_expired(drive, past, protection, edit present, Clock.now(), edit outcome)
-  refused = make_room(drive, past, protection, doubted, edit present, edit outcome)
+  refused = make_room(drive, past, protection, doubts, edit present, edit outcome)
   for path, timeline in past.timelines {
     contents = timeline.current()?.entry.contents else continue
     if not protection.covers(contents) { continue }
@@ -93,7 +97,7 @@ spec fn needs(
 ) -> Bool {
   stay = timeline.stays.get(position) else return false
   :file(its_digest, size) = stay.entry.contents else return false
-  is_lost = any _, lost in timeline.losses { lost == position }
+  is_lost = any _, lost in timeline.losses { lost.version == position }
   is_held = stay.end is none
     or (stay.end is some(end)
       and past.dates.get(end.record) is some(left)
@@ -194,13 +198,12 @@ fn delete_expired(
   }
 }
 
-// Deletes the spares that don't fit. Returns the contents that there's no room to store. Files at
-// or below the `doubted` paths may have been overwritten since a scan last read them.
+// Deletes the spares that don't fit. Returns the contents that there's no room to store.
 fn make_room(
   drive: io.Folder,
   past: History,
   protection: Protection,
-  doubted: Set<Text>,
+  doubts: Doubts,
   edit present: Set<Digest>,
   edit outcome: Outcome,
 ) -> Set<Digest> {
@@ -210,7 +213,7 @@ fn make_room(
 
   max_total = protection.max_total else return Set()
   candidates = room.queue(past, protection, present)
-  fixed = maybe_lost(past, doubted).intersection(present)
+  fixed = maybe_lost(past, doubts).intersection(present)
   unwanted = room.passed_over(candidates, fixed, max_total).intersection(present)
   for digest, paths in paths_with(past, unwanted) {
     is_gone = evict(drive, past, digest, paths) catch e {
@@ -228,13 +231,13 @@ fn make_room(
   room.passed_over(candidates, present, max_total)
 }
 
-// Lists the contents of the open losses, and of the files at or below the `doubted` paths.
-fn maybe_lost(past: History, doubted: Set<Text>) -> Set<Digest> {
+// Lists the contents of the open losses, and those that are in doubt.
+fn maybe_lost(past: History, doubts: Doubts) -> Set<Digest> {
   claim every digest: Digest {
     if is_lost(past, digest) { result.has(digest) }
   }
 
-  var digests = Set<Digest>()
+  var digests = Set.of(doubts.overwritten.map(digest_of))
   for path, timeline in past.timelines {
     invariant every done, known in past.timelines {
       every digest: Digest {
@@ -253,7 +256,7 @@ fn maybe_lost(past: History, doubted: Set<Text>) -> Set<Digest> {
     }
 
     if timeline.current()?.entry.contents is some(:file(digest, _))
-        and is_within_any(path, doubted) {
+        and is_within_any(path, doubts.unseen) {
       digests.add(digest)
     }
   }
@@ -306,11 +309,11 @@ pub fn ensure(
   past: History,
   protection: Protection,
   unchanged: [Text],
-  doubted: Set<Text>,
+  doubts: Doubts,
   edit outcome: Outcome,
 ) -> (Int, Int) {
   var listed = stored(drive), present = Set<Digest>()
-  refused = make_room(drive, past, protection, doubted, edit listed, edit outcome)
+  refused = make_room(drive, past, protection, doubts, edit listed, edit outcome)
   paths = unchanged.filter(path => not refused.has(digest_of(contents_at(past, path))))
   for contents in Set.of(paths.map(path => contents_at(past, path))) {
     digest = digest_of(contents)

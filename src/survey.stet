@@ -2,11 +2,11 @@
 import file_details
 import file_trees
 import io
-import sha256
 import system
 import unix { FileInfo, Metadata }
 import ./access
 import ./entries { Contents, Entry, Identity, Stamp, time_step }
+import ./fragments { Hasher }
 import ./history { History, Listing }
 
 // The program's own folder, at the top of the drive.
@@ -143,7 +143,7 @@ fn read_if_whole(drive: io.Folder, path: Str, file: io.File, past: History) -> E
     is_being_written = Clock.now() - metadata.changed.moment() < longest_write_pause
       and drive.is_open_for_writing(path) == true
 
-    entry = read_since(file, metadata) catch e {
+    entry = read_since(file, metadata, past.possible_fragments(path, metadata.size)) catch e {
       if e.reason is not :changed | :busy { fail e }
       if is_being_written or drive.is_open_for_writing(path) == true { return none }
       if is_second_try { fail e }
@@ -156,14 +156,15 @@ fn read_if_whole(drive: io.Folder, path: Str, file: io.File, past: History) -> E
 }
 
 // Reads a whole file. Fails with `changed` if it's written to meanwhile.
-pub fn read_entry(file: io.File) -> Entry { read_since(file, file_details.metadata_of(file)) }
+pub fn read_entry(file: io.File) -> Entry { read_since(file, file_details.metadata_of(file), []) }
 
-// The same, but fails if it has changed since `metadata` was taken.
-fn read_since(file: io.File, metadata: Metadata) -> Entry {
+// The same, but fails if it has changed since `metadata` was taken. It counts the file's fragments
+// among the `suspects`.
+fn read_since(file: io.File, metadata: Metadata, suspects: [Contents]) -> Entry {
   began = Clock.now()
   if metadata.kind is not :file { fail file.error(:not_file) }
 
-  var hash = sha256.Sha256.new()
+  var hash = Hasher(suspects)
   file.read_with(chunk => hash.add(chunk))
   permissions = access.of_file(file, metadata)
   stamp = stamp_of(metadata)
@@ -178,6 +179,7 @@ fn read_since(file: io.File, metadata: Metadata) -> Entry {
     stamp: if began - touched > time_step { stamp } else { none },
     modified: metadata.modified,
     access: permissions,
+    fragments: hash.count_fragments(suspects),
   }
 }
 
@@ -202,6 +204,14 @@ pub fn open_if_file(drive: io.Folder, path: Str) -> io.File? {
 
 pub fn holds(drive: io.Folder, path: Str, contents: Contents) -> Bool {
   open_if_file(drive, path) is some(file) and read_entry(file).contents == contents
+}
+
+// Whether these contents are just the beginning of the file at `path`, as far as that can be read.
+pub fn begins_with(drive: io.Folder, path: Str, contents: Contents) -> Bool {
+  file = open_if_file(drive, path) else return false
+  var hash = Hasher([contents])
+  file.read_with(chunk => hash.add(chunk)) catch io.Error { reason: :busy, .. } {}
+  hash.count_fragments([contents]) > 0
 }
 
 // Whether the next scan may find that the file at `path` was overwritten.

@@ -163,10 +163,13 @@ pub spec fn is_dated_overwrite(stays: [Stay], entry: Entry) -> Bool {
     and not is_as_it_left(stays, entry)
 }
 
+// A stay that was overwritten. `version` is its position in the timeline.
+pub data Loss { version: Size, may_be_fragment: Bool = false }
+
 pub type Timeline {
   pub readonly stays: List<Stay> = [],
   pub readonly is_marked: Bool = false,
-  pub readonly losses: Map<Contents, Size> = Map(),  // the position of each open loss's stay
+  pub readonly losses: Map<Contents, Loss> = Map(),  // those that are open
   pub readonly overwriter: Size? = none,             // that of the last stay that opened a loss
   index: Index = Index(),
 }
@@ -178,7 +181,9 @@ pub type Timeline {
 
   // Only a version that the drive really had counts toward a flood.
   claim every at, stay in @stays {
-    if stay.is_stale() { was_accepted(@stays[..at], stay.entry.contents) }
+    if stay.is_stale() {
+      any earlier in 0..at { accepts(@stays[earlier], stay.entry.contents) }
+    }
   }
 
   // The stays follow one another, and don't overlap.
@@ -191,8 +196,8 @@ pub type Timeline {
     }
   }
 
-  claim every contents, version in @losses {
-    version + 1 < @stays.size and @stays[version].entry.contents == contents
+  claim every contents, loss in @losses {
+    loss.version + 1 < @stays.size and @stays[loss.version].entry.contents == contents
   }
 
   claim every at, stay in @stays {
@@ -286,21 +291,30 @@ spec fn is_only_first_backdated(stays: [Stay]) -> Bool {
   }
 }
 
-// Whether these contents are an older version than those of the last stay.
-fn is_older(stays: [Stay], index: Index, contents: Contents) -> Bool {
+// Whether these contents are an older version than those of stay `over`.
+fn is_older(stays: [Stay], index: Index, contents: Contents, over: Int) -> Bool {
   proved require index.is_of(stays) and is_only_first_backdated(stays)
-  claim result == (stays.last() is some(last) and came_first(stays, contents, last.entry.contents))
+  claim result
+    == (stays.get(over) is some(last) and came_first(stays, contents, last.entry.contents))
 
-  stays.last() is some(last)
+  stays.get(over) is some(last)
     and index.first_with(stays, contents) is some(one)
     and index.first_with(stays, last.entry.contents) is some(other)
     and rank_of(stays, one) < rank_of(stays, other)
 }
 
-// Judges an entry that follows `stays`, which have all ended. `was_lost` says that an open loss is
-// of its contents.
-fn judge(stays: [Stay], index: Index, entry: Entry, was_moved: Bool, was_lost: Bool) -> Arrival {
+// Judges an entry that follows `stays`, which have all ended, as if it came right after stay
+// `over`. `was_lost` says that an open loss is of its contents.
+fn judge(
+  stays: [Stay],
+  index: Index,
+  over: Int,
+  entry: Entry,
+  was_moved: Bool,
+  was_lost: Bool,
+) -> Arrival {
   proved require index.is_of(stays) and is_only_first_backdated(stays)
+  proved require 0 <= over < stays.size or stays.is_empty()
   claim if result is :revived(removal) { was_discarded(stays, entry.contents, removal) }
   claim if was_moved { result is not :revived(_) }
   claim if is_as_it_left(stays, entry) { result == :moved_back }
@@ -315,13 +329,16 @@ fn judge(stays: [Stay], index: Index, entry: Entry, was_moved: Bool, was_lost: B
       and not is_as_it_left(stays, entry)
       and not is_still_discarded(stays, entry.contents)
       and was_accepted(stays, entry.contents)
-      and stays.last() is some(last)
+      and stays.get(over) is some(last)
       and came_first(stays, entry.contents, last.entry.contents))
 
   claim (result == :backdated)
-    == (stays.last()?.end?.cause == :replaced and is_backdated(stays, entry))
+    == (stays.get(over) is some(last)
+      and last.end?.cause == :replaced
+      and is_dated_before(entry, last.entry)
+      and every stay in stays { stay.entry.contents != entry.contents })
 
-  last = stays.last() else return :new
+  last = stays.get(over) else return :new
   is_dated_earlier = last.ended_by(:replaced) and entry.predates(last.entry)
   if index.first_with(stays, entry.contents) is none {
     return if is_dated_earlier { :backdated } else { :edited }
@@ -336,7 +353,7 @@ fn judge(stays: [Stay], index: Index, entry: Entry, was_moved: Bool, was_lost: B
 
   if was_moved { return :moved_back }
   if find_removal(stays, index, entry.contents) is some(removal) { return :revived(removal) }
-  if is_older(stays, index, entry.contents) { return :rolled_back }
+  if is_older(stays, index, entry.contents, over) { return :rolled_back }
 
   // Going forward again, as when lost work is fetched from a backup, is an ordinary edit.
   if is_dated_earlier and not was_lost { :outdated } else { :edited }
@@ -362,27 +379,79 @@ pub proof fn saving_in_place_is_copying(
     not (fresh.identity is some(identity) and has_file(stay, identity))
   }
 
-  claim judge(stays, index, saved, was_moved, was_lost)
-    == judge(stays, index, fresh, was_moved, was_lost)
+  claim judge(stays, index, stays.size - 1, saved, was_moved, was_lost)
+    == judge(stays, index, stays.size - 1, fresh, was_moved, was_lost)
 }
 
-// Whether an entry that was judged so may be an old copy, and has overwritten the last stay.
-fn overwrites(stays: [Stay], index: Index, entry: Entry, arrival: Arrival) -> Bool {
+// A copy that's older than stay `over`, by the order of versions or by its date, has come after it.
+spec fn is_older_copy(stays: [Stay], over: Int, entry: Entry, is_excused: Bool) -> Bool {
+  stays.get(over) is some(lost)
+    and lost.entry.contents != entry.contents
+    and not is_as_it_left(stays, entry)
+    and (came_first(stays, entry.contents, lost.entry.contents)
+      or (is_dated_before(entry, lost.entry) and not is_excused))
+}
+
+// Whether the entry may be an old copy, and would have overwritten stay `over` if that were the
+// last.
+fn overwrites(
+  stays: [Stay],
+  index: Index,
+  over: Int,
+  entry: Entry,
+  was_moved: Bool,
+  was_lost: Bool,
+) -> Bool {
   proved require index.is_of(stays) and is_only_first_backdated(stays)
+  claim if result { 0 <= over < stays.size }
+  claim if stays.get(over) is some(lost) and lost.end?.cause == :replaced {
+    if is_older_copy(stays, over, entry, was_moved or was_lost)
+        or (is_dated_before(entry, lost.entry)
+          and every stay in stays { stay.entry.contents != entry.contents }) {
+      result
+    }
+  }
+
+  lost = stays.get(over) else return false
+  if not lost.ended_by(:replaced) or lost.entry.contents == entry.contents { return false }
 
   // What was taken for moved back just because its contents left another path may still be a copy.
-  stays.last()?.ended_by(:replaced) == true
-    and (arrival is :revived(_) | :rolled_back | :backdated | :outdated
-      or (is_older(stays, index, entry.contents) and not has_returned(stays, index, entry)))
+  judge(stays, index, over, entry, was_moved, was_lost) is :revived(_)
+      | :rolled_back
+      | :backdated
+      | :outdated
+    or (is_older(stays, index, entry.contents, over) and not has_returned(stays, index, entry))
+}
+
+// Lists the versions, latest first, that could be the fragments of a file of this size that's found
+// here next.
+pub fn Timeline.possible_fragments(self, size: Int) -> List<Contents> {
+  var suspects = List<Contents>()
+  for stay in reverse @stays {
+    is_smaller = stay.entry.contents is :file(_, its_size) and its_size < size
+    if not is_smaller or not (stay.end is none or stay.ended_by(:replaced)) { break }
+    suspects.push(stay.entry.contents)
+  }
+
+  suspects
+}
+
+// Returns the position of the last stay before the entry's fragments, or -1 if there's none. An
+// empty file is one even in the records of earlier builds.
+fn before_fragments(stays: [Stay], entry: Entry) -> Int {
+  is_empty =
+    stays.last() is some(last) and last.ended_by(:replaced) and last.entry.contents.size() == 0
+  max(stays.size - 1 - max(entry.fragments, if is_empty { 1 } else { 0 }), -1)
 }
 
 // If what's here now may be an old copy, and overwrote another version, returns when that arrived.
 pub fn Timeline.overwritten_version(self) -> Moment? { @stays[try @current()?.overwrote].arrived }
 
-// Whether what's here now is an older version than what was here just before it.
+// Whether what's here now is an older version than the one that it overwrote.
 pub fn Timeline.has_gone_back(self) -> Bool {
-  now = @current() else return false
-  is_older(@stays[..@stays.size - 1], @index, now.entry.contents)
+  @current() is some(now)
+    and now.overwrote is some(lost)
+    and is_older(@stays, @index, now.entry.contents, lost)
 }
 
 // What has to hold of a path's timeline once `record` has found `entry` there.
@@ -433,6 +502,30 @@ pub fn Timeline.observe(edit self, record: Size, entry: Entry, was_moved: Bool) 
     if (old self).has_lost(lost) and lost != entry.contents { @has_lost(lost) }
   }
 
+  // A stale copy's fragments don't cost me the work that was here before them.
+  claim if (old self).current() is some(was)
+      and was.entry.contents != entry.contents
+      and not @is_marked
+      and (old @stays).get((old @stays).size - 1 - entry.fragments) is some(work)
+      and work.end?.cause == :replaced
+      and was.entry.is_file()
+      and entry.is_file()
+      and is_older_copy(
+        old @stays,
+        (old @stays).size - 1 - entry.fragments,
+        entry,
+        was_moved or (old self).has_lost(entry.contents),
+      ) {
+    @has_lost(work.entry.contents)
+  }
+
+  // When it opens a loss, each of its fragments that's lost is known for one.
+  claim if @overwriter != old @overwriter {
+    every at in max((old @stays).size - entry.fragments, 0)..(old @stays).size {
+      if @losses.get(@stays[at].entry.contents) is some(loss) { loss.may_be_fragment }
+    }
+  }
+
   // A recovered file stays one for as long as it's found unchanged.
   claim if has_recovered(old @stays, entry.contents) { has_recovered(@stays, entry.contents) }
 
@@ -461,20 +554,50 @@ pub fn Timeline.observe(edit self, record: Size, entry: Entry, was_moved: Bool) 
     @close(End { record, cause })
   }
 
+  @begin_stay(record, entry, was_moved)
+}
+
+// Notes that a scan has found other contents than the last stay's, which has ended.
+fn Timeline.begin_stay(edit self, record: Size, entry: Entry, was_moved: Bool) {
+  proved require @is_up_to(record) and @current() is none
+
+  (last, whole) = (@stays.size - 1, before_fragments(@stays, entry))
+  was_lost = @has_lost(entry.contents)
   @index.update(@stays)
-  arrival = judge(@stays, @index, entry, was_moved, @has_lost(entry.contents))
-  overwrote = if overwrites(@stays, @index, entry, arrival) {
-    some(Size(@stays.size - 1))
-  } else {
-    none
+  var lost = List<Size>()
+  if overwrites(@stays, @index, last, entry, was_moved, was_lost) { lost.push(last) }
+  if whole < last
+      and overwrites(@stays, @index, whole, entry, was_moved, was_lost)
+      and not @losses.has(@stays[whole].entry.contents) {
+    lost.push(whole)
   }
 
+  overwrote = lost.first()
+  arrival = judge(@stays, @index, overwrote else last, entry, was_moved, was_lost)
   @stays.push(Stay { entry, arrival, arrived: entry.touched, record, seen: record, overwrote })
   @close_loss(entry.contents)
-  if not @is_marked and overwrote is some(lost) {
-    @losses[@stays[lost].entry.contents] = lost
-    @overwriter = @stays.size - 1
+  if not @is_marked and not lost.is_empty() { @open_losses(lost, whole + 1) }
+}
+
+// Notes that the last stay has overwritten these. Those from `first_fragment` on are its
+// beginnings.
+fn Timeline.open_losses(edit self, lost: [Size], first_fragment: Size) {
+  proved require not @stays.is_empty() and every version in lost { version + 1 < @stays.size }
+  claim every version in lost { @has_lost(@stays[version].entry.contents) }
+  claim every contents: Contents {
+    if (old self).has_lost(contents) { @has_lost(contents) }
   }
+
+  claim every at in first_fragment..@stays.size - 1 {
+    if @losses.get(@stays[at].entry.contents) is some(loss) { loss.may_be_fragment }
+  }
+
+  for version in lost { @losses[@stays[version].entry.contents] = Loss { version } }
+  for at in first_fragment..@stays.size - 1 {
+    if edit @losses.get(@stays[at].entry.contents) is some(loss) { loss.may_be_fragment = true }
+  }
+
+  @overwriter = @stays.size - 1
 }
 
 // Notes that a scan has found the last stay's contents again, maybe in another file.
@@ -540,11 +663,18 @@ pub fn Timeline.close_loss(edit self, contents: Contents) {
 }
 
 pub fn Timeline.is_lost(self, position: Size) -> Bool {
-  @losses.get(@stays[position].entry.contents) == position
+  @losses.get(@stays[position].entry.contents)?.version == position
+}
+
+// Whether the stay is lost, and is empty or just the beginning of the copy that overwrote it.
+pub fn Timeline.may_be_fragment(self, position: Size) -> Bool {
+  @losses.get(@stays[position].entry.contents) == Loss { version: position, may_be_fragment: true }
 }
 
 // Returns the positions of the stays whose losses are open, in order.
-pub fn Timeline.lost_versions(self) -> List<Size> { @losses.values().sorted() }
+pub fn Timeline.lost_versions(self) -> List<Size> {
+  @losses.map((_, loss) => loss.version).sorted()
+}
 
 // Returns the contents that the last overwrite left.
 pub fn Timeline.last_overwriter(self) -> Contents? { @stays[try @overwriter].entry.contents }

@@ -84,6 +84,21 @@ def an_open_file_stays_and_the_version_is_moved_over_it_later():
         assert run("scan", "club") == "Files: 1 edited.\n"
 
 
+def a_large_copy_breaks_off_twice():
+    whole = os.urandom(40_000_000)
+    write("club/rules", whole)
+    run("init", "club")
+    run("protect", "club")
+    for text in [whole + b"NEW WORK", whole[:30_000_001], whole[:8192]]:
+        write("club/rules", text)
+        assert run("scan", "club") == "Files: 1 edited.\n"
+
+    write("club/rules", whole)
+    assert run("scan", "club").count("overwritten: ") == 1
+    assert run("recover", "club", ".") == "recovered: rules\nrecovered: rules (as recovered-1-rules)\n"
+    assert read("club/rules") == whole + b"NEW WORK" and read("club/recovered-1-rules") == whole[:8192]
+
+
 def a_spare_that_cant_be_written_is_tried_again():
     def limit_files():
         signal.signal(signal.SIGXFSZ, signal.SIG_IGN)
@@ -102,6 +117,7 @@ def a_spare_that_cant_be_written_is_tried_again():
 for story in [
     versions_come_back_as_they_were,
     an_open_file_stays_and_the_version_is_moved_over_it_later,
+    a_large_copy_breaks_off_twice,
     a_spare_that_cant_be_written_is_tried_again,
 ]:
     os.makedirs(f"{story.__name__}/club")
