@@ -8,12 +8,12 @@ import io
 import sha256
 import system { FileTime }
 import /src/entries { Entry, Identity }
-import /src/history { Change, Event, Protection, Record }
+import /src/history { Change, Event, Record }
 
 const changes = 105_000
 
 // Only the time that the changes take is of interest, and not that of reading a file for each.
-const changes_per_record = 100
+const changes_per_record = 1000
 
 fn found(version: Int, inode: Int, seconds: Int) -> Event {
   :found(Entry {
@@ -55,14 +55,10 @@ fn Habit.event(self, turn: Int, turns: Int) -> Event {
 }
 
 // Writes a history as src/archive.stet does.
-fn write_history(drive: Path, habit: Habit, files: Int, is_protected: Bool) {
-  var all = List.filled_by(changes, number => {
+fn write_history(drive: Path, habit: Habit, files: Int) {
+  all = List.filled_by(changes, number => {
     Change { path: "{number % files}", event: habit.event(number / files, changes / files) }
   })
-
-  if is_protected {
-    all.push(Change { path: "", event: :protected(Protection { max_size: 100, hold: 1h }) })
-  }
 
   io.make_private_folders("{drive}/.cameback/history")
   var checksum = [u8(0); 32], number = 0
@@ -75,14 +71,17 @@ fn write_history(drive: Path, habit: Habit, files: Int, is_protected: Bool) {
   }
 }
 
-// No lost version has a spare, so `recover` fails, and `dismiss` does if there's none.
-table Use    | words: List<Text> | is_about_losses: Bool {
-  scan       | ["scan"]          | false
-  list       | ["list"]          | false
-  history    | ["history"]       | false
-  recover    | ["recover", "."]  | true
-  dismiss    | ["dismiss", "."]  | true
-  scan_again | ["scan"]          | false
+// These run in order. No lost version has a spare, so `recover` fails, and `dismiss` does if
+// there's none.
+table Use        | words: List<Text> | is_about_losses: Bool {
+  scan           | ["scan"]          | false
+  history        | ["history"]       | false
+  protect        | ["protect", "--hold", "0s", "--max-total", "100"] | false
+  protected_scan | ["scan"]          | false
+  list           | ["list"]          | false
+  recover        | ["recover", "."]  | true
+  dismiss        | ["dismiss", "."]  | true
+  last_scan      | ["scan"]          | false
 }
 
 fn time_of(use: Use, drive: Path) -> Duration {
@@ -101,18 +100,16 @@ fn time_of(use: Use, drive: Path) -> Duration {
 
 fn main() {
   for habit in Habit.all {
-    for is_protected in [false, true] {
-      write_history("busy", habit, 1, is_protected)
-      write_history("spread", habit, 1000, is_protected)
-      for use in Use.all {
-        (busy, spread) = (time_of(use, "busy"), time_of(use, "spread"))
-        if busy > spread * 3 + 1s {
-          fail error.other("{habit.name}: {use.name} took {busy}, and not about {spread}")
-        }
+    write_history("busy", habit, 1)
+    write_history("spread", habit, 1000)
+    for use in Use.all {
+      (busy, spread) = (time_of(use, "busy"), time_of(use, "spread"))
+      if busy > spread * 3 + 1s {
+        fail error.other("{habit.name}: {use.name} took {busy}, and not about {spread}")
       }
-
-      io.remove_tree("busy")
-      io.remove_tree("spread")
     }
+
+    io.remove_tree("busy")
+    io.remove_tree("spread")
   }
 }
