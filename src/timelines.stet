@@ -384,12 +384,14 @@ pub proof fn saving_in_place_is_copying(
 }
 
 // A copy that's older than stay `over`, by the order of versions or by its date, has come after it.
+// Only contents that the path has had can be excused their date.
 spec fn is_older_copy(stays: [Stay], over: Int, entry: Entry, is_excused: Bool) -> Bool {
   stays.get(over) is some(lost)
     and lost.entry.contents != entry.contents
     and not is_as_it_left(stays, entry)
     and (came_first(stays, entry.contents, lost.entry.contents)
-      or (is_dated_before(entry, lost.entry) and not is_excused))
+      or (is_dated_before(entry, lost.entry)
+        and (not is_excused or every stay in stays { stay.entry.contents != entry.contents })))
 }
 
 // Whether the entry may be an old copy, and would have overwritten stay `over` if that were the
@@ -405,21 +407,15 @@ fn overwrites(
   proved require index.is_of(stays) and is_only_first_backdated(stays)
   claim if result { 0 <= over < stays.size }
   claim if stays.get(over) is some(lost) and lost.end?.cause == :replaced {
-    if is_older_copy(stays, over, entry, was_moved or was_lost)
-        or (is_dated_before(entry, lost.entry)
-          and every stay in stays { stay.entry.contents != entry.contents }) {
-      result
-    }
+    if is_older_copy(stays, over, entry, was_moved or was_lost) { result }
   }
 
   lost = stays.get(over) else return false
   if not lost.ended_by(:replaced) or lost.entry.contents == entry.contents { return false }
+  arrival = judge(stays, index, over, entry, was_moved, was_lost)
 
   // What was taken for moved back just because its contents left another path may still be a copy.
-  judge(stays, index, over, entry, was_moved, was_lost) is :revived(_)
-      | :rolled_back
-      | :backdated
-      | :outdated
+  arrival is :revived(_) | :rolled_back | :backdated | :outdated
     or (is_older(stays, index, entry.contents, over) and not has_returned(stays, index, entry))
 }
 
