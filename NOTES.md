@@ -1,9 +1,12 @@
 # Notes
 
 ## Open questions
-- Should `--max-total` ever cost me a lost version? The ticket's order would delete its spare like any
-  earlier version's, but rule 11 says that I can have it back. So those spares take their room first,
-  and stay even if they alone are over the limit, until I recover or dismiss the losses.
+- Should the work before a fragment outlast `--hold` and `--max-total`? Until the whole copy arrives, a
+  fragment can't be told from an edit, so that work's spare goes like any earlier version's. If it's gone
+  by then, the loss opens with no spare, despite rule 18.
+- Should a copy that's an overwrite only by its date become the path's oldest version? It keeps its
+  place, so that no other report changes. So if the work that it overwrote had itself been dated earlier,
+  copying that back by hand is still reported as "an older version". `recover` has no such trouble.
 
 ## Rules that must always hold
 1. A file is set aside only if the same contents were at that path before, and the file was then
@@ -84,7 +87,7 @@
   don't change the order.
 - An earlier build only saved a file's time of modification if it was over 2 seconds since the file had
   changed. Without that time, no copy counts as dated earlier. With it, the two rules above also apply
-  to what that build recorded.
+  to what that build recorded, so `list` may show losses that it never reported.
 - A file that was left in place isn't judged again by a later scan with other options, unless more
   files come back within `--gap` of it.
 - A flood's file that's open for writing, or can't be moved, is tried again at each scan.
@@ -127,6 +130,7 @@
 - `--hold` runs from the scan that found the contents gone from their last path. A file in `.cameback`
   doesn't hold a spare. A spare that's over the size limit stays while a file that was last seen with
   its contents has changed or can't be read, since that may be a loss that no scan has found yet.
+- `--max-total` never costs me a lost version, even if their spares alone are over the limit.
 - A spare also takes its room first, like a lost version's, while a file that was last seen with its
   contents can't be read, is half written, or holds what would be an overwrite if it's a copy. In
   `protect`, so does that of the version before such a copy's fragments. A plain edit or a deletion

@@ -62,9 +62,10 @@ quiet for a minute (`--quiet`). A deletion is only known if a scan saw it.
   reported for its date.
 - It exits with 1 if anything couldn't be read or done, and with 2 for a wrong command line.
 
-With 300,000 small files, a scan that found nothing new took about a second and 240 MB, and `protect`
-took 25 seconds. Setting a file aside or recovering it took about a millisecond. NOTES.md has the
-finer rules.
+With 300,000 small files, a scan that found nothing new took about a second and 280 MB, and `protect`
+took 25 seconds. Checking the owners of as many spares adds about half a second to each command. A
+scan also took a second after 105,000 records, whether they were of one file or of many. Setting a file
+aside or recovering it took about a millisecond. NOTES.md has the finer rules.
 
 ## Spares
 `protect DRIVE` stores a spare of each file of up to 50,000,000 bytes (`--max-size`), and later scans
@@ -133,7 +134,8 @@ so scan first. Both commands take paths as `keep` does, and `.` is the whole dri
   history of a folder that's swapped in, but until it next saves a record, it may put spares, drafts and
   set-aside files there.
 - **Only today's owners and modes are known.** If you close or take over a `.cameback` that was refused,
-  you vouch for what's in it.
+  you vouch for what's in it. A disk that shows everything as writable by all, as some mounts do, is
+  refused.
 
 ## What's proved
 These rules are proved of what the scans saw and recorded, for any command that doesn't panic. A scan
@@ -163,7 +165,8 @@ since. It's **due** once a scan has decided to set it aside.
   scan saw it at that path first. But contents that are new to the path, and dated over 2 seconds before
   the file that they replace, are its oldest from then on. Any other copy that's dated so gets the line
   too, unless it's an open loss's version, or a file that was recovered, marked or maybe moved there. A
-  scan prints before it saves what it found. That the line reaches the printed text, and what it says in parentheses, is only tested.
+  scan prints before it saves what it found. That the line reaches the printed text, and what it says in
+  parentheses, is only tested.
 - **Saving in place.** A file that's written over where it stands gets the same verdict (edited, came
   back and so on) as a fresh copy with the same contents and time of modification. That the floods and
   the rest of the report then agree is only tested.
@@ -175,14 +178,15 @@ since. It's **due** once a scan has decided to set it aside.
   deleted. This trusts the library's walk of the drive to name every path, or to say that it failed.
 - **The date.** The past state that's chosen had the most of the flood's files. Of such states, it had
   the fewest that should have come back too, leaving out lock files and empty files. The range covers
-  every state that ties with it. A copy that came as an overwrite, and that a recovered file replaced, is
-  no past state, and contents that a path has only had so count toward no flood. Turning that into dates and an age is only tested.
+  every state that ties with it. A copy that came as an overwrite, and that a recovered file replaced,
+  is no past state, and contents that a path has only had so count toward no flood. Turning that into
+  dates and an age is only tested.
 - **Losses.** When an unmarked file is overwritten as above, a loss opens for what the last scan saw
   there. If the scan counted fragments of the copy, the version before them is lost too, if the copy is
-  older than that in the same way, and the fragments' losses are known for what they are. Counting the
-  fragments is only tested. A loss only closes when a command closes it, or its contents are at that path
-  again. That the losses match the "overwritten" lines, which ones a command closes, and that `recover`
-  brings them back, is only tested.
+  older than that in the same way, and if that opens a loss, those of the fragments are known for what
+  they are. Counting the fragments is only tested. A loss only closes when a command closes it, or its
+  contents are at that path again. That the losses match the "overwritten" lines, which ones a command
+  closes, and that `recover` brings them back, is only tested.
 - **Spares that stay.** A spare is never deleted while a loss of its contents is open. Without
   `--max-total`, nor is one within `--max-size`, if a file has its contents or had them within `--hold`.
   A scan saves what it found before it deletes any. That spares are stored, and that the others are
@@ -193,10 +197,10 @@ since. It's **due** once a scan has decided to set it aside.
   the disk keep to the limit is only tested.** So are the sizes and the order that the choice starts
   from, which spares have to stay besides those of open losses, and that a second scan stores and
   deletes none.
-- **Displacing.** `recover` only plans to displace a file for an open loss at an unmarked path, never for
-  one that's known as maybe a fragment, and only if it holds what the last overwrite there left. It checks the file's contents before moving it, and
-  again before taking its place. That it follows its plan, and that a changed file goes back, is only
-  tested.
+- **Displacing.** `recover` only plans to displace a file for an open loss at an unmarked path, never
+  for one that's known as maybe a fragment, and only if it holds what the last overwrite there left. It
+  checks the file's contents before moving it, and again before taking its place. That it follows its
+  plan, and that a changed file goes back, is only tested.
 - **Recovered files.** A recovered file isn't due for as long as scans find its contents at that path.
   If it's moved unchanged to another path, the scan that finds it there neither makes it due nor calls
   it an overwrite. That every recovery is recorded, even after a crash, is only tested.
@@ -205,17 +209,18 @@ since. It's **due** once a scan has decided to set it aside.
   and deletes none.
 
 ## What's checked at run time
-A file is read again just before it's moved and just after. If it has changed or is open for writing,
-it stays, or goes back. What's copied to a spare or from one is checked against the version's SHA-256.
-A file is also looked at just before and just after its spare is deleted for lack of room. If it may have
-been overwritten, the spare stays, or is put back.
-The history's checksums are verified each time it's loaded.
+A file is read again just before it's moved and just after. If it has changed or is open for writing, it
+stays, or goes back. What's copied to a spare or from one is checked against the version's SHA-256. A
+file is also looked at just before and just after its spare is deleted for lack of room. If it may have
+been overwritten, the spare stays, or is put back. The history's checksums are verified each time it's
+loaded, after the owners and modes of it and the spares.
 
 ## What's only tested
 Everything else: that files are read and compared correctly, that the history is saved and loads as it
 was, that the work is finished after a crash, which files are passed over as half written, which
 folders are removed and who may open those that are made again, the wording and the totals of reports,
-where a recovered file goes and with which permissions, the options, `keep` and `watch`.
+where a recovered file goes and with which permissions, which histories are refused as untrusted, how
+long commands take, the options, `keep` and `watch`.
 - Generated stories of saves, old dates, renames, folders, the trash, marks, stale copies and recoveries
   are played on the whole program, on a simulated disk with times of creation. The drive, the set-aside
   and replaced files, the spares, the losses and the reports have to match a plain model
@@ -223,6 +228,10 @@ where a recovered file goes and with which permissions, the options, `keep` and 
 - A file is saved, or opened for writing, at each step of a recovery, and overwritten at each step of
   making room.
 - Scans run between the files of generated copies, and a file is written to at each step of a scan.
+- Scans see generated fragments of a copy, and no less has to come back than if they hadn't.
+- Owners, modes and hard links in `.cameback` are generated, and a planted one is swapped in at each step
+  of a scan and a recovery.
+- Six commands are timed on a file with 105,000 changes, of eight kinds (test/busy.stet).
 - Floods are compared with a model at the edges of `--gap` and `--min-files`. The dating has a model
   too. Both have to come out the same with and without lock files.
 - Other tests open a history from an earlier build, save a file at each step of a scan, fail each call

@@ -1,4 +1,5 @@
 # Reviews
+Bugs 1, 2, 5, 6 and 7 have been mended since. Bugs 3, 4, 8 and 9 are open.
 
 ## 2027-01-09, of 5512846
 I read all the code, and ran the built program as root on ext4 and tmpfs. These went well: Latin-1
