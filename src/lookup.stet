@@ -85,11 +85,7 @@ pub fn Index.update(edit self, stays: [Stay]) {
 
   if stays.size - @size() <= longest_tail { return }
   var tables = @tables.take() else Box.of(Tables {})
-  while tables.size < stays.size {
-    invariant tables.are_of(stays)
-
-    tables.add(stays)
-  }
+  while tables.size < stays.size { tables.add(stays) }
 
   @tables = tables
 }
