@@ -1,13 +1,5 @@
 # Notes
 
-## Open questions
-- Should the work before a fragment outlast `--hold` and `--max-total`? Until the whole copy arrives, a
-  fragment can't be told from an edit, so that work's spare goes like any earlier version's. If it's gone
-  by then, the loss opens with no spare, despite rule 18.
-- Should a copy that's an overwrite only by its date become the path's oldest version? It keeps its
-  place, so that no other report changes. So if the work that it overwrote had itself been dated earlier,
-  copying that back by hand is still reported as "an older version". `recover` has no such trouble.
-
 ## Rules that must always hold
 1. A file is set aside only if the same contents were at that path before, and the file was then
    deleted or moved.
@@ -36,8 +28,9 @@
     spare.
 16. No command acts on a history that another user could have written.
 17. A copy is never dated by an earlier stale copy that I replaced by recovering.
-18. A fragment of a stale copy, which is empty or just its beginning, never displaces a file or costs me
-    the work that the copy overwrote.
+18. A fragment of a stale copy, which is empty or just its beginning, never displaces a file. Nor does
+    it cost me the work that the copy overwrote, but for that the work's spare has to last until the
+    whole copy arrives.
 
 ## Other rules
 - An earlier draft of a deleted file counts as removed from that path.

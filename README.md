@@ -120,7 +120,11 @@ so scan first. Both commands take paths as `keep` does, and `.` is the whole dri
   Its loss is taken for your work's, and no loss opens for the version before it. The same goes for a
   fragment that an earlier build recorded, unless it's empty, though that one displaces nothing.
 - **A fragment is an edit until the whole copy arrives.** So until then, the spare of the work before it
-  only stays for the hold, and while `--max-total` has room for it.
+  only stays for the hold, and while `--max-total` has room for it. If it's gone by then, the loss opens
+  with no spare.
+- **A copy that's an overwrite only by its date keeps its place in the order of versions,** if the path
+  has had its contents before. So if the work that it overwrote had itself been dated earlier, copying
+  that work back by hand is still reported as "an older version". `recover` has no such trouble.
 - **Overwrites of marked files** aren't reported, however much later work they replace. So they open
   no loss, and have to be recovered by name within the hold, and before `--max-total` needs the room.
 - **A move that's refilled between scans** isn't noticed. If a stale copy fills the old path before a
