@@ -140,6 +140,27 @@ so scan first. Both commands take paths as `keep` does, and `.` is the whole dri
 - **Only today's owners and modes are known.** If you close or take over a `.cameback` that was refused,
   you vouch for what's in it. A disk that shows everything as writable by all, as some mounts do, is
   refused.
+- **Lowering `--max-size` can cost a spare.** If a file that's now too large is overwritten while the next
+  scan runs, that scan may still delete its spare, and the loss then has none.
+- **Don't run `init` on a drive inside another.** The outer drive's scans take the inner one's spares for
+  ordinary files, and may set them aside as a flood.
+- **A folder that's moved back during a scan** can be taken for a flood, so that the only copies of its
+  files are set aside. `keep` puts them back.
+- **Deleting the newest records of the history strands files.** The spares that only they knew of stay for
+  good, outside `--max-total`. What they set aside isn't listed, and `keep` doesn't put it back, so fetch
+  it from `.cameback/set-aside` by hand.
+- **`recover DRIVE .` can undo a restore by hand.** If a stale copy passed for an edit, copying the good
+  version back counts as the overwrite. Check `list` first, and dismiss that loss.
+- **A private file can be recovered into a public folder,** if its own was renamed or deleted, and a new
+  one has the same name.
+- **Extended attributes other than the ACL aren't recovered,** such as Samba's `security.NTACL`.
+- **A loss doesn't follow a renamed folder.** It stays at the old path, and can only be recovered once a
+  folder has that name again.
+- **Switching git branches can look like a flood,** if a scan ran while the other branch was checked out.
+- **`--max-total` counts bytes and not blocks,** so many small spares take far more of the disk. Nor can it
+  free a disk that's already full, since `protect` has to save the new limit first.
+- **`keep` refuses a folder that was restored over its files,** since they were never removed. Name each
+  file instead.
 
 ## What's proved
 These rules are proved of what the scans saw and recorded, for any command that doesn't panic. A scan
@@ -195,7 +216,7 @@ since. It's **due** once a scan has decided to set it aside.
   `--max-total`, nor is one within `--max-size`, if a file has its contents or had them within `--hold`.
   A scan saves what it found before it deletes any. That spares are stored, and that the others are
   deleted, is only tested. So is keeping one for an overwrite that no scan has found yet, which can fail
-  just after `--max-size` is lowered (REVIEWS.md, bug 3).
+  just after `--max-size` is lowered.
 - **Room.** The spares that are chosen fit in what `--max-total` leaves after those that have to stay,
   and none is passed over that would fit as well. Only this choice is proved, so **that the spares on
   the disk keep to the limit is only tested.** So are the sizes and the order that the choice starts
