@@ -73,6 +73,27 @@ test "only init starts a history, so an unmounted drive isn't scanned" with scen
   })
 }
 
+test "a first session is refused where it goes wrong, and marks each named file once"
+    with scenarios {
+  scenarios.run(main, autostart: false, () => {
+    write("rules=v1 notes=n plans/yard=yard")
+    expect run_command("scan club")
+      == refusal("this drive has no inventory yet. If it's the right one, run init")
+    expect output("init club") == "Files: 3 added.\n"
+    expect run_command("init club") == refusal("this drive has an inventory already")
+
+    write("rules=v1")
+    expect output("scan club") == "No files have changed.\n"
+    misused = run_command("scan club --min-files 0")
+    expect misused.exit_code == 2 and misused.stdout == ""
+
+    mistyped = run_command("keep club notes typo")
+    expect mistyped.exit_code == 1 and mistyped.stdout == "" and mistyped.stderr.contains("typo")
+    expect output("keep club rules ./plans//yard rules") == "marked: rules\nmarked: plans/yard\n"
+    expect output("list club") == "marked: plans/yard\nmarked: rules\n"
+  })
+}
+
 test "a history that's damaged, has a gap or is mixed with another is refused" with scenarios {
   with_drive("a", () => {
     write("b")
