@@ -170,7 +170,7 @@ pub spec fn History.finds_overwritten(self, path: Str) -> Bool {
     and now.end is none
     and now.record == @dates.size - 1
     and now.entry.contents is :file(_, _)
-    and timeline.overwritten_version() is not none
+    and timeline.overwritten_stay() is not none
 }
 
 pub fn History.is_due(self, path: Str) -> Bool {

@@ -8,7 +8,7 @@ import ./entries { Contents }
 pub fn open_losses(past: History) -> List<FileVersion> {
   var lost = List<FileVersion>()
   for path, timeline in past.timelines {
-    for position in timeline.lost_versions() { lost.push(FileVersion { path, position }) }
+    for position in timeline.lost_positions() { lost.push(FileVersion { path, position }) }
   }
 
   lost.sort_by(version => version.path[..])
@@ -32,7 +32,7 @@ pub fn recoverable(past: History, lost: [FileVersion], path: Str) -> List<FileVe
   found = at_or_below(lost, path)
   if not found.is_empty() { return found }
 
-  position = past.timelines.get(path)?.previous_version() else return []
+  position = past.timelines.get(path)?.previous_position() else return []
   [FileVersion { path, position }]
 }
 
@@ -42,7 +42,7 @@ pub spec fn may_displace(past: History, version: FileVersion, contents: Contents
   past.timelines.get(version.path) is some(timeline)
     and not timeline.is_marked
     and (any _, lost in timeline.losses {
-      lost.version == version.position and not lost.may_be_fragment
+      lost.position == version.position and not lost.may_be_fragment
     })
     and timeline.overwriter is some(latest)
     and timeline.stays.get(latest)?.entry.contents == contents

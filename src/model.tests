@@ -150,9 +150,9 @@ fn Memory.note(edit self, item: Item, arrived: Int, was_moved: Bool, counts: Boo
   var verdict = judged.0, told = judged.1, lost = List<Item>()
   if told is not none and @there is some(known) { lost.push(known) }
 
-  whole = @written_over.find_last_where(known => not is_beginning(known, item))
-  fragments = @written_over[(whole else -1) + 1..].map(known => known.version)
-  if whole is some(at) and not fragments.is_empty() {
+  work = @written_over.find_last_where(known => not is_beginning(known, item))
+  fragments = @written_over[(work else -1) + 1..].map(known => known.version)
+  if work is some(at) and not fragments.is_empty() {
     known = @written_over[at]
     if known.version != item.version
         and not @has_lost(known)

@@ -3,7 +3,7 @@ import io
 import printf
 import zone { Zone }
 import ./history { Flood, History, FileVersion }
-import ./timelines { Timeline }
+import ./timelines { Stay, Timeline }
 
 // What a command has to say.
 pub data Outcome {
@@ -60,11 +60,8 @@ fn tallies<Group: Key + Copy>(past: History, groups: [Group]) -> Map<Group, Tall
       if stay.seen is some(record) {
         edit tally = by_group[groups[record]]
         match stay.arrival {
-          :new | :edited | :backdated | :outdated | :recovered => if has_file {
-            tally.edited += 1
-          } else {
-            tally.added += 1
-          }
+          :new | :edited | :new_with_old_date | :known_with_old_date | :rejected_before
+            | :recovered => if has_file { tally.edited += 1 } else { tally.added += 1 }
           :moved_back | :revived(_) | :rolled_back => tally.came_back += 1
         }
 
@@ -187,10 +184,10 @@ fn file_lines(past: History, floods: [Flood], gap: Duration, local: Zone) -> Lis
       :revived(_) => if not stay.is_flooded {
         lines.push("kept: {name} (came back, but not in a flood)\n")
       }
-      :backdated | :outdated | :rolled_back | :recovered => {}
+      :new_with_old_date | :known_with_old_date | :rejected_before | :rolled_back | :recovered => {}
     }
 
-    if timeline.overwritten_version() is not none { lines.push(overwrite_line(past, path, local)) }
+    if timeline.overwritten_stay() is not none { lines.push(overwrite_line(past, path, local)) }
   }
 
   lines
@@ -200,15 +197,16 @@ pub fn overwrite_line(past: History, path: Str, local: Zone) -> Text {
   claim result.starts_with("overwritten: {shown(path)} (")
 
   timeline = past.timelines[path]
-  arrived = timeline.overwritten_version() else panic("the file was overwritten")
-  "overwritten: {shown(path)} ({old_version(timeline, local)} replaced that of {day(local, arrived)})\n"
+  lost = timeline.overwritten_stay() else panic("the file was overwritten")
+  what = old_version(timeline, lost, local)
+  "overwritten: {shown(path)} ({what} replaced that of {day(local, lost.arrived)})\n"
 }
 
-// Describes what has overwritten a file.
-fn old_version(timeline: Timeline, local: Zone) -> Text {
+// Describes what has overwritten the stay `lost`.
+fn old_version(timeline: Timeline, lost: Stay, local: Zone) -> Text {
   now = timeline.current() else panic("the file was overwritten")
-  lost = timeline.stays[now.overwrote else panic("the file was overwritten")]
-  if now.arrival is :backdated | :outdated and now.entry.predates(lost.entry) {
+  if now.arrival is :new_with_old_date | :known_with_old_date | :rejected_before
+      and now.entry.predates(lost.entry) {
     modified = now.entry.modification_time() else panic("it's dated earlier")
     return "a version dated {day(local, modified.moment())}"
   }

@@ -97,7 +97,7 @@ spec fn needs(
 ) -> Bool {
   stay = timeline.stays.get(position) else return false
   :file(its_digest, size) = stay.entry.contents else return false
-  is_lost = any _, lost in timeline.losses { lost.version == position }
+  is_lost = any _, lost in timeline.losses { lost.position == position }
   is_held = stay.end is none
     or (stay.end is some(end)
       and past.dates.get(end.record) is some(left)

@@ -3,12 +3,14 @@
 import ./entries { Access, Contents, Entry, Identity, is_dated_before }
 import ./lookup { Index }
 
-// How some contents came to be at the path.
+// How some contents came to be at the path. An old date is one that's over 2 seconds before that of
+// the file that they replaced.
 pub type Arrival =
   | new
   | edited
-  | backdated               // They're new here, but are dated before the file that they replaced.
-  | outdated                // They aren't new, but are dated so, or came only in rejected copies.
+  | new_with_old_date       // So they become the path's oldest version.
+  | known_with_old_date     // They keep their place in the order of versions.
+  | rejected_before         // They replaced a file, and were only ever here in rejected copies.
   | moved_back              // They were here before, and were moved here again and not copied.
   | revived(removal: Size)  // A copy of what was removed. `removal` is the stay that ended so.
   | rolled_back             // An older version overwrote a file that was never removed.
@@ -86,15 +88,15 @@ spec fn has_file(stay: Stay, identity: Identity) -> Bool {
   stay.entry.identity == identity or stay.twins.has(identity)
 }
 
-// The path had `older` before it ever had `newer`, except that a backdated version goes before all
-// that the path had had.
+// The path had `older` before it ever had `newer`, except that a version that was new with an old
+// date goes before all that the path had had.
 pub spec fn came_first(stays: [Stay], older: Contents, newer: Contents) -> Bool {
   any first in 0..stays.size {
     stays[first].entry.contents == older
-      and (stays[first].arrival == :backdated
+      and (stays[first].arrival == :new_with_old_date
         or every earlier in 0..=first { stays[earlier].entry.contents != newer })
       and every later in first..stays.size {
-        stays[later].entry.contents != newer or stays[later].arrival != :backdated
+        stays[later].entry.contents != newer or stays[later].arrival != :new_with_old_date
       }
   }
 }
@@ -163,8 +165,8 @@ pub spec fn is_dated_overwrite(stays: [Stay], entry: Entry) -> Bool {
     and not is_as_it_left(stays, entry)
 }
 
-// A stay that was overwritten. `version` is its position in the timeline.
-pub data Loss { version: Size, may_be_fragment: Bool = false }
+// A stay that was overwritten, by its position in the timeline.
+pub data Loss { position: Size, may_be_fragment: Bool = false }
 
 pub type Timeline {
   pub readonly stays: List<Stay> = [],
@@ -197,14 +199,14 @@ pub type Timeline {
   }
 
   claim every contents, loss in @losses {
-    loss.version + 1 < @stays.size and @stays[loss.version].entry.contents == contents
+    loss.position + 1 < @stays.size and @stays[loss.position].entry.contents == contents
   }
 
   claim every at, stay in @stays {
     if stay.overwrote is some(lost) { lost < at and stay.arrival != :recovered }
   }
   claim if @overwriter is some(position) { position < @stays.size }
-  claim is_only_first_backdated(@stays)
+  claim is_new_only_once(@stays)
 
   // The index leaves out the last stay, which can still change.
   claim @index.is_of(@stays) and @index.size() < max(@stays.size, 1)
@@ -280,12 +282,13 @@ fn has_returned(stays: [Stay], index: Index, entry: Entry) -> Bool {
 
 // Ranks contents by their first stay. Of two versions, the older has the lower rank.
 fn rank_of(stays: [Stay], first: Size) -> Int {
-  if stays[first].arrival == :backdated { -first } else { first }
+  if stays[first].arrival == :new_with_old_date { -first } else { first }
 }
 
-spec fn is_only_first_backdated(stays: [Stay]) -> Bool {
+// No contents arrive as new with an old date once the path has had them.
+spec fn is_new_only_once(stays: [Stay]) -> Bool {
   every at, stay in stays {
-    if stay.arrival == :backdated {
+    if stay.arrival == :new_with_old_date {
       every earlier in 0..at { stays[earlier].entry.contents != stay.entry.contents }
     }
   }
@@ -293,7 +296,7 @@ spec fn is_only_first_backdated(stays: [Stay]) -> Bool {
 
 // Whether these contents are an older version than those of stay `over`.
 fn is_older(stays: [Stay], index: Index, contents: Contents, over: Int) -> Bool {
-  proved require index.is_of(stays) and is_only_first_backdated(stays)
+  proved require index.is_of(stays) and is_new_only_once(stays)
   claim result
     == (stays.get(over) is some(last) and came_first(stays, contents, last.entry.contents))
 
@@ -313,7 +316,7 @@ fn judge(
   was_moved: Bool,
   was_lost: Bool,
 ) -> Arrival {
-  proved require index.is_of(stays) and is_only_first_backdated(stays)
+  proved require index.is_of(stays) and is_new_only_once(stays)
   proved require 0 <= over < stays.size or stays.is_empty()
   claim if result is :revived(removal) { was_discarded(stays, entry.contents, removal) }
   claim if was_moved { result is not :revived(_) }
@@ -332,7 +335,7 @@ fn judge(
       and stays.get(over) is some(last)
       and came_first(stays, entry.contents, last.entry.contents))
 
-  claim (result == :backdated)
+  claim (result == :new_with_old_date)
     == (stays.get(over) is some(last)
       and last.end?.cause == :replaced
       and is_dated_before(entry, last.entry)
@@ -341,14 +344,14 @@ fn judge(
   last = stays.get(over) else return :new
   is_dated_earlier = last.ended_by(:replaced) and entry.predates(last.entry)
   if index.first_with(stays, entry.contents) is none {
-    return if is_dated_earlier { :backdated } else { :edited }
+    return if is_dated_earlier { :new_with_old_date } else { :edited }
   }
 
   if has_returned(stays, index, entry) { return :moved_back }
 
   // The drive has only had these contents in stale copies that I recovered from.
   if index.last_accepting(stays, entry.contents) is none {
-    return if last.ended_by(:replaced) { :outdated } else { :edited }
+    return if last.ended_by(:replaced) { :rejected_before } else { :edited }
   }
 
   if was_moved { return :moved_back }
@@ -356,7 +359,7 @@ fn judge(
   if is_older(stays, index, entry.contents, over) { return :rolled_back }
 
   // Going forward again, as when lost work is fetched from a backup, is an ordinary edit.
-  if is_dated_earlier and not was_lost { :outdated } else { :edited }
+  if is_dated_earlier and not was_lost { :known_with_old_date } else { :edited }
 }
 
 // A file that's written over where it stands is judged as a fresh copy with those contents and that
@@ -369,7 +372,7 @@ pub proof fn saving_in_place_is_copying(
   was_moved: Bool,
   was_lost: Bool,
 ) {
-  require index.is_of(stays) and is_only_first_backdated(stays)
+  require index.is_of(stays) and is_new_only_once(stays)
   require stays.last() is some(last)
     and last.entry.is_same_object(saved)
     and last.entry.contents != saved.contents
@@ -404,7 +407,7 @@ fn overwrites(
   was_moved: Bool,
   was_lost: Bool,
 ) -> Bool {
-  proved require index.is_of(stays) and is_only_first_backdated(stays)
+  proved require index.is_of(stays) and is_new_only_once(stays)
   claim if result { 0 <= over < stays.size }
   claim if stays.get(over) is some(lost) and lost.end?.cause == :replaced {
     if is_older_copy(stays, over, entry, was_moved or was_lost) { result }
@@ -415,7 +418,11 @@ fn overwrites(
   arrival = judge(stays, index, over, entry, was_moved, was_lost)
 
   // What was taken for moved back just because its contents left another path may still be a copy.
-  arrival is :revived(_) | :rolled_back | :backdated | :outdated
+  arrival is :revived(_)
+      | :rolled_back
+      | :new_with_old_date
+      | :known_with_old_date
+      | :rejected_before
     or (is_older(stays, index, entry.contents, over) and not has_returned(stays, index, entry))
 }
 
@@ -440,8 +447,8 @@ fn before_fragments(stays: [Stay], entry: Entry) -> Int {
   max(stays.size - 1 - max(entry.fragments, if is_empty { 1 } else { 0 }), -1)
 }
 
-// If what's here now may be an old copy, and overwrote another version, returns when that arrived.
-pub fn Timeline.overwritten_version(self) -> Moment? { @stays[try @current()?.overwrote].arrived }
+// If what's here now may be an old copy, and overwrote another version, returns that one's stay.
+pub fn Timeline.overwritten_stay(self) -> read Stay? { @stays[try @current()?.overwrote] }
 
 // Whether what's here now is an older version than the one that it overwrote.
 pub fn Timeline.has_gone_back(self) -> Bool {
@@ -557,29 +564,29 @@ pub fn Timeline.observe(edit self, record: Size, entry: Entry, was_moved: Bool) 
 fn Timeline.begin_stay(edit self, record: Size, entry: Entry, was_moved: Bool) {
   proved require @is_up_to(record) and @current() is none
 
-  (last, whole) = (@stays.size - 1, before_fragments(@stays, entry))
+  (last, work) = (@stays.size - 1, before_fragments(@stays, entry))
   was_lost = @has_lost(entry.contents)
   @index.update(@stays)
   var lost = List<Size>()
   if overwrites(@stays, @index, last, entry, was_moved, was_lost) { lost.push(last) }
-  if whole < last
-      and overwrites(@stays, @index, whole, entry, was_moved, was_lost)
-      and not @losses.has(@stays[whole].entry.contents) {
-    lost.push(whole)
+  if work < last
+      and overwrites(@stays, @index, work, entry, was_moved, was_lost)
+      and not @losses.has(@stays[work].entry.contents) {
+    lost.push(work)
   }
 
   overwrote = lost.first()
   arrival = judge(@stays, @index, overwrote else last, entry, was_moved, was_lost)
   @stays.push(Stay { entry, arrival, arrived: entry.touched, record, seen: record, overwrote })
   @close_loss(entry.contents)
-  if not @is_marked and not lost.is_empty() { @open_losses(lost, whole + 1) }
+  if not @is_marked and not lost.is_empty() { @open_losses(lost, work + 1) }
 }
 
 // Notes that the last stay has overwritten these. Those from `first_fragment` on are its
 // beginnings.
 fn Timeline.open_losses(edit self, lost: [Size], first_fragment: Size) {
-  proved require not @stays.is_empty() and every version in lost { version + 1 < @stays.size }
-  claim every version in lost { @has_lost(@stays[version].entry.contents) }
+  proved require not @stays.is_empty() and every position in lost { position + 1 < @stays.size }
+  claim every position in lost { @has_lost(@stays[position].entry.contents) }
   claim every contents: Contents {
     if (old self).has_lost(contents) { @has_lost(contents) }
   }
@@ -588,7 +595,7 @@ fn Timeline.open_losses(edit self, lost: [Size], first_fragment: Size) {
     if @losses.get(@stays[at].entry.contents) is some(loss) { loss.may_be_fragment }
   }
 
-  for version in lost { @losses[@stays[version].entry.contents] = Loss { version } }
+  for position in lost { @losses[@stays[position].entry.contents] = Loss { position } }
   for at in first_fragment..@stays.size - 1 {
     if edit @losses.get(@stays[at].entry.contents) is some(loss) { loss.may_be_fragment = true }
   }
@@ -659,24 +666,24 @@ pub fn Timeline.close_loss(edit self, contents: Contents) {
 }
 
 pub fn Timeline.is_lost(self, position: Size) -> Bool {
-  @losses.get(@stays[position].entry.contents)?.version == position
+  @losses.get(@stays[position].entry.contents)?.position == position
 }
 
 // Whether the stay is lost, and is empty or just the beginning of the copy that overwrote it.
 pub fn Timeline.may_be_fragment(self, position: Size) -> Bool {
-  @losses.get(@stays[position].entry.contents) == Loss { version: position, may_be_fragment: true }
+  @losses.get(@stays[position].entry.contents) == Loss { position: position, may_be_fragment: true }
 }
 
 // Returns the positions of the stays whose losses are open, in order.
-pub fn Timeline.lost_versions(self) -> List<Size> {
-  @losses.map((_, loss) => loss.version).sorted()
+pub fn Timeline.lost_positions(self) -> List<Size> {
+  @losses.map((_, loss) => loss.position).sorted()
 }
 
 // Returns the contents that the last overwrite left.
 pub fn Timeline.last_overwriter(self) -> Contents? { @stays[try @overwriter].entry.contents }
 
 // Returns the position of the file that was here before the last edit or deletion that a scan saw.
-pub fn Timeline.previous_version(self) -> Size? {
+pub fn Timeline.previous_position(self) -> Size? {
   for at, stay in reverse @stays {
     is_edited = not stay.ended_by(:set_aside) and @stays.get(at + 1)?.seen is not none
     if stay.entry.is_file() and (stay.ended_by(:removed) or is_edited) { return at }

@@ -111,7 +111,7 @@ fn arrival_of(second: Entry, first: Entry) -> Arrival? {
 
 test "any two times of modification can be compared" {
   (first, last) = (Int.min_value(), Int.max_value())
-  expect arrival_of(dated("b", first), dated("a", last)) == :backdated
+  expect arrival_of(dated("b", first), dated("a", last)) == :new_with_old_date
   expect arrival_of(dated("b", last), dated("a", first)) == :edited
 }
 
@@ -119,19 +119,19 @@ test "an earlier build's record only has a file's time if it has a stamp" {
   time = FileTime.from_seconds(100)
   stamp = Stamp { size: 1, inode: 1, modified: time, changed: time }
   expect arrival_of(dated("b", 0), file("a")) == :edited
-  expect arrival_of(dated("b", 0), Entry { ..file("a"), stamp }) == :backdated
+  expect arrival_of(dated("b", 0), Entry { ..file("a"), stamp }) == :new_with_old_date
 }
 
 test "a recovered file is neither stale nor an overwrite, when a scan finds it or before" {
   story = each("a - +a", "a b +a", "a b a +b", "a - a +a", "a - b a ! +b")
   timeline = after(each(story, "{story} {story.cut_last('+').1 else ""}"))
-  expect timeline.current()?.arrival == :recovered and timeline.overwritten_version() is none
-  expect timeline.lost_versions().is_empty()
+  expect timeline.current()?.arrival == :recovered and timeline.overwritten_stay() is none
+  expect timeline.lost_positions().is_empty()
 }
 
 test "the next stale copy gets the verdict that the displaced one did" {
   story = each("a b a", "a - b a", "b a - b a")
   again = after("{story} +b a")
   expect again.current()?.arrival == arrival_after(story)
-  expect again.lost_versions() == [again.stays.size - 2]
+  expect again.lost_positions() == [again.stays.size - 2]
 }
