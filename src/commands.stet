@@ -12,7 +12,6 @@ import ./shelves
 import ./spares
 import ./survey
 import ./sweep
-import ./timelines { is_overwrite }
 import ./verdicts
 
 pub fn init(top: Path, edit outcome: Outcome) {
@@ -145,25 +144,12 @@ fn examine(edit store: Archive, policy: Policy, edit outcome: Outcome) -> Record
     }
   }
 
-  // When an older version has overwritten an unmarked file, the output says so, unless I recovered
-  // that version.
+  // When an older version, or a copy that's dated earlier, has overwritten an unmarked file, the
+  // output says so.
   claim if succeeds {
     any look returned listing {
       every path, entry in listing.entries {
-        if is_overwrite((old store.past).stays_at(path), entry)
-            and not (old store.past).is_marked(path)
-            and not (old store.past).is_recovered_arrival(path, entry) {
-          outcome.output.contains(report.overwrite_line(store.past, path, outcome.local))
-        }
-      }
-    }
-  }
-
-  // So it does when a copy that's dated earlier has.
-  claim if succeeds {
-    any look returned listing {
-      every path, entry in listing.entries {
-        if (old store.past).is_outdated_copy(result?.changes else [], path, entry) {
+        if (old store.past).has_to_report(result?.changes else [], path, entry) {
           outcome.output.contains(report.overwrite_line(store.past, path, outcome.local))
         }
       }

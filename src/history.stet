@@ -129,7 +129,10 @@ pub fn History.losses_from(self, path: Str, entry: Entry) -> List<Contents> {
 
 // Whether that includes what's there now.
 pub fn History.would_lose(self, path: Str, entry: Entry) -> Bool {
-  claim if timelines.is_overwrite(@stays_at(path), entry) and not @is_marked(path) { result }
+  claim if timelines.is_overwrite(@stays_at(path), entry, @has_lost(path, entry.contents))
+      and not @is_marked(path) {
+    result
+  }
 
   @current(path) is some(stay) and @losses_from(path, entry).has(stay.entry.contents)
 }
@@ -151,15 +154,14 @@ pub spec fn History.has_lost(self, path: Str, contents: Contents) -> Bool {
   @timelines.get(path)?.has_lost(contents) == true
 }
 
-// A copy that's dated earlier has replaced an unmarked file. It doesn't bring back lost work, and
-// isn't a file that's been recovered or marked, or that the changes may have moved here.
-pub spec fn History.is_outdated_copy(self, changes: [Change], path: Str, entry: Entry) -> Bool {
-  timelines.is_dated_overwrite(@stays_at(path), entry)
+// The entry overwrites an unmarked file, and isn't one that I recovered. Its date is excused if it
+// brings back lost work, is a file that I marked, or may have been moved here by the changes.
+pub spec fn History.has_to_report(self, changes: [Change], path: Str, entry: Entry) -> Bool {
+  is_excused =
+    @has_lost(path, entry.contents) or @is_kept_arrival(path, entry) or @loses(changes, entry)
+  timelines.is_overwrite(@stays_at(path), entry, is_excused)
     and not @is_marked(path)
-    and not @has_lost(path, entry.contents)
     and not @is_recovered_arrival(path, entry)
-    and not @is_kept_arrival(path, entry)
-    and not @loses(changes, entry)
 }
 
 // The latest record found that an unmarked file was overwritten by what may be an old copy.

@@ -101,13 +101,6 @@ pub spec fn came_first(stays: [Stay], older: Contents, newer: Contents) -> Bool 
   }
 }
 
-// The path has never had these contents, and they're dated before what it had last.
-pub spec fn is_backdated(stays: [Stay], entry: Entry) -> Bool {
-  stays.last() is some(last)
-    and is_dated_before(entry, last.entry)
-    and every stay in stays { stay.entry.contents != entry.contents }
-}
-
 pub spec fn has_now(stays: [Stay], contents: Contents) -> Bool {
   stays.last() is some(now) and now.end is none and now.entry.contents == contents
 }
@@ -141,28 +134,25 @@ pub spec fn is_return(stays: [Stay], entry: Entry) -> Bool {
   is_as_it_left(stays, entry) and not is_here(stays, entry)
 }
 
-// A copy of an older version, whether a scan has seen it or not, has taken the place of a newer
-// one.
-pub spec fn is_overwrite(stays: [Stay], entry: Entry) -> Bool {
-  stays.last() is some(now)
-    and now.end is none
-    and now.entry.contents is :file(_, _)
-    and entry.contents is :file(_, _)
-    and (is_backdated(stays, entry)
-      or (came_first(stays, entry.contents, now.entry.contents)
-        and not is_as_it_left(stays, entry)))
+// The entry is a copy of an older version than that of stay `over`, by the order of versions or by
+// its date. `is_excused` says that it may have been moved here, or brings back lost work. Then its
+// date only counts if its contents are new to the path.
+spec fn is_older_copy(stays: [Stay], over: Int, entry: Entry, is_excused: Bool) -> Bool {
+  stays.get(over) is some(lost)
+    and lost.entry.contents != entry.contents
+    and not is_as_it_left(stays, entry)
+    and (came_first(stays, entry.contents, lost.entry.contents)
+      or (is_dated_before(entry, lost.entry)
+        and (not is_excused or every stay in stays { stay.entry.contents != entry.contents })))
 }
 
-// The entry has taken the place of a file with other contents that's dated over 2 seconds later,
-// and isn't a file that has been here before as it is.
-pub spec fn is_dated_overwrite(stays: [Stay], entry: Entry) -> Bool {
+// Such a copy has taken the place of the file that's at the path now.
+pub spec fn is_overwrite(stays: [Stay], entry: Entry, is_excused: Bool) -> Bool {
   stays.last() is some(now)
     and now.end is none
     and now.entry.contents is :file(_, _)
     and entry.contents is :file(_, _)
-    and entry.contents != now.entry.contents
-    and is_dated_before(entry, now.entry)
-    and not is_as_it_left(stays, entry)
+    and is_older_copy(stays, stays.size - 1, entry, is_excused)
 }
 
 // A stay that was overwritten, by its position in the timeline.
@@ -386,17 +376,6 @@ pub proof fn saving_in_place_is_copying(
     == judge(stays, index, stays.size - 1, fresh, was_moved, was_lost)
 }
 
-// A copy that's older than stay `over`, by the order of versions or by its date, has come after it.
-// Only contents that the path has had can be excused their date.
-spec fn is_older_copy(stays: [Stay], over: Int, entry: Entry, is_excused: Bool) -> Bool {
-  stays.get(over) is some(lost)
-    and lost.entry.contents != entry.contents
-    and not is_as_it_left(stays, entry)
-    and (came_first(stays, entry.contents, lost.entry.contents)
-      or (is_dated_before(entry, lost.entry)
-        and (not is_excused or every stay in stays { stay.entry.contents != entry.contents })))
-}
-
 // Whether the entry may be an old copy, and would have overwritten stay `over` if that were the
 // last.
 fn overwrites(
@@ -473,10 +452,9 @@ pub spec fn is_judged(
       now.arrival is :revived(_) and now.record == record
     })
     and (if is_moved_here { not now.is_stale() })
-    and (if is_overwrite(before, entry)
-        or (is_dated_overwrite(before, entry) and not was_moved and not was_lost) {
-          now.record == record and now.overwrote is some(lost) and lost == before.size - 1
-        })
+    and (if is_overwrite(before, entry, was_moved or was_lost) {
+      now.record == record and now.overwrote is some(lost) and lost == before.size - 1
+    })
 }
 
 // Notes what a scan found at the path. `was_moved` says that it seems to have come from another
@@ -489,14 +467,8 @@ pub fn Timeline.observe(edit self, record: Size, entry: Entry, was_moved: Bool) 
   claim if is_in_flood(@stays) { is_in_flood(old @stays) }
 
   // An overwrite opens a loss, which no other contents than its own can close.
-  claim if is_overwrite(old @stays, entry) and not @is_marked and (old @stays).last() is some(was) {
-    @has_lost(was.entry.contents)
-  }
-
-  // So does a copy that's dated earlier, whatever the path has had, unless it brings back lost
-  // work.
-  claim if is_dated_overwrite(old @stays, entry)
-      and not (@is_marked or was_moved or (old self).has_lost(entry.contents))
+  claim if is_overwrite(old @stays, entry, was_moved or (old self).has_lost(entry.contents))
+      and not @is_marked
       and (old @stays).last() is some(was) {
     @has_lost(was.entry.contents)
   }

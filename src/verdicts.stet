@@ -1,7 +1,7 @@
 // Takes a scan's listing into the history, and decides what's to be done about it.
 import ./floods { Policy, came_back }
 import ./history { History, Listing, Record, is_within_any }
-import ./timelines { has_now, is_overwrite, is_return, is_revival }
+import ./timelines { has_now, is_return, is_revival }
 
 // If the drive has changed, adds a record to the history, and returns it to be saved.
 pub fn review(edit past: History, take listing: Listing, date: Moment, policy: Policy) -> Record? {
@@ -84,18 +84,10 @@ pub fn review(edit past: History, take listing: Listing, date: Moment, policy: P
     }
   }
 
-  // Every overwrite of an unmarked file by an older version is found, unless I recovered that.
+  // Every overwrite of an unmarked file is found, by an older version or by a copy that's dated
+  // earlier, in whatever order the scans saw the two.
   claim every path, entry in seen.entries {
-    if is_overwrite(before.stays_at(path), entry)
-        and not before.is_marked(path)
-        and not before.is_recovered_arrival(path, entry) {
-      result is not none and past.finds_overwritten(path)
-    }
-  }
-
-  // So is every one by a copy that's dated earlier, in whatever order the scans saw the two.
-  claim every path, entry in seen.entries {
-    if before.is_outdated_copy(result?.changes else [], path, entry) {
+    if before.has_to_report(result?.changes else [], path, entry) {
       result is not none and past.finds_overwritten(path)
     }
   }
