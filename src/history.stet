@@ -2,6 +2,7 @@
 // the whole inventory at any of those dates.
 import bytes { Bytes }
 import ./entries { Access, Contents, Entry, Identity, time_step }
+import ./terms
 import ./timelines { End, Stay, Timeline }
 
 pub type Event =
@@ -129,7 +130,7 @@ pub fn History.losses_from(self, path: Str, entry: Entry) -> List<Contents> {
 
 // Whether that includes what's there now.
 pub fn History.would_lose(self, path: Str, entry: Entry) -> Bool {
-  claim if timelines.is_overwrite(@stays_at(path), entry, @has_lost(path, entry.contents))
+  claim if terms.is_overwrite(@stays_at(path), entry, @has_lost(path, entry.contents))
       and not @is_marked(path) {
     result
   }
@@ -159,7 +160,7 @@ pub spec fn History.has_lost(self, path: Str, contents: Contents) -> Bool {
 pub spec fn History.has_to_report(self, changes: [Change], path: Str, entry: Entry) -> Bool {
   is_excused =
     @has_lost(path, entry.contents) or @is_kept_arrival(path, entry) or @loses(changes, entry)
-  timelines.is_overwrite(@stays_at(path), entry, is_excused)
+  terms.is_overwrite(@stays_at(path), entry, is_excused)
     and not @is_marked(path)
     and not @is_recovered_arrival(path, entry)
 }
@@ -176,13 +177,13 @@ pub spec fn History.finds_overwritten(self, path: Str) -> Bool {
 }
 
 pub fn History.is_due(self, path: Str) -> Bool {
-  claim result == (not @is_marked(path) and timelines.is_in_flood(@stays_at(path)))
+  claim result == (not @is_marked(path) and terms.is_in_flood(@stays_at(path)))
   claim if result {
     @timelines.get(path) is some(timeline)
       and not timeline.is_marked
       and timeline.stays.last() is some(now)
       and any removal in 0..timeline.stays.size - 1 {
-        timelines.was_discarded(timeline.stays, now.entry.contents, removal)
+        terms.was_discarded(timeline.stays, now.entry.contents, removal)
       }
   }
 
@@ -296,7 +297,7 @@ fn is_unchanged(known: Entry, seen: Entry) -> Bool {
 pub spec fn History.is_kept_arrival(self, path: Str, entry: Entry) -> Bool {
   entry.identity is some(identity)
     and @kept.has(identity)
-    and not timelines.is_here(@stays_at(path), entry)
+    and not terms.is_here(@stays_at(path), entry)
 }
 
 // A file that's as it was recovered, and has come from another path.
@@ -307,7 +308,7 @@ pub spec fn History.is_recovered_arrival(self, path: Str, entry: Entry) -> Bool 
 spec fn is_moved_recovery(recovered: Map<Identity, Contents>, stays: [Stay], entry: Entry) -> Bool {
   entry.identity is some(identity)
     and recovered.get(identity) == entry.contents
-    and not timelines.is_here(stays, entry)
+    and not terms.is_here(stays, entry)
 }
 
 // One of the changes removes a file that may have become `entry`.
@@ -353,7 +354,7 @@ pub fn History.add(edit self, record: Record) {
 pub fn History.add_changes(edit self, date: Moment, changes: [Change]) {
   claim @dates == old @dates + [date]
   claim every path: Text {
-    if timelines.is_in_flood(@stays_at(path)) { timelines.is_in_flood((old self).stays_at(path)) }
+    if terms.is_in_flood(@stays_at(path)) { terms.is_in_flood((old self).stays_at(path)) }
   }
 
   claim every path: Text {
@@ -376,7 +377,7 @@ pub fn History.add_changes(edit self, date: Moment, changes: [Change]) {
   if is_inventory(changes) { @last_scanned = date }
   for done, change in changes {
     invariant every path: Text {
-      if timelines.is_in_flood(@stays_at(path)) { timelines.is_in_flood(before.stays_at(path)) }
+      if terms.is_in_flood(@stays_at(path)) { terms.is_in_flood(before.stays_at(path)) }
     }
 
     invariant every path: Text {
@@ -409,7 +410,7 @@ pub spec fn History.has_judged(self, before: History, changes: [Change], change:
   if change.event is :found(entry) {
     @timelines.get(change.path) is some(after)
       and if before.is_recovered_arrival(change.path, entry) {
-        timelines.has_recovered(after.stays, entry.contents)
+        terms.has_recovered(after.stays, entry.contents)
       } else {
         timelines.is_judged(
           before.stays_at(change.path),
@@ -453,10 +454,10 @@ fn apply(
     }
   }
 
-  claim if timelines.is_in_flood(timeline.stays) { timelines.is_in_flood(old timeline.stays) }
+  claim if terms.is_in_flood(timeline.stays) { terms.is_in_flood(old timeline.stays) }
   claim if event is :found(entry) {
     if is_moved_recovery(recovered, old timeline.stays, entry) {
-      timelines.has_recovered(timeline.stays, entry.contents)
+      terms.has_recovered(timeline.stays, entry.contents)
     } else {
       timelines.is_judged(
         old timeline.stays,
@@ -630,7 +631,7 @@ fn History.moves_in(self, changes: [Change]) -> Map<Departure, Text> {
   claim every change in changes {
     if change.event is :found(entry)
         and @loses(changes, entry)
-        and not timelines.has_now(@stays_at(change.path), entry.contents) {
+        and not terms.has_now(@stays_at(change.path), entry.contents) {
       destination(result, entry) is not none
     }
   }
@@ -642,7 +643,7 @@ fn History.moves_in(self, changes: [Change]) -> Map<Departure, Text> {
     invariant every earlier in changes[..done] {
       if earlier.event is :found(entry)
           and has_match(departed, entry)
-          and not timelines.has_now(@stays_at(earlier.path), entry.contents) {
+          and not terms.has_now(@stays_at(earlier.path), entry.contents) {
         destination(moves, entry) is not none
       }
     }

@@ -1,7 +1,7 @@
 // Takes a scan's listing into the history, and decides what's to be done about it.
 import ./floods { Policy, came_back }
 import ./history { History, Listing, Record, is_within_any }
-import ./timelines { has_now, is_return, is_revival }
+import ./terms { has_now, is_return, is_revival }
 
 // If the drive has changed, adds a record to the history, and returns it to be saved.
 pub fn review(edit past: History, take listing: Listing, date: Moment, policy: Policy) -> Record? {
