@@ -1,25 +1,12 @@
 // All that has happened at one path, and the rule for what may be set aside. Records of the history
 // are numbered from 0, and stand for times here.
-import ./entries { Access, Contents, Entry, Identity, is_dated_before }
+import ./arrivals { Arrival, Verdict, has_returned, is_older, rank_of }
+import ./entries { Access, Contents, Entry, Identity }
 import ./lookup { Index }
 import ./terms {
-  accepts, came_first, has_file, has_now, has_recovered, is_as_it_left, is_in_flood,
-  is_new_only_once, is_older_copy, is_overwrite, is_return, is_revival, is_still_discarded,
-  was_accepted, was_discarded,
+  accepts, has_now, has_recovered, is_in_flood, is_new_only_once, is_older_copy, is_overwrite,
+  is_return, is_revival, was_discarded,
 }
-
-// How some contents came to be at the path. An old date is one that's over 2 seconds before that of
-// the file that they replaced.
-pub type Arrival =
-  | new
-  | edited
-  | new_with_old_date       // So they become the path's oldest version.
-  | known_with_old_date     // They keep their place in the order of versions.
-  | rejected_before         // They replaced a file, and were only ever here in rejected copies.
-  | moved_back              // They were here before, and were moved here again and not copied.
-  | revived(removal: Size)  // A copy of what was removed. `removal` is the stay that ended so.
-  | rolled_back             // An older version overwrote a file that was never removed.
-  | recovered               // `recover` made this very file.
 
 // `displaced` is for a stale copy whose place a recovered file took.
 pub type Cause = replaced | removed | set_aside | displaced
@@ -145,153 +132,6 @@ pub fn Timeline.is_due(self) -> Bool {
   not @is_marked and @current() is some(stay) and stay.is_flooded and stay.arrival is :revived(_)
 }
 
-// Returns the stay at whose end these contents were discarded, unless they've been accepted here
-// since. A copy that was rejected was never accepted.
-fn find_removal(stays: [Stay], index: Index, contents: Contents) -> Size? {
-  proved require index.is_of(stays)
-  claim if result is some(removal) { was_discarded(stays, contents, removal) }
-  claim (result is not none) == is_still_discarded(stays, contents)
-
-  index.next_removal(stays, try index.last_accepting(stays, contents))
-}
-
-// Whether this very file was here before, and still holds what it did when it was last seen. A file
-// keeps its identity when it's written over, so what it held earlier than that doesn't count.
-fn has_returned(stays: [Stay], index: Index, entry: Entry) -> Bool {
-  proved require index.is_of(stays)
-  claim result == is_as_it_left(stays, entry)
-
-  entry.identity is some(identity)
-    and index.last_with_file(stays, identity) is some(at)
-    and stays[at].entry.contents == entry.contents
-}
-
-// Ranks contents by their first stay. Of two versions, the older has the lower rank.
-fn rank_of(stays: [Stay], first: Size) -> Int {
-  if stays[first].arrival == :new_with_old_date { -first } else { first }
-}
-
-// Whether these contents are an older version than those of stay `over`.
-fn is_older(stays: [Stay], index: Index, contents: Contents, over: Int) -> Bool {
-  proved require index.is_of(stays) and is_new_only_once(stays)
-  claim result
-    == (stays.get(over) is some(last) and came_first(stays, contents, last.entry.contents))
-
-  stays.get(over) is some(last)
-    and index.first_with(stays, contents) is some(one)
-    and index.first_with(stays, last.entry.contents) is some(other)
-    and rank_of(stays, one) < rank_of(stays, other)
-}
-
-// Judges an entry that follows `stays`, which have all ended, as if it came right after stay
-// `over`. `was_lost` says that an open loss is of its contents.
-fn judge(
-  stays: [Stay],
-  index: Index,
-  over: Int,
-  entry: Entry,
-  was_moved: Bool,
-  was_lost: Bool,
-) -> Arrival {
-  proved require index.is_of(stays) and is_new_only_once(stays)
-  proved require 0 <= over < stays.size or stays.is_empty()
-  claim if result is :revived(removal) { was_discarded(stays, entry.contents, removal) }
-  claim if was_moved { result is not :revived(_) }
-  claim if is_as_it_left(stays, entry) { result == :moved_back }
-  claim if result == :moved_back { was_moved or is_as_it_left(stays, entry) }
-  claim (result is :revived(_))
-    == (is_still_discarded(stays, entry.contents)
-      and not was_moved
-      and not is_as_it_left(stays, entry))
-
-  claim (result == :rolled_back)
-    == (not was_moved
-      and not is_as_it_left(stays, entry)
-      and not is_still_discarded(stays, entry.contents)
-      and was_accepted(stays, entry.contents)
-      and stays.get(over) is some(last)
-      and came_first(stays, entry.contents, last.entry.contents))
-
-  claim (result == :new_with_old_date)
-    == (stays.get(over) is some(last)
-      and last.end?.cause == :replaced
-      and is_dated_before(entry, last.entry)
-      and every stay in stays { stay.entry.contents != entry.contents })
-
-  last = stays.get(over) else return :new
-  is_dated_earlier = last.ended_by(:replaced) and entry.predates(last.entry)
-  if index.first_with(stays, entry.contents) is none {
-    return if is_dated_earlier { :new_with_old_date } else { :edited }
-  }
-
-  if has_returned(stays, index, entry) { return :moved_back }
-
-  // The drive has only had these contents in stale copies that I recovered from.
-  if index.last_accepting(stays, entry.contents) is none {
-    return if last.ended_by(:replaced) { :rejected_before } else { :edited }
-  }
-
-  if was_moved { return :moved_back }
-  if find_removal(stays, index, entry.contents) is some(removal) { return :revived(removal) }
-  if is_older(stays, index, entry.contents, over) { return :rolled_back }
-
-  // Going forward again, as when lost work is fetched from a backup, is an ordinary edit.
-  if is_dated_earlier and not was_lost { :known_with_old_date } else { :edited }
-}
-
-// A file that's written over where it stands is judged as a fresh copy with those contents and that
-// time is.
-pub proof fn saving_in_place_is_copying(
-  stays: [Stay],
-  index: Index,
-  saved: Entry,
-  fresh: Entry,
-  was_moved: Bool,
-  was_lost: Bool,
-) {
-  require index.is_of(stays) and is_new_only_once(stays)
-  require stays.last() is some(last)
-    and last.entry.is_same_object(saved)
-    and last.entry.contents != saved.contents
-  require fresh.contents == saved.contents
-  require fresh.modification_time() == saved.modification_time()
-  require every stay in stays {
-    not (fresh.identity is some(identity) and has_file(stay, identity))
-  }
-
-  claim judge(stays, index, stays.size - 1, saved, was_moved, was_lost)
-    == judge(stays, index, stays.size - 1, fresh, was_moved, was_lost)
-}
-
-// Whether the entry may be an old copy, and would have overwritten stay `over` if that were the
-// last.
-fn overwrites(
-  stays: [Stay],
-  index: Index,
-  over: Int,
-  entry: Entry,
-  was_moved: Bool,
-  was_lost: Bool,
-) -> Bool {
-  proved require index.is_of(stays) and is_new_only_once(stays)
-  claim if result { 0 <= over < stays.size }
-  claim if stays.get(over) is some(lost) and lost.end?.cause == :replaced {
-    if is_older_copy(stays, over, entry, was_moved or was_lost) { result }
-  }
-
-  lost = stays.get(over) else return false
-  if not lost.ended_by(:replaced) or lost.entry.contents == entry.contents { return false }
-  arrival = judge(stays, index, over, entry, was_moved, was_lost)
-
-  // What was taken for moved back just because its contents left another path may still be a copy.
-  arrival is :revived(_)
-      | :rolled_back
-      | :new_with_old_date
-      | :known_with_old_date
-      | :rejected_before
-    or (is_older(stays, index, entry.contents, over) and not has_returned(stays, index, entry))
-}
-
 // Lists the versions, latest first, that could be the fragments of a file of this size that's found
 // here next.
 pub fn Timeline.possible_fragments(self, size: Int) -> List<Contents> {
@@ -303,14 +143,6 @@ pub fn Timeline.possible_fragments(self, size: Int) -> List<Contents> {
   }
 
   suspects
-}
-
-// Returns the position of the last stay before the entry's fragments, or -1 if there's none. An
-// empty file is one even in the records of earlier builds.
-fn before_fragments(stays: [Stay], entry: Entry) -> Int {
-  is_empty =
-    stays.last() is some(last) and last.ended_by(:replaced) and last.entry.contents.size() == 0
-  max(stays.size - 1 - max(entry.fragments, if is_empty { 1 } else { 0 }), -1)
 }
 
 // If what's here now may be an old copy, and overwrote another version, returns that one's stay.
@@ -416,6 +248,13 @@ pub fn Timeline.observe(edit self, record: Size, entry: Entry, was_moved: Bool) 
     @close(End { record, cause })
   }
 
+  // Ending the last stay doesn't change which version is older. This saves a long search.
+  spec is_excused = was_moved or @has_lost(entry.contents)
+  prove if is_overwrite(old @stays, entry, is_excused) {
+    @stays.last()?.end?.cause == :replaced
+      and is_older_copy(@stays, @stays.size - 1, entry, is_excused)
+  }
+
   @begin_stay(record, entry, was_moved)
 }
 
@@ -423,22 +262,13 @@ pub fn Timeline.observe(edit self, record: Size, entry: Entry, was_moved: Bool) 
 fn Timeline.begin_stay(edit self, record: Size, entry: Entry, was_moved: Bool) {
   proved require @is_up_to(record) and @current() is none
 
-  (last, work) = (@stays.size - 1, before_fragments(@stays, entry))
-  was_lost = @has_lost(entry.contents)
   @index.update(@stays)
-  var lost = List<Size>()
-  if overwrites(@stays, @index, last, entry, was_moved, was_lost) { lost.push(last) }
-  if work < last
-      and overwrites(@stays, @index, work, entry, was_moved, was_lost)
-      and not @losses.has(@stays[work].entry.contents) {
-    lost.push(work)
-  }
-
-  overwrote = lost.first()
-  arrival = judge(@stays, @index, overwrote else last, entry, was_moved, was_lost)
+  Verdict { arrival, overwritten, first_fragment } =
+    arrivals.judge(@stays, @index, @losses, entry, was_moved)
+  overwrote = overwritten.first()
   @stays.push(Stay { entry, arrival, arrived: entry.touched, record, seen: record, overwrote })
   @close_loss(entry.contents)
-  if not @is_marked and not lost.is_empty() { @open_losses(lost, work + 1) }
+  if not @is_marked and not overwritten.is_empty() { @open_losses(overwritten, first_fragment) }
 }
 
 // Notes that the last stay has overwritten these. Those from `first_fragment` on are its
