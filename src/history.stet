@@ -190,6 +190,11 @@ pub fn History.is_due(self, path: Str) -> Bool {
   @timelines.get(path) is some(timeline) and timeline.is_due()
 }
 
+// Returns the stay of a file that's due.
+pub fn History.due_stay(self, path: Str) -> read Stay {
+  @current(path) else panic("a file that's due is there")
+}
+
 // Returns the folder that holds `path`. That's "" for the top of the drive.
 pub fn parent(path: Str) -> Str {
   claim is_within(path, result) and (result.size < path.size or path.is_empty())

@@ -227,7 +227,7 @@ pub fn recovery_line(path: Str, to: Str) -> Text {
 
 // Names a file that's due, and says when it had been discarded.
 pub fn due_line(label: Str, past: History, path: Str, local: Zone) -> Text {
-  some(:revived(removal)) = past.current(path)?.arrival else panic("only a revived file is due")
+  :revived(removal) = past.due_stay(path).arrival else panic("only a revived file is due")
   end = past.timelines[path].stays[removal].end else panic("that stay ended in a removal")
   how = if end.moved_to is some(to) { "moved to {shown(to)}" } else { "deleted" }
   "{label}: {shown(path)} ({how} on {day(local, past.dates[end.record])})\n"

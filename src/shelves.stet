@@ -14,9 +14,12 @@ pub const max_name_bytes = 255
 
 // Each record has a shelf, for the files that it was the first to find. So a path that comes back
 // twice has two places, and a run can tell where one that crashed would have put a file.
-pub fn shelf_name(past: History, record: Size) -> Text {
+fn shelf_name(past: History, record: Size) -> Text {
   "{top}/{time.date(past.dates[record])}-{record}"
 }
+
+// Names the shelf that a due file goes to.
+pub fn shelf_for(past: History, path: Str) -> Text { shelf_name(past, past.due_stay(path).record) }
 
 // Lists the shelves that still have a copy of `path`, oldest first.
 pub fn holding(drive: io.Folder, past: History, path: Str) -> List<Text> {
@@ -85,12 +88,11 @@ pub fn Mover.move_out(edit self, drive: io.Folder, past: History, path: Str) {
     is_idle_with returned false or io.Folder.rename_new(from: path) returned _
   }
 
-  stay = past.current(path) else panic("a file that's due is there")
-  shelf = shelf_name(past, stay.record)
+  (shelf, contents) = (shelf_for(past, path), past.due_stay(path).entry.contents)
   @make_folders(drive, top)
   @make_folders(drive, shelf)
   @shelve_folders(drive, shelf, parent(path))
-  if is_idle_with(drive, path, stay.entry.contents) { drive.rename_new(path, "{shelf}/{path}") }
+  if is_idle_with(drive, path, contents) { drive.rename_new(path, "{shelf}/{path}") }
 }
 
 // Makes the folders for `displace`, so that no time is lost between the file's check and its move.

@@ -46,7 +46,7 @@ pub fn recover(edit store: Archive, edit outcome: Outcome) {
 // Returns the changes that record a move which an interrupted run made. A power cut can leave the
 // file at its path as well. Then its identity is forgotten, so that it isn't taken for moved back.
 fn interrupted_move(store: Archive, path: Str) -> List<Change> {
-  entry = store.past.current(path)?.entry else panic("a file that's due is there")
+  entry = store.past.due_stay(path).entry
   moved = Change { path, event: :set_aside }
   if entry.identity is none or survey.identity_at(store.drive, path) != entry.identity {
     return [moved]
@@ -57,8 +57,7 @@ fn interrupted_move(store: Archive, path: Str) -> List<Change> {
 
 // Makes a due file's move durable, in case it was cut short before its syncs.
 fn sync_move(store: Archive, path: Str) {
-  stay = store.past.current(path) else panic("a file that's due is there")
-  shelves.sync_parent(store.drive, "{shelves.shelf_name(store.past, stay.record)}/{path}")
+  shelves.sync_parent(store.drive, "{shelves.shelf_for(store.past, path)}/{path}")
   shelves.sync_parent(store.drive, path)
 }
 
@@ -66,10 +65,9 @@ fn sync_move(store: Archive, path: Str) {
 pub fn preview_recovery(edit store: Archive, edit outcome: Outcome) {
   var changes = List<Change>()
   for path in due_files(store.past) {
-    stay = store.past.current(path) else panic("a file that's due is there")
-    shelved = "{shelves.shelf_name(store.past, stay.record)}/{path}"
+    shelved = "{shelves.shelf_for(store.past, path)}/{path}"
     if store.drive.exists(shelved)
-        and shelves.is_idle_with(store.drive, shelved, stay.entry.contents) {
+        and shelves.is_idle_with(store.drive, shelved, store.past.due_stay(path).entry.contents) {
       outcome.output.add(report.due_line("would set aside", store.past, path, outcome.local))
       changes.append(interrupted_move(store, path))
     }
@@ -111,12 +109,12 @@ fn settle(store: Archive, path: Str, edit outcome: Outcome) -> Bool {
       and shelves.is_idle_with(_, _, stay.entry.contents) returned true
   }
 
-  stay = store.past.current(path) else panic("a file that's due is there")
-  shelf = shelves.shelf_name(store.past, stay.record)
+  shelf = shelves.shelf_for(store.past, path)
+  contents = store.past.due_stay(path).entry.contents
   if not store.drive.exists("{shelf}/{path}") { return false }
 
   // If it can't be read, it isn't known to be the stale file.
-  if shelves.is_idle_with(store.drive, "{shelf}/{path}", stay.entry.contents) catch _ { false } {
+  if shelves.is_idle_with(store.drive, "{shelf}/{path}", contents) catch _ { false } {
     outcome.output.add(report.due_line("set aside", store.past, path, outcome.local))
     return true
   }
