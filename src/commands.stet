@@ -1,4 +1,9 @@
 // What each command does. One that fails partway leaves what it has done so far in its outcome.
+//
+// A run that's interrupted can leave a sweep unfinished, with files on a shelf that aren't recorded
+// as set aside, or it can leave recoveries under way. A command begins by finishing the kinds that
+// would mislead it. Their order doesn't matter, since neither is begun while the other is
+// unfinished.
 import io
 import ./archive { Archive }
 import ./entries { Contents }
@@ -25,7 +30,7 @@ pub fn init(top: Path, edit outcome: Outcome) {
 pub fn scan(top: Path, policy: Policy, edit outcome: Outcome) {
   // What a crash left on a shelf isn't taken for deleted, and nothing moves until its flood is
   // saved.
-  claim before examine { sweep.recover returned _ }
+  claim before examine { sweep.finish_interrupted returned _ }
   claim before sweep.sweep {
     any examine returned examined {
       examined is none or any Archive.save(_, saved) returned _ { examined == saved }
@@ -40,7 +45,7 @@ pub fn scan(top: Path, policy: Policy, edit outcome: Outcome) {
   claim if succeeds { sweep.sweep returned _ }
 
   // A recovered file is known before it's looked at, and a loss is saved before any spare goes.
-  claim before examine { recovery.finish returned _ }
+  claim before examine { recovery.finish_interrupted returned _ }
   claim before spares.update {
     any examine returned examined {
       examined is none or any Archive.save(_, saved) returned _ { examined == saved }
@@ -49,9 +54,12 @@ pub fn scan(top: Path, policy: Policy, edit outcome: Outcome) {
 
   began = Clock.now()
   var store = Archive.open(io.Folder.open_to_edit(top))
-  recovery.finish(edit store, edit outcome)
+
+  // The totals take in the files that an interrupted sweep had set aside.
   first = store.past.dates.size
-  sweep.recover(edit store, edit outcome)
+  recovery.finish_interrupted(edit store, edit outcome)
+  sweep.finish_interrupted(edit store, edit outcome)
+
   found = examine(edit store, policy, edit outcome)
   outcome.flush()
   if found is some(record) { store.save(record) }
@@ -77,7 +85,10 @@ pub fn scan(top: Path, policy: Policy, edit outcome: Outcome) {
 
 pub fn protect(top: Path, protection: Protection, edit outcome: Outcome) {
   var store = Archive.open(io.Folder.open_to_edit(top))
-  recovery.finish(edit store, edit outcome)
+
+  // Storing spares clears the drafts, which a recovery still needs. A sweep can wait for the next
+  // scan, since this takes no file for deleted.
+  recovery.finish_interrupted(edit store, edit outcome)
   store.commit([Change { path: "", event: :protected(protection) }])
 
   listing = look(store, edit outcome)
@@ -115,8 +126,10 @@ pub fn preview(top: Path, policy: Policy, edit outcome: Outcome) {
   claim never uses files except [files.read, io.Folder.open_to_edit, io.Folder.lock, io.Folder.sync]
 
   var store = Archive.open_to_read(io.Folder.open_to_edit(top))
-  recovery.preview_finish(edit store)
-  sweep.preview_recovery(edit store, edit outcome)
+  recovery.preview_interrupted(edit store)
+  sweep.preview_interrupted(edit store, edit outcome)
+
+  // A dry run's totals count no file as set aside, so they begin after those two.
   first = store.past.dates.size
   _ = examine(edit store, policy, edit outcome)
   for path in sweep.due_files(store.past) {
@@ -188,8 +201,10 @@ fn look(store: Archive, edit outcome: Outcome) -> Listing {
 // Marks nothing unless every path is understood.
 pub fn keep(top: Path, typed_paths: [Text], edit outcome: Outcome) {
   var store = Archive.open(io.Folder.open_to_edit(top))
-  recovery.finish(edit store, edit outcome)
-  sweep.recover(edit store, edit outcome)
+
+  // Either kind may have moved the very file that's to be marked.
+  recovery.finish_interrupted(edit store, edit outcome)
+  sweep.finish_interrupted(edit store, edit outcome)
 
   real_top = io.real_path(top)
   removed = marks.ever_removed(store.past)
@@ -241,13 +256,17 @@ pub fn recover(top: Path, typed_paths: [Text], edit outcome: Outcome) {
     losses.recoverable(store.past, lost, path)
   }) else return
 
-  sweep.recover(edit store, edit outcome)
+  // A file that's on its shelf has to be known as set aside before a version takes its path.
+  // Interrupted recoveries are left to `recovery.recover`, which names them among its own.
+  sweep.finish_interrupted(edit store, edit outcome)
   recovery.recover(edit store, versions, edit outcome)
 }
 
 pub fn dismiss(top: Path, typed_paths: [Text], edit outcome: Outcome) {
   var store = Archive.open(io.Folder.open_to_edit(top))
-  recovery.finish(edit store, edit outcome)
+
+  // What has been recovered is no longer lost. A sweep can wait, since it closes no loss.
+  recovery.finish_interrupted(edit store, edit outcome)
   lost = losses.open_losses(store.past)
   versions = versions_meant(top, typed_paths, edit outcome, path => losses.at_or_below(lost, path))
     else return

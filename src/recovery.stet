@@ -1,6 +1,6 @@
 // Brings versions back from their spares. Each is copied to a draft, the history is told where that
 // will go, and then it's moved there. So a draft that has gone has been recovered, whatever became
-// of the file since, and `finish` can record that even after a crash.
+// of the file since, and `finish_interrupted` can record that even after a crash.
 import file_details
 import io
 import ./access
@@ -266,7 +266,7 @@ fn placed(store: Archive) -> Set<Text> {
 
 // Undoes what's half done of the recoveries that are under way, and makes the rest durable. Returns
 // what `placed` does.
-fn settle(store: Archive, edit outcome: Outcome) -> Set<Text> {
+fn undo_or_sync(store: Archive, edit outcome: Outcome) -> Set<Text> {
   done = placed(store)
   var moved = Map<Text, Text>()  // a path in each folder that a file may have reached or left
   for to, recovery in store.past.recoveries {
@@ -295,15 +295,15 @@ fn endings(past: History, done: Set<Text>) -> List<Change> {
   })
 }
 
-// Records how the recoveries that are under way have ended. This has to come before a scan, which
-// could take their files for stale copies.
-pub fn finish(edit store: Archive, edit outcome: Outcome) {
-  store.commit(endings(store.past, settle(store, edit outcome)))
+// Records how the recoveries of a run that was interrupted have ended. This has to come before a
+// scan, which could take their files for stale copies.
+pub fn finish_interrupted(edit store: Archive, edit outcome: Outcome) {
+  store.commit(endings(store.past, undo_or_sync(store, edit outcome)))
 }
 
 // The same, but it first prints a line for each version that was recovered, and returns those.
 fn finish_and_report(edit store: Archive, edit outcome: Outcome) -> Set<FileVersion> {
-  done = settle(store, edit outcome)
+  done = undo_or_sync(store, edit outcome)
   var versions = Set<FileVersion>()
   for to in done {
     version = store.past.recoveries[to].version
@@ -316,8 +316,8 @@ fn finish_and_report(edit store: Archive, edit outcome: Outcome) -> Set<FileVers
   versions
 }
 
-// Notes the files that `finish` would record, in the history in memory alone.
-pub fn preview_finish(edit store: Archive) {
+// Notes the files that `finish_interrupted` would record, in the history in memory alone.
+pub fn preview_interrupted(edit store: Archive) {
   changes = placed(store).keys().flat_map(to => success(store.past, to))
   if not changes.is_empty() { store.past.add(Record { date: Clock.now(), changes }) }
 }

@@ -1,5 +1,5 @@
 // Sets aside what's due. The flood is recorded before anything moves, and the moves afterward, so
-// whatever a crash leaves on a shelf is still due, and `recover` finds it.
+// whatever a crash leaves on a shelf is still due, and `finish_interrupted` finds it.
 import io
 import ./archive { Archive }
 import ./entries { Entry }
@@ -30,10 +30,10 @@ fn due_paths(past: History, are_files: Bool) -> List<Text> {
 
 // Finishes the moves of a run that was interrupted. This has to come before a scan, which would
 // take those files for deleted.
-pub fn recover(edit store: Archive, edit outcome: Outcome) {
+pub fn finish_interrupted(edit store: Archive, edit outcome: Outcome) {
   var changes = List<Change>()
   for path in due_files(store.past) {
-    if settle(store, path, edit outcome) {
+    if confirm_or_put_back(store, path, edit outcome) {
       sync_move(store, path)
       changes.append(interrupted_move(store, path))
     }
@@ -61,8 +61,9 @@ fn sync_move(store: Archive, path: Str) {
   shelves.sync_parent(store.drive, path)
 }
 
-// Says which moves `recover` would finish, and notes them in the history in memory alone.
-pub fn preview_recovery(edit store: Archive, edit outcome: Outcome) {
+// Says which moves `finish_interrupted` would record, and notes them in the history in memory
+// alone.
+pub fn preview_interrupted(edit store: Archive, edit outcome: Outcome) {
   var changes = List<Change>()
   for path in due_files(store.past) {
     shelved = "{shelves.shelf_for(store.past, path)}/{path}"
@@ -90,7 +91,7 @@ pub fn sweep(edit store: Archive, edit outcome: Outcome) {
       outcome.problems.push("couldn't set {shown(path)} aside: {e.reason}")
     }
 
-    if settle(store, path, edit outcome) {
+    if confirm_or_put_back(store, path, edit outcome) {
       if has_failed { sync_move(store, path) }
       changes.push(Change { path, event: :set_aside })
     } else if not outcome.passed_over.has(path) {
@@ -103,7 +104,7 @@ pub fn sweep(edit store: Archive, edit outcome: Outcome) {
 
 // Returns whether a due file is on its shelf, and is to stay there. Somebody may have opened or
 // saved it in the instant before it moved, and then it goes back.
-fn settle(store: Archive, path: Str, edit outcome: Outcome) -> Bool {
+fn confirm_or_put_back(store: Archive, path: Str, edit outcome: Outcome) -> Bool {
   claim if succeeds and result {
     store.past.current(path) is some(stay)
       and shelves.is_idle_with(_, _, stay.entry.contents) returned true
