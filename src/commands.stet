@@ -33,7 +33,7 @@ pub fn scan(top: Path, policy: Policy, edit outcome: Outcome) {
   claim before examine { sweep.finish_interrupted returned _ }
   claim before sweep.sweep {
     any examine returned examined {
-      examined is none or any Archive.save(_, saved) returned _ { examined == saved }
+      examined.record is none or any Archive.save(_, saved) returned _ { examined.record == saved }
     }
   }
 
@@ -48,7 +48,7 @@ pub fn scan(top: Path, policy: Policy, edit outcome: Outcome) {
   claim before examine { recovery.finish_interrupted returned _ }
   claim before spares.update {
     any examine returned examined {
-      examined is none or any Archive.save(_, saved) returned _ { examined == saved }
+      examined.record is none or any Archive.save(_, saved) returned _ { examined.record == saved }
     }
   }
 
@@ -62,17 +62,16 @@ pub fn scan(top: Path, policy: Policy, edit outcome: Outcome) {
 
   found = examine(edit store, policy, edit outcome)
   outcome.flush()
-  if found is some(record) { store.save(record) }
-  sweep.sweep(edit store, edit outcome)
+  if found.record is some(record) { store.save(record) }
+  sweep.sweep(edit store, found.half_written, edit outcome)
   sweep.remove_emptied_folders(edit store, began, policy.gap, edit outcome)
   outcome.summary = report.scan_summary(store.past, first)
   if store.past.protection is some(protection) {
-    doubts = spares.Doubts { unseen: outcome.unseen }
     without_room = spares.update(
       store.drive,
       store.past,
       protection,
-      doubts,
+      found.unseen,
       edit outcome,
     ) catch e {
       outcome.problems.push("couldn't bring the spares up to date: {e}")
@@ -131,19 +130,26 @@ pub fn preview(top: Path, policy: Policy, edit outcome: Outcome) {
 
   // A dry run's totals count no file as set aside, so they begin after those two.
   first = store.past.dates.size
-  _ = examine(edit store, policy, edit outcome)
+  found = examine(edit store, policy, edit outcome)
   for path in sweep.due_files(store.past) {
-    if outcome.passed_over.has(path) { continue }
+    if found.half_written.has(path) { continue }
     outcome.output.add(report.due_line("would set aside", store.past, path, outcome.local))
   }
 
   outcome.summary = report.scan_summary(store.past, first)
 }
 
-// If the drive has changed, adds a record to the history in memory, and returns it to be saved.
-fn examine(edit store: Archive, policy: Policy, edit outcome: Outcome) -> Record? {
+// What the rest of a scan needs to know of the drive. The two sets are those of its listing.
+data Examination {
+  record: Record?,  // what has changed, if anything, which is still to be saved
+  unseen: Set<Text>,
+  half_written: Set<Text>,
+}
+
+// Looks at the drive, and adds what has changed to the history in memory.
+fn examine(edit store: Archive, policy: Policy, edit outcome: Outcome) -> Examination {
   // Nothing at or below a path that couldn't be read is taken for deleted.
-  claim if succeeds and result is some(record) {
+  claim if succeeds and result.record is some(record) {
     every survey.visit(_, unread) failed _ {
       every change in record.changes {
         change.event is not :removed or not is_within(change.path, unread)
@@ -153,7 +159,7 @@ fn examine(edit store: Archive, policy: Policy, edit outcome: Outcome) -> Record
 
   claim if succeeds {
     any verdicts.review(after, _, _, used) returned record {
-      used == policy and record == result and identical(after, store.past)
+      used == policy and record == result.record and identical(after, store.past)
     }
   }
 
@@ -162,7 +168,7 @@ fn examine(edit store: Archive, policy: Policy, edit outcome: Outcome) -> Record
   claim if succeeds {
     any look returned listing {
       every path, entry in listing.entries {
-        if (old store.past).has_to_report(result?.changes else [], path, entry) {
+        if (old store.past).has_to_report(result.record?.changes else [], path, entry) {
           outcome.output.contains(report.overwrite_line(store.past, path, outcome.local))
         }
       }
@@ -171,9 +177,13 @@ fn examine(edit store: Archive, policy: Policy, edit outcome: Outcome) -> Record
 
   date = Clock.now()
   listing = look(store, edit outcome)
-  record = try verdicts.review(edit store.past, listing, date, policy)
-  outcome.output.add(report.findings(store.past, record.floods, policy.gap, outcome.local))
-  record
+  (unseen, half_written) = (listing.unseen, listing.half_written)
+  record = verdicts.review(edit store.past, listing, date, policy)
+  if record is some(found) {
+    outcome.output.add(report.findings(store.past, found.floods, policy.gap, outcome.local))
+  }
+
+  Examination { record, unseen, half_written }
 }
 
 // Lists the drive, and notes what couldn't be read.
@@ -193,8 +203,6 @@ fn look(store: Archive, edit outcome: Outcome) -> Listing {
     outcome.problems.push("couldn't read {shown(problem.path)}: {problem.reason}")
   }
 
-  outcome.passed_over = found.listing.half_written
-  outcome.unseen = found.listing.unseen
   found.listing
 }
 

@@ -10,9 +10,7 @@ pub data Outcome {
   local: Zone,  // for dates
   output: Text = "",
   summary: Text = "",
-  problems: List<Text> = [],       // what it had to leave undone
-  passed_over: Set<Text> = Set(),  // half-written files, of which nothing is said
-  unseen: Set<Text> = Set(),       // those, and the other paths that it couldn't look at or below
+  problems: List<Text> = [],  // what it had to leave undone
 }
 
 // Prints the output so far.

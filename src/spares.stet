@@ -17,7 +17,7 @@ const batch_size = 1000
 
 // What may be lost, though no scan has said so yet: the files at or below the `unseen` paths, and
 // the versions that were `overwritten` since the last scan.
-pub data Doubts { unseen: Set<Text>, overwritten: List<Contents> = [] }
+pub data Doubts { unseen: read Set<Text>, overwritten: List<Contents> = [] }
 
 fn path_of(digest: Digest) -> Text { "{folder}/{codec.hex(digest)}" }
 
@@ -58,12 +58,12 @@ pub fn update(
   drive: io.Folder,
   past: History,
   protection: Protection,
-  doubts: Doubts,
+  unseen: Set<Text>,
   edit outcome: Outcome,
 ) -> Int {
   var present = stored(drive), missing = List<Text>()
   delete_expired(drive, past, protection, edit present, Clock.now(), edit outcome)
-  refused = make_room(drive, past, protection, doubts, edit present, edit outcome)
+  refused = make_room(drive, past, protection, Doubts { unseen }, edit present, edit outcome)
   for path, timeline in past.timelines {
     contents = timeline.current()?.entry.contents else continue
     if not protection.covers(contents) { continue }

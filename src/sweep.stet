@@ -77,7 +77,8 @@ pub fn preview_interrupted(edit store: Archive, edit outcome: Outcome) {
   if not changes.is_empty() { store.past.add(Record { date: Clock.now(), changes }) }
 }
 
-pub fn sweep(edit store: Archive, edit outcome: Outcome) {
+// Nothing is said of a due file that has to wait because it's `half_written`.
+pub fn sweep(edit store: Archive, half_written: Set<Text>, edit outcome: Outcome) {
   // No file that's due is passed over.
   claim if succeeds {
     every path in due_files(old store.past) { Mover.move_out(path: path) called }
@@ -94,7 +95,7 @@ pub fn sweep(edit store: Archive, edit outcome: Outcome) {
     if confirm_or_put_back(store, path, edit outcome) {
       if has_failed { sync_move(store, path) }
       changes.push(Change { path, event: :set_aside })
-    } else if not outcome.passed_over.has(path) {
+    } else if not half_written.has(path) {
       outcome.output.add("waiting: {shown(path)} (the next scan looks at it again)\n")
     }
   }
