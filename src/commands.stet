@@ -6,7 +6,6 @@
 // unfinished.
 import io
 import ./archive { Archive }
-import ./entries { Contents }
 import ./floods { Policy }
 import ./history { Change, FileVersion, Listing, Protection, Record, is_within }
 import ./losses
@@ -91,30 +90,9 @@ pub fn protect(top: Path, protection: Protection, edit outcome: Outcome) {
   store.commit([Change { path: "", event: :protected(protection) }])
 
   listing = look(store, edit outcome)
-  var unchanged = List<Text>(), changes = List<Change>(), too_large = 0
-  var overwritten = List<Contents>()
-  for path, timeline in store.past.timelines {
-    known = timeline.current()?.entry else continue
-    if listing.entries.get(path) is some(seen) {
-      overwritten.append(store.past.losses_from(path, seen))
-    }
-
-    if not protection.covers(known.contents) {
-      if known.is_file() { too_large += 1 }
-    } else if listing.entries.get(path) is some(seen) and seen.contents == known.contents {
-      unchanged.push(path)
-      if seen.access is some(access) and known.access != access {
-        changes.push(Change { path, event: :access_seen(access) })
-      }
-    }
-  }
-
-  store.commit(changes)
-  doubts = spares.Doubts { unseen: listing.unseen, overwritten }
-  (protected, without_room) =
-    spares.ensure(store.drive, store.past, protection, unchanged, doubts, edit outcome)
-  outcome.summary =
-    report.protection_summary(protected, too_large) + report.no_room_line(without_room)
+  coverage = spares.protect(edit store, protection, listing, edit outcome)
+  outcome.summary = report.protection_summary(coverage.protected, coverage.too_large)
+    + report.no_room_line(coverage.without_room)
 }
 
 // Fails unless the drive has a history that can be used.

@@ -2,9 +2,10 @@
 // contents, and only gets that name once it's on the disk.
 import codec
 import io
+import ./archive { Archive }
 import ./drafts
 import ./entries { Contents, Digest }
-import ./history { History, Protection, is_within_any }
+import ./history { Change, History, Listing, Protection, is_within_any }
 import ./report { Outcome, shown }
 import ./room
 import ./survey { home }
@@ -17,7 +18,7 @@ const batch_size = 1000
 
 // What may be lost, though no scan has said so yet: the files at or below the `unseen` paths, and
 // the versions that were `overwritten` since the last scan.
-pub data Doubts { unseen: read Set<Text>, overwritten: List<Contents> = [] }
+data Doubts { unseen: read Set<Text>, overwritten: List<Contents> = [] }
 
 fn path_of(digest: Digest) -> Text { "{folder}/{codec.hex(digest)}" }
 
@@ -71,7 +72,7 @@ pub fn update(
     if not present.has(digest) and not refused.has(digest) { missing.push(path) }
   }
 
-  store(drive, past, missing, edit present, edit outcome)
+  store_missing(drive, past, missing, edit present, edit outcome)
   count_files(past, protection, refused)
 }
 
@@ -302,16 +303,51 @@ fn delete(drive: io.Folder, digest: Digest) {
   drive.remove(path_of(digest), durable: false)
 }
 
-// Stores spares of those `unchanged` files that there's room for, in place of any damaged ones.
-// Returns how many of them have one, and how many files there's no room for.
-pub fn ensure(
-  drive: io.Folder,
-  past: History,
+// How the drive stands to the last scan.
+data Stock {
+  unchanged: List<Text> = [],        // the files within the size limit that are as it saw them
+  new_access: List<Change> = [],     // for those of them whose permissions aren't the known ones
+  overwritten: List<Contents> = [],  // what the next scan may find lost
+  too_large: Int = 0,                // how many of its files are over the size limit
+}
+
+fn take_stock(past: History, protection: Protection, listing: Listing) -> Stock {
+  var stock = Stock {}
+  for path, timeline in past.timelines {
+    known = timeline.current()?.entry else continue
+    is_covered = protection.covers(known.contents)
+    if known.is_file() and not is_covered { stock.too_large += 1 }
+
+    seen = listing.entries.get(path) else continue
+    stock.overwritten.append(past.losses_from(path, seen))
+    if not is_covered or seen.contents != known.contents { continue }
+
+    stock.unchanged.push(path)
+    if seen.access is some(access) and known.access != access {
+      stock.new_access.push(Change { path, event: :access_seen(access) })
+    }
+  }
+
+  stock
+}
+
+// Counts of files. One that has changed since the last scan isn't `protected`.
+pub data Coverage { protected: Int, too_large: Int, without_room: Int }
+
+// Records the permissions of the files that are as the last scan saw them, and stores the spares
+// that there's room for, in place of any damaged ones.
+pub fn protect(
+  edit store: Archive,
   protection: Protection,
-  unchanged: [Text],
-  doubts: Doubts,
+  listing: Listing,
   edit outcome: Outcome,
-) -> (Int, Int) {
+) -> Coverage {
+  Stock { unchanged, new_access, overwritten, too_large } =
+    take_stock(store.past, protection, listing)
+  store.commit(new_access)
+
+  (drive, past) = (store.drive, store.past)
+  doubts = Doubts { unseen: listing.unseen, overwritten }
   var listed = stored(drive), present = Set<Digest>()
   refused = make_room(drive, past, protection, doubts, edit listed, edit outcome)
   paths = unchanged.filter(path => not refused.has(digest_of(contents_at(past, path))))
@@ -320,9 +356,12 @@ pub fn ensure(
     if listed.has(digest) and (is_intact(drive, contents) catch _ { false }) { present.add(digest) }
   }
 
-  store(drive, past, paths, edit present, edit outcome)
-  protected = paths.count(path => present.has(digest_of(contents_at(past, path))))
-  (protected, count_files(past, protection, refused))
+  store_missing(drive, past, paths, edit present, edit outcome)
+  Coverage {
+    protected: paths.count(path => present.has(digest_of(contents_at(past, path)))),
+    too_large,
+    without_room: count_files(past, protection, refused),
+  }
 }
 
 fn contents_at(past: History, path: Str) -> Contents {
@@ -330,7 +369,7 @@ fn contents_at(past: History, path: Str) -> Contents {
 }
 
 // Stores the spares that aren't `present`. A file that has changed is left to the next scan.
-fn store(
+fn store_missing(
   drive: io.Folder,
   past: History,
   paths: [Text],
