@@ -4,9 +4,9 @@ import bytes
 import io
 import sha256
 import system
+import ./drive_paths { home }
 import ./entries { Digest }
 import ./history { Change, History, Record }
-import ./survey { home }
 import ./trust
 
 const records_folder = "history"

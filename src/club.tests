@@ -7,7 +7,7 @@ import sha256
 import system { FileTime }
 import unix { FileIdentity, FileInfo, Metadata }
 import server/scenarios { CommandResult, main_host, remove_file, run_command, wait, write_file }
-import ./history
+import ./drive_paths
 import ./main
 
 // Writes files that are given as "plans/a=text", or as "plans/a" if the path is also the text.
@@ -139,7 +139,7 @@ pub fn save(files: Str, saving: Saving = :as_new_file) {
 
 fn save_file(path: Str, text: Str) {
   full_path = system.any_path("club/{path}")
-  io.make_folders(system.any_path(history.parent("club/{path}")))
+  io.make_folders(system.any_path(drive_paths.parent("club/{path}")))
   now = FileTime.of(Clock.now())
   created = file_details.metadata(full_path, false)?.accessed else now
   file = io.open_to_write(full_path)
@@ -182,7 +182,7 @@ pub fn delete(path: Str) {
 // Renames a file or a folder. These paths start above the drive, as in club/a or trash/a.
 pub fn move(from: Str, to: Str) {
   main_host().run_function(() => {
-    io.make_folders(system.any_path(history.parent(to))) catch e { panic("{e}") }
+    io.make_folders(system.any_path(drive_paths.parent(to))) catch e { panic("{e}") }
     io.rename(system.any_path(from), system.any_path(to)) catch e { panic("{e}") }
   })
 }

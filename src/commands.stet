@@ -6,8 +6,9 @@
 // unfinished.
 import io
 import ./archive { Archive }
+import ./drive_paths { is_within }
 import ./floods { Policy }
-import ./history { Change, FileVersion, Listing, Protection, Record, is_within }
+import ./history { Change, FileVersion, Listing, Protection, Record }
 import ./losses
 import ./marks
 import ./recovery
@@ -206,7 +207,7 @@ pub fn keep(top: Path, typed_paths: [Text], edit outcome: Outcome) {
 }
 
 fn path_meant(typed: Str, top: Path, real_top: Str) -> Text? {
-  marks.path_on_drive(typed, top.display()) else marks.path_on_drive(typed, real_top)
+  drive_paths.path_on_drive(typed, top.display()) else drive_paths.path_on_drive(typed, real_top)
 }
 
 // Returns the versions that `versions_at` gives for the paths. If it gives none for some, it names

@@ -4,7 +4,7 @@ import sim
 import system
 import server/scenarios { CommandResult, main_host, start_command, wait }
 import ./club { on_drive, on_shelves, output, remove_folder, save, scan_after, with_identities }
-import ./history
+import ./drive_paths
 import ./main
 
 // Copies a file as `cp` does, which fails if its folder has gone.
@@ -89,7 +89,7 @@ test "no scan removes a folder before the gap has passed since a copy's last fil
       for turn in turns {
         if copied.has(turn.plan) { continue }
         copied.add(turn.plan)
-        folders.add("{history.parent(turn.plan.path)}/")
+        folders.add("{drive_paths.parent(turn.plan.path)}/")
         save(turn.plan.path)
         wait(1m * turn.pause)
         if turn.is_scanned { _ = output("scan club --min-files 1") }

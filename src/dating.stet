@@ -3,8 +3,9 @@
 // The best state is the one that had the most of the batch. Of those, it's the one with the fewest
 // files that should have come back too: those that are gone now, aren't marked, and were in or
 // below the batch's folders. Lock files and empty files are left out.
+import ./drive_paths { is_within, is_within_any, parent }
 import ./entries { is_telling }
-import ./history { History, Likeness, is_within, is_within_any, parent }
+import ./history { History, Likeness }
 import ./timelines { Stay, Timeline }
 
 // The stay that each path began when it came back, by its position in the path's timeline.

@@ -2,8 +2,8 @@
 import file_details
 import io
 import sha256
+import ./drive_paths { home }
 import ./entries { Contents }
-import ./survey { home }
 
 pub const folder = "{home}/drafts"
 

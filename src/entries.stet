@@ -1,5 +1,6 @@
 // What an inventory says about one file or folder.
 import system { FileTime }
+import ./drive_paths { last_name }
 
 // File times are coarse, and may be this far behind the clock. FAT's are the coarsest.
 pub const time_step = 2s
@@ -69,7 +70,7 @@ pub fn Entry.is_same_object(self, other: Entry) -> Bool {
 pub fn is_telling(path: Str, contents: Contents) -> Bool {
   claim result == (contents is :file(_, size) and size > 0 and not is_lock_file(path))
 
-  name = path.cut_last('/').1 else path
+  name = last_name(path)
   contents is :file(_, size)
     and size > 0
     and not (name.starts_with("~$") or name.starts_with(".~lock."))

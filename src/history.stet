@@ -1,6 +1,7 @@
 // The drive's past: a series of dated records, each of which says what changed. Together they give
 // the whole inventory at any of those dates.
 import bytes { Bytes }
+import ./drive_paths { is_within_any }
 import ./entries { Access, Contents, Entry, Identity, time_step }
 import ./terms
 import ./timelines { End, Stay, Timeline }
@@ -193,40 +194,6 @@ pub fn History.is_due(self, path: Str) -> Bool {
 // Returns the stay of a file that's due.
 pub fn History.due_stay(self, path: Str) -> read Stay {
   @current(path) else panic("a file that's due is there")
-}
-
-// Returns the folder that holds `path`. That's "" for the top of the drive.
-pub fn parent(path: Str) -> Str {
-  claim is_within(path, result) and (result.size < path.size or path.is_empty())
-  claim every top: Text {
-    if is_within(path, top) and top != path { is_within(result, top) }
-  }
-
-  (folder, name) = path.cut_last('/')
-  if name is none { "" } else { folder }
-}
-
-// `path` is `top`, or is below it.
-pub spec fn is_within(path: [u8], top: [u8]) -> Bool {
-  top.size == 0 or (top.is_prefix_of(path) and (path.size == top.size or path[top.size] == '/'))
-}
-
-pub fn is_within_any(path: Str, tops: Set<Text>) -> Bool {
-  claim result == any top in tops { is_within(path, top) }
-
-  var above = path
-  while not tops.has(above) {
-    // It climbs through the folders above `path`, and skips none.
-    invariant is_within(path, above)
-    invariant every top in tops {
-      if is_within(path, top) { is_within(above, top) }
-    }
-
-    if above.is_empty() { return false }
-    above = parent(above)
-  }
-
-  true
 }
 
 pub spec fn has_no_path_twice(changes: [Change]) -> Bool {

@@ -1,8 +1,9 @@
 // Works out which lost versions a path stands for, and dismisses them.
 import ./archive { Archive }
-import ./history { Change, History, FileVersion, is_within_any }
-import ./report { Outcome, shown }
+import ./drive_paths
 import ./entries { Contents }
+import ./history { Change, FileVersion, History }
+import ./report { Outcome, shown }
 
 // Lists the open losses, in order of path.
 pub fn open_losses(past: History) -> List<FileVersion> {
@@ -17,14 +18,7 @@ pub fn open_losses(past: History) -> List<FileVersion> {
 
 // Returns those of `lost` that are at or below `path`. `lost` is from `open_losses`.
 pub fn at_or_below(lost: [FileVersion], path: Str) -> List<FileVersion> {
-  tops = Set.of([copy path])
-  var found = List<FileVersion>()
-  for version in lost[lost.partition_point(other => other.path < path)..] {
-    if not version.path.starts_with(path) { break }
-    if is_within_any(version.path, tops) { found.push(version) }
-  }
-
-  found
+  drive_paths.at_or_below(lost, path, version => version.path)
 }
 
 // The same, but a file with no open loss stands for its previous version.

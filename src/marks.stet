@@ -1,8 +1,9 @@
 // Marks files as restored on purpose, and puts back any that were set aside.
 import io
 import ./archive { Archive }
+import ./drive_paths { at_or_below }
 import ./entries { Identity }
-import ./history { Change, History, is_within_any }
+import ./history { Change, History }
 import ./report { Outcome, shown }
 import ./shelves { Mover }
 import ./survey
@@ -15,24 +16,6 @@ pub NothingToKeep is Shown {
       + " Paths start at the top of the drive"
   }
 }
-
-// Spells a path as the history does. A full path has to begin with `drive`.
-pub fn path_on_drive(typed: Str, drive: Str) -> Text? {
-  // No command is given a path in the program's own folder.
-  claim if result is some(path) { not history.is_within(path, survey.home) }
-
-  is_full = typed.starts_with("/")
-  if is_full and not drive.starts_with("/") { return none }
-
-  names = names_in(typed)
-  top = if is_full { names_in(drive) } else { [] }
-  if typed.is_empty() or names.has("..") or names.first_items(top.size) != top[..] { return none }
-
-  path = names[top.size..].join("/")
-  if path.cut('/').0 == survey.home { none } else { path }
-}
-
-fn names_in(path: Str) -> List<Str> { path.split('/').filter(name => name != "" and name != ".") }
 
 // Lists the paths from which something has been removed, in order.
 pub fn ever_removed(past: History) -> List<Text> {
@@ -51,12 +34,7 @@ pub fn files_meant(store: Archive, removed: [Text], path: Str) -> List<Text> {
   kind = store.drive.stat(path)?.kind
   if kind == :file { return [path] }
 
-  tops = Set.of([copy path])
-  var files = List<Text>()
-  for known in removed[removed.partition_point(other => other < path)..] {
-    if not known.starts_with(path) { break }
-    if is_within_any(known, tops) and is_in_question(store, known) { files.push(known) }
-  }
+  files = at_or_below(removed, path, known => known).filter(known => is_in_question(store, known))
 
   // A file can be marked before it's restored.
   was_file = store.past.timelines.get(path)?.stays.any(stay => stay.entry.is_file()) else false

@@ -6,11 +6,12 @@ import io
 import ./access
 import ./archive { Archive }
 import ./drafts
+import ./drive_paths { last_name, max_name_bytes, parent }
 import ./entries { Contents, Entry }
-import ./history { Change, Displacement, FileVersion, History, Record, Recovery, parent }
+import ./history { Change, Displacement, FileVersion, History, Record, Recovery }
 import ./losses
 import ./report { Outcome, shown }
-import ./shelves { Mover, max_name_bytes }
+import ./shelves { Mover }
 import ./spares
 import ./survey
 import ./sweep
@@ -58,7 +59,9 @@ fn draft_all(store: Archive, versions: [FileVersion], edit outcome: Outcome) -> 
   }
 
   if not drafted.is_empty() {
-    store.drive.sync_all(drafted.map(recovery => recovery.draft) + [drafts.folder, survey.home])
+    store.drive.sync_all(
+      drafted.map(recovery => recovery.draft) + [drafts.folder, drive_paths.home]
+    )
   }
 
   drafted
@@ -185,7 +188,7 @@ fn has_folder(drive: io.Folder, path: Str) -> Bool {
 }
 
 fn beside(path: Str, number: Int) -> Text {
-  name = path.cut_last('/').1 else path
+  name = last_name(path)
   "{path[..path.size - name.size]}{"recovered-{number}-{name}".first_bytes(max_name_bytes)}"
 }
 

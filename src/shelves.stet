@@ -4,13 +4,13 @@
 import io
 import time
 import ./access
+import ./drive_paths { home, parent }
 import ./entries { Contents }
-import ./history { History, parent }
-import ./survey { home }
+import ./history { History }
+import ./survey
 
 pub const top = "{home}/set-aside"
 const replaced_top = "{home}/replaced"
-pub const max_name_bytes = 255
 
 // Each record has a shelf, for the files that it was the first to find. So a path that comes back
 // twice has two places, and a run can tell where one that crashed would have put a file.

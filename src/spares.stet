@@ -4,11 +4,12 @@ import codec
 import io
 import ./archive { Archive }
 import ./drafts
+import ./drive_paths { home, is_within_any }
 import ./entries { Contents, Digest }
-import ./history { Change, History, Listing, Protection, is_within_any }
+import ./history { Change, History, Listing, Protection }
 import ./report { Outcome, shown }
 import ./room
-import ./survey { home }
+import ./survey
 import ./timelines { Timeline }
 
 const folder = "{home}/spares"

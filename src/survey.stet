@@ -5,12 +5,10 @@ import io
 import system
 import unix { FileInfo, Metadata }
 import ./access
+import ./drive_paths { home }
 import ./entries { Contents, Entry, Identity, Stamp, time_step }
 import ./fragments { Hasher }
 import ./history { History, Listing }
-
-// The program's own folder, at the top of the drive.
-pub const home = ".cameback"
 
 // A file that's open for writing, and changed less than this long ago, may be half written.
 const longest_write_pause = 1m

@@ -2,11 +2,12 @@
 // whatever a crash leaves on a shelf is still due, and `finish_interrupted` finds it.
 import io
 import ./archive { Archive }
+import ./drive_paths { last_name, max_name_bytes, parent, with_folders_above }
 import ./entries { Entry }
 import ./floods { Gap }
-import ./history { Change, History, Record, parent }
+import ./history { Change, History, Record }
 import ./report { Outcome, shown }
-import ./shelves { Mover, max_name_bytes }
+import ./shelves { Mover }
 import ./survey
 
 pub fn due_files(past: History) -> List<Text> {
@@ -139,25 +140,8 @@ pub fn rescue(store: Archive, shelf: Str, path: Str, edit outcome: Outcome) {
 
 // Cuts the file's name short if there's no room for the suffix.
 fn with_suffix(path: Str, suffix: Str) -> Text {
-  name = path.cut_last('/').1 else path
+  name = last_name(path)
   path.first_bytes(path.size - name.size + max_name_bytes - suffix.size) + suffix
-}
-
-// Returns the paths, and all the folders above them.
-fn with_folders_above(paths: [Text]) -> Set<Text> {
-  claim every path in paths { result.has(path) }
-
-  var found = Set<Text>()
-  for path in paths {
-    found.add(path)
-    var above = parent(path)
-    while not found.has(above) {
-      found.add(above)
-      above = parent(above)
-    }
-  }
-
-  found
 }
 
 // Returns the folders that hold something that's to stay.

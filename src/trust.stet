@@ -5,7 +5,7 @@ import file_details
 import io
 import system
 import unix { Metadata, Process }
-import ./survey { home }
+import ./drive_paths { home }
 
 // These bits are for the group and for everyone. The group's also limit what an ACL grants.
 const others_may_write = 0o022

@@ -2,7 +2,7 @@
 // as a whole.
 import file_watch { TreeWatch }
 import tasks
-import ./survey { home }
+import ./drive_paths { home }
 
 // A drive may never be quiet, and the kernel isn't told of changes that another machine makes to a
 // network mount.
