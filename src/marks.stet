@@ -4,9 +4,9 @@ import ./archive { Archive }
 import ./drive_paths { at_or_below }
 import ./entries { Identity }
 import ./history { Change, History }
+import ./probes
 import ./report { Outcome, shown }
 import ./shelves { Mover }
-import ./survey
 
 pub data NothingToKeep { path: Text }
 
@@ -53,9 +53,9 @@ fn is_in_question(store: Archive, path: Str) -> Bool {
 
 // Returns the identity of the file that's at `path`, or else of the one that would be put back.
 fn identity_meant(store: Archive, path: Str) -> Identity? {
-  if survey.identity_at(store.drive, path) is some(identity) { return identity }
+  if probes.identity_at(store.drive, path) is some(identity) { return identity }
   holding = shelves.holding(store.drive, store.past, path)
-  survey.identity_at(store.drive, "{try holding.last()}/{path}")
+  probes.identity_at(store.drive, "{try holding.last()}/{path}")
 }
 
 // Between them, the history and the changes mark `path`, and the file that was found for it.

@@ -10,10 +10,10 @@ import ./drive_paths { last_name, max_name_bytes, parent }
 import ./entries { Contents, Entry }
 import ./history { Change, Displacement, FileVersion, History, Record, Recovery }
 import ./losses
+import ./probes
 import ./report { Outcome, shown }
 import ./shelves { Mover }
 import ./spares
-import ./survey
 import ./sweep
 
 pub fn recover(edit store: Archive, versions: [FileVersion], edit outcome: Outcome) {
@@ -81,7 +81,7 @@ fn draft(store: Archive, number: Int, version: FileVersion) -> Recovery? {
   entry = Entry {
     contents: known.contents,
     touched: Clock.now(),
-    identity: survey.identity_of(made.file, metadata),
+    identity: probes.identity_of(made.file, metadata),
     modified: metadata.modified,
     access: access.of_file(made.file, metadata),
   }
@@ -156,15 +156,15 @@ fn make_plan(
 // earlier builds don't say.
 fn is_unnoted_fragment(store: Archive, version: FileVersion, contents: Contents) -> Bool {
   store.past.timelines[version.path].stays[version.position + 1].entry.contents == contents
-    and survey.begins_with(store.drive, version.path, store.past.stay_of(version).entry.contents)
+    and probes.begins_with(store.drive, version.path, store.past.stay_of(version).entry.contents)
 }
 
 // Whether a file with these contents is at `path`, and nobody is at work on it. If the disk fails,
 // so does this, and the loss stays open.
 fn is_untouched(drive: io.Folder, path: Str, contents: Contents) -> Bool {
-  claim if succeeds and result { shelves.is_idle_with(_, path, contents) returned true }
+  claim if succeeds and result { probes.is_idle_with(_, path, contents) returned true }
 
-  shelves.is_idle_with(drive, path, contents) catch e {
+  probes.is_idle_with(drive, path, contents) catch e {
     if e.reason is not :missing | :is_folder | :not_file | :link | :denied | :changed | :busy {
       fail e
     }

@@ -5,9 +5,8 @@ import io
 import time
 import ./access
 import ./drive_paths { home, parent }
-import ./entries { Contents }
 import ./history { History }
-import ./survey
+import ./probes { is_idle_with }
 
 pub const top = "{home}/set-aside"
 const replaced_top = "{home}/replaced"
@@ -61,19 +60,6 @@ pub fn sync_parent(drive: io.Folder, path: Str) {
 pub type Mover { ready: Set<Text> = Set() }
 
 pub fn Mover.new() -> Mover { Mover {} }
-
-// Whether the file has these contents, and nobody is known to be writing to it.
-pub fn is_idle_with(drive: io.Folder, path: Str, contents: Contents) -> Bool {
-  claim if succeeds {
-    result
-      == (not io.Folder.is_open_for_writing(drive, path) returned some(true)
-        and io.Folder.open(drive, path) returned _
-        and any survey.read_entry returned entry { entry.contents == contents })
-  }
-
-  drive.is_open_for_writing(path) != true
-    and survey.read_entry(drive.open(path)).contents == contents
-}
 
 // Moves a file that's due to its shelf, unless it's in use or has changed since the scan.
 pub fn Mover.move_out(edit self, drive: io.Folder, past: History, path: Str) {

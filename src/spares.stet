@@ -7,6 +7,7 @@ import ./drafts
 import ./drive_paths { home, is_within_any }
 import ./entries { Contents, Digest }
 import ./history { Change, History, Listing, Protection }
+import ./probes
 import ./report { Outcome, shown }
 import ./room
 import ./survey
@@ -30,11 +31,11 @@ fn digest_of(contents: Contents) -> Digest {
 
 // Returns none if it's missing.
 pub fn open(drive: io.Folder, contents: Contents) -> io.File? {
-  survey.open_if_file(drive, path_of(digest_of(contents)))
+  probes.open_if_file(drive, path_of(digest_of(contents)))
 }
 
 pub fn is_intact(drive: io.Folder, contents: Contents) -> Bool {
-  survey.holds(drive, path_of(digest_of(contents)), contents)
+  probes.holds(drive, path_of(digest_of(contents)), contents)
 }
 
 // Lists the spares that are there, without reading them.
@@ -185,7 +186,7 @@ fn delete_expired(
     contents = timeline.current()?.entry.contents else continue
     if contents is :file(digest, _)
         and digests.has(digest)
-        and not (survey.holds(drive, path, contents) catch _ { false }) {
+        and not (probes.holds(drive, path, contents) catch _ { false }) {
       _ = digests.swap_remove(digest)
     }
   }
@@ -283,7 +284,7 @@ fn paths_with(past: History, digests: Set<Digest>) -> Map<Digest, List<Text>> {
 // the drive was listed. Returns whether it's gone.
 fn evict(drive: io.Folder, past: History, digest: Digest, paths: [Text]) -> Bool {
   if paths.any(path => survey.may_be_overwritten(drive, past, path)) { return false }
-  spare = if paths.is_empty() { none } else { survey.open_if_file(drive, path_of(digest)) }
+  spare = if paths.is_empty() { none } else { probes.open_if_file(drive, path_of(digest)) }
   delete(drive, digest)
   if not paths.any(path => survey.may_be_overwritten(drive, past, path)) { return true }
 
@@ -407,7 +408,7 @@ fn store_missing(
 }
 
 fn draft_spare(drive: io.Folder, number: Int, path: Str, contents: Contents) -> Text? {
-  drafts.write(drive, number, try survey.open_if_file(drive, path), contents)?.path
+  drafts.write(drive, number, try probes.open_if_file(drive, path), contents)?.path
 }
 
 // Turns drafts into spares.

@@ -3,12 +3,10 @@ import file_details
 import file_trees
 import io
 import system
-import unix { FileInfo, Metadata }
-import ./access
 import ./drive_paths { home }
-import ./entries { Contents, Entry, Identity, Stamp, time_step }
-import ./fragments { Hasher }
+import ./entries { Entry }
 import ./history { History, Listing }
+import ./probes { open_if_file, read_since, stamp_of }
 
 // A file that's open for writing, and changed less than this long ago, may be half written.
 const longest_write_pause = 1m
@@ -153,65 +151,6 @@ fn read_if_whole(drive: io.Folder, path: Str, file: io.File, past: History) -> E
   }
 }
 
-// Reads a whole file. Fails with `changed` if it's written to meanwhile.
-pub fn read_entry(file: io.File) -> Entry { read_since(file, file_details.metadata_of(file), []) }
-
-// The same, but fails if it has changed since `metadata` was taken. It counts the file's fragments
-// among the `suspects`.
-fn read_since(file: io.File, metadata: Metadata, suspects: [Contents]) -> Entry {
-  began = Clock.now()
-  if metadata.kind is not :file { fail file.error(:not_file) }
-
-  var hash = Hasher(suspects)
-  file.read_with(chunk => hash.add(chunk))
-  permissions = access.of_file(file, metadata)
-  stamp = stamp_of(metadata)
-  if stamp_of(file_details.metadata_of(file)) != stamp { fail file.error(:changed) }
-
-  // A write within one step of the last may not change the stamp.
-  touched = metadata.changed.moment()
-  Entry {
-    contents: :file(hash.digest(), metadata.size),
-    touched,
-    identity: identity_of(file, metadata),
-    stamp: if began - touched > time_step { stamp } else { none },
-    modified: metadata.modified,
-    access: permissions,
-    fragments: hash.count_fragments(suspects),
-  }
-}
-
-fn stamp_of(metadata: Metadata) -> Stamp {
-  Stamp {
-    size: metadata.size,
-    inode: metadata.inode,
-    modified: metadata.modified,
-    changed: metadata.changed,
-  }
-}
-
-// Returns none if no regular file is at `path`.
-pub fn open_if_file(drive: io.Folder, path: Str) -> io.File? {
-  drive.open(path) catch io.Error {
-    reason: :missing | :not_folder | :is_folder | :not_file | :link,
-    ..,
-  } {
-    none
-  }
-}
-
-pub fn holds(drive: io.Folder, path: Str, contents: Contents) -> Bool {
-  open_if_file(drive, path) is some(file) and read_entry(file).contents == contents
-}
-
-// Whether these contents are just the beginning of the file at `path`, as far as that can be read.
-pub fn begins_with(drive: io.Folder, path: Str, contents: Contents) -> Bool {
-  file = open_if_file(drive, path) else return false
-  var hash = Hasher([contents])
-  file.read_with(chunk => hash.add(chunk)) catch io.Error { reason: :busy, .. } {}
-  hash.count_fragments([contents]) > 0
-}
-
 // Whether the next scan may find that the file at `path` was overwritten.
 pub fn may_be_overwritten(drive: io.Folder, past: History, path: Str) -> Bool {
   {
@@ -221,19 +160,5 @@ pub fn may_be_overwritten(drive: io.Folder, past: History, path: Str) -> Bool {
     past.would_lose(path, entry)
   } catch _ {
     true
-  }
-}
-
-// Returns none if no file that this user may read is at `path`.
-pub fn identity_at(drive: io.Folder, path: Str) -> Identity? {
-  file = try (open_if_file(drive, path) catch io.Error { reason: :denied, .. } { none })
-  identity_of(file, file_details.metadata_of(file))
-}
-
-pub fn identity_of(file: io.File, metadata: Metadata) -> Identity? {
-  match FileInfo.id_of(file.handle) {
-    :ok(id) => id.created.map(created => Identity { inode: metadata.inode, created })
-    :unsupported => none
-    :failed(reason) => fail file.error(reason)
   }
 }

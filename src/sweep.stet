@@ -6,9 +6,9 @@ import ./drive_paths { last_name, max_name_bytes, parent, with_folders_above }
 import ./entries { Entry }
 import ./floods { Gap }
 import ./history { Change, History, Record }
+import ./probes
 import ./report { Outcome, shown }
 import ./shelves { Mover }
-import ./survey
 
 pub fn due_files(past: History) -> List<Text> {
   claim every path: Text {
@@ -49,7 +49,7 @@ pub fn finish_interrupted(edit store: Archive, edit outcome: Outcome) {
 fn interrupted_move(store: Archive, path: Str) -> List<Change> {
   entry = store.past.due_stay(path).entry
   moved = Change { path, event: :set_aside }
-  if entry.identity is none or survey.identity_at(store.drive, path) != entry.identity {
+  if entry.identity is none or probes.identity_at(store.drive, path) != entry.identity {
     return [moved]
   }
 
@@ -69,7 +69,7 @@ pub fn preview_interrupted(edit store: Archive, edit outcome: Outcome) {
   for path in due_files(store.past) {
     shelved = "{shelves.shelf_for(store.past, path)}/{path}"
     if store.drive.exists(shelved)
-        and shelves.is_idle_with(store.drive, shelved, store.past.due_stay(path).entry.contents) {
+        and probes.is_idle_with(store.drive, shelved, store.past.due_stay(path).entry.contents) {
       outcome.output.add(report.due_line("would set aside", store.past, path, outcome.local))
       changes.append(interrupted_move(store, path))
     }
@@ -109,7 +109,7 @@ pub fn sweep(edit store: Archive, half_written: Set<Text>, edit outcome: Outcome
 fn confirm_or_put_back(store: Archive, path: Str, edit outcome: Outcome) -> Bool {
   claim if succeeds and result {
     store.past.current(path) is some(stay)
-      and shelves.is_idle_with(_, _, stay.entry.contents) returned true
+      and probes.is_idle_with(_, _, stay.entry.contents) returned true
   }
 
   shelf = shelves.shelf_for(store.past, path)
@@ -117,7 +117,7 @@ fn confirm_or_put_back(store: Archive, path: Str, edit outcome: Outcome) -> Bool
   if not store.drive.exists("{shelf}/{path}") { return false }
 
   // If it can't be read, it isn't known to be the stale file.
-  if shelves.is_idle_with(store.drive, "{shelf}/{path}", contents) catch _ { false } {
+  if probes.is_idle_with(store.drive, "{shelf}/{path}", contents) catch _ { false } {
     outcome.output.add(report.due_line("set aside", store.past, path, outcome.local))
     return true
   }
