@@ -6,7 +6,8 @@ import sha256
 import system
 import ./drive_paths { home }
 import ./entries { Digest }
-import ./history { Change, History, Record }
+import ./history { History }
+import ./records { Change, Record }
 import ./trust
 
 const records_folder = "history"

@@ -8,9 +8,10 @@ import io
 import ./archive { Archive }
 import ./drive_paths { is_within }
 import ./floods { Policy }
-import ./history { Change, FileVersion, Listing, Protection, Record }
+import ./history { Listing }
 import ./losses
 import ./marks
+import ./records { Change, FileVersion, Protection, Record }
 import ./recovery
 import ./report { Outcome, shown }
 import ./shelves

@@ -5,7 +5,8 @@
 // below the batch's folders. Lock files and empty files are left out.
 import ./drive_paths { is_within, is_within_any, parent }
 import ./entries { is_telling }
-import ./history { History, Likeness }
+import ./history { History }
+import ./records { Likeness }
 import ./timelines { Stay, Timeline }
 
 // The stay that each path began when it came back, by its position in the path's timeline.

@@ -1,4 +1,4 @@
-import ./history { Change, Record }
+import ./records { Change, Record }
 import ./samples { daily, day }
 
 // Dates the files that came back on the last of these days.

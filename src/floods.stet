@@ -6,7 +6,8 @@
 // together.
 import ./dating { Batch }
 import ./entries { is_telling }
-import ./history { Flood, History }
+import ./history { History }
+import ./records { Flood }
 
 pub type Gap = Duration where it >= 0s, "can't be negative"
 

@@ -1,5 +1,6 @@
 import ./entries { Entry }
-import ./history { Change, Listing, Record }
+import ./history { Listing }
+import ./records { Change, Record }
 import ./samples { daily, minute, scan }
 
 const policy = Policy { min_files: 3, gap: 30m }

@@ -1,64 +1,14 @@
-// The drive's past: a series of dated records, each of which says what changed. Together they give
-// the whole inventory at any of those dates.
-import bytes { Bytes }
+// The drive's past, as its records add up to it: a timeline for each path, which together give the
+// whole inventory at the date of any record.
 import ./drive_paths { is_within_any }
-import ./entries { Access, Contents, Entry, Identity, time_step }
+import ./entries { Contents, Entry, Identity, time_step }
+import ./records { Change, Event, FileVersion, Flood, Protection, Record, Recovery }
 import ./terms
 import ./timelines { End, Stay, Timeline }
-
-pub type Event =
-  | found(Entry)
-  | removed
-  | set_aside              // For a folder, it was empty and this program removed it.
-  | spared                 // A folder that came with a flood stays, since it isn't empty.
-  | marked                 // as restored on purpose
-  | kept(Identity)         // This very file is the one that was marked.
-  | loss_closed(Contents)  // They were dismissed or recovered.
-  | protected(Protection)  // Its path is the top of the drive.
-  | access_seen(Access)    // `protect` found the file with these permissions.
-  | recovering(Recovery)   // A draft is about to be moved to this path.
-  | recovered(Entry)       // It got there.
-  | abandoned              // It didn't.
-
-// A copy of `version` waits in the file `draft`, which `entry` describes.
-pub data Recovery {
-  version: FileVersion,
-  draft: Text,
-  entry: Entry,
-  displacement: Displacement? = none,
-}
-
-// The file that's in the way goes to `shelf` first, if it holds `contents`.
-pub data Displacement { contents: Contents, shelf: Text }
-
-// Which files have spares, for how long after their contents have left the drive, and how many
-// bytes the spares may take in all.
-pub data Protection { max_size: Int, hold: Duration, max_total: Int? = none }
-
-pub fn Protection.covers(self, contents: Contents) -> Bool {
-  contents is :file(_, size) and size <= @max_size
-}
-
-// Paths are relative to the top of the drive, as in plans/yard.pdf.
-pub data Change { path: Text, event: Event }
-
-// The copy was probably made between record `first` and the record after `last`. `matched` of the
-// batch's `total` files were on the drive then.
-pub data Likeness { first: Size, last: Size, matched: Int, total: Int }
-
-// A stale copy whose files arrived from `began` to `ended`. `paths` are those that were still
-// there.
-pub data Flood { began: Moment, ended: Moment, paths: List<Text>, likeness: Likeness }
-
-fn Flood.overlaps(self, other: Flood) -> Bool { @began <= other.ended and other.began <= @ended }
 
 spec fn is_flooded_until(ends: Map<Text, Moment>, path: Text, moment: Moment) -> Bool {
   ends.get(path) is some(ended) and ended >= moment
 }
-
-// A scan's date is when it began.
-pub data Record { date: Moment, changes: List<Change>, floods: List<Flood> = [] }
-pub Record is Bytes { is_saved = true }
 
 // The other records say what this program did, and nothing of what else was on the drive by then.
 fn is_inventory(changes: [Change]) -> Bool {
@@ -138,9 +88,6 @@ pub fn History.would_lose(self, path: Str, entry: Entry) -> Bool {
 
   @current(path) is some(stay) and @losses_from(path, entry).has(stay.entry.contents)
 }
-
-// One of the things that a path has held, by its position in the path's timeline.
-pub data FileVersion { path: Text, position: Size }
 
 pub fn History.stay_of(self, version: FileVersion) -> read Stay {
   @timelines[version.path].stays[version.position]

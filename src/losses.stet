@@ -2,7 +2,8 @@
 import ./archive { Archive }
 import ./drive_paths
 import ./entries { Contents }
-import ./history { Change, FileVersion, History }
+import ./history { History }
+import ./records { Change, FileVersion }
 import ./report { Outcome, shown }
 
 // Lists the open losses, in order of path.

@@ -11,7 +11,7 @@ import zone
 import ./commands
 import ./drafts
 import ./floods { Gap, Policy }
-import ./history { Protection }
+import ./records { Protection }
 import ./recovery
 import ./report { Outcome }
 import ./shelves

@@ -3,8 +3,9 @@ import io
 import ./archive { Archive }
 import ./drive_paths { at_or_below }
 import ./entries { Identity }
-import ./history { Change, History }
+import ./history { History }
 import ./probes
+import ./records { Change }
 import ./report { Outcome, shown }
 import ./shelves { Mover }
 

@@ -8,9 +8,10 @@ import ./archive { Archive }
 import ./drafts
 import ./drive_paths { last_name, max_name_bytes, parent }
 import ./entries { Contents, Entry }
-import ./history { Change, Displacement, FileVersion, History, Record, Recovery }
+import ./history { History }
 import ./losses
 import ./probes
+import ./records { Change, Displacement, FileVersion, Record, Recovery }
 import ./report { Outcome, shown }
 import ./shelves { Mover }
 import ./spares

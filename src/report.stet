@@ -2,7 +2,8 @@
 import io
 import printf
 import zone { Zone }
-import ./history { Flood, History, FileVersion }
+import ./history { History }
+import ./records { FileVersion, Flood }
 import ./timelines { Stay, Timeline }
 
 // What a command has to say.

@@ -2,7 +2,8 @@
 // simulate, they can try many more than stories.tests does.
 import ./entries { Contents, Entry, Identity }
 import ./floods { Policy }
-import ./history { Change, Listing, Record }
+import ./history { Listing }
+import ./records { Change, Record }
 import ./samples
 import ./sweep
 import ./verdicts

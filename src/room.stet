@@ -1,6 +1,7 @@
 // Hands out the room that spares may take.
 import ./entries { Digest }
-import ./history { History, Protection }
+import ./history { History }
+import ./records { Protection }
 
 // Contents that have a spare, or that should get one.
 pub data Candidate { digest: Digest, size: Size }

@@ -1,7 +1,8 @@
 // Made-up entries and histories for the tests of the rules.
 import sha256
 import ./entries { Entry }
-import ./history { History, Listing, Record }
+import ./history { History, Listing }
+import ./records { Record }
 
 pub fn minute(count: Int) -> Moment { Moment.epoch() + 1m * count }
 

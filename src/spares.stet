@@ -6,8 +6,9 @@ import ./archive { Archive }
 import ./drafts
 import ./drive_paths { home, is_within_any }
 import ./entries { Contents, Digest }
-import ./history { Change, History, Listing, Protection }
+import ./history { History, Listing }
 import ./probes
+import ./records { Change, Protection }
 import ./report { Outcome, shown }
 import ./room
 import ./survey

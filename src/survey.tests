@@ -1,7 +1,7 @@
 import system { FakeDisk }
 import tasks
 import ./entries { Access }
-import ./history { Change, Record }
+import ./records { Change, Record }
 import ./samples
 
 fn club_disk() -> FakeDisk {
@@ -98,7 +98,7 @@ test "a file whose permissions an earlier build left out is read again once it's
   var past = recorded(found)
   expect past.changes_in(look(past).listing).is_empty()
 
-  protecting = Change { path: "", event: :protected(history.Protection { max_size: 1, hold: 0s }) }
+  protecting = Change { path: "", event: :protected(records.Protection { max_size: 1, hold: 0s }) }
   past.add(Record { date: Clock.now(), changes: [protecting] })
   expect look(past).listing.entries["a"].access is not none
 }

@@ -5,8 +5,9 @@ import ./archive { Archive }
 import ./drive_paths { last_name, max_name_bytes, parent, with_folders_above }
 import ./entries { Entry }
 import ./floods { Gap }
-import ./history { Change, History, Record }
+import ./history { History }
 import ./probes
+import ./records { Change, Record }
 import ./report { Outcome, shown }
 import ./shelves { Mover }
 

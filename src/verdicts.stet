@@ -1,7 +1,8 @@
 // Takes a scan's listing into the history, and decides what's to be done about it.
 import ./drive_paths { is_within_any }
 import ./floods { Policy, came_back }
-import ./history { History, Listing, Record }
+import ./history { History, Listing }
+import ./records { Record }
 import ./terms { has_now, is_return, is_revival }
 
 // If the drive has changed, adds a record to the history, and returns it to be saved.

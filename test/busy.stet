@@ -8,7 +8,7 @@ import io
 import sha256
 import system { FileTime }
 import /src/entries { Entry, Identity }
-import /src/history { Change, Event, Record }
+import /src/records { Change, Event, Record }
 
 const changes = 105_000
 
