@@ -8,7 +8,7 @@ import io
 import ./archive { Archive }
 import ./drive_paths { is_within }
 import ./floods { Policy }
-import ./history { Listing }
+import ./listings { Listing }
 import ./losses
 import ./marks
 import ./records { Change, FileVersion, Protection, Record }
@@ -22,7 +22,8 @@ import ./verdicts
 
 pub fn init(top: Path, edit outcome: Outcome) {
   var store = Archive.create(io.Folder.open_to_edit(top))
-  record = Record { date: Clock.now(), changes: store.past.changes_in(look(store, edit outcome)) }
+  date = Clock.now()
+  record = Record { date, changes: look(store, edit outcome).changes_since(store.past) }
   store.past.add(record)
   store.save(record)
   outcome.summary = report.scan_summary(store.past, 0)

@@ -1,5 +1,5 @@
 import ./entries { Entry }
-import ./history { Listing }
+import ./listings { Listing }
 import ./records { Change, Record }
 import ./samples { daily, minute, scan }
 
@@ -39,7 +39,7 @@ test "a scan in the middle of a copy doesn't split it, but a long pause does" {
 test "a restore in the morning isn't part of the evening's flood" {
   var past = emptied(), seen = samples.listing("e=2 p/b p/c p/d", start + 600)
   seen.entries["p/a"] = samples.file("p/a", start)
-  past.add(Record { date: minute(start + 900), changes: past.changes_in(seen) })
+  past.add(Record { date: minute(start + 900), changes: seen.changes_since(past) })
   expect flooded(past) == ["p/b p/c p/d"]
 }
 
@@ -61,7 +61,7 @@ test "a flood isn't found again by a later scan" {
 
 test "files in a folder that was moved onto the drive arrive when they're found" {
   var past = emptied()
-  changes = past.changes_in(samples.listing("p/a p/b p/c", at_minute: 5))
+  changes = samples.listing("p/a p/b p/c", at_minute: 5).changes_since(past)
   past.add(Record { date: minute(start), changes })
   expect find(past, policy).map(flood => flood.began) == [minute(start)]
 }
@@ -120,7 +120,7 @@ test "the floods are the groups of enough unmarked files with no longer pause th
 }
 
 fn scan_for_floods(edit past: History, seen: Listing, date: Moment, rule: Policy) {
-  past.add(Record { date, changes: past.changes_in(seen) })
+  past.add(Record { date, changes: seen.changes_since(past) })
   past.add_floods(find(past, rule))
 }
 

@@ -1,8 +1,9 @@
 // The drive's past, as its records add up to it: a timeline for each path, which together give the
 // whole inventory at the date of any record.
-import ./drive_paths { is_within_any }
 import ./entries { Contents, Entry, Identity, time_step }
-import ./records { Change, Event, FileVersion, Flood, Protection, Record, Recovery }
+import ./records {
+  Change, Event, FileVersion, Flood, Protection, Record, Recovery, has_no_path_twice,
+}
 import ./terms
 import ./timelines { End, Stay, Timeline }
 
@@ -13,13 +14,6 @@ spec fn is_flooded_until(ends: Map<Text, Moment>, path: Text, moment: Moment) ->
 // The other records say what this program did, and nothing of what else was on the drive by then.
 fn is_inventory(changes: [Change]) -> Bool {
   changes.all(change => change.event is :found(_) | :removed)
-}
-
-// What a scan saw.
-pub data Listing {
-  entries: Map<Text, Entry> = Map(),
-  unseen: Set<Text> = Set(),        // it couldn't tell what's at or below these paths
-  half_written: Set<Text> = Set(),  // those of them that somebody was writing
 }
 
 pub type History {
@@ -141,75 +135,6 @@ pub fn History.is_due(self, path: Str) -> Bool {
 // Returns the stay of a file that's due.
 pub fn History.due_stay(self, path: Str) -> read Stay {
   @current(path) else panic("a file that's due is there")
-}
-
-pub spec fn has_no_path_twice(changes: [Change]) -> Bool {
-  every later in 0..changes.size {
-    every earlier in 0..later { changes[earlier].path != changes[later].path }
-  }
-}
-
-// Returns how the listing differs from the latest inventory.
-pub fn History.changes_in(self, listing: Listing) -> List<Change> {
-  claim every change in result {
-    if change.event is :removed {
-      not listing.entries.has(change.path) and not is_within_any(change.path, listing.unseen)
-    }
-  }
-
-  // Nothing that has changed is left out.
-  claim every path, entry in listing.entries {
-    result.has(Change { path, event: :found(entry) })
-      or (@current(path) is some(stay)
-        and stay.entry.contents == entry.contents
-        and stay.entry.identity == entry.identity
-        and stay.entry.modification_time() == entry.modification_time())
-  }
-
-  claim every path, timeline in @timelines {
-    if timeline.current() is not none
-        and not listing.entries.has(path)
-        and not is_within_any(path, listing.unseen) {
-      result.has(Change { path, event: :removed })
-    }
-  }
-
-  claim every change in result { change.event is :found(_) | :removed }
-  claim has_no_path_twice(result)
-
-  var changes = List<Change>()
-  for path, entry in listing.entries {
-    invariant every change in changes {
-      listing.entries.has(change.path) and not _rest.has(change.path)
-    }
-
-    if @current(path) is some(stay) and stay.seen is not none and is_unchanged(stay.entry, entry) {
-      continue
-    }
-
-    changes.push(Change { path, event: :found(entry) })
-  }
-
-  for path, timeline in @timelines {
-    // No path that's still to come has been removed already, so none is named twice.
-    invariant every change in changes {
-      listing.entries.has(change.path) or not _rest.has(change.path)
-    }
-
-    if timeline.current() is none or listing.entries.has(path) { continue }
-    if not is_within_any(path, listing.unseen) { changes.push(Change { path, event: :removed }) }
-  }
-
-  changes
-}
-
-// `touched` is left out, since a folder's changes whenever anything in it does.
-fn is_unchanged(known: Entry, seen: Entry) -> Bool {
-  known.contents == seen.contents
-    and known.identity == seen.identity
-    and known.stamp == seen.stamp
-    and known.modification_time() == seen.modification_time()
-    and known.access == seen.access
 }
 
 // A file that has been marked, and wasn't at this path before.

@@ -1,20 +1,4 @@
-import ./samples { daily, file, listing }
-
-fn removed_paths(changes: [Change]) -> Text {
-  changes.filter(change => change.event is :removed).map(change => change.path).join(" ")
-}
-
-test "a record holds only what changed" {
-  past = daily(["a b c"])
-  expect past.changes_in(listing("a b c", at_minute: 5)).is_empty()
-  expect past.changes_in(listing("a b=2"))
-    == [Change { path: "b", event: :found(file("2")) }, Change { path: "c", event: :removed }]
-}
-
-test "what a scan couldn't see isn't removed" {
-  past = daily(["plans/ plans/a plans/old/b plans2/c d"])
-  expect removed_paths(past.changes_in(Listing { unseen: Set.of(["plans", "d"]) })) == "plans2/c"
-}
+import ./samples { daily, file }
 
 test "a move is remembered, and a copy at the old path is revived" {
   past = daily(["a=plan", "b=plan", "a=plan b=plan"])
@@ -42,21 +26,4 @@ test "only a file that would be reported as an overwrite would open a loss" {
 
   past.add(Record { date: samples.day(2), changes: [Change { path: "b", event: :marked }] })
   expect not past.would_lose("b", file("1"))
-}
-
-type Version = absent | first | second
-
-test "the latest inventory is the latest listing" (states: List<[Version; 3]>) {
-  var past = History()
-  for versions in states {
-    var seen = Listing {}
-    for index, version in versions {
-      if version != :absent { seen.entries["{index}"] = file(version.name) }
-    }
-
-    past.add(Record { date: Moment.epoch(), changes: past.changes_in(seen) })
-    for index in 0..3 {
-      expect past.current("{index}")?.entry == seen.entries.get("{index}")
-    }
-  }
 }

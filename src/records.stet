@@ -42,6 +42,12 @@ pub fn Protection.covers(self, contents: Contents) -> Bool {
 // Paths are relative to the top of the drive, as in plans/yard.pdf.
 pub data Change { path: Text, event: Event }
 
+pub spec fn has_no_path_twice(changes: [Change]) -> Bool {
+  every later in 0..changes.size {
+    every earlier in 0..later { changes[earlier].path != changes[later].path }
+  }
+}
+
 // The copy was probably made between record `first` and the record after `last`. `matched` of the
 // batch's `total` files were on the drive then.
 pub data Likeness { first: Size, last: Size, matched: Int, total: Int }

@@ -2,7 +2,7 @@
 // simulate, they can try many more than stories.tests does.
 import ./entries { Contents, Entry, Identity }
 import ./floods { Policy }
-import ./history { Listing }
+import ./listings { Listing }
 import ./records { Change, Record }
 import ./samples
 import ./sweep

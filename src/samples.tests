@@ -1,7 +1,8 @@
 // Made-up entries and histories for the tests of the rules.
 import sha256
 import ./entries { Entry }
-import ./history { History, Listing }
+import ./history { History }
+import ./listings { Listing }
 import ./records { Record }
 
 pub fn minute(count: Int) -> Moment { Moment.epoch() + 1m * count }
@@ -33,7 +34,7 @@ pub fn listing(files: Str, at_minute: Int = 0) -> Listing {
 }
 
 pub fn scan(edit past: History, files: Str, at_minute: Int) {
-  changes = past.changes_in(listing(files, at_minute))
+  changes = listing(files, at_minute).changes_since(past)
   past.add(Record { date: minute(at_minute), changes })
 }
 

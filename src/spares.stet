@@ -6,7 +6,8 @@ import ./archive { Archive }
 import ./drafts
 import ./drive_paths { home, is_within_any }
 import ./entries { Contents, Digest }
-import ./history { History, Listing }
+import ./history { History }
+import ./listings { Listing }
 import ./probes
 import ./records { Change, Protection }
 import ./report { Outcome, shown }

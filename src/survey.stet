@@ -5,7 +5,8 @@ import io
 import system
 import ./drive_paths { home }
 import ./entries { Entry }
-import ./history { History, Listing }
+import ./history { History }
+import ./listings { Listing }
 import ./probes { open_if_file, read_since, stamp_of }
 
 // A file that's open for writing, and changed less than this long ago, may be half written.

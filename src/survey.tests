@@ -17,7 +17,7 @@ fn paths(found: Survey) -> Text { found.listing.entries.keys().join(" ") }
 
 fn recorded(found: Survey) -> History {
   var past = History()
-  past.add(Record { date: Clock.now(), changes: past.changes_in(found.listing) })
+  past.add(Record { date: Clock.now(), changes: found.listing.changes_since(past) })
   past
 }
 
@@ -34,7 +34,7 @@ test "what can't be read is reported, and isn't taken for removed" {
   file_details.chmod("club/{path}", 0)
   found = look(past)
   expect found.problems == [Problem { path, reason: :denied }]
-  expect past.changes_in(found.listing).is_empty()
+  expect found.listing.changes_since(past).is_empty()
 }
 
 test "whichever call of a survey fails, nothing is taken for removed, and I'm told" {
@@ -45,7 +45,7 @@ test "whichever call of a survey fails, nothing is taken for removed, and I'm to
   found = survey(drive, past) catch _ { return }                    // Then nothing is recorded.
   if calls_before == 80 { expect not Fs.failing_calls.is_empty() }  // So no call was left out.
 
-  expect past.changes_in(found.listing).all(change => change.event is not :removed)
+  expect found.listing.changes_since(past).all(change => change.event is not :removed)
   expect paths(found) == "a plans plans/b" or not found.problems.is_empty()
 }
 
@@ -53,7 +53,7 @@ test "nor is what's in a folder that can be listed, and not entered" {
   past = recorded(look())
   file_details.chmod("club/plans", 0o400)
   found = look(past)
-  expect past.changes_in(found.listing).is_empty() and not found.problems.is_empty()
+  expect found.listing.changes_since(past).is_empty() and not found.problems.is_empty()
 }
 
 test "another disk that's mounted in the drive is left out" {
@@ -87,7 +87,7 @@ test "a change of mode or owner is recorded, even just after a write" {
   file_details.chown("club/a", 1001, 50)
   file_details.chmod("club/a", 0o640)
   [Change { event: :found(entry), .. }] =
-    past.changes_in(look(past).listing) else panic("one file has changed")
+    look(past).listing.changes_since(past) else panic("one file has changed")
   expect entry.access == Access { mode: 0o640, user: 1001, group: 50 }
 }
 
@@ -96,7 +96,7 @@ test "a file whose permissions an earlier build left out is read again once it's
   var found = look()
   found.listing.entries["a"].access = none
   var past = recorded(found)
-  expect past.changes_in(look(past).listing).is_empty()
+  expect look(past).listing.changes_since(past).is_empty()
 
   protecting = Change { path: "", event: :protected(records.Protection { max_size: 1, hold: 0s }) }
   past.add(Record { date: Clock.now(), changes: [protecting] })

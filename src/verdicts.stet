@@ -1,7 +1,8 @@
 // Takes a scan's listing into the history, and decides what's to be done about it.
 import ./drive_paths { is_within_any }
 import ./floods { Policy, came_back }
-import ./history { History, Listing }
+import ./history { History }
+import ./listings { Listing }
 import ./records { Record }
 import ./terms { has_now, is_return, is_revival }
 
@@ -94,7 +95,7 @@ pub fn review(edit past: History, take listing: Listing, date: Moment, policy: P
     }
   }
 
-  changes = past.changes_in(listing)
+  changes = listing.changes_since(past)
   _ = take listing  // On a large drive, the history needs its memory.
   if changes.is_empty() { return none }
 
