@@ -1,6 +1,7 @@
 // The drive's past, as its records add up to it: a timeline for each path, which together give the
 // whole inventory at the date of any record.
 import ./entries { Contents, Entry, Identity, time_step }
+import ./moves { Moves, may_have_moved }
 import ./records {
   Change, Event, FileVersion, Flood, Protection, Record, Recovery, has_no_path_twice,
 }
@@ -100,8 +101,9 @@ pub spec fn History.has_lost(self, path: Str, contents: Contents) -> Bool {
 // The entry overwrites an unmarked file, and isn't one that I recovered. Its date is excused if it
 // brings back lost work, is a file that I marked, or may have been moved here by the changes.
 pub spec fn History.has_to_report(self, changes: [Change], path: Str, entry: Entry) -> Bool {
-  is_excused =
-    @has_lost(path, entry.contents) or @is_kept_arrival(path, entry) or @loses(changes, entry)
+  is_excused = @has_lost(path, entry.contents)
+    or @is_kept_arrival(path, entry)
+    or may_have_moved(self, changes, entry)
   terms.is_overwrite(@stays_at(path), entry, is_excused)
     and not @is_marked(path)
     and not @is_recovered_arrival(path, entry)
@@ -155,27 +157,6 @@ spec fn is_moved_recovery(recovered: Map<Identity, Contents>, stays: [Stay], ent
     and not terms.is_here(stays, entry)
 }
 
-// One of the changes removes a file that may have become `entry`.
-pub spec fn History.loses(self, changes: [Change], entry: Entry) -> Bool {
-  any change in changes { @may_have_become(changes, change, entry) }
-}
-
-// The removed file had the same contents and wasn't empty. It's either this very file, or one that
-// the changes find nowhere.
-spec fn History.may_have_become(self, changes: [Change], removal: Change, entry: Entry) -> Bool {
-  removal.event is :removed
-    and @current(removal.path) is some(gone)
-    and gone.entry.contents == entry.contents
-    and entry.contents is :file(_, size)
-    and size > 0
-    and (gone.entry.identity == entry.identity or not finds(changes, gone.entry.identity))
-}
-
-spec fn finds(changes: [Change], identity: Identity?) -> Bool {
-  identity is not none
-    and any change in changes { change.event is :found(entry) and entry.identity == identity }
-}
-
 pub fn History.add(edit self, record: Record) {
   @add_changes(record.date, record.changes)
   @add_floods(record.floods)
@@ -214,7 +195,7 @@ pub fn History.add_changes(edit self, date: Moment, changes: [Change]) {
     number: @dates.size,
     date,
     previous_scan: @last_scanned,
-    moves: @moves_in(changes),
+    moves: Moves.find(self, changes),
   }
 
   @dates.push(date)
@@ -259,7 +240,7 @@ pub spec fn History.has_judged(self, before: History, changes: [Change], change:
         timelines.is_judged(
           before.stays_at(change.path),
           entry,
-          before.loses(changes, entry) or before.is_kept_arrival(change.path, entry),
+          may_have_moved(before, changes, entry) or before.is_kept_arrival(change.path, entry),
           before.has_lost(change.path, entry.contents),
           before.dates.size,
           after,
@@ -268,12 +249,12 @@ pub spec fn History.has_judged(self, before: History, changes: [Change], change:
   }
 }
 
-// What the changes of one record have in common. `moves` says where each moved file went.
-data Occasion { number: Size, date: Moment, previous_scan: Moment?, moves: Map<Departure, Text> }
+// What the changes of one record have in common.
+data Occasion { number: Size, date: Moment, previous_scan: Moment?, moves: Moves }
 
 // A marked file may have been moved before any scan saw it, so it needn't be missed elsewhere.
 fn was_moved(timeline: Timeline, entry: Entry, occasion: Occasion, kept: Set<Identity>) -> Bool {
-  destination(occasion.moves, entry) is not none
+  occasion.moves.destination(entry) is not none
     or (entry.identity is some(identity)
       and kept.has(identity)
       and timeline.current()?.entry.identity != identity)
@@ -331,7 +312,7 @@ fn apply(
     }
     :removed => {
       stay = timeline.current() else panic("only what's there is removed")
-      moved_to = destination(occasion.moves, stay.entry)
+      moved_to = occasion.moves.destination(stay.entry)
       timeline.close(End { record: number, cause: :removed, moved_to })
     }
     :set_aside => timeline.close(End { record: number, cause: :set_aside })
@@ -409,96 +390,4 @@ pub spec fn History.is_flooded_as(self, before: History, path: Str, is_member: B
         stays
       },
     )
-}
-
-// A file that left its path. If the same scan found it elsewhere, it goes by its identity. If not,
-// any file with its contents may be what became of it.
-data Departure { contents: Contents, identity: Identity? = none }
-
-// Returns where a file that left its path went, or the path of one that came from another.
-fn destination(moves: Map<Departure, Text>, entry: Entry) -> read Text? {
-  moves.get(Departure { contents: entry.contents, identity: entry.identity })
-    else moves.get(Departure { contents: entry.contents })
-}
-
-spec fn has_match(departed: Set<Departure>, entry: Entry) -> Bool {
-  departed.has(Departure { contents: entry.contents, identity: entry.identity })
-    or departed.has(Departure { contents: entry.contents })
-}
-
-fn identities_in(changes: [Change]) -> Set<Identity> {
-  claim every identity: Identity { result.has(identity) == finds(changes, identity) }
-
-  var found = Set<Identity>()
-  for change in changes {
-    if change.event is :found(entry) and entry.identity is some(identity) { found.add(identity) }
-  }
-
-  found
-}
-
-fn History.departures_in(self, changes: [Change]) -> Set<Departure> {
-  claim every entry: Entry { has_match(result, entry) == @loses(changes, entry) }
-
-  var departed = Set<Departure>()
-  if not changes.any(change => change.event is :removed) { return departed }
-
-  found = identities_in(changes)
-  for done, change in changes {
-    invariant every entry: Entry {
-      has_match(departed, entry)
-        == any earlier in changes[..done] { @may_have_become(changes, earlier, entry) }
-    }
-
-    // All empty files look alike, and so do all folders.
-    if change.event is :removed
-        and @current(change.path) is some(gone)
-        and gone.entry.contents is :file(_, size)
-        and size > 0 {
-      is_found = gone.entry.identity is some(identity) and found.has(identity)
-      departed.add(Departure {
-        contents: gone.entry.contents,
-        identity: if is_found { gone.entry.identity } else { none },
-      })
-    }
-  }
-
-  departed
-}
-
-// Finds the files that left one path and reached another, and returns where each went.
-fn History.moves_in(self, changes: [Change]) -> Map<Departure, Text> {
-  claim every entry: Entry {
-    if destination(result, entry) is not none { @loses(changes, entry) }
-  }
-
-  claim every change in changes {
-    if change.event is :found(entry)
-        and @loses(changes, entry)
-        and not terms.has_now(@stays_at(change.path), entry.contents) {
-      destination(result, entry) is not none
-    }
-  }
-
-  departed = @departures_in(changes)
-  var moves = Map<Departure, Text>()
-  for done, change in changes {
-    invariant every departure, _ in moves { departed.has(departure) }
-    invariant every earlier in changes[..done] {
-      if earlier.event is :found(entry)
-          and has_match(departed, entry)
-          and not terms.has_now(@stays_at(earlier.path), entry.contents) {
-        destination(moves, entry) is not none
-      }
-    }
-
-    :found(entry) = change.event else continue
-    var departure = Departure { contents: entry.contents, identity: entry.identity }
-    if not departed.has(departure) { departure.identity = none }
-    if departed.has(departure) and @current(change.path)?.entry.contents != entry.contents {
-      moves[departure] = change.path
-    }
-  }
-
-  moves
 }

@@ -3,6 +3,7 @@ import ./drive_paths { is_within_any }
 import ./floods { Policy, came_back }
 import ./history { History }
 import ./listings { Listing }
+import ./moves { may_have_moved }
 import ./records { Record }
 import ./terms { has_now, is_return, is_revival }
 
@@ -25,7 +26,8 @@ pub fn review(edit past: History, take listing: Listing, date: Moment, policy: P
     if is_revival(before.stays_at(path), entry)
         and not before.is_kept_arrival(path, entry)
         and not before.is_recovered_arrival(path, entry) {
-      result is some(record) and (before.loses(record.changes, entry) or is_revived(past, path))
+      result is some(record)
+        and (may_have_moved(before, record.changes, entry) or is_revived(past, path))
     }
   }
 
@@ -66,7 +68,7 @@ pub fn review(edit past: History, take listing: Listing, date: Moment, policy: P
 
   claim if result is some(record) {
     every path, entry in seen.entries {
-      if before.loses(record.changes, entry)
+      if may_have_moved(before, record.changes, entry)
           and not has_now(before.stays_at(path), entry.contents) {
         not past.is_due(path)
       }
