@@ -112,7 +112,8 @@ test "the floods are the groups of enough unmarked files with no longer pause th
 
   scan_for_floods(edit past, seen, now, rule)
   expected = groups.filter(group => group.size >= rule.min_files)
-  expect past.floods.values().map(flood => (some(flood.began), some(flood.ended), flood.paths))
+  expect past.floods.by_start.values()
+      .map(flood => (some(flood.began), some(flood.ended), flood.paths))
     == expected.map(group => (group.values().min(), group.values().max(), group.keys().sorted()))
   for path, _ in seen.entries {
     expect past.is_due(path) == expected.any(group => group.has(path))
@@ -169,8 +170,8 @@ test "lock files and empty files make no difference to floods, their dates or wh
   returns: [(MixedFile, Pause, Bool); 10],
 ) {
   (plain, mixed) = (after_returns(days, returns, 3), after_returns(days, returns, 6))
-  expect mixed.floods.values().map(flood => (flood.began, flood.ended, flood.likeness))
-    == plain.floods.values().map(flood => (flood.began, flood.ended, flood.likeness))
+  expect mixed.floods.by_start.values().map(flood => (flood.began, flood.ended, flood.likeness))
+    == plain.floods.by_start.values().map(flood => (flood.began, flood.ended, flood.likeness))
   for plan in mixed_files[..3] { expect mixed.is_due(plan) == plain.is_due(plan) }
 }
 

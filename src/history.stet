@@ -1,16 +1,13 @@
 // The drive's past, as its records add up to it: a timeline for each path, which together give the
 // whole inventory at the date of any record.
 import ./entries { Contents, Entry, Identity, time_step }
+import ./flood_log { FloodLog }
 import ./moves { Moves, may_have_moved }
 import ./records {
   Change, Event, FileVersion, Flood, Protection, Record, Recovery, has_no_path_twice,
 }
 import ./terms
 import ./timelines { End, Stay, Timeline }
-
-spec fn is_flooded_until(ends: Map<Text, Moment>, path: Text, moment: Moment) -> Bool {
-  ends.get(path) is some(ended) and ended >= moment
-}
 
 // The other records say what this program did, and nothing of what else was on the drive by then.
 fn is_inventory(changes: [Change]) -> Bool {
@@ -20,24 +17,14 @@ fn is_inventory(changes: [Change]) -> Bool {
 pub type History {
   pub readonly dates: List<Moment> = [],  // of each record
   pub readonly timelines: Map<Text, Timeline> = Map(),
-  pub readonly floods: Map<Moment, Flood> = Map(),  // by when they began
-  pub readonly kept: Set<Identity> = Set(),         // the files that have been marked
+  pub readonly floods: FloodLog = FloodLog(),
+  pub readonly kept: Set<Identity> = Set(),  // the files that have been marked
   pub readonly protection: Protection? = none,
   pub readonly recoveries: Map<Text, Recovery> = Map(),  // those under way, by where they go
   pub readonly recovered: Map<Identity, Contents> = Map(),  // the files that `recover` has made
-  flood_ends: Map<Text, Moment> = Map(),  // of the latest flood that took in each path
   last_scanned: Moment? = none,  // the date of the latest record that a scan's findings made
 }
   claim every _, timeline in @timelines { timeline.is_up_to(@dates.size - 1) }
-
-  // No moment belongs to two floods, so no stale copy is listed twice.
-  claim every began, flood in @floods {
-    every other_began, other in @floods { began == other_began or not flood.overlaps(other) }
-  }
-
-  claim every _, flood in @floods {
-    every path in flood.paths { is_flooded_until(@flood_ends, path, flood.ended) }
-  }
 
   // No later record takes a mark away.
   claim every method {
@@ -325,7 +312,7 @@ fn apply(
   }
 }
 
-// Adds floods to the latest record. One that continues an earlier flood takes its place.
+// Adds floods to the latest record.
 pub fn History.add_floods(edit self, found: [Flood]) {
   claim @dates == old @dates
   claim every path: Text {
@@ -340,42 +327,12 @@ pub fn History.add_floods(edit self, found: [Flood]) {
     spec before = self
     for at, member in flood.paths {
       invariant every path: Text { @is_flooded_as(before, path, flood.paths[..at].has(path)) }
-      invariant every path in flood.paths[..at] { is_flooded_until(@flood_ends, path, flood.ended) }
-      invariant every path, ended in before.flood_ends {
-        is_flooded_until(@flood_ends, path, ended)
-      }
 
       @timelines[member].set_flooded(true)
-      @flood_ends[member] = max(flood.ended, @flood_ends.get(member) else flood.ended)
     }
 
-    @floods.retain((began, earlier) => began == flood.began or not earlier.overlaps(flood))
-    @floods[flood.began] = flood
+    @floods.add(flood)
   }
-}
-
-// Lists the paths of the floods that may still be going on at `date`. That includes what a flood
-// lost to earlier scans, and no longer lists.
-pub fn History.still_flooding(self, date: Moment, gap: Duration) -> List<Text> {
-  claim every _, flood in @floods {
-    every path in flood.paths { result.has(path) or date - flood.ended > gap }
-  }
-
-  var since = date
-  for _, flood in @floods {
-    if date - flood.ended <= gap { since = min(since, flood.began) }
-  }
-
-  var paths = List<Text>()
-  for path, ended in @flood_ends {
-    invariant every done, last in @flood_ends {
-      _rest.has(done) or paths.has(done) or date - last > gap
-    }
-
-    if date - ended <= gap or ended >= since { paths.push(path) }
-  }
-
-  paths
 }
 
 // The path is as it was, except that what's there is now part of a flood if `is_member`.

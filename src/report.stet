@@ -239,6 +239,6 @@ pub fn history_lines(past: History, local: Zone) -> Text {
     if tally != Tally {} { lines.add("{date}  {tally.text()}\n") }
   }
 
-  for _, flood in past.floods { lines.add(flood_heading(past, flood, local)) }
+  for _, flood in past.floods.by_start { lines.add(flood_heading(past, flood, local)) }
   lines
 }

@@ -160,7 +160,7 @@ fn folders_in_use(past: History) -> Set<Text> {
 pub fn remove_emptied_folders(edit store: Archive, began: Moment, gap: Gap, edit outcome: Outcome) {
   // No folder is removed until the gap has passed since its flood's last file arrived.
   claim before io.Folder.remove_folder_if_empty(_, folder) {
-    every _, flood in (old store.past).floods {
+    every _, flood in (old store.past).floods.by_start {
       if flood.paths.has(folder) { began - flood.ended > gap }
     }
   }
@@ -168,7 +168,7 @@ pub fn remove_emptied_folders(edit store: Archive, began: Moment, gap: Gap, edit
   folders = due_paths(store.past, are_files: false)
   if folders.is_empty() { return }
 
-  flooding = with_folders_above(store.past.still_flooding(began, gap))
+  flooding = with_folders_above(store.past.floods.still_flooding(began, gap))
   in_use = folders_in_use(store.past)
 
   // A folder has to wait for what's still due in it.
