@@ -3,13 +3,15 @@ import io
 import sim
 import system
 import server/scenarios { check_concurrent, main_host, run_command, start_command, wait }
-import ./club { in_spares, output, refusal, save, scan_after, with_identities, with_protected }
+import ./club {
+  in_spares, output, refusal, save, scan_after, with_drive, with_machine, with_protected,
+}
 
 const one_without = "No room for the spares of 1 file.\n"
 
 test "files get room before earlier versions, and a spare comes back once there's room"
     with scenarios {
-  scenarios.run(club.main_with_identities, autostart: false, () => {
+  with_machine(:identities, () => {
     for (path, text) in [("a", "aaa"), ("copy", "aaa"), ("b", "bbbbb"), ("film", "film film")] {
       scenarios.write_file("club/{path}", "{text}\n")
     }
@@ -31,7 +33,7 @@ test "files get room before earlier versions, and a spare comes back once there'
 }
 
 test "the line counts files, but not those that are too large" with scenarios {
-  with_identities("a=one b=four c=four d=eleven empty=", () => {
+  with_drive("a=one b=four c=four d=eleven empty=", :identities, () => {
     expect output("protect club --max-size 5 --max-total 6")
       == "Files: 2 protected, 1 too large.\nNo room for the spares of 2 files.\n"
     expect scan_after(0) == "No files have changed.\nNo room for the spares of 2 files.\n"

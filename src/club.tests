@@ -6,21 +6,9 @@ import io
 import sha256
 import system { FileTime }
 import unix { FileIdentity, FileInfo, Metadata }
-import server/scenarios { CommandResult, main_host, remove_file, run_command, wait, write_file }
+import server/scenarios { CommandResult, main_host, run_command, wait }
 import ./drive_paths
 import ./main
-
-// Writes files that are given as "plans/a=text", or as "plans/a" if the path is also the text.
-pub fn write(files: Str) {
-  for word in files.words() {
-    (path, text) = word.cut('=')
-    write_file("club/{path}", text else path)
-  }
-}
-
-pub fn remove(paths: Str) {
-  for path in paths.words() { remove_file("club/{path}") }
-}
 
 // Runs a command that has to succeed, and returns what it printed.
 pub fn output(arguments: Str) -> Text {
@@ -38,7 +26,7 @@ pub fn scan_after(days: Int) -> Text {
   output("scan club")
 }
 
-// Lists what's below a folder, in the form that `write` takes. A folder ends in a slash.
+// Lists what's below a folder, in the form that `save` takes. A folder ends in a slash.
 fn listed(top: Path) -> List<Text> {
   main_host().run_function(() => {
     walked = io.walk(top, below => below != ".cameback") catch _ { [] }
@@ -93,41 +81,53 @@ CreationTimes is FileInfo {
   forward take_cause, forget_causes, are_new_files_private
 }
 
-pub fn main_with_identities() -> u8 {
+fn main_with_identities() -> u8 {
   with FileInfo = CreationTimes {} { main.main() }
 }
 
-// Runs a scene on a drive whose files keep their identities, after a first inventory of these.
-// Make its files with `save`, and not with `write`.
-pub fn with_identities(files: Str, scene: fn()) {
-  scenarios.run(main_with_identities, autostart: false, () => {
+// Files only have identities on a disk that keeps times of creation.
+pub type DiskKind = identities | no_identities
+
+// Runs a scene on a machine whose disk is empty.
+pub fn with_machine(disk: DiskKind, scene: fn()) {
+  match disk {
+    :identities => scenarios.run(main_with_identities, autostart: false, scene)
+    :no_identities => scenarios.run(main.main, autostart: false, scene)
+  }
+}
+
+// Runs a scene on a drive that has these files, and a first inventory of them.
+pub fn with_drive(files: Str, disk: DiskKind, scene: fn()) {
+  with_machine(disk, () => {
     save(files)
     _ = output("init club")
     scene()
   })
 }
 
-// The same, after `protect` with these options.
+// The same, on a disk with identities, and after `protect` with these options.
 pub fn with_protected(files: Str, options: Str, scene: fn()) {
-  with_identities(files, () => {
+  with_drive(files, :identities, () => {
     _ = output("protect club {options}")
     scene()
   })
 }
 
-// As `with_identities`, and then again on a disk that keeps no times of creation.
-pub fn on_either_disk(files: Str, scene: fn()) {
-  if each(true, false) { return with_identities(files, scene) }
-  scenarios.run(main.main, autostart: false, () => {
-    save(files)
-    _ = output("init club")
+// Runs a scene just after a stale copy has brought back the folder p, and before any scan.
+pub fn with_flood(disk: DiskKind, scene: fn()) {
+  with_drive("p/a p/b p/q/c", disk, () => {
+    remove_folder("p")
+    _ = scan_after(1)
+    wait(24h)
+    save("p/a p/b p/q/c")
     scene()
   })
 }
 
 pub type Saving = in_place | as_new_file
 
-// Saves files that are given as for `write`. A new file may get the inode of the one it replaces.
+// Saves files that are given as "plans/a=text", or as "plans/a" if the path is also the text. A new
+// file may get the inode of the one that it replaces.
 pub fn save(files: Str, saving: Saving = :as_new_file) {
   for word in files.words() {
     wait(1ms)  // So no two files have the same time of creation.
@@ -174,9 +174,11 @@ pub fn metadata(path: Str) -> Metadata {
   })
 }
 
-// Unlike `remove`, this changes the folder's time at once, and not at the next command.
-pub fn delete(path: Str) {
-  main_host().run_function(() => io.remove(system.any_path("club/{path}")) catch e { panic("{e}") })
+pub fn delete(paths: Str) {
+  for path in paths.words() {
+    main_host()
+      .run_function(() => io.remove(system.any_path("club/{path}")) catch e { panic("{e}") })
+  }
 }
 
 // Renames a file or a folder. These paths start above the drive, as in club/a or trash/a.

@@ -3,9 +3,10 @@ import io
 import sim
 import system
 import server/scenarios { CommandResult, main_host, start_command, wait }
-import ./club { on_drive, on_shelves, output, remove_folder, save, scan_after, with_identities }
+import ./club {
+  on_drive, on_shelves, output, remove_folder, save, scan_after, with_drive, with_machine,
+}
 import ./drive_paths
-import ./main
 
 // Copies a file as `cp` does, which fails if its folder has gone.
 fn copy_in(path: Str) -> Bool {
@@ -17,7 +18,7 @@ fn copy_in(path: Str) -> Bool {
 
 // Runs a scene just after a scan has set aside all that was in the revived folder plans.
 fn with_emptied_folder(scene: fn()) {
-  with_identities("plans/a plans/b plans/c rules", () => {
+  with_drive("plans/a plans/b plans/c rules", :identities, () => {
     remove_folder("plans")
     _ = scan_after(1)
     save("plans/a plans/b plans/c")
@@ -81,7 +82,7 @@ test "no scan removes a folder before the gap has passed since a copy's last fil
   copies: [[Turn; 5]; 2],
 ) with scenarios {
   set_time_limit(240s)
-  with_identities(Plan.all.map(plan => plan.path).join(" "), () => {
+  with_drive(Plan.all.map(plan => plan.path).join(" "), :identities, () => {
     for folder in ["p", "r"] { remove_folder(folder) }
     _ = scan_after(1)
     for turns in copies {
@@ -123,7 +124,7 @@ fn append(file: io.File, text: Str) {
 fn finish(take file: io.File, text: Str) { append(file, text) }
 
 test "a file that's half written is passed over in silence" with scenarios {
-  with_identities("rules=first-second", () => {
+  with_drive("rules=first-second", :identities, () => {
     file = begin_writing("rules")
     append(file, "first-")
     expect scan_after(0) == "No files have changed.\n"
@@ -135,7 +136,7 @@ test "a file that's half written is passed over in silence" with scenarios {
 }
 
 test "only a file that's open, just changed and has new contents is passed over" with scenarios {
-  with_identities("rules=1", () => {
+  with_drive("rules=1", :identities, () => {
     save("rules=2")
     _ = scan_after(1)
     (text, idle, is_open) = (each("1", "3"), each(0s, 59s, 61s), each(true, false))
@@ -151,8 +152,8 @@ test "only a file that's open, just changed and has new contents is passed over"
 }
 
 test "init passes over a file that's half written too" with scenarios {
-  scenarios.run(main.main, autostart: false, () => {
-    club.write("a")
+  with_machine(:no_identities, () => {
+    save("a")
     file = begin_writing("rules")
     append(file, "first-")
     expect output("init club") == "Files: 1 added.\n"
@@ -162,8 +163,8 @@ test "init passes over a file that's half written too" with scenarios {
 }
 
 test "so is a flood's file that was waiting, once somebody begins to edit it" with scenarios {
-  with_identities("a b c", () => {
-    club.remove("a b c")
+  with_drive("a b c", :identities, () => {
+    club.delete("a b c")
     _ = scan_after(1)
     save("b c")
     file = begin_writing("a")
@@ -201,7 +202,7 @@ fn scan_while_writing(stage: Stage) -> CommandResult {
 }
 
 test "half a file is never a version, at whatever moment of a scan it's written to" with scenarios {
-  with_identities("rules=123", () => {
+  with_drive("rules=123", :identities, () => {
     (stage, operation) = (each(Stage.all), each(1..=80))
     (scan, pause) =
       sim.pause_at_file_operation(operation, 1m, () => scan_while_writing(stage), _ => wait(20s))

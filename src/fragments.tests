@@ -3,7 +3,9 @@ import codec
 import sha256
 import system { FileTime }
 import server/scenarios { read_file, run_command }
-import ./club { Saving, on_drive, output, replaced, save, scan_after, with_protected }
+import ./club {
+  Saving, on_drive, output, replaced, save, scan_after, with_drive, with_machine, with_protected,
+}
 
 const whole = "one,two,three"
 const work = "{whole},NEW-WORK"
@@ -67,7 +69,7 @@ test "if nobody had changed the file, it stays whole" with scenarios {
 }
 
 test "a fragment that nothing has overwritten is an edit" with scenarios {
-  scenarios.run(club.main_with_identities, autostart: false, () => {
+  with_machine(:identities, () => {
     scenarios.write_file("club/rules", "one\ntwo\n")
     expect output("init club") == "Files: 1 added.\n"
     expect output("protect club") == "Files: 1 protected.\n"
@@ -84,7 +86,7 @@ test "a fragment that nothing has overwritten is an edit" with scenarios {
 }
 
 test "a fragment is known without its spare" with scenarios {
-  club.with_identities("rules={whole}", () => {
+  with_drive("rules={whole}", :identities, () => {
     for text in [work, "one,t", whole] { _ = save_and_scan(text) }
     expect output("list club") == (lost_fragment + lost_work).replace(")", ", no spare)")
   })
@@ -201,13 +203,13 @@ const earlier_history = """
   """
 
 test "a fragment that an earlier build recorded displaces nothing either" with scenarios {
-  scenarios.run(club.main_with_identities, autostart: false, () => {
+  with_machine(:identities, () => {
     for number, record in earlier_history.split_text("\n\n").list() {
       saved = codec.from_base64(record) else panic("it's base64")
       scenarios.write_file("club/.cameback/history/{number.zero_pad(8)}", saved)
     }
 
-    club.write("rules={whole} {club.spare_of("one,t")}=one,t")
+    save("rules={whole} {club.spare_of("one,t")}=one,t")
     expect output("recover club .") == "recovered: rules (as recovered-1-rules)\n"
   })
 }

@@ -1,10 +1,10 @@
 // These tests run the real main on a simulated disk whose files keep their identities.
 import server/scenarios { read_file, run_command }
-import ./club { Saving, move, on_drive, on_shelves, save, scan_after, with_identities }
+import ./club { Saving, move, on_drive, on_shelves, save, scan_after, with_drive }
 
 // Runs a scene once a scan has found that the folder p went to the trash.
 fn with_trashed_folder(scene: fn()) {
-  with_identities("p/a p/b p/c", () => {
+  with_drive("p/a p/b p/c", :identities, () => {
     move("club/p", "trash/p")
     expect scan_after(1) == "Files: 3 removed.\n"
     scene()
@@ -27,8 +27,8 @@ test "files that are moved back from the trash stay, one by one or in their fold
 }
 
 test "copies are set aside, even if they get the inodes of the deleted files" with scenarios {
-  with_identities("a b c", () => {
-    club.remove("a b c")
+  with_drive("a b c", :identities, () => {
+    club.delete("a b c")
     _ = scan_after(1)
     save("a b c")
     _ = scan_after(1)
@@ -46,7 +46,7 @@ test "a file that's moved back during a flood isn't part of it" with scenarios {
 }
 
 test "an overwrite is reported, however either version was saved" with scenarios {
-  with_identities("rules=1", () => {
+  with_drive("rules=1", :identities, () => {
     save("rules=2", each(Saving.all))
     expect scan_after(1) == "Files: 1 edited.\n"
     save("rules=1", each(Saving.all))
@@ -70,7 +70,7 @@ test "a file that's moved back stays, even in the place of a copy that a flood t
 
 test "files that are moved back stay, even if exact copies stood in for them a while"
     with scenarios {
-  with_identities("p/a p/b p/c", () => {
+  with_drive("p/a p/b p/c", :identities, () => {
     move("club/p", "trash/p")
     save("p/a p/b p/c")
     expect scan_after(1) == "No files have changed.\n"
@@ -83,7 +83,7 @@ test "files that are moved back stay, even if exact copies stood in for them a w
 
 test "a stale copy is set aside, even if the files' new folder is renamed before the same scan"
     with scenarios {
-  with_identities("p/a=1 p/b=2 p/c=3", () => {
+  with_drive("p/a=1 p/b=2 p/c=3", :identities, () => {
     move("club/p", "club/q")
     _ = scan_after(1)
     move("club/q", "club/r")
@@ -94,7 +94,7 @@ test "a stale copy is set aside, even if the files' new folder is renamed before
 }
 
 test "files that are copied back, and deleted where they had gone, were moved back" with scenarios {
-  with_identities("p/a=1 p/b=2 p/c=3", () => {
+  with_drive("p/a=1 p/b=2 p/c=3", :identities, () => {
     move("club/p", "club/q")
     _ = scan_after(1)
     save("p/a=1 p/b=2 p/c=3")
@@ -105,7 +105,7 @@ test "files that are copied back, and deleted where they had gone, were moved ba
 
 test "the report says where a file was moved, and not where one that's just like it was"
     with scenarios {
-  with_identities("p/a=1 p/b=1 p/c=1", () => {
+  with_drive("p/a=1 p/b=1 p/c=1", :identities, () => {
     move("club/p/a", "club/q/a")
     move("club/p/b", "club/q/b")
     club.delete("p/c")
@@ -120,7 +120,7 @@ test "the report says where a file was moved, and not where one that's just like
 }
 
 test "marked files stay if I move them to their later folder before the next scan" with scenarios {
-  with_identities("p/a=1 p/b=2 p/c=3", () => {
+  with_drive("p/a=1 p/b=2 p/c=3", :identities, () => {
     move("club/p", "club/q")
     _ = scan_after(1)
     club.remove_folder("q")
@@ -138,7 +138,7 @@ test "marked files stay if I move them to their later folder before the next sca
 test "whatever fails in keep, the files that it has put back stay when they're moved"
     with scenarios {
   set_time_limit(240s)
-  with_identities("p/a=1 p/b=2 p/c=3", () => {
+  with_drive("p/a=1 p/b=2 p/c=3", :identities, () => {
     move("club/p", "club/q")
     _ = scan_after(1)
     club.remove_folder("q")
@@ -168,8 +168,8 @@ test "a marked file is never set aside, wherever it's moved and whenever scans r
   was_set_aside: Bool,
 ) with scenarios {
   set_time_limit(240s)
-  with_identities("a=1 b=1 p/c=1", () => {
-    club.remove("a b p/c")
+  with_drive("a=1 b=1 p/c=1", :identities, () => {
+    club.delete("a b p/c")
     _ = scan_after(1)
     save("a=1")
     if was_set_aside { _ = club.output("scan club --min-files 1") }

@@ -2,12 +2,12 @@
 import io
 import sim
 import server/scenarios { check_concurrent, main_host, read_file, run_command, start_command, wait }
-import ./club { on_drive, on_either_disk, on_shelves, output, replaced, save, scan_after }
+import ./club { DiskKind, on_drive, on_shelves, output, replaced, save, scan_after, with_drive }
 
 // Runs a scene with three losses. One's path has the stale copy, one's is empty, and one's has
 // been edited since.
 fn with_losses(scene: fn()) {
-  on_either_disk("p/a p/b p/c", () => {
+  with_drive("p/a p/b p/c", each(DiskKind.all), () => {
     _ = output("protect club --hold 0s")
     for files in ["p/a=A p/b=B p/c=C", "p/a p/b p/c", "p/c=mine"] {
       save(files)
@@ -121,7 +121,7 @@ test "after a recovery that was cut short, a dry run says what the scan then doe
 
 test "a named file isn't recovered twice if the first run was cut short" with scenarios {
   set_time_limit(240s)
-  on_either_disk("a=one", () => {
+  with_drive("a=one", each(DiskKind.all), () => {
     _ = output("protect club")
     save("a=two")
     _ = scan_after(1)
@@ -137,7 +137,7 @@ test "a named file isn't recovered twice if the first run was cut short" with sc
 test "whatever fails in the scan that finds an overwrite, the version can be recovered"
     with scenarios {
   set_time_limit(240s)
-  on_either_disk("a=one", () => {
+  with_drive("a=one", each(DiskKind.all), () => {
     _ = output("protect club")
     save("a=two")
     _ = scan_after(1)

@@ -1,10 +1,10 @@
 // These tests run the real main on files that a stale copy has overwritten.
 import server/scenarios { run_command }
-import ./club { output, refusal, save, scan_after, with_identities }
+import ./club { output, refusal, save, scan_after, with_drive }
 
 // Runs a scene once a scan has found these files overwritten. They were edited on the day before.
 fn with_losses(paths: Str, scene: fn()) {
-  with_identities(paths, () => {
+  with_drive(paths, :identities, () => {
     _ = scan_after(1)
     save(paths.words().map(path => "{path}=edit").join(" "))
     _ = scan_after(0)
@@ -28,7 +28,7 @@ test "a loss is listed with the date of its version, among the other lines" with
 }
 
 test "it says so if the spare is missing or damaged" with scenarios {
-  with_identities("rules=1", () => {
+  with_drive("rules=1", :identities, () => {
     _ = output("protect club")
     save("rules=2")
     _ = scan_after(0)
@@ -41,7 +41,7 @@ test "it says so if the spare is missing or damaged" with scenarios {
 }
 
 test "an overwrite of a marked file opens no loss" with scenarios {
-  with_identities("rules=1", () => {
+  with_drive("rules=1", :identities, () => {
     save("rules=2")
     _ = scan_after(1)
     _ = output("keep club rules")

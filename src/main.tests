@@ -1,6 +1,4 @@
-// These tests run the real main on a simulated machine, whose drive is the folder club. Its disk
-// keeps no times of creation, but the tests of crashes also run on one that does, as those in
-// identities.tests do.
+// These tests run the real main on a simulated machine, whose drive is the folder club.
 import codec
 import file_details
 import io
@@ -10,38 +8,8 @@ import server/scenarios {
   read_file_bytes, remove_file, run_command, start_command, wait, write_file,
 }
 import ./club {
-  on_drive, on_either_disk, on_shelves, output, refusal, remove, remove_folder, save, scan_after,
-  write,
-}
-
-// Runs a scene on a drive that has these files, and a first inventory of them.
-fn with_drive(files: Str, scene: fn()) {
-  scenarios.run(main, autostart: false, () => {
-    write(files)
-    expect run_command("init club").exit_code == 0
-    scene()
-  })
-}
-
-// Runs a scene just after a stale copy has brought back the folder p, and before any scan.
-fn with_flood(scene: fn()) {
-  with_drive("p/a p/b p/q/c", () => {
-    remove_folder("p")
-    _ = scan_after(1)
-    wait(24h)
-    write("p/a p/b p/q/c")
-    scene()
-  })
-}
-
-fn with_flood_on_either_disk(scene: fn()) {
-  on_either_disk("p/a p/b p/q/c", () => {
-    remove_folder("p")
-    _ = scan_after(1)
-    wait(24h)
-    save("p/a p/b p/q/c")
-    scene()
-  })
+  DiskKind, delete, on_drive, on_shelves, output, refusal, remove_folder, save, scan_after,
+  with_drive, with_flood, with_machine,
 }
 
 // Sets a flood aside, and scans again once its folders may be removed.
@@ -52,10 +20,10 @@ fn clear_up() {
 }
 
 test "each scan that finds a change adds a dated inventory" with scenarios {
-  with_drive("a b c", () => {
+  with_drive("a b c", :no_identities, () => {
     expect scan_after(1) == "No files have changed.\n"
-    write("a=2 d")
-    remove("b")
+    save("a=2 d", :in_place)
+    delete("b")
     expect scan_after(1) == "Files: 1 added, 1 edited, 1 removed.\n"
     expect output("history club")
       == "2027-03-01  3 added\n2027-03-03  1 added, 1 edited, 1 removed\n"
@@ -63,7 +31,7 @@ test "each scan that finds a change adds a dated inventory" with scenarios {
 }
 
 test "only init starts a history, so an unmounted drive isn't scanned" with scenarios {
-  with_drive("a", () => {
+  with_drive("a", :no_identities, () => {
     write_file("other/a", "a")
     expect run_command("scan other")
       == refusal("this drive has no inventory yet. If it's the right one, run init")
@@ -75,14 +43,14 @@ test "only init starts a history, so an unmounted drive isn't scanned" with scen
 
 test "a first session is refused where it goes wrong, and marks each named file once"
     with scenarios {
-  scenarios.run(main, autostart: false, () => {
-    write("rules=v1 notes=n plans/yard=yard")
+  with_machine(:no_identities, () => {
+    save("rules=v1 notes=n plans/yard=yard")
     expect run_command("scan club")
       == refusal("this drive has no inventory yet. If it's the right one, run init")
     expect output("init club") == "Files: 3 added.\n"
     expect run_command("init club") == refusal("this drive has an inventory already")
 
-    write("rules=v1")
+    save("rules=v1", :in_place)
     expect output("scan club") == "No files have changed.\n"
     misused = run_command("scan club --min-files 0")
     expect misused.exit_code == 2 and misused.stdout == ""
@@ -95,8 +63,8 @@ test "a first session is refused where it goes wrong, and marks each named file 
 }
 
 test "a history that's damaged, has a gap or is mixed with another is refused" with scenarios {
-  with_drive("a", () => {
-    write("b")
+  with_drive("a", :no_identities, () => {
+    save("b")
     _ = scan_after(1)
     write_file("other/z", "z")
     _ = output("init other")
@@ -121,8 +89,8 @@ test "a history that's damaged, has a gap or is mixed with another is refused" w
 }
 
 test "a file that can't be read is reported, and the rest is still recorded" with scenarios {
-  with_drive("a", () => {
-    write("a=2 b")
+  with_drive("a", :no_identities, () => {
+    save("a=2 b", :in_place)
     main_host().edit_disk(disk => disk.denied.push("club/a"))
     expect run_command("scan club") == CommandResult {
       exit_code: 1,
@@ -133,22 +101,22 @@ test "a file that can't be read is reported, and the rest is still recorded" wit
 }
 
 test "an inventory is saved whole or not at all" with scenarios {
-  on_either_disk("a b", () => {
-    remove("a")
+  with_drive("a b", each(DiskKind.all), () => {
+    delete("a")
     check_all_or_nothing("scan club", reads: ["history club"])
   })
 }
 
 test "a flood is dated, and told from the work that came with it" with scenarios {
-  with_drive("rules=1", () => {
-    write("p/a p/b p/c")
+  with_drive("rules=1", :no_identities, () => {
+    save("p/a p/b p/c")
     _ = scan_after(10)
-    remove("p/a p/b p/c")
-    write("rules=2")
+    delete("p/a p/b p/c")
+    save("rules=2", :in_place)
     _ = scan_after(100)
 
     wait(24h * 800)
-    write("p/a p/b p/c=edited p/new rules=1")
+    save("p/a p/b p/c=edited p/new rules=1", :in_place)
     heading = """
       A stale copy brought back 3 files on 2029-08-27 at 09:00.
         It resembles the drive from 2027-03-11 until 2027-06-19 (3 of 3 match).
@@ -173,13 +141,13 @@ test "a flood is dated, and told from the work that came with it" with scenarios
 
 test "an overwrite is reported even if a scan saw the old copy under a temporary name"
     with scenarios {
-  with_drive("rules=1", () => {
-    write("rules=2")
+  with_drive("rules=1", :no_identities, () => {
+    save("rules=2", :in_place)
     _ = scan_after(1)
-    write("rules.part=1")
+    save("rules.part=1")
     _ = scan_after(1)
-    remove("rules.part")
-    write("rules=1")
+    delete("rules.part")
+    save("rules=1", :in_place)
     expect scan_after(1) == """
       kept: rules (moved back, and not copied)
       overwritten: rules (an older version replaced that of 2027-03-01)
@@ -190,10 +158,10 @@ test "an overwrite is reported even if a scan saw the old copy under a temporary
 }
 
 test "a file that comes back alone is left in place" with scenarios {
-  with_drive("a b c", () => {
-    remove("a b c")
+  with_drive("a b c", :no_identities, () => {
+    delete("a b c")
     _ = scan_after(1)
-    write("a")
+    save("a")
     expect scan_after(1) == "kept: a (came back, but not in a flood)\nFiles: 1 came back.\n"
     expect scan_after(1) == "No files have changed.\n"
     expect read_file("club/a") == "a"
@@ -201,10 +169,10 @@ test "a file that comes back alone is left in place" with scenarios {
 }
 
 test "two lock files and one restore aren't a flood" with scenarios {
-  with_drive("plans/a plans/b plans/c rules .lock= ~$rules=Anna", () => {
-    remove(".lock ~$rules plans/a")
+  with_drive("plans/a plans/b plans/c rules .lock= ~$rules=Anna", :no_identities, () => {
+    delete(".lock ~$rules plans/a")
     _ = scan_after(1)
-    write(".lock= ~$rules=Anna plans/a")
+    save(".lock= ~$rules=Anna plans/a")
     expect scan_after(0) == """
       kept: .lock (came back, but not in a flood)
       kept: plans/a (came back, but not in a flood)
@@ -216,11 +184,11 @@ test "two lock files and one restore aren't a flood" with scenarios {
 }
 
 test "lock files that come with a real flood are set aside, and not counted" with scenarios {
-  with_drive("plans/a plans/b plans/c rules .lock= ~$rules=Anna", () => {
-    remove(".lock ~$rules")
+  with_drive("plans/a plans/b plans/c rules .lock= ~$rules=Anna", :no_identities, () => {
+    delete(".lock ~$rules")
     remove_folder("plans")
     _ = scan_after(1)
-    write(".lock= ~$rules=Anna plans/a plans/b plans/c")
+    save(".lock= ~$rules=Anna plans/a plans/b plans/c")
     printed = scan_after(0)
     expect printed.contains("brought back 3 files") and printed.contains("(3 of 3 match)")
     expect printed.ends_with("Files: 5 came back, 5 set aside.\n")
@@ -228,26 +196,26 @@ test "lock files that come with a real flood are set aside, and not counted" wit
 }
 
 test "lock files and empty files are added, edited and marked like any others" with scenarios {
-  scenarios.run(main, autostart: false, () => {
-    write(".lock= ~$yard=Anna yard=v1")
+  with_machine(:no_identities, () => {
+    save(".lock= ~$yard=Anna yard=v1")
     expect output("init club") == "Files: 3 added.\n"
-    write("yard=v2")
+    save("yard=v2", :in_place)
     expect output("scan club --dry-run") == "Files: 1 edited.\n"
-    write("~$yard=Bernd .~lock.yard#=Bernd")
+    save("~$yard=Bernd .~lock.yard#=Bernd", :in_place)
     expect output("scan club") == "Files: 1 added, 2 edited.\n"
-    write("yard=")
+    save("yard=", :in_place)
     expect output("scan club --min-files 1") == "Files: 1 edited.\n"
     expect output("keep club ~$yard") == "marked: ~$yard\n"
   })
 }
 
 test "the options say what makes a flood" with scenarios {
-  with_drive("a b", () => {
-    remove("a b")
+  with_drive("a b", :no_identities, () => {
+    delete("a b")
     _ = scan_after(1)
-    write("a")
+    save("a")
     wait(2h)
-    write("b")
+    save("b")
     expect run_command("scan club --min-files 0").exit_code == 2
     (options, is_flood) =
       each(("--min-files 2 --gap 3h", true), ("--min-files 2", false), ("--gap 3h", false))
@@ -256,12 +224,12 @@ test "the options say what makes a flood" with scenarios {
 }
 
 test "marking a file doesn't lump the day's restores together" with scenarios {
-  with_drive("a b c other", () => {
-    remove("a b c")
+  with_drive("a b c other", :no_identities, () => {
+    delete("a b c")
     _ = scan_after(1)
     for path in ["a", "b", "c"] {
       wait(2h)
-      write(path)
+      save(path)
     }
 
     wait(2h)
@@ -271,14 +239,14 @@ test "marking a file doesn't lump the day's restores together" with scenarios {
 }
 
 test "a copy's last file is set aside, at whatever moment of a scan it arrives" with scenarios {
-  with_drive("p/a p/b p/c p/d", () => {
-    remove("p/a p/b p/c p/d")
+  with_drive("p/a p/b p/c p/d", :no_identities, () => {
+    delete("p/a p/b p/c p/d")
     _ = scan_after(1)
     wait(24h)
-    write("p/a p/b p/c")
+    save("p/a p/b p/c")
     operation = each(1..=300)
     (_, arrival) =
-      sim.pause_at_file_operation(operation, 1m, () => run_command("scan club"), _ => write("p/d"))
+      sim.pause_at_file_operation(operation, 1m, () => run_command("scan club"), _ => save("p/d"))
 
     if operation == 300 { expect arrival is none }  // So no operation was left out.
     if arrival is none { return }
@@ -289,40 +257,40 @@ test "a copy's last file is set aside, at whatever moment of a scan it arrives" 
 }
 
 test "revived folders go with their files, and so does a second flood" with scenarios {
-  with_flood(() => {
+  with_flood(:no_identities, () => {
     clear_up()
     expect on_drive() == "" and on_shelves() == "p/a p/b p/q/c"
     expect scan_after(1) == "No files have changed.\n"
 
-    write("p/a p/b p/q/c p/new")
+    save("p/a p/b p/q/c p/new")
     expect scan_after(0).contains("from 2027-03-01 or earlier until 2027-03-02 (3 of 3 match)")
     expect on_drive() == "p/ p/new p/q/" and on_shelves() == "p/a p/a p/b p/b p/q/c p/q/c"
 
     // The outer folder was spared, so it's the members' own again.
-    remove("p/new")
+    delete("p/new")
     _ = scan_after(1)
     expect on_drive() == "p/"
   })
 }
 
 test "moved files are set aside at their old paths, and the old folder stays" with scenarios {
-  with_drive("p/a=1 p/b=2 p/c=3", () => {
-    remove("p/a p/b p/c")
-    write("q/a=1 q/b=2 q/c=3")
+  with_drive("p/a=1 p/b=2 p/c=3", :no_identities, () => {
+    delete("p/a p/b p/c")
+    save("q/a=1 q/b=2 q/c=3")
     _ = scan_after(1)
-    write("p/a=1 p/b=2 p/c=3")
+    save("p/a=1 p/b=2 p/c=3")
     expect scan_after(1).contains("set aside: p/a (moved to q/a on 2027-03-02)\n")
     expect on_drive() == "p/ q/ q/a=1 q/b=2 q/c=3"
   })
 }
 
 test "the tail of a copy that a scan interrupted is set aside too" with scenarios {
-  with_drive("p/a p/b p/c p/d", () => {
+  with_drive("p/a p/b p/c p/d", :no_identities, () => {
     remove_folder("p")
     _ = scan_after(1)
-    write("p/a p/b p/c p/d=half")
+    save("p/a p/b p/c p/d=half")
     _ = scan_after(0)
-    write("p/d")
+    save("p/d", :in_place)
     _ = scan_after(1)
     expect on_drive() == "" and on_shelves() == "p/a p/b p/c p/d"
     expect output("history club").count("A stale copy") == 1
@@ -330,15 +298,15 @@ test "the tail of a copy that a scan interrupted is set aside too" with scenario
 }
 
 test "a flood that goes on after its first file was marked is listed once" with scenarios {
-  with_drive("a b c d e", () => {
-    remove("a b c d e")
+  with_drive("a b c d e", :no_identities, () => {
+    delete("a b c d e")
     _ = scan_after(1)
-    write("a")
+    save("a")
     wait(1m)
-    write("b c d")
+    save("b c d")
     _ = scan_after(0)
     _ = output("keep club a")
-    write("e")
+    save("e")
     _ = scan_after(0)
     expect output("history club").count("A stale copy") == 1
   })
@@ -354,8 +322,8 @@ fn sorted_names(names: Str, had_power_cut: Bool) -> Text {
 
 test "whatever fails, no file is lost, and the next scan finishes the work" with scenarios {
   set_time_limit(240s)
-  with_flood_on_either_disk(() => {
-    write("p/new")
+  with_flood(each(DiskKind.all), () => {
+    save("p/new")
     var errors = ""
     simulate(() => { errors = run_command("scan club").stderr })
 
@@ -379,7 +347,7 @@ test "whatever fails, no file is lost, and the next scan finishes the work" with
 
 test "whatever fails as folders are removed, the next scan finishes that too" with scenarios {
   set_time_limit(240s)
-  with_flood_on_either_disk(() => {
+  with_flood(each(DiskKind.all), () => {
     _ = scan_after(0)
     wait(1h)
     simulate(() => { _ = run_command("scan club") })
@@ -391,7 +359,7 @@ test "whatever fails as folders are removed, the next scan finishes that too" wi
 
 test "whatever fails, list and a dry run know which files were moved" with scenarios {
   set_time_limit(240s)
-  with_flood_on_either_disk(() => {
+  with_flood(each(DiskKind.all), () => {
     simulate(() => { _ = run_command("scan club") })
     shelved = on_shelves()
     paths = output("list club").lines().map(line => copy line.trim_prefix("set aside: ").cut(' ').0)
@@ -402,7 +370,7 @@ test "whatever fails, list and a dry run know which files were moved" with scena
 
 test "whatever fails, that scan or the next tells me of an overwrite" with scenarios {
   set_time_limit(240s)
-  on_either_disk("rules=1", () => {
+  with_drive("rules=1", each(DiskKind.all), () => {
     save("rules=2")
     _ = scan_after(1)
     save("rules=1", each(club.Saving.all))
@@ -414,13 +382,13 @@ test "whatever fails, that scan or the next tells me of an overwrite" with scena
 }
 
 test "a file that's saved at any moment of a scan stays on the drive" with scenarios {
-  with_flood(() => {
+  with_flood(:no_identities, () => {
     operation = each(1..=300)
     (_, save) = sim.pause_at_file_operation(
       operation,
       1m,
       () => run_command("scan club"),
-      _ => write("p/a=edited"),
+      _ => save("p/a=edited", :in_place),
     )
 
     if operation == 300 { expect save is none }  // So no operation was left out.
@@ -433,7 +401,7 @@ test "a file that's saved at any moment of a scan stays on the drive" with scena
 }
 
 test "a marked file is put back, and is never questioned again" with scenarios {
-  with_flood(() => {
+  with_flood(:no_identities, () => {
     clear_up()
     expect output("keep club p/a") == "marked: p/a\nput back: p/a\n"
     expect output("list club") == """
@@ -446,17 +414,17 @@ test "a marked file is put back, and is never questioned again" with scenarios {
     expect not scan_after(0).contains("p/a") and on_drive() == "p/ p/a"
 
     // Not even after it's deleted again, and comes back in another flood.
-    remove("p/a")
+    delete("p/a")
     _ = scan_after(1)
-    write("p/a p/b p/q/c")
+    save("p/a p/b p/q/c")
     wait(24h)
     expect not output("scan club --min-files 1").contains("p/a") and on_drive() == "p/ p/a"
   })
 }
 
 test "a restored folder can be marked before the scan or after it" with scenarios {
-  with_flood(() => {
-    write("p/new")
+  with_flood(:no_identities, () => {
+    save("p/new")
     match each("before", "after", "long after") {
       "after" => _ = scan_after(0)
       "long after" => clear_up()
@@ -472,19 +440,19 @@ test "a restored folder can be marked before the scan or after it" with scenario
 
 test "a file can be marked before it's restored, and then doesn't count toward a flood"
     with scenarios {
-  with_drive("a b c", () => {
-    remove("a b c")
+  with_drive("a b c", :no_identities, () => {
+    delete("a b c")
     _ = scan_after(1)
     expect output("keep club a") == "marked: a\n"
-    write("a b c")
+    save("a b c")
     expect not scan_after(1).contains("A stale copy") and on_drive() == "a b c"
   })
 }
 
 test "putting a file back doesn't overwrite new work" with scenarios {
-  with_flood(() => {
+  with_flood(:no_identities, () => {
     clear_up()
-    write("p/a=new")
+    save("p/a=new")
     expect output("keep club p/a")
       == "marked: p/a\nstill aside: .cameback/set-aside/2027-03-03-2/p/a (its path is in use)\n"
     expect on_drive() == "p/ p/a=new" and on_shelves() == "p/a p/b p/q/c"
@@ -505,7 +473,7 @@ fn is_given_to_members(folder: Path) -> Bool {
 }
 
 test "a folder that's made again has its old owner and mode" with scenarios {
-  with_flood(() => {
+  with_flood(:no_identities, () => {
     give_to_members("club/p/q")
     clear_up()
     _ = output("keep club p")
@@ -514,7 +482,7 @@ test "a folder that's made again has its old owner and mode" with scenarios {
 }
 
 test "it has them even if a scan was killed just after it made the folder's shelf" with scenarios {
-  with_flood(() => {
+  with_flood(:no_identities, () => {
     give_to_members("club/p/q")
     main_host().run_function(() => {
       io.make_folders("club/.cameback/set-aside/2027-03-03-2/p/q") catch e { panic("{e}") }
@@ -527,10 +495,10 @@ test "it has them even if a scan was killed just after it made the folder's shel
 }
 
 test "keep doesn't hand over a folder that was given the name of its draft" with scenarios {
-  with_flood(() => {
+  with_flood(:no_identities, () => {
     give_to_members("club/p")
     clear_up()
-    write(".cameback-new/secret")
+    save(".cameback-new/secret")
     expect run_command("keep club p/a").exit_code == 1
     expect on_drive() == ".cameback-new/ .cameback-new/secret"
     expect not is_given_to_members("club/.cameback-new")
@@ -538,7 +506,7 @@ test "keep doesn't hand over a folder that was given the name of its draft" with
 }
 
 test "one path that isn't understood stops keep" with scenarios {
-  with_flood(() => {
+  with_flood(:no_identities, () => {
     clear_up()
     wrong = each("p/typo", "../p/a", "/elsewhere")
     expect run_command("keep club p/a {wrong}") == refusal(
@@ -551,7 +519,7 @@ test "one path that isn't understood stops keep" with scenarios {
 }
 
 test "keep refuses what's in the program's own folder" with scenarios {
-  with_flood(() => {
+  with_flood(:no_identities, () => {
     clear_up()
     wrong = each(
       ".cameback/history/00000000",
@@ -567,7 +535,7 @@ test "keep refuses what's in the program's own folder" with scenarios {
 }
 
 test "an old copy of the program's own folder doesn't undo a mark" with scenarios {
-  with_flood(() => {
+  with_flood(:no_identities, () => {
     paths = [0, 1].map(number => "club/.cameback/history/0000000{number}")
     copies = paths.map(path => read_file_bytes(path) else panic("it was saved"))
     _ = output("keep club p")
@@ -579,7 +547,7 @@ test "an old copy of the program's own folder doesn't undo a mark" with scenario
 
 test "whatever fails in a scan or in keep, keep brings everything back" with scenarios {
   set_time_limit(240s)
-  with_flood_on_either_disk(() => {
+  with_flood(each(DiskKind.all), () => {
     give_to_members("club/p")
     give_to_members("club/p/q")
     if each(true, false) {
@@ -603,14 +571,14 @@ test "a scan and another command at once act as if one ran after the other" with
   (first, second) =
     each(("scan club", "scan club"), ("scan club", "keep club p/a"), ("keep club p/a", "scan club"))
 
-  with_flood(() => {
+  with_flood(:no_identities, () => {
     wait(1h)  // So a scan removes the folders too.
     check_concurrent(first, second, reads: ["list club", "history club"])
   })
 }
 
 test "a dry run says what the scan then does, and changes nothing" with scenarios {
-  with_flood(() => {
+  with_flood(:no_identities, () => {
     before = (on_drive(), output("history club"))
     preview = output("scan club --dry-run")
     expect (on_drive(), output("history club")) == before
@@ -621,13 +589,13 @@ test "a dry run says what the scan then does, and changes nothing" with scenario
 }
 
 test "watch notices a deletion, and clears up a flood once the copy is over" with scenarios {
-  with_drive("p/a p/b p/c p/d", () => {
+  with_drive("p/a p/b p/c p/d", :no_identities, () => {
     watcher = start_command("watch club")
     wait(1s)
     remove_folder("p")
     wait(2m)
     for path in ["p/a", "p/b", "p/c", "p/d", "p/new"] {
-      write(path)
+      save(path)
       wait(40s)
     }
 
@@ -646,12 +614,12 @@ test "watch notices a deletion, and clears up a flood once the copy is over" wit
 }
 
 test "watch scans a drive that's never quiet" with scenarios {
-  with_drive("a", () => {
+  with_drive("a", :no_identities, () => {
     _ = start_command("watch club --quiet 10m")
     wait(1s)
-    remove("a")
+    delete("a")
     for turn in 0..13 {
-      write("log={turn}")
+      save("log={turn}", :in_place)
       wait(5m)
     }
 
@@ -660,7 +628,7 @@ test "watch scans a drive that's never quiet" with scenarios {
 }
 
 test "watch outlasts a full disk" with scenarios {
-  with_flood(() => {
+  with_flood(:no_identities, () => {
     main_host().edit_disk(disk => disk.free_bytes = 0)
     watcher = start_command("watch club")
     wait(5m)
@@ -672,7 +640,7 @@ test "watch outlasts a full disk" with scenarios {
 }
 
 test "watch ends if the drive has no history, or goes away" with scenarios {
-  with_drive("a", () => {
+  with_drive("a", :no_identities, () => {
     write_file("other/a", "a")
     expect run_command("watch other").exit_code == 1
 
@@ -692,7 +660,7 @@ fn record_flood_only() {
 
 test "list and a dry run know of a file that a scan moved just before it was killed"
     with scenarios {
-  with_flood(() => {
+  with_flood(:no_identities, () => {
     record_flood_only()
     club.move("club/p/a", "club/.cameback/set-aside/2027-03-03-2/p/a")
     if each(true, false) {
@@ -710,15 +678,15 @@ test "list and a dry run know of a file that a scan moved just before it was kil
 }
 
 test "an edit that a crash left on a shelf goes back, beside any newer file" with scenarios {
-  with_flood(() => {
+  with_flood(:no_identities, () => {
     record_flood_only()
-    remove("p/a")
-    write(".cameback/set-aside/2027-03-03-2/p/a=edited")
+    delete("p/a")
+    save(".cameback/set-aside/2027-03-03-2/p/a=edited")
     if each(true, false) {
       _ = scan_after(1)
       expect on_drive() == "p/ p/a=edited"
     } else {
-      write("p/a=newer")
+      save("p/a=newer")
       wait(1h)
       expect run_command("scan club").stderr
         == "cameback: p/a was saved twice as it moved. One version is p/a.rescued-3\n"
@@ -731,13 +699,13 @@ test "an edit that a crash left on a shelf goes back, beside any newer file" wit
 
 test "an edit goes back beside a newer file, however long its name is" with scenarios {
   name = each("n".repeat(245), "n".repeat(246), "n".repeat(255), "€".repeat(85))
-  with_drive("p/{name}=1 p/b p/c", () => {
+  with_drive("p/{name}=1 p/b p/c", :no_identities, () => {
     remove_folder("p")
     _ = scan_after(1)
     wait(24h)
-    write("p/{name}=1 p/b p/c")
+    save("p/{name}=1 p/b p/c")
     record_flood_only()
-    write(".cameback/set-aside/2027-03-03-2/p/{name}=edited p/{name}=newer")
+    save(".cameback/set-aside/2027-03-03-2/p/{name}=edited p/{name}=newer", :in_place)
     expect run_command("scan club").stderr.contains("was saved twice as it moved")
     _ = scan_after(0)
     expect on_drive().contains(".rescued-3=edited") and on_shelves() == "p/b p/c"
@@ -774,8 +742,8 @@ const earlier_history = """
   """
 
 test "every command works on a history that an earlier build saved" with scenarios {
-  scenarios.run(main, autostart: false, () => {
-    write("rules=2 .cameback/set-aside/2027-01-08-2/a=a")
+  with_machine(:no_identities, () => {
+    save("rules=2 .cameback/set-aside/2027-01-08-2/a=a")
     for number, record in earlier_history.split_text("\n\n").list() {
       saved = codec.from_base64(record) else panic("it's base64")
       write_file("club/.cameback/history/{number.zero_pad(8)}", saved)
@@ -787,7 +755,7 @@ test "every command works on a history that an earlier build saved" with scenari
     expect output("list club") == "set aside: a (in .cameback/set-aside/2027-01-08-2)\n"
     expect output("keep club a") == "marked: a\nput back: a\n"
 
-    write("rules=1")
+    save("rules=1", :in_place)
     told = "overwritten: rules (an older version replaced that of 2027-01-08)\n"
     expect output("scan club --dry-run") == told + "Files: 2 came back.\n"
     watcher = start_command("watch club")
@@ -798,7 +766,7 @@ test "every command works on a history that an earlier build saved" with scenari
 }
 
 test "an overwrite that an earlier build recorded is a loss" with scenarios {
-  scenarios.run(main, autostart: false, () => {
+  with_machine(:no_identities, () => {
     for number, record in earlier_history.split_text("\n\n").list()[..4] {
       saved = codec.from_base64(record) else panic("it's base64")
       write_file("club/.cameback/history/{number.zero_pad(8)}", saved)
@@ -807,7 +775,7 @@ test "an overwrite that an earlier build recorded is a loss" with scenarios {
     expect output("list club") == "lost: rules (the version of 2027-01-08, no spare)\n"
 
     // The lost contents turn up elsewhere, so it gets a spare. Its permissions aren't known.
-    write("rules=1 backup=2")
+    save("rules=1 backup=2")
     _ = scan_after(0)
     _ = output("protect club")
     expect output("recover club .") == "recovered: rules\n" and on_drive() == "backup=2 rules=2"
@@ -845,11 +813,11 @@ fn Model.scan(edit self) {
 
 test "the drive and the shelves match a simple model" (steps: [(Version?, Bool); 12], keep_at: u8)
     with scenarios {
-  with_drive("a=one", () => {
+  with_drive("a=one", :no_identities, () => {
     var model = Model { there: :one }
     model.scan()
     for at, (saved, is_scanned) in steps {
-      if saved is some(version) { write("a={version.name}") } else { remove("a") }
+      if saved is some(version) { save("a={version.name}", :in_place) } else { delete("a") }
       model.there = saved
       if at == keep_at % 24 {
         _ = output("keep club a")

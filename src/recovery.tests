@@ -3,7 +3,8 @@ import io
 import system { FileTime }
 import server/scenarios { CommandResult, main_host, read_file, run_command, wait }
 import ./club {
-  on_drive, metadata, output, refusal, replaced, save, scan_after, with_identities, with_protected,
+  metadata, on_drive, output, refusal, replaced, save, scan_after, with_drive, with_machine,
+  with_protected,
 }
 
 const plans = "plans/a plans/b plans/c"
@@ -15,7 +16,7 @@ fn save_and_scan(files: Str) -> Text {
 }
 
 test "a named file with no loss gets back what it held before its last edit" with scenarios {
-  scenarios.run(club.main_with_identities, autostart: false, () => {
+  with_machine(:identities, () => {
     save("rules=v1 plans/yard=yard-1 film=film--v1")
     expect output("init club") == "Files: 3 added.\n"
     expect output("protect club --max-size 7") == "Files: 2 protected, 1 too large.\n"
@@ -39,7 +40,7 @@ test "a named file with no loss gets back what it held before its last edit" wit
 
 test "deleted files take their paths, and aren't a flood" with scenarios {
   with_protected(laptop, "", () => {
-    club.remove(plans)
+    club.delete(plans)
     _ = scan_after(1)
     expect output("recover club {plans}")
       == "recovered: plans/a\nrecovered: plans/b\nrecovered: plans/c\n"
@@ -52,7 +53,7 @@ test "deleted files take their paths, and aren't a flood" with scenarios {
 
 test "new plans that a flood overwrote take the paths that it left empty" with scenarios {
   with_protected(laptop, "", () => {
-    club.remove(plans)
+    club.delete(plans)
     _ = scan_after(1)
     _ = save_and_scan("plans/a=A plans/b=B plans/c=C")
     printed = save_and_scan(plans)
@@ -91,7 +92,7 @@ test "a version keeps its spare for the hold, and a lost one for good" with scen
 }
 
 test "without a spare, a loss can only be dismissed" with scenarios {
-  with_identities(laptop, () => {
+  with_drive(laptop, :identities, () => {
     _ = save_and_scan("rules=edit")
     _ = save_and_scan("rules")
     before = (output("list club"), on_drive())
@@ -107,7 +108,7 @@ test "a damaged spare or a missing folder leaves its loss open, and the rest are
   with_protected("a p/b z", "", () => {
     _ = save_and_scan("a=one p/b=two z=six")
     _ = save_and_scan("a p/b z")
-    club.write("{club.spare_of("one")}={each("ONE", "on", "ones")}")
+    save("{club.spare_of("one")}={each("ONE", "on", "ones")}", :in_place)
     club.remove_folder("p")
     club.delete("z")
     if each(true, false) { save("p") }
@@ -255,7 +256,7 @@ test "a flood that comes again after a recovery is dated and treated as before" 
 }
 
 test "protect notes the permissions that a file has by then" with scenarios {
-  with_identities("rules", () => {
+  with_drive("rules", :identities, () => {
     club.make_private("rules")
     _ = output("protect club")
     _ = save_and_scan("rules=edit")
@@ -284,7 +285,7 @@ test "a recovered file that I move into place is an edit, and a copy of it isn't
 test "nor is it set aside with a flood, at a path where its contents were discarded"
     with scenarios {
   with_protected("a b c d", "", () => {
-    club.remove("a b c d")
+    club.delete("a b c d")
     _ = scan_after(1)
     _ = save_and_scan("a=A")
     expect output("recover club a") == "recovered: a (as recovered-1-a)\n"
@@ -355,7 +356,7 @@ test "nor is it a flood once the files that it overwrote have been deleted" with
     copy_2020()
     _ = scan_after(1)
     _ = output("recover club .")
-    club.remove("a b c")
+    club.delete("a b c")
     _ = scan_after(1)
     copy_2020()
     expect scan_after(1) == "Files: 3 added.\n"

@@ -1,10 +1,10 @@
 // These tests run the real main on a protected drive.
 import sim
 import server/scenarios { CommandResult, main_host, read_file, run_command, wait }
-import ./club { in_spares, output, save, scan_after, spare_of, with_identities, with_protected }
+import ./club { in_spares, output, save, scan_after, spare_of, with_drive, with_protected }
 
 test "protect stores each file up to the limit, and equal contents once" with scenarios {
-  with_identities("a=one p/b=one c=three d=eleven", () => {
+  with_drive("a=one p/b=one c=three d=eleven", :identities, () => {
     expect output("protect club --max-size 5") == "Files: 3 protected, 1 too large.\n"
     expect in_spares() == "one three"
     expect output("protect club") == "Files: 4 protected.\n"
@@ -16,7 +16,7 @@ test "protect stores each file up to the limit, and equal contents once" with sc
 
 test "what has changed since the last scan is left to the next, which stores it in silence"
     with scenarios {
-  with_identities("a=one b=two c=six", () => {
+  with_drive("a=one b=two c=six", :identities, () => {
     save("a=ONE d=new")
     club.delete("b")
     expect output("protect club") == "Files: 1 protected.\n" and in_spares() == "six"
@@ -28,7 +28,7 @@ test "what has changed since the last scan is left to the next, which stores it 
 }
 
 test "a drive that isn't protected gets no spares" with scenarios {
-  with_identities("a=one", () => {
+  with_drive("a=one", :identities, () => {
     save("a=two")
     _ = scan_after(0)
     expect in_spares() == ""
@@ -38,7 +38,7 @@ test "a drive that isn't protected gets no spares" with scenarios {
 test "a scan stores a spare that has gone, and protect one that's damaged" with scenarios {
   with_protected("a=one b=two", "", () => {
     club.delete(spare_of("one"))
-    club.write("{spare_of("two")}=TWO")
+    save("{spare_of("two")}=TWO", :in_place)
     expect scan_after(0) == "No files have changed.\n" and in_spares() == "TWO one"
     expect output("protect club") == "Files: 2 protected.\n" and in_spares() == "one two"
   })
@@ -47,7 +47,7 @@ test "a scan stores a spare that has gone, and protect one that's damaged" with 
 test "a scan that can't store a spare says so and does the rest, and the next tries again"
     with scenarios {
   with_protected("a b c", "", () => {
-    club.remove("a b c")
+    club.delete("a b c")
     _ = scan_after(1)
     large = "x".repeat(50_000)
     save("a b c large={large} small=tiny")
@@ -85,7 +85,7 @@ test "a spare holds what its name says, at whatever moment of a scan its file is
 test "whatever fails, a spare is whole or missing, and running it again stores the rest"
     with scenarios {
   set_time_limit(240s)
-  with_identities("a=one b=two", () => {
+  with_drive("a=one b=two", :identities, () => {
     command = each("protect club", "scan club")
     if command == "scan club" {
       _ = output("protect club")
@@ -168,7 +168,7 @@ test "no other file in the program's folder is deleted" with scenarios {
       ".cameback/drafts/draft-a",
       ".cameback/drafts/1",
     ]
-    for path in others { club.write("{path}=mine") }
+    for path in others { save("{path}=mine") }
     _ = scan_after(1)
     for path in others { expect read_file("club/{path}") == "mine" }
   })

@@ -1,7 +1,7 @@
 // Plays generated stories on the real main and on the model, and compares the two after each step.
 import system { FileTime }
 import server/scenarios { wait }
-import ./club { Saving, on_drive, on_shelves, output, with_identities }
+import ./club { Saving, on_drive, on_shelves, output, save, with_drive }
 import ./model { Limits, Model, Version, text_of }
 
 table File | path: Str {
@@ -191,7 +191,7 @@ type MinFiles = Int where 1 <= it <= 3
 // Plays the steps on a drive that has every file, as the laptop does. A scan follows each step
 // that's paired with true.
 fn check_story(steps: [(Step, Bool)], min_files: MinFiles) {
-  with_identities("z=one", () => {
+  with_drive("z=one", :identities, () => {
     var story = Story { model: Model { min_files, gap: 3 } }
     story.model.save("club/z", :one, false)
     _ = story.model.scan()

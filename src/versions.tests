@@ -1,9 +1,7 @@
 // These tests run the real main on files that are replaced by other versions.
 import system { FileTime }
 import server/scenarios
-import ./club {
-  Saving, metadata, on_drive, output, save, scan_after, set_modified, with_identities,
-}
+import ./club { Saving, metadata, on_drive, output, save, scan_after, set_modified, with_drive }
 
 const may_2019 = FileTime.from_seconds(1_556_712_000)  // the first, at noon
 const told_of_2019 = "overwritten: rules (a version dated 2019-05-01 replaced that of 2027-03-01)\n"
@@ -14,7 +12,7 @@ fn save_2019(saving: Saving = :in_place) {
 }
 
 test "an old version that no scan saw is an overwrite, and is then the oldest" with scenarios {
-  with_identities("rules=today", () => {
+  with_drive("rules=today", :identities, () => {
     (saving, today) = (each(Saving.all), metadata("rules").modified)
     save_2019(saving)
     expect scan_after(1) == told_of_2019 + "Files: 1 edited.\n"
@@ -31,7 +29,7 @@ test "an old version that no scan saw is an overwrite, and is then the oldest" w
 }
 
 test "it has to be dated over 2 seconds earlier" with scenarios {
-  with_identities("rules=today", () => {
+  with_drive("rules=today", :identities, () => {
     today = metadata("rules").modified.to_nanos() else panic("it's in range")
     (nanos, is_told) = each((0, false), (2_000_000_000, false), (2_000_000_001, true))
     save("rules=other")
@@ -42,7 +40,7 @@ test "it has to be dated over 2 seconds earlier" with scenarios {
 }
 
 test "nothing is said of it if the file is marked" with scenarios {
-  with_identities("rules=today", () => {
+  with_drive("rules=today", :identities, () => {
     _ = output("keep club rules")
     save_2019()
     expect scan_after(0) == "Files: 1 edited.\n"
@@ -50,8 +48,8 @@ test "nothing is said of it if the file is marked" with scenarios {
 }
 
 test "it's told in place of a kept line, and doesn't count toward the flood" with scenarios {
-  with_identities("a b rules=today", () => {
-    club.remove("a b")
+  with_drive("a b rules=today", :identities, () => {
+    club.delete("a b")
     _ = scan_after(1)
     save("a b")
     save_2019()
@@ -65,7 +63,7 @@ test "it's told in place of a kept line, and doesn't count toward the flood" wit
 }
 
 test "the time that counts is the one that the file was last seen with" with scenarios {
-  with_identities("rules=today", () => {
+  with_drive("rules=today", :identities, () => {
     set_modified("rules", may_2019)
     expect scan_after(each(0, 1)) == "No files have changed.\n"
     save_2019()
@@ -75,7 +73,7 @@ test "the time that counts is the one that the file was last seen with" with sce
 
 test "a discarded version that overwrites one that's older still isn't called older"
     with scenarios {
-  with_identities("rules=1", () => {
+  with_drive("rules=1", :identities, () => {
     save("rules=2")
     _ = scan_after(1)
     club.delete("rules")
@@ -116,7 +114,7 @@ test "a copy that's dated earlier is an overwrite, though the order of the scans
 }
 
 test "but not if it brings back an open loss's version" with scenarios {
-  with_identities("rules=v1", () => {
+  with_drive("rules=v1", :identities, () => {
     began = Clock.now()
     for (text, hours) in [("v2", 1), ("v1", 2)] {
       save("rules={text}")
