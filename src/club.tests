@@ -5,6 +5,7 @@ import file_details
 import io
 import sha256
 import system { FileTime }
+import time
 import unix { FileIdentity, FileInfo, Metadata }
 import server/scenarios { CommandResult, main_host, run_command, wait }
 import ./drive_paths
@@ -165,6 +166,11 @@ pub fn set_modified(path: Str, modified: FileTime) {
       panic("{e}")
     }
   })
+}
+
+// Dates a file at noon on a day that's written as 2019-05-01.
+pub fn set_date(path: Str, day: Str) {
+  set_modified(path, FileTime.of(time.parse("{day}T12:00:00Z") else panic("it's a date")))
 }
 
 pub fn metadata(path: Str) -> Metadata {

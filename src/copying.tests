@@ -189,7 +189,7 @@ fn scan_while_writing(stage: Stage) -> CommandResult {
   var file: io.File? = early else begin_writing("rules")
   if stage == :is_dated {
     // This is how `cp -p` ends.
-    club.set_modified("rules", system.FileTime.from_seconds(0))
+    club.set_date("rules", "1970-01-01")
     file = none
   }
 

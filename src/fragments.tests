@@ -1,7 +1,6 @@
 // These tests run the real main on stale copies that broke off, and were then repeated.
 import codec
 import sha256
-import system { FileTime }
 import server/scenarios { read_file, run_command }
 import ./club {
   Saving, on_drive, output, replaced, save, scan_after, with_drive, with_machine, with_protected,
@@ -14,14 +13,16 @@ const lost_work = "lost: rules (the version of 2027-03-01)\n"
 const lost_fragment = "lost: rules (the version of 2027-03-01, maybe a fragment)\n"
 const both_recovered = "recovered: rules\nrecovered: rules (as recovered-1-rules)\n"
 
-fn save_and_scan(text: Str, saving: Saving = :in_place) -> Text {
+// Saves the file rules with this text, and scans at once.
+fn scan_with_rules(text: Str, saving: Saving = :in_place) -> Text {
   save("rules={text}", saving)
   scan_after(0)
 }
 
-fn copy_2020(text: Str, saving: Saving = :in_place) -> Text {
+// The same, but it's a copy that's dated 2020.
+fn scan_with_rules_of_2020(text: Str, saving: Saving = :in_place) -> Text {
   save("rules={text}", saving)
-  club.set_modified("rules", FileTime.from_seconds(1_577_880_000))
+  club.set_date("rules", "2020-01-01")
   scan_after(0)
 }
 
@@ -45,12 +46,12 @@ test "the beginnings of a file are found, in whatever pieces it's read" (
 test "my work gets a loss too, and takes the path, and the fragment goes beside it" with scenarios {
   with_protected("rules={each(whole, "younger-than-the-laptop")}", "", () => {
     (saving, seen) = (each(Saving.all), each(["one,t"], [""], ["on", "one,t"], ["one,t", "on"]))
-    _ = save_and_scan(work)
+    _ = scan_with_rules(work)
     for fragment in seen {
-      expect save_and_scan(fragment, saving) == "Files: 1 edited.\n"
+      expect scan_with_rules(fragment, saving) == "Files: 1 edited.\n"
     }
 
-    expect copy_2020(whole, saving).count("overwritten: ") == 1
+    expect scan_with_rules_of_2020(whole, saving).count("overwritten: ") == 1
     expect output("list club") == lost_work + lost_fragment
     expect output("recover club .") == both_recovered
     expect read_file("club/rules") == work and replaced() == "rules={whole}"
@@ -60,8 +61,8 @@ test "my work gets a loss too, and takes the path, and the fragment goes beside 
 
 test "if nobody had changed the file, it stays whole" with scenarios {
   with_protected("rules={whole}", "", () => {
-    _ = save_and_scan("one,t")
-    _ = copy_2020(whole)
+    _ = scan_with_rules("one,t")
+    _ = scan_with_rules_of_2020(whole)
     expect output("list club") == lost_fragment
     expect output("recover club .") == "recovered: rules (as recovered-1-rules)\n"
     expect on_drive() == "recovered-1-rules=one,t rules={whole}"
@@ -87,15 +88,15 @@ test "a fragment that nothing has overwritten is an edit" with scenarios {
 
 test "a fragment is known without its spare" with scenarios {
   with_drive("rules={whole}", :identities, () => {
-    for text in [work, "one,t", whole] { _ = save_and_scan(text) }
+    for text in [work, "one,t", whole] { _ = scan_with_rules(text) }
     expect output("list club") == (lost_fragment + lost_work).replace(")", ", no spare)")
   })
 }
 
 test "my work gets its loss even if the copy isn't older than its last fragment" with scenarios {
   with_protected("rules=", "", () => {
-    for text in [whole, work, "one,t", ""] { _ = save_and_scan(text) }
-    expect save_and_scan(whole)
+    for text in [whole, work, "one,t", ""] { _ = scan_with_rules(text) }
+    expect scan_with_rules(whole)
       == "overwritten: rules (an older version replaced that of 2027-03-01)\nFiles: 1 came back.\n"
     expect output("list club") == lost_work + lost_fragment
     expect output("recover club .") == both_recovered and read_file("club/rules") == work
@@ -106,25 +107,25 @@ test "a file that I deleted before the copy began isn't lost" with scenarios {
   with_protected("rules=first", "", () => {
     club.delete("rules")
     _ = scan_after(0)
-    _ = save_and_scan("one,t")
-    _ = copy_2020(whole)
+    _ = scan_with_rules("one,t")
+    _ = scan_with_rules_of_2020(whole)
     expect output("list club") == lost_fragment
   })
 }
 
 test "nor is what was there before an empty file that I deleted" with scenarios {
   with_protected("rules={whole}", "", () => {
-    for text in [work, ""] { _ = save_and_scan(text) }
+    for text in [work, ""] { _ = scan_with_rules(text) }
     club.delete("rules")
     _ = scan_after(0)
-    expect not save_and_scan(whole).contains("overwritten") and output("list club") == ""
+    expect not scan_with_rules(whole).contains("overwritten") and output("list club") == ""
   })
 }
 
 test "my work keeps its spare if room runs out just before the scan that finds it lost"
     with scenarios {
   with_protected("rules={whole}", "", () => {
-    for text in [work, "one,t"] { _ = save_and_scan(text) }
+    for text in [work, "one,t"] { _ = scan_with_rules(text) }
     save("rules={whole}")
     _ = output("protect club --max-total 0")
     _ = scan_after(0)
@@ -146,9 +147,7 @@ type Cut = Int where 0 <= it <= 8
 
 fn put(path: Str, text: Str, year: Year?) {
   save("{path}={text}", :in_place)
-  if year is some(dated) {
-    club.set_modified(path, FileTime.from_seconds((dated - 1970) * 365 * 86_400))
-  }
+  if year is some(dated) { club.set_date(path, "{dated}-01-01") }
 }
 
 // Lists what a file holds, and then what was recovered beside it.

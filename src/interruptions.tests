@@ -6,7 +6,7 @@ import ./club { DiskKind, on_drive, on_shelves, output, replaced, save, scan_aft
 
 // Runs a scene with three losses. One's path has the stale copy, one's is empty, and one's has
 // been edited since.
-fn with_losses(scene: fn()) {
+fn with_three_losses(scene: fn()) {
   with_drive("p/a p/b p/c", each(DiskKind.all), () => {
     _ = output("protect club --hold 0s")
     for files in ["p/a=A p/b=B p/c=C", "p/a p/b p/c", "p/c=mine"] {
@@ -28,7 +28,7 @@ fn texts(files: Str) -> Text {
 
 test "a file that's saved at any moment of a recovery stays at its path" with scenarios {
   set_time_limit(240s)
-  with_losses(() => {
+  with_three_losses(() => {
     (path, saving) = each(
       ("p/a", club.Saving.in_place),
       ("p/a", club.Saving.as_new_file),
@@ -63,7 +63,7 @@ test "a file that's saved at any moment of a recovery stays at its path" with sc
 
 test "so does one that's opened at any moment, and written to afterward" with scenarios {
   set_time_limit(240s)
-  with_losses(() => {
+  with_three_losses(() => {
     operation = each(1..=300)
     (_, opened) = sim.pause_at_file_operation(
       operation,
@@ -84,7 +84,7 @@ test "so does one that's opened at any moment, and written to afterward" with sc
 test "whatever fails, nothing is destroyed, and running recover again finishes the work"
     with scenarios {
   set_time_limit(240s)
-  with_losses(() => {
+  with_three_losses(() => {
     var printed = ""
     simulate(() => { printed = run_command("recover club .").stdout })
     expect "{on_drive()} {replaced()}".words().has("p/a") and read_file("club/p/c") == "mine"
@@ -111,7 +111,7 @@ test "whatever fails, nothing is destroyed, and running recover again finishes t
 
 test "after a recovery that was cut short, a dry run says what the scan then does" with scenarios {
   set_time_limit(240s)
-  with_losses(() => {
+  with_three_losses(() => {
     // `simulate` would also cut the power between the two, which changes what there is to find.
     simulate(except: [:power_loss], () => { _ = run_command("recover club .") })
     preview = output("scan club --dry-run")
@@ -159,11 +159,11 @@ test "recover and another command at once act as if one ran after the other" wit
     ("protect club", "recover club p"),
   )
 
-  with_losses(() => check_concurrent(first, second, reads: ["list club", "history club"]))
+  with_three_losses(() => check_concurrent(first, second, reads: ["list club", "history club"]))
 }
 
 test "watch stores spares, and takes no recovered file for a stale copy" with scenarios {
-  with_losses(() => {
+  with_three_losses(() => {
     watcher = start_command("watch club")
     wait(1s)
     _ = output("recover club .")

@@ -3,7 +3,7 @@ import server/scenarios { run_command }
 import ./club { output, refusal, save, scan_after, with_drive }
 
 // Runs a scene once a scan has found these files overwritten. They were edited on the day before.
-fn with_losses(paths: Str, scene: fn()) {
+fn with_overwritten(paths: Str, scene: fn()) {
   with_drive(paths, :identities, () => {
     _ = scan_after(1)
     save(paths.words().map(path => "{path}=edit").join(" "))
@@ -20,7 +20,7 @@ fn lost_paths() -> Text {
 }
 
 test "a loss is listed with the date of its version, among the other lines" with scenarios {
-  with_losses("rules", () => {
+  with_overwritten("rules", () => {
     _ = output("keep club rules")
     expect output("list club")
       == "lost: rules (the version of 2027-03-02, no spare)\nmarked: rules\n"
@@ -52,7 +52,7 @@ test "an overwrite of a marked file opens no loss" with scenarios {
 }
 
 test "a loss closes when a scan finds its contents at that path, and at no other" with scenarios {
-  with_losses("rules", () => {
+  with_overwritten("rules", () => {
     save("rules=other elsewhere=edit")
     _ = scan_after(1)
     club.delete("rules")
@@ -66,7 +66,7 @@ test "a loss closes when a scan finds its contents at that path, and at no other
 }
 
 test "dismiss closes the losses at or below its paths" with scenarios {
-  with_losses("p-1 p/a p/q/b p2 rules", () => {
+  with_overwritten("p-1 p/a p/q/b p2 rules", () => {
     (paths, dismissed, left) = each(
       ("rules p/ ./p/a", "p/a p/q/b rules", "p-1 p2"),
       ("/here/club/p2", "p2", "p-1 p/a p/q/b rules"),
@@ -81,7 +81,7 @@ test "dismiss closes the losses at or below its paths" with scenarios {
 }
 
 test "a file with two losses is dismissed once" with scenarios {
-  with_losses("rules", () => {
+  with_overwritten("rules", () => {
     save("rules=second-edit")
     _ = scan_after(0)
     save("rules")
@@ -92,7 +92,7 @@ test "a file with two losses is dismissed once" with scenarios {
 }
 
 test "one path that stands for no loss stops dismiss" with scenarios {
-  with_losses("rules", () => {
+  with_overwritten("rules", () => {
     wrong = each("rule", "../rules", "/elsewhere")
     expect run_command("dismiss club rules {wrong}")
       == refusal("{wrong} stands for no lost version. Paths start at the top of the drive")

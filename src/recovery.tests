@@ -1,6 +1,5 @@
 // These tests run the real main's recover.
 import io
-import system { FileTime }
 import server/scenarios { CommandResult, main_host, read_file, run_command, wait }
 import ./club {
   metadata, on_drive, output, refusal, replaced, save, scan_after, with_drive, with_machine,
@@ -10,7 +9,7 @@ import ./club {
 const plans = "plans/a plans/b plans/c"
 const laptop = "{plans} rules"
 
-fn save_and_scan(files: Str) -> Text {
+fn save_and_scan_next_day(files: Str) -> Text {
   save(files)
   scan_after(1)
 }
@@ -20,7 +19,8 @@ test "a named file with no loss gets back what it held before its last edit" wit
     save("rules=v1 plans/yard=yard-1 film=film--v1")
     expect output("init club") == "Files: 3 added.\n"
     expect output("protect club --max-size 7") == "Files: 2 protected, 1 too large.\n"
-    expect save_and_scan("rules=v2 plans/yard=yard-2 film=film--v2") == "Files: 3 edited.\n"
+    expect save_and_scan_next_day("rules=v2 plans/yard=yard-2 film=film--v2")
+      == "Files: 3 edited.\n"
     expect output("recover club rules plans/yard")
       == "recovered: plans/yard (as plans/recovered-1-yard)\nrecovered: rules (as recovered-1-rules)\n"
     expect run_command("recover club film rules") == CommandResult {
@@ -55,8 +55,8 @@ test "new plans that a flood overwrote take the paths that it left empty" with s
   with_protected(laptop, "", () => {
     club.delete(plans)
     _ = scan_after(1)
-    _ = save_and_scan("plans/a=A plans/b=B plans/c=C")
-    printed = save_and_scan(plans)
+    _ = save_and_scan_next_day("plans/a=A plans/b=B plans/c=C")
+    printed = save_and_scan_next_day(plans)
     expect printed.count("overwritten: ") == 3 and printed.count("set aside: ") == 3
 
     _ = output("recover club plans")
@@ -67,8 +67,8 @@ test "new plans that a flood overwrote take the paths that it left empty" with s
 
 test "a loss goes beside a file that has been edited since" with scenarios {
   with_protected(laptop, "", () => {
-    _ = save_and_scan("rules=edit")
-    _ = save_and_scan("rules")
+    _ = save_and_scan_next_day("rules=edit")
+    _ = save_and_scan_next_day("rules")
     save("rules=rules-and-more", :in_place)
     expect output("recover club .") == "recovered: rules (as recovered-1-rules)\n"
     expect on_drive() == "plans/ {plans} recovered-1-rules=edit rules=rules-and-more"
@@ -78,8 +78,8 @@ test "a loss goes beside a file that has been edited since" with scenarios {
 
 test "a version keeps its spare for the hold, and a lost one for good" with scenarios {
   with_protected(laptop, "--hold 2s", () => {
-    _ = save_and_scan("rules=edit plans/a=A")
-    _ = save_and_scan("rules")
+    _ = save_and_scan_next_day("rules=edit plans/a=A")
+    _ = save_and_scan_next_day("rules")
     wait(3s)
     _ = scan_after(0)
     expect run_command("recover club plans/a") == refusal("no spare of plans/a")
@@ -93,8 +93,8 @@ test "a version keeps its spare for the hold, and a lost one for good" with scen
 
 test "without a spare, a loss can only be dismissed" with scenarios {
   with_drive(laptop, :identities, () => {
-    _ = save_and_scan("rules=edit")
-    _ = save_and_scan("rules")
+    _ = save_and_scan_next_day("rules=edit")
+    _ = save_and_scan_next_day("rules")
     before = (output("list club"), on_drive())
     expect before.0.ends_with(", no spare)\n")
     expect run_command("recover club rules") == refusal("no spare of rules")
@@ -106,8 +106,8 @@ test "without a spare, a loss can only be dismissed" with scenarios {
 test "a damaged spare or a missing folder leaves its loss open, and the rest are recovered"
     with scenarios {
   with_protected("a p/b z", "", () => {
-    _ = save_and_scan("a=one p/b=two z=six")
-    _ = save_and_scan("a p/b z")
+    _ = save_and_scan_next_day("a=one p/b=two z=six")
+    _ = save_and_scan_next_day("a p/b z")
     save("{club.spare_of("one")}={each("ONE", "on", "ones")}", :in_place)
     club.remove_folder("p")
     club.delete("z")
@@ -124,7 +124,7 @@ test "a damaged spare or a missing folder leaves its loss open, and the rest are
 
 test "paths that stand for no version are named, and nothing is recovered" with scenarios {
   with_protected(laptop, "", () => {
-    _ = save_and_scan("rules=edit plans/a=A")
+    _ = save_and_scan_next_day("rules=edit plans/a=A")
     ended = run_command("recover club rules plans plans/b typo .")
     expect ended.stderr.lines().filter_map(line => line.words().get(1)).join(" ")
       == "plans plans/b typo ."
@@ -135,7 +135,7 @@ test "paths that stand for no version are named, and nothing is recovered" with 
 test "the lowest free number is used, and a long name is cut short" with scenarios {
   name = each("a", "n".repeat(255), "€".repeat(85))
   with_protected("{name}=1", "", () => {
-    _ = save_and_scan("{name}=2")
+    _ = save_and_scan_next_day("{name}=2")
     names = [1, 2, 3].map(number => copy "recovered-{number}-{name}".first_bytes(255))
     save("{names[0]}/x {names[2]}=mine")
     expect output("recover club {name}") == "recovered: {name} (as {names[1]})\n"
@@ -146,8 +146,8 @@ test "the lowest free number is used, and a long name is cut short" with scenari
 // Runs a scene once a scan has found that the laptop's rules overwrote an edit.
 fn with_lost_rules(scene: fn()) {
   with_protected("rules", "", () => {
-    _ = save_and_scan("rules=edit")
-    _ = save_and_scan("rules")
+    _ = save_and_scan_next_day("rules=edit")
+    _ = save_and_scan_next_day("rules")
     scene()
   })
 }
@@ -160,7 +160,7 @@ test "a lost version takes the stale copy's place, as it was last seen" with sce
     club.remove_folder("plans")
     _ = scan_after(1)
     saving = each(club.Saving.all)
-    _ = save_and_scan(laptop)
+    _ = save_and_scan_next_day(laptop)
     aside = ["a", "b", "c"]
       .map(name => "set aside: plans/{name} (in .cameback/set-aside/2027-03-03-3)\n")
       .join("")
@@ -184,7 +184,7 @@ test "a lost version takes the stale copy's place, as it was last seen" with sce
 test "of two lost versions, the newer takes the path" with scenarios {
   with_lost_rules(() => {
     save("rules=2019")
-    club.set_modified("rules", FileTime.from_seconds(1_556_712_000))
+    club.set_date("rules", "2019-05-01")
     _ = scan_after(0)
     expect output("list club").count("lost: rules") == 2
     expect output("recover club rules")
@@ -211,7 +211,7 @@ test "a stale copy that's open for writing or marked stays" with scenarios {
 
 test "so does one whose second overwrite no scan has told me of" with scenarios {
   with_lost_rules(() => {
-    _ = save_and_scan("rules=second-edit")
+    _ = save_and_scan_next_day("rules=second-edit")
     save("rules")
     expect output("recover club rules") == "recovered: rules (as recovered-1-rules)\n"
     expect scan_after(0).starts_with("overwritten: rules")
@@ -242,10 +242,10 @@ test "what happens to a recovered file before any scan is totaled once, and not 
 
 test "a flood that comes again after a recovery is dated and treated as before" with scenarios {
   with_protected("z", "", () => {
-    _ = save_and_scan(plans)
-    _ = save_and_scan("plans/a=A plans/b=B plans/c=C")
+    _ = save_and_scan_next_day(plans)
+    _ = save_and_scan_next_day("plans/a=A plans/b=B plans/c=C")
     for _ in 0..2 {
-      printed = save_and_scan(plans)
+      printed = save_and_scan_next_day(plans)
       expect printed.contains("from 2027-03-02 until 2027-03-03 (3 of 3 match)")
       expect printed.count("overwritten: ") == 3 and not printed.contains("set aside")
       _ = scan_after(1)
@@ -259,7 +259,7 @@ test "protect notes the permissions that a file has by then" with scenarios {
   with_drive("rules", :identities, () => {
     club.make_private("rules")
     _ = output("protect club")
-    _ = save_and_scan("rules=edit")
+    _ = save_and_scan_next_day("rules=edit")
     _ = output("recover club rules")
     expect metadata("recovered-1-rules").mode == 0o640
   })
@@ -267,7 +267,7 @@ test "protect notes the permissions that a file has by then" with scenarios {
 
 test "a recovered file that I move into place is an edit, and a copy of it isn't" with scenarios {
   with_protected("a b c", "", () => {
-    _ = save_and_scan("a=A b=B c=C")
+    _ = save_and_scan_next_day("a=A b=B c=C")
     _ = output("recover club a b c")
     is_scanned = each(true, false)
     if is_scanned { _ = scan_after(0) }
@@ -287,7 +287,7 @@ test "nor is it set aside with a flood, at a path where its contents were discar
   with_protected("a b c d", "", () => {
     club.delete("a b c d")
     _ = scan_after(1)
-    _ = save_and_scan("a=A")
+    _ = save_and_scan_next_day("a=A")
     expect output("recover club a") == "recovered: a (as recovered-1-a)\n"
     save("b c d")
     club.move("club/recovered-1-a", "club/a")
@@ -299,9 +299,9 @@ test "nor is it set aside with a flood, at a path where its contents were discar
 test "a lost version that was dated earlier is recovered after those that it overwrote"
     with scenarios {
   with_protected("rules=today", "", () => {
-    for (text, seconds) in [("2019", 1_556_712_000), ("2018", 1_525_176_000)] {
-      save("rules={text}")
-      club.set_modified("rules", FileTime.from_seconds(seconds))
+    for year in [2019, 2018] {
+      save("rules={year}")
+      club.set_date("rules", "{year}-05-01")
       _ = scan_after(1)
     }
 
@@ -314,7 +314,7 @@ test "a version goes beside a folder that has its name, or takes the name once t
     with scenarios {
   with_protected("a=one", "", () => {
     club.delete("a")
-    _ = save_and_scan("a/b")
+    _ = save_and_scan_next_day("a/b")
     expect output("recover club a") == "recovered: a (as recovered-1-a)\n"
     club.remove_folder("a")
     expect output("recover club a") == "recovered: a\n"
@@ -323,12 +323,10 @@ test "a version goes beside a folder that has its name, or takes the name once t
 }
 
 // Copies a laptop that's older than the first inventory.
-fn copy_2020(keeps_times: Bool = true) {
+fn copy_laptop_of_2020(keeps_times: Bool = true) {
   save("a=old-a b=old-b c=old-c", each(club.Saving.all))
   if not keeps_times { return }
-  for path in ["a", "b", "c"] {
-    club.set_modified(path, FileTime.from_seconds(1_577_880_000))
-  }
+  for path in ["a", "b", "c"] { club.set_date(path, "2020-01-01") }
 }
 
 fn overwritten_abc(by_what: Str, day: Str) -> Text {
@@ -340,12 +338,12 @@ test "each copy of a laptop that's older than init gets the report that its firs
     with scenarios {
   with_protected("a b c", "", () => {
     for _ in 0..3 {
-      copy_2020()
+      copy_laptop_of_2020()
       expect scan_after(0) == overwritten_abc("a version dated 2020-01-01", "2027-03-01")
       expect output("recover club .").count("recovered: ") == 3 and on_drive() == "a b c"
     }
 
-    copy_2020(keeps_times: false)
+    copy_laptop_of_2020(keeps_times: false)
     expect scan_after(0) == overwritten_abc("an older version", "2027-03-01")
     expect not output("history club").contains("stale")
   })
@@ -353,12 +351,12 @@ test "each copy of a laptop that's older than init gets the report that its firs
 
 test "nor is it a flood once the files that it overwrote have been deleted" with scenarios {
   with_protected("a b c", "", () => {
-    copy_2020()
+    copy_laptop_of_2020()
     _ = scan_after(1)
     _ = output("recover club .")
     club.delete("a b c")
     _ = scan_after(1)
-    copy_2020()
+    copy_laptop_of_2020()
     expect scan_after(1) == "Files: 3 added.\n"
   })
 }
@@ -366,13 +364,14 @@ test "nor is it a flood once the files that it overwrote have been deleted" with
 test "a flood isn't dated by a replaced copy that had come by way of another folder"
     with scenarios {
   with_protected("z", "", () => {
-    _ = save_and_scan("a=old-a b=old-b c=old-c")
-    _ = save_and_scan("a b c")
-    _ = save_and_scan("in/a=old-a in/b=old-b in/c=old-c")
+    _ = save_and_scan_next_day("a=old-a b=old-b c=old-c")
+    _ = save_and_scan_next_day("a b c")
+    _ = save_and_scan_next_day("in/a=old-a in/b=old-b in/c=old-c")
     for path in ["a", "b", "c"] { club.move("club/in/{path}", "club/{path}") }
     expect scan_after(1).count("overwritten: ") == 3
     wait(24h)
     _ = output("recover club .")
-    expect save_and_scan("a=old-a b=old-b c=old-c").contains("from 2027-03-02 until 2027-03-03 (")
+    expect save_and_scan_next_day("a=old-a b=old-b c=old-c")
+      .contains("from 2027-03-02 until 2027-03-03 (")
   })
 }

@@ -1,5 +1,4 @@
 // Plays generated stories on the real main and on the model, and compares the two after each step.
-import system { FileTime }
 import server/scenarios { wait }
 import ./club { Saving, on_drive, on_shelves, output, save, with_drive }
 import ./model { Limits, Model, Version, text_of }
@@ -68,7 +67,7 @@ fn Story.play(edit self, step: Step) {
     :save(file, version, saving) => @save(file.path, version, saving)
     :save_old(file, version, saving, year) => {
       @save(file.path, version, saving)
-      club.set_modified(file.path, FileTime.from_seconds((year - 1970) * 365 * 86_400))
+      club.set_date(file.path, "{year}-01-01")
       @model.items["club/{file.path}"].modified = (year - 2027) * 365 * 24 * 60
     }
     :rename(from, to) => @move("club/{from.path}", "club/{to.path}")

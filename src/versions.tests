@@ -1,14 +1,15 @@
 // These tests run the real main on files that are replaced by other versions.
 import system { FileTime }
 import server/scenarios
-import ./club { Saving, metadata, on_drive, output, save, scan_after, set_modified, with_drive }
+import ./club {
+  Saving, metadata, on_drive, output, save, scan_after, set_date, set_modified, with_drive,
+}
 
-const may_2019 = FileTime.from_seconds(1_556_712_000)  // the first, at noon
 const told_of_2019 = "overwritten: rules (a version dated 2019-05-01 replaced that of 2027-03-01)\n"
 
 fn save_2019(saving: Saving = :in_place) {
   save("rules=2019", saving)
-  set_modified("rules", may_2019)
+  set_date("rules", "2019-05-01")
 }
 
 test "an old version that no scan saw is an overwrite, and is then the oldest" with scenarios {
@@ -64,7 +65,7 @@ test "it's told in place of a kept line, and doesn't count toward the flood" wit
 
 test "the time that counts is the one that the file was last seen with" with scenarios {
   with_drive("rules=today", :identities, () => {
-    set_modified("rules", may_2019)
+    set_date("rules", "2019-05-01")
     expect scan_after(each(0, 1)) == "No files have changed.\n"
     save_2019()
     expect scan_after(0) == "Files: 1 edited.\n"
