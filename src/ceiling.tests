@@ -1,10 +1,10 @@
 // These tests run the real main on a drive that has a limit on the spares' total.
 import io
-import sim
 import system
 import server/scenarios { check_concurrent, main_host, run_command, start_command, wait }
 import ./club {
-  in_spares, output, refusal, save, scan_after, with_drive, with_machine, with_protected,
+  at_each_file_operation, in_spares, output, refusal, save, scan_after, with_drive, with_machine,
+  with_protected,
 }
 
 const one_without = "No room for the spares of 1 file.\n"
@@ -146,18 +146,16 @@ test "a version that has a spare when it's overwritten keeps it, while a command
   set_time_limit(240s)
   with_no_room_left(() => {
     save("b=two")
-    (command, operation) = (each("scan club", "protect club --max-total 8"), each(1..=200))
-    (_, had_spare) = sim.pause_at_file_operation(
-      operation,
-      1m,
+    command = each("scan club", "protect club --max-total 8")
+    (_, had_spare) = at_each_file_operation(
+      200,
       () => run_command(command),
-      _ => {
+      () => {
         save("rules=1", each(club.Saving.all))
         in_spares().contains("newer")
       },
     )
 
-    if operation == 200 { expect had_spare is none }  // So no operation was left out.
     if had_spare != true { return }
     _ = scan_after(0)
     expect output("recover club rules") == "recovered: rules\n"

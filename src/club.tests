@@ -4,6 +4,7 @@ import codec
 import file_details
 import io
 import sha256
+import sim
 import system { FileTime }
 import time
 import unix { FileIdentity, FileInfo, Metadata }
@@ -25,6 +26,20 @@ pub fn refusal(message: Str) -> CommandResult {
 pub fn scan_after(days: Int) -> Text {
   wait(24h * days)
   output("scan club")
+}
+
+// Has the test run once for each file operation of `command`, with `meanwhile` just before that
+// one. The command has to make fewer than `limit`. The second result is none in the runs past its
+// last.
+pub fn at_each_file_operation<A, B>(
+  limit: Int,
+  command: concurrent fn() -> A,
+  meanwhile: concurrent fn() -> B,
+) -> (A, B?) {
+  operation = each(1..=limit)
+  results = sim.pause_at_file_operation(operation, 1m, command, _ => meanwhile())
+  if operation == limit { expect results.1 is none }  // So no operation was left out.
+  results
 }
 
 // Lists what's below a folder, in the form that `save` takes. A folder ends in a slash.

@@ -4,7 +4,8 @@ import sim
 import system
 import server/scenarios { CommandResult, main_host, start_command, wait }
 import ./club {
-  on_drive, on_shelves, output, remove_folder, save, scan_after, with_drive, with_machine,
+  at_each_file_operation, on_drive, on_shelves, output, remove_folder, save, scan_after, with_drive,
+  with_machine,
 }
 import ./drive_paths
 
@@ -203,11 +204,8 @@ fn scan_while_writing(stage: Stage) -> CommandResult {
 
 test "half a file is never a version, at whatever moment of a scan it's written to" with scenarios {
   with_drive("rules=123", :identities, () => {
-    (stage, operation) = (each(Stage.all), each(1..=80))
-    (scan, pause) =
-      sim.pause_at_file_operation(operation, 1m, () => scan_while_writing(stage), _ => wait(20s))
-    if operation == 80 { expect pause is none }  // So no operation was left out.
-
+    stage = each(Stage.all)
+    (scan, _) = at_each_file_operation(80, () => scan_while_writing(stage), () => wait(20s))
     expect scan == CommandResult { stdout: "No files have changed.\n" }
     expect scan_after(0) == "No files have changed.\n"
   })

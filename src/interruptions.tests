@@ -1,8 +1,10 @@
 // These tests run the real main's recover while members save files, and while things fail.
 import io
-import sim
 import server/scenarios { check_concurrent, main_host, read_file, run_command, start_command, wait }
-import ./club { DiskKind, on_drive, on_shelves, output, replaced, save, scan_after, with_drive }
+import ./club {
+  DiskKind, at_each_file_operation, on_drive, on_shelves, output, replaced, save, scan_after,
+  with_drive,
+}
 
 // Runs a scene with three losses. One's path has the stale copy, one's is empty, and one's has
 // been edited since.
@@ -36,19 +38,16 @@ test "a file that's saved at any moment of a recovery stays at its path" with sc
       ("p/recovered-1-c", club.Saving.as_new_file),
     )
 
-    operation = each(1..=400)
-    (ended, pause) = sim.pause_at_file_operation(
-      operation,
-      1m,
+    (ended, pause) = at_each_file_operation(
+      400,
       () => run_command("recover club p"),
-      _ => {
+      () => {
         had = read_file("club/{path}")
         save("{path}=saved", saving)
         had
       },
     )
 
-    if operation == 400 { expect pause is none }  // So no operation was left out.
     had = pause else return
 
     expect ended.exit_code == 0 and ended.stdout.count("recovered: ") == 3
@@ -64,17 +63,14 @@ test "a file that's saved at any moment of a recovery stays at its path" with sc
 test "so does one that's opened at any moment, and written to afterward" with scenarios {
   set_time_limit(240s)
   with_three_losses(() => {
-    operation = each(1..=300)
-    (_, opened) = sim.pause_at_file_operation(
-      operation,
-      1m,
+    (_, opened) = at_each_file_operation(
+      300,
       () => output("recover club p/a"),
-      _ => {
+      () => {
         main_host().run_function(() => io.open_to_write("club/p/a") catch e { panic("{e}") })
       },
     )
 
-    if operation == 300 { expect opened is none }  // So no operation was left out.
     file = opened else return
     main_host().run_function(() => file.add("+") catch e { panic("{e}") })
     expect read_file("club/p/a")?.ends_with("+") == true and replaced() is "" | "p/a"

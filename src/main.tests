@@ -2,14 +2,13 @@
 import codec
 import file_details
 import io
-import sim
 import server/scenarios {
   CommandResult, check_all_or_nothing, check_concurrent, current_failure, main_host, read_file,
   read_file_bytes, remove_file, run_command, start_command, wait, write_file,
 }
 import ./club {
-  DiskKind, delete, on_drive, on_shelves, output, refusal, remove_folder, save, scan_after,
-  with_drive, with_flood, with_machine,
+  DiskKind, at_each_file_operation, delete, on_drive, on_shelves, output, refusal, remove_folder,
+  save, scan_after, with_drive, with_flood, with_machine,
 }
 
 // Sets a flood aside, and scans again once its folders may be removed.
@@ -244,11 +243,7 @@ test "a copy's last file is set aside, at whatever moment of a scan it arrives" 
     _ = scan_after(1)
     wait(24h)
     save("p/a p/b p/c")
-    operation = each(1..=300)
-    (_, arrival) =
-      sim.pause_at_file_operation(operation, 1m, () => run_command("scan club"), _ => save("p/d"))
-
-    if operation == 300 { expect arrival is none }  // So no operation was left out.
+    (_, arrival) = at_each_file_operation(300, () => run_command("scan club"), () => save("p/d"))
     if arrival is none { return }
 
     _ = scan_after(1)
@@ -383,16 +378,12 @@ test "whatever fails, that scan or the next tells me of an overwrite" with scena
 
 test "a file that's saved at any moment of a scan stays on the drive" with scenarios {
   with_flood(:no_identities, () => {
-    operation = each(1..=300)
-    (_, save) = sim.pause_at_file_operation(
-      operation,
-      1m,
+    (_, saved) = at_each_file_operation(
+      300,
       () => run_command("scan club"),
-      _ => save("p/a=edited", :in_place),
+      () => save("p/a=edited", :in_place),
     )
-
-    if operation == 300 { expect save is none }  // So no operation was left out.
-    if save is none { return }
+    if saved is none { return }
 
     expect read_file("club/p/a") == "edited" and not on_shelves().contains("edited")
     _ = scan_after(0)

@@ -1,7 +1,8 @@
 // These tests run the real main on a protected drive.
-import sim
 import server/scenarios { CommandResult, main_host, read_file, run_command, wait }
-import ./club { in_spares, output, save, scan_after, spare_of, with_drive, with_protected }
+import ./club {
+  at_each_file_operation, in_spares, output, save, scan_after, spare_of, with_drive, with_protected,
+}
 
 test "protect stores each file up to the limit, and equal contents once" with scenarios {
   with_drive("a=one p/b=one c=three d=eleven", :identities, () => {
@@ -68,15 +69,9 @@ test "a spare holds what its name says, at whatever moment of a scan its file is
     with scenarios {
   with_protected("a=one", "", () => {
     save("a=two")
-    (operation, text) = (each(1..=160), each("six", "x"))
-    (scan, pause) = sim.pause_at_file_operation(
-      operation,
-      1m,
-      () => run_command("scan club"),
-      _ => save("a={text}", :in_place),
-    )
-
-    if operation == 160 { expect pause is none }  // So no operation was left out.
+    text = each("six", "x")
+    (scan, _) =
+      at_each_file_operation(160, () => run_command("scan club"), () => save("a={text}", :in_place))
     expect scan == CommandResult { stdout: "Files: 1 edited.\n" }
     for held in in_spares().words() { expect read_file("club/{spare_of(held)}") == held }
   })

@@ -1,10 +1,11 @@
 // These tests run the real main on a drive whose .cameback a member could have tampered with.
 import file_details
 import io
-import sim
 import system
 import server/scenarios { main_host, run_command }
-import ./club { metadata, on_drive, output, save, scan_after, with_protected }
+import ./club {
+  at_each_file_operation, metadata, on_drive, output, save, scan_after, with_protected,
+}
 
 const member = 1000
 
@@ -191,12 +192,11 @@ test "his history is neither used nor added to, at whatever moment he swaps it i
 
     club.move("club/home/.cameback", "laptop/planted")
     club.remove_folder("home")
-    (command, operation) = (each("scan club", "recover club ."), each(1..=300))
-    (ended, records) = sim.pause_at_file_operation(
-      operation,
-      1m,
+    command = each("scan club", "recover club .")
+    (ended, records) = at_each_file_operation(
+      300,
       () => run_command(command),
-      _ => {
+      () => {
         club.move("club/.cameback", "club/.old")
         club.move("laptop/planted", "club/.cameback")
         for path in everything().filter(path => path.starts_with(".cameback")) { give_away(path) }
@@ -204,7 +204,6 @@ test "his history is neither used nor added to, at whatever moment he swaps it i
       },
     )
 
-    if operation == 300 { expect records is none }  // So no operation was left out.
     if records is none { return }
 
     expect records == everything().filter(path => path.starts_with(".cameback/history/"))
