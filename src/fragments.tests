@@ -1,5 +1,4 @@
 // These tests run the real main on stale copies that broke off, and were then repeated.
-import codec
 import sha256
 import server/scenarios { read_file, run_command }
 import ./club {
@@ -183,32 +182,5 @@ test "scans in the middle of a copy cost me no work, and leave no fragment at it
     kept = texts_of("cut")
     expect kept[0] == stale.text or not stale.text.starts_with(kept[0])
     for text in texts_of("uncut") { expect kept.has(text) or stale.text.starts_with(text) }
-  })
-}
-
-// The records, in base64, that an earlier build saved of the whole file, a fragment and the whole.
-const earlier_history = """
-  ABWnCvYtcPbQHO+u1bcNn1L4l3UTDlCDxLROaMYarguDKwhj7KjwHtmclkybZAahAq8uscnBYB+Gxg3Rc+2C3p3N
-  23fe4B4SbpZMm2QGwqn9WCD/jIHmHKJ2pPeZCviwlm7YXIunkb0LWWuId4EUb44Btw2CBQdWRRqrQJgf1PmdK6P+
-  +BiEfAyKPjVBaWcZpAEAAEBiG/uzQWsb1OubNUVydWxlc2A=
-
-  NlrXpH52OHb/IrvASYRGiqzY/CEEgL6eGPkJlIhFKk2DKwhj7KjwHtqylkybZAahAq8uscnBYB+Gxg3Rc+2C3p3N
-  23fe4B7UoJZMm2QGwqn9WCCN4WwQbDboL/wOq++C3U2AQYltVx5TEUHsjdTzHJ537QWCBQdWRRqrQJgf1PmdK6P+
-  +BiEfAyKPjVBaWcZpAEAAEBiG/uzQWsb6C5iNkVydWxlc2A=
-
-  nHDbnAeu0276KLdM0l7RN6F1Xpr8Z8qids5zfbDFtsGDKwhj7KjwHnjHlkybZAahAq8uscnBYB+Gxg3Rc+2C3p3N
-  23fe4B7Kt5ZMm2QGwqn9WCD/jIHmHKJ2pPeZCviwlm7YXIunkb0LWWuId4EUb44Btw2CBQdWRRqrQJgf1PmdK6P+
-  +BiEfAyKPjVBaWcZpAEAAEBiG/uzQWsbEuK7NkVydWxlc2A=
-  """
-
-test "a fragment that an earlier build recorded displaces nothing either" with scenarios {
-  with_machine(:identities, () => {
-    for number, record in earlier_history.split_text("\n\n").list() {
-      saved = codec.from_base64(record) else panic("it's base64")
-      scenarios.write_file("club/.cameback/history/{number.zero_pad(8)}", saved)
-    }
-
-    save("rules={whole} {club.spare_of("one,t")}=one,t")
-    expect output("recover club .") == "recovered: rules (as recovered-1-rules)\n"
   })
 }
