@@ -140,6 +140,13 @@ pub fn with_flood(disk: DiskKind, scene: fn()) {
   })
 }
 
+// Sets a flood aside, and scans again once its folders may be removed.
+pub fn clear_up() {
+  _ = scan_after(0)
+  wait(1h)
+  _ = scan_after(0)
+}
+
 pub type Saving = in_place | as_new_file
 
 // Saves files that are given as "plans/a=text", or as "plans/a" if the path is also the text. A new

@@ -1,20 +1,11 @@
 // These tests run the real main on a simulated machine, whose drive is the folder club.
-import file_details
-import io
 import server/scenarios {
   CommandResult, check_all_or_nothing, check_concurrent, current_failure, main_host, read_file,
-  read_file_bytes, remove_file, run_command, start_command, wait, write_file,
+  read_file_bytes, remove_file, run_command, wait, write_file,
 }
 import ./club {
-  DiskKind, at_each_file_operation, delete, on_drive, on_shelves, output, refusal, remove_folder,
-  save, scan_after, with_drive, with_flood, with_machine,
-}
-
-// Sets a flood aside, and scans again once its folders may be removed.
-fn clear_up() {
-  _ = scan_after(0)
-  wait(1h)
-  _ = scan_after(0)
+  DiskKind, at_each_file_operation, clear_up, delete, on_drive, on_shelves, output, refusal,
+  remove_folder, save, scan_after, with_drive, with_flood, with_machine,
 }
 
 test "each scan that finds a change adds a dated inventory" with scenarios {
@@ -390,172 +381,6 @@ test "a file that's saved at any moment of a scan stays on the drive" with scena
   })
 }
 
-test "a marked file is put back, and is never questioned again" with scenarios {
-  with_flood(:no_identities, () => {
-    clear_up()
-    expect output("keep club p/a") == "marked: p/a\nput back: p/a\n"
-    expect output("list club") == """
-      marked: p/a
-      set aside: p/b (in .cameback/set-aside/2027-03-03-2)
-      set aside: p/q/c (in .cameback/set-aside/2027-03-03-2)
-
-      """
-
-    expect not scan_after(0).contains("p/a") and on_drive() == "p/ p/a"
-
-    // Not even after it's deleted again, and comes back in another flood.
-    delete("p/a")
-    _ = scan_after(1)
-    save("p/a p/b p/q/c")
-    wait(24h)
-    expect not output("scan club --min-files 1").contains("p/a") and on_drive() == "p/ p/a"
-  })
-}
-
-test "a restored folder can be marked before the scan or after it" with scenarios {
-  with_flood(:no_identities, () => {
-    save("p/new")
-    match each("before", "after", "long after") {
-      "after" => _ = scan_after(0)
-      "long after" => clear_up()
-      else => {}
-    }
-
-    _ = output("keep club p/")
-    expect not scan_after(1).contains("set aside")
-    expect on_drive() == "p/ p/a p/b p/new p/q/ p/q/c"
-    expect output("list club") == "marked: p/a\nmarked: p/b\nmarked: p/q/c\n"
-  })
-}
-
-test "a file can be marked before it's restored, and then doesn't count toward a flood"
-    with scenarios {
-  with_drive("a b c", :no_identities, () => {
-    delete("a b c")
-    _ = scan_after(1)
-    expect output("keep club a") == "marked: a\n"
-    save("a b c")
-    expect not scan_after(1).contains("A stale copy") and on_drive() == "a b c"
-  })
-}
-
-test "putting a file back doesn't overwrite new work" with scenarios {
-  with_flood(:no_identities, () => {
-    clear_up()
-    save("p/a=new")
-    expect output("keep club p/a")
-      == "marked: p/a\nstill aside: .cameback/set-aside/2027-03-03-2/p/a (its path is in use)\n"
-    expect on_drive() == "p/ p/a=new" and on_shelves() == "p/a p/b p/q/c"
-  })
-}
-
-fn give_to_members(folder: Path) {
-  main_host().run_function(() => {
-    file_details.chown(folder, 1001, 50) catch e { panic("{e}") }
-    file_details.chmod(folder, 0o2770) catch e { panic("{e}") }
-    io.sync(folder) catch e { panic("{e}") }
-  })
-}
-
-fn is_given_to_members(folder: Path) -> Bool {
-  made = main_host().run_function(() => file_details.metadata(folder, false) catch _ { none })
-  made?.user == 1001 and made?.group == 50 and made?.mode == 0o2770
-}
-
-test "a folder that's made again has its old owner and mode" with scenarios {
-  with_flood(:no_identities, () => {
-    give_to_members("club/p/q")
-    clear_up()
-    _ = output("keep club p")
-    expect is_given_to_members("club/p/q")
-  })
-}
-
-test "it has them even if a scan was killed just after it made the folder's shelf" with scenarios {
-  with_flood(:no_identities, () => {
-    give_to_members("club/p/q")
-    main_host().run_function(() => {
-      io.make_folders("club/.cameback/set-aside/2027-03-03-2/p/q") catch e { panic("{e}") }
-    })
-
-    clear_up()
-    _ = output("keep club p")
-    expect is_given_to_members("club/p/q")
-  })
-}
-
-test "keep doesn't hand over a folder that was given the name of its draft" with scenarios {
-  with_flood(:no_identities, () => {
-    give_to_members("club/p")
-    clear_up()
-    save(".cameback-new/secret")
-    expect run_command("keep club p/a").exit_code == 1
-    expect on_drive() == ".cameback-new/ .cameback-new/secret"
-    expect not is_given_to_members("club/.cameback-new")
-  })
-}
-
-test "one path that isn't understood stops keep" with scenarios {
-  with_flood(:no_identities, () => {
-    clear_up()
-    wrong = each("p/typo", "../p/a", "/elsewhere")
-    expect run_command("keep club p/a {wrong}") == refusal(
-      "{wrong} is neither a file that the drive has had, nor a folder with files that came back."
-        + " Paths start at the top of the drive"
-    )
-
-    expect on_drive() == "" and not output("list club").contains("marked")
-  })
-}
-
-test "keep refuses what's in the program's own folder" with scenarios {
-  with_flood(:no_identities, () => {
-    clear_up()
-    wrong = each(
-      ".cameback/history/00000000",
-      "/here/club/.cameback/history/00000000",
-      "./.cameback//set-aside/2027-03-03-2/p/a",
-      ".cameback",
-    )
-
-    ended = run_command("keep club {wrong}")
-    expect ended.exit_code == 1 and ended.stdout == "" and ended.stderr.contains(".cameback")
-    expect not output("list club").contains("marked")
-  })
-}
-
-test "an old copy of the program's own folder doesn't undo a mark" with scenarios {
-  with_flood(:no_identities, () => {
-    paths = [0, 1].map(number => "club/.cameback/history/0000000{number}")
-    copies = paths.map(path => read_file_bytes(path) else panic("it was saved"))
-    _ = output("keep club p")
-    for at, path in paths { write_file(path, copies[at]) }
-    _ = scan_after(0)
-    expect on_drive() == "p/ p/a p/b p/q/ p/q/c"
-  })
-}
-
-test "whatever fails in a scan or in keep, keep brings everything back" with scenarios {
-  set_time_limit(240s)
-  with_flood(each(DiskKind.all), () => {
-    give_to_members("club/p")
-    give_to_members("club/p/q")
-    if each(true, false) {
-      wait(1h)  // So this scan removes the folders too.
-      simulate(() => { _ = run_command("scan club") })
-    } else {
-      clear_up()
-      simulate(() => { _ = run_command("keep club p") })
-    }
-
-    _ = output("keep club p")
-    main_host().power_loss()
-    _ = scan_after(0)
-    expect on_drive() == "p/ p/a p/b p/q/ p/q/c"
-    expect is_given_to_members("club/p") and is_given_to_members("club/p/q")
-  })
-}
-
 test "a scan and another command at once act as if one ran after the other" with scenarios {
   set_time_limit(240s)
   (first, second) =
@@ -575,69 +400,6 @@ test "a dry run says what the scan then does, and changes nothing" with scenario
     expect preview.count("would set aside: ") == 3
     expect scan_after(0)
       == preview.replace("would ", "").replace("came back.", "came back, 3 set aside.")
-  })
-}
-
-test "watch notices a deletion, and clears up a flood once the copy is over" with scenarios {
-  with_drive("p/a p/b p/c p/d", :no_identities, () => {
-    watcher = start_command("watch club")
-    wait(1s)
-    remove_folder("p")
-    wait(2m)
-    for path in ["p/a", "p/b", "p/c", "p/d", "p/new"] {
-      save(path)
-      wait(40s)
-    }
-
-    expect on_shelves() == "" and watcher.stdout() == ""
-    wait(5m)
-    expect on_drive() == "p/ p/new" and on_shelves() == "p/a p/b p/c p/d"
-    expect watcher.stdout().count("A stale copy brought back 4 files") == 1
-
-    // Other commands work beside it.
-    _ = output("keep club p")
-    wait(5m)
-    expect on_drive() == "p/ p/a p/b p/c p/d p/new" and watcher.stderr() == ""
-    watcher.signal(:term)
-    expect watcher.wait_for_exit(1s) == 143
-  })
-}
-
-test "watch scans a drive that's never quiet" with scenarios {
-  with_drive("a", :no_identities, () => {
-    _ = start_command("watch club --quiet 10m")
-    wait(1s)
-    delete("a")
-    for turn in 0..13 {
-      save("log={turn}", :in_place)
-      wait(5m)
-    }
-
-    expect output("history club").contains("1 removed")
-  })
-}
-
-test "watch outlasts a full disk" with scenarios {
-  with_flood(:no_identities, () => {
-    main_host().edit_disk(disk => disk.free_bytes = 0)
-    watcher = start_command("watch club")
-    wait(5m)
-    expect watcher.stderr().contains("full") and on_shelves() == ""
-    main_host().edit_disk(disk => disk.free_bytes = 1_000_000)
-    wait(1h)
-    expect on_shelves() == "p/a p/b p/q/c"
-  })
-}
-
-test "watch ends if the drive has no history, or goes away" with scenarios {
-  with_drive("a", :no_identities, () => {
-    write_file("other/a", "a")
-    expect run_command("watch other").exit_code == 1
-
-    watcher = start_command("watch club")
-    wait(1s)
-    main_host().run_function(() => io.rename("club", "moved") catch e { panic("{e}") })
-    expect watcher.wait_for_exit(5m) == 1
   })
 }
 
