@@ -129,3 +129,21 @@ test "but not if it brings back an open loss's version" with scenarios {
     expect scan_after(0) == "Files: 1 edited.\n" and output("list club") == ""
   })
 }
+
+test "an overwrite is reported even if a scan saw the old copy under a temporary name"
+    with scenarios {
+  with_drive("rules=1", :no_identities, () => {
+    save("rules=2", :in_place)
+    _ = scan_after(1)
+    save("rules.part=1")
+    _ = scan_after(1)
+    club.delete("rules.part")
+    save("rules=1", :in_place)
+    expect scan_after(1) == """
+      kept: rules (moved back, and not copied)
+      overwritten: rules (an older version replaced that of 2027-03-01)
+      Files: 1 removed, 1 came back.
+
+      """
+  })
+}
