@@ -32,7 +32,7 @@ test "files get room before earlier versions, and a spare comes back once there'
   })
 }
 
-test "the line counts files, but not those that are too large" with scenarios {
+test "the line on lack of room counts files, but not those that are too large" with scenarios {
   with_drive("a=one b=four c=four d=eleven empty=", :identities, () => {
     expect output("protect club --max-size 5 --max-total 6")
       == "Files: 2 protected, 1 too large.\nNo room for the spares of 2 files.\n"
@@ -98,7 +98,7 @@ test "an open loss keeps its spare, which takes its room first" with scenarios {
   })
 }
 
-test "so does an overwrite that no scan has found yet, but not an edit or a deletion"
+test "a spare takes its room first for an unscanned overwrite, but not an edit or a deletion"
     with scenarios {
   with_protected("a=1 rules=one", "", () => {
     save("rules=newer")
@@ -119,7 +119,7 @@ fn with_no_room_left(scene: fn()) {
   })
 }
 
-test "so does a file that can't be read, or is half written" with scenarios {
+test "a spare takes its room first if its file can't be read, or is half written" with scenarios {
   with_no_room_left(() => {
     var file: io.File? = none
     if each(true, false) {

@@ -41,7 +41,8 @@ test "an emptied folder stays until the gap has passed, and then any real scan r
   })
 }
 
-test "a slow scan leaves it too, if the gap only passes after that scan began" with scenarios {
+test "a slow scan leaves an emptied folder, if the gap only passes after that scan began"
+    with scenarios {
   with_emptied_folder(() => {
     (_, pause) = sim.pause_at_file_operation(
       each(5..=15),  // The first few read the time zone, before the scan begins.
@@ -53,7 +54,8 @@ test "a slow scan leaves it too, if the gap only passes after that scan began" w
   })
 }
 
-test "a new plan that's copied in after the scan arrives, and stays" with scenarios {
+test "a new plan that's copied into an emptied folder after the scan arrives, and stays"
+    with scenarios {
   with_emptied_folder(() => {
     expect copy_in("plans/station")
     for _ in 0..3 {
@@ -152,7 +154,7 @@ test "only a file that's open, just changed and has new contents is passed over"
   })
 }
 
-test "init passes over a file that's half written too" with scenarios {
+test "init passes over a file that's half written" with scenarios {
   with_machine(:no_identities, () => {
     save("a")
     file = begin_writing("rules")
@@ -163,7 +165,8 @@ test "init passes over a file that's half written too" with scenarios {
   })
 }
 
-test "so is a flood's file that was waiting, once somebody begins to edit it" with scenarios {
+test "a flood's file that was waiting is passed over, once somebody begins to edit it"
+    with scenarios {
   with_drive("a b c", :identities, () => {
     club.delete("a b c")
     _ = scan_after(1)

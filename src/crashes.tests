@@ -47,7 +47,7 @@ test "whatever fails, no file is lost, and the next scan finishes the work" with
   })
 }
 
-test "whatever fails as folders are removed, the next scan finishes that too" with scenarios {
+test "whatever fails as folders are removed, the next scan finishes removing them" with scenarios {
   set_time_limit(240s)
   with_flood(each(DiskKind.all), () => {
     _ = scan_after(0)
@@ -70,7 +70,7 @@ test "whatever fails, list and a dry run know which files were moved" with scena
   })
 }
 
-test "whatever fails, that scan or the next tells me of an overwrite" with scenarios {
+test "whatever fails in a scan, it or the next tells me of an overwrite" with scenarios {
   set_time_limit(240s)
   with_drive("rules=1", each(DiskKind.all), () => {
     save("rules=2")

@@ -21,12 +21,12 @@ test "the copy is from when its files were on the drive together" {
     == Likeness { first: 1, last: 1, matched: 2, total: 2 }
 }
 
-test "the version of a file dates it" {
+test "the version of a file dates the copy" {
   expect date(["a=1", "a=2", "a=2 b", "a=3 b", "b", "a=2 b"])
     == Likeness { first: 1, last: 2, matched: 1, total: 1 }
 }
 
-test "a file that didn't come back narrows it, unless it was in another folder" {
+test "a file that didn't come back narrows the copy's date, unless it was in another folder" {
   expect date(["p/a p/b", "p/a", "", "p/a"]).first == 1
   expect date(["p/a q/b", "p/a", "", "p/a"]).first == 0
 }
@@ -55,7 +55,10 @@ fn files_of(state: State) -> Text {
   files
 }
 
-test "it agrees with comparing the copy to each whole state" (earlier: List<State>, chosen: u8) {
+test "the dating agrees with comparing the copy to each whole state" (
+  earlier: List<State>,
+  chosen: u8,
+) {
   if earlier.is_empty() { return }
 
   // The copy has only some of the folders.

@@ -91,7 +91,7 @@ const fragment_history = """
   +BiEfAyKPjVBaWcZpAEAAEBiG/uzQWsbEuK7NkVydWxlc2A=
   """
 
-test "a fragment that an earlier build recorded displaces nothing either" with scenarios {
+test "a fragment that an earlier build recorded displaces nothing" with scenarios {
   with_machine(:identities, () => {
     plant_history(fragment_history)
     save("rules=one,two,three {club.spare_of("one,t")}=one,t")

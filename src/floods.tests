@@ -22,7 +22,7 @@ test "three files are a flood, and two aren't" {
   expect flooded(past) == ["p p/a p/b p/c"]
 }
 
-test "a file that was rolled back counts too" {
+test "a file that was rolled back counts toward a flood" {
   var past = emptied()
   scan(edit past, "e=1 p/a p/b", start)
   expect flooded(past) == ["e p/a p/b"]

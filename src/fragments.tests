@@ -42,7 +42,8 @@ test "the beginnings of a file are found, in whatever pieces it's read" (
     == (versions.find_where(bytes => bytes == file or not file.starts_with(bytes)) else drawn.size)
 }
 
-test "my work gets a loss too, and takes the path, and the fragment goes beside it" with scenarios {
+test "the work before a fragment is lost and takes the path, and the fragment goes beside it"
+    with scenarios {
   with_protected("rules={each(whole, "younger-than-the-laptop")}", "", () => {
     (saving, seen) = (each(Saving.all), each(["one,t"], [""], ["on", "one,t"], ["one,t", "on"]))
     _ = scan_with_rules(work)
@@ -58,7 +59,7 @@ test "my work gets a loss too, and takes the path, and the fragment goes beside 
   })
 }
 
-test "if nobody had changed the file, it stays whole" with scenarios {
+test "a fragment doesn't displace the whole copy of a file that nobody had changed" with scenarios {
   with_protected("rules={whole}", "", () => {
     _ = scan_with_rules("one,t")
     _ = scan_with_rules_of_2020(whole)
@@ -112,7 +113,8 @@ test "a file that I deleted before the copy began isn't lost" with scenarios {
   })
 }
 
-test "nor is what was there before an empty file that I deleted" with scenarios {
+test "the work before an empty file isn't lost, if I deleted that before the copy began"
+    with scenarios {
   with_protected("rules={whole}", "", () => {
     for text in [work, ""] { _ = scan_with_rules(text) }
     club.delete("rules")

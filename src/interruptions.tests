@@ -60,7 +60,8 @@ test "a file that's saved at any moment of a recovery stays at its path" with sc
   })
 }
 
-test "so does one that's opened at any moment, and written to afterward" with scenarios {
+test "a file that's opened at any moment of a recovery, and written to afterward, stays at its path"
+    with scenarios {
   set_time_limit(240s)
   with_three_losses(() => {
     (_, opened) = at_each_file_operation(

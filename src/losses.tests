@@ -27,7 +27,7 @@ test "a loss is listed with the date of its version, among the other lines" with
   })
 }
 
-test "it says so if the spare is missing or damaged" with scenarios {
+test "list says so if a loss's spare is missing or damaged" with scenarios {
   with_drive("rules=1", :identities, () => {
     _ = output("protect club")
     save("rules=2")

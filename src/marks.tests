@@ -88,7 +88,8 @@ test "a folder that's made again has its old owner and mode" with scenarios {
   })
 }
 
-test "it has them even if a scan was killed just after it made the folder's shelf" with scenarios {
+test "a folder gets its old owner and mode even if a scan was killed just after making its shelf"
+    with scenarios {
   with_flood(:no_identities, () => {
     give_to_members("club/p/q")
     main_host().run_function(() => {

@@ -132,7 +132,8 @@ test "paths that stand for no version are named, and nothing is recovered" with 
   })
 }
 
-test "the lowest free number is used, and a long name is cut short" with scenarios {
+test "a version that goes beside its file gets the lowest free number, and a long name is cut short"
+    with scenarios {
   name = each("a", "n".repeat(255), "€".repeat(85))
   with_protected("{name}=1", "", () => {
     _ = save_and_scan_next_day("{name}=2")
@@ -194,7 +195,7 @@ test "of two lost versions, the newer takes the path" with scenarios {
   })
 }
 
-test "a stale copy that's open for writing or marked stays" with scenarios {
+test "recover leaves a stale copy that's open for writing or marked" with scenarios {
   with_lost_rules(() => {
     var file: io.File? = none
     if each(true, false) {
@@ -209,7 +210,7 @@ test "a stale copy that's open for writing or marked stays" with scenarios {
   })
 }
 
-test "so does one whose second overwrite no scan has told me of" with scenarios {
+test "recover leaves a stale copy whose second overwrite no scan has told me of" with scenarios {
   with_lost_rules(() => {
     _ = save_and_scan_next_day("rules=second-edit")
     save("rules")
@@ -282,7 +283,7 @@ test "a recovered file that I move into place is an edit, and a copy of it isn't
   })
 }
 
-test "nor is it set aside with a flood, at a path where its contents were discarded"
+test "a recovered file that I move to where its contents were discarded isn't set aside with a flood"
     with scenarios {
   with_protected("a b c d", "", () => {
     club.delete("a b c d")
@@ -349,7 +350,8 @@ test "each copy of a laptop that's older than init gets the report that its firs
   })
 }
 
-test "nor is it a flood once the files that it overwrote have been deleted" with scenarios {
+test "a copy that I recovered from is no flood once the files that it overwrote have been deleted"
+    with scenarios {
   with_protected("a b c", "", () => {
     copy_laptop_of_2020()
     _ = scan_after(1)

@@ -11,7 +11,7 @@ fn order(states: [Str], present: Str, max_size: Int = 9) -> Text {
   candidates.map(candidate => names[candidate.digest]).join(" ")
 }
 
-test "files come first, by size and then by path, and equal contents once" {
+test "files get room first, by size and then by path, and equal contents once" {
   expect order(["d=y c=x b=long e=zz f=y"], "") == "x y zz long"
   expect order(["d=y c=x a=y"], "x") == "y x"
   expect order(["a=x", "a=long"], "x") == "long x"
@@ -29,7 +29,7 @@ test "contents count from the last path that had them" {
   expect order(["a=x b=y c=x", "b=y c=x", ""], "x y") == "y x"
 }
 
-test "what's too large comes last, and only if it has a spare" {
+test "what's too large gets room last, and only if it has a spare" {
   expect order(["a=x b=long c=longer", "b=long c=longer"], "x long", max_size: 3) == "x long"
 }
 

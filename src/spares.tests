@@ -142,7 +142,8 @@ test "an open loss keeps its spare, whatever the options" with scenarios {
   })
 }
 
-test "so does a file that's now too large, if it may have been overwritten unseen" with scenarios {
+test "a file that's now too large keeps its spare, if it may have been overwritten unseen"
+    with scenarios {
   with_protected("rules=one", "", () => {
     save("rules=two")
     _ = scan_after(0)
@@ -155,7 +156,7 @@ test "so does a file that's now too large, if it may have been overwritten unsee
   })
 }
 
-test "no other file in the program's folder is deleted" with scenarios {
+test "no file in the program's folder is deleted but known spares and drafts" with scenarios {
   with_protected("a=one", "--max-size 0 --hold 0s", () => {
     others = [
       ".cameback/spares/notes",

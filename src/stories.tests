@@ -228,7 +228,7 @@ table CrowdedStep  | step: Step {
   pause            | :pause
 }
 
-test "they match it too when one folder keeps coming and going" (
+test "the program matches the model when one folder keeps coming and going" (
   steps: [(CrowdedStep, Bool); 24],
   min_files: MinFiles,
 ) with scenarios {
@@ -249,7 +249,7 @@ table LossStep  | step: Step {
   adopt         | :adopt(:b)
 }
 
-test "they match it too when one file keeps being overwritten and recovered" (
+test "the program matches the model when one file keeps being overwritten and recovered" (
   steps: [(LossStep, Bool); 24],
   min_files: MinFiles,
   hold: Hold,
@@ -273,7 +273,7 @@ fn DatedStep.step(self, saving: Saving) -> Step {
   }
 }
 
-test "they match it too when one file's versions keep their dates" (
+test "the program matches the model when one file's versions keep their dates" (
   steps: [(DatedStep, Saving); 24],
   min_files: MinFiles,
 ) with scenarios {
@@ -303,7 +303,7 @@ fn RoomStep.steps(self) -> List<Step> {
   }
 }
 
-test "they match it too when room is short" (
+test "the program matches the model when room is short" (
   steps: [(RoomStep, Bool); 16],
   min_files: MinFiles,
   max_total: MaxTotal,
@@ -331,7 +331,7 @@ table TightStep | step: Step {
   room_for_one  | :protect(5, 12, 8)
 }
 
-test "they match it too when two versions compete for room that only one can have" (
+test "the program matches the model when two versions compete for room that only one can have" (
   steps: [(TightStep, Bool); 32],
 ) with scenarios {
   set_time_limit(240s)

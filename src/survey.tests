@@ -49,7 +49,7 @@ test "whichever call of a survey fails, nothing is taken for removed, and I'm to
   expect paths(found) == "a plans plans/b" or not found.problems.is_empty()
 }
 
-test "nor is what's in a folder that can be listed, and not entered" {
+test "what's in a folder that can be listed, and not entered, isn't taken for removed" {
   past = recorded(look())
   file_details.chmod("club/plans", 0o400)
   found = look(past)

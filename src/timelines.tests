@@ -79,7 +79,7 @@ test "a file that's written over where it stands wasn't moved back" {
   }
 }
 
-test "nor was an earlier draft that's written over a file as soon as that's back" {
+test "an earlier draft that's written over a file as soon as that's back wasn't moved back" {
   var timeline = Timeline()
   timeline.observe(0, file_with_inode("v1", 7), false)
   timeline.observe(1, file_with_inode("v2", 7), false)

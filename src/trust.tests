@@ -179,7 +179,8 @@ fn link(path: Str, other_name: Str) {
   })
 }
 
-test "his history is neither used nor added to, at whatever moment he swaps it in" with scenarios {
+test "a member's history is neither used nor added to, at whatever moment he swaps it in"
+    with scenarios {
   set_time_limit(240s)
   with_work_to_do(() => {
     scenarios.write_file("club/home/tool", "one")

@@ -29,7 +29,8 @@ test "an old version that no scan saw is an overwrite, and is then the oldest" w
   })
 }
 
-test "it has to be dated over 2 seconds earlier" with scenarios {
+test "a version that no scan saw is only an overwrite if it's dated over 2 seconds earlier"
+    with scenarios {
   with_drive("rules=today", :identities, () => {
     today = metadata("rules").modified.to_nanos() else panic("it's in range")
     (nanos, is_told) = each((0, false), (2_000_000_000, false), (2_000_000_001, true))
@@ -40,7 +41,7 @@ test "it has to be dated over 2 seconds earlier" with scenarios {
   })
 }
 
-test "nothing is said of it if the file is marked" with scenarios {
+test "nothing is said of a copy that's dated earlier if the file is marked" with scenarios {
   with_drive("rules=today", :identities, () => {
     _ = output("keep club rules")
     save_2019()
@@ -48,7 +49,8 @@ test "nothing is said of it if the file is marked" with scenarios {
   })
 }
 
-test "it's told in place of a kept line, and doesn't count toward the flood" with scenarios {
+test "a copy that's dated earlier gets no kept line, and doesn't count toward the flood"
+    with scenarios {
   with_drive("a b rules=today", :identities, () => {
     club.delete("a b")
     _ = scan_after(1)
@@ -63,7 +65,7 @@ test "it's told in place of a kept line, and doesn't count toward the flood" wit
   })
 }
 
-test "the time that counts is the one that the file was last seen with" with scenarios {
+test "a copy's date is compared with the one that the file was last seen with" with scenarios {
   with_drive("rules=today", :identities, () => {
     set_date("rules", "2019-05-01")
     expect scan_after(each(0, 1)) == "No files have changed.\n"
@@ -114,7 +116,8 @@ test "a copy that's dated earlier is an overwrite, though the order of the scans
   })
 }
 
-test "but not if it brings back an open loss's version" with scenarios {
+test "a copy that's dated earlier is no overwrite if it brings back an open loss's version"
+    with scenarios {
   with_drive("rules=v1", :identities, () => {
     began = Clock.now()
     for (text, hours) in [("v2", 1), ("v1", 2)] {
