@@ -283,8 +283,7 @@ test "a recovered file that I move into place is an edit, and a copy of it isn't
   })
 }
 
-test "a recovered file that I move to where its contents were discarded isn't set aside with a flood"
-    with scenarios {
+test "a recovered file stays in a flood, even where its contents were discarded" with scenarios {
   with_protected("a b c d", "", () => {
     club.delete("a b c d")
     _ = scan_after(1)
