@@ -1,46 +1,87 @@
 # Files That Came Back
 
-`cameback` looks after a shared drive on Linux. It keeps dated inventories, and when somebody's stale
-copy brings back files that were deleted or moved, it sets them aside and says how old that copy
-probably is. New and edited files stay where they are. With spares turned on, it can also bring back
-the newer work that such a copy overwrote.
+`cameback` looks after a shared drive on Linux. When somebody copies an old folder from a laptop onto
+such a drive, files that were deleted or moved long ago come back, and newer work can be overwritten.
 
-    A stale copy brought back 3 files on 2029-08-27 at 09:00.
-      It resembles the drive from 2027-03-11 until 2027-06-19 (3 of 3 match).
-      The copy is probably 2.1 years to 2.4 years old.
-    kept: p/c (edited)
-    kept: p/new (new)
-    overwritten: rules (an older version replaced that of 2027-03-11)
-    set aside: p/a (deleted on 2027-06-19)
-    set aside: p/b (deleted on 2027-06-19)
-    Files: 2 added, 3 came back, 2 set aside.
+The program keeps dated inventories of the drive, so it knows what was removed. When a batch of those
+files reappears, which it calls a **flood**, it sets them aside and says how old the stale copy probably
+is. New and edited files stay where they are. If you turn on **spares**, which are copies of your files,
+it can also bring back the work that a stale copy overwrote.
 
-## Running it
-Build it with `stet release -o out/cameback`, and put out/ on your PATH. Then, in an empty folder:
+## An example
+Build the program with `stet release -o out/cameback`, and put out/ on your PATH. Then type the lines
+that begin with `$` in an empty folder. You'll get the same output, but with today's date and time.
 
-    mkdir -p club/plans
-    for name in yard loop bridge; do echo $name > club/plans/$name; done
-    cameback init club              # the first inventory
-    cp -r club/plans laptop
-    rm -r club/plans
-    cameback scan club              # remembers what disappeared
-    echo station > laptop/station
-    cp -r laptop club/plans         # the flood
-    cameback scan club --dry-run
-    cameback scan club              # sets three files aside, and keeps the station
-    cameback keep club plans/yard   # puts one back, and marks it as restored on purpose
-    cameback list club              # what's set aside, marked, lost or replaced
-    cameback history club           # the changes by day, and the floods
+A club takes the first inventory of its drive. A member copies the plans to his laptop, the club
+discards them, and a scan notes that they're gone.
 
-    cameback protect club           # turns on spares
-    echo better > club/plans/station
-    cameback scan club              # stores a spare of the edit
-    cp laptop/station club/plans
-    cameback scan club              # reports the overwrite, which opens a loss
-    cameback recover club .         # brings the edit back
+    $ mkdir -p club/plans
+    $ for name in yard loop bridge; do echo $name > club/plans/$name; done
+    $ cameback init club
+    Files: 3 added.
+    $ cp -r club/plans laptop
+    $ rm -r club/plans
+    $ cameback scan club
+    Files: 3 removed.
 
-Run `scan` from cron, or leave `cameback watch club` running, which scans once the drive has been
-quiet for a minute (`--quiet`). A deletion is only known if a scan saw it.
+The member draws a new plan, and copies his whole folder back. The next scan sets the three discarded
+plans aside, and keeps the new one. It can't tell the copy's age from so short a history. With a longer
+one, it says something like "probably 2.1 years to 2.4 years old".
+
+    $ echo station > laptop/station
+    $ cp -r laptop club/plans
+    $ cameback scan club
+    A stale copy brought back 3 files on 2027-01-09 at 09:00.
+      It resembles the drive from 2027-01-09 or earlier until 2027-01-09 (3 of 3 match).
+      The copy could be of any age.
+    kept: plans/station (new)
+    set aside: plans/bridge (deleted on 2027-01-09)
+    set aside: plans/loop (deleted on 2027-01-09)
+    set aside: plans/yard (deleted on 2027-01-09)
+    Files: 1 added, 3 came back, 3 set aside.
+
+The club wants the yard after all. `keep` puts it back, and marks it as restored on purpose.
+
+    $ cameback keep club plans/yard
+    marked: plans/yard
+    put back: plans/yard
+    $ cameback list club
+    marked: plans/yard
+    set aside: plans/bridge (in .cameback/set-aside/2027-01-09-2)
+    set aside: plans/loop (in .cameback/set-aside/2027-01-09-2)
+
+Last, the club turns on spares. A copy from 2020 then overwrites its rules, and `recover` undoes that.
+
+    $ echo new > club/rules
+    $ cameback scan club
+    Files: 1 added, 1 came back.
+    $ cameback protect club
+    Files: 3 protected.
+    $ echo old > laptop/rules && touch -d 2020-01-01 laptop/rules
+    $ cp -p laptop/rules club
+    $ cameback scan club
+    overwritten: rules (a version dated 2020-01-01 replaced that of 2027-01-09)
+    Files: 1 edited.
+    $ cameback recover club .
+    recovered: rules
+    $ cat club/rules
+    new
+
+## Using it
+Run `init` once. Then run `scan` from cron, or leave `watch` running. A deletion is only known if a scan
+saw it, so scan often.
+
+| Command | What it does |
+|-|-|
+| `init DRIVE` | It takes the first inventory. |
+| `scan DRIVE` | It takes an inventory, and sets floods aside. With `--dry-run` it only says what it would do. |
+| `watch DRIVE` | It keeps running, and scans once the drive has been quiet for a minute (`--quiet`). |
+| `keep DRIVE PATHS` | It marks files as restored on purpose, and puts them back if they were set aside. |
+| `protect DRIVE` | It turns on spares. |
+| `recover DRIVE PATHS` | It brings back overwritten versions from their spares. |
+| `dismiss DRIVE PATHS` | It gives up overwritten versions. |
+| `list DRIVE` | It lists what's set aside, marked, lost or replaced. |
+| `history DRIVE` | It counts the changes of each day, and lists the floods. |
 
 - **A flood** is three or more files (`--min-files`) that came back with no pause of over 30 minutes
   (`--gap`). Fewer are taken for an intentional restore, and so are files that were moved back, as
@@ -60,7 +101,7 @@ quiet for a minute (`--quiet`). A deletion is only known if a scan saw it.
   the copy's first, or if the copy's time of modification is over 2 seconds earlier, whether the file was
   written over where it stands, as by `cp`, or replaced by a rename. Copying a lost version back isn't
   reported for its date.
-- It exits with 1 if anything couldn't be read or done, and with 2 for a wrong command line.
+- **A command exits with 1** if anything couldn't be read or done, and with 2 for a wrong command line.
 
 With 300,000 small files, a scan that found nothing new took about a second and 280 MB, and `protect`
 took 25 seconds. Checking the owners of as many spares adds about half a second to each command. A
@@ -163,75 +204,68 @@ so scan first. Both commands take paths as `keep` does, and `.` is the whole dri
   file instead.
 
 ## What's proved
-These rules are proved of what the scans saw and recorded, for any command that doesn't panic. A scan
-compares a file only with what earlier scans saw at its path, and knows nothing of what happened in
-between. Reading the disk, including when a file arrived and whether it's the same file, is only tested.
+The compiler proves that the program makes the decisions below, for any command that doesn't panic. The
+proofs start from what the scans saw and recorded. They know nothing of what happened between two scans,
+and they don't cover reading the disk. Whatever isn't in this section is only tested.
 
-A file is **discarded** if it was deleted or moved from its path, and no copy of it has been left there
-since. It's **due** once a scan has decided to set it aside.
+A file counts as **discarded** if it was deleted or moved from its path, and no copy of it has been left
+there since.
 
-- **What may be set aside.** A file is only set aside if the same contents were at that path before, and
-  the file was then deleted or moved. So contents that are new to a path are never set aside.
-- **What has to be.** An unmarked copy of a discarded file is due if it arrived within `--gap` of a flood
-  that the scan finds. That leaves out recovered files, and any that may have been moved there because
-  a file with the same contents has just vanished. Nothing outside a flood becomes due. A scan that
-  doesn't fail tries to move every file that's due.
-- **Floods.** A scan finds a flood exactly when `--min-files` or more different, unmarked files came
-  back with no pause longer than `--gap`, and one of them is new to that scan. Lock files and empty
-  files don't count. The flood takes in all of its files that are still there, and no other file but
-  lock files and empty files that came back within `--gap` of it. No two floods overlap in time. Which
-  overwrites count as having come back is only tested. A version that no scan saw before doesn't.
-- **Folders.** A flood's folder is only removed once over `--gap` has passed since the flood's last
-  file. That this is measured at the scan's start, and that a folder also waits for a later flood that
-  reaches it, is only tested.
-- **Moving back.** A file that a scan finds moved back, from the trash or from another path, isn't due.
-- **Overwrites.** If a scan finds that a copy of an older version has replaced a newer, unmarked file,
-  its report gets an "overwritten" line, unless the copy is a recovered file. A version is older if a
-  scan saw it at that path first. But contents that are new to the path, and dated over 2 seconds before
-  the file that they replace, are its oldest from then on. Any other copy that's dated so gets the line
-  too, unless it's an open loss's version, or a file that was recovered, marked or maybe moved there. A
-  scan prints before it saves what it found. That the line reaches the printed text, and what it says in
-  parentheses, is only tested.
-- **Saving in place.** A file that's written over where it stands gets the same verdict (edited, came
-  back and so on) as a fresh copy with the same contents and time of modification. That the floods and
-  the rest of the report then agree is only tested.
-- **Marks.** Nothing at a marked path is ever set aside, and no mark is ever taken away. If a marked
-  file is moved to another path, the scan that finds it there doesn't make it due, unless it replaced an
-  exact copy. `keep` saves the marks before it puts a file back. That it picks the right paths and files
-  is only tested.
-- **What can't be read.** If a file or a folder can't be read, nothing at or below it is recorded as
-  deleted. This trusts the library's walk of the drive to name every path, or to say that it failed.
-- **The date.** The past state that's chosen had the most of the flood's files. Of such states, it had
-  the fewest that should have come back too, leaving out lock files and empty files. The range covers
-  every state that ties with it. A copy that came as an overwrite, and that a recovered file replaced,
-  is no past state, and contents that a path has only had so count toward no flood. Turning that into
-  dates and an age is only tested.
-- **Losses.** When an unmarked file is overwritten as above, a loss opens for what the last scan saw
-  there. If the scan counted fragments of the copy, the version before them is lost too, if the copy is
-  older than that in the same way, and if that opens a loss, those of the fragments are known for what
-  they are. Counting the fragments is only tested. A loss only closes when a command closes it, or its
-  contents are at that path again. That the losses match the "overwritten" lines, which ones a command
-  closes, and that `recover` brings them back, is only tested.
-- **Spares that stay.** A spare is never deleted while a loss of its contents is open. Without
-  `--max-total`, nor is one within `--max-size`, if a file has its contents or had them within `--hold`.
-  A scan saves what it found before it deletes any. That spares are stored, and that the others are
-  deleted, is only tested. So is keeping one for an overwrite that no scan has found yet, which can fail
-  just after `--max-size` is lowered.
-- **Room.** The spares that are chosen fit in what `--max-total` leaves after those that have to stay,
-  and none is passed over that would fit as well. Only this choice is proved, so **that the spares on
-  the disk keep to the limit is only tested.** So are the sizes and the order that the choice starts
-  from, which spares have to stay besides those of open losses, and that a second scan stores and
-  deletes none.
-- **Displacing.** `recover` only plans to displace a file for an open loss at an unmarked path, never
-  for one that's known as maybe a fragment, and only if it holds what the last overwrite there left. It
-  checks the file's contents before moving it, and again before taking its place. That it follows its
-  plan, and that a changed file goes back, is only tested.
-- **Recovered files.** A recovered file isn't due for as long as scans find its contents at that path.
-  If it's moved unchanged to another path, the scan that finds it there neither makes it due nor calls
-  it an overwrite. That every recovery is recorded, even after a crash, is only tested.
-- **Nothing else is destroyed.** The program only deletes or replaces files that are named as its spares
-  or its unfinished copies, and only writes to files that it has just created. A dry run creates, moves
-  and deletes none.
+### What's set aside
+- A file is only set aside as part of a flood, and only if the same contents were at its path before and
+  were then deleted or moved. So contents that are new to a path are never set aside.
+- A scan finds a flood exactly when `--min-files` or more different, unmarked files came back with no
+  pause longer than `--gap`, and one of them is new to that scan. Lock files, empty files and versions
+  that no scan saw before don't count. No two floods overlap in time.
+- A flood takes in all of its files that are still there. The only other files that it takes in are lock
+  files and empty files that came back within `--gap` of it.
+- A scan that doesn't fail tries to set aside every unmarked copy of a discarded file that arrived within
+  `--gap` of a flood that it finds. That leaves out recovered files, and those that may have been moved
+  there because a file with the same contents has just vanished.
+- A flood's folder is only removed once over `--gap` has passed since the flood's last file.
+- A flood is dated by the past state that had the most of its files. Of such states, it's the one with the
+  fewest files that should have come back too, leaving out lock files and empty files. The range covers
+  every state that ties with it.
+- An overwriting copy that a recovered file replaced is no past state. Contents that a path has only had
+  in such copies count toward no flood.
+
+### What's left alone
+- Nothing at a marked path is ever set aside, and no mark is ever taken away. `keep` saves its marks
+  before it puts a file back.
+- A scan that finds a file moved back, from the trash or from another path, leaves it out of what's to be
+  set aside. The same goes for a marked file that has moved to another path, unless it replaced an exact
+  copy.
+- A recovered file isn't set aside for as long as scans find its contents at that path. If it's moved
+  unchanged, the scan that finds it at the new path neither sets it aside nor calls it an overwrite.
+- If a file or a folder can't be read, nothing at or below it is recorded as deleted. This trusts the
+  library's walk of the drive to name every path, or to say that it failed.
+- The program only deletes or replaces files that are named as its spares or its unfinished copies, and
+  only writes to files that it has just created. A dry run creates, moves and deletes none.
+
+### Overwrites
+- If an older version has replaced an unmarked file, the scan's report gets an "overwritten" line, unless
+  that version is a recovered file. A scan prints its report before it saves what it found.
+- Of two versions, the older is the one that a scan saw at that path first. But contents that are new to
+  the path, and dated over 2 seconds before the file that they replace, are its oldest from then on.
+- Any other copy that's dated so gets the line too, unless it's an open loss's version, or a file that was
+  recovered, marked or maybe moved there.
+- A file that's written over where it stands gets the same verdict as a fresh copy with the same contents
+  and time of modification.
+- Each such overwrite opens a loss for what the last scan saw there. A loss only closes when a command
+  closes it, or when its contents are at that path again.
+- If the scan counted fragments of the copy, and the copy is older than the version before them, that
+  version is lost too. When a copy opens a loss, its lost fragments are known as fragments.
+
+### Spares and recovering
+- A spare is never deleted while a loss of its contents is open, and a scan saves what it found before it
+  deletes any.
+- Without `--max-total`, a spare within `--max-size` isn't deleted if a file has its contents, or had them
+  within `--hold`.
+- The spares that are chosen to get room fit in what `--max-total` leaves after those that have to stay.
+  None is passed over that would fit as well.
+- `recover` only plans to displace a file that holds what the last overwrite left, and only for an open
+  loss at an unmarked path that isn't known as maybe a fragment. It checks the file's contents before it
+  moves it, and again before it takes its place.
 
 ## What's checked at run time
 A file is read again just before it's moved and just after. If it has changed or is open for writing, it
@@ -241,26 +275,48 @@ been overwritten, the spare stays, or is put back. The history's checksums are v
 loaded, after the owners and modes of it and the spares.
 
 ## What's only tested
-Everything else: that files are read and compared correctly, that the history is saved and loads as it
-was, that the work is finished after a crash, which files are passed over as half written, which
-folders are removed and who may open those that are made again, the wording and the totals of reports,
-where a recovered file goes and with which permissions, which histories are refused as untrusted, how
-long commands take, the options, `keep` and `watch`.
-- Generated stories of saves, old dates, renames, folders, the trash, marks, stale copies and recoveries
-  are played on the whole program, on a simulated disk with times of creation. The drive, the set-aside
-  and replaced files, the spares, the losses and the reports have to match a plain model
-  (src/stories.tests).
-- A file is saved, or opened for writing, at each step of a recovery, and overwritten at each step of
-  making room.
-- Scans run between the files of generated copies, and a file is written to at each step of a scan.
-- Scans see generated fragments of a copy, and no less has to come back than if they hadn't.
+- **Reading the disk is only tested.** That includes what a file holds, when it arrived, whether it's the
+  same file as before, whether it's half written, and counting its fragments.
+- **Saving the history is only tested.** That includes loading it as it was, refusing one that's untrusted,
+  finishing the work after a crash, and recording every recovery.
+- **The printed text is only tested.** That includes that an "overwritten" line reaches it, what the lines
+  say in parentheses, the totals, and turning a past state into dates and an age.
+- **Some details of floods are only tested.** They are which overwrites count as having come back, and
+  that saving in place changes neither the floods nor the rest of the report.
+- **Most of the work on folders is only tested.** That includes which are removed, that their wait is
+  measured at the scan's start and extends to a later flood, and who may open those that are made again.
+- **That the spares on the disk keep to `--max-total` is only tested.** So are storing them and deleting
+  those that have expired, the sizes and the order by which they get room, and that a second scan stores
+  and deletes none. So is keeping a spare for an overwrite that no scan has found yet.
+- **That `recover` brings a version back is only tested.** So are where the file goes and with which
+  permissions, that `recover` follows its plan, and that a file that changes meanwhile goes back.
+- **The rest of the commands is only tested.** That includes that the losses match the "overwritten" lines,
+  which losses a command closes, which files `keep` picks, `watch`, the options and how long it all takes.
+
+Most tests run the whole program on a simulated disk, and some of those disks keep no times of creation.
+- Generated stories of saves, old dates, renames, the trash, marks, stale copies and recoveries have to
+  leave the drive, the spares, the losses and the reports as a plain model does. Floods and their dating
+  have models too, and have to come out the same with and without lock files.
+- A file is saved, opened or overwritten at each step of a scan, of a recovery and of making room.
+- Scans run between the files of generated copies, and see generated fragments of them.
+- Commands are killed, lose power, meet failing disks and run two at a time.
 - Owners, modes and hard links in `.cameback` are generated, and a planted one is swapped in at each step
-  of a scan and a recovery.
-- Six commands are timed on a file with 105,000 changes, of eight kinds (test/busy.stet).
-- Floods are compared with a model at the edges of `--gap` and `--min-files`. The dating has a model
-  too. Both have to come out the same with and without lock files.
-- Other tests open a history from an earlier build, save a file at each step of a scan, fail each call
-  of a survey, and run two commands at once. Their disk has no times of creation.
-- Kills, power cuts and failing disks are tried on disks with and without times of creation.
-- The scripts in test/ use a real disk, and those for ACLs and recovering need Python. Samba, NFS and
-  users other than root haven't been tried.
+  of a scan and of a recovery.
+- Histories that earlier builds saved are opened and used.
+
+The scripts in test/ use a real disk, and some need Python. They run the example above, flood a drive of
+20,000 files, and time six commands on a file with 105,000 changes. Samba, NFS and users other than root
+haven't been tried.
+
+## Working on it
+`stet prove --thorough` proves the claims, and `stet test --thorough --scripts` runs every test. Start
+reading at src/commands.stet. Each file begins by saying what it's for, and a scan goes through them in
+this order:
+
+1. archive.stet loads the saved records (records.stet) into a history (history.stet), which has a
+   timeline for each path (timelines.stet).
+2. survey.stet lists the drive, and verdicts.stet takes that listing into the history. On the way,
+   arrivals.stet judges each changed file, floods.stet finds the floods and dating.stet dates them.
+3. sweep.stet sets files aside, and spares.stet brings the spares up to date.
+
+src/terms.stet defines the words that the claims use, and src/club.tests has the tests' helpers.
