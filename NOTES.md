@@ -1,4 +1,6 @@
 # Notes
+There are no open questions. README.md gives the limits, including where the program falls short of the
+rules below.
 
 ## Rules that must always hold
 1. A file is set aside only if the same contents were at that path before, and the file was then
@@ -33,141 +35,140 @@
     whole copy arrives.
 
 ## Other rules
+These are the ones that neither SPEC.md nor README.md gives.
+
+### Scans
+- Only regular files and folders are inventoried. Links, pipes and other disks that are mounted in the
+  drive are left alone. Paths are compared byte for byte.
+- A file is half written if it's open for writing, and either changes as it's read, or changed under a
+  minute ago and holds contents that are new to its path. `init` and scans say nothing of it, and the path
+  stays as it was last known. Where Linux can't tell that it's open, it counts as closed. A closed file
+  that changes as it's read is read once more, and reported if it changes again.
+- A file's arrival is the time at which the kernel last changed it, so a flood doesn't depend on when
+  scans run, or on `keep`. If that time is over 2 seconds before the last scan that recorded a change, as
+  when its folder was moved onto the drive or that scan couldn't read it, it arrives with the scan that
+  finds it.
+- If a scan can't print what it found, it records and moves nothing, and the next scan finds the same.
+  After a crash, a finding may be printed twice.
+- `watch` also scans at the start and at least once an hour. It leaves out the line of totals, goes on
+  after a scan that failed, and exits if the drive goes away. It doesn't scan just to remove a folder, so
+  an emptied one may outlast `--gap` by an hour.
+
+### Floods
 - An earlier draft of a deleted file counts as removed from that path.
-- Number and timing tell a flood from a restore that nobody marked. So a whole folder that's copied
-  back from a backup counts as a flood until it's marked.
-- A mark belongs to the path, for good. It outlasts edits and later deletions. The file that was
-  marked counts as moved back at any other path, on a disk that keeps times of creation, but it
-  doesn't mark that path. Nothing is said when a marked file is overwritten.
-- Only regular files and folders are inventoried. Links, pipes and other disks that are mounted in
-  the drive are left alone. Paths are compared byte for byte.
-- `init` and scans pass over a file in silence if it's open for writing, changed under a minute ago,
-  and holds contents that are new to its path. So they do if it's open and changes as they read it.
-  The path stays as it was last known. Where Linux can't tell that it's open, it counts as closed. A
-  closed file that changes as it's read is read once more, and reported if it changes again.
-- A file's arrival is the time at which the kernel last changed it, even just its mode or owner, so a
-  flood doesn't depend on when scans run, or on `keep`. If that time is over 2 seconds before the last
-  scan that recorded a change, as when its folder was moved onto the drive or that scan couldn't read
-  it, it arrives with the scan that finds it.
-- A move or a deletion only counts if a scan finds the path empty. If a stale copy refills it first,
-  both copies stay.
-- A file that's restored within `--gap` of a flood is taken for part of it.
-- An older version that overwrites a file that was never removed isn't set aside, as that would leave
-  nothing there. It's reported as overwritten, and counts toward a flood and its date.
-- A discarded version that replaces one that's older still is reported as an overwrite too. Its line
-  says "a discarded version".
-- Marked files don't count toward a flood or its date.
-- An empty file, or one whose own name begins with `~$` or `.~lock.`, counts for nothing toward a
-  flood: not its number of files, its pauses, its date or the wait for its folders. It's only set aside
-  by a scan that finds or continues a flood of other files, if it came back within `--gap` of that.
-- A file that's written over where it stands is judged as if a fresh copy had replaced it.
-- A file was moved back if it has its old inode and time of creation, and the contents that it was
-  last seen with at that path, or if the same scan finds that a file with those contents is gone and
-  its path is empty, unless that file turns up at a third path. Empty files only qualify in the first
-  way. It's left alone even if it takes the place of another file. If it only qualifies in the second
-  way, and replaced a newer version, it's reported as overwritten too, but doesn't count toward a
-  flood.
-- So a copy that a scan saw in another folder on the drive, and that then goes to its old paths, was
-  moved back, and stays.
-- A file that's moved back over an exact copy of itself only qualifies in the first way. Nothing is
-  reported, and the copy no longer counts toward a flood.
-- A copy is dated earlier if its time of modification is over 2 seconds before the one that the file
-  was last seen with. Unless it's an older or a discarded version anyway, it gets an "overwritten" line
-  with that date, and no "kept" line. It stays, is totaled as edited, and doesn't count toward a flood
-  then. Contents that are new to the path are treated so even if they came by a rename.
-- Of two versions at a path, the older is the one that a scan saw there first. But contents that were
-  dated earlier when they were new there count as older than all that the path had had. Later dates
-  don't change the order.
-- An earlier build only saved a file's time of modification if it was over 2 seconds since the file had
-  changed. Without that time, no copy counts as dated earlier. With it, the two rules above also apply
-  to what that build recorded, so `list` may show losses that it never reported.
-- A file that was left in place isn't judged again by a later scan with other options, unless more
-  files come back within `--gap` of it.
+- Only number and timing tell a flood from a restore that nobody marked. So a whole folder that's copied
+  back from a backup is a flood, and a file that's restored within `--gap` of a flood is part of it.
+- Marked files, empty files and lock files count for nothing toward a flood: not its number of files, its
+  pauses, its date or the wait for its folders. A lock file is known by its own name. It, or an empty
+  file, is only set aside by a scan that finds or continues a flood of other files.
+- A file that was left in place isn't judged again by a later scan with other options, unless more files
+  come back within `--gap` of it.
 - A flood's file that's open for writing, or can't be moved, is tried again at each scan.
-- A folder that came back with a flood, and has nothing left in it, is removed in silence by the first
-  scan that begins more than its own `--gap` after the flood's last file arrived. It also waits for
-  any later flood that reaches it. Once a scan has found something in it that stays, the folder stays
-  too, even if it's emptied later.
+- An emptied folder is removed in silence, by the `--gap` of the scan that removes it. Once a scan has
+  found something in it that stays, the folder stays too, even if it's emptied later.
+- The copy's age is counted from the dates of scans, so it's only as exact as they are frequent. Dates are
+  shown in local time, but the folders in set-aside are named by UTC.
+
+### Moving back
+- A file was moved back in either of two cases, and is then left alone even if it takes the place of
+  another file:
+  1. It has its old inode and time of creation, and the contents that it was last seen with at that path.
+     If it replaces an exact copy of itself, nothing is reported, and the copy no longer counts toward a
+     flood.
+  2. The same scan finds that a file with its contents is gone, with its path empty, and that file doesn't
+     turn up at a third path. This doesn't apply to an empty file, or to one that replaces an exact copy.
+     If it replaced a newer version, it's reported as overwritten too, but doesn't count toward a flood.
+- A marked file that's moved counts as moved back at any other path, but doesn't mark that path. A
+  recovered file that's moved unchanged, as from recovered-1-rules to rules, counts as recovered there
+  too, and a copy of it is judged like any other copy. On a disk that keeps no times of creation, either
+  can only count as moved back by the second case.
+
+### Overwrites
+- What becomes of an overwriting copy depends on what the path has had:
+  - An older version of a file that was never removed stays, since setting it aside would leave nothing
+    there. It counts toward a flood and its date.
+  - A discarded version is an overwrite even if it replaces one that's older still. Its line then says "a
+    discarded version".
+  - Any other copy that's dated earlier gets a line with that date, and no "kept" line. Its date is
+    compared with the one that the file was last seen with. It stays, is totaled as edited, and doesn't
+    count toward a flood then. Contents that are new to the path are treated so even if they came by a
+    rename.
+  - Contents that the path has only had in copies that recovered files replaced overwrite any file,
+    however they're dated, and are totaled as edited. At an empty path they're an added file.
+- A copy that came as an overwrite, and that a recovered file replaced, is neither discarded nor accepted
+  by that, so the next one gets the same verdict. That leaves out one that a scan found deleted or
+  overwritten before I recovered.
+- An earlier build only saved a file's time of modification if it was over 2 seconds since the file had
+  changed. Without that time, no copy counts as dated earlier. With it, today's rules also apply to what
+  that build recorded, so `list` may show losses that it never reported.
+- An overwrite of an empty file or a lock file opens a loss too. Marking the file doesn't close a loss.
+  `list` says "no spare" if the spare is missing or damaged, and says that after "maybe a fragment".
+- A copy's fragments are the versions just before it, in a row, that are empty or only its beginning. A
+  deletion ends the row. Only the last one's loss opens, but any of them that's lost is "maybe a
+  fragment". If the copy is an overwrite of the version before them, and not of the last fragment, it's
+  judged and reported as if it had come right after that version. That's unless this version's loss is
+  open already. One that I dismissed opens again.
+
+### Marks
+- A mark belongs to the path, and outlasts edits and later deletions.
+- `keep` on a folder marks only the files below it that are set aside, or are back after a removal. On a
+  file, it marks it even if it isn't back yet. It puts back the latest copy, if the path is free. A full
+  path has to begin with the drive's real path, or with the full path that named the drive. Anything in
+  `.cameback` is refused.
 - If `keep` has to make a folder again, it gets its old mode, group and ACLs, and under root its old
   owner. A `keep` that's interrupted there may leave an empty folder `.cameback-new`, until it's run
   again.
-- `keep` on a folder marks only the files below it that are set aside, or are back after a removal.
-  On a file, it marks it even if it isn't back yet. It puts back the latest copy, if the path is free.
-  A full path has to begin with the drive's real path, or with the full path that named the drive.
-  Anything in `.cameback` is refused.
-- If a file is edited in the instant that it's moved, and its path is taken again before it can go
-  back, it returns as NAME.rescued-N, with NAME cut short if it has to be. If it can't go back at all,
-  as when a link has replaced its folder, `scan` and `keep` fail until that's mended.
-- A power cut during a move on a disk with no journal may leave the file in both places. The next
-  scan judges the one on the drive as a fresh copy.
-- The copy's age is counted from the dates of scans, so it's only as exact as they are frequent.
-  Dates are shown in local time, but the folders in set-aside are named by UTC.
-- `history` just counts an overwrite, and doesn't name the file.
-- A scan prints what it found before it records it. If it can't print that, it records and moves
-  nothing, and the next scan finds the same. So after a crash, a finding may be printed twice.
-- `watch` also scans at the start and at least once an hour. It leaves out the line of totals, goes on
-  after a scan that failed, and exits if the drive goes away. It doesn't scan just to remove a folder,
-  so an emptied one may outlast `--gap` by an hour.
-- Commands on one drive take turns. All of them refuse a history that's damaged. But if its newest
-  records are deleted, it just ends earlier, without their marks.
+
+### Spares
+- `protect` counts a file as protected if it's as the last scan saw it and has a spare, and as too large
+  by the size that scan saw. It only deletes the spares that `--max-total` has no room for. It reads the
+  spares that it counts, and stores a damaged one again. A scan only looks at which are missing.
+- Contents are gone, for `--hold` and for room, from the scan that found them gone from their last path. A
+  file in `.cameback` doesn't hold a spare, and a copy that's set aside goes just after what its scan
+  found gone. In a tie for room, equal contents go by the first of the paths that have them, or had them
+  last.
+- A spare is kept for a loss that no scan has found yet:
+  - One that's over `--max-size` stays while a file that was last seen with its contents has changed or
+    can't be read.
+  - One takes its room first while such a file can't be read, is half written, or holds what would be an
+    overwrite if it's a copy. In `protect`, so does that of the version before such a copy's fragments. A
+    plain edit or a deletion doesn't do that. A spare that's put back because its file was overwritten as
+    it was deleted may leave the sum over the limit until the next scan.
+- Room is handed out, and files are counted as having none, by what the history knows. So a file that has
+  changed since the last scan still has its share, and a recovered file has one at once.
+- Spares that are over `--max-size`, and that no scan has deleted yet, are the last to get room. An empty
+  file's spare always fits. A damaged spare counts with the size that it should have, and one that can't
+  be deleted keeps its room. Drafts, and set-aside and replaced files, don't count.
+
+### Recovering
+- A path that's given to `recover` counts as a named file only if there's no open loss at or below it.
+  Setting a file aside is neither an edit nor a deletion. A recovery is an edit once a scan has seen it.
+- "Newest version first" goes by which of two versions is older, and not by when they were lost.
+- A lost version goes beside a stale copy that I marked afterward. It also goes beside a copy that has
+  overwritten other work since the last scan, even if that holds what the last reported overwrite left,
+  so that the next scan can tell me.
+- A user other than root may be unable to give a recovered file its owner or group. Then it isn't
+  set-user-ID or set-group-ID, and the group that it has gets no more rights than everyone else. A version
+  that only an earlier build saw, and that `protect` never did, is recovered with mode 600.
+- A recovered file is known from the moment that it's recovered, so a stale copy that overwrites it is
+  reported even if no scan came between. The first scan that sees it totals it.
+
+### Races, crashes and trust
+- If a file is edited in the instant that it's set aside or displaced, and its path is taken again before
+  it can go back, it returns as NAME.rescued-N. If it can't go back at all, as when a link has replaced
+  its folder, `scan` and `keep` fail until that's mended. A version that was to displace it goes beside it.
+- NAME is cut short if `recovered-N-` or `.rescued-N` leaves no room for it.
+- A power cut during a move on a disk with no journal may leave the file in both places. The next scan
+  judges the one on the drive as a fresh copy.
+- After a `recover` that was interrupted, the next command that changes anything records in silence what
+  it had recovered, and puts back a file that it had only displaced. The other losses stay open. If that
+  command is `recover`, it names those files too, and doesn't recover them twice. After any other, they're
+  no longer lost, so naming one again brings back its previous version.
+- Commands on one drive take turns. All of them refuse a history that's damaged. But if its newest records
+  are deleted, it just ends earlier, without their marks.
 - All of them refuse a `.cameback` if it, the history, the spares or the folder of drafts belongs to
   another user, or if its own mode lets others write. The other modes only count if others may enter
   `.cameback`, or for a file with a second hard link. A group counts as others, whoever is in it.
 - `list`, `history` and a dry run leave the mode of `.cameback` as it is. The other commands close it to
   others at the start, and fail if they can't. A command also fails rather than save a record once
   `.cameback` has been moved.
-- `protect` counts a file as protected if it's as the last scan saw it and has a spare, and as too large
-  by the size that scan saw. It only deletes the spares that `--max-total` has no room for. It
-  reads the spares that it counts, and stores a damaged one again. A scan only looks at which are
-  missing.
-- `--hold` runs from the scan that found the contents gone from their last path. A file in `.cameback`
-  doesn't hold a spare. A spare that's over the size limit stays while a file that was last seen with
-  its contents has changed or can't be read, since that may be a loss that no scan has found yet.
-- `--max-total` never costs me a lost version, even if their spares alone are over the limit.
-- A spare also takes its room first, like a lost version's, while a file that was last seen with its
-  contents can't be read, is half written, or holds what would be an overwrite if it's a copy. In
-  `protect`, so does that of the version before such a copy's fragments. A plain edit or a deletion
-  since the last scan doesn't do that. If the overwrite comes as the spare is being
-  deleted, the spare is put back, even if the sum is then over the limit until the next scan.
-- Room is handed out, and files are counted as having none, by what the history knows. So a file that
-  has changed since the last scan still has its share, and a recovered file has one at once.
-- Contents are gone from when they left their last path. A copy that's set aside goes just after what
-  its scan found gone. In a tie, equal contents go by the first of the paths that have them, or had them
-  last.
-- Spares that are over `--max-size`, and that no scan has deleted yet, are the last to get room. An empty
-  file's spare always fits. A damaged spare counts with the size that it should have, and one that
-  can't be deleted keeps its room. Drafts, and set-aside and replaced files, don't count.
-- Each "overwritten" line opens a loss, even of an empty file or a lock file. Marking the file doesn't
-  close it. `list` says "no spare" of a damaged spare too.
-- A copy's fragments are the versions just before it, in a row, that are empty or only its beginning. A
-  deletion ends the row. Only the last one's loss opens, but any of them that's lost is "maybe a
-  fragment", which `list` says before "no spare". One can still be recovered to an empty path.
-- If a copy is an overwrite of the version before its fragments, and not of the last fragment, it's
-  judged and reported as if it had come right after that version. That's unless this version's loss is
-  open already. One that I dismissed opens again.
-- "Newest version first" goes by the rule above for which of two versions is older.
-- A path that's given to `recover` counts as a named file only if there's no open loss at or below it.
-  Setting a file aside is neither an edit nor a deletion. A recovery is an edit once a scan has seen it.
-- A lost version doesn't displace a copy that has overwritten other work since the last scan, even if it
-  holds what the last reported overwrite left. It goes beside it, so that the next scan can tell me.
-- Nor does it displace a stale copy that I marked afterward. It goes beside that too.
-- A name is cut short if `recovered-N-` leaves no room for it.
-- If someone saves a file in the instant that `recover` displaces it, it goes back as a file that's
-  being set aside does, and the version goes beside it.
-- A user other than root may be unable to give a recovered file its owner or group. Then it isn't
-  set-user-ID or set-group-ID, and the group that it has gets no more rights than everyone else. A
-  version that only an earlier build saw, and that `protect` never did, is recovered with mode 600.
-- A recovered file is known from the moment that it's recovered, so a stale copy that overwrites it is
-  reported even if no scan came between. The first scan that sees it totals it.
-- A recovered file that's moved to another path unchanged, as from recovered-1-rules to rules, counts as
-  recovered there too, on a disk that keeps times of creation. On another disk it can only count as
-  moved back. A copy of it is judged like any other copy.
-- A stale copy that a recovered file replaced is neither discarded nor accepted by that, and doesn't
-  count as a past state when a flood is dated. So the next one gets the same verdict. That's any copy
-  that came as an overwrite, but not one that a scan found deleted or overwritten before I recovered.
-- Contents that a path has only had in such copies overwrite whatever file they replace, however they're
-  dated, and are totaled as edited. At an empty path they're an added file. They count toward no flood.
-- After a `recover` that was interrupted, the next command that changes anything records in silence
-  what it had recovered, and puts back a file that it had only displaced. The other losses stay open.
-  If that command is `recover`, it names those files too, and doesn't recover them twice. After
-  any other, they're no longer lost, so naming one again brings back its previous version.

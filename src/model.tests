@@ -1,5 +1,5 @@
-// A plain model of a drive and of what NOTES.md says the program does with it. It shares no code
-// with the program. Times are in minutes.
+// A plain model of a drive, and of what README.md and NOTES.md say the program does with it. It
+// shares no code with the program. Times are in minutes.
 
 pub type Version = one | two | three | empty | thr  // The last is the beginning of three.
 
