@@ -343,11 +343,12 @@ pub data Coverage { protected: Int, too_large: Int, without_room: Int }
 pub fn protect(
   edit store: Archive,
   protection: Protection,
-  listing: Listing,
+  take listing: Listing,
   edit outcome: Outcome,
 ) -> Coverage {
   Stock { unchanged, new_access, overwritten, too_large } =
     take_stock(store.past, protection, listing)
+  _ = take listing.entries  // On a large drive, the spares need their memory.
   store.commit(new_access)
 
   (drive, past) = (store.drive, store.past)
