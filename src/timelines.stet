@@ -261,6 +261,19 @@ pub fn Timeline.observe(edit self, record: Size, entry: Entry, was_moved: Bool) 
 // Notes that a scan has found other contents than the last stay's, which has ended.
 fn Timeline.begin_stay(edit self, record: Size, entry: Entry, was_moved: Bool) {
   proved require @is_up_to(record) and @current() is none
+  claim every lost: Contents {
+    if (old self).has_lost(lost) and lost != entry.contents { @has_lost(lost) }
+  }
+
+  // The last stay is lost to an older copy, and so is the work before the copy's fragments.
+  spec is_excused = was_moved or (old self).has_lost(entry.contents)
+  claim every over in [(old @stays).size - 1, (old @stays).size - 1 - entry.fragments] {
+    if (old @stays).get(over) is some(was)
+        and was.end?.cause == :replaced
+        and is_older_copy(old @stays, over, entry, is_excused) {
+      @is_marked or @has_lost(was.entry.contents)
+    }
+  }
 
   @index.update(@stays)
   Verdict { arrival, overwritten, first_fragment } =
