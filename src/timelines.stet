@@ -248,13 +248,6 @@ pub fn Timeline.observe(edit self, record: Size, entry: Entry, was_moved: Bool) 
     @close(End { record, cause })
   }
 
-  // Ending the last stay doesn't change which version is older. This saves a long search.
-  spec is_excused = was_moved or @has_lost(entry.contents)
-  prove if is_overwrite(old @stays, entry, is_excused) {
-    @stays.last()?.end?.cause == :replaced
-      and is_older_copy(@stays, @stays.size - 1, entry, is_excused)
-  }
-
   @begin_stay(record, entry, was_moved)
 }
 
